@@ -1,0 +1,1 @@
+// Answers a call's SDP offer.
