@@ -1,0 +1,161 @@
+// Splits an offer into its session and its media sections (RFC 8866). What the attributes mean is
+// left to the modules that negotiate them.
+
+// An a= line. The value is empty if it has none, as in a=sendonly.
+pub data Attribute { name: Text, value: Text = "" }
+
+// A c= line.
+pub data Address { host: Str, is_unicast: Bool }
+
+// An m= line and the lines below it.
+pub data Section {
+  kind: Str,
+  port: u16,
+  has_port_range: Bool,
+  protocol: Str,
+  formats: List<Str>,
+  mid: Text? = none,
+  // The section's own address, or else the session's.
+  address: Address? = none,
+  // Just the section's own attributes. Their names are in lower case.
+  attributes: List<Attribute> = [],
+}
+
+pub data Offer {
+  // The t=, r= and z= lines, which an answer has to repeat.
+  timing: List<Str> = [],
+  address: Address? = none,
+  attributes: List<Attribute> = [],
+  sections: List<Section> = [],
+}
+
+// Why an offer can't be answered at all.
+pub table Flaw   | message: Str {
+  no_version     | "an offer has to begin with v=0"
+  second_version | "a second description begins here"
+  not_a_line     | "this isn't a letter, an equals sign and a value"
+  line_break     | "there's a carriage return or a zero byte inside the line"
+  bad_media      | "an m= line needs a kind, a port, a protocol and a format"
+  bad_address    | "a c= line needs a network, an address type and an address"
+  bad_timing     | "this isn't a list of times"
+  bad_mid        | "a mid has to be one word that names one section"
+}
+
+// Lines are counted from 1.
+pub data BadOffer { line_number: Int, flaw: Flaw }
+
+const token_characters = ascii_set_where(
+  c => c is '!' | '#'..='\'' | '*' | '+' | '-' | '.' | '0'..='9' | 'A'..='Z' | '^'..='~'
+)
+
+const timing_characters = ascii_set("0123456789dhms- ")
+
+// Whether this is a word that SDP allows as a name.
+pub fn is_token(text: Str) -> Bool {
+  not text.is_empty() and text.bytes.all(byte => token_characters.has(byte))
+}
+
+pub fn is_protocol(text: Str) -> Bool { text.split('/').all(part => is_token(part)) }
+
+// Whether another parser could take this text to end a line.
+pub fn has_line_break(text: Str) -> Bool { text.has('\r') or text.has('\n') or text.has(0) }
+
+// Reads a number that has only digits.
+pub fn number(text: Str) -> Int? { Int.of(try text.to_u64()) }
+
+pub fn parse(text: Str) -> Offer fails BadOffer {
+  var offer = Offer {}, mids = Set<Text>(), has_version = false
+  for index, padded in text.lines() {
+    line = padded.trim()
+    if line.is_empty() { continue }
+
+    line_number = index + 1
+    if has_version {
+      offer.add_line(line, edit mids) catch flaw { fail BadOffer { line_number, flaw } }
+    } else if line == "v=0" {
+      has_version = true
+    } else {
+      fail BadOffer { line_number, flaw: :no_version }
+    }
+  }
+
+  if not has_version { fail BadOffer { line_number: 1, flaw: :no_version } }
+  offer
+}
+
+fn Offer.add_line(edit self, line: Str, edit mids: Set<Text>) fails Flaw {
+  from line
+
+  if has_line_break(line) { fail :line_break }
+  (letter, some(value)) = line.cut('=') else fail Flaw.not_a_line
+  if letter.size != 1 { fail :not_a_line }
+
+  match letter {
+    "v" => fail :second_version
+    "m" => @sections.push(parse_media(value, @address) else fail Flaw.bad_media)
+    "t" | "r" | "z" => {
+      if value.is_empty() or not value.bytes.all(byte => timing_characters.has(byte)) {
+        fail :bad_timing
+      }
+
+      @timing.push(line)
+    }
+    "c" => {
+      address = parse_address(value) else fail Flaw.bad_address
+      if edit @sections.last() is some(section) {
+        section.address = address
+      } else {
+        @address = address
+      }
+    }
+    "a" => {
+      attribute = parse_attribute(value)
+      edit section = @sections.last() else {
+        @attributes.push(attribute)
+        return
+      }
+
+      if attribute.name == "mid" { section.set_mid(attribute.value, edit mids) }
+      section.attributes.push(attribute)
+    }
+    else => {}  // The other lines have no bearing on the answer.
+  }
+}
+
+// The other side finds its sections in the answer by their mids, so each has to be unambiguous.
+fn Section.set_mid(edit self, mid: Str, edit taken: Set<Text>) fails Flaw {
+  if @mid is some(earlier) and earlier == mid { return }
+  if @mid is not none or not is_token(mid) or taken.has(mid) { fail :bad_mid }
+  taken.add(mid)
+  @mid = mid
+}
+
+fn parse_media(value: Str, session_address: Address?) -> Section? {
+  words = value.words().list()
+  [kind, ports, protocol, _, ..] = words else return none
+  formats = copy words[3..]
+  if not (is_token(kind) and is_protocol(protocol) and formats.all(format => is_token(format))) {
+    return none
+  }
+
+  (first_port, count) = ports.cut('/')
+  port = try u16.of(try number(first_port))
+  has_port_range = try number(count else "1") != 1
+  Section { kind, port, has_port_range, protocol, formats, address: session_address }
+}
+
+fn parse_address(value: Str) -> Address? {
+  [network, family, host] = value.words().list() else return none
+  is_unicast = match (network.upper_ascii()[..], family.upper_ascii()[..]) {
+    ("IN", "IP4") => not (number(host.cut('.').0) is some(first) and 224 <= first <= 239)
+    ("IN", "IP6") => not (host.lower_ascii().starts_with("ff") and host.get(4) == ':')
+    else => false
+  }
+
+  Address { host, is_unicast: is_unicast and not host.has('/') }
+}
+
+fn parse_attribute(text: Str) -> Attribute {
+  (name, value) = text.cut(':')
+  Attribute { name: name.trim().lower_ascii(), value: (value else "").trim() }
+}
