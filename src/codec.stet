@@ -1,0 +1,85 @@
+// Reads a media format, and decides whether two sides mean the same one. Payload numbers play no
+// part in that, since each side picks its own.
+
+import ./sdp
+
+pub type PayloadType = u8 where it <= 127
+
+// What an a=rtpmap line says of a format, as in opus/48000/2.
+pub data Encoding { name: Text, clock_rate: u32, channels: u8 }
+
+// What an a=fmtp line says of a format, as in minptime=10;useinbandfec=1.
+pub type Parameters { pub readonly text: Text, values: Map<Text, Text> }
+
+pub data Codec { payload_type: PayloadType, encoding: Encoding, parameters: Parameters }
+
+pub fn parse_payload_type(text: Str) -> PayloadType? { PayloadType.of(try sdp.number(text)) }
+
+pub fn parse_encoding(text: Str) -> Encoding? {
+  (name, numbers) = text.cut('/')
+  (rate, count) = (try numbers).cut('/')
+  clock_rate = try u32.of(try sdp.number(rate))
+  channels = try u8.of(try sdp.number(count else "1"))
+  if not sdp.is_token(name) or clock_rate == 0 or channels == 0 { return none }
+  Encoding { name, clock_rate, channels }
+}
+
+pub fn Encoding.is_named(self, name: Str) -> Bool { @name.equals_no_case_ascii(name) }
+
+pub fn Encoding.is_same_as(self, other: Encoding) -> Bool {
+  @is_named(other.name) and @clock_rate == other.clock_rate and @channels == other.channels
+}
+
+// Returns none if a parameter has two different values, since the two sides might pick differently.
+pub fn parse_parameters(text: Str) -> Parameters? {
+  var values = Map<Text, Text>()
+  for part in text.split(';') {
+    if part.is_blank() { continue }
+    (name, written) = part.cut('=')
+    value = (written else "").trim().lower_ascii()
+    if values.get_or_insert(name.trim().lower_ascii(), value) != value { return none }
+  }
+
+  Parameters { text, values }
+}
+
+// Names and values are both in lower case.
+pub fn Parameters.get(self, name: Str) -> Str? { try @values.get(name) }
+
+// A parameter that changes what's in the packets, so that both sides need the same value.
+data Defining { name: Str, default: Str }
+
+// The defining parameters of each encoding that's known here. Its other parameters only say what a
+// receiver prefers, so each side has its own.
+fn defining_parameters(encoding: Encoding) -> List<Defining>? {
+  match encoding.name.lower_ascii()[..] {
+    "opus" | "pcmu" | "pcma" | "g722" | "telephone-event" | "cn" => []
+    "vp8" | "ulpfec" | "flexfec" | "flexfec-03" => []
+    "g729" => [Defining { name: "annexb", default: "yes" }]
+    "vp9" => [Defining { name: "profile-id", default: "0" }]
+    "av1" => [Defining { name: "profile", default: "0" }]
+    else => none
+  }
+}
+
+// Returns the parameters to answer with, or none if these aren't the same format.
+pub fn answer_parameters(offered: Codec, local: Codec) -> Text? {
+  if not offered.encoding.is_same_as(local.encoding) { return none }
+
+  theirs = offered.parameters
+  ours = local.parameters
+
+  // Any parameter of an unknown encoding might be a defining one.
+  defining = defining_parameters(offered.encoding) else {
+    return if theirs.values == ours.values { ours.text } else { none }
+  }
+
+  for parameter in defining {
+    if (theirs.get(parameter.name) else parameter.default)
+        != (ours.get(parameter.name) else parameter.default) {
+      return none
+    }
+  }
+
+  ours.text
+}

@@ -1,0 +1,65 @@
+test parse_encoding {
+  "opus/48000/2"   => some(Encoding { name: "opus", clock_rate: 48000, channels: 2 })
+  "VP8/90000"      => some(Encoding { name: "VP8", clock_rate: 90000, channels: 1 })
+  "VP8"            => none
+  "/90000"         => none
+  "VP8/0"          => none
+  "VP8/4294967296" => none
+  "opus/48000/0"   => none
+  "opus/48000/2/1" => none
+}
+
+test parse_payload_type {
+  "0"   => some(0)
+  "127" => some(127)
+  "128" => none
+  "+9"  => none
+  ""    => none
+}
+
+test "parameters are found whatever their case and spacing" {
+  parameters =
+    parse_parameters(" MinPTime = 10 ; flag;; mode=SRST; minptime=10") else panic("refused")
+  expect parameters.get("minptime") == "10"
+  expect parameters.get("mode") == "srst"
+  expect parameters.get("flag") == ""
+  expect parameters.get("min") is none
+}
+
+expect parse_parameters("apt=96;APT=98") is none
+
+// Reads a format such as "VP9/90000 profile-id=2".
+fn sample(payload_type: PayloadType, text: Str) -> Codec {
+  (encoding, parameters) = text.cut(' ')
+  Codec {
+    payload_type,
+    encoding: parse_encoding(encoding) else panic("bad encoding"),
+    parameters: parse_parameters(parameters else "") else panic("bad parameters"),
+  }
+}
+
+fn answer_to(offered: Str, local: Str) -> Text? {
+  answer_parameters(sample(96, offered), sample(120, local))
+}
+
+test answer_to {
+  "VP8/90000", "vp8/90000"                               => some("")
+  "VP8/90000", "VP9/90000"                               => none
+  "PCMU/8000/1", "PCMU/8000"                             => some("")
+  "L16/44100/2", "L16/44100"                             => none
+  "CN/8000", "CN/16000"                                  => none
+  "opus/48000/2 stereo=1", "opus/48000/2 useinbandfec=1" => some("useinbandfec=1")
+  "VP9/90000", "VP9/90000 profile-id=0"                  => some("profile-id=0")
+  "VP9/90000 profile-id=2", "VP9/90000"                  => none
+  "AV1/90000 level-idx=5;profile=0", "AV1/90000"         => some("")
+  "AV1/90000 profile=1", "AV1/90000 profile=0"           => none
+  "G729/8000", "G729/8000 annexb=yes"                    => some("annexb=yes")
+  "G729/8000 annexb=no", "G729/8000"                     => none
+}
+
+test "an unknown encoding needs the same parameters, in any order" {
+  expect answer_to("AMR/8000 octet-align=1; crc=1", "AMR/8000 crc=1;octet-align=1")
+    == "crc=1;octet-align=1"
+  expect answer_to("AMR/8000 octet-align=1", "AMR/8000") is none
+  expect answer_to("AMR/8000", "AMR/8000 octet-align=1") is none
+}
