@@ -1,6 +1,7 @@
 // Reads a media format, and decides whether two sides mean the same one. Payload numbers play no
 // part in that, since each side picks its own.
 
+import ./h264
 import ./sdp
 
 pub type PayloadType = u8 where it <= 127
@@ -46,6 +47,13 @@ pub fn parse_parameters(text: Str) -> Parameters? {
 // Names and values are both in lower case.
 pub fn Parameters.get(self, name: Str) -> Str? { try @values.get(name) }
 
+// Returns the text with a new value for one parameter, which comes last.
+pub fn Parameters.text_with(self, name: Str, value: Str) -> Text {
+  others = @text.split(';')
+    .filter(part => not part.is_blank() and not part.cut('=').0.trim().equals_no_case_ascii(name))
+  if others.is_empty() { "{name}={value}" } else { "{others.join(";")};{name}={value}" }
+}
+
 // A parameter that changes what's in the packets, so that both sides need the same value.
 data Defining { name: Str, default: Str }
 
@@ -58,6 +66,13 @@ fn defining_parameters(encoding: Encoding) -> List<Defining>? {
     "g729" => [Defining { name: "annexb", default: "yes" }]
     "vp9" => [Defining { name: "profile-id", default: "0" }]
     "av1" => [Defining { name: "profile", default: "0" }]
+    "h264" => [Defining { name: "packetization-mode", default: "0" }]
+    "h265" => [
+      Defining { name: "profile-space", default: "0" },
+      Defining { name: "profile-id", default: "1" },
+      Defining { name: "tier-flag", default: "0" },
+      Defining { name: "tx-mode", default: "srst" },
+    ]
     else => none
   }
 }
@@ -81,5 +96,24 @@ pub fn answer_parameters(offered: Codec, local: Codec) -> Text? {
     }
   }
 
+  if offered.encoding.is_named("h264") { return answer_h264(theirs, ours) }
+  if offered.encoding.is_named("h265") { return answer_h265(theirs, ours) }
   ours.text
+}
+
+fn answer_h264(theirs: Parameters, ours: Parameters) -> Text? {
+  offered = try h264.parse(theirs.get("profile-level-id") else h264.default_profile_level)
+  local = try h264.parse(ours.get("profile-level-id") else h264.default_profile_level)
+  allows_asymmetry =
+    theirs.get("level-asymmetry-allowed") == "1" and ours.get("level-asymmetry-allowed") == "1"
+  agreed = try h264.agree(offered, local, allows_asymmetry)
+  ours.text_with("profile-level-id", agreed.to_hex())
+}
+
+// An answer may lower the level, but not raise it (RFC 7798, section 7.2.2).
+fn answer_h265(theirs: Parameters, ours: Parameters) -> Text? {
+  default_level = "93"
+  offered = try sdp.number(theirs.get("level-id") else default_level)
+  local = try sdp.number(ours.get("level-id") else default_level)
+  ours.text_with("level-id", "{min(offered, local)}")
 }

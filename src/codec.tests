@@ -63,3 +63,36 @@ test "an unknown encoding needs the same parameters, in any order" {
   expect answer_to("AMR/8000 octet-align=1", "AMR/8000") is none
   expect answer_to("AMR/8000", "AMR/8000 octet-align=1") is none
 }
+
+fn h264_answer(offered: Str, local: Str) -> Text? {
+  answer_to("H264/90000 {offered}", "H264/90000 {local}")
+}
+
+test h264_answer {
+  "", ""                               => some("profile-level-id=42000a")
+  "", "profile-level-id=42e01f"        => none
+  "packetization-mode=1", ""           => none
+  "packetization-mode=0", "max-br=500" => some("max-br=500;profile-level-id=42000a")
+  "profile-level-id=42e00d", "Profile-Level-Id=42e01f;" => some("profile-level-id=42e00d")
+  "profile-level-id=nonsense", ""      => none
+}
+
+test "H.264's level may go up only if both sides allow asymmetry" {
+  (low, high, allowed) =
+    ("profile-level-id=42e00d", "profile-level-id=42e01f", "level-asymmetry-allowed=1")
+  expect h264_answer("{allowed};{low}", "{allowed};{high}") == "{allowed};{high}"
+  expect h264_answer(low, "{allowed};{high}") == "{allowed};{low}"
+  expect h264_answer("{allowed};{low}", high) == low
+}
+
+fn h265_answer(offered: Str, local: Str) -> Text? {
+  answer_to("H265/90000 {offered}", "H265/90000 {local}")
+}
+
+test h265_answer {
+  "level-id=180;profile-id=1;tier-flag=0;tx-mode=SRST", "" => some("level-id=93")
+  "level-id=90", "level-id=120"                            => some("level-id=90")
+  "profile-id=2", ""                                       => none
+  "", "tier-flag=1"                                        => none
+  "level-id=high", ""                                      => none
+}
