@@ -14,9 +14,17 @@ pub type Parameters { pub readonly text: Text, values: Map<Text, Text> }
 
 pub data Codec { payload_type: PayloadType, encoding: Encoding, parameters: Parameters }
 
+pub fn Codec.parse(payload_type: PayloadType, encoding: Str, parameters: Str) -> Codec? {
+  Codec {
+    payload_type,
+    encoding: try parse_encoding(encoding),
+    parameters: try parse_parameters(parameters),
+  }
+}
+
 pub fn parse_payload_type(text: Str) -> PayloadType? { PayloadType.of(try sdp.number(text)) }
 
-pub fn parse_encoding(text: Str) -> Encoding? {
+fn parse_encoding(text: Str) -> Encoding? {
   (name, numbers) = text.cut('/')
   (rate, count) = (try numbers).cut('/')
   clock_rate = try u32.of(try sdp.number(rate))
@@ -32,7 +40,7 @@ pub fn Encoding.is_same_as(self, other: Encoding) -> Bool {
 }
 
 // Returns none if a parameter has two different values, since the two sides might pick differently.
-pub fn parse_parameters(text: Str) -> Parameters? {
+fn parse_parameters(text: Str) -> Parameters? {
   var values = Map<Text, Text>()
   for part in text.split(';') {
     if part.is_blank() { continue }

@@ -31,11 +31,7 @@ expect parse_parameters("apt=96;APT=98") is none
 // Reads a format such as "VP9/90000 profile-id=2".
 fn sample(payload_type: PayloadType, text: Str) -> Codec {
   (encoding, parameters) = text.cut(' ')
-  Codec {
-    payload_type,
-    encoding: parse_encoding(encoding) else panic("bad encoding"),
-    parameters: parse_parameters(parameters else "") else panic("bad parameters"),
-  }
+  Codec.parse(payload_type, encoding, parameters else "") else panic("bad sample")
 }
 
 fn answer_to(offered: Str, local: Str) -> Text? {

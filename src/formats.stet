@@ -1,0 +1,148 @@
+// Decides which of a section's formats to use.
+
+import ./codec { Codec, Encoding, PayloadType }
+import ./sdp
+
+// A format that the server can handle, under its own number.
+pub data LocalFormat { codec: Codec, feedback: List<Text> }
+
+// A format that both sides can handle.
+pub data AgreedFormat {
+  // The number that's in the packets, in both directions. It's the offer's.
+  payload_type: PayloadType,
+  // The number that the server gave this format in its capabilities.
+  local_payload_type: PayloadType,
+  encoding: Encoding,
+  // The answer's parameters, which say what the server will receive.
+  parameters: Text,
+  // The offer's parameters, which say what the other side will receive.
+  remote_parameters: Text,
+  // The RTCP feedback that both sides support, such as "nack pli".
+  feedback: List<Text>,
+}
+
+// Why a format was left out of the answer.
+pub table DropReason | message: Str {
+  malformed          | "its number, rtpmap or fmtp can't be read"
+  undescribed        | "it has no rtpmap"
+  unsupported        | "the server doesn't have this encoding"
+  parameters_differ  | "the server has this encoding, but with other parameters"
+}
+
+// A format that was left out, as the offer's m= line spells it.
+pub data DroppedFormat { format: Text, reason: DropReason }
+
+pub data Selection { agreed: List<AgreedFormat> = [], dropped: List<DroppedFormat> = [] }
+
+// The agreed formats are in the offer's order, which is its order of preference.
+pub fn select(section: sdp.Section, local_formats: [LocalFormat]) -> Selection {
+  lines = FormatLines.of(section)
+  var selection = Selection {}, seen = Set<Str>()
+  for format in section.formats {
+    if seen.has(format) { continue }
+    seen.add(format)
+
+    agreed = agree(lines.codec(format), lines, local_formats) catch reason {
+      selection.dropped.push(DroppedFormat { format, reason })
+      continue
+    }
+
+    selection.agreed.push(agreed)
+  }
+
+  selection
+}
+
+fn agree(offered: Codec, lines: FormatLines, local_formats: [LocalFormat]) -> AgreedFormat
+    fails DropReason {
+  for local in local_formats {
+    parameters = codec.answer_parameters(offered, local.codec) else continue
+    return AgreedFormat {
+      payload_type: offered.payload_type,
+      local_payload_type: local.codec.payload_type,
+      encoding: offered.encoding,
+      parameters,
+      remote_parameters: offered.parameters.text,
+      feedback: local.feedback.filter(kind => lines.offers_feedback(offered.payload_type, kind)),
+    }
+  }
+
+  has_encoding = local_formats.any(local => local.codec.encoding.is_same_as(offered.encoding))
+  fail if has_encoding { DropReason.parameters_differ } else { DropReason.unsupported }
+}
+
+// A section's lines about its formats, by the word that each begins with.
+type FormatLines {
+  encodings: Map<Text, List<Text>> = Map(),
+  parameters: Map<Text, List<Text>> = Map(),
+  feedback: Set<Text> = Set(),
+}
+
+fn FormatLines.of(section: sdp.Section) -> FormatLines {
+  var lines = FormatLines {}
+  for attribute in section.attributes {
+    [format, rest] = attribute.value.words_n(2) else continue
+    match attribute.name[..] {
+      "rtpmap" => lines.encodings.get_or_insert(format, []).push(rest)
+      "fmtp" => lines.parameters.get_or_insert(format, []).push(rest)
+      "rtcp-fb" => lines.feedback.add(feedback_key(format, rest))
+      else => {}
+    }
+  }
+
+  lines
+}
+
+fn feedback_key(format: Str, kind: Str) -> Text {
+  "{format} {kind.words().list().join(" ").lower_ascii()}"
+}
+
+fn FormatLines.offers_feedback(self, payload_type: PayloadType, kind: Str) -> Bool {
+  @feedback.has(feedback_key("{payload_type}", kind)) or @feedback.has(feedback_key("*", kind))
+}
+
+fn FormatLines.codec(self, format: Str) -> Codec fails DropReason {
+  payload_type = codec.parse_payload_type(format) else fail DropReason.malformed
+
+  // Lines are found by spelling, so a second spelling such as 096 could give 96 a second meaning.
+  if format != "{payload_type}" { fail :malformed }
+
+  encoding = if @encodings.get(format) is some(written) and written is [first, ..] {
+    if written.any(other => not other.equals_no_case_ascii(first)) { fail :malformed }
+    first[..]
+  } else {
+    static_encoding(payload_type) else fail DropReason.undescribed
+  }
+
+  parameters = @parameters.get(format).map(lines => lines.join(";")) else ""
+  Codec.parse(payload_type, encoding, parameters) else fail DropReason.malformed
+}
+
+// The numbers that need no rtpmap (RFC 3551, section 6).
+table static_encoding(payload_type: PayloadType) -> Str? {
+  0    => "PCMU/8000"
+  3    => "GSM/8000"
+  4    => "G723/8000"
+  5    => "DVI4/8000"
+  6    => "DVI4/16000"
+  7    => "LPC/8000"
+  8    => "PCMA/8000"
+  9    => "G722/8000"
+  10   => "L16/44100/2"
+  11   => "L16/44100"
+  12   => "QCELP/8000"
+  13   => "CN/8000"
+  14   => "MPA/90000"
+  15   => "G728/8000"
+  16   => "DVI4/11025"
+  17   => "DVI4/22050"
+  18   => "G729/8000"
+  25   => "CelB/90000"
+  26   => "JPEG/90000"
+  28   => "nv/90000"
+  31   => "H261/90000"
+  32   => "MPV/90000"
+  33   => "MP2T/90000"
+  34   => "H263/90000"
+  else => none
+}
