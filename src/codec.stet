@@ -12,14 +12,37 @@ pub data Encoding { name: Text, clock_rate: u32, channels: u8 }
 // What an a=fmtp line says of a format, as in minptime=10;useinbandfec=1.
 pub type Parameters { pub readonly text: Text, values: Map<Text, Text> }
 
-pub data Codec { payload_type: PayloadType, encoding: Encoding, parameters: Parameters }
+// A format can only be built on formats from an earlier layer. So a retransmission format (rtx, RFC
+// 4588) may repair a redundancy format (red, RFC 2198), but not another of its own kind.
+pub type Layer = plain | redundancy | retransmission
 
-pub fn Codec.parse(payload_type: PayloadType, encoding: Str, parameters: Str) -> Codec? {
-  Codec {
-    payload_type,
-    encoding: try parse_encoding(encoding),
-    parameters: try parse_parameters(parameters),
+pub data Codec {
+  payload_type: PayloadType,
+  encoding: Encoding,
+  parameters: Parameters,
+  // The formats whose packets this one repeats, by the same side's numbers.
+  originals: List<PayloadType>,
+}
+
+pub fn Codec.parse(payload_type: PayloadType, rtpmap: Str, fmtp: Str) -> Codec? {
+  encoding = try parse_encoding(rtpmap)
+  parameters = try parse_parameters(fmtp)
+  var originals = List<PayloadType>()
+  match encoding.layer() {
+    :plain => {}
+    :retransmission => originals.push(try parse_payload_type(try parameters.get("apt")))
+    // For audio this is a list such as 111/111. For video it's usually left out.
+    :redundancy => if not fmtp.is_blank() {
+      for part in fmtp.split('/') { originals.push(try parse_payload_type(part.trim())) }
+    }
   }
+
+  Codec { payload_type, encoding, parameters, originals }
+}
+
+// Whether this format may repeat the packets of one with that encoding.
+pub fn Codec.can_repeat(self, original: Encoding) -> Bool {
+  Int(original.layer()) < Int(@encoding.layer()) and original.clock_rate == @encoding.clock_rate
 }
 
 pub fn parse_payload_type(text: Str) -> PayloadType? { PayloadType.of(try sdp.number(text)) }
@@ -34,6 +57,10 @@ fn parse_encoding(text: Str) -> Encoding? {
 }
 
 pub fn Encoding.is_named(self, name: Str) -> Bool { @name.equals_no_case_ascii(name) }
+
+pub fn Encoding.layer(self) -> Layer {
+  if @is_named("rtx") { :retransmission } else if @is_named("red") { :redundancy } else { :plain }
+}
 
 pub fn Encoding.is_same_as(self, other: Encoding) -> Bool {
   @is_named(other.name) and @clock_rate == other.clock_rate and @channels == other.channels
@@ -85,12 +112,20 @@ fn defining_parameters(encoding: Encoding) -> List<Defining>? {
   }
 }
 
-// Returns the parameters to answer with, or none if these aren't the same format.
+// Returns the parameters to answer with, or none if these aren't the same format. It doesn't
+// compare their originals, since that depends on what else was agreed.
 pub fn answer_parameters(offered: Codec, local: Codec) -> Text? {
   if not offered.encoding.is_same_as(local.encoding) { return none }
 
   theirs = offered.parameters
   ours = local.parameters
+
+  // These name other formats, and the answer has to do that by the offer's numbers.
+  match (offered.encoding.layer(), offered.originals[..]) {
+    (:retransmission, [original]) => return ours.text_with("apt", "{original}")
+    (:redundancy, originals) => return originals.map(original => "{original}").join("/")
+    else => {}
+  }
 
   // Any parameter of an unknown encoding might be a defining one.
   defining = defining_parameters(offered.encoding) else {

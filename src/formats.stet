@@ -19,6 +19,8 @@ pub data AgreedFormat {
   remote_parameters: Text,
   // The RTCP feedback that both sides support, such as "nack pli".
   feedback: List<Text>,
+  // The numbers of the formats whose packets this one repeats. A retransmission format has one.
+  originals: List<PayloadType>,
 }
 
 // Why a format was left out of the answer.
@@ -27,6 +29,9 @@ pub table DropReason | message: Str {
   undescribed        | "it has no rtpmap"
   unsupported        | "the server doesn't have this encoding"
   parameters_differ  | "the server has this encoding, but with other parameters"
+  original_missing   | "the format that it repairs isn't in the answer"
+  wrong_original     | "it can't repair the format that it names"
+  repair_unsupported | "the server doesn't repair that format in this way"
 }
 
 // A format that was left out, as the offer's m= line spells it.
@@ -37,25 +42,40 @@ pub data Selection { agreed: List<AgreedFormat> = [], dropped: List<DroppedForma
 // The agreed formats are in the offer's order, which is its order of preference.
 pub fn select(section: sdp.Section, local_formats: [LocalFormat]) -> Selection {
   lines = FormatLines.of(section)
-  var selection = Selection {}, seen = Set<Str>()
-  for format in section.formats {
-    if seen.has(format) { continue }
-    seen.add(format)
-
-    agreed = agree(lines.codec(format), lines, local_formats) catch reason {
+  var selection = Selection {}, offered = List<Codec>()
+  for format in Set.of(section.formats) {
+    offered.push(lines.codec(format) catch reason {
       selection.dropped.push(DroppedFormat { format, reason })
+      continue
+    })
+  }
+
+  // An offer may list a format before its original, so originals are settled first.
+  for candidate in offered.sorted_by(each => Int(each.encoding.layer())) {
+    agreed = agree(candidate, selection.agreed, lines, local_formats) catch reason {
+      selection.dropped.push(DroppedFormat { format: "{candidate.payload_type}", reason })
       continue
     }
 
     selection.agreed.push(agreed)
   }
 
+  selection.agreed.sort_by(
+    format => offered.find_where(each => each.payload_type == format.payload_type)
+      else panic("it was offered")
+  )
   selection
 }
 
-fn agree(offered: Codec, lines: FormatLines, local_formats: [LocalFormat]) -> AgreedFormat
-    fails DropReason {
+fn agree(
+  offered: Codec,
+  earlier: [AgreedFormat],
+  lines: FormatLines,
+  local_formats: [LocalFormat],
+) -> AgreedFormat fails DropReason {
+  local_originals = renumber_originals(offered, earlier)
   for local in local_formats {
+    if not local_originals.all(number => local.codec.originals.has(number)) { continue }
     parameters = codec.answer_parameters(offered, local.codec) else continue
     return AgreedFormat {
       payload_type: offered.payload_type,
@@ -64,11 +84,27 @@ fn agree(offered: Codec, lines: FormatLines, local_formats: [LocalFormat]) -> Ag
       parameters,
       remote_parameters: offered.parameters.text,
       feedback: local.feedback.filter(kind => lines.offers_feedback(offered.payload_type, kind)),
+      originals: offered.originals,
     }
   }
 
-  has_encoding = local_formats.any(local => local.codec.encoding.is_same_as(offered.encoding))
-  fail if has_encoding { DropReason.parameters_differ } else { DropReason.unsupported }
+  if not local_formats.any(local => local.codec.encoding.is_same_as(offered.encoding)) {
+    fail :unsupported
+  }
+
+  if offered.originals.is_empty() { fail :parameters_differ }
+  fail :repair_unsupported
+}
+
+// Returns the server's numbers for a format's originals, which all have to be agreed already.
+fn renumber_originals(offered: Codec, earlier: [AgreedFormat]) -> List<PayloadType>
+    fails DropReason {
+  offered.originals.map(number => {
+    original = earlier.first_where(format => format.payload_type == number)
+      else fail DropReason.original_missing
+    if not offered.can_repeat(original.encoding) { fail DropReason.wrong_original }
+    original.local_payload_type
+  })
 }
 
 // A section's lines about its formats, by the word that each begins with.

@@ -72,3 +72,71 @@ test "feedback is what both sides have, for that format or for all" {
   lines = "rtpmap:96 VP8/90000|rtcp-fb:96 NACK  pli|rtcp-fb:* ccm fir|rtcp-fb:97 nack|rtcp-fb:96 goog-remb"
   expect select_from("96", lines, server).agreed[0].feedback == ["nack pli", "ccm fir"]
 }
+
+// This server repairs VP8 and red, but not VP9.
+fn repairing_server() -> List<LocalFormat> {
+  [
+    local(100, "VP8/90000"),
+    local(101, "rtx/90000", "apt=100;rtx-time=500"),
+    local(102, "VP9/90000"),
+    local(103, "red/90000"),
+    local(104, "rtx/90000", "apt=103"),
+  ]
+}
+
+test "a retransmission format names its original by the offer's number, wherever it's listed" {
+  selection = select_from(
+    "97 96",
+    "rtpmap:96 VP8/90000|rtpmap:97 RTX/90000|fmtp:97 apt=96",
+    repairing_server(),
+  )
+  expect selection.numbers() == [(97, 101), (96, 100)]
+  expect selection.agreed[0].parameters == "rtx-time=500;apt=96"
+  expect selection.agreed[0].originals == [96]
+}
+
+test "the server's number for an original means nothing in the offer" {
+  lines = "rtpmap:96 VP8/90000|rtpmap:100 AV1/90000|rtpmap:101 rtx/90000|fmtp:101 apt=100"
+  selection = select_from("96 100 101", lines, repairing_server())
+  expect selection.reasons() == "100 unsupported, 101 original_missing"
+}
+
+// Offers 97 as a retransmission format, beside 96.
+fn repair_drops(original: Str, repair: Str, parameters: Str) -> Text {
+  lines = "rtpmap:96 {original}|rtpmap:97 {repair}|fmtp:97 {parameters}|rtpmap:98 VP8/90000"
+  select_from("97 96", lines, repairing_server()).reasons()
+}
+
+test repair_drops {
+  "VP8/90000", "rtx/90000", "apt=96"       => ""
+  "red/90000", "rtx/90000", "apt=96"       => ""
+  "AV1/90000", "rtx/90000", "apt=96"       => "96 unsupported, 97 original_missing"
+  "VP9/90000", "rtx/90000", "apt=96"       => "97 repair_unsupported"
+  "VP8/90000", "rtx/90000", "apt=97"       => "97 original_missing"
+  "VP8/90000", "rtx/90000", "apt=98"       => "97 original_missing"
+  "VP8/90000", "rtx/48000", "apt=96"       => "97 wrong_original"
+  "VP8/90000", "rtx/90000", "rtx-time=200" => "97 malformed"
+  "VP8/90000", "rtx/90000", "apt=352"      => "97 malformed"
+}
+
+test "a retransmission format can't repair another" {
+  lines =
+    "rtpmap:96 VP8/90000|rtpmap:97 rtx/90000|fmtp:97 apt=96|rtpmap:98 rtx/90000|fmtp:98 apt=97"
+  expect select_from("96 97 98", lines, repairing_server()).reasons() == "98 wrong_original"
+}
+
+test "a redundancy format needs all of its originals, and takes its own repair with it" {
+  server = [
+    local(109, "opus/48000/2"),
+    local(110, "red/48000/2", "109/109"),
+    local(112, "rtx/48000", "apt=110"),
+  ]
+
+  lines = "rtpmap:111 opus/48000/2|rtpmap:63 red/48000/2|rtpmap:62 rtx/48000|fmtp:62 apt=63"
+  kept = select_from("62 63 111", "{lines}|fmtp:63 111/111", server)
+  expect kept.numbers() == [(62, 112), (63, 110), (111, 109)]
+  expect kept.agreed[1].parameters == "111/111"
+
+  lost = select_from("62 63 111 0", "{lines}|fmtp:63 111/0", server)
+  expect lost.reasons() == "0 unsupported, 63 original_missing, 62 original_missing"
+}
