@@ -1,0 +1,158 @@
+// What the server says that it can do. All of it is checked before use, since much of it is copied
+// into the answer.
+
+import ./codec { Codec, PayloadType }
+import ./direction { Direction }
+import ./formats { LocalFormat }
+import ./sdp { Attribute }
+
+// A format that the server can handle.
+pub data Format {
+  // The server's own number, from 0 to 127. It needn't be the one in an offer.
+  payload_type: u8,
+  // As in an rtpmap line, such as "opus/48000/2".
+  encoding: Text,
+  // As in an fmtp line. For rtx and red, name the originals by the server's numbers: "apt=100".
+  parameters: Text = "",
+  // As in rtcp-fb lines, such as "nack pli".
+  feedback: List<Text> = [],
+}
+
+// What the server can do with audio, or with video. With no formats, it refuses that kind.
+pub data Media {
+  // The most that the server will do. With recvonly, it never sends.
+  direction: Direction = :inactive,
+  // An offered format is paired with the first of these that fits it.
+  formats: List<Format> = [],
+}
+
+// A place where the server can receive packets.
+pub data Transport {
+  // An IPv4 or IPv6 address, or a host's name.
+  address: Text,
+  port: u16,
+  // Lines for each section that uses this transport, such as ice-ufrag, fingerprint and candidate.
+  attributes: List<Attribute> = [],
+}
+
+pub data Capabilities {
+  // For the answer's o= line. Keep the id for the whole call, and raise the version for each
+  // answer.
+  session_id: u64 = 0,
+  session_version: u64 = 0,
+  // The protocols to accept, such as "UDP/TLS/RTP/SAVPF". No others are.
+  protocols: List<Text>,
+  audio: Media = Media {},
+  video: Media = Media {},
+  // These are handed out in order, and a section is refused if none is left for it.
+  transports: List<Transport>,
+  // Lines for the top of the answer, such as ice-lite.
+  session_attributes: List<Attribute> = [],
+}
+
+// A mistake in the server's capabilities.
+pub data BadCapabilities { message: Text }
+
+pub data LocalMedia { direction: Direction, formats: List<LocalFormat> }
+
+// Capabilities that have been checked.
+pub type Server {
+  pub readonly capabilities: read Capabilities,
+  pub readonly audio: LocalMedia,
+  pub readonly video: LocalMedia,
+}
+
+pub fn check(capabilities: Capabilities) -> Server fails BadCapabilities {
+  for protocol in capabilities.protocols {
+    if not (sdp.is_protocol(protocol) and protocol.upper_ascii().split('/').has("RTP")) {
+      fail BadCapabilities { message: "{protocol} isn't an RTP protocol" }
+    }
+  }
+
+  for transport in capabilities.transports { check_transport(transport) }
+  for attribute in capabilities.session_attributes { check_attribute(attribute) }
+  Server {
+    capabilities,
+    audio: check_media(capabilities.audio),
+    video: check_media(capabilities.video),
+  }
+}
+
+// Returns what the server can do with a section of this kind, if anything.
+pub fn Server.media(self, kind: Str) -> read LocalMedia? {
+  if kind.equals_no_case_ascii("audio") and not @audio.formats.is_empty() { return @audio }
+  if kind.equals_no_case_ascii("video") and not @video.formats.is_empty() { return @video }
+  none
+}
+
+const host_characters =
+  ascii_set_where(c => c is 'a'..='z' | 'A'..='Z' | '0'..='9' | '.' | ':' | '-')
+
+fn check_transport(transport: Transport) fails BadCapabilities {
+  address = transport.address
+  if address.is_empty() or not address.bytes.all(byte => host_characters.has(byte)) {
+    fail BadCapabilities { message: "\"{address}\" isn't an address" }
+  }
+
+  if transport.port == 0 {
+    fail BadCapabilities { message: "port 0 would mark a section as refused" }
+  }
+
+  for attribute in transport.attributes { check_attribute(attribute) }
+}
+
+// A second copy of one of these could contradict what was agreed.
+const settled_attributes: List<Text> = [
+  "sendrecv", "sendonly", "recvonly", "inactive", "mid", "rtpmap", "fmtp", "rtcp-fb",
+]
+
+fn check_attribute(attribute: Attribute) fails BadCapabilities {
+  if not sdp.is_token(attribute.name) or sdp.has_line_break(attribute.value) {
+    fail BadCapabilities {
+      message: "a={attribute.name} needs a name of one word and a value of one line",
+    }
+  }
+
+  if settled_attributes.has(attribute.name.lower_ascii()) {
+    fail BadCapabilities { message: "a={attribute.name} is for the library to write" }
+  }
+}
+
+fn check_media(media: Media) -> LocalMedia fails BadCapabilities {
+  var checked = List<LocalFormat>()
+  for format in media.formats {
+    if checked.any(earlier => earlier.codec.payload_type == format.payload_type) {
+      fail BadCapabilities { message: "format {format.payload_type} is listed twice" }
+    }
+
+    checked.push(parse_format(format)
+      else fail BadCapabilities { message: "format {format.payload_type} can't be read" })
+  }
+
+  for format in checked {
+    for number in format.codec.originals {
+      if not checked.any(
+        other => other.codec.payload_type == number
+          and format.codec.can_repeat(other.codec.encoding)
+      ) {
+        fail BadCapabilities {
+          message: "format {format.codec.payload_type} can't repair format {number}",
+        }
+      }
+    }
+  }
+
+  LocalMedia { direction: media.direction, formats: checked }
+}
+
+fn parse_format(format: Format) -> LocalFormat? {
+  if sdp.has_line_break(format.parameters) { return none }
+  if format.feedback.any(kind => kind.is_blank() or sdp.has_line_break(kind)) { return none }
+
+  parsed =
+    try Codec.parse(try PayloadType.of(format.payload_type), format.encoding, format.parameters)
+
+  // A format that doesn't fit itself, such as H.264 with a mistyped level, would fit no offer.
+  if codec.answer_parameters(parsed, parsed) is none { return none }
+  LocalFormat { codec: parsed, feedback: format.feedback }
+}
