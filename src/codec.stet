@@ -62,6 +62,12 @@ pub fn Encoding.layer(self) -> Layer {
   if @is_named("rtx") { :retransmission } else if @is_named("red") { :redundancy } else { :plain }
 }
 
+// The others only repair a stream, or add key presses or background noise to it.
+pub fn Encoding.carries_media(self) -> Bool {
+  @layer() == :plain
+    and @name.lower_ascii() is not "ulpfec" | "flexfec" | "flexfec-03" | "telephone-event" | "cn"
+}
+
 pub fn Encoding.is_same_as(self, other: Encoding) -> Bool {
   @is_named(other.name) and @clock_rate == other.clock_rate and @channels == other.channels
 }
