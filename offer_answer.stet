@@ -1,1 +1,42 @@
 // Answers a call's SDP offer.
+
+import ./src/capabilities { BadCapabilities, Capabilities }
+import ./src/connection { Connection }
+import ./src/formats { DropReason }
+import ./src/negotiation { Refusal, Section }
+import ./src/sdp { BadOffer }
+import ./src/writer
+
+pub data Answer {
+  // The SDP to send back.
+  text: Text,
+  // One for each of the offer's media sections, in the same order.
+  sections: List<Section>,
+  connections: List<Connection>,
+}
+
+// Why there's no answer.
+pub type Problem = bad_offer(BadOffer) | bad_capabilities(BadCapabilities)
+
+// Answers an offer. An offer that has nothing acceptable still gets an answer, which refuses every
+// section. The offer is taken as bytes, since it comes from outside and needn't be valid UTF-8.
+export fn negotiate(offer: [u8], given: Capabilities) -> Answer fails Problem {
+  server = capabilities.check(given) catch bad { fail Problem.bad_capabilities(bad) }
+  offer_text = offer.utf8_lossy()
+  parsed = sdp.parse(offer_text) catch bad { fail Problem.bad_offer(bad) }
+  agreement = negotiation.settle(parsed, server)
+  text = writer.write(parsed, given, agreement)
+  Answer { text, sections: agreement.sections, connections: agreement.connections }
+}
+
+// These three put a reason into words, for a log.
+export fn explain_problem(problem: Problem) -> Text {
+  match problem {
+    :bad_offer(bad) => "line {bad.line_number} of the offer: {bad.flaw.message}"
+    :bad_capabilities(bad) => "the server's capabilities: {bad.message}"
+  }
+}
+
+export fn explain_refusal(refusal: Refusal) -> Text { refusal.message }
+
+export fn explain_drop(reason: DropReason) -> Text { reason.message }
