@@ -1,0 +1,119 @@
+// Tests what crosses between C++ and the library. The rules of negotiation are tested beside their
+// code.
+#include <cstdlib>
+#include <iostream>
+#include <thread>
+#include <vector>
+
+#include "demo_server.hpp"
+
+#define CHECK(condition)                                                       \
+  do {                                                                         \
+    if (!(condition)) {                                                        \
+      std::cerr << __FILE__ << ":" << __LINE__ << ": failed: " #condition "\n"; \
+      std::exit(1);                                                            \
+    }                                                                          \
+  } while (false)
+
+namespace {
+
+const std::string offer =
+    "v=0\r\no=- 1 1 IN IP4 192.0.2.1\r\ns=caf\xe9\r\nc=IN IP4 192.0.2.1\r\nt=0 0\r\na=sendonly\r\n"
+    "m=audio 4000 RTP/AVP 8\r\n"
+    "m=video 4002 RTP/AVP 96 97 98 99\r\na=mid:camera\r\n"
+    "a=rtpmap:96 VP8/90000\r\na=rtpmap:97 rtx/90000\r\na=fmtp:97 apt=96\r\n"
+    "a=rtpmap:98 AV1/90000\r\na=rtpmap:99 rtx/90000\r\na=fmtp:99 apt=98\r\n";
+
+template <class Error>
+std::string message_of(std::string_view text, const sdp_Capabilities &server) {
+  try {
+    sdp::negotiate(text, server);
+  } catch (const Error &error) {
+    return error.what();
+  }
+  return "";
+}
+
+void reads_streams_and_reasons() {
+  sdp::Answer answer = sdp::negotiate(offer, demo_server());
+  auto sections = sdp::items(answer->sections);
+  CHECK(sections.size() == 2);
+  CHECK(sections[0].outcome.kind == sdp_Outcome_refused);
+  CHECK(sections[0].outcome.refused == sdp_Refusal_no_common_format);
+  CHECK(!sections[0].mid.is_some && sdp::view(sections[1].mid.value) == "camera");
+
+  CHECK(sections[1].outcome.kind == sdp_Outcome_accepted);
+  const sdp_Stream &video = sections[1].outcome.accepted;
+  CHECK(video.direction == sdp_Direction_recvonly);
+  CHECK(sdp::items(answer->connections)[video.connection].remote_port == 4002);
+
+  auto formats = sdp::items(video.formats);
+  CHECK(formats.size() == 2);
+  CHECK(formats[0].payload_type == 96 && formats[0].local_payload_type == 120);
+  CHECK(formats[1].originals.size == 1 && formats[1].originals.data[0] == 96);
+
+  auto dropped = sdp::items(sections[1].dropped);
+  CHECK(dropped.size() == 2 && sdp::view(dropped[1].format) == "99");
+  CHECK(sdp::explain_drop(dropped[1].reason) == "the format that it repairs isn't in the answer");
+}
+
+void an_answer_outlives_its_inputs() {
+  std::vector<sdp::Answer> answers;
+  for (int call = 0; call < 10; call++) {
+    std::string address = "media-" + std::to_string(call) + ".a-long-name.example";
+    std::vector<sdp_Transport> transports{{sdp::text(address), 6000, {}}};
+    sdp_Capabilities server = demo_server();
+    server.transports = sdp::list(transports);
+    answers.push_back(sdp::negotiate(std::string(offer), server));
+  }
+  CHECK(sdp::view(answers[3]->text).find("c=IN IP4 media-3.a-long") != std::string_view::npos);
+  CHECK(sdp::view(answers[3]->connections.data[0].remote_address) == "192.0.2.1");
+}
+
+void mistakes_are_exceptions() {
+  CHECK(message_of<sdp::BadOffer>({}, demo_server()) ==
+        "line 1 of the offer: an offer has to begin with v=0");
+
+  sdp_Transport transports[] = {{sdp::text("192.0.2.9"), 0, {}}};
+  sdp_Capabilities server = demo_server();
+  server.transports = sdp::list(transports);
+  CHECK(message_of<sdp::BadCapabilities>(offer, server) ==
+        "the server's capabilities: port 0 would mark a section as refused");
+
+  transports[0] = {sdp::text("\xff"), 9, {}};
+  CHECK(!message_of<sdp::Stopped>(offer, server).empty());
+  reads_streams_and_reasons();
+}
+
+void empty_capabilities_refuse_everything() {
+  sdp::Answer answer = sdp::negotiate(offer, sdp_Capabilities{});
+  CHECK(answer->sections.size == 2);
+  for (const sdp_Section &section : sdp::items(answer->sections)) {
+    CHECK(section.outcome.kind == sdp_Outcome_refused);
+    CHECK(section.outcome.refused == sdp_Refusal_unsupported_kind);
+  }
+}
+
+void threads_share_capabilities() {
+  const sdp_Capabilities server = demo_server();
+  const sdp::Answer expected = sdp::negotiate(offer, server);
+  std::vector<std::jthread> threads;
+  for (int thread = 0; thread < 4; thread++) {
+    threads.emplace_back([&] {
+      for (int call = 0; call < 500; call++) {
+        CHECK(sdp::view(sdp::negotiate(offer, server)->text) == sdp::view(expected->text));
+        CHECK(!message_of<sdp::BadOffer>("v=1", server).empty());
+      }
+    });
+  }
+}
+
+}  // namespace
+
+int main() {
+  reads_streams_and_reasons();
+  an_answer_outlives_its_inputs();
+  mistakes_are_exceptions();
+  empty_capabilities_refuse_everything();
+  threads_share_capabilities();
+}
