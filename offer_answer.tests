@@ -92,3 +92,12 @@ test "a problem says whose mistake it was" {
   expect problem_with("v=0", Capabilities { ..samples.server(), protocols: ["udp"] })
     == "the server's capabilities: udp isn't an RTP protocol"
 }
+
+test "a bundle is answered with its accepted sections, on one port" {
+  sections =
+    ["8|a=mid:a", "0|a=mid:b|a=rtcp-mux", "0|a=mid:c"].map(rest => "m=audio 9 RTP/AVP {rest}")
+  text =
+    negotiate(samples.offer("a=group:BUNDLE a b c|{sections.join("|")}"), samples.server()).text
+  expect text.contains("t=0 0\r\na=group:BUNDLE b c\r\nm=audio 0 ")
+  expect text.count("m=audio 5000 ") == 2 and text.count("a=rtcp-mux\r\n") == 2
+}

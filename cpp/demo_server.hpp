@@ -42,6 +42,7 @@ inline sdp_Capabilities demo_server() {
   server.audio.formats = list(audio);
   server.video.direction = sdp_Direction_sendrecv;
   server.video.formats = list(video);
+  server.multiplexing = sdp_Multiplexing_bundle;
   server.transports = list(transports);
   return server;
 }

@@ -35,6 +35,10 @@ pub data Transport {
   attributes: List<Attribute> = [],
 }
 
+// What the server can take on one port: just one stream's RTP, its RTCP too (rtcp-mux), or those of
+// several streams (BUNDLE).
+pub type Multiplexing = separate | rtcp | bundle
+
 pub data Capabilities {
   // For the answer's o= line. Keep the id for the whole call, and raise the version for each
   // answer.
@@ -44,7 +48,9 @@ pub data Capabilities {
   protocols: List<Text>,
   audio: Media = Media {},
   video: Media = Media {},
-  // These are handed out in order, and a section is refused if none is left for it.
+  multiplexing: Multiplexing = :separate,
+  // These are handed out in order, one for each bundle or lone section. The sections that are left
+  // without one are refused.
   transports: List<Transport>,
   // Lines for the top of the answer, such as ice-lite.
   session_attributes: List<Attribute> = [],
@@ -103,7 +109,8 @@ fn check_transport(transport: Transport) fails BadCapabilities {
 
 // A second copy of one of these could contradict what was agreed.
 const settled_attributes: List<Text> = [
-  "sendrecv", "sendonly", "recvonly", "inactive", "mid", "rtpmap", "fmtp", "rtcp-fb",
+  "sendrecv", "sendonly", "recvonly", "inactive", "mid", "rtpmap", "fmtp", "rtcp-fb", "rtcp-mux",
+  "bundle-only",
 ]
 
 fn check_attribute(attribute: Attribute) fails BadCapabilities {
@@ -113,7 +120,9 @@ fn check_attribute(attribute: Attribute) fails BadCapabilities {
     }
   }
 
-  if settled_attributes.has(attribute.name.lower_ascii()) {
+  name = attribute.name.lower_ascii()
+  is_bundle = name == "group" and attribute.value.trim().upper_ascii().starts_with("BUNDLE")
+  if is_bundle or settled_attributes.has(name) {
     fail BadCapabilities { message: "a={attribute.name} is for the library to write" }
   }
 }

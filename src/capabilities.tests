@@ -52,6 +52,8 @@ test "feedback has to be one line" {
 test "the server's own lines can't add a section or change what's agreed" {
   (name, value, message) = each(
     ("ice-lite", "", ""),
+    ("group", "LS 0 1", ""),
+    ("group", "BUNDLE 0 1", "a=group is for the library to write"),
     ("SendRecv", "", "a=SendRecv is for the library to write"),
     ("rtpmap:9", "x", "a=rtpmap:9 needs a name of one word and a value of one line"),
     ("tool", "x\nm=audio", "a=tool needs a name of one word and a value of one line"),

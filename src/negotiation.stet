@@ -1,6 +1,7 @@
 // Accepts or refuses each section of an offer (RFC 3264, section 6).
 
-import ./capabilities { Server }
+import ./bundle { Bundles }
+import ./capabilities { Capabilities, Server }
 import ./connection { Connection }
 import ./direction { Direction }
 import ./formats { AgreedFormat, DroppedFormat, Selection }
@@ -14,6 +15,8 @@ pub table Refusal      | message: Str {
   no_address           | "it has no address"
   unsupported_address  | "it isn't for a single IP address and port"
   no_common_format     | "the two sides have no format in common that carries media"
+  needs_rtcp_mux       | "it needs RTCP on the same port as RTP, which the server can't do"
+  needs_bundle         | "it has no port of its own, and there's no bundle for it to join"
   no_transport         | "the server has no transport left for it"
 }
 
@@ -43,22 +46,28 @@ pub data Section {
 pub data Agreement { sections: List<Section>, connections: List<Connection> }
 
 pub fn settle(offer: sdp.Offer, server: Server) -> Agreement {
+  given = server.capabilities
   session_direction = direction.stated_in(offer.attributes) else :sendrecv
-  var sections = List<Section>(), connections = List<Connection>()
-  for offered in offer.sections {
-    Review { refusal, local_direction, selection } = review(offered, server)
-    outcome: Outcome = if refusal is some(reason) {
-      :refused(reason)
-    } else if connections.size == server.capabilities.transports.size {
-      :refused(:no_transport)
-    } else {
-      connections.push(connection.to(offered))
+  reviews = offer.sections.map(offered => Review.of(offered, server))
+  bundles = if given.multiplexing == :bundle {
+    Bundles.plan(offer, position => reviews[position].refusal is none)
+  } else {
+    Bundles.empty()
+  }
+
+  var sections = List<Section>(), network = Network {}
+  for position, review in take reviews {
+    offered = offer.sections[position]
+    outcome: Outcome = {
+      if review.refusal is some(reason) { fail reason }
       offered_direction = direction.stated_in(offered.attributes) else session_direction
       :accepted(Stream {
-        connection: connections.size - 1,
-        direction: direction.answer(offered_direction, local_direction),
-        formats: selection.agreed,
+        connection: network.connect(bundles.carrier_of(position), offer, bundles, given),
+        direction: direction.answer(offered_direction, review.local_direction),
+        formats: review.selection.agreed,
       })
+    } catch reason {
+      :refused(reason)
     }
 
     sections.push(Section {
@@ -66,11 +75,34 @@ pub fn settle(offer: sdp.Offer, server: Server) -> Agreement {
       protocol: offered.protocol,
       mid: offered.mid,
       outcome,
-      dropped: selection.dropped,
+      dropped: review.selection.dropped,
     })
   }
 
-  Agreement { sections, connections }
+  Agreement { sections, connections: network.connections }
+}
+
+// The connections that have been handed out so far.
+type Network { connections: List<Connection> = [], by_carrier: Map<Size, Size> = Map() }
+
+// Returns the index of the connection to the section at that position, and adds it if it's new.
+fn Network.connect(
+  edit self,
+  position: Size,
+  offer: sdp.Offer,
+  bundles: Bundles,
+  given: Capabilities,
+) -> Size fails Refusal {
+  if @by_carrier.get(position) is some(index) { return index }
+
+  carrier = offer.sections[position]
+  if carrier.port == 0 { fail :needs_bundle }
+  index = @connections.size
+  if index >= given.transports.size { fail :no_transport }
+
+  @connections.push(connection.to(carrier, bundles.mids_of(position), given))
+  @by_carrier[position] = index
+  index
 }
 
 // What can be decided about a section without looking at the others.
@@ -80,8 +112,8 @@ data Review {
   selection: Selection = Selection {},
 }
 
-fn review(offered: sdp.Section, server: Server) -> Review {
-  if offered.port == 0 { return Review { refusal: :disabled } }
+fn Review.of(offered: sdp.Section, server: Server) -> Review {
+  if offered.port == 0 and not offered.has("bundle-only") { return Review { refusal: :disabled } }
   local = server.media(offered.kind) else return Review { refusal: :unsupported_kind }
   if not server.capabilities.protocols.any(
     protocol => protocol.equals_no_case_ascii(offered.protocol)
@@ -90,6 +122,9 @@ fn review(offered: sdp.Section, server: Server) -> Review {
   }
 
   if address_refusal(offered) is some(refusal) { return Review { refusal } }
+  if server.capabilities.multiplexing == :separate and offered.has("rtcp-mux-only") {
+    return Review { refusal: :needs_rtcp_mux }
+  }
 
   selection = formats.select(offered, local.formats)
   has_media = selection.agreed.any(format => format.encoding.carries_media())
@@ -102,6 +137,7 @@ fn review(offered: sdp.Section, server: Server) -> Review {
 
 // Multicast has rules of its own, under which directions mean something else.
 fn address_refusal(offered: sdp.Section) -> Refusal? {
+  if offered.port == 0 { return none }  // It's bundle-only, so it'll use another's address.
   address = offered.address else return :no_address
   if address.is_unicast and not offered.has_port_range { none } else { :unsupported_address }
 }

@@ -1,4 +1,3 @@
-import ./capabilities { Capabilities }
 import ./samples
 
 const audio = "m=audio 4000 RTP/AVP 0"
@@ -61,4 +60,66 @@ test "only accepted sections use up transports" {
   expect agreement.sections[2].outcome is :accepted(Stream { connection: 1, .. })
   expect agreement.connections.map(each => "{each.remote_address} {each.remote_port}")
     == ["192.0.2.1 4000", "::2 6"]
+}
+
+// Sections that bundles can be made of, each named by its mid.
+fn section_named(mid: Str) -> Text {
+  lines = match mid {
+    "a" => "m=audio 1 RTP/AVP 0"
+    "b" => "m=audio 2 RTP/AVP 0"
+    "c" => "m=audio 3 RTP/AVP 0"
+    "alaw" => "m=audio 4 RTP/AVP 8"
+    "secure" => "m=audio 5 UDP/TLS/RTP/SAVPF 0"
+    "only" => "m=audio 0 RTP/AVP 0|a=bundle-only"
+    else => "m=audio 0 RTP/AVP 0"
+  }
+
+  "{lines}|a=mid:{mid}"
+}
+
+// Gives each section's remote port and bundle, or else its reason.
+fn bundled(groups: Str, mids: Str) -> Text {
+  group_lines = groups.split(',').map(group => "a=group:{group}").join("|")
+  agreement = settle_lines("{group_lines}|{mids.words().map(mid => section_named(mid)).join("|")}")
+  agreement.sections
+    .map(section => match section.outcome {
+      :accepted(stream) => {
+        path = agreement.connections[stream.connection]
+        "{path.remote_port}({path.bundled_mids.join(" ")})"
+      }
+      :refused(reason) => "{reason.name}"
+    })
+    .join(" ")
+}
+
+test bundled {
+  "BUNDLE a b c", "a b c"          => "1(a b c) 1(a b c) 1(a b c)"
+  "BUNDLE b a", "a b c"            => "2(b a) 2(b a) 3()"
+  "BUNDLE a,BUNDLE b a c", "a b c" => "1(a) 2(b c) 2(b c)"
+  "BUNDLE gone a a", "a"           => "1(a)"
+  "LS a b", "a b"                  => "1() 2()"
+  "BUNDLE alaw a b", "alaw a b"    => "no_common_format 1(a b) 1(a b)"
+  "BUNDLE a off", "a off"          => "1(a) disabled"
+  "BUNDLE a secure", "a secure"    => "1(a) 5()"
+  "BUNDLE only a", "only a"        => "1(a only) 1(a only)"
+  "BUNDLE alaw only", "alaw only"  => "no_common_format needs_bundle"
+  "BUNDLE c only", "a b only c"    => "1() 2() no_transport no_transport"
+}
+
+test "a server that can't bundle gives each section its own port" {
+  var given = samples.server()
+  given.multiplexing = each(:separate, :rtcp)
+  sections = ["a", "b", "only"].map(mid => section_named(mid)).join("|")
+  agreement = settle_lines("a=group:BUNDLE a b only|{sections}", given)
+  expect agreement.summary() == "sendrecv sendrecv needs_bundle"
+  expect agreement.connections.map(path => path.bundled_mids.size) == [0, 0]
+}
+
+test "RTCP shares a port only if both sides want that" {
+  lines = "{audio}|a=rtcp-mux|a=rtcp-mux-only|{audio}"
+  expect settle_lines(lines).connections.map(path => path.is_rtcp_muxed) == [true, false]
+
+  separate = Capabilities { ..samples.server(), multiplexing: :separate }
+  expect settle_lines(lines, separate).summary() == "needs_rtcp_mux sendrecv"
+  expect not settle_lines("{audio}|a=rtcp-mux", separate).connections[0].is_rtcp_muxed
 }

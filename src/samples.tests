@@ -23,6 +23,7 @@ pub fn server() -> Capabilities {
         Format { payload_type: 81, encoding: "rtx/90000", parameters: "apt=80" },
       ],
     },
+    multiplexing: :bundle,
     transports: [
       Transport { address: "198.51.100.1", port: 5000 },
       Transport { address: "2001:db8::1", port: 5002 },

@@ -21,6 +21,8 @@ pub data Section {
   attributes: List<Attribute> = [],
 }
 
+pub fn Section.has(self, name: Str) -> Bool { @attributes.any(attribute => attribute.name == name) }
+
 pub data Offer {
   // The t=, r= and z= lines, which an answer has to repeat.
   timing: List<Str> = [],

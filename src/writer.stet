@@ -1,6 +1,7 @@
 // Writes what was agreed as SDP.
 
 import ./capabilities { Capabilities, Transport }
+import ./connection { Connection }
 import ./formats { AgreedFormat }
 import ./negotiation { Agreement, Stream }
 import ./sdp { Attribute }
@@ -17,12 +18,21 @@ pub fn write(offer: sdp.Offer, given: Capabilities, agreement: Agreement) -> Tex
   page.line("s=-")
   if offer.timing.is_empty() { page.line("t=0 0") }
   for line in offer.timing { page.line(line) }
+  for path in agreement.connections {
+    if not path.bundled_mids.is_empty() {
+      page.line("a=group:BUNDLE {path.bundled_mids.join(" ")}")
+    }
+  }
+
   page.attributes(given.session_attributes)
 
   for index, section in agreement.sections {
     offered = offer.sections[index]
     match section.outcome {
-      :accepted(stream) => page.accepted(offered, stream, given.transports[stream.connection])
+      :accepted(stream) => {
+        at = stream.connection
+        page.accepted(offered, stream, given.transports[at], agreement.connections[at])
+      }
       :refused(_) => page.refused(offered)
     }
   }
@@ -60,11 +70,18 @@ fn Page.refused(edit self, offered: sdp.Section) {
   @heading(offered, 0, offered.formats.join(" "), no_address)
 }
 
-fn Page.accepted(edit self, offered: sdp.Section, stream: Stream, transport: Transport) {
+fn Page.accepted(
+  edit self,
+  offered: sdp.Section,
+  stream: Stream,
+  transport: Transport,
+  path: Connection,
+) {
   numbers = stream.formats.map(format => "{format.payload_type}").join(" ")
   family = if transport.address.has(':') { "IP6" } else { "IP4" }
   @heading(offered, transport.port, numbers, "IN {family} {transport.address}")
   @attributes(transport.attributes)
+  if path.is_rtcp_muxed { @line("a=rtcp-mux") }
   @line("a={stream.direction.name}")
   for format in stream.formats { @format(format) }
 }
