@@ -24,6 +24,14 @@ export fn negotiate(offer: [u8], given: Capabilities) -> Answer fails Problem {
   server = capabilities.check(given) catch bad { fail Problem.bad_capabilities(bad) }
   offer_text = offer.utf8_lossy()
   parsed = sdp.parse(offer_text) catch bad { fail Problem.bad_offer(bad) }
+  for line in given.section_attributes {
+    if not 0 <= line.section < parsed.sections.size {
+      fail Problem.bad_capabilities(BadCapabilities {
+        message: "the offer has no section {line.section}",
+      })
+    }
+  }
+
   agreement = negotiation.settle(parsed, server)
   text = writer.write(parsed, given, agreement)
   Answer { text, sections: agreement.sections, connections: agreement.connections }

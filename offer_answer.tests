@@ -1,3 +1,4 @@
+import ./src/capabilities { SectionAttribute }
 import ./src/samples
 import ./src/sdp { Attribute }
 
@@ -100,4 +101,29 @@ test "a bundle is answered with its accepted sections, on one port" {
     negotiate(samples.offer("a=group:BUNDLE a b c|{sections.join("|")}"), samples.server()).text
   expect text.contains("t=0 0\r\na=group:BUNDLE b c\r\nm=audio 0 ")
   expect text.count("m=audio 5000 ") == 2 and text.count("a=rtcp-mux\r\n") == 2
+}
+
+test "the server can add a line to one section" {
+  offer = samples.offer("m=audio 9 RTP/AVP 8|m=audio 9 RTP/AVP 0|m=audio 9 RTP/AVP 0")
+  var given = samples.server()
+  for section in [0, 1] {
+    given.section_attributes.push(SectionAttribute {
+      section,
+      attribute: Attribute { name: "ssrc", value: "{section} cname:x" },
+    })
+  }
+
+  text = negotiate(offer, given).text
+  expect text.count("a=ssrc") == 1 and text.contains("a=ssrc:1 cname:x\r\nm=audio 5002")
+
+  given.section_attributes[0].attribute.name = "sendrecv"
+  expect problem_with(offer, given)
+    == "the server's capabilities: a=sendrecv is for the library to write"
+
+  given.section_attributes[0] = SectionAttribute {
+    section: 3,
+    attribute: Attribute { name: "ssrc" },
+  }
+
+  expect problem_with(offer, given) == "the server's capabilities: the offer has no section 3"
 }

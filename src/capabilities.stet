@@ -39,6 +39,16 @@ pub data Transport {
 // several streams (BUNDLE).
 pub type Multiplexing = separate | rtcp | bundle
 
+// In a DTLS handshake, the active side is the client.
+pub type Role = active | passive
+
+// A line for just one section, such as an ssrc or an msid. It's left out if the section is refused.
+pub data SectionAttribute {
+  // The section's position in the offer, from 0.
+  section: Int,
+  attribute: Attribute,
+}
+
 pub data Capabilities {
   // For the answer's o= line. Keep the id for the whole call, and raise the version for each
   // answer.
@@ -52,8 +62,13 @@ pub data Capabilities {
   // These are handed out in order, one for each bundle or lone section. The sections that are left
   // without one are refused.
   transports: List<Transport>,
+  // The role to take when the offer leaves the choice to the server.
+  preferred_dtls_role: Role = :active,
   // Lines for the top of the answer, such as ice-lite.
   session_attributes: List<Attribute> = [],
+  // These never change what's agreed, so the server can negotiate once to see the streams, and then
+  // again with its lines for them.
+  section_attributes: List<SectionAttribute> = [],
 }
 
 // A mistake in the server's capabilities.
@@ -77,6 +92,7 @@ pub fn check(capabilities: Capabilities) -> Server fails BadCapabilities {
 
   for transport in capabilities.transports { check_transport(transport) }
   for attribute in capabilities.session_attributes { check_attribute(attribute) }
+  for line in capabilities.section_attributes { check_attribute(line.attribute) }
   Server {
     capabilities,
     audio: check_media(capabilities.audio),
@@ -110,7 +126,7 @@ fn check_transport(transport: Transport) fails BadCapabilities {
 // A second copy of one of these could contradict what was agreed.
 const settled_attributes: List<Text> = [
   "sendrecv", "sendonly", "recvonly", "inactive", "mid", "rtpmap", "fmtp", "rtcp-fb", "rtcp-mux",
-  "bundle-only",
+  "bundle-only", "setup",
 ]
 
 fn check_attribute(attribute: Attribute) fails BadCapabilities {

@@ -1,7 +1,7 @@
 // Gathers what the server needs to exchange packets with the other side.
 
-import ./capabilities { Capabilities }
-import ./sdp
+import ./capabilities { Capabilities, Role }
+import ./sdp { Attribute }
 
 // A path for packets. Connection n uses the server's transport n.
 pub data Connection {
@@ -11,15 +11,56 @@ pub data Connection {
   is_rtcp_muxed: Bool,
   // The sections that are bundled on it. It's empty if the connection isn't for a bundle.
   bundled_mids: List<Text>,
+  // The server's part in the DTLS handshake, if the offer asks for one.
+  dtls_role: Role?,
+  // The other side's lines for ICE and encryption, with the session's as defaults. Nothing has
+  // checked their values.
+  remote_attributes: List<Attribute>,
 }
 
+// The attributes that describe a connection, and not a stream.
+const attribute_names: List<Text> = [
+  "ice-ufrag", "ice-pwd", "ice-options", "ice-lite", "candidate", "end-of-candidates",
+  "fingerprint", "setup", "tls-id", "crypto", "rtcp",
+]
+
 // The carrier has to have an address.
-pub fn to(carrier: sdp.Section, take bundled_mids: List<Text>, given: Capabilities) -> Connection {
+pub fn to(
+  carrier: sdp.Section,
+  session_attributes: [Attribute],
+  take bundled_mids: List<Text>,
+  given: Capabilities,
+) -> Connection {
   address = carrier.address else panic("a section without an address is refused")
+  remote_attributes = attribute_names.flat_map(name => {
+    source = if carrier.has(name) { carrier.attributes[..] } else { session_attributes }
+    source.filter(attribute => attribute.name == name)
+  })
+
   Connection {
     remote_address: address.host,
     remote_port: carrier.port,
     is_rtcp_muxed: given.multiplexing != :separate and carrier.has("rtcp-mux"),
     bundled_mids,
+    dtls_role: dtls_role(carrier.protocol, remote_attributes, given.preferred_dtls_role),
+    remote_attributes,
+  }
+}
+
+// Whether an offer's a=setup lets a handshake begin.
+pub fn is_usable_setup(setup: Str) -> Bool {
+  setup.lower_ascii() is "active" | "passive" | "actpass"
+}
+
+fn dtls_role(protocol: Str, remote: [Attribute], preferred: Role) -> Role? {
+  if not protocol.upper_ascii().contains("SAVP") or sdp.value_of(remote, "fingerprint") is none {
+    return none
+  }
+
+  // An offer that doesn't say is active (RFC 4145, section 4.1).
+  match (sdp.value_of(remote, "setup") else "active").lower_ascii() {
+    "active" => :passive
+    "passive" => :active
+    else => preferred
   }
 }

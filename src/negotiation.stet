@@ -5,7 +5,7 @@ import ./capabilities { Capabilities, Server }
 import ./connection { Connection }
 import ./direction { Direction }
 import ./formats { AgreedFormat, DroppedFormat, Selection }
-import ./sdp
+import ./sdp { Attribute }
 
 // Why a section was refused.
 pub table Refusal      | message: Str {
@@ -15,6 +15,7 @@ pub table Refusal      | message: Str {
   no_address           | "it has no address"
   unsupported_address  | "it isn't for a single IP address and port"
   no_common_format     | "the two sides have no format in common that carries media"
+  unsupported_setup    | "its a=setup doesn't let a handshake begin"
   needs_rtcp_mux       | "it needs RTCP on the same port as RTP, which the server can't do"
   needs_bundle         | "it has no port of its own, and there's no bundle for it to join"
   no_transport         | "the server has no transport left for it"
@@ -28,6 +29,8 @@ pub data Stream {
   direction: Direction,
   // These are in the offer's order, so the other side prefers the first.
   formats: List<AgreedFormat>,
+  // All the attributes of the offer's section, for the likes of ssrc, msid and ptime.
+  remote_attributes: List<Attribute>,
 }
 
 pub type Outcome = accepted(Stream) | refused(Refusal)
@@ -47,8 +50,8 @@ pub data Agreement { sections: List<Section>, connections: List<Connection> }
 
 pub fn settle(offer: sdp.Offer, server: Server) -> Agreement {
   given = server.capabilities
-  session_direction = direction.stated_in(offer.attributes) else :sendrecv
-  reviews = offer.sections.map(offered => Review.of(offered, server))
+  defaults = Defaults.of(offer)
+  reviews = offer.sections.map(offered => Review.of(offered, defaults, server))
   bundles = if given.multiplexing == :bundle {
     Bundles.plan(offer, position => reviews[position].refusal is none)
   } else {
@@ -60,11 +63,12 @@ pub fn settle(offer: sdp.Offer, server: Server) -> Agreement {
     offered = offer.sections[position]
     outcome: Outcome = {
       if review.refusal is some(reason) { fail reason }
-      offered_direction = direction.stated_in(offered.attributes) else session_direction
+      offered_direction = direction.stated_in(offered.attributes) else defaults.direction
       :accepted(Stream {
         connection: network.connect(bundles.carrier_of(position), offer, bundles, given),
         direction: direction.answer(offered_direction, review.local_direction),
         formats: review.selection.agreed,
+        remote_attributes: offered.attributes,
       })
     } catch reason {
       :refused(reason)
@@ -80,6 +84,17 @@ pub fn settle(offer: sdp.Offer, server: Server) -> Agreement {
   }
 
   Agreement { sections, connections: network.connections }
+}
+
+// What the session's attributes say for the sections that don't say it themselves. Looking through
+// them again for each section would let a large offer take quadratic time.
+data Defaults { direction: Direction, setup: Str? }
+
+fn Defaults.of(offer: sdp.Offer) -> Defaults {
+  Defaults {
+    direction: direction.stated_in(offer.attributes) else :sendrecv,
+    setup: sdp.value_of(offer.attributes, "setup"),
+  }
 }
 
 // The connections that have been handed out so far.
@@ -100,7 +115,7 @@ fn Network.connect(
   index = @connections.size
   if index >= given.transports.size { fail :no_transport }
 
-  @connections.push(connection.to(carrier, bundles.mids_of(position), given))
+  @connections.push(connection.to(carrier, offer.attributes, bundles.mids_of(position), given))
   @by_carrier[position] = index
   index
 }
@@ -112,7 +127,7 @@ data Review {
   selection: Selection = Selection {},
 }
 
-fn Review.of(offered: sdp.Section, server: Server) -> Review {
+fn Review.of(offered: sdp.Section, defaults: Defaults, server: Server) -> Review {
   if offered.port == 0 and not offered.has("bundle-only") { return Review { refusal: :disabled } }
   local = server.media(offered.kind) else return Review { refusal: :unsupported_kind }
   if not server.capabilities.protocols.any(
@@ -122,6 +137,11 @@ fn Review.of(offered: sdp.Section, server: Server) -> Review {
   }
 
   if address_refusal(offered) is some(refusal) { return Review { refusal } }
+  if (sdp.value_of(offered.attributes, "setup") else defaults.setup) is some(setup)
+      and not connection.is_usable_setup(setup) {
+    return Review { refusal: :unsupported_setup }
+  }
+
   if server.capabilities.multiplexing == :separate and offered.has("rtcp-mux-only") {
     return Review { refusal: :needs_rtcp_mux }
   }

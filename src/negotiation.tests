@@ -123,3 +123,31 @@ test "RTCP shares a port only if both sides want that" {
   expect settle_lines(lines, separate).summary() == "needs_rtcp_mux sendrecv"
   expect not settle_lines("{audio}|a=rtcp-mux", separate).connections[0].is_rtcp_muxed
 }
+
+const secure_audio = "m=audio 9 UDP/TLS/RTP/SAVPF 0"
+
+test "a connection has the session's keys, unless its section has its own" {
+  session = "a=fingerprint:one|a=fingerprint:two|a=ice-ufrag:all|a=tool:x"
+  agreement = settle_lines("{session}|{secure_audio}|a=ssrc:1|{secure_audio}|a=fingerprint:own")
+  values =
+    agreement.connections.map(path => path.remote_attributes.map(line => line.value).join(" "))
+  expect values == ["all one two", "all own"]
+  expect agreement.sections[0].outcome is :accepted(stream)
+    and stream.remote_attributes == [Attribute { name: "ssrc", value: "1" }]
+}
+
+fn role(lines: Str, preferred_dtls_role: capabilities.Role) -> capabilities.Role? {
+  given = Capabilities { ..samples.server(), preferred_dtls_role }
+  settle_lines("a=fingerprint:x|{lines}", given).connections[0].dtls_role
+}
+
+test "the server takes the DTLS role that the offer leaves for it" {
+  preferred = each(capabilities.Role.all)
+  expect role("{secure_audio}|a=setup:actpass", preferred) == preferred
+  expect role("a=setup:actpass|{secure_audio}|a=setup:active", preferred) == :passive
+  expect role("a=setup:passive|{secure_audio}", preferred) == :active
+  expect role(secure_audio, preferred) == :passive
+  expect role("{audio}|a=setup:actpass", preferred) is none
+  expect outcomes("a=setup:holdconn|{secure_audio}|{secure_audio}|a=setup:active")
+    == "unsupported_setup sendrecv"
+}

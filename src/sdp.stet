@@ -4,6 +4,11 @@
 // An a= line. The value is empty if it has none, as in a=sendonly.
 pub data Attribute { name: Text, value: Text = "" }
 
+// Returns the value of the first attribute with that name.
+pub fn value_of(attributes: [Attribute], name: Str) -> Str? {
+  (try attributes.first_where(attribute => attribute.name == name)).value
+}
+
 // A c= line.
 pub data Address { host: Str, is_unicast: Bool }
 

@@ -26,12 +26,16 @@ pub fn write(offer: sdp.Offer, given: Capabilities, agreement: Agreement) -> Tex
 
   page.attributes(given.session_attributes)
 
+  section_lines = given.section_attributes.group_by(line => line.section)
   for index, section in agreement.sections {
     offered = offer.sections[index]
     match section.outcome {
       :accepted(stream) => {
         at = stream.connection
         page.accepted(offered, stream, given.transports[at], agreement.connections[at])
+        if section_lines.get(index) is some(lines) {
+          page.attributes(lines.map(line => line.attribute))
+        }
       }
       :refused(_) => page.refused(offered)
     }
@@ -81,6 +85,7 @@ fn Page.accepted(
   family = if transport.address.has(':') { "IP6" } else { "IP4" }
   @heading(offered, transport.port, numbers, "IN {family} {transport.address}")
   @attributes(transport.attributes)
+  if path.dtls_role is some(role) { @line("a=setup:{role.name}") }
   if path.is_rtcp_muxed { @line("a=rtcp-mux") }
   @line("a={stream.direction.name}")
   for format in stream.formats { @format(format) }
