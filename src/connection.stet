@@ -1,12 +1,14 @@
 // Gathers what the server needs to exchange packets with the other side.
 
-import ./capabilities { Capabilities, Role }
+import ./capabilities { Capabilities, Role, Transport }
 import ./sdp { Attribute }
 
 // A path for packets. Connection n uses the server's transport n.
 pub data Connection {
   remote_address: Text,
   remote_port: u16,
+  // The other side gave no address to send to, so send neither RTP nor RTCP.
+  is_on_hold: Bool,
   // Whether RTCP uses the same ports as RTP.
   is_rtcp_muxed: Bool,
   // The sections that are bundled on it. It's empty if the connection isn't for a bundle.
@@ -30,6 +32,7 @@ pub fn to(
   session_attributes: [Attribute],
   take bundled_mids: List<Text>,
   given: Capabilities,
+  transport: Transport,
 ) -> Connection {
   address = carrier.address else panic("a section without an address is refused")
   remote_attributes = attribute_names.flat_map(name => {
@@ -37,14 +40,24 @@ pub fn to(
     source.filter(attribute => attribute.name == name)
   })
 
+  // 0.0.0.0 is the old way to put a call on hold (RFC 3264, section 8.4). But a browser writes it
+  // too, when its real addresses will follow by ICE.
+  uses_ice = has_ice(remote_attributes)
+    and (has_ice(transport.attributes) or has_ice(given.session_attributes))
+
   Connection {
     remote_address: address.host,
     remote_port: carrier.port,
+    is_on_hold: address.is_unspecified() and not uses_ice,
     is_rtcp_muxed: given.multiplexing != :separate and carrier.has("rtcp-mux"),
     bundled_mids,
     dtls_role: dtls_role(carrier.protocol, remote_attributes, given.preferred_dtls_role),
     remote_attributes,
   }
+}
+
+fn has_ice(attributes: [Attribute]) -> Bool {
+  attributes.any(attribute => attribute.name.equals_no_case_ascii("ice-ufrag"))
 }
 
 // Whether an offer's a=setup lets a handshake begin.

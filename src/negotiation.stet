@@ -29,6 +29,8 @@ pub data Stream {
   direction: Direction,
   // These are in the offer's order, so the other side prefers the first.
   formats: List<AgreedFormat>,
+  // The most that the other side wants to receive, in bits per second.
+  max_bitrate: Int?,
   // All the attributes of the offer's section, for the likes of ssrc, msid and ptime.
   remote_attributes: List<Attribute>,
 }
@@ -63,11 +65,13 @@ pub fn settle(offer: sdp.Offer, server: Server) -> Agreement {
     offered = offer.sections[position]
     outcome: Outcome = {
       if review.refusal is some(reason) { fail reason }
-      offered_direction = direction.stated_in(offered.attributes) else defaults.direction
+      index = network.connect(bundles.carrier_of(position), offer, bundles, given)
+      remote = remote_direction(offered, defaults, network.connections[index])
       :accepted(Stream {
-        connection: network.connect(bundles.carrier_of(position), offer, bundles, given),
-        direction: direction.answer(offered_direction, review.local_direction),
+        connection: index,
+        direction: direction.answer(remote, review.local_direction),
         formats: review.selection.agreed,
+        max_bitrate: offered.max_bitrate,
         remote_attributes: offered.attributes,
       })
     } catch reason {
@@ -84,6 +88,15 @@ pub fn settle(offer: sdp.Offer, server: Server) -> Agreement {
   }
 
   Agreement { sections, connections: network.connections }
+}
+
+// Besides its direction, the other side has two more ways to say that it won't receive.
+fn remote_direction(offered: sdp.Section, defaults: Defaults, path: Connection) -> Direction {
+  stated = direction.stated_in(offered.attributes) else defaults.direction
+  Direction.of(
+    sends: stated.sends,
+    receives: stated.receives and not path.is_on_hold and offered.max_bitrate != 0,
+  )
 }
 
 // What the session's attributes say for the sections that don't say it themselves. Looking through
@@ -113,9 +126,11 @@ fn Network.connect(
   carrier = offer.sections[position]
   if carrier.port == 0 { fail :needs_bundle }
   index = @connections.size
-  if index >= given.transports.size { fail :no_transport }
+  transport = given.transports.get(index) else fail Refusal.no_transport
 
-  @connections.push(connection.to(carrier, offer.attributes, bundles.mids_of(position), given))
+  @connections.push(
+    connection.to(carrier, offer.attributes, bundles.mids_of(position), given, transport)
+  )
   @by_carrier[position] = index
   index
 }

@@ -151,3 +151,38 @@ test "the server takes the DTLS role that the offer leaves for it" {
   expect outcomes("a=setup:holdconn|{secure_audio}|{secure_audio}|a=setup:active")
     == "unsupported_setup sendrecv"
 }
+
+test "nothing is sent to an address of zeros, unless both sides use ICE" {
+  zeros = each("c=IN IP4 0.0.0.0", "c=IN IP6 ::")
+  expect outcomes("{zeros}|{audio}|{audio}|c=IN IP4 192.0.2.7") == "recvonly sendrecv"
+  expect outcomes("{audio}|{zeros}|a=recvonly") == "inactive"
+  expect outcomes("{audio}|{zeros}|a=ice-ufrag:x") == "recvonly"
+
+  var given = samples.server()
+  edit attributes = if each(true, false) {
+    given.session_attributes
+  } else {
+    given.transports[0].attributes
+  }
+
+  attributes.push(Attribute { name: "ice-ufrag", value: "y" })
+  expect settle_lines("{audio}|{zeros}", given).summary() == "recvonly"
+  expect settle_lines("{audio}|{zeros}|a=ice-ufrag:x", given).summary() == "sendrecv"
+  expect settle_lines("a=ice-ufrag:x|{audio}|{zeros}", given).summary() == "sendrecv"
+}
+
+test "a bundle is on hold if its carrier is" {
+  lines = "a=group:BUNDLE a only|{section_named("a")}|c=IN IP4 0.0.0.0|{section_named("only")}"
+  expect outcomes(lines) == "recvonly recvonly"
+}
+
+test "nothing is sent on a stream with no bandwidth" {
+  expect outcomes("{audio}|b=AS:0|{audio}|b=RR:0") == "recvonly sendrecv"
+  expect outcomes("b=TIAS:0|{audio}|{audio}|b=AS:64") == "recvonly recvonly"
+}
+
+test "a stream's bitrate is the lowest that applies to it" {
+  agreement = settle_lines("b=AS:100|{audio}|b=TIAS:64000|b=AS:80|{audio}|b=AS:500")
+  expect agreement.sections[0].outcome is :accepted(first) and first.max_bitrate == 64_000
+  expect agreement.sections[1].outcome is :accepted(second) and second.max_bitrate == 100_000
+}

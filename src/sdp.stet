@@ -12,6 +12,9 @@ pub fn value_of(attributes: [Attribute], name: Str) -> Str? {
 // A c= line.
 pub data Address { host: Str, is_unicast: Bool }
 
+// Whether it's 0.0.0.0 or ::, which name no host.
+pub fn Address.is_unspecified(self) -> Bool { @host.bytes.all(byte => byte is '0' | '.' | ':') }
+
 // An m= line and the lines below it.
 pub data Section {
   kind: Str,
@@ -22,6 +25,8 @@ pub data Section {
   mid: Text? = none,
   // The section's own address, or else the session's.
   address: Address? = none,
+  // The lowest that a b= line of the section or the session allows, in bits per second.
+  max_bitrate: Int? = none,
   // Just the section's own attributes. Their names are in lower case.
   attributes: List<Attribute> = [],
 }
@@ -32,6 +37,7 @@ pub data Offer {
   // The t=, r= and z= lines, which an answer has to repeat.
   timing: List<Str> = [],
   address: Address? = none,
+  max_bitrate: Int? = none,
   attributes: List<Attribute> = [],
   sections: List<Section> = [],
 }
@@ -44,6 +50,7 @@ pub table Flaw   | message: Str {
   line_break     | "there's a carriage return or a zero byte inside the line"
   bad_media      | "an m= line needs a kind, a port, a protocol and a format"
   bad_address    | "a c= line needs a network, an address type and an address"
+  bad_bandwidth  | "a b=AS or b=TIAS line needs a whole number, for less than 2^63 bits a second"
   bad_timing     | "this isn't a list of times"
   bad_mid        | "a mid has to be one word that names one section"
 }
@@ -99,7 +106,7 @@ fn Offer.add_line(edit self, line: Str, edit mids: Set<Text>) fails Flaw {
 
   match letter {
     "v" => fail :second_version
-    "m" => @sections.push(parse_media(value, @address) else fail Flaw.bad_media)
+    "m" => @sections.push(parse_media(value, @address, @max_bitrate) else fail Flaw.bad_media)
     "t" | "r" | "z" => {
       if value.is_empty() or not value.bytes.all(byte => timing_characters.has(byte)) {
         fail :bad_timing
@@ -114,6 +121,15 @@ fn Offer.add_line(edit self, line: Str, edit mids: Set<Text>) fails Flaw {
       } else {
         @address = address
       }
+    }
+    "b" => if parse_bitrate(value) is some(bitrate) {
+      edit limit = if edit @sections.last() is some(section) {
+        section.max_bitrate
+      } else {
+        @max_bitrate
+      }
+
+      limit = min(bitrate, limit else bitrate)
     }
     "a" => {
       attribute = parse_attribute(value)
@@ -137,7 +153,7 @@ fn Section.set_mid(edit self, mid: Str, edit taken: Set<Text>) fails Flaw {
   @mid = mid
 }
 
-fn parse_media(value: Str, session_address: Address?) -> Section? {
+fn parse_media(value: Str, session_address: Address?, max_bitrate: Int?) -> Section? {
   words = value.words().list()
   [kind, ports, protocol, _, ..] = words else return none
   formats = copy words[3..]
@@ -148,7 +164,7 @@ fn parse_media(value: Str, session_address: Address?) -> Section? {
   (first_port, count) = ports.cut('/')
   port = try u16.of(try number(first_port))
   has_port_range = try number(count else "1") != 1
-  Section { kind, port, has_port_range, protocol, formats, address: session_address }
+  Section { kind, port, has_port_range, protocol, formats, address: session_address, max_bitrate }
 }
 
 fn parse_address(value: Str) -> Address? {
@@ -160,6 +176,19 @@ fn parse_address(value: Str) -> Address? {
   }
 
   Address { host, is_unicast: is_unicast and not host.has('/') }
+}
+
+// Returns none for the kinds of bandwidth that don't limit a stream's media.
+fn parse_bitrate(value: Str) -> Int? fails Flaw {
+  (kind, amount) = value.cut(':')
+  unit = match kind.trim().upper_ascii() {
+    "AS" => 1000
+    "TIAS" => 1
+    else => return none
+  }
+
+  count = number((amount else "").trim()) else fail Flaw.bad_bandwidth
+  count.checked_mul(unit) else fail Flaw.bad_bandwidth
 }
 
 fn parse_attribute(text: Str) -> Attribute {

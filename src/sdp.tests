@@ -71,6 +71,9 @@ test flaw_of {
   "m=audio 9/x RTP/AVP 0"                  => some(:bad_media)
   "m=audio 9 RTP//AVP 0"                   => some(:bad_media)
   "c=IN IP4"                               => some(:bad_address)
+  "b=AS:fast"                              => some(:bad_bandwidth)
+  "b=AS:9223372036854776"                  => some(:bad_bandwidth)
+  "b=X-YZ:fast"                            => none
   "t=now"                                  => some(:bad_timing)
   "m=a 9 b c\na=mid:x y"                   => some(:bad_mid)
   "m=a 9 b c\na=mid:x\na=mid:x"            => none
