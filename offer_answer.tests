@@ -127,3 +127,19 @@ test "the server can add a line to one section" {
 
   expect problem_with(offer, given) == "the server's capabilities: the offer has no section 3"
 }
+
+test "the session's header extensions apply to the sections that have none" {
+  var given = samples.server()
+  given.audio.extensions = ["urn:one", "urn:two"]
+  audio = "m=audio 9 RTP/AVP 0"
+  text = negotiate(
+    samples.offer("a=extmap:1 urn:one|{audio}|{audio}|a=extmap:2/sendonly urn:two"),
+    given,
+  ).text
+  expect text.lines().filter(line => line.starts_with("m=") or line.starts_with("a=extmap")) == [
+    "m=audio 5000 RTP/AVP 0",
+    "a=extmap:1 urn:one",
+    "m=audio 5002 RTP/AVP 0",
+    "a=extmap:2/recvonly urn:two",
+  ]
+}

@@ -22,6 +22,8 @@ inline sdp_Capabilities demo_server() {
       {123, text("rtx/90000"), text("apt=122"), {}},
   };
 
+  static const sdp_Text extensions[] = {text("urn:ietf:params:rtp-hdrext:sdes:mid")};
+
   // A real server makes these for each call.
   static const sdp_Attribute security[] = {
       {text("ice-ufrag"), text("8hhY")},
@@ -40,8 +42,10 @@ inline sdp_Capabilities demo_server() {
   server.protocols = list(protocols);
   server.audio.direction = sdp_Direction_sendrecv;
   server.audio.formats = list(audio);
+  server.audio.extensions = list(extensions);
   server.video.direction = sdp_Direction_sendrecv;
   server.video.formats = list(video);
+  server.video.extensions = list(extensions);
   server.multiplexing = sdp_Multiplexing_bundle;
   server.transports = list(transports);
   return server;

@@ -24,6 +24,8 @@ pub data Media {
   direction: Direction = :inactive,
   // An offered format is paired with the first of these that fits it.
   formats: List<Format> = [],
+  // The URIs of the RTP header extensions that it supports.
+  extensions: List<Text> = [],
 }
 
 // A place where the server can receive packets.
@@ -74,7 +76,7 @@ pub data Capabilities {
 // A mistake in the server's capabilities.
 pub data BadCapabilities { message: Text }
 
-pub data LocalMedia { direction: Direction, formats: List<LocalFormat> }
+pub data LocalMedia { direction: Direction, formats: List<LocalFormat>, extensions: List<Text> }
 
 // Capabilities that have been checked.
 pub type Server {
@@ -126,7 +128,7 @@ fn check_transport(transport: Transport) fails BadCapabilities {
 // A second copy of one of these could contradict what was agreed.
 const settled_attributes: List<Text> = [
   "sendrecv", "sendonly", "recvonly", "inactive", "mid", "rtpmap", "fmtp", "rtcp-fb", "rtcp-mux",
-  "bundle-only", "setup",
+  "bundle-only", "setup", "extmap",
 ]
 
 fn check_attribute(attribute: Attribute) fails BadCapabilities {
@@ -167,7 +169,7 @@ fn check_media(media: Media) -> LocalMedia fails BadCapabilities {
     }
   }
 
-  LocalMedia { direction: media.direction, formats: checked }
+  LocalMedia { direction: media.direction, formats: checked, extensions: media.extensions }
 }
 
 fn parse_format(format: Format) -> LocalFormat? {

@@ -4,6 +4,7 @@ import ./bundle { Bundles }
 import ./capabilities { Capabilities, Server }
 import ./connection { Connection }
 import ./direction { Direction }
+import ./extensions { Extension }
 import ./formats { AgreedFormat, DroppedFormat, Selection }
 import ./sdp { Attribute }
 
@@ -29,6 +30,7 @@ pub data Stream {
   direction: Direction,
   // These are in the offer's order, so the other side prefers the first.
   formats: List<AgreedFormat>,
+  extensions: List<Extension>,
   // The most that the other side wants to receive, in bits per second.
   max_bitrate: Int?,
   // All the attributes of the offer's section, for the likes of ssrc, msid and ptime.
@@ -66,14 +68,16 @@ pub fn settle(offer: sdp.Offer, server: Server) -> Agreement {
     outcome: Outcome = {
       if review.refusal is some(reason) { fail reason }
       index = network.connect(bundles.carrier_of(position), offer, bundles, given)
-      remote = remote_direction(offered, defaults, network.connections[index])
-      :accepted(Stream {
-        connection: index,
-        direction: direction.answer(remote, review.local_direction),
-        formats: review.selection.agreed,
-        max_bitrate: offered.max_bitrate,
-        remote_attributes: offered.attributes,
-      })
+      :accepted(
+        Stream.of(
+          offered,
+          review.selection.agreed,
+          index,
+          network.connections[index],
+          defaults,
+          server,
+        )
+      )
     } catch reason {
       :refused(reason)
     }
@@ -90,6 +94,28 @@ pub fn settle(offer: sdp.Offer, server: Server) -> Agreement {
   Agreement { sections, connections: network.connections }
 }
 
+fn Stream.of(
+  offered: sdp.Section,
+  take agreed: List<AgreedFormat>,
+  index: Size,
+  path: Connection,
+  defaults: Defaults,
+  server: Server,
+) -> Stream {
+  local = server.media(offered.kind) else panic("a kind that the server lacks is refused")
+  way = direction.answer(remote_direction(offered, defaults, path), local.direction)
+  own_extensions = extensions.offered_in(offered.attributes)
+  offered_extensions = own_extensions else defaults.extensions
+  Stream {
+    connection: index,
+    direction: way,
+    formats: agreed,
+    extensions: extensions.agree(offered_extensions, local.extensions, way),
+    max_bitrate: offered.max_bitrate,
+    remote_attributes: offered.attributes,
+  }
+}
+
 // Besides its direction, the other side has two more ways to say that it won't receive.
 fn remote_direction(offered: sdp.Section, defaults: Defaults, path: Connection) -> Direction {
   stated = direction.stated_in(offered.attributes) else defaults.direction
@@ -101,12 +127,13 @@ fn remote_direction(offered: sdp.Section, defaults: Defaults, path: Connection) 
 
 // What the session's attributes say for the sections that don't say it themselves. Looking through
 // them again for each section would let a large offer take quadratic time.
-data Defaults { direction: Direction, setup: Str? }
+data Defaults { direction: Direction, setup: Str?, extensions: Map<Text, Extension> }
 
 fn Defaults.of(offer: sdp.Offer) -> Defaults {
   Defaults {
     direction: direction.stated_in(offer.attributes) else :sendrecv,
     setup: sdp.value_of(offer.attributes, "setup"),
+    extensions: extensions.offered_in(offer.attributes) else Map(),
   }
 }
 
@@ -136,11 +163,7 @@ fn Network.connect(
 }
 
 // What can be decided about a section without looking at the others.
-data Review {
-  refusal: Refusal?,
-  local_direction: Direction = :inactive,
-  selection: Selection = Selection {},
-}
+data Review { refusal: Refusal?, selection: Selection = Selection {} }
 
 fn Review.of(offered: sdp.Section, defaults: Defaults, server: Server) -> Review {
   if offered.port == 0 and not offered.has("bundle-only") { return Review { refusal: :disabled } }
@@ -163,11 +186,7 @@ fn Review.of(offered: sdp.Section, defaults: Defaults, server: Server) -> Review
 
   selection = formats.select(offered, local.formats)
   has_media = selection.agreed.any(format => format.encoding.carries_media())
-  Review {
-    refusal: if has_media { none } else { :no_common_format },
-    local_direction: local.direction,
-    selection,
-  }
+  Review { refusal: if has_media { none } else { :no_common_format }, selection }
 }
 
 // Multicast has rules of its own, under which directions mean something else.

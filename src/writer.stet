@@ -88,6 +88,11 @@ fn Page.accepted(
   if path.dtls_role is some(role) { @line("a=setup:{role.name}") }
   if path.is_rtcp_muxed { @line("a=rtcp-mux") }
   @line("a={stream.direction.name}")
+  for extension in stream.extensions {
+    limit = if extension.direction == :sendrecv { "" } else { "/{extension.direction.name}" }
+    @line("a=extmap:{extension.id}{limit} {extension.uri}")
+  }
+
   for format in stream.formats { @format(format) }
 }
 
