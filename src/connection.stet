@@ -60,9 +60,10 @@ fn has_ice(attributes: [Attribute]) -> Bool {
   attributes.any(attribute => attribute.name.equals_no_case_ascii("ice-ufrag"))
 }
 
-// Whether an offer's a=setup lets a handshake begin.
+// Whether an offer's a=setup lets a handshake begin. A session's value is tested again for each
+// section, so this mustn't take longer for a long one.
 pub fn is_usable_setup(setup: Str) -> Bool {
-  setup.lower_ascii() is "active" | "passive" | "actpass"
+  ["active", "passive", "actpass"].any(usable => setup.equals_no_case_ascii(usable))
 }
 
 fn dtls_role(protocol: Str, remote: [Attribute], preferred: Role) -> Role? {

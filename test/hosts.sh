@@ -5,3 +5,4 @@ set -eu
 stet build --lib c offer_answer.stet --name sdp -o dist
 make --silent -j2
 dist/tests
+python3 cpp/demo_tests.py
