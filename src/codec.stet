@@ -16,13 +16,14 @@ pub type Parameters { pub readonly text: Text, values: Map<Text, Text> }
 // 4588) may repair a redundancy format (red, RFC 2198), but not another of its own kind.
 pub type Layer = plain | redundancy | retransmission
 
-pub data Codec {
-  payload_type: PayloadType,
-  encoding: Encoding,
-  parameters: Parameters,
+pub type Codec {
+  pub readonly payload_type: PayloadType,
+  pub readonly encoding: Encoding,
+  pub readonly parameters: Parameters,
   // The formats whose packets this one repeats, by the same side's numbers.
-  originals: List<PayloadType>,
+  pub readonly originals: List<PayloadType>,
 }
+  claim if @encoding.is_named("rtx") { @originals.size == 1 }
 
 pub fn Codec.parse(payload_type: PayloadType, rtpmap: Str, fmtp: Str) -> Codec? {
   encoding = try parse_encoding(rtpmap)

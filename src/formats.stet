@@ -39,8 +39,21 @@ pub data DroppedFormat { format: Text, reason: DropReason }
 
 pub data Selection { agreed: List<AgreedFormat> = [], dropped: List<DroppedFormat> = [] }
 
+// Whether all that a format repairs is among these, and isn't itself a retransmission. A
+// retransmission format has to repair something.
+pub spec fn has_originals_in(format: AgreedFormat, agreed: [AgreedFormat]) -> Bool {
+  (if format.encoding.is_named("rtx") { format.originals.size == 1 })
+    and every number in format.originals {
+      any original in agreed {
+        original.payload_type == number and not original.encoding.is_named("rtx")
+      }
+    }
+}
+
 // The agreed formats are in the offer's order, which is its order of preference.
 pub fn select(section: sdp.Section, local_formats: [LocalFormat]) -> Selection {
+  claim every format in result.agreed { has_originals_in(format, result.agreed) }
+
   lines = FormatLines.of(section)
   var selection = Selection {}, offered = List<Codec>()
   for format in Set.of(section.formats) {
@@ -73,6 +86,8 @@ fn agree(
   lines: FormatLines,
   local_formats: [LocalFormat],
 ) -> AgreedFormat fails DropReason {
+  claim if succeeds { has_originals_in(result, earlier) }
+
   local_originals = renumber_originals(offered, earlier)
   for local in local_formats {
     if not local_originals.all(number => local.codec.originals.has(number)) { continue }
