@@ -21,6 +21,23 @@ pub type Problem = bad_offer(BadOffer) | bad_capabilities(BadCapabilities)
 // Answers an offer. An offer that has nothing acceptable still gets an answer, which refuses every
 // section. The offer is taken as bytes, since it comes from outside and needn't be valid UTF-8.
 export fn negotiate(offer: [u8], given: Capabilities) -> Answer fails Problem {
+  spec offered = sdp.parse(offer.utf8_lossy())
+
+  claim if succeeds { negotiation.mirrors(result.sections, offered) }
+  claim if succeeds {
+    every at, section in result.sections {
+      negotiation.sends_only_if_wanted(section, offered, offered.sections[at], result.connections)
+        and negotiation.flows_as_allowed(
+          section,
+          offered,
+          offered.sections[at],
+          result.connections,
+          given,
+        )
+        and negotiation.keeps_originals(section)
+    }
+  }
+
   server = capabilities.check(given) catch bad { fail Problem.bad_capabilities(bad) }
   offer_text = offer.utf8_lossy()
   parsed = sdp.parse(offer_text) catch bad { fail Problem.bad_offer(bad) }

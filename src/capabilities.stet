@@ -84,6 +84,8 @@ pub type Server {
   pub readonly audio: LocalMedia,
   pub readonly video: LocalMedia,
 }
+  claim @audio.direction == @capabilities.audio.direction
+    and @video.direction == @capabilities.video.direction
 
 pub fn check(capabilities: Capabilities) -> Server fails BadCapabilities {
   for protocol in capabilities.protocols {

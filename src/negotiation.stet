@@ -52,7 +52,100 @@ pub data Section {
 
 pub data Agreement { sections: List<Section>, connections: List<Connection> }
 
+// Whether these are the offer's sections, in its order, and those that it turned off are refused.
+pub spec fn mirrors(sections: [Section], offer: sdp.Offer) -> Bool {
+  sections.size == offer.sections.size
+    and every at, section in sections { is_answer_to(section, offer.sections[at]) }
+}
+
+spec fn is_answer_to(section: Section, offered: sdp.Section) -> Bool {
+  section.kind == offered.kind
+    and section.protocol == offered.protocol
+    and section.mid == offered.mid
+    and if offered.port == 0 and not says(offered.attributes, "bundle-only") {
+      section.outcome == :refused(:disabled)
+    }
+}
+
+spec fn says(attributes: [Attribute], name: Str) -> Bool {
+  any attribute in attributes { attribute.name == name }
+}
+
+// A section goes by its own direction, and by the session's only if it has none.
+spec fn direction_lines(offer: sdp.Offer, offered: sdp.Section) -> [Attribute] {
+  own = offered.attributes
+  has_own =
+    says(own, "sendrecv") or says(own, "sendonly") or says(own, "recvonly") or says(own, "inactive")
+  if has_own { own } else { offer.attributes }
+}
+
+// Whether an offer allows sending on one of its sections, by its direction and its bandwidth.
+spec fn will_receive(offer: sdp.Offer, offered: sdp.Section) -> Bool {
+  lines = direction_lines(offer, offered)
+  not says(lines, "sendonly") and not says(lines, "inactive") and offered.max_bitrate != 0
+}
+
+// Whether the server sends on a section only if the other side will receive it.
+pub spec fn sends_only_if_wanted(
+  section: Section,
+  offer: sdp.Offer,
+  offered: sdp.Section,
+  connections: [Connection],
+) -> Bool {
+  if section.outcome is :accepted(stream) and stream.direction is :sendonly | :sendrecv {
+    will_receive(offer, offered)
+      and connections.get(stream.connection) is some(path)
+      and not path.is_on_hold
+  }
+}
+
+// Whether an offer says that the other side will send on one of its sections.
+spec fn will_send(offer: sdp.Offer, offered: sdp.Section) -> Bool {
+  lines = direction_lines(offer, offered)
+  not says(lines, "recvonly") and not says(lines, "inactive")
+}
+
+// Whether a stream flows in each direction that both sides allow, and in no other.
+pub spec fn flows_as_allowed(
+  section: Section,
+  offer: sdp.Offer,
+  offered: sdp.Section,
+  connections: [Connection],
+  given: Capabilities,
+) -> Bool {
+  if section.outcome is :accepted(stream) {
+    local = if offered.kind.equals_no_case_ascii("audio") {
+      given.audio.direction
+    } else {
+      given.video.direction
+    }
+
+    connections.get(stream.connection) is some(path)
+      and (stream.direction is :sendonly | :sendrecv)
+        == (local is :sendonly | :sendrecv and will_receive(offer, offered) and not path.is_on_hold)
+      and (stream.direction is :recvonly | :sendrecv)
+        == (local is :recvonly | :sendrecv and will_send(offer, offered))
+  }
+}
+
+pub spec fn keeps_originals(section: Section) -> Bool {
+  if section.outcome is :accepted(stream) {
+    every format in stream.formats { formats.has_originals_in(format, stream.formats) }
+  }
+}
+
 pub fn settle(offer: sdp.Offer, server: Server) -> Agreement {
+  claim mirrors(result.sections, offer)
+  claim every at, section in result.sections {
+    sends_only_if_wanted(section, offer, offer.sections[at], result.connections)
+  }
+
+  claim every at, section in result.sections {
+    flows_as_allowed(section, offer, offer.sections[at], result.connections, server.capabilities)
+  }
+
+  claim every section in result.sections { keeps_originals(section) }
+
   given = server.capabilities
   defaults = Defaults.of(offer)
   reviews = offer.sections.map(offered => Review.of(offered, defaults, server))

@@ -77,9 +77,18 @@ pub fn has_line_break(text: Str) -> Bool { text.has('\r') or text.has('\n') or t
 // Reads a number that has only digits.
 pub fn number(text: Str) -> Int? { Int.of(try text.to_u64()) }
 
+spec fn is_media_line(line: Str) -> Bool { line.size >= 2 and line[0] == 'm' and line[1] == '=' }
+
 pub fn parse(text: Str) -> Offer fails BadOffer {
+  // No media section is lost or made up.
+  claim if succeeds {
+    result.sections.size == text.lines().count(line => is_media_line(line.trim()))
+  }
+
   var offer = Offer {}, mids = Set<Text>(), has_version = false
   for index, padded in text.lines() {
+    invariant offer.sections.size == text.lines()[..index].count(line => is_media_line(line.trim()))
+
     line = padded.trim()
     if line.is_empty() { continue }
 
@@ -99,6 +108,10 @@ pub fn parse(text: Str) -> Offer fails BadOffer {
 
 fn Offer.add_line(edit self, line: Str, edit mids: Set<Text>) fails Flaw {
   from line
+
+  claim if succeeds {
+    @sections.size == old @sections.size + if is_media_line(line) { 1 } else { 0 }
+  }
 
   if has_line_break(line) { fail :line_break }
   (letter, some(value)) = line.cut('=') else fail Flaw.not_a_line
