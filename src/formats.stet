@@ -50,13 +50,38 @@ pub spec fn has_originals_in(format: AgreedFormat, agreed: [AgreedFormat]) -> Bo
     }
 }
 
+// Whether the server has this encoding under the number that's reported for it.
+spec fn is_local(format: AgreedFormat, local_formats: [LocalFormat]) -> Bool {
+  any local in local_formats {
+    local.codec.payload_type == format.local_payload_type
+      and format.encoding.is_same_as(local.codec.encoding)
+  }
+}
+
+// Whether a word of the offer's m= line was either agreed or given a reason.
+spec fn is_accounted_for(word: Str, selection: Selection) -> Bool {
+  selection.agreed.any(format => word == "{format.payload_type}")
+    or selection.dropped.any(dropped => dropped.format == word)
+}
+
+spec fn is_among(word: Str, codecs: [Codec]) -> Bool {
+  codecs.any(each => word == "{each.payload_type}")
+}
+
 // The agreed formats are in the offer's order, which is its order of preference.
 pub fn select(section: sdp.Section, local_formats: [LocalFormat]) -> Selection {
   claim every format in result.agreed { has_originals_in(format, result.agreed) }
+  claim every format in result.agreed { is_local(format, local_formats) }
+  claim every word in section.formats { is_accounted_for(word, result) }
 
   lines = FormatLines.of(section)
   var selection = Selection {}, offered = List<Codec>()
-  for format in Set.of(section.formats) {
+  listed = Set.of(section.formats).keys()
+  for at, format in listed {
+    invariant every word in listed[..at] {
+      is_accounted_for(word, selection) or is_among(word, offered)
+    }
+
     offered.push(lines.codec(format) catch reason {
       selection.dropped.push(DroppedFormat { format, reason })
       continue
@@ -64,7 +89,14 @@ pub fn select(section: sdp.Section, local_formats: [LocalFormat]) -> Selection {
   }
 
   // An offer may list a format before its original, so originals are settled first.
-  for candidate in offered.sorted_by(each => Int(each.encoding.layer())) {
+  candidates = offered.sorted_by(each => Int(each.encoding.layer()))
+  for at, candidate in candidates {
+    invariant every word in listed {
+      is_accounted_for(word, selection) or is_among(word, candidates[at..])
+    }
+
+    invariant every format in selection.agreed { is_local(format, local_formats) }
+
     agreed = agree(candidate, selection.agreed, lines, local_formats) catch reason {
       selection.dropped.push(DroppedFormat { format: "{candidate.payload_type}", reason })
       continue
@@ -86,7 +118,11 @@ fn agree(
   lines: FormatLines,
   local_formats: [LocalFormat],
 ) -> AgreedFormat fails DropReason {
-  claim if succeeds { has_originals_in(result, earlier) }
+  claim if succeeds {
+    has_originals_in(result, earlier) and is_local(result, local_formats)
+  }
+
+  claim if succeeds { result.payload_type == offered.payload_type }
 
   local_originals = renumber_originals(offered, earlier)
   for local in local_formats {
@@ -153,6 +189,8 @@ fn FormatLines.offers_feedback(self, payload_type: PayloadType, kind: Str) -> Bo
 }
 
 fn FormatLines.codec(self, format: Str) -> Codec fails DropReason {
+  claim if succeeds { format == "{result.payload_type}" }
+
   payload_type = codec.parse_payload_type(format) else fail DropReason.malformed
 
   // Lines are found by spelling, so a second spelling such as 096 could give 96 a second meaning.
