@@ -1,5 +1,8 @@
 // Answers a call's SDP offer.
 
+// Offers come from strangers, so none may be able to make a call panic.
+must not panic
+
 import ./src/capabilities { BadCapabilities, Capabilities }
 import ./src/connection { Connection }
 import ./src/formats { DropReason }

@@ -26,7 +26,6 @@ const attribute_names: List<Text> = [
   "fingerprint", "setup", "tls-id", "crypto", "rtcp",
 ]
 
-// The carrier has to have an address.
 pub fn to(
   carrier: sdp.Section,
   session_attributes: [Attribute],
@@ -34,6 +33,8 @@ pub fn to(
   given: Capabilities,
   transport: Transport,
 ) -> Connection {
+  proved require carrier.address is not none
+
   address = carrier.address else panic("a section without an address is refused")
   remote_attributes = attribute_names.flat_map(name => {
     source = if carrier.has(name) { carrier.attributes[..] } else { session_attributes }

@@ -97,6 +97,10 @@ pub fn select(section: sdp.Section, local_formats: [LocalFormat]) -> Selection {
 
     invariant every format in selection.agreed { is_local(format, local_formats) }
 
+    invariant every format in selection.agreed {
+      offered.any(each => each.payload_type == format.payload_type)
+    }
+
     agreed = agree(candidate, selection.agreed, lines, local_formats) catch reason {
       selection.dropped.push(DroppedFormat { format: "{candidate.payload_type}", reason })
       continue

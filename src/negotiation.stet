@@ -52,6 +52,13 @@ pub data Section {
 
 pub data Agreement { sections: List<Section>, connections: List<Connection> }
 
+// Whether each stream's connection exists, and has a transport.
+pub spec fn Agreement.fits(self, given: Capabilities) -> Bool {
+  @connections.size <= given.transports.size and every section in @sections {
+    if section.outcome is :accepted(stream) { stream.connection < @connections.size }
+  }
+}
+
 // Whether these are the offer's sections, in its order, and those that it turned off are refused.
 pub spec fn mirrors(sections: [Section], offer: sdp.Offer) -> Bool {
   sections.size == offer.sections.size
@@ -135,6 +142,7 @@ pub spec fn keeps_originals(section: Section) -> Bool {
 }
 
 pub fn settle(offer: sdp.Offer, server: Server) -> Agreement {
+  claim result.fits(server.capabilities)
   claim mirrors(result.sections, offer)
   claim every at, section in result.sections {
     sends_only_if_wanted(section, offer, offer.sections[at], result.connections)
@@ -150,7 +158,7 @@ pub fn settle(offer: sdp.Offer, server: Server) -> Agreement {
   defaults = Defaults.of(offer)
   reviews = offer.sections.map(offered => Review.of(offered, defaults, server))
   bundles = if given.multiplexing == :bundle {
-    Bundles.plan(offer, position => reviews[position].refusal is none)
+    Bundles.plan(offer, reviews.map(review => review.refusal is none))
   } else {
     Bundles.empty()
   }
@@ -195,6 +203,8 @@ fn Stream.of(
   defaults: Defaults,
   server: Server,
 ) -> Stream {
+  proved require server.media(offered.kind) is not none
+
   local = server.media(offered.kind) else panic("a kind that the server lacks is refused")
   way = direction.answer(remote_direction(offered, defaults, path), local.direction)
   own_extensions = extensions.offered_in(offered.attributes)
@@ -232,6 +242,7 @@ fn Defaults.of(offer: sdp.Offer) -> Defaults {
 
 // The connections that have been handed out so far.
 type Network { connections: List<Connection> = [], by_carrier: Map<Size, Size> = Map() }
+  claim every _, index in @by_carrier { index < @connections.size }
 
 // Returns the index of the connection to the section at that position, and adds it if it's new.
 fn Network.connect(
@@ -241,6 +252,9 @@ fn Network.connect(
   bundles: Bundles,
   given: Capabilities,
 ) -> Size fails Refusal {
+  proved require position < offer.sections.size
+  proved require offer.sections[position].port == 0 or offer.sections[position].address is not none
+
   if @by_carrier.get(position) is some(index) { return index }
 
   carrier = offer.sections[position]
@@ -259,6 +273,10 @@ fn Network.connect(
 data Review { refusal: Refusal?, selection: Selection = Selection {} }
 
 fn Review.of(offered: sdp.Section, defaults: Defaults, server: Server) -> Review {
+  claim if result.refusal is none {
+    server.media(offered.kind) is not none and (offered.port == 0 or offered.address is not none)
+  }
+
   if offered.port == 0 and not offered.has("bundle-only") { return Review { refusal: :disabled } }
   local = server.media(offered.kind) else return Review { refusal: :unsupported_kind }
   if not server.capabilities.protocols.any(

@@ -11,6 +11,7 @@ const no_address = "IN IP4 0.0.0.0"
 
 pub fn write(offer: sdp.Offer, given: Capabilities, agreement: Agreement) -> Text {
   require agreement.sections.size == offer.sections.size
+  proved require agreement.fits(given)
 
   var page = Page {}
   page.line("v=0")
