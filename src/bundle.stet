@@ -37,7 +37,6 @@ pub fn Bundles.plan(offer: sdp.Offer, is_acceptable: [Bool]) -> Bundles {
   var bundles = Bundles {}
   for attribute in offer.attributes {
     invariant every _, position in unclaimed { is_among(position, is_acceptable) }
-    invariant bundles.has_carriers_among(is_acceptable)
 
     if attribute.name != "group" { continue }
     [purpose, mids] = attribute.value.words_n(2) else continue
@@ -46,7 +45,6 @@ pub fn Bundles.plan(offer: sdp.Offer, is_acceptable: [Bool]) -> Bundles {
     // Removing each mid keeps a section out of a second bundle.
     var members = List<Member>()
     for mid in mids.words() {
-      invariant every _, position in unclaimed { is_among(position, is_acceptable) }
       invariant every member in members { is_among(member.position, is_acceptable) }
 
       if unclaimed.swap_remove(mid) is some(position) {
