@@ -46,12 +46,12 @@ pub data Offer {
 pub table Flaw   | message: Str {
   no_version     | "an offer has to begin with v=0"
   second_version | "a second description begins here"
-  not_a_line     | "this isn't a letter, an equals sign and a value"
+  not_a_line     | "this isn't a small letter, an equals sign and a value"
   line_break     | "there's a carriage return or a zero byte inside the line"
   bad_media      | "an m= line needs a kind, a port, a protocol and a format"
   bad_address    | "a c= line needs a network, an address type and an address"
   bad_bandwidth  | "a b=AS or b=TIAS line needs a whole number, for less than 2^63 bits a second"
-  bad_timing     | "this isn't a list of times"
+  bad_timing     | "this isn't a list of times, or it comes before any t= line"
   bad_mid        | "a mid has to be one word that names one section"
 }
 
@@ -115,7 +115,9 @@ fn Offer.add_line(edit self, line: Str, edit mids: Set<Text>) fails Flaw {
 
   if has_line_break(line) { fail :line_break }
   (letter, some(value)) = line.cut('=') else fail Flaw.not_a_line
-  if letter.size != 1 { fail :not_a_line }
+
+  // If M=video were skipped as an unknown line, its attributes would join the section above it.
+  if letter.bytes is not ['a'..='z'] { fail :not_a_line }
 
   match letter {
     "v" => fail :second_version
@@ -125,6 +127,7 @@ fn Offer.add_line(edit self, line: Str, edit mids: Set<Text>) fails Flaw {
         fail :bad_timing
       }
 
+      if letter != "t" and @timing.is_empty() { fail :bad_timing }
       @timing.push(line)
     }
     "c" => {

@@ -62,6 +62,7 @@ test flaw_of {
   "x=an unknown line"                      => none
   "v=0"                                    => some(:second_version)
   "hello"                                  => some(:not_a_line)
+  "M=audio 9 RTP/AVP 0"                    => some(:not_a_line)
   "mm=audio 9 RTP/AVP 0"                   => some(:not_a_line)
   "s=-\rm=audio 9 RTP/AVP 0"               => some(:line_break)
   "m=audio 9 RTP/AVP"                      => some(:bad_media)
@@ -74,6 +75,7 @@ test flaw_of {
   "b=AS:fast"                              => some(:bad_bandwidth)
   "b=AS:9223372036854776"                  => some(:bad_bandwidth)
   "b=X-YZ:fast"                            => none
+  "r=7d 1h 0"                              => some(:bad_timing)
   "t=now"                                  => some(:bad_timing)
   "m=a 9 b c\na=mid:x y"                   => some(:bad_mid)
   "m=a 9 b c\na=mid:x\na=mid:x"            => none
