@@ -88,6 +88,7 @@ fn h265_answer(offered: Str, local: Str) -> Text? {
 test h265_answer {
   "level-id=180;profile-id=1;tier-flag=0;tx-mode=SRST", "" => some("level-id=93")
   "level-id=90", "level-id=120"                            => some("level-id=90")
+  "", "level-id=120"                                       => some("level-id=93")
   "profile-id=2", ""                                       => none
   "", "tier-flag=1"                                        => none
   "level-id=high", ""                                      => none
