@@ -3,6 +3,8 @@
 ## Open questions
 - **Which standards?** SPEC.md names none. The library follows RFC 8866 (SDP) and RFC 3264 (offer and answer), and takes offers from both browsers and SIP phones.
 - **Who writes the lines about encryption?** The server keeps its keys, so it passes those lines in, and the library copies them into the answer.
+- **Does the server need data channels, simulcast or multicast?** It's assumed not. Only audio and video are accepted, and only for one address and port. Simulcast lines go unanswered, so the other side sends one encoding.
+- **What about a second offer in the same call?** Each offer is answered alone. The server raises `session_version`, and passes the DTLS role that it already has. Transports are handed out in order, so if an earlier section goes away, a later one may move to another port.
 
 ## Rules that must always hold
 1. The answer has exactly the offer's media sections, in the same order, with the refused ones marked.
@@ -11,3 +13,30 @@
 4. A format is agreed only if both sides listed it with parameters that fit, and it keeps the offer's number.
 5. Every refused section, and every format that was tried and left out, has a reason.
 6. No offer, however broken, crashes the server or adds a line of its own to the answer.
+
+## Other rules
+Reading an offer
+- Line endings, blank lines, padding, unknown lines, and a missing `o=`, `s=` or `t=` are all tolerated. Bytes that aren't UTF-8 come back as U+FFFD.
+- There's no answer at all if `v=0` is missing or repeated, a line isn't `x=value` or holds a stray CR or zero byte, an `m=`, `c=`, `b=` or timing line can't be read, or a mid is ambiguous.
+- A section inherits the session's address, direction, header extensions, and ICE and DTLS lines, unless it has its own. Its bitrate is the lowest `b=AS` or `b=TIAS` of either.
+
+Directions
+- With no direction, a section is `sendrecv`. With several, it allows only what all of them do.
+- An address of all zeros means hold, unless both sides have an `ice-ufrag`. Hold, or a bandwidth of 0, stops the server from sending but not from receiving.
+- A stream on which nothing can flow is accepted as `inactive`.
+
+Formats
+- The answer keeps the offer's order. Each format is paired with the first of the server's that fits.
+- Names (in any case), clock rates and channels have to match. So do H.264's profile and packetization mode, H.265's profile, tier and transmission mode, VP9's and AV1's profile, and G.729's `annexb`, with their standard defaults.
+- For Opus, G.711, G.722, VP8, FEC, key presses and comfort noise, parameters are preferences. For any other encoding, both sides need the same parameters.
+- The answer has the server's parameters. An H.264 or H.265 level is the lower of the two, except that H.264 keeps the server's if both sides allow asymmetry.
+- `rtx` and `red` need their originals at the same clock rate, and the server has to list them for those originals.
+- A format whose lines can't be read or contradict each other is left out, and the rest of its section goes on.
+- A section is refused if all that's agreed is repair, key presses or comfort noise.
+- Feedback and header extensions that only one side has are left out without a reason.
+
+Connections
+- A bundle uses the address of its first acceptable section that has a port. A section with another protocol gets its own connection.
+- RTCP shares a port if that section asks for it and the server can.
+- There's a DTLS role only for a secure protocol with a fingerprint. With no `a=setup`, the server is passive, and `holdconn` is refused.
+- The server's own lines can't include those that the library settles, such as a direction, `rtpmap` or `setup`.
