@@ -143,3 +143,27 @@ test "the session's header extensions apply to the sections that have none" {
     "a=extmap:2/recvonly urn:two",
   ]
 }
+
+// Returns the lines of the answer that begin with this.
+fn answered(start: Str, lines: Str, given: Capabilities = samples.server()) -> List<Text> {
+  text = negotiate(samples.offer(lines), given).text
+  text.lines().filter(line => line.starts_with(start)).map(line => "{line}")
+}
+
+test "the answer names the DTLS role that was settled" {
+  given = Capabilities { ..samples.server(), preferred_dtls_role: each(:active, :passive) }
+  secure = "a=fingerprint:x|m=audio 9 UDP/TLS/RTP/SAVPF 0"
+  expect answered("a=setup", "{secure}|a=setup:active", given) == ["a=setup:passive"]
+  expect answered("a=setup", "{secure}|a=setup:passive", given) == ["a=setup:active"]
+  expect answered("a=setup", "{secure}|a=setup:actpass", given)
+    == ["a=setup:{given.preferred_dtls_role.name}"]
+  expect answered("a=setup", "m=audio 9 RTP/AVP 0|a=setup:actpass", given).is_empty()
+}
+
+test "a bundle's answer has rtcp-mux only if its carrier asked for it" {
+  (first, second) =
+    ("a=group:BUNDLE a b|m=audio 9 RTP/AVP 0|a=mid:a", "m=audio 9 RTP/AVP 0|a=mid:b")
+  expect answered("a=rtcp-mux", "{first}|{second}").is_empty()
+  expect answered("a=rtcp-mux", "{first}|{second}|a=rtcp-mux").is_empty()
+  expect answered("a=rtcp-mux", "{first}|a=rtcp-mux|{second}").size == 2
+}

@@ -45,7 +45,7 @@ test with_format {
 
 test "feedback has to be one line" {
   var given = sound()
-  given.video.formats[1].feedback.push(each(" ", "nack\na=sendrecv"))
+  given.video.formats[1].feedback.push(each(" ", "nack\na=sendrecv", "nack\u{0}"))
   expect complaint(given) == "format 100 can't be read"
 }
 
@@ -57,6 +57,7 @@ test "the server's own lines can't add a section or change what's agreed" {
     ("SendRecv", "", "a=SendRecv is for the library to write"),
     ("rtpmap:9", "x", "a=rtpmap:9 needs a name of one word and a value of one line"),
     ("tool", "x\nm=audio", "a=tool needs a name of one word and a value of one line"),
+    ("tool", "x\u{0}", "a=tool needs a name of one word and a value of one line"),
   )
 
   var given = sound()

@@ -140,3 +140,21 @@ test "a redundancy format needs all of its originals, and takes its own repair w
   lost = select_from("62 63 111 0", "{lines}|fmtp:63 111/0", server)
   expect lost.reasons() == "0 unsupported, 63 original_missing, 62 original_missing"
 }
+
+// Offers red for both PCMU and PCMA, to a server that has the two as 100 and 101.
+fn redundancy_drops(server_originals: Str) -> Text {
+  server = [
+    local(100, "PCMU/8000"),
+    local(101, "PCMA/8000"),
+    local(102, "red/8000", server_originals),
+  ]
+  select_from("63 0 8", "rtpmap:63 red/8000|fmtp:63 0/8", server).reasons()
+}
+
+test redundancy_drops {
+  "100/101" => ""
+  "101/100" => ""
+  "100/100" => "63 repair_unsupported"
+  "101"     => "63 repair_unsupported"
+  ""        => "63 repair_unsupported"
+}

@@ -88,3 +88,10 @@ test "a flaw is reported with its line" {
   expect parse("\nv=1") fails BadOffer { line_number: 2, flaw: :no_version }
   expect parse("v=0\n\ns=-\nm=audio") fails BadOffer { line_number: 4, flaw: :bad_media }
 }
+
+test "a zero byte is refused wherever it is in a line" {
+  line = each("s=-", "a=tool:x", "c=IN IP4 192.0.2.1", "m=audio 9 RTP/AVP 0")
+  for at in 0..=line.size {
+    expect flaw_of("{line[..at]}\u{0}{line[at..]}") == :line_break
+  }
+}
