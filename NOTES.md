@@ -23,6 +23,7 @@ Reading an offer
 Directions
 - With no direction, a section is `sendrecv`. With several, it allows only what all of them do.
 - An address of all zeros means hold, unless both sides have an `ice-ufrag`. Hold, or a bandwidth of 0, stops the server from sending but not from receiving.
+- In a bundle, a section is on hold if its own address (or the session's, if it has none) means hold, even if it's `bundle-only`. They all are if the address that the bundle uses does. It's the `ice-ufrag` for that address that counts.
 - A stream on which nothing can flow is accepted as `inactive`.
 
 Formats

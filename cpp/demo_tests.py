@@ -31,25 +31,27 @@ def repeat(pattern, count=N):
 audio = "m=audio 9 RTP/AVP 0\n"
 bundle = "a=group:BUNDLE" + repeat(" {}") + "\n"
 members = repeat(audio + "a=mid:{}\n")
+real_address = "\nc=IN IP4 192.0.2.1\n"
 vp8 = "m=video 9 RTP/AVP" + repeat(" {}", 128) + "\n" + repeat("a=rtpmap:{} VP8/90000\n", 128)
 
-# Each has the number of sections that should be accepted. The demo's server has two transports.
+# Each has the number of sections that should be sendrecv. The demo's server has two transports.
 huge_offers = {
     "one bundle": (bundle + members, N),
     "many bundles": (repeat("a=group:BUNDLE {}\n") + members, 2),
     "many defaults": (bundle + repeat("a=extmap:1 u{}\na=candidate:x\n") + members, N),
     "long defaults": (f"c=IN IP4 {'0' * N * 10}\na=setup:{'x' * N * 10}\n" + audio * N, 0),
+    "a long hold": (f"c=IN IP4 {'0' * N * 10}\n" + bundle + members.replace("\n", real_address, 1), 1),
     "a long carrier": (bundle + audio * 2 + members.replace("\n", "\n" + "a=x\n" * N, 1), 2),
     "many formats": ("m=audio 9 RTP/AVP 0" + repeat(" {}") + "\n" + repeat("a=rtpmap:{} x\n"), 0),
     "much feedback": (vp8 + repeat("a=rtcp-fb:* kind{}\n"), 1),
     "many parameters": (vp8 + repeat("a=fmtp:5 name{}=1\n"), 1),
 }
 
-for name, (lines, accepted) in huge_offers.items():
+for name, (lines, two_way) in huge_offers.items():
     offer = ("v=0\nc=IN IP4 192.0.2.1\n" + lines).encode()
     start = time.monotonic()
     run = answer(offer)
     print(f"{name}: {len(offer) / 1e6:.1f} MB in {time.monotonic() - start:.2f} s")
     assert run.returncode == 0, name
     assert run.stdout.count(b"\nm=") == offer.count(b"\nm="), name
-    assert run.stdout.count(b"\na=sendrecv\r") == accepted, name
+    assert run.stdout.count(b"\na=sendrecv\r") == two_way, name

@@ -7,6 +7,8 @@ import ./sdp { Attribute }
 pub data Connection {
   remote_address: Text,
   remote_port: u16,
+  // Whether both sides have an ice-ufrag, so that ICE finds the real addresses.
+  uses_ice: Bool,
   // The other side gave no address to send to, so send neither RTP nor RTCP.
   is_on_hold: Bool,
   // Whether RTCP uses the same ports as RTP.
@@ -41,20 +43,25 @@ pub fn to(
     source.filter(attribute => attribute.name == name)
   })
 
-  // 0.0.0.0 is the old way to put a call on hold (RFC 3264, section 8.4). But a browser writes it
-  // too, when its real addresses will follow by ICE.
   uses_ice = has_ice(remote_attributes)
     and (has_ice(transport.attributes) or has_ice(given.session_attributes))
 
   Connection {
     remote_address: address.host,
     remote_port: carrier.port,
-    is_on_hold: address.is_unspecified() and not uses_ice,
+    uses_ice,
+    is_on_hold: means_hold(address, uses_ice),
     is_rtcp_muxed: given.multiplexing != :separate and carrier.has("rtcp-mux"),
     bundled_mids,
     dtls_role: dtls_role(carrier.protocol, remote_attributes, given.preferred_dtls_role),
     remote_attributes,
   }
+}
+
+// 0.0.0.0 is the old way to put a call on hold (RFC 3264, section 8.4). But a browser writes it
+// too, when its real addresses will follow by ICE.
+pub fn means_hold(address: sdp.Address, uses_ice: Bool) -> Bool {
+  address.is_unspecified and not uses_ice
 }
 
 fn has_ice(attributes: [Attribute]) -> Bool {

@@ -92,6 +92,11 @@ spec fn will_receive(offer: sdp.Offer, offered: sdp.Section) -> Bool {
   not says(lines, "sendonly") and not says(lines, "inactive") and offered.max_bitrate != 0
 }
 
+// Whether a section's own address or its connection's is all zeros, with no ICE to find a real one.
+spec fn is_held(offered: sdp.Section, path: Connection) -> Bool {
+  path.is_on_hold or (offered.address is some(own) and sdp.is_zeros(own.host) and not path.uses_ice)
+}
+
 // Whether the server sends on a section only if the other side will receive it.
 pub spec fn sends_only_if_wanted(
   section: Section,
@@ -102,7 +107,7 @@ pub spec fn sends_only_if_wanted(
   if section.outcome is :accepted(stream) and stream.direction is :sendonly | :sendrecv {
     will_receive(offer, offered)
       and connections.get(stream.connection) is some(path)
-      and not path.is_on_hold
+      and not is_held(offered, path)
   }
 }
 
@@ -129,7 +134,9 @@ pub spec fn flows_as_allowed(
 
     connections.get(stream.connection) is some(path)
       and (stream.direction is :sendonly | :sendrecv)
-        == (local is :sendonly | :sendrecv and will_receive(offer, offered) and not path.is_on_hold)
+        == (local is :sendonly | :sendrecv
+          and will_receive(offer, offered)
+          and not is_held(offered, path))
       and (stream.direction is :recvonly | :sendrecv)
         == (local is :recvonly | :sendrecv and will_send(offer, offered))
   }
@@ -222,9 +229,13 @@ fn Stream.of(
 // Besides its direction, the other side has two more ways to say that it won't receive.
 fn remote_direction(offered: sdp.Section, defaults: Defaults, path: Connection) -> Direction {
   stated = direction.stated_in(offered.attributes) else defaults.direction
+
+  // In a bundle, the connection only knows of its carrier's address.
+  is_on_hold = path.is_on_hold
+    or (offered.address is some(address) and connection.means_hold(address, path.uses_ice))
   Direction.of(
     sends: stated.sends,
-    receives: stated.receives and not path.is_on_hold and offered.max_bitrate != 0,
+    receives: stated.receives and not is_on_hold and offered.max_bitrate != 0,
   )
 }
 

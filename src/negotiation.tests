@@ -176,6 +176,19 @@ test "a bundle is on hold if its carrier is" {
   expect outcomes(lines) == "recvonly recvonly"
 }
 
+test "a section's own hold counts in a bundle, and leaves the others alone" {
+  (zeros, a) = ("c=IN IP4 0.0.0.0", "a=group:BUNDLE a b only|{section_named("a")}")
+  other = section_named(each("b", "only"))
+  expect outcomes("{a}|{other}|{zeros}") == "sendrecv recvonly"
+  expect outcomes("{zeros}|{a}|c=IN IP4 192.0.2.7|{other}") == "sendrecv recvonly"
+
+  // Only the carrier's lines say whether a bundle uses ICE.
+  var given = samples.server()
+  given.session_attributes.push(Attribute { name: "ice-ufrag", value: "y" })
+  expect settle_lines("{a}|a=ice-ufrag:x|{other}|{zeros}", given).summary() == "sendrecv sendrecv"
+  expect settle_lines("{a}|{other}|{zeros}|a=ice-ufrag:x", given).summary() == "sendrecv recvonly"
+}
+
 test "nothing is sent on a stream with no bandwidth" {
   expect outcomes("{audio}|b=AS:0|{audio}|b=RR:0") == "recvonly sendrecv"
   expect outcomes("b=TIAS:0|{audio}|{audio}|b=AS:64") == "recvonly recvonly"

@@ -10,10 +10,18 @@ pub fn value_of(attributes: [Attribute], name: Str) -> Str? {
 }
 
 // A c= line.
-pub data Address { host: Str, is_unicast: Bool }
+pub type Address {
+  pub readonly host: Str,
+  pub readonly is_unicast: Bool,
+  // It's stored because each section asks, and they may all have inherited one long address.
+  pub readonly is_unspecified: Bool,
+}
+  claim @is_unspecified == is_zeros(@host)
 
-// Whether it's 0.0.0.0 or ::, which name no host.
-pub fn Address.is_unspecified(self) -> Bool { @host.bytes.all(byte => byte is '0' | '.' | ':') }
+// Whether it's the likes of 0.0.0.0 or ::, which name no host.
+pub spec fn is_zeros(host: Str) -> Bool {
+  every byte in host.bytes { byte == '0' or byte == '.' or byte == ':' }
+}
 
 // An m= line and the lines below it.
 pub data Section {
@@ -191,7 +199,11 @@ fn parse_address(value: Str) -> Address? {
     else => false
   }
 
-  Address { host, is_unicast: is_unicast and not host.has('/') }
+  Address {
+    host,
+    is_unicast: is_unicast and not host.has('/'),
+    is_unspecified: host.bytes.all(byte => byte is '0' | '.' | ':'),
+  }
 }
 
 // Returns none for the kinds of bandwidth that don't limit a stream's media.
