@@ -37,6 +37,7 @@ export fn negotiate(offer: [u8], given: Capabilities) -> Answer fails Problem {
           result.connections,
           given,
         )
+        and negotiation.is_connected_as_offered(section, offered, at, result.connections, given)
         and negotiation.keeps_originals(section)
     }
   }

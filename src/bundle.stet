@@ -22,12 +22,37 @@ spec fn is_among(position: Size, is_acceptable: [Bool]) -> Bool {
   position < is_acceptable.size and is_acceptable[position]
 }
 
+// Whether the offer lets these two share a connection: they have one protocol, and one of its
+// a=group:BUNDLE lines names them both.
+pub spec fn are_bundled(offer: sdp.Offer, one: sdp.Section, other: sdp.Section) -> Bool {
+  one.protocol.equals_no_case_ascii(other.protocol)
+    and any line in offer.attributes { is_bundled_by(line, one) and is_bundled_by(line, other) }
+}
+
+spec fn is_bundled_by(line: sdp.Attribute, section: sdp.Section) -> Bool {
+  words = line.value.word_list()
+  line.name == "group"
+    and words.size > 0
+    and words[0].equals_no_case_ascii("BUNDLE")
+    and section.mid is some(mid)
+    and words[1..].has(mid)
+}
+
+pub spec fn Bundles.were_offered(self, offer: sdp.Offer) -> Bool {
+  every position, carrier in @carriers {
+    position < offer.sections.size
+      and carrier < offer.sections.size
+      and are_bundled(offer, offer.sections[position], offer.sections[carrier])
+  }
+}
+
 data Member { position: Size, mid: Str, section: read sdp.Section }
 
 // Keeps as much of each offered bundle as the acceptable sections allow.
 pub fn Bundles.plan(offer: sdp.Offer, is_acceptable: [Bool]) -> Bundles {
   require is_acceptable.size == offer.sections.size
   claim result.has_carriers_among(is_acceptable)
+  claim result.were_offered(offer)
 
   var unclaimed = Map<Text, Size>()
   for position, section in offer.sections {
@@ -36,16 +61,29 @@ pub fn Bundles.plan(offer: sdp.Offer, is_acceptable: [Bool]) -> Bundles {
 
   var bundles = Bundles {}
   for attribute in offer.attributes {
-    invariant every _, position in unclaimed { is_among(position, is_acceptable) }
+    invariant every mid, position in unclaimed {
+      is_among(position, is_acceptable) and offer.sections[position].mid == mid
+    }
+
+    invariant bundles.were_offered(offer)
 
     if attribute.name != "group" { continue }
-    [purpose, mids] = attribute.value.words_n(2) else continue
+    words = attribute.value.words().list()
+    [purpose, ..] = words else continue
     if not purpose.equals_no_case_ascii("BUNDLE") { continue }
 
     // Removing each mid keeps a section out of a second bundle.
     var members = List<Member>()
-    for mid in mids.words() {
-      invariant every member in members { is_among(member.position, is_acceptable) }
+    for mid in words[1..] {
+      invariant every key, position in unclaimed {
+        is_among(position, is_acceptable) and offer.sections[position].mid == key
+      }
+
+      invariant every member in members {
+        is_among(member.position, is_acceptable)
+          and member.section.protocol == offer.sections[member.position].protocol
+          and is_bundled_by(attribute, offer.sections[member.position])
+      }
 
       if unclaimed.swap_remove(mid) is some(position) {
         members.push(Member { position, mid, section: offer.sections[position] })
@@ -60,7 +98,13 @@ pub fn Bundles.plan(offer: sdp.Offer, is_acceptable: [Bool]) -> Bundles {
 
 fn Bundles.add(edit self, members: [Member]) {
   claim every key, carrier in @carriers {
-    (old @carriers).get(key) == carrier or members.any(member => member.position == carrier)
+    (old @carriers).get(key) == carrier or any one in members {
+      any other in members {
+        one.position == key
+          and other.position == carrier
+          and one.section.protocol.equals_no_case_ascii(other.section.protocol)
+      }
+    }
   }
 
   // A bundle-only section has no port to lend.

@@ -1,7 +1,7 @@
 // Gathers what the server needs to exchange packets with the other side.
 
 import ./capabilities { Capabilities, Role, Transport }
-import ./sdp { Attribute }
+import ./sdp { Attribute, says }
 
 // A path for packets. Connection n uses the server's transport n.
 pub data Connection {
@@ -28,6 +28,54 @@ const attribute_names: List<Text> = [
   "fingerprint", "setup", "tls-id", "crypto", "rtcp",
 ]
 
+// Whether a connection is the one that this section of the offer describes.
+pub spec fn leads_to(
+  path: Connection,
+  carrier: sdp.Section,
+  session: [Attribute],
+  given: Capabilities,
+  transport: Transport,
+) -> Bool {
+  opaque
+
+  they_have_ice = says(carrier.attributes, "ice-ufrag") or says(session, "ice-ufrag")
+  we_have_ice = gives_ufrag(transport.attributes) or gives_ufrag(given.session_attributes)
+  carrier.address is some(address)
+    and path.remote_address == address.host
+    and path.remote_port == carrier.port
+    and carrier.port != 0
+    and path.uses_ice == (they_have_ice and we_have_ice)
+    and path.is_on_hold == (sdp.is_zeros(address.host) and not path.uses_ice)
+    and path.is_rtcp_muxed
+      == (given.multiplexing != :separate and says(carrier.attributes, "rtcp-mux"))
+    and is_right_role(path.dtls_role, carrier, session, given.preferred_dtls_role)
+}
+
+// A handshake needs one side of each kind, so the server takes the role that the offer leaves.
+spec fn is_right_role(
+  role: Role?,
+  carrier: sdp.Section,
+  session: [Attribute],
+  preferred: Role,
+) -> Bool {
+  has_fingerprint = says(carrier.attributes, "fingerprint") or says(session, "fingerprint")
+  theirs = (inherited(carrier, session, "setup") else "active").lower_ascii()
+  if not (has_fingerprint and carrier.protocol.upper_ascii().contains("SAVP")) {
+    role is none
+  } else if theirs == "active" {
+    role == :passive
+  } else if theirs == "passive" {
+    role == :active
+  } else {
+    role == preferred
+  }
+}
+
+// The server may spell its own lines in any case.
+spec fn gives_ufrag(lines: [Attribute]) -> Bool {
+  any line in lines { line.name.equals_no_case_ascii("ice-ufrag") }
+}
+
 pub fn to(
   carrier: sdp.Section,
   session_attributes: [Attribute],
@@ -35,14 +83,11 @@ pub fn to(
   given: Capabilities,
   transport: Transport,
 ) -> Connection {
-  proved require carrier.address is not none
+  proved require carrier.address is not none and carrier.port != 0
+  claim leads_to(result, carrier, session_attributes, given, transport)
 
   address = carrier.address else panic("a section without an address is refused")
-  remote_attributes = attribute_names.flat_map(name => {
-    source = if carrier.has(name) { carrier.attributes[..] } else { session_attributes }
-    source.filter(attribute => attribute.name == name)
-  })
-
+  remote_attributes = remote_lines(carrier, session_attributes)
   uses_ice = has_ice(remote_attributes)
     and (has_ice(transport.attributes) or has_ice(given.session_attributes))
 
@@ -56,6 +101,31 @@ pub fn to(
     dtls_role: dtls_role(carrier.protocol, remote_attributes, given.preferred_dtls_role),
     remote_attributes,
   }
+}
+
+// The first value that a section gives an attribute, or else that the session does.
+spec fn inherited(carrier: sdp.Section, session: [Attribute], name: Str) -> Str? {
+  sdp.value_of(carrier.attributes, name) else sdp.value_of(session, name)
+}
+
+fn remote_lines(carrier: sdp.Section, session: [Attribute]) -> List<Attribute> {
+  claim every line in result { attribute_names.has(line.name) }
+  claim every name in attribute_names {
+    sdp.value_of(result, name) == inherited(carrier, session, name)
+  }
+
+  var lines = List<Attribute>()
+  for at, name in attribute_names {
+    invariant every line in lines { attribute_names[..at].has(line.name) }
+    invariant every done in attribute_names[..at] {
+      sdp.value_of(lines, done) == inherited(carrier, session, done)
+    }
+
+    source = if carrier.has(name) { carrier.attributes[..] } else { session }
+    lines.append(source.filter(attribute => attribute.name == name))
+  }
+
+  lines
 }
 
 // 0.0.0.0 is the old way to put a call on hold (RFC 3264, section 8.4). But a browser writes it

@@ -6,7 +6,7 @@ import ./connection { Connection }
 import ./direction { Direction }
 import ./extensions { Extension }
 import ./formats { AgreedFormat, DroppedFormat, Selection }
-import ./sdp { Attribute }
+import ./sdp { Attribute, says }
 
 // Why a section was refused.
 pub table Refusal      | message: Str {
@@ -74,10 +74,6 @@ spec fn is_answer_to(section: Section, offered: sdp.Section) -> Bool {
     }
 }
 
-spec fn says(attributes: [Attribute], name: Str) -> Bool {
-  any attribute in attributes { attribute.name == name }
-}
-
 // A section goes by its own direction, and by the session's only if it has none.
 spec fn direction_lines(offer: sdp.Offer, offered: sdp.Section) -> [Attribute] {
   own = offered.attributes
@@ -142,6 +138,26 @@ pub spec fn flows_as_allowed(
   }
 }
 
+// Whether the stream at this position uses the connection that its own section describes, or that
+// of a section which the offer bundles it with.
+pub spec fn is_connected_as_offered(
+  section: Section,
+  offer: sdp.Offer,
+  position: Int,
+  connections: [Connection],
+  given: Capabilities,
+) -> Bool {
+  if section.outcome is :accepted(stream) {
+    offer.sections.get(position) is some(offered)
+      and connections.get(stream.connection) is some(path)
+      and given.transports.get(stream.connection) is some(transport)
+      and any at, carrier in offer.sections {
+        (at == position or bundle.are_bundled(offer, offered, carrier))
+          and connection.leads_to(path, carrier, offer.attributes, given, transport)
+      }
+  }
+}
+
 pub spec fn keeps_originals(section: Section) -> Bool {
   if section.outcome is :accepted(stream) {
     every format in stream.formats { formats.has_originals_in(format, stream.formats) }
@@ -159,6 +175,10 @@ pub fn settle(offer: sdp.Offer, server: Server) -> Agreement {
     flows_as_allowed(section, offer, offer.sections[at], result.connections, server.capabilities)
   }
 
+  claim every at, section in result.sections {
+    is_connected_as_offered(section, offer, at, result.connections, server.capabilities)
+  }
+
   claim every section in result.sections { keeps_originals(section) }
 
   given = server.capabilities
@@ -172,6 +192,14 @@ pub fn settle(offer: sdp.Offer, server: Server) -> Agreement {
 
   var sections = List<Section>(), network = Network {}
   for position, review in take reviews {
+    invariant sections.size == position
+    invariant network.leads_to_carriers(offer, given)
+    invariant every at, section in sections {
+      if section.outcome is :accepted(stream) {
+        network.by_carrier.get(bundles.carrier_of(at)) == stream.connection
+      }
+    }
+
     offered = offer.sections[position]
     outcome: Outcome = {
       if review.refusal is some(reason) { fail reason }
@@ -254,6 +282,21 @@ fn Defaults.of(offer: sdp.Offer) -> Defaults {
 // The connections that have been handed out so far.
 type Network { connections: List<Connection> = [], by_carrier: Map<Size, Size> = Map() }
   claim every _, index in @by_carrier { index < @connections.size }
+
+spec fn Network.leads_to_carriers(self, offer: sdp.Offer, given: Capabilities) -> Bool {
+  every position, index in @by_carrier {
+    position < offer.sections.size
+      and index < @connections.size
+      and index < given.transports.size
+      and connection.leads_to(
+        @connections[index],
+        offer.sections[position],
+        offer.attributes,
+        given,
+        given.transports[index],
+      )
+  }
+}
 
 // Returns the index of the connection to the section at that position, and adds it if it's new.
 fn Network.connect(

@@ -9,6 +9,10 @@ pub fn value_of(attributes: [Attribute], name: Str) -> Str? {
   (try attributes.first_where(attribute => attribute.name == name)).value
 }
 
+pub spec fn says(attributes: [Attribute], name: Str) -> Bool {
+  any attribute in attributes { attribute.name == name }
+}
+
 // A c= line.
 pub type Address {
   pub readonly host: Str,
