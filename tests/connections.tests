@@ -1,0 +1,214 @@
+// Compares what the answer's text says about connections with a plain model of NOTES.md, which
+// shares no code with the library.
+
+import /offer_answer
+import /src/capabilities { Capabilities, Format, Media, Multiplexing, Role, Transport }
+import /src/sdp { Attribute }
+
+type Setup = active | passive | actpass | holdconn
+type Port = own | off | bundle_only
+type Group = first | second
+
+// What the session and each section may both say.
+data Lines { is_zeros: Bool?, has_ice: Bool, has_fingerprint: Bool, setup: Setup? }
+
+data ModelSection { port: Port, is_secure: Bool, wants_mux: Bool, group: Group?, lines: Lines }
+type ModelSections = List<ModelSection> where it.size <= 6
+
+// The groups list their sections backward if `is_reversed`.
+data ModelOffer { session: Lines, sections: ModelSections, is_reversed: Bool }
+
+type Ports = u8 where it <= 4
+data ModelServer { multiplexing: Multiplexing, has_ice: Bool, preferred: Role, ports: Ports }
+
+fn Lines.written(self) -> List<Text> {
+  var lines = List<Text>()
+  if @is_zeros is some(is_zeros) {
+    lines.push("c=IN IP4 {if is_zeros { "0.0.0.0" } else { "192.0.2.1" }}")
+  }
+
+  if @has_ice { lines.push("a=ice-ufrag:theirs") }
+  if @has_fingerprint { lines.push("a=fingerprint:x") }
+  if @setup is some(setup) { lines.push("a=setup:{setup.name}") }
+  lines
+}
+
+fn ModelSection.protocol(self) -> Str {
+  if @is_secure { "RTP/SAVP" } else { "RTP/AVP" }
+}
+
+fn ModelOffer.positions(self) -> List<Int> { List.filled_by(@sections.size, at => at) }
+
+fn ModelOffer.members(self, group: Group) -> List<Int> {
+  members = @positions().filter(at => @sections[at].group == group)
+  if @is_reversed { members.reversed() } else { members }
+}
+
+fn ModelOffer.written(self) -> Text {
+  var lines: List<Text> = ["v=0"]
+  lines.append(@session.written())
+  for group in Group.all {
+    lines.push("a=group:BUNDLE {@members(group).map(at => "{at}").join(" ")}")
+  }
+
+  for at, section in @sections {
+    lines.push("m=audio {if section.port == :own { 4000 + at } else { 0 }} {section.protocol()} 0")
+    lines.push("a=mid:{at}")
+    lines.append(section.lines.written())
+    if section.port == :bundle_only { lines.push("a=bundle-only") }
+    if section.wants_mux { lines.push("a=rtcp-mux") }
+  }
+
+  lines.join("\r\n")
+}
+
+fn ModelServer.capabilities(self) -> Capabilities {
+  Capabilities {
+    protocols: ["RTP/AVP", "RTP/SAVP"],
+    audio: Media {
+      direction: :sendrecv,
+      formats: [Format { payload_type: 0, encoding: "PCMU/8000" }],
+    },
+    multiplexing: @multiplexing,
+    preferred_dtls_role: @preferred,
+    transports: List.filled_by(@ports, i => Transport {
+      address: "host{i}",
+      port: u16(5000 + i),
+      attributes: if @has_ice { [Attribute { name: "ice-ufrag", value: "ours{i}" }] } else { [] },
+    }),
+  }
+}
+
+// A section's lines, with the session's as defaults.
+fn ModelOffer.lines_for(self, at: Int) -> Lines {
+  own = @sections[at].lines
+  Lines {
+    is_zeros: own.is_zeros else @session.is_zeros,
+    has_ice: own.has_ice or @session.has_ice,
+    has_fingerprint: own.has_fingerprint or @session.has_fingerprint,
+    setup: own.setup else @session.setup,
+  }
+}
+
+fn ModelOffer.is_acceptable(self, at: Int) -> Bool {
+  lines = @lines_for(at)
+  lines.setup != :holdconn and match @sections[at].port {
+    :own => lines.is_zeros is not none
+    :off => false
+    :bundle_only => true
+  }
+}
+
+// Returns the sections that are bundled with this one, beginning with their carrier. It's empty if
+// the section is on its own.
+fn ModelOffer.bundle_of(self, at: Int, server: ModelServer) -> List<Int> {
+  if server.multiplexing != :bundle { return [] }
+  group = @sections[at].group else return []
+  members = @members(group).filter(member => @is_acceptable(member))
+  carrier = members.first_where(member => @sections[member].port == :own) else return []
+  bundle = [carrier] + members.filter(
+    member => member != carrier and @sections[member].is_secure == @sections[carrier].is_secure
+  )
+  if bundle.has(at) { bundle } else { [] }
+}
+
+table role_against(theirs: Setup, preferred: Role) -> Role {
+  :active  | _        => :passive
+  :passive | _        => :active
+  _        | :active  => :active
+  _        | :passive => :passive
+}
+
+fn expected_lines(offer: ModelOffer, server: ModelServer) -> List<Text> {
+  var groups = List<Text>(), lines = List<Text>(), carriers = List<Int>()
+  for at, section in offer.sections {
+    bundle = offer.bundle_of(at, server)
+    carrier = bundle.first() else at
+    is_usable = offer.is_acceptable(at) and offer.sections[carrier].port == :own
+    if is_usable and not carriers.has(carrier) and carriers.size < server.ports {
+      carriers.push(carrier)
+      if not bundle.is_empty() {
+        groups.push("a=group:BUNDLE {bundle.map(mid => "{mid}").join(" ")}")
+      }
+    }
+
+    index = carriers.find(carrier) else {
+      lines.append(["m=audio 0 {section.protocol()} 0", "c=IN IP4 0.0.0.0", "a=mid:{at}"])
+      continue
+    }
+
+    lines.append([
+      "m=audio {5000 + index} {section.protocol()} 0",
+      "c=IN IP4 host{index}",
+      "a=mid:{at}",
+    ])
+    shared = offer.lines_for(carrier)
+    if server.has_ice { lines.push("a=ice-ufrag:ours{index}") }
+    if section.is_secure and shared.has_fingerprint {
+      lines.push("a=setup:{role_against(shared.setup else :active, server.preferred).name}")
+    }
+
+    if offer.sections[carrier].wants_mux and server.multiplexing != :separate {
+      lines.push("a=rtcp-mux")
+    }
+
+    has_zeros = shared.is_zeros == true or offer.lines_for(at).is_zeros == true
+    is_held = has_zeros and not (shared.has_ice and server.has_ice)
+    lines.append([if is_held { "a=recvonly" } else { "a=sendrecv" }, "a=rtpmap:0 PCMU/8000"])
+  }
+
+  ["v=0", "o=- 0 0 IN IP4 0.0.0.0", "s=-", "t=0 0"] + groups + lines
+}
+
+fn check_against_model(offer: ModelOffer, server: ModelServer) {
+  text = offer_answer.negotiate(offer.written(), server.capabilities()).text
+  expect text == "{expected_lines(offer, server).join("\r\n")}\r\n"
+}
+
+test "the answer's connections are the model's" (offer: ModelOffer, server: ModelServer) {
+  check_against_model(offer, server)
+}
+
+// Generated offers seldom have two acceptable sections in one bundle.
+test "every bundle of two sections is answered as the model does" {
+  set_time_limit(120s)
+  nothing = Lines { is_zeros: none, has_ice: false, has_fingerprint: false, setup: none }
+  plain = ModelSection {
+    port: :own,
+    is_secure: true,
+    wants_mux: false,
+    group: :first,
+    lines: nothing,
+  }
+
+  sections = [
+    plain,
+    ModelSection { ..plain, port: :off },
+    ModelSection { ..plain, port: :bundle_only },
+    ModelSection { ..plain, port: :bundle_only, lines: Lines { ..nothing, is_zeros: true } },
+    ModelSection { ..plain, is_secure: false },
+    ModelSection { ..plain, wants_mux: true },
+    ModelSection { ..plain, group: :second },
+    ModelSection { ..plain, lines: Lines { ..nothing, is_zeros: true } },
+    ModelSection { ..plain, lines: Lines { ..nothing, is_zeros: true, has_ice: true } },
+    ModelSection { ..plain, lines: Lines { ..nothing, is_zeros: false, has_ice: true } },
+    ModelSection { ..plain, lines: Lines { ..nothing, setup: :passive } },
+    ModelSection { ..plain, lines: Lines { ..nothing, setup: :holdconn } },
+  ]
+
+  session = Lines { ..nothing, is_zeros: each(false, true), has_fingerprint: true }
+  server = ModelServer {
+    multiplexing: :bundle,
+    has_ice: each(false, true),
+    preferred: :active,
+    ports: each(1, 2),
+  }
+
+  for first in sections {
+    for second in sections {
+      for is_reversed in [false, true] {
+        check_against_model(ModelOffer { session, sections: [first, second], is_reversed }, server)
+      }
+    }
+  }
+}
