@@ -1,6 +1,7 @@
 // Reads a media format, and decides whether two sides mean the same one. Payload numbers play no
 // part in that, since each side picks its own.
 
+import ./fmtp
 import ./h264
 import ./sdp
 
@@ -11,6 +12,7 @@ pub data Encoding { name: Text, clock_rate: u32, channels: u8 }
 
 // What an a=fmtp line says of a format, as in minptime=10;useinbandfec=1.
 pub type Parameters { pub readonly text: Text, values: Map<Text, Text> }
+  claim every name: Text { @values.get(name) == fmtp.value_in(@text, name) }
 
 // A format can only be built on formats from an earlier layer. So a retransmission format (rtx, RFC
 // 4588) may repair a redundancy format (red, RFC 2198), but not another of its own kind.
@@ -25,16 +27,16 @@ pub type Codec {
 }
   claim if @encoding.is_named("rtx") { @originals.size == 1 }
 
-pub fn Codec.parse(payload_type: PayloadType, rtpmap: Str, fmtp: Str) -> Codec? {
+pub fn Codec.parse(payload_type: PayloadType, rtpmap: Str, fmtp_text: Str) -> Codec? {
   encoding = try parse_encoding(rtpmap)
-  parameters = try parse_parameters(fmtp)
+  parameters = try parse_parameters(fmtp_text)
   var originals = List<PayloadType>()
   match encoding.layer() {
     :plain => {}
     :retransmission => originals.push(try parse_payload_type(try parameters.get("apt")))
     // For audio this is a list such as 111/111. For video it's usually left out.
-    :redundancy => if not fmtp.is_blank() {
-      for part in fmtp.split('/') { originals.push(try parse_payload_type(part.trim())) }
+    :redundancy => if not fmtp_text.is_blank() {
+      for part in fmtp_text.split('/') { originals.push(try parse_payload_type(part.trim())) }
     }
   }
 
@@ -48,7 +50,20 @@ pub fn Codec.can_repeat(self, original: Encoding) -> Bool {
 
 pub fn parse_payload_type(text: Str) -> PayloadType? { PayloadType.of(try sdp.number(text)) }
 
+// Whether text such as opus/48000/2 is this encoding, with its name in any case.
+pub spec fn spells(text: [u8], encoding: Encoding) -> Bool {
+  opaque
+
+  (name, numbers) = text.cut('/')
+  (rate, channels) = (numbers else "").cut('/')
+  encoding.name.equals_no_case_ascii(name)
+    and value_of_digits(rate, 10) == encoding.clock_rate
+    and value_of_digits(channels else "1", 10) == encoding.channels
+}
+
 fn parse_encoding(text: Str) -> Encoding? {
+  claim if result is some(encoding) { spells(text, encoding) }
+
   (name, numbers) = text.cut('/')
   (rate, count) = (try numbers).cut('/')
   clock_rate = try u32.of(try sdp.number(rate))
@@ -75,8 +90,15 @@ pub fn Encoding.is_same_as(self, other: Encoding) -> Bool {
 
 // Returns none if a parameter has two different values, since the two sides might pick differently.
 fn parse_parameters(text: Str) -> Parameters? {
+  claim if result is some(parameters) { parameters.text == text }
+
   var values = Map<Text, Text>()
-  for part in text.split(';') {
+  parts = text.split(';').list()
+  for at, part in parts {
+    invariant every name: Text {
+      values.get(name) == fmtp.value_among(text.parts(';')[..at], name)
+    }
+
     if part.is_blank() { continue }
     (name, written) = part.cut('=')
     value = (written else "").trim().lower_ascii()
@@ -122,6 +144,16 @@ fn defining_parameters(encoding: Encoding) -> List<Defining>? {
 // Returns the parameters to answer with, or none if these aren't the same format. It doesn't
 // compare their originals, since that depends on what else was agreed.
 pub fn answer_parameters(offered: Codec, local: Codec) -> Text? {
+  claim if result is not none {
+    offered.encoding.name.equals_no_case_ascii(local.encoding.name)
+      and offered.encoding.clock_rate == local.encoding.clock_rate
+      and offered.encoding.channels == local.encoding.channels
+  }
+
+  claim if result is not none {
+    fmtp.fit(offered.encoding.name, offered.parameters.text, local.parameters.text)
+  }
+
   if not offered.encoding.is_same_as(local.encoding) { return none }
 
   theirs = offered.parameters

@@ -17,7 +17,7 @@ const level_1b_flag: u8 = 0x10
 const level_1b_idc: u8 = 9
 const level_1_1_idc: u8 = 11
 
-pub fn parse(text: Str) -> ProfileLevel? {
+pub fn parse(text: [u8]) -> ProfileLevel? {
   if text.size != 6 { return none }
   [_, profile_idc, constraints, level_idc] = (try u32.of(try text.parse_digits(16))).be_bytes()
   ProfileLevel { profile_idc, constraints, level_idc }
@@ -37,6 +37,15 @@ pub fn agree(offered: ProfileLevel, local: ProfileLevel, allows_asymmetry: Bool)
   } else {
     offered
   }
+}
+
+// Whether two profile-level-ids can be read, and are for the same profile.
+pub spec fn are_one_profile(one: [u8], other: [u8]) -> Bool {
+  one.size == 6
+    and other.size == 6
+    and parse(one) is some(first)
+    and parse(other) is some(second)
+    and first.profile() == second.profile()
 }
 
 type Profile = constrained_baseline | baseline | other(u8, u8)
