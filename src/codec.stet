@@ -26,8 +26,15 @@ pub type Codec {
   pub readonly originals: List<PayloadType>,
 }
   claim if @encoding.is_named("rtx") { @originals.size == 1 }
+  claim fmtp.names_originals(@parameters.text, @encoding.name, @originals)
 
 pub fn Codec.parse(payload_type: PayloadType, rtpmap: Str, fmtp_text: Str) -> Codec? {
+  claim if result is some(parsed) {
+    parsed.payload_type == payload_type
+      and spells(rtpmap, parsed.encoding)
+      and parsed.parameters.text == fmtp_text
+  }
+
   encoding = try parse_encoding(rtpmap)
   parameters = try parse_parameters(fmtp_text)
   var originals = List<PayloadType>()
@@ -113,8 +120,16 @@ pub fn Parameters.get(self, name: Str) -> Str? { try @values.get(name) }
 
 // Returns the text with a new value for one parameter, which comes last.
 pub fn Parameters.text_with(self, name: Str, value: Str) -> Text {
+  claim if name == "apt" and not value.has(';') { fmtp.has_just(result, "apt", value) }
+
   others = @text.split(';')
     .filter(part => not part.is_blank() and not part.cut('=').0.trim().equals_no_case_ascii(name))
+  proof fmtp.joined_parts_split(others)
+  proof parts_join(others.join(";"), ';', "{name}={value}")
+  prove if name == "apt" {
+    every part in others { fmtp.name_of(part) != "apt" }
+  }
+
   if others.is_empty() { "{name}={value}" } else { "{others.join(";")};{name}={value}" }
 }
 
@@ -152,6 +167,10 @@ pub fn answer_parameters(offered: Codec, local: Codec) -> Text? {
 
   claim if result is not none {
     fmtp.fit(offered.encoding.name, offered.parameters.text, local.parameters.text)
+  }
+
+  claim if result is some(answered) {
+    fmtp.spells_originals(answered, offered.encoding.name, offered.originals)
   }
 
   if not offered.encoding.is_same_as(local.encoding) { return none }

@@ -1,6 +1,7 @@
 // What the text of an a=fmtp line means, as in minptime=10;useinbandfec=1, and when two of them
 // fit. Only claims use this. It follows NOTES.md, and is kept apart from the code that it checks.
 
+import ./codec { PayloadType }
 import ./h264
 
 pub spec fn is_blank(text: [u8]) -> Bool {
@@ -62,4 +63,48 @@ pub spec fn fit(encoding_name: Str, theirs: [u8], ours: [u8]) -> Bool {
 
 spec fn agree_on(theirs: [u8], ours: [u8], name: [u8], default: [u8]) -> Bool {
   (value_in(theirs, name) else default) == (value_in(ours, name) else default)
+}
+
+// Whether these are the formats that one side's parameters say its format repeats.
+pub spec fn names_originals(text: [u8], encoding_name: Str, originals: [PayloadType]) -> Bool {
+  if encoding_name.equals_no_case_ascii("rtx") {
+    originals.size == 1
+      and value_in(text, "apt") is some(apt)
+      and value_of_digits(apt, 10) == originals[0]
+  } else if encoding_name.equals_no_case_ascii("red") and not is_blank(text) {
+    parts = text.parts('/')
+    originals.size == parts.size
+      and every at, part in parts { value_of_digits(part.trim(), 10) == originals[at] }
+  } else {
+    originals.size == 0
+  }
+}
+
+// Whether an answer's parameters name just these originals, in a way that no reader could mistake.
+pub spec fn spells_originals(text: [u8], encoding_name: Str, originals: [PayloadType]) -> Bool {
+  if encoding_name.equals_no_case_ascii("rtx") {
+    originals.size == 1 and has_just(text, "apt", signed_decimal(originals[0]))
+  } else if encoding_name.equals_no_case_ascii("red") {
+    text == originals.map(number => signed_decimal(number)).join("/")
+  } else {
+    originals.size == 0
+  }
+}
+
+// Whether the last part gives this parameter that value, and no other part mentions it.
+pub spec fn has_just(text: [u8], name: [u8], value: [u8]) -> Bool {
+  parts = text.parts(';')
+  parts[parts.size - 1] == name + "=" + value
+    and every part in parts[..parts.size - 1] { name_of(part) != name }
+}
+
+pub proof fn joined_parts_split(parts: [[u8]]) {
+  require every part in parts { not part.has(';') }
+  claim if parts.size > 0 { parts.join(";").parts(';') == parts }
+
+  if parts.size > 0 {
+    rest = parts[..parts.size - 1]
+    joined_parts_split(rest)
+    parts_join(rest.join(";"), ';', parts[parts.size - 1])
+  }
 }
