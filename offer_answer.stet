@@ -39,6 +39,7 @@ export fn negotiate(offer: [u8], given: Capabilities) -> Answer fails Problem {
         )
         and negotiation.is_connected_as_offered(section, offered, at, result.connections, given)
         and negotiation.keeps_originals(section)
+        and negotiation.has_shared_formats(section, offered.sections[at], given)
     }
   }
 

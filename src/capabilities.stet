@@ -73,6 +73,11 @@ pub data Capabilities {
   section_attributes: List<SectionAttribute> = [],
 }
 
+// What the server said of a kind of media that it has accepted.
+pub spec fn Capabilities.media(self, kind: Str) -> Media {
+  if kind.equals_no_case_ascii("audio") { @audio } else { @video }
+}
+
 // A mistake in the server's capabilities.
 pub data BadCapabilities { message: Text }
 
@@ -86,6 +91,8 @@ pub type Server {
 }
   claim @audio.direction == @capabilities.audio.direction
     and @video.direction == @capabilities.video.direction
+  claim formats.are_read_from(@audio.formats, @capabilities.audio.formats)
+    and formats.are_read_from(@video.formats, @capabilities.video.formats)
 
 pub fn check(capabilities: Capabilities) -> Server fails BadCapabilities {
   for protocol in capabilities.protocols {
@@ -148,8 +155,12 @@ fn check_attribute(attribute: Attribute) fails BadCapabilities {
 }
 
 fn check_media(media: Media) -> LocalMedia fails BadCapabilities {
+  claim if succeeds { formats.are_read_from(result.formats, media.formats) }
+
   var checked = List<LocalFormat>()
   for format in media.formats {
+    invariant formats.are_read_from(checked, media.formats)
+
     if checked.any(earlier => earlier.codec.payload_type == format.payload_type) {
       fail BadCapabilities { message: "format {format.payload_type} is listed twice" }
     }

@@ -26,7 +26,7 @@ pub type Codec {
   pub readonly originals: List<PayloadType>,
 }
   claim if @encoding.is_named("rtx") { @originals.size == 1 }
-  claim fmtp.names_originals(@parameters.text, @encoding.name, @originals)
+  claim @originals == fmtp.originals_in(@parameters.text, @encoding.name)
 
 pub fn Codec.parse(payload_type: PayloadType, rtpmap: Str, fmtp_text: Str) -> Codec? {
   claim if result is some(parsed) {
@@ -171,6 +171,10 @@ pub fn answer_parameters(offered: Codec, local: Codec) -> Text? {
 
   claim if result is some(answered) {
     fmtp.spells_originals(answered, offered.encoding.name, offered.originals)
+  }
+
+  claim if result is some(answered) and fmtp.is_copied(offered.encoding.name) {
+    answered == local.parameters.text
   }
 
   if not offered.encoding.is_same_as(local.encoding) { return none }

@@ -65,18 +65,21 @@ spec fn agree_on(theirs: [u8], ours: [u8], name: [u8], default: [u8]) -> Bool {
   (value_in(theirs, name) else default) == (value_in(ours, name) else default)
 }
 
-// Whether these are the formats that one side's parameters say its format repeats.
-pub spec fn names_originals(text: [u8], encoding_name: Str, originals: [PayloadType]) -> Bool {
-  if encoding_name.equals_no_case_ascii("rtx") {
-    originals.size == 1
-      and value_in(text, "apt") is some(apt)
-      and value_of_digits(apt, 10) == originals[0]
+// Whether an answer gives the server's parameters for this encoding just as they were written. The
+// others have originals to renumber, or a level to settle.
+pub spec fn is_copied(encoding_name: Str) -> Bool {
+  name = encoding_name.lower_ascii()
+  name != "rtx" and name != "red" and name != "h264" and name != "h265"
+}
+
+// The numbers of the formats that one side's parameters say its format repeats.
+pub spec fn originals_in(text: [u8], encoding_name: Str) -> [Int] {
+  if encoding_name.equals_no_case_ascii("rtx") and value_in(text, "apt") is some(apt) {
+    [value_of_digits(apt, 10)]
   } else if encoding_name.equals_no_case_ascii("red") and not is_blank(text) {
-    parts = text.parts('/')
-    originals.size == parts.size
-      and every at, part in parts { value_of_digits(part.trim(), 10) == originals[at] }
+    text.parts('/').map(part => value_of_digits(part.trim(), 10))
   } else {
-    originals.size == 0
+    []
   }
 }
 

@@ -1,7 +1,9 @@
 // Decides which of a section's formats to use.
 
+import ./capabilities { Format }
 import ./codec { Codec, Encoding, PayloadType }
-import ./sdp
+import ./fmtp
+import ./sdp { Attribute }
 
 // A format that the server can handle, under its own number.
 pub data LocalFormat { codec: Codec, feedback: List<Text> }
@@ -45,23 +47,127 @@ pub spec fn has_originals_in(format: AgreedFormat, agreed: [AgreedFormat]) -> Bo
   (if format.encoding.is_named("rtx") { format.originals.size == 1 })
     and every number in format.originals {
       any original in agreed {
-        original.payload_type == number and not original.encoding.is_named("rtx")
+        original.payload_type == number
+          and not original.encoding.is_named("rtx")
+          and original.encoding.clock_rate == format.encoding.clock_rate
       }
     }
 }
 
-// Whether the server has this encoding under the number that's reported for it.
-spec fn is_local(format: AgreedFormat, local_formats: [LocalFormat]) -> Bool {
-  any local in local_formats {
-    local.codec.payload_type == format.local_payload_type
-      and format.encoding.is_same_as(local.codec.encoding)
+// Whether the offer's section lists a format under this number, with this encoding and these
+// parameters.
+spec fn offers(
+  section: sdp.Section,
+  payload_type: PayloadType,
+  encoding: Encoding,
+  parameters: Str,
+) -> Bool {
+  opaque
+
+  number = signed_decimal(payload_type)
+  rtpmaps = said_of(number, "rtpmap", section.attributes)
+  section.formats.any(word => word == number)
+    and parameters == said_of(number, "fmtp", section.attributes).join(";")
+    and if rtpmaps.size == 0 {
+      static_encoding(payload_type) is some(standard) and codec.spells(standard, encoding)
+    } else {
+      codec.spells(rtpmaps[0], encoding)
+        and every rtpmap in rtpmaps { rtpmap.equals_no_case_ascii(rtpmaps[0]) }
+    }
+}
+
+// What the attributes with this name say of one format, in order.
+spec fn said_of(format: [u8], name: Str, attributes: [Attribute]) -> [[u8]] {
+  last = attributes.last() else return []
+  earlier = said_of(format, name, attributes[..attributes.size - 1])
+  if last.name == name and cut_format(last.value) is some((word, rest)) and word == format {
+    earlier + [rest.bytes]
+  } else {
+    earlier
   }
 }
 
+// Whether a format is the one that the offer gave its number to, and both sides' parameters name
+// the originals that it's reported to have.
+pub spec fn is_offered(format: AgreedFormat, section: sdp.Section) -> Bool {
+  offers(section, format.payload_type, format.encoding, format.remote_parameters)
+    and format.originals == fmtp.originals_in(format.remote_parameters, format.encoding.name)
+    and fmtp.spells_originals(format.parameters, format.encoding.name, format.originals)
+}
+
+// Whether the server listed a format under the number that's reported for it, with parameters that
+// fit the offer's, and for each of its originals.
+pub spec fn is_listed(format: AgreedFormat, agreed: [AgreedFormat], listed: [Format]) -> Bool {
+  any own in listed {
+    own.payload_type == format.local_payload_type
+      and codec.spells(own.encoding, format.encoding)
+      and suits(format, agreed, own.parameters)
+  }
+}
+
+spec fn suits(format: AgreedFormat, agreed: [AgreedFormat], own_parameters: Str) -> Bool {
+  name = format.encoding.name
+  fmtp.fit(name, format.remote_parameters, own_parameters)
+    and (if fmtp.is_copied(name) { format.parameters == own_parameters })
+    and every number in format.originals {
+      any original in agreed {
+        original.payload_type == number
+          and fmtp.originals_in(own_parameters, name).has(original.local_payload_type)
+      }
+    }
+}
+
+// The same, of the server's formats once they've been read.
+pub spec fn is_local(
+  format: AgreedFormat,
+  agreed: [AgreedFormat],
+  local_formats: [LocalFormat],
+) -> Bool {
+  any local in local_formats {
+    local.codec.payload_type == format.local_payload_type
+      and format.encoding.is_same_as(local.codec.encoding)
+      and suits(format, agreed, local.codec.parameters.text)
+  }
+}
+
+pub spec fn are_read_from(local_formats: [LocalFormat], listed: [Format]) -> Bool {
+  every local in local_formats {
+    any own in listed {
+      own.payload_type == local.codec.payload_type
+        and codec.spells(own.encoding, local.codec.encoding)
+        and own.parameters == local.codec.parameters.text
+    }
+  }
+}
+
+pub proof fn local_formats_are_listed(
+  agreed: [AgreedFormat],
+  local_formats: [LocalFormat],
+  listed: [Format],
+) {
+  require are_read_from(local_formats, listed)
+  require every format in agreed { is_local(format, agreed, local_formats) }
+  claim every format in agreed { is_listed(format, agreed, listed) }
+}
+
+proof fn order_is_irrelevant(
+  before: [AgreedFormat],
+  after: [AgreedFormat],
+  local_formats: [LocalFormat],
+) {
+  require every format in before { after.has(format) }
+  require every format in after { before.has(format) }
+  require every format in before {
+    has_originals_in(format, before) and is_local(format, before, local_formats)
+  }
+
+  claim every format in after { has_originals_in(format, after) }
+  claim every format in after { is_local(format, after, local_formats) }
+}
+
 // Whether a word of the offer's m= line was either agreed or given a reason.
-spec fn is_accounted_for(word: Str, selection: Selection) -> Bool {
-  selection.agreed.any(format => word == "{format.payload_type}")
-    or selection.dropped.any(dropped => dropped.format == word)
+pub spec fn is_accounted_for(word: Str, agreed: [AgreedFormat], dropped: [DroppedFormat]) -> Bool {
+  agreed.any(format => word == "{format.payload_type}") or dropped.any(each => each.format == word)
 }
 
 spec fn is_among(word: Str, codecs: [Codec]) -> Bool {
@@ -71,15 +177,20 @@ spec fn is_among(word: Str, codecs: [Codec]) -> Bool {
 // The agreed formats are in the offer's order, which is its order of preference.
 pub fn select(section: sdp.Section, local_formats: [LocalFormat]) -> Selection {
   claim every format in result.agreed { has_originals_in(format, result.agreed) }
-  claim every format in result.agreed { is_local(format, local_formats) }
-  claim every word in section.formats { is_accounted_for(word, result) }
+  claim every format in result.agreed { is_local(format, result.agreed, local_formats) }
+  claim every format in result.agreed { is_offered(format, section) }
+  claim every word in section.formats { is_accounted_for(word, result.agreed, result.dropped) }
 
   lines = FormatLines.of(section)
   var selection = Selection {}, offered = List<Codec>()
   listed = Set.of(section.formats).keys()
   for at, format in listed {
     invariant every word in listed[..at] {
-      is_accounted_for(word, selection) or is_among(word, offered)
+      is_accounted_for(word, selection.agreed, selection.dropped) or is_among(word, offered)
+    }
+
+    invariant every each in offered {
+      offers(section, each.payload_type, each.encoding, each.parameters.text)
     }
 
     offered.push(lines.codec(format) catch reason {
@@ -92,10 +203,13 @@ pub fn select(section: sdp.Section, local_formats: [LocalFormat]) -> Selection {
   candidates = offered.sorted_by(each => Int(each.encoding.layer()))
   for at, candidate in candidates {
     invariant every word in listed {
-      is_accounted_for(word, selection) or is_among(word, candidates[at..])
+      is_accounted_for(word, selection.agreed, selection.dropped)
+        or is_among(word, candidates[at..])
     }
 
-    invariant every format in selection.agreed { is_local(format, local_formats) }
+    invariant every format in selection.agreed { is_local(format, selection.agreed, local_formats) }
+    invariant every format in selection.agreed { has_originals_in(format, selection.agreed) }
+    invariant every format in selection.agreed { is_offered(format, section) }
 
     invariant every format in selection.agreed {
       offered.any(each => each.payload_type == format.payload_type)
@@ -109,10 +223,12 @@ pub fn select(section: sdp.Section, local_formats: [LocalFormat]) -> Selection {
     selection.agreed.push(agreed)
   }
 
+  spec unsorted = selection.agreed
   selection.agreed.sort_by(
     format => offered.find_where(each => each.payload_type == format.payload_type)
       else panic("it was offered")
   )
+  proof order_is_irrelevant(unsorted, selection.agreed, local_formats)
   selection
 }
 
@@ -123,10 +239,16 @@ fn agree(
   local_formats: [LocalFormat],
 ) -> AgreedFormat fails DropReason {
   claim if succeeds {
-    has_originals_in(result, earlier) and is_local(result, local_formats)
+    has_originals_in(result, earlier) and is_local(result, earlier, local_formats)
   }
 
-  claim if succeeds { result.payload_type == offered.payload_type }
+  claim if succeeds {
+    result.payload_type == offered.payload_type
+      and result.encoding == offered.encoding
+      and result.remote_parameters == offered.parameters.text
+      and result.originals == offered.originals
+      and fmtp.spells_originals(result.parameters, result.encoding.name, result.originals)
+  }
 
   local_originals = renumber_originals(offered, earlier)
   for local in local_formats {
@@ -169,10 +291,27 @@ type FormatLines {
   feedback: Set<Text> = Set(),
 }
 
+spec fn FormatLines.are_from(self, attributes: [Attribute]) -> Bool {
+  every format: Text {
+    (@encodings.get(format) else []) == said_of(format, "rtpmap", attributes)
+      and (@parameters.get(format) else []) == said_of(format, "fmtp", attributes)
+  }
+}
+
+// Splits a value such as "96 VP8/90000" after its first word.
+fn cut_format(value: Str) -> (Str, Str)? {
+  [format, rest] = value.words_n(2) else return none
+  (format, rest)
+}
+
 fn FormatLines.of(section: sdp.Section) -> FormatLines {
+  claim result.are_from(section.attributes)
+
   var lines = FormatLines {}
-  for attribute in section.attributes {
-    [format, rest] = attribute.value.words_n(2) else continue
+  for at, attribute in section.attributes {
+    invariant lines.are_from(section.attributes[..at])
+
+    (format, rest) = cut_format(attribute.value) else continue
     match attribute.name[..] {
       "rtpmap" => lines.encodings.get_or_insert(format, []).push(rest)
       "fmtp" => lines.parameters.get_or_insert(format, []).push(rest)
@@ -194,6 +333,11 @@ fn FormatLines.offers_feedback(self, payload_type: PayloadType, kind: Str) -> Bo
 
 fn FormatLines.codec(self, format: Str) -> Codec fails DropReason {
   claim if succeeds { format == "{result.payload_type}" }
+  claim every section: sdp.Section {
+    if succeeds and @are_from(section.attributes) and section.formats.has(format) {
+      offers(section, result.payload_type, result.encoding, result.parameters.text)
+    }
+  }
 
   payload_type = codec.parse_payload_type(format) else fail DropReason.malformed
 

@@ -122,12 +122,7 @@ pub spec fn flows_as_allowed(
   given: Capabilities,
 ) -> Bool {
   if section.outcome is :accepted(stream) {
-    local = if offered.kind.equals_no_case_ascii("audio") {
-      given.audio.direction
-    } else {
-      given.video.direction
-    }
-
+    local = given.media(offered.kind).direction
     connections.get(stream.connection) is some(path)
       and (stream.direction is :sendonly | :sendrecv)
         == (local is :sendonly | :sendrecv
@@ -164,6 +159,34 @@ pub spec fn keeps_originals(section: Section) -> Bool {
   }
 }
 
+// Whether each of a stream's formats is one that both sides listed, and each other format of its
+// section has a reason.
+pub spec fn has_shared_formats(
+  section: Section,
+  offered: sdp.Section,
+  given: Capabilities,
+) -> Bool {
+  if section.outcome is :accepted(stream) {
+    is_shared(stream.formats, section.dropped, offered, given)
+  }
+}
+
+spec fn is_shared(
+  agreed: [AgreedFormat],
+  dropped: [DroppedFormat],
+  offered: sdp.Section,
+  given: Capabilities,
+) -> Bool {
+  opaque
+
+  agreed.size > 0
+    and (every format in agreed {
+      formats.is_offered(format, offered)
+        and formats.is_listed(format, agreed, given.media(offered.kind).formats)
+    })
+    and every word in offered.formats { formats.is_accounted_for(word, agreed, dropped) }
+}
+
 pub fn settle(offer: sdp.Offer, server: Server) -> Agreement {
   claim result.fits(server.capabilities)
   claim mirrors(result.sections, offer)
@@ -180,6 +203,9 @@ pub fn settle(offer: sdp.Offer, server: Server) -> Agreement {
   }
 
   claim every section in result.sections { keeps_originals(section) }
+  claim every at, section in result.sections {
+    has_shared_formats(section, offer.sections[at], server.capabilities)
+  }
 
   given = server.capabilities
   defaults = Defaults.of(offer)
@@ -331,6 +357,10 @@ fn Review.of(offered: sdp.Section, defaults: Defaults, server: Server) -> Review
     server.media(offered.kind) is not none and (offered.port == 0 or offered.address is not none)
   }
 
+  claim if result.refusal is none {
+    is_shared(result.selection.agreed, result.selection.dropped, offered, server.capabilities)
+  }
+
   if offered.port == 0 and not offered.has("bundle-only") { return Review { refusal: :disabled } }
   local = server.media(offered.kind) else return Review { refusal: :unsupported_kind }
   if not server.capabilities.protocols.any(
@@ -350,6 +380,11 @@ fn Review.of(offered: sdp.Section, defaults: Defaults, server: Server) -> Review
   }
 
   selection = formats.select(offered, local.formats)
+  proof formats.local_formats_are_listed(
+    selection.agreed,
+    local.formats,
+    server.capabilities.media(offered.kind).formats,
+  )
   has_media = selection.agreed.any(format => format.encoding.carries_media())
   Review { refusal: if has_media { none } else { :no_common_format }, selection }
 }
