@@ -6,6 +6,7 @@ must not panic
 import ./src/capabilities { BadCapabilities, Capabilities }
 import ./src/connection { Connection }
 import ./src/formats { DropReason }
+import ./src/layout
 import ./src/negotiation { Refusal, Section }
 import ./src/sdp { BadOffer }
 import ./src/writer
@@ -41,6 +42,12 @@ export fn negotiate(offer: [u8], given: Capabilities) -> Answer fails Problem {
         and negotiation.keeps_originals(section)
         and negotiation.has_shared_formats(section, offered.sections[at], given)
     }
+  }
+
+  claim if succeeds {
+    result.text == layout.on_the_wire(
+      layout.answer_lines(offered, given, result.sections, result.connections)
+    )
   }
 
   server = capabilities.check(given) catch bad { fail Problem.bad_capabilities(bad) }
