@@ -46,6 +46,12 @@ pub spec fn Bundles.were_offered(self, offer: sdp.Offer) -> Bool {
   }
 }
 
+pub spec fn Bundles.is_safe_to_copy(self) -> Bool {
+  every _, mids in @mids {
+    every mid in mids { sdp.is_word(mid) }
+  }
+}
+
 data Member { position: Size, mid: Str, section: read sdp.Section }
 
 // Keeps as much of each offered bundle as the acceptable sections allow.
@@ -53,6 +59,7 @@ pub fn Bundles.plan(offer: sdp.Offer, is_acceptable: [Bool]) -> Bundles {
   require is_acceptable.size == offer.sections.size
   claim result.has_carriers_among(is_acceptable)
   claim result.were_offered(offer)
+  claim if offer.is_safe_to_copy() { result.is_safe_to_copy() }
 
   var unclaimed = Map<Text, Size>()
   for position, section in offer.sections {
@@ -66,6 +73,7 @@ pub fn Bundles.plan(offer: sdp.Offer, is_acceptable: [Bool]) -> Bundles {
     }
 
     invariant bundles.were_offered(offer)
+    invariant if offer.is_safe_to_copy() { bundles.is_safe_to_copy() }
 
     if attribute.name != "group" { continue }
     words = attribute.value.words().list()
@@ -81,6 +89,7 @@ pub fn Bundles.plan(offer: sdp.Offer, is_acceptable: [Bool]) -> Bundles {
 
       invariant every member in members {
         is_among(member.position, is_acceptable)
+          and offer.sections[member.position].mid == member.mid
           and member.section.protocol == offer.sections[member.position].protocol
           and is_bundled_by(attribute, offer.sections[member.position])
       }
@@ -105,6 +114,10 @@ fn Bundles.add(edit self, members: [Member]) {
           and one.section.protocol.equals_no_case_ascii(other.section.protocol)
       }
     }
+  }
+
+  claim if (old self).is_safe_to_copy() and members.all(member => sdp.is_word(member.mid)) {
+    @is_safe_to_copy()
   }
 
   // A bundle-only section has no port to lend.

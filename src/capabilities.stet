@@ -78,6 +78,25 @@ pub spec fn Capabilities.media(self, kind: Str) -> Media {
   if kind.equals_no_case_ascii("audio") { @audio } else { @video }
 }
 
+// Whether the server's own lines and addresses can stand where the answer puts them.
+pub spec fn Capabilities.is_safe_to_copy(self) -> Bool {
+  (every transport in @transports { transport.is_safe_to_copy() })
+    and (every attribute in @session_attributes { is_safe_attribute(attribute) })
+    and every line in @section_attributes { is_safe_attribute(line.attribute) }
+}
+
+pub spec fn Transport.is_safe_to_copy(self) -> Bool {
+  @port != 0
+    and sdp.is_one_line(@address)
+    and every attribute in @attributes { is_safe_attribute(attribute) }
+}
+
+pub spec fn is_safe_attribute(attribute: Attribute) -> Bool {
+  sdp.is_word(attribute.name)
+    and sdp.is_one_line(attribute.value)
+    and not direction.is_name(attribute.name)
+}
+
 // A mistake in the server's capabilities.
 pub data BadCapabilities { message: Text }
 
@@ -93,6 +112,8 @@ pub type Server {
     and @video.direction == @capabilities.video.direction
   claim formats.are_read_from(@audio.formats, @capabilities.audio.formats)
     and formats.are_read_from(@video.formats, @capabilities.video.formats)
+  claim formats.are_safe_to_copy(@audio.formats) and formats.are_safe_to_copy(@video.formats)
+  claim @capabilities.is_safe_to_copy()
 
 pub fn check(capabilities: Capabilities) -> Server fails BadCapabilities {
   for protocol in capabilities.protocols {
@@ -122,6 +143,8 @@ const host_characters =
   ascii_set_where(c => c is 'a'..='z' | 'A'..='Z' | '0'..='9' | '.' | ':' | '-')
 
 fn check_transport(transport: Transport) fails BadCapabilities {
+  claim if succeeds { transport.is_safe_to_copy() }
+
   address = transport.address
   if address.is_empty() or not address.bytes.all(byte => host_characters.has(byte)) {
     fail BadCapabilities { message: "\"{address}\" isn't an address" }
@@ -141,6 +164,8 @@ const settled_attributes: List<Text> = [
 ]
 
 fn check_attribute(attribute: Attribute) fails BadCapabilities {
+  claim if succeeds { is_safe_attribute(attribute) }
+
   if not sdp.is_token(attribute.name) or sdp.has_line_break(attribute.value) {
     fail BadCapabilities {
       message: "a={attribute.name} needs a name of one word and a value of one line",
@@ -155,11 +180,14 @@ fn check_attribute(attribute: Attribute) fails BadCapabilities {
 }
 
 fn check_media(media: Media) -> LocalMedia fails BadCapabilities {
+  claim if succeeds { result.direction == media.direction }
   claim if succeeds { formats.are_read_from(result.formats, media.formats) }
+  claim if succeeds { formats.are_safe_to_copy(result.formats) }
 
   var checked = List<LocalFormat>()
   for format in media.formats {
     invariant formats.are_read_from(checked, media.formats)
+    invariant formats.are_safe_to_copy(checked)
 
     if checked.any(earlier => earlier.codec.payload_type == format.payload_type) {
       fail BadCapabilities { message: "format {format.payload_type} is listed twice" }

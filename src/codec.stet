@@ -26,6 +26,7 @@ pub type Codec {
   pub readonly originals: List<PayloadType>,
 }
   claim if @encoding.is_named("rtx") { @originals.size == 1 }
+  claim sdp.is_word(@encoding.name)
   claim @originals == fmtp.originals_in(@parameters.text, @encoding.name)
 
 pub fn Codec.parse(payload_type: PayloadType, rtpmap: Str, fmtp_text: Str) -> Codec? {
@@ -69,7 +70,7 @@ pub spec fn spells(text: [u8], encoding: Encoding) -> Bool {
 }
 
 fn parse_encoding(text: Str) -> Encoding? {
-  claim if result is some(encoding) { spells(text, encoding) }
+  claim if result is some(encoding) { spells(text, encoding) and sdp.is_word(encoding.name) }
 
   (name, numbers) = text.cut('/')
   (rate, count) = (try numbers).cut('/')
@@ -120,10 +121,16 @@ pub fn Parameters.get(self, name: Str) -> Str? { try @values.get(name) }
 
 // Returns the text with a new value for one parameter, which comes last.
 pub fn Parameters.text_with(self, name: Str, value: Str) -> Text {
+  claim if sdp.is_one_line(@text) and sdp.is_one_line(name) and sdp.is_one_line(value) {
+    sdp.is_one_line(result)
+  }
+
   claim if name == "apt" and not value.has(';') { fmtp.has_just(result, "apt", value) }
 
   others = @text.split(';')
     .filter(part => not part.is_blank() and not part.cut('=').0.trim().equals_no_case_ascii(name))
+  proof sdp.parts_keep_bytes(@text, ';')
+  proof sdp.joining_keeps_bytes(others, ";")
   proof fmtp.joined_parts_split(others)
   proof parts_join(others.join(";"), ';', "{name}={value}")
   prove if name == "apt" {
@@ -177,6 +184,10 @@ pub fn answer_parameters(offered: Codec, local: Codec) -> Text? {
     answered == local.parameters.text
   }
 
+  claim if result is some(answered) and sdp.is_one_line(local.parameters.text) {
+    sdp.is_one_line(answered)
+  }
+
   if not offered.encoding.is_same_as(local.encoding) { return none }
 
   theirs = offered.parameters
@@ -185,7 +196,11 @@ pub fn answer_parameters(offered: Codec, local: Codec) -> Text? {
   // These name other formats, and the answer has to do that by the offer's numbers.
   match (offered.encoding.layer(), offered.originals[..]) {
     (:retransmission, [original]) => return ours.text_with("apt", "{original}")
-    (:redundancy, originals) => return originals.map(original => "{original}").join("/")
+    (:redundancy, originals) => {
+      numbers = originals.map(original => "{original}")
+      proof sdp.joining_keeps_bytes(numbers, "/")
+      return numbers.join("/")
+    }
     else => {}
   }
 

@@ -85,6 +85,7 @@ pub fn to(
 ) -> Connection {
   proved require carrier.address is not none and carrier.port != 0
   claim leads_to(result, carrier, session_attributes, given, transport)
+  claim result.bundled_mids == old bundled_mids
 
   address = carrier.address else panic("a section without an address is refused")
   remote_attributes = remote_lines(carrier, session_attributes)

@@ -17,6 +17,12 @@ pub table Direction.of(sends: Bool, receives: Bool) -> Direction {
   true  | true  => :sendrecv
 }
 
+// Whether this is the name of a direction, in any case.
+pub spec fn is_name(name: [u8]) -> Bool {
+  lower = name.lower_ascii()
+  lower == "sendrecv" or lower == "sendonly" or lower == "recvonly" or lower == "inactive"
+}
+
 // Returns the direction that these attributes give, if any does. If they contradict each other, it
 // allows only what they all allow.
 pub fn stated_in(attributes: [Attribute]) -> Direction? {

@@ -25,6 +25,21 @@ pub data AgreedFormat {
   originals: List<PayloadType>,
 }
 
+pub spec fn are_safe_to_copy(local_formats: [LocalFormat]) -> Bool {
+  every local in local_formats {
+    sdp.is_one_line(local.codec.parameters.text)
+      and every kind in local.feedback { sdp.is_one_line(kind) }
+  }
+}
+
+pub spec fn AgreedFormat.is_safe_to_copy(self) -> Bool {
+  opaque
+
+  sdp.is_word(@encoding.name)
+    and sdp.is_one_line(@parameters)
+    and every kind in @feedback { sdp.is_one_line(kind) }
+}
+
 // Why a format was left out of the answer.
 pub table DropReason | message: Str {
   malformed          | "its number, rtpmap or fmtp can't be read"
@@ -179,6 +194,10 @@ pub fn select(section: sdp.Section, local_formats: [LocalFormat]) -> Selection {
   claim every format in result.agreed { has_originals_in(format, result.agreed) }
   claim every format in result.agreed { is_local(format, result.agreed, local_formats) }
   claim every format in result.agreed { is_offered(format, section) }
+  claim if are_safe_to_copy(local_formats) {
+    every format in result.agreed { format.is_safe_to_copy() }
+  }
+
   claim every word in section.formats { is_accounted_for(word, result.agreed, result.dropped) }
 
   lines = FormatLines.of(section)
@@ -209,6 +228,10 @@ pub fn select(section: sdp.Section, local_formats: [LocalFormat]) -> Selection {
 
     invariant every format in selection.agreed { is_local(format, selection.agreed, local_formats) }
     invariant every format in selection.agreed { has_originals_in(format, selection.agreed) }
+    invariant if are_safe_to_copy(local_formats) {
+      every format in selection.agreed { format.is_safe_to_copy() }
+    }
+
     invariant every format in selection.agreed { is_offered(format, section) }
 
     invariant every format in selection.agreed {
@@ -249,6 +272,8 @@ fn agree(
       and result.originals == offered.originals
       and fmtp.spells_originals(result.parameters, result.encoding.name, result.originals)
   }
+
+  claim if succeeds and are_safe_to_copy(local_formats) { result.is_safe_to_copy() }
 
   local_originals = renumber_originals(offered, earlier)
   for local in local_formats {

@@ -59,6 +59,26 @@ pub spec fn Agreement.fits(self, given: Capabilities) -> Bool {
   }
 }
 
+// Whether no part of what was agreed could end the line that it's written on.
+pub spec fn Agreement.is_safe_to_copy(self) -> Bool {
+  have_safe_mids(@connections) and every section in @sections {
+    if section.outcome is :accepted(stream) { stream.is_safe_to_copy() }
+  }
+}
+
+spec fn have_safe_mids(connections: [Connection]) -> Bool {
+  every path in connections {
+    every mid in path.bundled_mids { sdp.is_word(mid) }
+  }
+}
+
+pub spec fn Stream.is_safe_to_copy(self) -> Bool {
+  opaque
+
+  (every format in @formats { format.is_safe_to_copy() })
+    and every extension in @extensions { sdp.is_one_line(extension.uri) }
+}
+
 // Whether these are the offer's sections, in its order, and those that it turned off are refused.
 pub spec fn mirrors(sections: [Section], offer: sdp.Offer) -> Bool {
   sections.size == offer.sections.size
@@ -189,6 +209,7 @@ spec fn is_shared(
 
 pub fn settle(offer: sdp.Offer, server: Server) -> Agreement {
   claim result.fits(server.capabilities)
+  claim if offer.is_safe_to_copy() { result.is_safe_to_copy() }
   claim mirrors(result.sections, offer)
   claim every at, section in result.sections {
     sends_only_if_wanted(section, offer, offer.sections[at], result.connections)
@@ -219,6 +240,13 @@ pub fn settle(offer: sdp.Offer, server: Server) -> Agreement {
   var sections = List<Section>(), network = Network {}
   for position, review in take reviews {
     invariant sections.size == position
+    invariant if offer.is_safe_to_copy() { have_safe_mids(network.connections) }
+    invariant if offer.is_safe_to_copy() {
+      every section in sections {
+        if section.outcome is :accepted(stream) { stream.is_safe_to_copy() }
+      }
+    }
+
     invariant network.leads_to_carriers(offer, given)
     invariant every at, section in sections {
       if section.outcome is :accepted(stream) {
@@ -360,6 +388,8 @@ fn Review.of(offered: sdp.Section, defaults: Defaults, server: Server) -> Review
   claim if result.refusal is none {
     is_shared(result.selection.agreed, result.selection.dropped, offered, server.capabilities)
   }
+
+  claim every format in result.selection.agreed { format.is_safe_to_copy() }
 
   if offered.port == 0 and not offered.has("bundle-only") { return Review { refusal: :disabled } }
   local = server.media(offered.kind) else return Review { refusal: :unsupported_kind }

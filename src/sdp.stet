@@ -54,6 +54,29 @@ pub data Offer {
   sections: List<Section> = [],
 }
 
+// Whether all that an answer copies from the offer can stand where it's put.
+pub spec fn Offer.is_safe_to_copy(self) -> Bool {
+  (every line in @timing { is_timing_line(line) })
+    and have_one_line_each(@attributes)
+    and every section in @sections { section.is_safe_to_copy() }
+}
+
+pub spec fn have_one_line_each(attributes: [Attribute]) -> Bool {
+  every attribute in attributes { is_one_line(attribute.value) }
+}
+
+pub spec fn is_timing_line(line: [u8]) -> Bool {
+  is_one_line(line) and line.size > 0 and (line[0] == 't' or line[0] == 'r' or line[0] == 'z')
+}
+
+pub spec fn Section.is_safe_to_copy(self) -> Bool {
+  have_one_line_each(@attributes)
+    and is_word(@kind)
+    and is_word(@protocol)
+    and (every format in @formats { is_word(format) })
+    and if @mid is some(mid) { is_word(mid) }
+}
+
 // Why an offer can't be answered at all.
 pub table Flaw   | message: Str {
   no_version     | "an offer has to begin with v=0"
@@ -76,15 +99,57 @@ const token_characters = ascii_set_where(
 
 const timing_characters = ascii_set("0123456789dhms- ")
 
+// Whether no parser could take any of this text to end a line.
+pub spec fn is_one_line(text: [u8]) -> Bool {
+  every byte in text { byte != '\r' and byte != '\n' and byte != 0 }
+}
+
+// Whether no parser could take any of this text to end a word or an attribute's name.
+pub spec fn is_word(text: [u8]) -> Bool {
+  text.size > 0 and every byte in text { byte > ' ' and byte != ':' }
+}
+
 // Whether this is a word that SDP allows as a name.
 pub fn is_token(text: Str) -> Bool {
+  claim if result { is_word(text) }
+
   not text.is_empty() and text.bytes.all(byte => token_characters.has(byte))
 }
 
-pub fn is_protocol(text: Str) -> Bool { text.split('/').all(part => is_token(part)) }
+pub fn is_protocol(text: Str) -> Bool {
+  claim if result { is_word(text) }
+
+  proof parts_rejoin(text, text.parts('/'), "/")
+  proof joining_keeps_bytes(text.parts('/'), "/")
+  text.split('/').all(part => is_token(part))
+}
+
+// Splitting a text adds no bytes.
+pub proof fn parts_keep_bytes(text: [u8], separator: u8) {
+  decreases text.size
+  claim every part in text.parts(separator) {
+    every byte in part { text.has(byte) }
+  }
+
+  end = text.find_or_end(separator)
+  if end < text.size { parts_keep_bytes(text[end + 1..], separator) }
+}
+
+// Joining texts adds no bytes but the separator's.
+pub proof fn joining_keeps_bytes(parts: [[u8]], separator: [u8]) {
+  claim every byte in parts.join(separator) {
+    separator.has(byte) or any part in parts { part.has(byte) }
+  }
+
+  if parts.size > 0 { joining_keeps_bytes(parts[..parts.size - 1], separator) }
+}
 
 // Whether another parser could take this text to end a line.
-pub fn has_line_break(text: Str) -> Bool { text.has('\r') or text.has('\n') or text.has(0) }
+pub fn has_line_break(text: Str) -> Bool {
+  claim result == not is_one_line(text)
+
+  text.has('\r') or text.has('\n') or text.has(0)
+}
 
 // Reads a number that has only digits.
 pub fn number(text: Str) -> Int? { Int.of(try text.to_u64()) }
@@ -97,9 +162,12 @@ pub fn parse(text: Str) -> Offer fails BadOffer {
     result.sections.size == text.lines().count(line => is_media_line(line.trim()))
   }
 
+  claim if succeeds { result.is_safe_to_copy() }
+
   var offer = Offer {}, mids = Set<Text>(), has_version = false
   for index, padded in text.lines() {
     invariant offer.sections.size == text.lines()[..index].count(line => is_media_line(line.trim()))
+    invariant offer.is_safe_to_copy()
 
     line = padded.trim()
     if line.is_empty() { continue }
@@ -124,6 +192,8 @@ fn Offer.add_line(edit self, line: Str, edit mids: Set<Text>) fails Flaw {
   claim if succeeds {
     @sections.size == old @sections.size + if is_media_line(line) { 1 } else { 0 }
   }
+
+  claim if succeeds and (old self).is_safe_to_copy() { @is_safe_to_copy() }
 
   if has_line_break(line) { fail :line_break }
   (letter, some(value)) = line.cut('=') else fail Flaw.not_a_line
@@ -182,6 +252,8 @@ fn Section.set_mid(edit self, mid: Str, edit taken: Set<Text>) fails Flaw {
 }
 
 fn parse_media(value: Str, session_address: Address?, max_bitrate: Int?) -> Section? {
+  claim if result is some(section) { section.is_safe_to_copy() }
+
   words = value.words().list()
   [kind, ports, protocol, _, ..] = words else return none
   formats = copy words[3..]
@@ -224,6 +296,8 @@ fn parse_bitrate(value: Str) -> Int? fails Flaw {
 }
 
 fn parse_attribute(text: Str) -> Attribute {
+  claim if is_one_line(text) { is_one_line(result.value) }
+
   (name, value) = text.cut(':')
   Attribute { name: name.trim().lower_ascii(), value: (value else "").trim() }
 }
