@@ -8,6 +8,7 @@ import ./src/connection { Connection }
 import ./src/formats { DropReason }
 import ./src/layout
 import ./src/negotiation { Refusal, Section }
+import ./src/reader
 import ./src/sdp { BadOffer }
 import ./src/writer
 
@@ -45,10 +46,13 @@ export fn negotiate(offer: [u8], given: Capabilities) -> Answer fails Problem {
   }
 
   claim if succeeds {
-    result.text == layout.on_the_wire(
-      layout.answer_lines(offered, given, result.sections, result.connections)
+    reader.has_lines(
+      result.text,
+      layout.answer_lines(offered, given, result.sections, result.connections),
     )
   }
+
+  claim if succeeds { reader.has_sections(result.text, result.sections) }
 
   server = capabilities.check(given) catch bad { fail Problem.bad_capabilities(bad) }
   offer_text = offer.utf8_lossy()
@@ -63,6 +67,7 @@ export fn negotiate(offer: [u8], given: Capabilities) -> Answer fails Problem {
 
   agreement = negotiation.settle(parsed, server)
   text = writer.write(parsed, given, agreement)
+  proof reader.answer_reads_back(parsed, given, agreement, text)
   Answer { text, sections: agreement.sections, connections: agreement.connections }
 }
 

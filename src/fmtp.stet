@@ -100,14 +100,3 @@ pub spec fn has_just(text: [u8], name: [u8], value: [u8]) -> Bool {
   parts[parts.size - 1] == name + "=" + value
     and every part in parts[..parts.size - 1] { name_of(part) != name }
 }
-
-pub proof fn joined_parts_split(parts: [[u8]]) {
-  require every part in parts { not part.has(';') }
-  claim if parts.size > 0 { parts.join(";").parts(';') == parts }
-
-  if parts.size > 0 {
-    rest = parts[..parts.size - 1]
-    joined_parts_split(rest)
-    parts_join(rest.join(";"), ';', parts[parts.size - 1])
-  }
-}

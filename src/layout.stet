@@ -93,18 +93,20 @@ pub spec fn accepted_lines(
 ) -> [[u8]] {
   opaque
 
-  address = if transport.address.has(':') {
-    "IN IP6 " + transport.address
-  } else {
-    "IN IP4 " + transport.address
-  }
-
-  heading(offered, transport.port, numbers_of(stream), address)
+  heading(offered, transport.port, numbers_of(stream), address_of(transport))
     + attribute_lines(transport.attributes)
     + connection_lines(path)
     + [direction_line(stream)]
     + stream.extensions.map(extension => extension_line(extension))
     + stream.formats.flat_map(format => format_lines(format))
+}
+
+pub spec fn address_of(transport: Transport) -> [u8] {
+  if transport.address.has(':') {
+    "IN IP6 " + transport.address
+  } else {
+    "IN IP4 " + transport.address
+  }
 }
 
 pub spec fn numbers_of(stream: Stream) -> [u8] {

@@ -66,7 +66,7 @@ pub spec fn Agreement.is_safe_to_copy(self) -> Bool {
   }
 }
 
-spec fn have_safe_mids(connections: [Connection]) -> Bool {
+pub spec fn have_safe_mids(connections: [Connection]) -> Bool {
   every path in connections {
     every mid in path.bundled_mids { sdp.is_word(mid) }
   }
@@ -75,7 +75,8 @@ spec fn have_safe_mids(connections: [Connection]) -> Bool {
 pub spec fn Stream.is_safe_to_copy(self) -> Bool {
   opaque
 
-  (every format in @formats { format.is_safe_to_copy() })
+  @formats.size > 0
+    and (every format in @formats { format.is_safe_to_copy() })
     and every extension in @extensions { sdp.is_one_line(extension.uri) }
 }
 
@@ -85,7 +86,7 @@ pub spec fn mirrors(sections: [Section], offer: sdp.Offer) -> Bool {
     and every at, section in sections { is_answer_to(section, offer.sections[at]) }
 }
 
-spec fn is_answer_to(section: Section, offered: sdp.Section) -> Bool {
+pub spec fn is_answer_to(section: Section, offered: sdp.Section) -> Bool {
   section.kind == offered.kind
     and section.protocol == offered.protocol
     and section.mid == offered.mid
@@ -389,6 +390,7 @@ fn Review.of(offered: sdp.Section, defaults: Defaults, server: Server) -> Review
     is_shared(result.selection.agreed, result.selection.dropped, offered, server.capabilities)
   }
 
+  claim if result.refusal is none { result.selection.agreed.size > 0 }
   claim every format in result.selection.agreed { format.is_safe_to_copy() }
 
   if offered.port == 0 and not offered.has("bundle-only") { return Review { refusal: :disabled } }

@@ -73,6 +73,7 @@ pub spec fn Section.is_safe_to_copy(self) -> Bool {
   have_one_line_each(@attributes)
     and is_word(@kind)
     and is_word(@protocol)
+    and @formats.size > 0
     and (every format in @formats { is_word(format) })
     and if @mid is some(mid) { is_word(mid) }
 }
@@ -133,6 +134,18 @@ pub proof fn parts_keep_bytes(text: [u8], separator: u8) {
 
   end = text.find_or_end(separator)
   if end < text.size { parts_keep_bytes(text[end + 1..], separator) }
+}
+
+// Splitting undoes joining.
+pub proof fn joined_parts_split(parts: [[u8]], separator: u8) {
+  require every part in parts { not part.has(separator) }
+  claim if parts.size > 0 { parts.join([separator]).parts(separator) == parts }
+
+  if parts.size > 0 {
+    rest = parts[..parts.size - 1]
+    joined_parts_split(rest, separator)
+    parts_join(rest.join([separator]), separator, parts[parts.size - 1])
+  }
 }
 
 // Joining texts adds no bytes but the separator's.
