@@ -1,6 +1,8 @@
 // Splits an offer into its session and its media sections (RFC 8866). What the attributes mean is
 // left to the modules that negotiate them.
 
+part proofs/sdp
+
 // An a= line. The value is empty if it has none, as in a=sendonly.
 pub data Attribute { name: Text, value: Text = "" }
 
@@ -169,21 +171,87 @@ pub fn number(text: Str) -> Int? { Int.of(try text.to_u64()) }
 
 spec fn is_media_line(line: Str) -> Bool { line.size >= 2 and line[0] == 'm' and line[1] == '=' }
 
+// Whether an offer has the m= and a= lines of this text, each in its place, and no others.
+pub spec fn Offer.is_read_from(self, lines: [Str]) -> Bool {
+  opaque
+
+  media = media_lines(lines)
+  @sections.size == media.size
+    and are_read_from(@attributes, attribute_lines(lines, 0))
+    and every at, section in @sections {
+      section.is_headed_by(media[at])
+        and are_read_from(section.attributes, attribute_lines(lines, at + 1))
+    }
+}
+
+spec fn media_lines(lines: [Str]) -> [[u8]] {
+  last = lines.last() else return []
+  above = media_lines(lines[..lines.size - 1])
+  if last.trim().starts_with("m=") { above + [last.trim()] } else { above }
+}
+
+// The a= lines that have just this many m= lines above them.
+spec fn attribute_lines(lines: [Str], media_count: Int) -> [[u8]] {
+  claim if media_count > media_lines(lines).size { result.size == 0 }
+
+  last = lines.last() else return []
+  above = attribute_lines(lines[..lines.size - 1], media_count)
+  if last.trim().starts_with("a=") and media_lines(lines).size == media_count {
+    above + [last.trim()]
+  } else {
+    above
+  }
+}
+
+spec fn Section.is_headed_by(self, line: [u8]) -> Bool {
+  line.size >= 2 and has_words(line[2..], @kind, @port, @protocol, @formats)
+}
+
+spec fn has_words(value: [u8], kind: Str, port: u16, protocol: Str, formats: [Str]) -> Bool {
+  opaque
+
+  words = value.word_list()
+  words.size >= 4
+    and kind == words[0]
+    and port == value_of_digits(words[1].cut('/').0, 10)
+    and protocol == words[2]
+    and formats == words[3..]
+}
+
+spec fn are_read_from(attributes: [Attribute], lines: [[u8]]) -> Bool {
+  attributes.size == lines.size
+    and every at, attribute in attributes { attribute.is_read_from(lines[at]) }
+}
+
+spec fn Attribute.is_read_from(self, line: [u8]) -> Bool {
+  opaque
+
+  line.size >= 2
+    and @name == line[2..].cut(':').0.trim().lower_ascii()
+    and @value == (line[2..].cut(':').1 else "").trim()
+}
+
 pub fn parse(text: Str) -> Offer fails BadOffer {
   // No media section is lost or made up.
   claim if succeeds {
     result.sections.size == text.lines().count(line => is_media_line(line.trim()))
   }
 
+  claim if succeeds { result.is_read_from(text.lines()) }
   claim if succeeds { result.is_safe_to_copy() }
 
   var offer = Offer {}, mids = Set<Text>(), has_version = false
   for index, padded in text.lines() {
     invariant offer.sections.size == text.lines()[..index].count(line => is_media_line(line.trim()))
+    invariant offer.is_read_from(text.lines()[..index])
     invariant offer.is_safe_to_copy()
 
     line = padded.trim()
-    if line.is_empty() { continue }
+    spec earlier = offer
+    if line.is_empty() {
+      proof one_more_line(earlier, offer, text.lines(), index)
+      continue
+    }
 
     line_number = index + 1
     if has_version {
@@ -193,6 +261,8 @@ pub fn parse(text: Str) -> Offer fails BadOffer {
     } else {
       fail BadOffer { line_number, flaw: :no_version }
     }
+
+    proof one_more_line(earlier, offer, text.lines(), index)
   }
 
   if not has_version { fail BadOffer { line_number: 1, flaw: :no_version } }
@@ -206,6 +276,7 @@ fn Offer.add_line(edit self, line: Str, edit mids: Set<Text>) fails Flaw {
     @sections.size == old @sections.size + if is_media_line(line) { 1 } else { 0 }
   }
 
+  claim if succeeds { @follows(old self, line) }
   claim if succeeds and (old self).is_safe_to_copy() { @is_safe_to_copy() }
 
   if has_line_break(line) { fail :line_break }
@@ -266,6 +337,10 @@ fn Section.set_mid(edit self, mid: Str, edit taken: Set<Text>) fails Flaw {
 
 fn parse_media(value: Str, session_address: Address?, max_bitrate: Int?) -> Section? {
   claim if result is some(section) { section.is_safe_to_copy() }
+  claim if result is some(section) {
+    has_words(value, section.kind, section.port, section.protocol, section.formats)
+      and section.attributes.size == 0
+  }
 
   words = value.words().list()
   [kind, ports, protocol, _, ..] = words else return none
@@ -310,6 +385,8 @@ fn parse_bitrate(value: Str) -> Int? fails Flaw {
 
 fn parse_attribute(text: Str) -> Attribute {
   claim if is_one_line(text) { is_one_line(result.value) }
+  claim result.name == text.cut(':').0.trim().lower_ascii()
+    and result.value == (text.cut(':').1 else "").trim()
 
   (name, value) = text.cut(':')
   Attribute { name: name.trim().lower_ascii(), value: (value else "").trim() }

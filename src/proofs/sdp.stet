@@ -1,0 +1,49 @@
+// What the proofs about parsing need, and some facts about text.
+
+part of sdp
+
+// Whether this is the earlier offer, with one more line read.
+spec fn Offer.follows(self, earlier: Offer, line: [u8]) -> Bool {
+  count = earlier.sections.size
+  is_media = line.starts_with("m=")
+  is_attribute = line.starts_with("a=")
+  @sections.size == count + (if is_media { 1 } else { 0 })
+    and (if is_media {
+      @sections[count].is_headed_by(line) and @sections[count].attributes.size == 0
+    })
+    and gains(@attributes, earlier.attributes, line, is_attribute and count == 0)
+    and every at, before in earlier.sections {
+      after = @sections[at]
+      after.kind == before.kind
+        and after.port == before.port
+        and after.protocol == before.protocol
+        and after.formats == before.formats
+        and gains(after.attributes, before.attributes, line, is_attribute and at == count - 1)
+    }
+}
+
+spec fn gains(after: [Attribute], before: [Attribute], line: [u8], is_added: Bool) -> Bool {
+  if is_added {
+    after.size == before.size + 1
+      and after[..before.size] == before
+      and after[before.size].is_read_from(line)
+  } else {
+    after == before
+  }
+}
+
+proof fn one_more_line(earlier: Offer, offer: Offer, lines: [Str], index: Int) {
+  require 0 <= index < lines.size,
+    earlier.is_read_from(lines[..index]),
+    offer.follows(earlier, lines[index].trim())
+  claim offer.is_read_from(lines[..index + 1])
+
+  done = lines[..index + 1]
+  prove done[..index] == lines[..index]
+  prove offer.sections.size == media_lines(done).size
+  prove are_read_from(offer.attributes, attribute_lines(done, 0))
+  prove every at, section in offer.sections { section.is_headed_by(media_lines(done)[at]) }
+  prove every at, section in offer.sections {
+    are_read_from(section.attributes, attribute_lines(done, at + 1))
+  }
+}
