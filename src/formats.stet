@@ -1,5 +1,7 @@
 // Decides which of a section's formats to use.
 
+part proofs/formats
+
 import ./capabilities { Format }
 import ./codec { Codec, Encoding, PayloadType }
 import ./fmtp
@@ -153,31 +155,6 @@ pub spec fn are_read_from(local_formats: [LocalFormat], listed: [Format]) -> Boo
         and own.parameters == local.codec.parameters.text
     }
   }
-}
-
-pub proof fn local_formats_are_listed(
-  agreed: [AgreedFormat],
-  local_formats: [LocalFormat],
-  listed: [Format],
-) {
-  require are_read_from(local_formats, listed)
-  require every format in agreed { is_local(format, agreed, local_formats) }
-  claim every format in agreed { is_listed(format, agreed, listed) }
-}
-
-proof fn order_is_irrelevant(
-  before: [AgreedFormat],
-  after: [AgreedFormat],
-  local_formats: [LocalFormat],
-) {
-  require every format in before { after.has(format) }
-  require every format in after { before.has(format) }
-  require every format in before {
-    has_originals_in(format, before) and is_local(format, before, local_formats)
-  }
-
-  claim every format in after { has_originals_in(format, after) }
-  claim every format in after { is_local(format, after, local_formats) }
 }
 
 // Whether a word of the offer's m= line was either agreed or given a reason.

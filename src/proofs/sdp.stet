@@ -47,3 +47,35 @@ proof fn one_more_line(earlier: Offer, offer: Offer, lines: [Str], index: Int) {
     are_read_from(section.attributes, attribute_lines(done, at + 1))
   }
 }
+
+// Splitting a text adds no bytes.
+pub proof fn parts_keep_bytes(text: [u8], separator: u8) {
+  decreases text.size
+  claim every part in text.parts(separator) {
+    every byte in part { text.has(byte) }
+  }
+
+  end = text.find_or_end(separator)
+  if end < text.size { parts_keep_bytes(text[end + 1..], separator) }
+}
+
+// Splitting undoes joining.
+pub proof fn joined_parts_split(parts: [[u8]], separator: u8) {
+  require every part in parts { not part.has(separator) }
+  claim if parts.size > 0 { parts.join([separator]).parts(separator) == parts }
+
+  if parts.size > 0 {
+    rest = parts[..parts.size - 1]
+    joined_parts_split(rest, separator)
+    parts_join(rest.join([separator]), separator, parts[parts.size - 1])
+  }
+}
+
+// Joining texts adds no bytes but the separator's.
+pub proof fn joining_keeps_bytes(parts: [[u8]], separator: [u8]) {
+  claim every byte in parts.join(separator) {
+    separator.has(byte) or any part in parts { part.has(byte) }
+  }
+
+  if parts.size > 0 { joining_keeps_bytes(parts[..parts.size - 1], separator) }
+}
