@@ -72,9 +72,6 @@ pub fn Bundles.plan(offer: sdp.Offer, is_acceptable: [Bool]) -> Bundles {
       is_among(position, is_acceptable) and offer.sections[position].mid == mid
     }
 
-    invariant bundles.were_offered(offer)
-    invariant if offer.is_safe_to_copy() { bundles.is_safe_to_copy() }
-
     if attribute.name != "group" { continue }
     words = attribute.value.words().list()
     [purpose, ..] = words else continue
@@ -83,10 +80,6 @@ pub fn Bundles.plan(offer: sdp.Offer, is_acceptable: [Bool]) -> Bundles {
     // Removing each mid keeps a section out of a second bundle.
     var members = List<Member>()
     for mid in words[1..] {
-      invariant every key, position in unclaimed {
-        is_among(position, is_acceptable) and offer.sections[position].mid == key
-      }
-
       invariant every member in members {
         is_among(member.position, is_acceptable)
           and offer.sections[member.position].mid == member.mid

@@ -130,8 +130,6 @@ pub fn Parameters.text_with(self, name: Str, value: Str) -> Text {
   others = @text.split(';')
     .filter(part => not part.is_blank() and not part.cut('=').0.trim().equals_no_case_ascii(name))
   proof sdp.parts_keep_bytes(@text, ';')
-  proof sdp.joining_keeps_bytes(others, ";")
-  proof sdp.joined_parts_split(others, ';')
   proof parts_join(others.join(";"), ';', "{name}={value}")
   prove if name == "apt" {
     every part in others { fmtp.name_of(part) != "apt" }

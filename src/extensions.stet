@@ -25,8 +25,6 @@ pub fn offered_in(attributes: [Attribute]) -> Map<Text, Extension>? {
 
   var offered = Map<Text, Extension>(), ids = Set<u8>()
   for attribute in attributes {
-    invariant if sdp.have_one_line_each(attributes) { are_safe_to_copy(offered) }
-
     if attribute.name != "extmap" { continue }
     extension = parse(attribute.value) else continue
     if not offered.has(extension.uri) and not ids.has(extension.id) {

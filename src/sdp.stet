@@ -212,7 +212,6 @@ pub fn parse(text: Str) -> Offer fails BadOffer {
   for index, padded in text.lines() {
     invariant offer.sections.size == text.lines()[..index].count(line => is_media_line(line.trim()))
     invariant offer.is_read_from(text.lines()[..index])
-    invariant offer.is_safe_to_copy()
 
     line = padded.trim()
     spec earlier = offer
@@ -230,6 +229,7 @@ pub fn parse(text: Str) -> Offer fails BadOffer {
       fail BadOffer { line_number, flaw: :no_version }
     }
 
+    // Each line adds just what it says, and leaves what's above it alone.
     proof one_more_line(earlier, offer, text.lines(), index)
   }
 

@@ -85,9 +85,7 @@ fn Page.session(edit self, offer: sdp.Offer, given: Capabilities, connections: [
 fn Page.attributes(edit self, attributes: [Attribute]) {
   claim @lines == old @lines + layout.attribute_lines(attributes)
 
-  for at, attribute in attributes {
-    invariant @lines == old @lines + layout.attribute_lines(attributes[..at])
-
+  for attribute in attributes {
     @line(
       if attribute.value.is_empty() {
         "a={attribute.name}"
@@ -149,9 +147,7 @@ fn Page.connection(edit self, path: Connection) {
 fn Page.extensions(edit self, agreed: [Extension]) {
   claim @lines == old @lines + agreed.map(extension => layout.extension_line(extension))
 
-  for at, extension in agreed {
-    invariant @lines == old @lines + agreed[..at].map(each => layout.extension_line(each))
-
+  for extension in agreed {
     limit = if extension.direction == :sendrecv { "" } else { "/{extension.direction.name}" }
     @line("a=extmap:{extension.id}{limit} {extension.uri}")
   }

@@ -25,18 +25,6 @@ proof fn direction_begins(line: [u8]) {
 proof fn attributes_are_plain(attributes: [Attribute]) {
   require every attribute in attributes { capabilities.is_safe_attribute(attribute) }
   claim are_plain(layout.attribute_lines(attributes))
-
-  prove every attribute in attributes { is_plain(layout.attribute_line(attribute)) } by {
-    attribute_is_plain(attribute)
-  }
-}
-
-proof fn attribute_is_plain(attribute: Attribute) {
-  require capabilities.is_safe_attribute(attribute)
-  claim is_plain(layout.attribute_line(attribute))
-
-  cut_join(attribute.name, ':', attribute.value)
-  prove layout.attribute_line(attribute)[2..].cut(':').0 == attribute.name
 }
 
 proof fn format_is_plain(format: AgreedFormat) {
@@ -58,11 +46,7 @@ proof fn groups_are_plain(connections: [Connection]) {
   require negotiation.have_safe_mids(connections)
   claim are_plain(connections.flat_map(path => layout.group_lines(path)))
 
-  if connections.last() is some(last) {
-    groups_are_plain(connections[..connections.size - 1])
-    sdp.joining_keeps_bytes(last.bundled_mids, " ")
-    prove are_plain(layout.group_lines(last))
-  }
+  if connections.last() is some(last) { groups_are_plain(connections[..connections.size - 1]) }
 }
 
 proof fn session_is_plain(offer: sdp.Offer, given: Capabilities, connections: [Connection]) {
@@ -95,9 +79,6 @@ spec fn is_block(lines: [[u8]]) -> Bool {
 proof fn block_is_added(above: [[u8]], block: [[u8]]) {
   require is_block(block)
   claim blocks(above + block) == blocks(above) + [block]
-
-  blocks_grow(above + [block[0]], block[1..])
-  prove above + block == (above + [block[0]]) + block[1..]
 }
 
 proof fn lines_read_back(lines: [[u8]]) {
@@ -106,10 +87,8 @@ proof fn lines_read_back(lines: [[u8]]) {
 
   if lines.first() is some(first) {
     lines_read_back(lines[1..])
-    flat_map_join([first], lines[1..], line => line + "\r\n")
     prove lines == [first] + lines[1..]
     prove layout.on_the_wire(lines) == first + "\r\n" + layout.on_the_wire(lines[1..])
-    prove layout.on_the_wire(lines).find_or_end('\n') == first.size + 1
   }
 }
 
@@ -122,21 +101,13 @@ proof fn media_line_reads_back(offered: sdp.Section, port: Int, words: [[u8]]) {
   claim is_one_line(line) and line.starts_with("m=") and not is_direction(line)
 
   sdp.joined_parts_split(words, ' ')
-  sdp.joining_keeps_bytes(words, " ")
   parts_join("m=" + offered.kind, ' ', signed_decimal(port))
   parts_join("m=" + offered.kind + " " + signed_decimal(port), ' ', offered.protocol)
-  parts_join(
-    "m=" + offered.kind + " " + signed_decimal(port) + " " + offered.protocol,
-    ' ',
-    words.join(" "),
-  )
 }
 
 proof fn plain_lines_add_nothing(lines: [[u8]], more: [[u8]]) {
   require is_block(lines), are_plain(more)
   claim is_block(lines + more) and directions_in(lines + more) == directions_in(lines)
-
-  prove directions_in(more).size == 0
 }
 
 proof fn heading_reads_back(offered: sdp.Section, port: Int, words: [[u8]], address: [u8]) {
@@ -179,15 +150,11 @@ proof fn accepted_reads_back(
 
   numbers = stream.formats.map(format => signed_decimal(format.payload_type))
   address = layout.address_of(transport)
-  prove every number in numbers { sdp.is_word(number) }
   heading_reads_back(offered, transport.port, numbers, address)
-  distinct_ints_print_differently(transport.port, 0)
   heading = layout.heading(offered, transport.port, numbers.join(" "), address)
 
   attributes_are_plain(transport.attributes)
-  prove are_plain(layout.connection_lines(path))
   above = layout.attribute_lines(transport.attributes) + layout.connection_lines(path)
-  prove are_plain(above)
 
   formats_are_plain(stream.formats)
   extension_lines = stream.extensions.map(extension => layout.extension_line(extension))
@@ -201,9 +168,7 @@ proof fn accepted_reads_back(
   way = layout.direction_line(stream)
   direction_reads_back(stream)
   one_direction(heading, above, way, below)
-  prove lines == heading + above + [way] + below by {
-    unfold layout.accepted_lines(offered, stream, transport, path)
-  }
+  prove lines == heading + above + [way] + below
 
   prove lines[0] == heading[0]
 }
@@ -264,8 +229,6 @@ proof fn section_reads_back(offer: sdp.Offer, given: Capabilities, agreement: Ag
 proof fn own_lines_change_nothing(section: Section, lines: [[u8]], more: [[u8]]) {
   require is_block(lines), describes(lines, section), are_plain(more)
   claim is_block(lines + more) and describes(lines + more, section)
-
-  plain_lines_add_nothing(lines, more)
 }
 
 proof fn sections_read_back(

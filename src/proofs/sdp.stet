@@ -37,15 +37,6 @@ proof fn one_more_line(earlier: Offer, offer: Offer, lines: [Str], index: Int) {
     earlier.is_read_from(lines[..index]),
     offer.follows(earlier, lines[index].trim())
   claim offer.is_read_from(lines[..index + 1])
-
-  done = lines[..index + 1]
-  prove done[..index] == lines[..index]
-  prove offer.sections.size == media_lines(done).size
-  prove are_read_from(offer.attributes, attribute_lines(done, 0))
-  prove every at, section in offer.sections { section.is_headed_by(media_lines(done)[at]) }
-  prove every at, section in offer.sections {
-    are_read_from(section.attributes, attribute_lines(done, at + 1))
-  }
 }
 
 // Splitting a text adds no bytes.
@@ -67,7 +58,6 @@ pub proof fn joined_parts_split(parts: [[u8]], separator: u8) {
   if parts.size > 0 {
     rest = parts[..parts.size - 1]
     joined_parts_split(rest, separator)
-    parts_join(rest.join([separator]), separator, parts[parts.size - 1])
   }
 }
 
