@@ -93,3 +93,24 @@ test h265_answer {
   "", "tier-flag=1"                                        => none
   "level-id=high", ""                                      => none
 }
+
+test "each side keeps its own preferences" {
+  name = each(
+    "opus",
+    "PCMU",
+    "PCMA",
+    "G722",
+    "VP8",
+    "ulpfec",
+    "flexfec",
+    "flexfec-03",
+    "telephone-event",
+    "CN",
+  )
+  expect answer_to("{name}/8000 x=1", "{name}/8000 x=2") == "x=2"
+}
+
+test "repair, key presses and comfort noise carry no media" {
+  name = each("rtx", "RED", "ulpfec", "flexfec", "flexfec-03", "telephone-event", "CN")
+  expect not Encoding { name, clock_rate: 8000, channels: 1 }.carries_media()
+}

@@ -41,3 +41,43 @@ test "level 1b is above 1.0 and below 1.1" {
   expect agreed("640009", "64000a", false) == "64000a"
   expect agreed("64000b", "640009", false) == "640009"
 }
+
+test "the three oldest profiles all flag level 1b" {
+  (level_1b, level_1_1) = each(("42100b", "42000b"), ("4d100b", "4d000b"), ("58100b", "58000b"))
+  expect agreed(level_1b, level_1_1, false) == level_1b
+  expect agreed(level_1_1, level_1b, false) == level_1b
+}
+
+// Table 5 of RFC 6184 gives each profile's constraints as bits, where x may be either.
+fn profile_in_table(profile_idc: u8, constraints: u8) -> Str? {
+  rows = [
+    ("CB", 0x42, "x1xx0000"),
+    ("CB", 0x4d, "1xxx0000"),
+    ("CB", 0x58, "11xx0000"),
+    ("B", 0x42, "x0xx0000"),
+    ("B", 0x58, "10xx0000"),
+    ("M", 0x4d, "0x0x0000"),
+    ("E", 0x58, "00xx0000"),
+  ]
+
+  bits = Int(constraints).to_radix(2, 8)
+  for (name, idc, pattern) in rows {
+    if idc == profile_idc
+        and List.filled_by(8, i => pattern[i] == 'x' or pattern[i] == bits[i]).all(fits => fits) {
+      return name
+    }
+  }
+
+  none
+}
+
+test "every spelling of the oldest profiles is the profile that the RFC's table says" {
+  (name, usual) = each(("CB", "42e01f"), ("B", "42001f"), ("M", "4d001f"), ("E", "58001f"))
+  for profile_idc in [baseline_idc, main_idc, extended_idc] {
+    for constraints in 0..=255 {
+      spelling = "{profile_idc.hex(2)}{constraints.hex(2)}1f"
+      is_same = profile_in_table(profile_idc, u8(constraints)) == name
+      expect (agreed(spelling, usual, false) is not none) == is_same
+    }
+  }
+}
