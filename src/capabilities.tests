@@ -84,3 +84,21 @@ test with_transport {
 
 expect complaint(Capabilities { ..sound(), protocols: ["UDP/DTLS/SCTP"] })
   == "UDP/DTLS/SCTP isn't an RTP protocol"
+
+test "no line that the library settles can be given, in any of the three places" {
+  names = "sendrecv sendonly recvonly inactive mid rtpmap fmtp rtcp-fb rtcp-mux bundle-only setup extmap group"
+  for name in names.words() {
+    attribute = Attribute { name, value: " bundle 0" }
+    in_session = Capabilities { ..sound(), session_attributes: [attribute] }
+    in_section = Capabilities {
+      ..sound(),
+      section_attributes: [SectionAttribute { section: 0, attribute }],
+    }
+
+    var in_transport = sound()
+    in_transport.transports[0].attributes.push(attribute)
+    for given in [in_session, in_section, in_transport] {
+      expect complaint(given) == "a={name} is for the library to write"
+    }
+  }
+}

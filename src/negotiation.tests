@@ -25,6 +25,7 @@ test outcomes {
   "m=audio 0 RTP/AVP 0"      => "disabled"
   "m=application 9 UDP/DTLS/SCTP webrtc-datachannel" => "unsupported_kind"
   "m=audio 4000 RTP/SAVP 0"  => "unsupported_protocol"
+  "m=audio 4000/1 RTP/AVP 0" => "sendrecv"
   "m=audio 4000/2 RTP/AVP 0" => "unsupported_address"
   "m=audio 4000 RTP/AVP 0|c=IN IP4 233.252.0.1/127" => "unsupported_address"
   "m=audio 4000 RTP/AVP 8"   => "no_common_format"
@@ -119,6 +120,9 @@ test "RTCP shares a port only if both sides want that" {
   lines = "{audio}|a=rtcp-mux|a=rtcp-mux-only|{audio}"
   expect settle_lines(lines).connections.map(path => path.is_rtcp_muxed) == [true, false]
 
+  unbundled = Capabilities { ..samples.server(), multiplexing: :rtcp }
+  expect settle_lines(lines, unbundled).connections.map(path => path.is_rtcp_muxed) == [true, false]
+
   separate = Capabilities { ..samples.server(), multiplexing: :separate }
   expect settle_lines(lines, separate).summary() == "needs_rtcp_mux sendrecv"
   expect not settle_lines("{audio}|a=rtcp-mux", separate).connections[0].is_rtcp_muxed
@@ -198,4 +202,26 @@ test "a stream's bitrate is the lowest that applies to it" {
   agreement = settle_lines("b=AS:100|{audio}|b=TIAS:64000|b=AS:80|{audio}|b=AS:500")
   expect agreement.sections[0].outcome is :accepted(first) and first.max_bitrate == 64_000
   expect agreement.sections[1].outcome is :accepted(second) and second.max_bitrate == 100_000
+}
+
+test "all of the other side's lines for ICE and encryption are passed on" {
+  names = "ice-ufrag ice-pwd ice-options ice-lite candidate end-of-candidates fingerprint setup tls-id crypto rtcp"
+  lines = names.words().map(name => "a={name}:active").join("|")
+  agreement = settle_lines(each("{lines}|{secure_audio}", "{secure_audio}|{lines}"))
+  expect agreement.connections[0].remote_attributes.map(line => line.name).join(" ") == names
+}
+
+test "an offer's keywords may be in any case" {
+  expect role("{secure_audio}|a=SETUP:Passive", :passive) == :active
+  expect outcomes("{audio}|c=in ip4 192.0.2.7|b=as:0") == "recvonly"
+  lines = "a=group:bundle a b|{section_named("a")}|m=audio 2 rtp/avp 0|a=mid:b"
+  expect settle_lines(lines).connections.map(path => path.bundled_mids.join(" ")) == ["a b"]
+}
+
+test "a header extension can't flow where its stream doesn't" {
+  var given = samples.server()
+  given.audio.extensions = ["urn:one"]
+  agreement = settle_lines("{audio}|a=sendonly|a=extmap:1/recvonly urn:one", given)
+  expect agreement.sections[0].outcome is :accepted(stream)
+    and stream.extensions == [Extension { id: 1, uri: "urn:one", direction: :inactive }]
 }

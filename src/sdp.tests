@@ -45,6 +45,7 @@ test is_unicast {
   "IN IP4 224.0.0.1"       => some(false)
   "IN IP4 239.1.2.3"       => some(false)
   "IN IP4 233.252.0.1/127" => some(false)
+  "IN IP4 192.0.2.1/127/2" => some(false)
   "IN IP4 ffmpeg.example"  => some(true)
   "IN IP6 FF15::101"       => some(false)
   "IN IP6 ff::1"           => some(true)
@@ -94,4 +95,9 @@ test "a zero byte is refused wherever it is in a line" {
   for at in 0..=line.size {
     expect flaw_of("{line[..at]}\u{0}{line[at..]}") == :line_break
   }
+}
+
+test "every timing line is kept" {
+  timing = ["t=1 2", "r=7d 1h 0", "t=3 4", "z=5 -1h"]
+  expect parse("v=0\n{timing.join("\n")}").timing == timing
 }
