@@ -139,17 +139,59 @@ pub fn number(text: Str) -> Int? { Int.of(try text.to_u64()) }
 
 spec fn is_media_line(line: Str) -> Bool { line.size >= 2 and line[0] == 'm' and line[1] == '=' }
 
-// Whether an offer has the m= and a= lines of this text, each in its place, and no others.
+// Whether an offer says what the m=, a=, c= and b= lines of this text do, each in its place.
 pub spec fn Offer.is_read_from(self, lines: [Str]) -> Bool {
   opaque
 
   media = media_lines(lines)
   @sections.size == media.size
-    and are_read_from(@attributes, attribute_lines(lines, 0))
+    and are_read_from(@attributes, lines_in(lines, 0, "a="))
     and every at, section in @sections {
       section.is_headed_by(media[at])
-        and are_read_from(section.attributes, attribute_lines(lines, at + 1))
+        and are_read_from(section.attributes, lines_in(lines, at + 1, "a="))
     }
+}
+
+// Whether each section's address and lack of bandwidth are as its own lines or the session's say.
+pub spec fn Offer.has_limits_from(self, lines: [Str]) -> Bool {
+  opaque
+
+  session_host = host_in(lines_in(lines, 0, "c="))
+  session_is_stopped = allow_nothing(lines_in(lines, 0, "b="))
+  has_host(@address, session_host)
+    and is_limited(@max_bitrate, session_is_stopped)
+    and every at, section in @sections {
+      has_host(section.address, host_in(lines_in(lines, at + 1, "c=")) else session_host)
+        and is_limited(
+          section.max_bitrate,
+          session_is_stopped or allow_nothing(lines_in(lines, at + 1, "b=")),
+        )
+    }
+}
+
+// Of several c= lines, the last one counts.
+spec fn host_in(address_lines: [[u8]]) -> [u8]? { host_of(try address_lines.last()) }
+
+spec fn host_of(line: [u8]) -> [u8] { line[min(2, line.size)..].word_list().get(2) else "" }
+
+spec fn has_host(address: Address?, host: [u8]?) -> Bool {
+  if address is some(known) { host is some(name) and known.host == name } else { host is none }
+}
+
+spec fn allow_nothing(bandwidth_lines: [[u8]]) -> Bool {
+  any line in bandwidth_lines { allows_nothing(line[min(2, line.size)..]) }
+}
+
+spec fn allows_nothing(bandwidth: [u8]) -> Bool {
+  opaque
+
+  (kind, amount) = bandwidth.cut(':')
+  (kind.trim().equals_no_case_ascii("AS") or kind.trim().equals_no_case_ascii("TIAS"))
+    and value_of_digits((amount else "").trim(), 10) == 0
+}
+
+spec fn is_limited(max_bitrate: Int?, is_stopped: Bool) -> Bool {
+  (max_bitrate else 0) >= 0 and (max_bitrate == 0) == is_stopped
 }
 
 spec fn media_lines(lines: [Str]) -> [[u8]] {
@@ -158,13 +200,13 @@ spec fn media_lines(lines: [Str]) -> [[u8]] {
   if last.trim().starts_with("m=") { above + [last.trim()] } else { above }
 }
 
-// The a= lines that have just this many m= lines above them.
-spec fn attribute_lines(lines: [Str], media_count: Int) -> [[u8]] {
+// The lines that begin in this way, and have just this many m= lines above them.
+spec fn lines_in(lines: [Str], media_count: Int, start: [u8]) -> [[u8]] {
   claim if media_count > media_lines(lines).size { result.size == 0 }
 
   last = lines.last() else return []
-  above = attribute_lines(lines[..lines.size - 1], media_count)
-  if last.trim().starts_with("a=") and media_lines(lines).size == media_count {
+  above = lines_in(lines[..lines.size - 1], media_count, start)
+  if last.trim().starts_with(start) and media_lines(lines).size == media_count {
     above + [last.trim()]
   } else {
     above
@@ -206,17 +248,20 @@ pub fn parse(text: Str) -> Offer fails BadOffer {
   }
 
   claim if succeeds { result.is_read_from(text.lines()) }
+  claim if succeeds { result.has_limits_from(text.lines()) }
   claim if succeeds { result.is_safe_to_copy() }
 
   var offer = Offer {}, mids = Set<Text>(), has_version = false
   for index, padded in text.lines() {
     invariant offer.sections.size == text.lines()[..index].count(line => is_media_line(line.trim()))
     invariant offer.is_read_from(text.lines()[..index])
+    invariant offer.has_limits_from(text.lines()[..index])
 
     line = padded.trim()
     spec earlier = offer
     if line.is_empty() {
       proof one_more_line(earlier, offer, text.lines(), index)
+      proof limits_follow_line(earlier, offer, text.lines(), index)
       continue
     }
 
@@ -231,6 +276,7 @@ pub fn parse(text: Str) -> Offer fails BadOffer {
 
     // Each line adds just what it says, and leaves what's above it alone.
     proof one_more_line(earlier, offer, text.lines(), index)
+    proof limits_follow_line(earlier, offer, text.lines(), index)
   }
 
   if not has_version { fail BadOffer { line_number: 1, flaw: :no_version } }
@@ -245,6 +291,7 @@ fn Offer.add_line(edit self, line: Str, edit mids: Set<Text>) fails Flaw {
   }
 
   claim if succeeds { @follows(old self, line) }
+  claim if succeeds { @limits_follow(old self, line) }
   claim if succeeds and (old self).is_safe_to_copy() { @is_safe_to_copy() }
 
   if has_line_break(line) { fail :line_break }
@@ -308,6 +355,8 @@ fn parse_media(value: Str, session_address: Address?, max_bitrate: Int?) -> Sect
   claim if result is some(section) {
     has_words(value, section.kind, section.port, section.protocol, section.formats)
       and section.attributes.size == 0
+      and section.address == session_address
+      and section.max_bitrate == max_bitrate
   }
 
   words = value.words().list()
@@ -324,6 +373,10 @@ fn parse_media(value: Str, session_address: Address?, max_bitrate: Int?) -> Sect
 }
 
 fn parse_address(value: Str) -> Address? {
+  claim if result is some(address) {
+    value.word_list().size == 3 and address.host == value.word_list()[2]
+  }
+
   [network, family, host] = value.words().list() else return none
   is_unicast = match (network.upper_ascii()[..], family.upper_ascii()[..]) {
     ("IN", "IP4") => not (number(host.cut('.').0) is some(first) and 224 <= first <= 239)
@@ -340,6 +393,8 @@ fn parse_address(value: Str) -> Address? {
 
 // Returns none for the kinds of bandwidth that don't limit a stream's media.
 fn parse_bitrate(value: Str) -> Int? fails Flaw {
+  claim if succeeds { is_limited(result, allows_nothing(value)) }
+
   (kind, amount) = value.cut(':')
   unit = match kind.trim().upper_ascii() {
     "AS" => 1000

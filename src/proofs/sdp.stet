@@ -39,6 +39,40 @@ proof fn one_more_line(earlier: Offer, offer: Offer, lines: [Str], index: Int) {
   claim offer.is_read_from(lines[..index + 1])
 }
 
+// Whether the addresses and bitrates are the earlier offer's, with one more line read.
+spec fn Offer.limits_follow(self, earlier: Offer, line: [u8]) -> Bool {
+  count = earlier.sections.size
+  @sections.size == count + (if line.starts_with("m=") { 1 } else { 0 })
+    and (if line.starts_with("m=") {
+      @sections[count].address == earlier.address
+        and @sections[count].max_bitrate == earlier.max_bitrate
+    })
+    and address_follows(@address, earlier.address, line, count == 0)
+    and bitrate_follows(@max_bitrate, earlier.max_bitrate, line, count == 0)
+    and every at, before in earlier.sections {
+      address_follows(@sections[at].address, before.address, line, at == count - 1)
+        and bitrate_follows(@sections[at].max_bitrate, before.max_bitrate, line, at == count - 1)
+    }
+}
+
+spec fn address_follows(after: Address?, before: Address?, line: [u8], is_open: Bool) -> Bool {
+  if is_open and line.starts_with("c=") { has_host(after, host_of(line)) } else { after == before }
+}
+
+spec fn bitrate_follows(after: Int?, before: Int?, line: [u8], is_open: Bool) -> Bool {
+  if is_open and line.starts_with("b=") {
+    if (before else 0) >= 0 { is_limited(after, before == 0 or allows_nothing(line[2..])) }
+  } else {
+    after == before
+  }
+}
+
+proof fn limits_follow_line(earlier: Offer, offer: Offer, lines: [Str], index: Int) {
+  require 0 <= index < lines.size, earlier.sections.size == media_lines(lines[..index]).size
+  require earlier.has_limits_from(lines[..index]), offer.limits_follow(earlier, lines[index].trim())
+  claim offer.has_limits_from(lines[..index + 1])
+}
+
 // Splitting a text adds no bytes.
 pub proof fn parts_keep_bytes(text: [u8], separator: u8) {
   decreases text.size
