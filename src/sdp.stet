@@ -152,16 +152,14 @@ pub fn parse(text: Str) -> Offer fails BadOffer {
   var offer = Offer {}, mids = Set<Text>(), has_version = false
   for index, padded in text.lines() {
     invariant offer.sections.size == text.lines()[..index].count(line => is_media_line(line.trim()))
+
+    // The offer so far is what the lines so far say.
     invariant offer.is_read_from(text.lines()[..index])
     invariant offer.has_limits_from(text.lines()[..index])
 
     line = padded.trim()
     spec earlier = offer
-    if line.is_empty() {
-      proof one_more_line(earlier, offer, text.lines(), index)
-      proof limits_follow_line(earlier, offer, text.lines(), index)
-      continue
-    }
+    if line.is_empty() { continue }
 
     line_number = index + 1
     if has_version {

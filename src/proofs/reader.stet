@@ -88,7 +88,6 @@ proof fn lines_read_back(lines: [[u8]]) {
   if lines.first() is some(first) {
     lines_read_back(lines[1..])
     prove lines == [first] + lines[1..]
-    prove layout.on_the_wire(lines) == first + "\r\n" + layout.on_the_wire(lines[1..])
   }
 }
 
