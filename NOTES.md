@@ -4,6 +4,7 @@
 - **Which standards?** SPEC.md names none. The library follows RFC 8866 (SDP) and RFC 3264 (offer and answer), and takes offers from both browsers and SIP phones.
 - **Who writes the lines about encryption?** The server keeps its keys, so it passes those lines in, and the library copies them into the answer.
 - **Does the server need data channels, simulcast or multicast?** It's assumed not. Only audio and video are accepted, and only for one address and port. Simulcast lines go unanswered, so the other side sends one encoding.
+- **Is a bundled section with an address of zeros on hold?** A bundle's packets go to one address, so without ICE a member's `0.0.0.0` could be a hold or just a placeholder, most of all if it's `bundle-only`. It's taken as a hold, since that's the reading that can't break rule 2.
 - **What about a second offer in the same call?** Each offer is answered alone. The server raises `session_version`, and passes the DTLS role that it already has. Transports are handed out in order, so if an earlier section goes away, a later one may move to another port.
 
 ## Rules that must always hold

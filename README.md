@@ -75,19 +75,25 @@ c++ -std=c++20 -Icpp -isystem dist call.cpp dist/sdp_rt.o dist/sdp_try.o dist/li
 - It sets no limit on an offer's size. Time and memory grow in step with that, and a hostile offer took 65 times its size in memory, so limit it where it arrives.
 
 ## What's proved
-These hold for every offer and all capabilities. The first three are about the sections and streams that `negotiate` returns, and the offer as it was parsed.
+These hold of every answer that `negotiate` returns, for any offer and any capabilities. The numbers are those of the rules in NOTES.md. They say what an answer may accept, and not that it has to accept anything.
 
-- There's one section for each `m=` line, in the same order, with the same kind, protocol and mid. One that the offer turned off is refused.
-- The server never sends on a stream that the offer marks `sendonly` or `inactive` (itself, or by the session's default), that has no bandwidth, or whose connection was found to be on hold. Otherwise an accepted stream flows in just the directions that both sides allow.
-- Each retransmission format names one original, which is in the same stream and isn't a retransmission itself. A redundancy format's originals are there too.
-- The step that selects a section's formats either agrees to each or gives a reason, and agrees only to encodings that the server listed. Passing those reasons on to the caller is only tested.
-- No offer makes a call panic. A call can still run out of memory.
+- **Sections (1).** There's one for each of the offer's `m=` lines, in the same order, with the same kind and protocol. One that the offer turned off is refused. Each has the mid that was read for it, and that reading is only tested.
+- **Sending (2).** The server never sends on a stream that the offer marks `sendonly` or `inactive`, that has a `b=AS` or `b=TIAS` of 0, or that's on hold. The session's lines count too, as defaults for the direction and the address. Hold means that the section's address, or its connection's, is all zeros, and the two sides don't both have an `ice-ufrag` for that connection. Otherwise an accepted stream flows in just the directions that both sides allow.
+- **Connections.** A stream's connection has the address and port of its own section, or of one with the same protocol that the offer names in the same `a=group:BUNDLE` line. Its rtcp-mux and DTLS role are the right ones for that section.
+- **Repair (3).** A retransmission format has one original, which is the one that the offer's `apt` names. That's in the same stream, at the same clock rate, and isn't a retransmission itself. The answer's parameters have one `apt`, which names it. A redundancy format's originals are all there too, and its parameters list just those.
+- **Formats (4).** An agreed format is on the offer's `m=` line, and has the encoding that the offer gave its number. The server listed that encoding with parameters that fit the offer's, and listed `rtx` or `red` for each of its originals. The answer has the server's parameters, except for those two, H.264 and H.265. The proof takes two tables as given: the static numbers, and which spellings are one H.264 profile. It also shares the helper that splits an `rtpmap` or `fmtp` line after its number.
+- **Reasons (5).** A refused section has a reason, and so does each format that an accepted section leaves out.
+- **The text (1, 2 and 6).** It's exactly the lines for the returned sections and connections, as src/layout.stet gives them. Each ends in CR LF, and holds no other CR or LF and no zero byte, so an offer can't add a line. Split at its `m=` lines, the text has just those sections. A refused one has port 0. An accepted one has another port, just the agreed numbers, and one direction, which is the agreed one.
+- **No crash (6).** No offer makes a call panic. A call can still run out of memory.
+
+The claims are at the top of `negotiate` in offer_answer.stet, and of `parse` in src/sdp.stet, which ties them to the offer's text.
 
 ## What's only tested
-- That the answer's text says what those sections say, and has no line that the offer smuggled in. It's compared with a plain model on generated offers, and checked on damaged copies of a browser-style offer.
-- Reading each line's fields, including `apt` and bandwidths, and finding that a connection is on hold.
-- That whatever can be accepted is, and that each reason is the right one.
-- Comparing encodings, parameters, profiles and levels. Bundles, feedback, header extensions and the DTLS role.
+- That whatever can be accepted is, and that each reason is the right one. The answer's text is compared with two plain models, one of formats and directions and one of connections, and is checked on damaged copies of a browser-style offer.
+- Which offers and capabilities get no answer at all. That includes the lines that the server may not give, other than a direction.
+- The two tables above, the parameters and level that H.264 and H.265 are answered with, and the order of the formats.
+- Which section carries a bundle, which mids the answer's `a=group` line has, and which transport a connection gets.
+- Which feedback and header extensions are agreed, a bitrate above 0, the timing lines, the other side's lines that are passed on, and the reasons for a refused section's formats.
 - The C++ header, calls from several threads, and offers of up to 14 MB.
 
 The sample offers were written by hand. The library hasn't yet been tried against a real browser or phone.

@@ -9,7 +9,8 @@ pub data Connection {
   remote_port: u16,
   // Whether both sides have an ice-ufrag, so that ICE finds the real addresses.
   uses_ice: Bool,
-  // The other side gave no address to send to, so send neither RTP nor RTCP.
+  // The other side gave no address to send to, so send neither RTP nor RTCP. A bundled stream may
+  // also be on hold by itself, which only its direction shows.
   is_on_hold: Bool,
   // Whether RTCP uses the same ports as RTP.
   is_rtcp_muxed: Bool,
