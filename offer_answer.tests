@@ -167,3 +167,14 @@ test "a bundle's answer has rtcp-mux only if its carrier asked for it" {
   expect answered("a=rtcp-mux", "{first}|{second}|a=rtcp-mux").is_empty()
   expect answered("a=rtcp-mux", "{first}|a=rtcp-mux|{second}").size == 2
 }
+
+test "a section that needs rtcp-mux is never accepted without it" {
+  needy = "m=audio 2 RTP/AVP 0|a=mid:b|a=rtcp-mux-only"
+  expect answered("a=rtcp-mux", needy).size == 1
+
+  // The bundle's carrier doesn't ask for rtcp-mux, so the other section has to go its own way.
+  bundle = "a=group:BUNDLE a b|m=audio 1 RTP/AVP 0|a=mid:a|{needy}|a=rtcp-mux"
+  expect answered("a=group", bundle) == ["a=group:BUNDLE a"]
+  expect answered("m=", bundle) == ["m=audio 5000 RTP/AVP 0", "m=audio 5002 RTP/AVP 0"]
+  expect answered("a=rtcp-mux", bundle).size == 1
+}
