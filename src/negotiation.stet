@@ -174,6 +174,17 @@ pub spec fn is_connected_as_offered(
   }
 }
 
+// Whether a stream shares its port with RTCP if the other side has no other port for that.
+pub spec fn is_muxed_if_needed(
+  section: Section,
+  offered: sdp.Section,
+  connections: [Connection],
+) -> Bool {
+  if section.outcome is :accepted(stream) and says(offered.attributes, "rtcp-mux-only") {
+    connections.get(stream.connection) is some(path) and path.is_rtcp_muxed
+  }
+}
+
 pub spec fn keeps_originals(section: Section) -> Bool {
   if section.outcome is :accepted(stream) {
     every format in stream.formats { formats.has_originals_in(format, stream.formats) }
@@ -222,6 +233,10 @@ pub fn settle(offer: sdp.Offer, server: Server) -> Agreement {
 
   claim every at, section in result.sections {
     is_connected_as_offered(section, offer, at, result.connections, server.capabilities)
+  }
+
+  claim every at, section in result.sections {
+    is_muxed_if_needed(section, offer.sections[at], result.connections)
   }
 
   claim every section in result.sections { keeps_originals(section) }

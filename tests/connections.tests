@@ -8,11 +8,12 @@ import /src/sdp { Attribute }
 type Setup = active | passive | actpass | holdconn
 type Port = own | off | bundle_only
 type Group = first | second
+type Mux = unasked | wanted | needed
 
 // What the session and each section may both say.
 data Lines { is_zeros: Bool?, has_ice: Bool, has_fingerprint: Bool, setup: Setup? }
 
-data ModelSection { port: Port, is_secure: Bool, wants_mux: Bool, group: Group?, lines: Lines }
+data ModelSection { port: Port, is_secure: Bool, mux: Mux, group: Group?, lines: Lines }
 type ModelSections = List<ModelSection> where it.size <= 6
 
 // The groups list their sections backward if `is_reversed`.
@@ -56,7 +57,8 @@ fn ModelOffer.written(self) -> Text {
     lines.push("a=mid:{at}")
     lines.append(section.lines.written())
     if section.port == :bundle_only { lines.push("a=bundle-only") }
-    if section.wants_mux { lines.push("a=rtcp-mux") }
+    if section.mux == :wanted { lines.push("a=rtcp-mux") }
+    if section.mux == :needed { lines.push("a=rtcp-mux-only") }
   }
 
   lines.join("\r\n")
@@ -90,7 +92,8 @@ fn ModelOffer.lines_for(self, at: Int) -> Lines {
   }
 }
 
-fn ModelOffer.is_acceptable(self, at: Int) -> Bool {
+fn ModelOffer.is_acceptable(self, at: Int, server: ModelServer) -> Bool {
+  if @sections[at].mux == :needed and server.multiplexing == :separate { return false }
   lines = @lines_for(at)
   lines.setup != :holdconn and match @sections[at].port {
     :own => lines.is_zeros is not none
@@ -104,10 +107,12 @@ fn ModelOffer.is_acceptable(self, at: Int) -> Bool {
 fn ModelOffer.bundle_of(self, at: Int, server: ModelServer) -> List<Int> {
   if server.multiplexing != :bundle { return [] }
   group = @sections[at].group else return []
-  members = @members(group).filter(member => @is_acceptable(member))
+  members = @members(group).filter(member => @is_acceptable(member, server))
   carrier = members.first_where(member => @sections[member].port == :own) else return []
   bundle = [carrier] + members.filter(
-    member => member != carrier and @sections[member].is_secure == @sections[carrier].is_secure
+    member => member != carrier
+      and @sections[member].is_secure == @sections[carrier].is_secure
+      and (@sections[member].mux, @sections[carrier].mux) != (:needed, :unasked)
   )
   if bundle.has(at) { bundle } else { [] }
 }
@@ -124,7 +129,7 @@ fn expected_lines(offer: ModelOffer, server: ModelServer) -> List<Text> {
   for at, section in offer.sections {
     bundle = offer.bundle_of(at, server)
     carrier = bundle.first() else at
-    is_usable = offer.is_acceptable(at) and offer.sections[carrier].port == :own
+    is_usable = offer.is_acceptable(at, server) and offer.sections[carrier].port == :own
     if is_usable and not carriers.has(carrier) and carriers.size < server.ports {
       carriers.push(carrier)
       if not bundle.is_empty() {
@@ -148,7 +153,7 @@ fn expected_lines(offer: ModelOffer, server: ModelServer) -> List<Text> {
       lines.push("a=setup:{role_against(shared.setup else :active, server.preferred).name}")
     }
 
-    if offer.sections[carrier].wants_mux and server.multiplexing != :separate {
+    if offer.sections[carrier].mux != :unasked and server.multiplexing != :separate {
       lines.push("a=rtcp-mux")
     }
 
@@ -173,13 +178,7 @@ test "the answer's connections are the model's" (offer: ModelOffer, server: Mode
 test "every bundle of two sections is answered as the model does" {
   set_time_limit(120s)
   nothing = Lines { is_zeros: none, has_ice: false, has_fingerprint: false, setup: none }
-  plain = ModelSection {
-    port: :own,
-    is_secure: true,
-    wants_mux: false,
-    group: :first,
-    lines: nothing,
-  }
+  plain = ModelSection { port: :own, is_secure: true, mux: :unasked, group: :first, lines: nothing }
 
   sections = [
     plain,
@@ -187,7 +186,9 @@ test "every bundle of two sections is answered as the model does" {
     ModelSection { ..plain, port: :bundle_only },
     ModelSection { ..plain, port: :bundle_only, lines: Lines { ..nothing, is_zeros: true } },
     ModelSection { ..plain, is_secure: false },
-    ModelSection { ..plain, wants_mux: true },
+    ModelSection { ..plain, mux: :wanted },
+    ModelSection { ..plain, mux: :needed },
+    ModelSection { ..plain, mux: :needed, port: :bundle_only },
     ModelSection { ..plain, group: :second },
     ModelSection { ..plain, lines: Lines { ..nothing, is_zeros: true } },
     ModelSection { ..plain, lines: Lines { ..nothing, is_zeros: true, has_ice: true } },
