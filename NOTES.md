@@ -38,7 +38,7 @@ Formats
 - Feedback and header extensions that only one side has are left out without a reason.
 
 Connections
-- A bundle uses the address of its first acceptable section that has a port. A section with another protocol gets its own connection.
-- RTCP shares a port if that section asks for it and the server can.
+- A bundle uses the address of its first acceptable section that has a port. A section with another protocol gets its own connection, and so does one with `a=rtcp-mux-only` if the bundle's RTCP doesn't share its port.
+- RTCP shares a port if the server can, and the section whose address is used has `a=rtcp-mux` or `a=rtcp-mux-only`. A section with the latter is refused if the server can't.
 - There's a DTLS role only for a secure protocol with a fingerprint. With no `a=setup`, the server is passive, and `holdconn` is refused.
 - The server's own lines can't include those that the library settles, such as a direction, `rtpmap` or `setup`.

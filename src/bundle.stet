@@ -22,11 +22,17 @@ spec fn is_among(position: Size, is_acceptable: [Bool]) -> Bool {
   position < is_acceptable.size and is_acceptable[position]
 }
 
-// Whether the offer lets these two share a connection: they have one protocol, and one of its
-// a=group:BUNDLE lines names them both.
-pub spec fn are_bundled(offer: sdp.Offer, one: sdp.Section, other: sdp.Section) -> Bool {
-  one.protocol.equals_no_case_ascii(other.protocol)
-    and any line in offer.attributes { is_bundled_by(line, one) and is_bundled_by(line, other) }
+// Whether the offer lets one section use another's connection: it suits the section, and one of
+// the offer's a=group:BUNDLE lines names them both.
+pub spec fn are_bundled(offer: sdp.Offer, member: sdp.Section, carrier: sdp.Section) -> Bool {
+  suits(member, carrier) and any line in offer.attributes {
+    is_bundled_by(line, member) and is_bundled_by(line, carrier)
+  }
+}
+
+spec fn suits(member: sdp.Section, carrier: sdp.Section) -> Bool {
+  member.protocol.equals_no_case_ascii(carrier.protocol)
+    and if member.needs_mux() { carrier.asks_for_mux() }
 }
 
 spec fn is_bundled_by(line: sdp.Attribute, section: sdp.Section) -> Bool {
@@ -83,7 +89,7 @@ pub fn Bundles.plan(offer: sdp.Offer, is_acceptable: [Bool]) -> Bundles {
       invariant every member in members {
         is_among(member.position, is_acceptable)
           and offer.sections[member.position].mid == member.mid
-          and member.section.protocol == offer.sections[member.position].protocol
+          and member.section == offer.sections[member.position]
           and is_bundled_by(attribute, offer.sections[member.position])
       }
 
@@ -102,9 +108,7 @@ fn Bundles.add(edit self, members: [Member]) {
   claim every key, carrier in @carriers {
     (old @carriers).get(key) == carrier or any one in members {
       any other in members {
-        one.position == key
-          and other.position == carrier
-          and one.section.protocol.equals_no_case_ascii(other.section.protocol)
+        one.position == key and other.position == carrier and suits(one.section, other.section)
       }
     }
   }
@@ -116,12 +120,14 @@ fn Bundles.add(edit self, members: [Member]) {
   // A bundle-only section has no port to lend.
   carrier = members.first_where(member => member.section.port != 0) else return
   protocol = carrier.section.protocol
+  is_muxed = carrier.section.asks_for_mux()
 
   var mids: List<Text> = [carrier.mid]
   for member in members {
     // Sharing across protocols could send a secure stream over a connection that isn't.
     if member.position != carrier.position
-        and member.section.protocol.equals_no_case_ascii(protocol) {
+        and member.section.protocol.equals_no_case_ascii(protocol)
+        and (is_muxed or not member.section.needs_mux()) {
       @carriers[member.position] = carrier.position
       mids.push(member.mid)
     }

@@ -39,16 +39,20 @@ pub spec fn leads_to(
 ) -> Bool {
   opaque
 
+  claim if result and given.multiplexing != :separate and carrier.asks_for_mux() {
+    path.is_rtcp_muxed
+  }
+
   they_have_ice = says(carrier.attributes, "ice-ufrag") or says(session, "ice-ufrag")
   we_have_ice = gives_ufrag(transport.attributes) or gives_ufrag(given.session_attributes)
+  they_can_mux = says(carrier.attributes, "rtcp-mux") or says(carrier.attributes, "rtcp-mux-only")
   carrier.address is some(address)
     and path.remote_address == address.host
     and path.remote_port == carrier.port
     and carrier.port != 0
     and path.uses_ice == (they_have_ice and we_have_ice)
     and path.is_on_hold == (sdp.is_zeros(address.host) and not path.uses_ice)
-    and path.is_rtcp_muxed
-      == (given.multiplexing != :separate and says(carrier.attributes, "rtcp-mux"))
+    and path.is_rtcp_muxed == (given.multiplexing != :separate and they_can_mux)
     and is_right_role(path.dtls_role, carrier, session, given.preferred_dtls_role)
 }
 
@@ -98,7 +102,7 @@ pub fn to(
     remote_port: carrier.port,
     uses_ice,
     is_on_hold: means_hold(address, uses_ice),
-    is_rtcp_muxed: given.multiplexing != :separate and carrier.has("rtcp-mux"),
+    is_rtcp_muxed: given.multiplexing != :separate and carrier.asks_for_mux(),
     bundled_mids,
     dtls_role: dtls_role(carrier.protocol, remote_attributes, given.preferred_dtls_role),
     remote_attributes,

@@ -422,7 +422,7 @@ fn Review.of(offered: sdp.Section, defaults: Defaults, server: Server) -> Review
     return Review { refusal: :unsupported_setup }
   }
 
-  if server.capabilities.multiplexing == :separate and offered.has("rtcp-mux-only") {
+  if server.capabilities.multiplexing == :separate and offered.needs_mux() {
     return Review { refusal: :needs_rtcp_mux }
   }
 

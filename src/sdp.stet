@@ -47,6 +47,11 @@ pub data Section {
 
 pub fn Section.has(self, name: Str) -> Bool { @attributes.any(attribute => attribute.name == name) }
 
+// Whether the other side has no port for RTCP but the one for RTP (RFC 8858).
+pub fn Section.needs_mux(self) -> Bool { @has("rtcp-mux-only") }
+
+pub fn Section.asks_for_mux(self) -> Bool { @has("rtcp-mux") or @needs_mux() }
+
 pub data Offer {
   // The t=, r= and z= lines, which an answer has to repeat.
   timing: List<Str> = [],
