@@ -76,10 +76,11 @@ fn with_transport(address: Str, port: u16) -> Text {
 }
 
 test with_transport {
-  "media.example", 9 => ""
-  "", 9              => "\"\" isn't an address"
-  "a b", 9           => "\"a b\" isn't an address"
-  "192.0.2.1", 0     => "port 0 would mark a section as refused"
+  "media.example", 9  => ""
+  "", 9               => "\"\" isn't an address"
+  "a b", 9            => "\"a b\" isn't an address"
+  "192.0.2.1:5000", 9 => "\"192.0.2.1:5000\" isn't an address"
+  "192.0.2.1", 0      => "port 0 would mark a section as refused"
 }
 
 expect complaint(Capabilities { ..sound(), protocols: ["UDP/DTLS/SCTP"] })

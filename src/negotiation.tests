@@ -175,6 +175,19 @@ test "nothing is sent to an address of zeros, unless both sides use ICE" {
   expect settle_lines("a=ice-ufrag:x|{audio}|{zeros}", given).summary() == "sendrecv"
 }
 
+fn outcome_at(address: Str) -> Text { outcomes("{audio}|c=IN {address}") }
+
+test outcome_at {
+  "IP6 hold.invalid"     => "recvonly"
+  "IP6 ::ffff:0.0.0.0"   => "recvonly"
+  "IP6 [::]"             => "recvonly"
+  "IP4 0x0"              => "unsupported_address"
+  "IP4 ff02::1"          => "unsupported_address"
+  "IP6 ::ffff:224.0.0.1" => "unsupported_address"
+  "IP4 3758096385"       => "unsupported_address"
+  "IP4 255.255.255.255"  => "unsupported_address"
+}
+
 test "a bundle is on hold if its carrier is" {
   lines = "a=group:BUNDLE a only|{section_named("a")}|c=IN IP4 0.0.0.0|{section_named("only")}"
   expect outcomes(lines) == "recvonly recvonly"
