@@ -1,0 +1,97 @@
+// Writes addresses in every way that a socket library would read them, and checks that what's done
+// with each follows from its number.
+
+import /offer_answer
+import /src/capabilities { Transport }
+import /src/samples
+
+type Treatment = sent_to | held | refused
+
+// The family that's written before an address can't be trusted to match it.
+fn treatment_of(host: Str) -> Treatment {
+  offer = samples.offer("m=audio 9 RTP/AVP 0|c=IN {each("IP4", "IP6")} {host}")
+  match offer_answer.negotiate(offer, samples.server()).sections[0].outcome {
+    :accepted(stream) => if stream.direction.sends { :sent_to } else { :held }
+    :refused(reason) => {
+      expect reason == :unsupported_address
+      :refused
+    }
+  }
+}
+
+fn server_may_use(address: Str) -> Bool {
+  var given = samples.server()
+  given.transports = [Transport { address, port: 5000 }]
+  _ = offer_answer.negotiate("v=0", given) catch _ { return false }
+  true
+}
+
+fn check_ipv4(number: u32) {
+  [a, b, c, d] = number.be_bytes()
+  dotted = "{a}.{b}.{c}.{d}"
+  expected: Treatment = match number {
+    0 => :held
+    0xe000_0000..=0xefff_ffff | 0xffff_ffff => :refused
+    else => :sent_to
+  }
+
+  in_hex = "0:0:0:0:0:FFFF:{a.hex(2)}{b.hex(2)}:{c.hex(2)}{d.hex(2)}"
+  expect treatment_of(each(dotted, "::ffff:{dotted}", "[::ffff:{dotted}]", in_hex)) == expected
+  expect server_may_use(dotted) == (expected != :refused)
+  expect not server_may_use("{dotted}:5000")
+}
+
+// Programs differ on these, so there's no telling where the packets would go.
+fn check_shorthands(number: u32) {
+  [a, b, c, d] = number.be_bytes()
+  host = each(
+    "{number}",
+    "0x{number.hex(8)}",
+    "{a}.{number & 0xff_ffff}",
+    "0{Int(a).to_radix(8, 3)}.{b}.{c}.{d}",
+    "{a}.{b}.{c}.{d}.",
+  )
+
+  expect treatment_of(host) == if number == 0 and not host.has('x') { :held } else { :refused }
+}
+
+test "an IPv4 address is treated by its number" (number: u32) { check_ipv4(number) }
+
+test "nothing is sent to a shorthand for an IPv4 address" (number: u32) { check_shorthands(number) }
+
+test "IPv4 addresses at the edges of each range" {
+  number: u32 = each(0, 1, 0xdfff_ffff, 0xe000_0000, 0xefff_ffff, 0xf000_0000, 0xffff_ffff)
+  if each(true, false) { check_ipv4(number) } else { check_shorthands(number) }
+}
+
+fn check_ipv6(first: u16, last: u16) {
+  expected: Treatment = match (first, last) {
+    (0, 0) => :held
+    (0xff00..=0xffff, _) => :refused
+    else => :sent_to
+  }
+
+  short = "{first.hex(1)}::{last.hex(1)}"
+  long = "{first.hex(4)}:0:0:0:0:0:0:{last.hex(4)}".upper_ascii()
+  expect treatment_of(each(short, long, "[{short}]", "{short}%eth0")) == expected
+  expect server_may_use(short) == (expected != :refused)
+}
+
+test "an IPv6 address is treated by its number" (first: u16, last: u16) { check_ipv6(first, last) }
+
+test "IPv6 addresses at the edges of each range" {
+  check_ipv6(each(0, 0xff, 0x2002, 0xfeff, 0xff00, 0xffff), each(0, 1))
+}
+
+test treatment_of {
+  "phone.example"      => :sent_to
+  "sip_1"              => :sent_to
+  "invalid.example"    => :sent_to
+  "phone.notinvalid"   => :sent_to
+  ".invalid"           => :held
+  "Hold.INVALID."      => :held
+  "phone..example"     => :refused
+  "192.0.2.1:4000"     => :refused
+  "192.0.2.1/127"      => :refused
+  "\u{1b}[2J$(reboot)" => :refused
+}
