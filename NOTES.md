@@ -23,7 +23,7 @@ Reading an offer
 
 Directions
 - With no direction, a section is `sendrecv`. With several, it allows only what all of them do.
-- An address of all zeros means hold, unless both sides have an `ice-ufrag`. Hold, or a bandwidth of 0, stops the server from sending but not from receiving.
+- An address of all zeros (`::ffff:0.0.0.0` too) or a name under `.invalid` means hold, unless both sides have an `ice-ufrag`. Hold, or a bandwidth of 0, stops the server from sending but not from receiving.
 - In a bundle, a section is on hold if its own address (or the session's, if it has none) means hold, even if it's `bundle-only`. They all are if the address that the bundle uses does. It's the `ice-ufrag` for that address that counts.
 - A stream on which nothing can flow is accepted as `inactive`.
 
@@ -38,6 +38,7 @@ Formats
 - Feedback and header extensions that only one side has are left out without a reason.
 
 Connections
+- An address is judged by what it means, whether it's marked `IP4` or `IP6`. It's refused if it's multicast, `255.255.255.255`, neither an IP address nor a name, or a form that programs read differently, such as `127.1` or `010.0.0.1`. The server's own addresses are held to the same rule.
 - A bundle uses the address of its first acceptable section that has a port. A section with another protocol gets its own connection, and so does one with `a=rtcp-mux-only` if the bundle's RTCP doesn't share its port.
 - RTCP shares a port if the server can, and the section whose address is used has `a=rtcp-mux` or `a=rtcp-mux-only`. A section with the latter is refused if the server can't.
 - There's a DTLS role only for a secure protocol with a fingerprint. With no `a=setup`, the server is passive, and `holdconn` is refused.

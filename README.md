@@ -78,7 +78,7 @@ c++ -std=c++20 -Icpp -isystem dist call.cpp dist/sdp_rt.o dist/sdp_try.o dist/li
 These hold of every answer that `negotiate` returns, for any offer and any capabilities. The numbers are those of the rules in NOTES.md. They say what an answer may accept, and not that it has to accept anything.
 
 - **Sections (1).** There's one for each of the offer's `m=` lines, in the same order, with the same kind and protocol. One that the offer turned off is refused. Each has the mid that was read for it, and that reading is only tested.
-- **Sending (2).** The server never sends on a stream that the offer marks `sendonly` or `inactive`, that has a `b=AS` or `b=TIAS` of 0, or that's on hold. The session's lines count too, as defaults for the direction and the address. Hold means that the section's address, or its connection's, is all zeros, and the two sides don't both have an `ice-ufrag` for that connection. Otherwise an accepted stream flows in just the directions that both sides allow.
+- **Sending (2).** The server never sends on a stream that the offer marks `sendonly` or `inactive`, that has a `b=AS` or `b=TIAS` of 0, or that's on hold. The session's lines count too, as defaults for the direction and the address. Hold means that the section's address, or its connection's, names nobody, and the two sides don't both have an `ice-ufrag` for that connection. An address of just zeros, dots and colons is proved to count, and the other spellings are only tested. Otherwise an accepted stream flows in just the directions that both sides allow.
 - **Connections.** A stream's connection has the address and port of its own section, or of one with the same protocol that the offer names in the same `a=group:BUNDLE` line. Its rtcp-mux and DTLS role are the right ones for that section, and a stream with `a=rtcp-mux-only` is never accepted without rtcp-mux.
 - **Repair (3).** A retransmission format has one original, which is the one that the offer's `apt` names. That's in the same stream, at the same clock rate, and isn't a retransmission itself. The answer's parameters have one `apt`, which names it. A redundancy format's originals are all there too, and its parameters list just those.
 - **Formats (4).** An agreed format is on the offer's `m=` line, and has the encoding that the offer gave its number. The server listed that encoding with parameters that fit the offer's, and listed `rtx` or `red` for each of its originals. The answer has the server's parameters, except for those two, H.264 and H.265. The proof takes two tables as given: the static numbers, and which spellings are one H.264 profile. It also shares the helper that splits an `rtpmap` or `fmtp` line after its number.
@@ -91,6 +91,7 @@ The claims are at the top of `negotiate` in offer_answer.stet, and of `parse` in
 ## What's only tested
 - That whatever can be accepted is, and that each reason is the right one. The answer's text is compared with two plain models, one of formats and directions and one of connections, and is checked on damaged copies of a browser-style offer.
 - Which offers and capabilities get no answer at all. That includes the lines that the server may not give, other than a direction.
+- Which addresses are refused, on drawn addresses in many spellings.
 - The two tables above, the parameters and level that H.264 and H.265 are answered with, and the order of the formats.
 - Which section carries a bundle, which mids the answer's `a=group` line has, and which transport a connection gets.
 - Which feedback and header extensions are agreed, a bitrate above 0, the timing lines, the other side's lines that are passed on, and the reasons for a refused section's formats.

@@ -4,6 +4,7 @@
 import ./codec { Codec, PayloadType }
 import ./direction { Direction }
 import ./formats { LocalFormat }
+import ./reach { Reach }
 import ./sdp { Attribute }
 
 // A format that the server can handle.
@@ -146,7 +147,9 @@ fn check_transport(transport: Transport) fails BadCapabilities {
   claim if succeeds { transport.is_safe_to_copy() }
 
   address = transport.address
-  if address.is_empty() or not address.bytes.all(byte => host_characters.has(byte)) {
+  if address.is_empty()
+      or not address.bytes.all(byte => host_characters.has(byte))
+      or Reach.of(address) == :unusable {
     fail BadCapabilities { message: "\"{address}\" isn't an address" }
   }
 

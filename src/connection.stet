@@ -51,7 +51,7 @@ pub spec fn leads_to(
     and path.remote_port == carrier.port
     and carrier.port != 0
     and path.uses_ice == (they_have_ice and we_have_ice)
-    and path.is_on_hold == (sdp.is_zeros(address.host) and not path.uses_ice)
+    and path.is_on_hold == (sdp.names_nobody(address.host) and not path.uses_ice)
     and path.is_rtcp_muxed == (given.multiplexing != :separate and they_can_mux)
     and is_right_role(path.dtls_role, carrier, session, given.preferred_dtls_role)
 }

@@ -109,9 +109,10 @@ spec fn will_receive(offer: sdp.Offer, offered: sdp.Section) -> Bool {
   not says(lines, "sendonly") and not says(lines, "inactive") and offered.max_bitrate != 0
 }
 
-// Whether a section's own address or its connection's is all zeros, with no ICE to find a real one.
+// Whether a section's own address or its connection's names nobody, with no ICE to find a real one.
 spec fn is_held(offered: sdp.Section, path: Connection) -> Bool {
-  path.is_on_hold or (offered.address is some(own) and sdp.is_zeros(own.host) and not path.uses_ice)
+  path.is_on_hold
+    or (offered.address is some(own) and sdp.names_nobody(own.host) and not path.uses_ice)
 }
 
 // Whether the server sends on a section only if the other side will receive it.

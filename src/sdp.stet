@@ -3,6 +3,8 @@
 
 part sdp_meaning, proofs/sdp
 
+import ./reach { Reach }
+
 // An a= line. The value is empty if it has none, as in a=sendonly.
 pub data Attribute { name: Text, value: Text = "" }
 
@@ -22,11 +24,12 @@ pub type Address {
   // It's stored because each section asks, and they may all have inherited one long address.
   pub readonly is_unspecified: Bool,
 }
-  claim @is_unspecified == is_zeros(@host)
+  claim @is_unspecified == names_nobody(@host)
 
-// Whether it's the likes of 0.0.0.0 or ::, which name no host.
-pub spec fn is_zeros(host: Str) -> Bool {
-  every byte in host.bytes { byte == '0' or byte == '.' or byte == ':' }
+// Whether it's the likes of 0.0.0.0 or ::, or another way to name no host.
+pub spec fn names_nobody(host: Str) -> Bool {
+  (every byte in host.bytes { byte == '0' or byte == '.' or byte == ':' })
+    or Reach.of(host) == :nobody
 }
 
 // An m= line and the lines below it.
@@ -279,17 +282,9 @@ fn parse_address(value: Str) -> Address? {
   }
 
   [network, family, host] = value.words().list() else return none
-  is_unicast = match (network.upper_ascii()[..], family.upper_ascii()[..]) {
-    ("IN", "IP4") => not (number(host.cut('.').0) is some(first) and 224 <= first <= 239)
-    ("IN", "IP6") => not (host.lower_ascii().starts_with("ff") and host.get(4) == ':')
-    else => false
-  }
-
-  Address {
-    host,
-    is_unicast: is_unicast and not host.has('/'),
-    is_unspecified: host.bytes.all(byte => byte is '0' | '.' | ':'),
-  }
+  is_ip = network.equals_no_case_ascii("IN") and family.upper_ascii() is "IP4" | "IP6"
+  reach = Reach.of(host)
+  Address { host, is_unicast: is_ip and reach != :unusable, is_unspecified: reach == :nobody }
 }
 
 // Returns none for the kinds of bandwidth that don't limit a stream's media.

@@ -1,0 +1,28 @@
+// Decides where packets to an address would go. One address has many spellings, so this can't go by
+// the text, or by the family that a c= line gives.
+
+// An address is unusable if it's for many hosts, or if programs would read it in different ways.
+pub type Reach = nobody | one_host | unusable
+
+pub fn Reach.of(host: Str) -> Reach {
+  if host.bytes.all(byte => byte is '0' | '.' | ':') { return :nobody }
+
+  // IPv6 phones write such a name in place of zeros (RFC 6157, section 4.1).
+  if host.lower_ascii().trim_suffix(".").ends_with(".invalid") { return :nobody }
+
+  (without_zone, _) = host.cut('%')
+  match Url.host_kind(without_zone) else return :unusable {
+    :name | :ends_in_number | :unicode => :one_host
+    :v4(number) => of_ipv4(number)
+    :v6(0, 0) => :nobody
+    :v6(0, low) if (low >> 32) == 0xffff => of_ipv4(u32.wrap(low))  // As in ::ffff:192.0.2.1.
+    :v6(high, _) => if (high >> 56) == 0xff { :unusable } else { :one_host }
+  }
+}
+
+table of_ipv4(number: u32) -> Reach {
+  0                         => :nobody
+  0xe000_0000..=0xefff_ffff => :unusable  // Multicast
+  0xffff_ffff               => :unusable  // Broadcast
+  else                      => :one_host
+}
