@@ -188,6 +188,16 @@ test outcome_at {
   "IP4 255.255.255.255"  => "unsupported_address"
 }
 
+test "a section with two addresses is refused" {
+  (first, second) = ("c=IN IP4 {each("0.0.0.0", "233.252.0.1/127")}", "c=IN IP4 192.0.2.7")
+  expect outcomes("{audio}|{first}|{second}") == "unsupported_address"
+  expect outcomes("{first}|{second}|{audio}|{audio}|{second}") == "unsupported_address sendrecv"
+  expect outcomes("{audio}|{second}|{second}") == "sendrecv"
+
+  bundle = "a=group:BUNDLE a only|{section_named("a")}|{section_named("only")}"
+  expect outcomes("{bundle}|{first}|{second}") == "sendrecv unsupported_address"
+}
+
 test "a bundle is on hold if its carrier is" {
   lines = "a=group:BUNDLE a only|{section_named("a")}|c=IN IP4 0.0.0.0|{section_named("only")}"
   expect outcomes(lines) == "recvonly recvonly"
