@@ -39,6 +39,7 @@ export fn negotiate(offer: [u8], given: Capabilities) -> Answer fails Problem {
           result.connections,
           given,
         )
+        and negotiation.is_for_one_host(section, offered.sections[at])
         and negotiation.is_connected_as_offered(section, offered, at, result.connections, given)
         and negotiation.is_muxed_if_needed(section, offered.sections[at], result.connections)
         and negotiation.keeps_originals(section)

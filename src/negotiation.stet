@@ -95,6 +95,11 @@ pub spec fn is_answer_to(section: Section, offered: sdp.Section) -> Bool {
     }
 }
 
+// Whether a section is accepted only if the address that it has, if any, is for a single host.
+pub spec fn is_for_one_host(section: Section, offered: sdp.Section) -> Bool {
+  if section.outcome is :accepted(_) and offered.address is some(address) { address.is_unicast }
+}
+
 // A section goes by its own direction, and by the session's only if it has none.
 spec fn direction_lines(offer: sdp.Offer, offered: sdp.Section) -> [Attribute] {
   own = offered.attributes
@@ -224,6 +229,7 @@ pub fn settle(offer: sdp.Offer, server: Server) -> Agreement {
   claim result.fits(server.capabilities)
   claim if offer.is_safe_to_copy() { result.is_safe_to_copy() }
   claim mirrors(result.sections, offer)
+  claim every at, section in result.sections { is_for_one_host(section, offer.sections[at]) }
   claim every at, section in result.sections {
     sends_only_if_wanted(section, offer, offer.sections[at], result.connections)
   }

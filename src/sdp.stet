@@ -155,6 +155,7 @@ pub fn parse(text: Str) -> Offer fails BadOffer {
 
   claim if succeeds { result.is_read_from(text.lines()) }
   claim if succeeds { result.has_limits_from(text.lines()) }
+  claim if succeeds { result.has_sole_addresses(text.lines()) }
   claim if succeeds { result.is_safe_to_copy() }
 
   var offer = Offer {}, mids = Set<Text>(), has_version = false

@@ -32,7 +32,25 @@ pub spec fn Offer.has_limits_from(self, lines: [Str]) -> Bool {
     }
 }
 
-// Of several c= lines, the last one counts.
+// Whether each address that's said to be for one host is on every c= line that applies, so that no
+// other line, such as a hold, has been passed over.
+pub spec fn Offer.has_sole_addresses(self, lines: [Str]) -> Bool {
+  opaque
+
+  session_lines = lines_in(lines, 0, "c=")
+  is_sole(@address, session_lines) and every at, section in @sections {
+    own_lines = lines_in(lines, at + 1, "c=")
+    is_sole(section.address, if own_lines.size > 0 { own_lines } else { session_lines })
+  }
+}
+
+spec fn is_sole(address: Address?, address_lines: [[u8]]) -> Bool {
+  if address is some(known) and known.is_unicast {
+    every line in address_lines { known.host == host_of(line) }
+  }
+}
+
+// An address is known by the last of its c= lines.
 spec fn host_in(address_lines: [[u8]]) -> [u8]? { host_of(try address_lines.last()) }
 
 spec fn host_of(line: [u8]) -> [u8] { line[min(2, line.size)..].word_list().get(2) else "" }
