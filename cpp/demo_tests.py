@@ -48,7 +48,7 @@ huge_offers = {
 }
 
 for name, (lines, two_way) in huge_offers.items():
-    offer = ("v=0\nc=IN IP4 192.0.2.1\n" + lines).encode()
+    offer = ("v=0" + ("\n" if lines.startswith("c=") else real_address) + lines).encode()
     start = time.monotonic()
     run = answer(offer)
     print(f"{name}: {len(offer) / 1e6:.1f} MB in {time.monotonic() - start:.2f} s")

@@ -412,6 +412,7 @@ fn Review.of(offered: sdp.Section, defaults: Defaults, server: Server) -> Review
     is_shared(result.selection.agreed, result.selection.dropped, offered, server.capabilities)
   }
 
+  claim if result.refusal is none and offered.address is some(address) { address.is_unicast }
   claim if result.refusal is none { result.selection.agreed.size > 0 }
   claim every format in result.selection.agreed { format.is_safe_to_copy() }
 
@@ -445,7 +446,8 @@ fn Review.of(offered: sdp.Section, defaults: Defaults, server: Server) -> Review
 
 // Multicast has rules of its own, under which directions mean something else.
 fn address_refusal(offered: sdp.Section) -> Refusal? {
+  if offered.address is some(address) and not address.is_unicast { return :unsupported_address }
   if offered.port == 0 { return none }  // It's bundle-only, so it'll use another's address.
-  address = offered.address else return :no_address
-  if address.is_unicast and not offered.has_port_range { none } else { :unsupported_address }
+  if offered.address is none { return :no_address }
+  if offered.has_port_range { :unsupported_address } else { none }
 }

@@ -32,6 +32,8 @@ pub fn server() -> Capabilities {
 }
 
 // Returns an offer from 192.0.2.1 that goes on with these lines, which have a | between them.
+// They may begin with a c= line, to give the session another address.
 pub fn offer(lines: Str) -> Text {
-  "v=0|o=ann 1 1 IN IP4 192.0.2.1|s=-|c=IN IP4 192.0.2.1|t=0 0|{lines}|".replace("|", "\r\n")
+  address = if lines.starts_with("c=") { "" } else { "c=IN IP4 192.0.2.1|" }
+  "v=0|o=ann 1 1 IN IP4 192.0.2.1|s=-|{address}t=0 0|{lines}|".replace("|", "\r\n")
 }

@@ -17,9 +17,10 @@ pub spec fn says(attributes: [Attribute], name: Str) -> Bool {
   any attribute in attributes { attribute.name == name }
 }
 
-// A c= line.
+// What the c= lines of a section, or of the session, say.
 pub type Address {
   pub readonly host: Str,
+  // It's false if two of the lines name different hosts.
   pub readonly is_unicast: Bool,
   // It's stored because each section asks, and they may all have inherited one long address.
   pub readonly is_unspecified: Bool,
@@ -42,6 +43,7 @@ pub data Section {
   mid: Text? = none,
   // The section's own address, or else the session's.
   address: Address? = none,
+  has_own_address: Bool = false,
   // The lowest that a b= line of the section or the session allows, in bits per second.
   max_bitrate: Int? = none,
   // Just the section's own attributes. Their names are in lower case.
@@ -165,6 +167,7 @@ pub fn parse(text: Str) -> Offer fails BadOffer {
     // The offer so far is what the lines so far say.
     invariant offer.is_read_from(text.lines()[..index])
     invariant offer.has_limits_from(text.lines()[..index])
+    invariant offer.has_sole_addresses(text.lines()[..index])
 
     line = padded.trim()
     spec earlier = offer
@@ -182,6 +185,7 @@ pub fn parse(text: Str) -> Offer fails BadOffer {
     // Each line adds just what it says, and leaves what's above it alone.
     proof one_more_line(earlier, offer, text.lines(), index)
     proof limits_follow_line(earlier, offer, text.lines(), index)
+    proof addresses_follow_line(earlier, offer, text.lines(), index)
   }
 
   if not has_version { fail BadOffer { line_number: 1, flaw: :no_version } }
@@ -197,6 +201,7 @@ fn Offer.add_line(edit self, line: Str, edit mids: Set<Text>) fails Flaw {
 
   claim if succeeds { @follows(old self, line) }
   claim if succeeds { @limits_follow(old self, line) }
+  claim if succeeds { @addresses_follow(old self, line) }
   claim if succeeds and (old self).is_safe_to_copy() { @is_safe_to_copy() }
 
   if has_line_break(line) { fail :line_break }
@@ -219,9 +224,15 @@ fn Offer.add_line(edit self, line: Str, edit mids: Set<Text>) fails Flaw {
     "c" => {
       address = parse_address(value) else fail Flaw.bad_address
       if edit @sections.last() is some(section) {
-        section.address = address
+        section.address = if section.has_own_address {
+          address.after(section.address)
+        } else {
+          address
+        }
+
+        section.has_own_address = true
       } else {
-        @address = address
+        @address = address.after(@address)
       }
     }
     "b" => if parse_bitrate(value) is some(bitrate) {
@@ -261,6 +272,7 @@ fn parse_media(value: Str, session_address: Address?, max_bitrate: Int?) -> Sect
     has_words(value, section.kind, section.port, section.protocol, section.formats)
       and section.attributes.size == 0
       and section.address == session_address
+      and not section.has_own_address
       and section.max_bitrate == max_bitrate
   }
 
@@ -286,6 +298,12 @@ fn parse_address(value: Str) -> Address? {
   is_ip = network.equals_no_case_ascii("IN") and family.upper_ascii() is "IP4" | "IP6"
   reach = Reach.of(host)
   Address { host, is_unicast: is_ip and reach != :unusable, is_unspecified: reach == :nobody }
+}
+
+// Takes account of the c= lines above this one in the same place, if there are any.
+fn Address.after(self, above: Address?) -> Address {
+  earlier = above else return self
+  Address { ..self, is_unicast: @is_unicast and earlier.is_unicast and earlier.host == @host }
 }
 
 // Returns none for the kinds of bandwidth that don't limit a stream's media.

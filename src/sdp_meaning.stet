@@ -40,12 +40,14 @@ pub spec fn Offer.has_sole_addresses(self, lines: [Str]) -> Bool {
   session_lines = lines_in(lines, 0, "c=")
   is_sole(@address, session_lines) and every at, section in @sections {
     own_lines = lines_in(lines, at + 1, "c=")
-    is_sole(section.address, if own_lines.size > 0 { own_lines } else { session_lines })
+    section.has_own_address == (own_lines.size > 0)
+      and is_sole(section.address, if own_lines.size > 0 { own_lines } else { session_lines })
   }
 }
 
 spec fn is_sole(address: Address?, address_lines: [[u8]]) -> Bool {
-  if address is some(known) and known.is_unicast {
+  known = address else return address_lines.size == 0
+  if known.is_unicast {
     every line in address_lines { known.host == host_of(line) }
   }
 }

@@ -73,6 +73,36 @@ proof fn limits_follow_line(earlier: Offer, offer: Offer, lines: [Str], index: I
   claim offer.has_limits_from(lines[..index + 1])
 }
 
+// Whether a c= line leaves an address unicast only if it's the first there, or repeats the others.
+spec fn Offer.addresses_follow(self, earlier: Offer, line: [u8]) -> Bool {
+  count = earlier.sections.size
+  is_address = line.starts_with("c=")
+  (if line.starts_with("m=") {
+    @sections.get(count) is some(added) and not added.has_own_address
+  })
+    and (if is_address and count == 0 { repeats(@address, earlier.address) })
+    and every at, before in earlier.sections {
+      is_set = is_address and at == count - 1
+      @sections.get(at) is some(after)
+        and after.has_own_address == (before.has_own_address or is_set)
+        and if is_set and before.has_own_address { repeats(after.address, before.address) }
+    }
+}
+
+spec fn repeats(after: Address?, before: Address?) -> Bool {
+  if after is some(later) and later.is_unicast and before is some(earlier) {
+    earlier.is_unicast and earlier.host == later.host
+  }
+}
+
+proof fn addresses_follow_line(earlier: Offer, offer: Offer, lines: [Str], index: Int) {
+  require 0 <= index < lines.size, earlier.sections.size == media_lines(lines[..index]).size
+  require earlier.has_sole_addresses(lines[..index])
+  require offer.limits_follow(earlier, lines[index].trim())
+  require offer.addresses_follow(earlier, lines[index].trim())
+  claim offer.has_sole_addresses(lines[..index + 1])
+}
+
 // Splitting a text adds no bytes.
 pub proof fn parts_keep_bytes(text: [u8], separator: u8) {
   decreases text.size
