@@ -159,6 +159,20 @@ test redundancy_drops {
   ""        => "63 repair_unsupported"
 }
 
+test "a redundancy format that names no originals still needs some that the server listed" {
+  server = [
+    local(100, "PCMU/8000"),
+    local(101, "PCMA/8000"),
+    local(102, "red/8000", "101/101"),
+    local(109, "opus/48000/2"),
+    local(110, "red/48000/2", "109/109"),
+  ]
+
+  expect select_from("63 0", "rtpmap:63 red/8000", server).reasons() == "63 repair_unsupported"
+  expect select_from("63 0", "rtpmap:63 red/48000/2", server).reasons() == "63 original_missing"
+  expect select_from("63 8", "rtpmap:63 red/8000", server).reasons() == ""
+}
+
 test "a format is paired with the first of the server's that fits" {
   server = [
     local(100, "VP9/90000", "profile-id=2"),
