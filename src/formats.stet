@@ -126,12 +126,28 @@ spec fn suits(format: AgreedFormat, agreed: [AgreedFormat], own_parameters: Str)
   name = format.encoding.name
   fmtp.fit(name, format.remote_parameters, own_parameters)
     and (if fmtp.is_copied(name) { format.parameters == own_parameters })
+    and suits_unnamed(format, agreed, own_parameters)
     and every number in format.originals {
       any original in agreed {
         original.payload_type == number
           and fmtp.originals_in(own_parameters, name).has(original.local_payload_type)
       }
     }
+}
+
+// Whether a redundancy format that names no originals has something to repeat, and the server
+// listed it for all that it could. A server's format that names none is for any.
+spec fn suits_unnamed(format: AgreedFormat, agreed: [AgreedFormat], own_parameters: Str) -> Bool {
+  if format.encoding.is_named("red") and format.originals.size == 0 {
+    listed = fmtp.originals_in(own_parameters, format.encoding.name)
+    (any other in agreed { could_wrap(format, other) }) and every other in agreed {
+      if could_wrap(format, other) { listed.size == 0 or listed.has(other.local_payload_type) }
+    }
+  }
+}
+
+spec fn could_wrap(format: AgreedFormat, other: AgreedFormat) -> Bool {
+  other.encoding.carries_media() and other.encoding.clock_rate == format.encoding.clock_rate
 }
 
 // The same, of the server's formats once they've been read.
