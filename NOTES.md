@@ -32,7 +32,7 @@ Formats
 - Names (in any case), clock rates and channels have to match. So do H.264's profile and packetization mode, H.265's profile, tier and transmission mode, VP9's and AV1's profile, and G.729's `annexb`, with their standard defaults.
 - For Opus, G.711, G.722, VP8, FEC, key presses and comfort noise, parameters are preferences. For any other encoding, both sides need the same parameters.
 - The answer has the server's parameters. An H.264 or H.265 level is the lower of the two, except that H.264 keeps the server's if both sides allow asymmetry.
-- `rtx` and `red` need their originals at the same clock rate, and the server has to list them for those originals.
+- `rtx` and `red` need their originals at the same clock rate, and the server has to list them for those originals. An offer's `red` that names none has all the agreed media at its clock rate as originals, and needs at least one. A server's `red` that names none fits just such an offer.
 - A format whose lines can't be read or contradict each other is left out, and the rest of its section goes on.
 - A section is refused if all that's agreed is repair, key presses or comfort noise.
 - Feedback and header extensions that only one side has are left out without a reason.

@@ -23,7 +23,8 @@ pub data AgreedFormat {
   remote_parameters: Text,
   // The RTCP feedback that both sides support, such as "nack pli".
   feedback: List<Text>,
-  // The numbers of the formats whose packets this one repeats. A retransmission format has one.
+  // The numbers of the formats whose packets this one repeats. A retransmission format has one. A
+  // redundancy format that has none may repeat any of the stream's media at its clock rate.
   originals: List<PayloadType>,
 }
 
@@ -219,6 +220,12 @@ pub fn select(section: sdp.Section, local_formats: [LocalFormat]) -> Selection {
         or is_among(word, candidates[at..])
     }
 
+    invariant every format in selection.agreed {
+      every later in candidates[at..] {
+        Int(format.encoding.layer()) <= Int(later.encoding.layer())
+      }
+    }
+
     invariant every format in selection.agreed { is_local(format, selection.agreed, local_formats) }
     invariant every format in selection.agreed { has_originals_in(format, selection.agreed) }
     invariant if are_safe_to_copy(local_formats) {
@@ -270,7 +277,9 @@ fn agree(
 
   local_originals = renumber_originals(offered, earlier)
   for local in local_formats {
-    if not local_originals.all(number => local.codec.originals.has(number)) { continue }
+    listed = local.codec.originals
+    neither_names_any = offered.originals.is_empty() and listed.is_empty()
+    if not (neither_names_any or local_originals.all(number => listed.has(number))) { continue }
     parameters = codec.answer_parameters(offered, local.codec) else continue
     return AgreedFormat {
       payload_type: offered.payload_type,
@@ -287,13 +296,23 @@ fn agree(
     fail :unsupported
   }
 
-  if offered.originals.is_empty() { fail :parameters_differ }
+  if local_originals.is_empty() { fail :parameters_differ }
   fail :repair_unsupported
 }
 
 // Returns the server's numbers for a format's originals, which all have to be agreed already.
 fn renumber_originals(offered: Codec, earlier: [AgreedFormat]) -> List<PayloadType>
     fails DropReason {
+  // A redundancy format that names none may wrap any of its stream's media.
+  if offered.encoding.layer() == :redundancy and offered.originals.is_empty() {
+    media = earlier.filter(
+      format => format.encoding.carries_media() and offered.can_repeat(format.encoding)
+    )
+
+    if media.is_empty() { fail :original_missing }
+    return media.map(format => format.local_payload_type)
+  }
+
   offered.originals.map(number => {
     original = earlier.first_where(format => format.payload_type == number)
       else fail DropReason.original_missing

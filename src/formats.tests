@@ -109,7 +109,7 @@ fn repair_drops(original: Str, repair: Str, parameters: Str) -> Text {
 
 test repair_drops {
   "VP8/90000", "rtx/90000", "apt=96"       => ""
-  "red/90000", "rtx/90000", "apt=96"       => ""
+  "red/90000", "rtx/90000", "apt=96"       => "96 original_missing, 97 original_missing"
   "AV1/90000", "rtx/90000", "apt=96"       => "96 unsupported, 97 original_missing"
   "VP9/90000", "rtx/90000", "apt=96"       => "97 repair_unsupported"
   "VP8/90000", "rtx/90000", "apt=97"       => "97 original_missing"
@@ -117,6 +117,12 @@ test repair_drops {
   "VP8/90000", "rtx/48000", "apt=96"       => "97 wrong_original"
   "VP8/90000", "rtx/90000", "rtx-time=200" => "97 malformed"
   "VP8/90000", "rtx/90000", "apt=352"      => "97 malformed"
+}
+
+test "a retransmission format may repair a redundancy format" {
+  lines = "rtpmap:96 red/90000|rtpmap:97 rtx/90000|fmtp:97 apt=96|rtpmap:98 VP8/90000"
+  expect select_from("97 96 98", lines, repairing_server()).numbers()
+    == [(97, 104), (96, 103), (98, 100)]
 }
 
 test "a retransmission format can't repair another" {
