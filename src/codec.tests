@@ -99,6 +99,38 @@ test "H.265's Main 4:4:4 isn't Main 4:2:2 10, though both have profile-id 4" {
   expect h265_answer("{range_extensions}=BE0800000000", "{range_extensions}=BD0800000000") is none
 }
 
+// The first byte of the constraints begins with four flags about the source, which a Main profile
+// doesn't depend on. The later profiles are told apart by the rest (H.265, annex A).
+test "an H.265 profile matches each of its own spellings, and no other profile" {
+  profiles: List<List<(Int, Text)>> = [
+    [(1, ""), (1, "B00000000000"), (1, "900000000000")],  // Main
+    [(2, ""), (2, "000000000000")],                       // Main 10
+    [(3, ""), (3, "900000000000")],                       // Main Still Picture
+    [(4, ""), (4, "B00000000000")],                       // What's meant with no constraints
+    [(4, "B98800000000"), (4, "b98800000000")],           // Main 12
+    [(4, "BD0800000000")],                                // Main 4:2:2 10
+    [(4, "BE0800000000")],                                // Main 4:4:4
+    [(4, "BE2800000000")],                                // Main 4:4:4 Intra
+    [(9, "BF8C00000000")],                                // Screen-Extended Main
+    [(9, "BE0C00000000")],                                // Screen-Extended Main 4:4:4
+  ]
+
+  for i, offered_spellings in profiles {
+    for j, local_spellings in profiles {
+      for offered in offered_spellings {
+        for local in local_spellings {
+          expect (h265_answer(h265_profile(offered), h265_profile(local)) is not none) == (i == j)
+        }
+      }
+    }
+  }
+}
+
+fn h265_profile(spelling: (Int, Text)) -> Text {
+  (id, constraints) = spelling
+  "profile-id={id}" + if constraints.is_empty() { "" } else { ";interop-constraints={constraints}" }
+}
+
 test "each side keeps its own preferences" {
   name = each(
     "opus",

@@ -38,8 +38,13 @@ pub spec fn fit(encoding_name: Str, theirs: [u8], ours: [u8]) -> Bool {
   }
 
   if name == "h265" {
+    id = value_in(ours, "profile-id") else "1"
     return agree_on(theirs, ours, "profile-space", "0")
       and agree_on(theirs, ours, "profile-id", "1")
+      and (id == "1"
+        or id == "2"
+        or id == "3"
+        or agree_on(theirs, ours, "interop-constraints", "b00000000000"))
       and agree_on(theirs, ours, "tier-flag", "0")
       and agree_on(theirs, ours, "tx-mode", "srst")
   }
