@@ -29,7 +29,7 @@ Directions
 
 Formats
 - The answer keeps the offer's order. Each format is paired with the first of the server's that fits.
-- Names (in any case), clock rates and channels have to match. So do H.264's profile and packetization mode, H.265's profile, tier and transmission mode, VP9's and AV1's profile, and G.729's `annexb`, with their standard defaults.
+- Names (in any case), clock rates and channels have to match. So do H.264's profile and packetization mode, H.265's profile, tier and transmission mode, VP9's and AV1's profile, and G.729's `annexb`, with their standard defaults. H.265's `interop-constraints` is part of its profile, unless `profile-id` is 1, 2 or 3.
 - For Opus, G.711, G.722, VP8, FEC, key presses and comfort noise, parameters are preferences. For any other encoding, both sides need the same parameters.
 - The answer has the server's parameters. An H.264 or H.265 level is the lower of the two, except that H.264 keeps the server's if both sides allow asymmetry.
 - `rtx` and `red` need their originals at the same clock rate, and the server has to list them for those originals. An offer's `red` that names none has all the agreed media at its clock rate as originals, and needs at least one. A server's `red` that names none fits just such an offer.

@@ -228,8 +228,17 @@ fn answer_h264(theirs: Parameters, ours: Parameters) -> Text? {
   ours.text_with("profile-level-id", agreed.to_hex())
 }
 
-// An answer may lower the level, but not raise it (RFC 7798, section 7.2.2).
+// This follows section 7.2.2 of RFC 7798.
 fn answer_h265(theirs: Parameters, ours: Parameters) -> Text? {
+  // Past the three Main profiles, a profile-id is for a family, which the constraints tell apart.
+  default_constraints = "b00000000000"
+  if (ours.get("profile-id") else "1") is not "1" | "2" | "3"
+      and (theirs.get("interop-constraints") else default_constraints)
+        != (ours.get("interop-constraints") else default_constraints) {
+    return none
+  }
+
+  // An answer may lower the level, but not raise it.
   default_level = "93"
   offered = try sdp.number(theirs.get("level-id") else default_level)
   local = try sdp.number(ours.get("level-id") else default_level)
