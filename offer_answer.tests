@@ -94,6 +94,11 @@ test "a problem says whose mistake it was" {
     == "the server's capabilities: udp isn't an RTP protocol"
 }
 
+test "a session's id can't be too large for the other side" {
+  expect problem_with("v=0", Capabilities { ..samples.server(), session_id: 0xffff_ffff_ffff_ffff })
+    == "the server's capabilities: a session's id and version have to be less than 2^63"
+}
+
 test "a bundle is answered with its accepted sections, on one port" {
   sections =
     ["8|a=mid:a", "0|a=mid:b|a=rtcp-mux", "0|a=mid:c"].map(rest => "m=audio 9 RTP/AVP {rest}")
