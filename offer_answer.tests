@@ -99,6 +99,29 @@ test "a session's id can't be too large for the other side" {
     == "the server's capabilities: a session's id and version have to be less than 2^63"
 }
 
+// There's an answer just when the other side could read its numbers back as signed ones.
+fn check_origin(session_id: u64, session_version: u64) {
+  given = Capabilities { ..samples.server(), session_id, session_version }
+  (id, version) = ("{session_id}".to_int(), "{session_version}".to_int())
+  answer = negotiate("v=0", given) catch problem {
+    expect problem is :bad_capabilities(_) and (id is none or version is none)
+    return
+  }
+
+  words = answer.text.lines()[1].words().list()
+  expect id is not none and version is not none
+  expect words[1].to_int() == id and words[2].to_int() == version
+}
+
+test "the other side can read any id and version that's accepted" (id: u64, version: u64) {
+  check_origin(id, version)
+}
+
+test "ids and versions at the limit" {
+  largest: u64 = 0x7fff_ffff_ffff_ffff
+  check_origin(each(largest, largest + 1), each(largest, largest + 1))
+}
+
 test "a bundle is answered with its accepted sections, on one port" {
   sections =
     ["8|a=mid:a", "0|a=mid:b|a=rtcp-mux", "0|a=mid:c"].map(rest => "m=audio 9 RTP/AVP {rest}")
