@@ -44,3 +44,4 @@ Connections
 - RTCP shares a port if the server can, and the section whose address is used has `a=rtcp-mux` or `a=rtcp-mux-only`. A section with the latter is refused if the server can't.
 - There's a DTLS role only for a secure protocol with a fingerprint. With no `a=setup`, the server is passive, and `holdconn` is refused.
 - The server's own lines can't include those that the library settles, such as a direction, `rtpmap` or `setup`.
+- The server's `session_id` and `session_version` have to be less than 2^63, or there's no answer.

@@ -54,7 +54,7 @@ pub data SectionAttribute {
 
 pub data Capabilities {
   // For the answer's o= line. Keep the id for the whole call, and raise the version for each
-  // answer.
+  // answer. Both have to be less than 2^63.
   session_id: u64 = 0,
   session_version: u64 = 0,
   // The protocols to accept, such as "UDP/TLS/RTP/SAVPF". No others are.
@@ -117,6 +117,11 @@ pub type Server {
   claim @capabilities.is_safe_to_copy()
 
 pub fn check(capabilities: Capabilities) -> Server fails BadCapabilities {
+  // The other side may read them as signed numbers (RFC 3264, section 5).
+  if Int.of(max(capabilities.session_id, capabilities.session_version)) is none {
+    fail BadCapabilities { message: "a session's id and version have to be less than 2^63" }
+  }
+
   for protocol in capabilities.protocols {
     if not (sdp.is_protocol(protocol) and protocol.upper_ascii().split('/').has("RTP")) {
       fail BadCapabilities { message: "{protocol} isn't an RTP protocol" }
