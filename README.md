@@ -77,7 +77,7 @@ c++ -std=c++20 -Icpp -isystem dist call.cpp dist/sdp_rt.o dist/sdp_try.o dist/li
 ## What's proved
 These hold of every answer that `negotiate` returns, for any offer and any capabilities. The numbers are those of the rules in NOTES.md. They say what an answer may accept, and not that it has to accept anything.
 
-- **Sections (1).** There's one for each of the offer's `m=` lines, in the same order, with the same kind and protocol. One that the offer turned off is refused. Each has the mid that was read for it, and that reading is only tested.
+- **Sections (1).** There's one for each of the offer's `m=` lines, in the same order, with the same kind, protocol and mid. One that the offer turned off is refused.
 - **Sending (2).** The server never sends on a stream that the offer marks `sendonly` or `inactive`, that has a `b=AS` or `b=TIAS` of 0, or that's on hold. The session's lines count too, as defaults for the direction and the address. Hold means that the section's address, or its connection's, names nobody, and the two sides don't both have an `ice-ufrag` for that connection. An address of just zeros, dots and colons is proved to count, and the other spellings are only tested. Otherwise an accepted stream flows in just the directions that both sides allow.
 - **Connections.** A stream's connection has the address and port of its own section, or of one with the same protocol that the offer names in the same `a=group:BUNDLE` line. Its rtcp-mux and DTLS role are the right ones for that section, and a stream with `a=rtcp-mux-only` is never accepted without rtcp-mux. All the `c=` lines that apply to an accepted section name the same host.
 - **Repair (3).** A retransmission format has one original, which is the one that the offer's `apt` names. That's in the same stream, at the same clock rate, and isn't a retransmission itself. The answer's parameters have one `apt`, which names it. A redundancy format's originals are all there too, and its parameters list just those. If it names none, the stream has media at its clock rate, and the server listed it for all of that or for no format in particular.

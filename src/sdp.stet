@@ -158,6 +158,7 @@ pub fn parse(text: Str) -> Offer fails BadOffer {
   claim if succeeds { result.is_read_from(text.lines()) }
   claim if succeeds { result.has_limits_from(text.lines()) }
   claim if succeeds { result.has_sole_addresses(text.lines()) }
+  claim if succeeds { result.has_stated_mids() }
   claim if succeeds { result.is_safe_to_copy() }
 
   var offer = Offer {}, mids = Set<Text>(), has_version = false
@@ -202,6 +203,7 @@ fn Offer.add_line(edit self, line: Str, edit mids: Set<Text>) fails Flaw {
   claim if succeeds { @follows(old self, line) }
   claim if succeeds { @limits_follow(old self, line) }
   claim if succeeds { @addresses_follow(old self, line) }
+  claim if succeeds and (old self).has_stated_mids() { @has_stated_mids() }
   claim if succeeds and (old self).is_safe_to_copy() { @is_safe_to_copy() }
 
   if has_line_break(line) { fail :line_break }
@@ -272,6 +274,7 @@ fn parse_media(value: Str, session_address: Address?, max_bitrate: Int?) -> Sect
     has_words(value, section.kind, section.port, section.protocol, section.formats)
       and section.attributes.size == 0
       and section.address == session_address
+      and section.mid is none
       and not section.has_own_address
       and section.max_bitrate == max_bitrate
   }

@@ -32,6 +32,16 @@ pub spec fn Offer.has_limits_from(self, lines: [Str]) -> Bool {
     }
 }
 
+// Whether each section's mid is the value of all its a=mid lines, and is none only if it has none.
+pub spec fn Offer.has_stated_mids(self) -> Bool {
+  every section in @sections {
+    (section.mid is not none) == says(section.attributes, "mid")
+      and every line in section.attributes {
+        if line.name == "mid" { section.mid == line.value }
+      }
+  }
+}
+
 // Whether each address that's said to be for one host is on every c= line that applies, so that no
 // other line, such as a hold, has been passed over.
 pub spec fn Offer.has_sole_addresses(self, lines: [Str]) -> Bool {
