@@ -94,6 +94,10 @@ test h265_answer {
   "level-id=high", ""                                      => none
 }
 
+test "H.265 is answered at the lower level" (offered: u8, local: u8) {
+  expect h265_answer("level-id={offered}", "level-id={local}") == "level-id={min(offered, local)}"
+}
+
 test "H.265's Main 4:4:4 isn't Main 4:2:2 10, though both have profile-id 4" {
   range_extensions = "profile-id=4;interop-constraints"
   expect h265_answer("{range_extensions}=BE0800000000", "{range_extensions}=BD0800000000") is none

@@ -73,6 +73,13 @@ test "feedback is what both sides have, for that format or for all" {
   expect select_from("96", lines, server).agreed[0].feedback == ["nack pli", "ccm fir"]
 }
 
+test "one format's feedback isn't another's" {
+  server = [local(100, "VP8/90000", "", ["nack", "ccm fir"])]
+  lines = "rtpmap:96 VP8/90000|rtpmap:97 VP8/90000|rtcp-fb:96 nack|rtcp-fb:97 ccm fir"
+  expect select_from("96 97", lines, server).agreed.map(format => format.feedback.join(","))
+    == ["nack", "ccm fir"]
+}
+
 // This server repairs VP8 and red, but not VP9.
 fn repairing_server() -> List<LocalFormat> {
   [

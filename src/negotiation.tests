@@ -227,6 +227,17 @@ test "a stream's bitrate is the lowest that applies to it" {
   expect agreement.sections[1].outcome is :accepted(second) and second.max_bitrate == 100_000
 }
 
+test "a stream with no b= line has no limit" {
+  expect settle_lines(audio).sections[0].outcome is :accepted(stream) and stream.max_bitrate is none
+}
+
+test "one common format is enough, even as the last of all 128" {
+  numbers = List.filled_by(128, number => "{number}").reversed().join(" ")
+  section = settle_lines("m=audio 4000 RTP/AVP {numbers}").sections[0]
+  expect section.outcome is :accepted(stream) and stream.formats.size == 1
+  expect section.dropped.size == 127
+}
+
 test "all of the other side's lines for ICE and encryption are passed on" {
   names = "ice-ufrag ice-pwd ice-options ice-lite candidate end-of-candidates fingerprint setup tls-id crypto rtcp"
   lines = names.words().map(name => "a={name}:active").join("|")
