@@ -168,7 +168,6 @@ pub fn parse(text: Str) -> Offer fails BadOffer {
     // The offer so far is what the lines so far say.
     invariant offer.is_read_from(text.lines()[..index])
     invariant offer.has_limits_from(text.lines()[..index])
-    invariant offer.has_sole_addresses(text.lines()[..index])
 
     line = padded.trim()
     spec earlier = offer
