@@ -6,6 +6,12 @@
 - **Does the server need data channels, simulcast or multicast?** It's assumed not. Only audio and video are accepted, and only for one address and port. Simulcast lines go unanswered, so the other side sends one encoding.
 - **Is a bundled section with an address of zeros on hold?** A bundle's packets go to one address, so without ICE a member's `0.0.0.0` could be a hold or just a placeholder, most of all if it's `bundle-only`. It's taken as a hold, since that's the reading that can't break rule 2.
 - **What about a second offer in the same call?** Each offer is answered alone. The server raises `session_version`, and passes the DTLS role that it already has. Transports are handed out in order, so if an earlier section goes away, a later one may move to another port.
+- **Which addresses may a stranger have the server send to?** Any single host is accepted, even `127.0.0.1` or one on the server's own network, since phones are often there. The server has to filter `remote_address`, or else the library could be given the networks to allow.
+- **Does the server have transports of both IP families?** They're handed out in order, so an IPv4 phone may be given an IPv6 one, which it can't reach without ICE. The library could pick by family, but connection n would then no longer use transport n.
+- **Is `b=CT:0` a bandwidth of 0?** `b=CT` is for a whole conference, and is ignored, so the server sends. Counting it would silence any phone that writes 0 for no limit.
+- **Does the server take RTP over TCP?** It's assumed not, so `a=setup` is answered only for DTLS. If it lists `TCP/RTP/AVP`, an offer with `a=setup:passive` is accepted and both sides wait. And `holdconn` refuses even a plain UDP section, where it could be ignored.
+- **Should a secure section with no keys be refused?** With no `a=fingerprint` or `a=crypto`, it's accepted with no DTLS role. The server mustn't take that to mean that it may send in the clear.
+- **Should numbers that confuse a shared port be left out?** An offer shouldn't use 64 to 95 with rtcp-mux (RFC 5761), or give one number two meanings in a bundle (RFC 9143). If it does, they're accepted as offered, and the server may not be able to tell the packets apart.
 
 ## Rules that must always hold
 1. The answer has exactly the offer's media sections, in the same order, with the refused ones marked.

@@ -72,7 +72,7 @@ c++ -std=c++20 -Icpp -isystem dist call.cpp dist/sdp_rt.o dist/sdp_try.o dist/li
 - dist/sdp.h describes every field, and cpp/sdp.hpp the lifetimes and exceptions. cpp/answer.cpp shows how to read the streams, and cpp/demo_server.hpp has capabilities for WebRTC.
 - Give your ICE and fingerprint lines as a transport's `attributes`. The other side's come back in each connection's `remote_attributes`. For a line that depends on the result, such as `a=ssrc` or `a=crypto`, negotiate again with `section_attributes`.
 - The library keeps no state, so any thread may call it. A browser's offer takes about 30 µs.
-- It sets no limit on an offer's size. Time and memory grow in step with that, and a hostile offer took 65 times its size in memory, so limit it where it arrives.
+- It sets no limit on an offer's size. Time and memory grow in step with that, so limit it where it arrives. With two transports, a hostile offer took 90 times its size in memory. Each connection has its own copy of the session's lines, so with 64 transports one took 600 times.
 
 ## What's proved
 These hold of every answer that `negotiate` returns, for any offer and any capabilities. The numbers are those of the rules in NOTES.md. They say what an answer may accept, and not that it has to accept anything.

@@ -20,7 +20,7 @@ pub spec fn says(attributes: [Attribute], name: Str) -> Bool {
 // What the c= lines of a section, or of the session, say.
 pub type Address {
   pub readonly host: Str,
-  // It's false if two of the lines name different hosts.
+  // Whether they all name the same host, and that isn't a group or unreadable.
   pub readonly is_unicast: Bool,
   // It's stored because each section asks, and they may all have inherited one long address.
   pub readonly is_unspecified: Bool,
