@@ -80,7 +80,7 @@ These hold of every answer that `negotiate` returns, for any offer and any capab
 - **Sections (1).** There's one for each of the offer's `m=` lines, in the same order, with the same kind, protocol and mid. One that the offer turned off is refused.
 - **Sending (2).** The server never sends on a stream that the offer marks `sendonly` or `inactive`, that has a `b=AS` or `b=TIAS` of 0, or that's on hold. The session's lines count too, as defaults for the direction and the address. Hold means that the section's address, or its connection's, names nobody, and the two sides don't both have an `ice-ufrag` for that connection. An address of just zeros, dots and colons is proved to count, and the other spellings are only tested. Otherwise an accepted stream flows in just the directions that both sides allow.
 - **Connections.** A stream's connection has the address and port of its own section, or of one with the same protocol that the offer names in the same `a=group:BUNDLE` line. Its rtcp-mux and DTLS role are the right ones for that section, and a stream with `a=rtcp-mux-only` is never accepted without rtcp-mux. All the `c=` lines that apply to an accepted section name the same host.
-- **Repair (3).** A retransmission format has one original, which is the one that the offer's `apt` names. That's in the same stream, at the same clock rate, and isn't a retransmission itself. The answer's parameters have one `apt`, which names it. A redundancy format's originals are all there too, and its parameters list just those. If it names none, the stream has media at its clock rate, and the server listed it for all of that or for no format in particular.
+- **Repair (3).** A retransmission format has one original, which is the one that the offer's `apt` names. That's in the same stream, at the same clock rate, and isn't a retransmission itself. The answer's parameters have one `apt`, which names it. A redundancy format's originals are all there too, and its parameters list just those. If it names none, the stream has media at its clock rate, and the server listed it for all of that or for no format in particular. Which encodings count as media is only tested.
 - **Formats (4).** An agreed format is on the offer's `m=` line, and has the encoding that the offer gave its number. The server listed that encoding with parameters that fit the offer's, and listed `rtx` or `red` for each of its originals. The answer has the server's parameters, except for those two, H.264 and H.265. The proof takes two tables as given: the static numbers, and which spellings are one H.264 profile. It also shares the helper that splits an `rtpmap` or `fmtp` line after its number.
 - **Reasons (5).** A refused section has a reason, and so does each format that an accepted section leaves out.
 - **The text (1, 2 and 6).** It's exactly the lines for the returned sections and connections, as src/layout.stet gives them. Each ends in CR LF, and holds no other CR or LF and no zero byte, so an offer can't add a line. Split at its `m=` lines, the text has just those sections. A refused one has port 0. An accepted one has another port, just the agreed numbers, and one direction, which is the agreed one.
