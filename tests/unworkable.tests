@@ -1,0 +1,106 @@
+// Offers whose streams would be silent or garbled if they were accepted as they stand.
+
+import /offer_answer { Answer }
+import /src/capabilities { Capabilities, Format, Media, Transport }
+import /src/sdp { Attribute }
+
+// The server of cpp/demo_server.hpp, with RTP/SAVP too.
+fn demo_server() -> Capabilities {
+  h264 = "packetization-mode=1;profile-level-id=42e01f"
+  attributes: List<Attribute> = [
+    Attribute { name: "ice-ufrag", value: "8hhY" },
+    Attribute { name: "fingerprint", value: "sha-256 6B:8B" },
+  ]
+
+  Capabilities {
+    protocols: ["UDP/TLS/RTP/SAVPF", "RTP/AVP", "RTP/SAVP"],
+    audio: Media {
+      direction: :sendrecv,
+      formats: [
+        Format { payload_type: 109, encoding: "opus/48000/2" },
+        Format { payload_type: 0, encoding: "PCMU/8000" },
+        Format { payload_type: 101, encoding: "telephone-event/8000" },
+      ],
+    },
+    video: Media {
+      direction: :sendrecv,
+      formats: [
+        Format { payload_type: 120, encoding: "VP8/90000" },
+        Format { payload_type: 121, encoding: "rtx/90000", parameters: "apt=120" },
+        Format { payload_type: 122, encoding: "H264/90000", parameters: h264 },
+        Format { payload_type: 123, encoding: "rtx/90000", parameters: "apt=122" },
+      ],
+    },
+    multiplexing: :bundle,
+    transports: [
+      Transport { address: "198.51.100.1", port: 5000, attributes },
+      Transport { address: "198.51.100.1", port: 5002, attributes },
+    ],
+  }
+}
+
+// The lines have a | between them.
+fn answer_to(lines: Str, given: Capabilities = demo_server()) -> Answer {
+  offer_answer.negotiate("v=0|c=IN IP4 192.0.2.1|{lines}".replace("|", "\r\n"), given)
+}
+
+// Gives each section's direction, or else its reason.
+fn summary(answer: Answer) -> Text {
+  answer.sections
+    .map(section => match section.outcome {
+      :accepted(stream) => stream.direction.name
+      :refused(reason) => reason.name
+    })
+    .join(" ")
+}
+
+// Gives the port of each m= line in the answer's text.
+fn ports(answer: Answer) -> Text {
+  headings = answer.text.lines().filter(line => line.starts_with("m="))
+  headings.map(line => line.words().list()[1]).join(" ")
+}
+
+const crypto = "a=crypto:1 AES_CM_128_HMAC_SHA1_80 inline:xx"
+const fingerprint = "a=fingerprint:sha-256 19:E2"
+
+test "a secure section needs keys that its protocol can use" {
+  answer = answer_to(
+    "m=audio 4000 RTP/SAVP 0|m=audio 4002 RTP/SAVP 0|{crypto}|m=audio 4004 UDP/TLS/RTP/SAVPF 0|{crypto}"
+  )
+  expect summary(answer) == "no_keys sendrecv no_keys" and ports(answer) == "0 5000 0"
+}
+
+fn secure_bundle(audio_format: Int, audio_line: Str, video_line: Str) -> Answer {
+  audio = "m=audio 4000 UDP/TLS/RTP/SAVPF {audio_format}|a=mid:0|a=rtcp-mux|{audio_line}"
+  video = "m=video 4002 UDP/TLS/RTP/SAVPF 96|a=mid:1|a=rtcp-mux|a=rtpmap:96 VP8/90000|{video_line}"
+  answer_to("a=group:BUNDLE 0 1|{audio}|{video}")
+}
+
+test "a bundle can't use the keys of a section that's refused" {
+  refused = secure_bundle(8, fingerprint, "")
+  expect summary(refused) == "no_common_format no_keys" and refused.connections.is_empty()
+
+  accepted = secure_bundle(0, fingerprint, "")
+  expect summary(accepted) == "sendrecv sendrecv"
+  expect accepted.connections.map(path => path.remote_port) == [4000]
+}
+
+test "a bundle uses the address of a section that has keys" {
+  answer = secure_bundle(0, "", fingerprint)
+  expect summary(answer) == "sendrecv sendrecv"
+  expect answer.connections is [path] and path.remote_port == 4002 and path.dtls_role == :passive
+  expect answer.text.contains("\r\na=group:BUNDLE 1 0\r\n")
+}
+
+test "a secure section with no port isn't refused for its keys" {
+  off = "m=audio 0 RTP/SAVP 0"
+  expect summary(answer_to("{off}|{off}|a=bundle-only")) == "disabled needs_bundle"
+}
+
+test "an empty line isn't a key, and doesn't hide the session's" {
+  secure = "m=audio 4000 RTP/SAVP 0"
+  expect summary(answer_to("a=crypto|{secure}|a=fingerprint: ")) == "no_keys"
+  expect answer_to("{fingerprint}|{secure}|a=fingerprint").connections[0].remote_attributes
+    == [Attribute { name: "fingerprint", value: "sha-256 19:E2" }]
+  expect answer_to("{secure}|a=fingerprint|{crypto}").connections[0].dtls_role is none
+}
