@@ -76,6 +76,16 @@ spec fn is_right_role(
   }
 }
 
+// Whether a protocol's packets are encrypted.
+pub spec fn needs_keys(protocol: Str) -> Bool { protocol.upper_ascii().contains("SAVP") }
+
+// Whether a line gives the other side's key, in a way that this protocol can use.
+pub spec fn is_key_for(line: Attribute, protocol: Str) -> Bool {
+  line.value != ""
+    and (line.name == "fingerprint"
+      or (line.name == "crypto" and not protocol.upper_ascii().contains("TLS")))
+}
+
 // The server may spell its own lines in any case.
 spec fn gives_ufrag(lines: [Attribute]) -> Bool {
   any line in lines { line.name.equals_no_case_ascii("ice-ufrag") }

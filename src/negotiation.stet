@@ -191,6 +191,14 @@ pub spec fn is_muxed_if_needed(
   }
 }
 
+// Whether a secure stream's connection hands the server a key for it.
+pub spec fn has_keys_if_secure(section: Section, connections: [Connection]) -> Bool {
+  if section.outcome is :accepted(stream) and connection.needs_keys(section.protocol) {
+    connections.get(stream.connection) is some(path)
+      and any line in path.remote_attributes { connection.is_key_for(line, section.protocol) }
+  }
+}
+
 pub spec fn keeps_originals(section: Section) -> Bool {
   if section.outcome is :accepted(stream) {
     every format in stream.formats { formats.has_originals_in(format, stream.formats) }
@@ -246,6 +254,7 @@ pub fn settle(offer: sdp.Offer, server: Server) -> Agreement {
     is_muxed_if_needed(section, offer.sections[at], result.connections)
   }
 
+  claim every section in result.sections { has_keys_if_secure(section, result.connections) }
   claim every section in result.sections { keeps_originals(section) }
   claim every at, section in result.sections {
     has_shared_formats(section, offer.sections[at], server.capabilities)

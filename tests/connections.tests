@@ -9,11 +9,18 @@ type Setup = active | passive | actpass | holdconn
 type Port = own | off | bundle_only
 type Group = first | second
 type Mux = unasked | wanted | needed
+type Key = empty | given
+
+table Protocol | written: Str {
+  plain        | "RTP/AVP"
+  srtp         | "RTP/SAVP"
+  dtls         | "UDP/TLS/RTP/SAVPF"
+}
 
 // What the session and each section may both say.
-data Lines { is_zeros: Bool?, has_ice: Bool, has_fingerprint: Bool, setup: Setup? }
+data Lines { is_zeros: Bool?, has_ice: Bool, fingerprint: Key?, crypto: Key?, setup: Setup? }
 
-data ModelSection { port: Port, is_secure: Bool, mux: Mux, group: Group?, lines: Lines }
+data ModelSection { port: Port, protocol: Protocol, mux: Mux, group: Group?, lines: Lines }
 type ModelSections = List<ModelSection> where it.size <= 6
 
 // The groups list their sections backward if `is_reversed`.
@@ -29,13 +36,14 @@ fn Lines.written(self) -> List<Text> {
   }
 
   if @has_ice { lines.push("a=ice-ufrag:theirs") }
-  if @has_fingerprint { lines.push("a=fingerprint:x") }
+  if @fingerprint is some(key) { lines.push("a=fingerprint:{key.written()}") }
+  if @crypto is some(key) { lines.push("a=crypto:{key.written()}") }
   if @setup is some(setup) { lines.push("a=setup:{setup.name}") }
   lines
 }
 
-fn ModelSection.protocol(self) -> Str {
-  if @is_secure { "RTP/SAVP" } else { "RTP/AVP" }
+fn Key.written(self) -> Str {
+  if self == :given { "x" } else { "" }
 }
 
 fn ModelOffer.positions(self) -> List<Int> { List.filled_by(@sections.size, at => at) }
@@ -53,7 +61,9 @@ fn ModelOffer.written(self) -> Text {
   }
 
   for at, section in @sections {
-    lines.push("m=audio {if section.port == :own { 4000 + at } else { 0 }} {section.protocol()} 0")
+    lines.push(
+      "m=audio {if section.port == :own { 4000 + at } else { 0 }} {section.protocol.written} 0"
+    )
     lines.push("a=mid:{at}")
     lines.append(section.lines.written())
     if section.port == :bundle_only { lines.push("a=bundle-only") }
@@ -66,7 +76,7 @@ fn ModelOffer.written(self) -> Text {
 
 fn ModelServer.capabilities(self) -> Capabilities {
   Capabilities {
-    protocols: ["RTP/AVP", "RTP/SAVP"],
+    protocols: ["RTP/AVP", "RTP/SAVP", "UDP/TLS/RTP/SAVPF"],
     audio: Media {
       direction: :sendrecv,
       formats: [Format { payload_type: 0, encoding: "PCMU/8000" }],
@@ -87,7 +97,8 @@ fn ModelOffer.lines_for(self, at: Int) -> Lines {
   Lines {
     is_zeros: own.is_zeros else @session.is_zeros,
     has_ice: own.has_ice or @session.has_ice,
-    has_fingerprint: own.has_fingerprint or @session.has_fingerprint,
+    fingerprint: if own.fingerprint == :given { own.fingerprint } else { @session.fingerprint },
+    crypto: if own.crypto == :given { own.crypto } else { @session.crypto },
     setup: own.setup else @session.setup,
   }
 }
@@ -102,16 +113,26 @@ fn ModelOffer.is_acceptable(self, at: Int, server: ModelServer) -> Bool {
   }
 }
 
+// Whether a connection could go to this section's address.
+fn ModelOffer.can_carry(self, at: Int) -> Bool {
+  lines = @lines_for(at)
+  @sections[at].port == :own and match @sections[at].protocol {
+    :plain => true
+    :srtp => lines.fingerprint == :given or lines.crypto == :given
+    :dtls => lines.fingerprint == :given
+  }
+}
+
 // Returns the sections that are bundled with this one, beginning with their carrier. It's empty if
 // the section is on its own.
 fn ModelOffer.bundle_of(self, at: Int, server: ModelServer) -> List<Int> {
   if server.multiplexing != :bundle { return [] }
   group = @sections[at].group else return []
   members = @members(group).filter(member => @is_acceptable(member, server))
-  carrier = members.first_where(member => @sections[member].port == :own) else return []
+  carrier = members.first_where(member => @can_carry(member)) else return []
   bundle = [carrier] + members.filter(
     member => member != carrier
-      and @sections[member].is_secure == @sections[carrier].is_secure
+      and @sections[member].protocol == @sections[carrier].protocol
       and (@sections[member].mux, @sections[carrier].mux) != (:needed, :unasked)
   )
   if bundle.has(at) { bundle } else { [] }
@@ -129,7 +150,7 @@ fn expected_lines(offer: ModelOffer, server: ModelServer) -> List<Text> {
   for at, section in offer.sections {
     bundle = offer.bundle_of(at, server)
     carrier = bundle.first() else at
-    is_usable = offer.is_acceptable(at, server) and offer.sections[carrier].port == :own
+    is_usable = offer.is_acceptable(at, server) and offer.can_carry(carrier)
     if is_usable and not carriers.has(carrier) and carriers.size < server.ports {
       carriers.push(carrier)
       if not bundle.is_empty() {
@@ -138,18 +159,18 @@ fn expected_lines(offer: ModelOffer, server: ModelServer) -> List<Text> {
     }
 
     index = carriers.find(carrier) else {
-      lines.append(["m=audio 0 {section.protocol()} 0", "c=IN IP4 0.0.0.0", "a=mid:{at}"])
+      lines.append(["m=audio 0 {section.protocol.written} 0", "c=IN IP4 0.0.0.0", "a=mid:{at}"])
       continue
     }
 
     lines.append([
-      "m=audio {5000 + index} {section.protocol()} 0",
+      "m=audio {5000 + index} {section.protocol.written} 0",
       "c=IN IP4 host{index}",
       "a=mid:{at}",
     ])
     shared = offer.lines_for(carrier)
     if server.has_ice { lines.push("a=ice-ufrag:ours{index}") }
-    if section.is_secure and shared.has_fingerprint {
+    if section.protocol != :plain and shared.fingerprint == :given {
       lines.push("a=setup:{role_against(shared.setup else :active, server.preferred).name}")
     }
 
@@ -174,18 +195,31 @@ test "the answer's connections are the model's" (offer: ModelOffer, server: Mode
   check_against_model(offer, server)
 }
 
+const nothing = Lines {
+  is_zeros: none,
+  has_ice: false,
+  fingerprint: none,
+  crypto: none,
+  setup: none,
+}
+
+const plain = ModelSection {
+  port: :own,
+  protocol: :srtp,
+  mux: :unasked,
+  group: :first,
+  lines: nothing,
+}
+
 // Generated offers seldom have two acceptable sections in one bundle.
 test "every bundle of two sections is answered as the model does" {
   set_time_limit(120s)
-  nothing = Lines { is_zeros: none, has_ice: false, has_fingerprint: false, setup: none }
-  plain = ModelSection { port: :own, is_secure: true, mux: :unasked, group: :first, lines: nothing }
-
   sections = [
     plain,
     ModelSection { ..plain, port: :off },
     ModelSection { ..plain, port: :bundle_only },
     ModelSection { ..plain, port: :bundle_only, lines: Lines { ..nothing, is_zeros: true } },
-    ModelSection { ..plain, is_secure: false },
+    ModelSection { ..plain, protocol: :plain },
     ModelSection { ..plain, mux: :wanted },
     ModelSection { ..plain, mux: :needed },
     ModelSection { ..plain, mux: :needed, port: :bundle_only },
@@ -197,7 +231,7 @@ test "every bundle of two sections is answered as the model does" {
     ModelSection { ..plain, lines: Lines { ..nothing, setup: :holdconn } },
   ]
 
-  session = Lines { ..nothing, is_zeros: each(false, true), has_fingerprint: true }
+  session = Lines { ..nothing, is_zeros: each(false, true), fingerprint: :given }
   server = ModelServer {
     multiplexing: :bundle,
     has_ice: each(false, true),
@@ -210,6 +244,34 @@ test "every bundle of two sections is answered as the model does" {
       for is_reversed in [false, true] {
         check_against_model(ModelOffer { session, sections: [first, second], is_reversed }, server)
       }
+    }
+  }
+}
+
+test "keys in any place in a bundle of two are answered as the model does" {
+  set_time_limit(120s)
+  keys = [
+    nothing,
+    Lines { ..nothing, fingerprint: :given },
+    Lines { ..nothing, crypto: :given },
+    Lines { ..nothing, fingerprint: :empty, crypto: :empty },
+  ]
+
+  sections = keys.flat_map(lines => [
+    ModelSection { ..plain, lines },
+    ModelSection { ..plain, lines, port: :bundle_only },
+    ModelSection { ..plain, lines, protocol: :dtls },
+    ModelSection { ..plain, lines, protocol: :plain },
+  ])
+
+  session = Lines { ..each(keys), is_zeros: false }
+  server = ModelServer { multiplexing: :bundle, has_ice: false, preferred: :active, ports: 2 }
+  for first in sections {
+    for second in sections {
+      check_against_model(
+        ModelOffer { session, sections: [first, second], is_reversed: false },
+        server,
+      )
     }
   }
 }
