@@ -10,7 +10,6 @@
 - **Does the server have transports of both IP families?** They're handed out in order, so an IPv4 phone may be given an IPv6 one, which it can't reach without ICE. The library could pick by family, but connection n would then no longer use transport n.
 - **Is `b=CT:0` a bandwidth of 0?** `b=CT` is for a whole conference, and is ignored, so the server sends. Counting it would silence any phone that writes 0 for no limit.
 - **Does the server take RTP over TCP?** It's assumed not, so `a=setup` is answered only for DTLS. If it lists `TCP/RTP/AVP`, an offer with `a=setup:passive` is accepted and both sides wait. And `holdconn` refuses even a plain UDP section, where it could be ignored.
-- **Should a secure section with no keys be refused?** With no `a=fingerprint` or `a=crypto`, it's accepted with no DTLS role. The server mustn't take that to mean that it may send in the clear.
 - **Should numbers that confuse a shared port be left out?** An offer shouldn't use 64 to 95 with rtcp-mux (RFC 5761), or give one number two meanings in a bundle (RFC 9143). If it does, they're accepted as offered, and the server may not be able to tell the packets apart.
 
 ## Rules that must always hold
@@ -20,6 +19,7 @@
 4. A format is agreed only if both sides listed it with parameters that fit, and it keeps the offer's number.
 5. Every refused section, and every format that was tried and left out, has a reason.
 6. No offer, however broken, crashes the server or adds a line of its own to the answer.
+7. Every secure stream that's accepted runs on a connection that has the other side's keys.
 
 ## Other rules
 Reading an offer
@@ -46,7 +46,9 @@ Formats
 Connections
 - An address is judged by what it means, whether it's marked `IP4` or `IP6`. It's refused if it's multicast, `255.255.255.255`, neither an IP address nor a name, or a form that programs read differently, such as `127.1` or `010.0.0.1`. The server's own addresses are held to the same rule.
 - A section is refused if its `c=` lines (or the session's, if it has none) name two hosts. Both of these rules cover a `bundle-only` section too.
-- A bundle uses the address of its first acceptable section that has a port. A section with another protocol gets its own connection, and so does one with `a=rtcp-mux-only` if the bundle's RTCP doesn't share its port.
+- A protocol is secure if its name has `SAVP`. Its keys are an `a=fingerprint` or, if its name has no `TLS`, an `a=crypto`, in the section or the session. An empty one counts as no line at all, so it isn't passed on, doesn't hide the session's and brings no DTLS role.
+- A secure section without keys may join a bundle. If it joins none, it's refused for having no keys, unless it has no port either.
+- A bundle uses the address of its first acceptable section that has a port, and keys if it's secure. A section with another protocol gets its own connection, and so does one with `a=rtcp-mux-only` if the bundle's RTCP doesn't share its port.
 - RTCP shares a port if the server can, and the section whose address is used has `a=rtcp-mux` or `a=rtcp-mux-only`. A section with the latter is refused if the server can't.
 - There's a DTLS role only for a secure protocol with a fingerprint. With no `a=setup`, the server is passive, and `holdconn` is refused.
 - The server's own lines can't include those that the library settles, such as a direction, `rtpmap` or `setup`.

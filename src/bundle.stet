@@ -1,5 +1,6 @@
 // Decides which sections share one connection (RFC 9143).
 
+import ./connection { Credentials }
 import ./sdp
 
 // Sections are named by their positions in the offer. A bundle's carrier is the section whose
@@ -58,11 +59,15 @@ pub spec fn Bundles.is_safe_to_copy(self) -> Bool {
   }
 }
 
-data Member { position: Size, mid: Str, section: read sdp.Section }
+data Member { position: Size, mid: Str, section: read sdp.Section, can_carry: Bool }
 
 // Keeps as much of each offered bundle as the acceptable sections allow.
-pub fn Bundles.plan(offer: sdp.Offer, is_acceptable: [Bool]) -> Bundles {
-  require is_acceptable.size == offer.sections.size
+pub fn Bundles.plan(
+  offer: sdp.Offer,
+  is_acceptable: [Bool],
+  credentials: [Credentials],
+) -> Bundles {
+  require is_acceptable.size == offer.sections.size and credentials.size == offer.sections.size
   claim result.has_carriers_among(is_acceptable)
   claim result.were_offered(offer)
   claim if offer.is_safe_to_copy() { result.is_safe_to_copy() }
@@ -94,7 +99,10 @@ pub fn Bundles.plan(offer: sdp.Offer, is_acceptable: [Bool]) -> Bundles {
       }
 
       if unclaimed.swap_remove(mid) is some(position) {
-        members.push(Member { position, mid, section: offer.sections[position] })
+        // A bundle-only section has no port to lend, and only the carrier's keys are used.
+        section = offer.sections[position]
+        can_carry = section.port != 0 and not credentials[position].lack_keys_for(section.protocol)
+        members.push(Member { position, mid, section, can_carry })
       }
     }
 
@@ -117,8 +125,7 @@ fn Bundles.add(edit self, members: [Member]) {
     @is_safe_to_copy()
   }
 
-  // A bundle-only section has no port to lend.
-  carrier = members.first_where(member => member.section.port != 0) else return
+  carrier = members.first_where(member => member.can_carry) else return
   protocol = carrier.section.protocol
   is_muxed = carrier.section.asks_for_mux()
 

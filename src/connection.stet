@@ -18,8 +18,8 @@ pub data Connection {
   bundled_mids: List<Text>,
   // The server's part in the DTLS handshake, if the offer asks for one.
   dtls_role: Role?,
-  // The other side's lines for ICE and encryption, with the session's as defaults. Nothing has
-  // checked their values.
+  // The other side's lines for ICE and encryption, with the session's as defaults. An empty
+  // fingerprint or crypto line is left out, and nothing else has checked their values.
   remote_attributes: List<Attribute>,
 }
 
@@ -43,6 +43,8 @@ pub spec fn leads_to(
     path.is_rtcp_muxed
   }
 
+  claim if result { has_keys_for(path.remote_attributes, carrier.protocol) }
+
   they_have_ice = says(carrier.attributes, "ice-ufrag") or says(session, "ice-ufrag")
   we_have_ice = gives_ufrag(transport.attributes) or gives_ufrag(given.session_attributes)
   they_can_mux = says(carrier.attributes, "rtcp-mux") or says(carrier.attributes, "rtcp-mux-only")
@@ -54,6 +56,8 @@ pub spec fn leads_to(
     and path.is_on_hold == (sdp.names_nobody(address.host) and not path.uses_ice)
     and path.is_rtcp_muxed == (given.multiplexing != :separate and they_can_mux)
     and is_right_role(path.dtls_role, carrier, session, given.preferred_dtls_role)
+    and has_keys_for(path.remote_attributes, carrier.protocol)
+    and every line in path.remote_attributes { carrier.attributes.has(line) or session.has(line) }
 }
 
 // A handshake needs one side of each kind, so the server takes the role that the offer leaves.
@@ -63,9 +67,9 @@ spec fn is_right_role(
   session: [Attribute],
   preferred: Role,
 ) -> Bool {
-  has_fingerprint = says(carrier.attributes, "fingerprint") or says(session, "fingerprint")
+  has_fingerprint = gives(carrier.attributes, "fingerprint") or gives(session, "fingerprint")
   theirs = (inherited(carrier, session, "setup") else "active").lower_ascii()
-  if not (has_fingerprint and carrier.protocol.upper_ascii().contains("SAVP")) {
+  if not (has_fingerprint and needs_keys(carrier.protocol)) {
     role is none
   } else if theirs == "active" {
     role == :passive
@@ -77,18 +81,52 @@ spec fn is_right_role(
 }
 
 // Whether a protocol's packets are encrypted.
-pub spec fn needs_keys(protocol: Str) -> Bool { protocol.upper_ascii().contains("SAVP") }
+spec fn needs_keys(protocol: Str) -> Bool { protocol.upper_ascii().contains("SAVP") }
 
-// Whether a line gives the other side's key, in a way that this protocol can use.
-pub spec fn is_key_for(line: Attribute, protocol: Str) -> Bool {
-  line.value != ""
-    and (line.name == "fingerprint"
-      or (line.name == "crypto" and not protocol.upper_ascii().contains("TLS")))
+// Whether these lines give the keys that a protocol needs, if it needs any.
+pub spec fn has_keys_for(lines: [Attribute], protocol: Str) -> Bool {
+  if needs_keys(protocol) {
+    gives(lines, "fingerprint")
+      or (gives(lines, "crypto") and not protocol.upper_ascii().contains("TLS"))
+  }
+}
+
+spec fn gives(lines: [Attribute], name: Str) -> Bool {
+  any line in lines { line.name == name and line.value != "" }
 }
 
 // The server may spell its own lines in any case.
 spec fn gives_ufrag(lines: [Attribute]) -> Bool {
   any line in lines { line.name.equals_no_case_ascii("ice-ufrag") }
+}
+
+// What the other side's lines give for setting up a connection.
+pub data Credentials { has_fingerprint: Bool = false, has_crypto: Bool = false }
+
+// A section's lines add to the session's.
+pub fn Credentials.of(lines: [Attribute], session: Credentials = Credentials {}) -> Credentials {
+  Credentials {
+    has_fingerprint: session.has_fingerprint or has_value(lines, "fingerprint"),
+    has_crypto: session.has_crypto or has_value(lines, "crypto"),
+  }
+}
+
+pub spec fn Credentials.are_for(self, section: sdp.Section, session: [Attribute]) -> Bool {
+  @has_fingerprint == (gives(section.attributes, "fingerprint") or gives(session, "fingerprint"))
+    and @has_crypto == (gives(section.attributes, "crypto") or gives(session, "crypto"))
+}
+
+// TLS and DTLS agree on their own keys, so a=crypto is of no use to them.
+pub fn Credentials.lack_keys_for(self, protocol: Str) -> Bool {
+  is_secure(protocol)
+    and not @has_fingerprint
+    and (not @has_crypto or protocol.upper_ascii().contains("TLS"))
+}
+
+fn is_secure(protocol: Str) -> Bool { protocol.upper_ascii().contains("SAVP") }
+
+fn has_value(lines: [Attribute], name: Str) -> Bool {
+  lines.any(line => line.name == name and not line.value.is_empty())
 }
 
 pub fn to(
@@ -99,6 +137,8 @@ pub fn to(
   transport: Transport,
 ) -> Connection {
   proved require carrier.address is not none and carrier.port != 0
+  proved require has_keys_for(carrier.attributes, carrier.protocol)
+    or has_keys_for(session_attributes, carrier.protocol)
   claim leads_to(result, carrier, session_attributes, given, transport)
   claim result.bundled_mids == old bundled_mids
 
@@ -124,24 +164,41 @@ spec fn inherited(carrier: sdp.Section, session: [Attribute], name: Str) -> Str?
   sdp.value_of(carrier.attributes, name) else sdp.value_of(session, name)
 }
 
+spec fn is_passed_on(
+  name: Str,
+  lines: [Attribute],
+  carrier: sdp.Section,
+  session: [Attribute],
+) -> Bool {
+  if name == "fingerprint" or name == "crypto" {
+    gives(lines, name) == (gives(carrier.attributes, name) or gives(session, name))
+  } else {
+    sdp.value_of(lines, name) == inherited(carrier, session, name)
+  }
+}
+
 fn remote_lines(carrier: sdp.Section, session: [Attribute]) -> List<Attribute> {
   claim every line in result { attribute_names.has(line.name) }
-  claim every name in attribute_names {
-    sdp.value_of(result, name) == inherited(carrier, session, name)
-  }
+  claim every line in result { carrier.attributes.has(line) or session.has(line) }
+  claim every name in attribute_names { is_passed_on(name, result, carrier, session) }
 
   var lines = List<Attribute>()
   for at, name in attribute_names {
     invariant every line in lines { attribute_names[..at].has(line.name) }
-    invariant every done in attribute_names[..at] {
-      sdp.value_of(lines, done) == inherited(carrier, session, done)
-    }
+    invariant every line in lines { carrier.attributes.has(line) or session.has(line) }
+    invariant every done in attribute_names[..at] { is_passed_on(done, lines, carrier, session) }
 
-    source = if carrier.has(name) { carrier.attributes[..] } else { session }
-    lines.append(source.filter(attribute => attribute.name == name))
+    own = lines_named(name, carrier.attributes)
+    lines.append(if own.is_empty() { lines_named(name, session) } else { own })
   }
 
   lines
+}
+
+// An empty key counts as no line, or else a section's would hide the session's real one.
+fn lines_named(name: Str, lines: [Attribute]) -> List<Attribute> {
+  is_key = name is "fingerprint" | "crypto"
+  lines.filter(line => line.name == name and not (is_key and line.value.is_empty()))
 }
 
 // 0.0.0.0 is the old way to put a call on hold (RFC 3264, section 8.4). But a browser writes it
@@ -161,9 +218,7 @@ pub fn is_usable_setup(setup: Str) -> Bool {
 }
 
 fn dtls_role(protocol: Str, remote: [Attribute], preferred: Role) -> Role? {
-  if not protocol.upper_ascii().contains("SAVP") or sdp.value_of(remote, "fingerprint") is none {
-    return none
-  }
+  if not (is_secure(protocol) and has_value(remote, "fingerprint")) { return none }
 
   // An offer that doesn't say is active (RFC 4145, section 4.1).
   match (sdp.value_of(remote, "setup") else "active").lower_ascii() {

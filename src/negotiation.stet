@@ -2,7 +2,7 @@
 
 import ./bundle { Bundles }
 import ./capabilities { Capabilities, Server }
-import ./connection { Connection }
+import ./connection { Connection, Credentials }
 import ./direction { Direction }
 import ./extensions { Extension }
 import ./formats { AgreedFormat, DroppedFormat, Selection }
@@ -20,6 +20,7 @@ pub table Refusal      | message: Str {
   needs_rtcp_mux       | "it needs RTCP on the same port as RTP, which the server can't do"
   needs_bundle         | "it has no port of its own, and there's no bundle for it to join"
   no_transport         | "the server has no transport left for it"
+  no_keys              | "it's secure, but has no keys, and there's no bundle for it to join"
 }
 
 // A stream that both sides have agreed on.
@@ -193,9 +194,9 @@ pub spec fn is_muxed_if_needed(
 
 // Whether a secure stream's connection hands the server a key for it.
 pub spec fn has_keys_if_secure(section: Section, connections: [Connection]) -> Bool {
-  if section.outcome is :accepted(stream) and connection.needs_keys(section.protocol) {
+  if section.outcome is :accepted(stream) {
     connections.get(stream.connection) is some(path)
-      and any line in path.remote_attributes { connection.is_key_for(line, section.protocol) }
+      and connection.has_keys_for(path.remote_attributes, section.protocol)
   }
 }
 
@@ -263,8 +264,10 @@ pub fn settle(offer: sdp.Offer, server: Server) -> Agreement {
   given = server.capabilities
   defaults = Defaults.of(offer)
   reviews = offer.sections.map(offered => Review.of(offered, defaults, server))
+  credentials =
+    offer.sections.map(offered => Credentials.of(offered.attributes, defaults.credentials))
   bundles = if given.multiplexing == :bundle {
-    Bundles.plan(offer, reviews.map(review => review.refusal is none))
+    Bundles.plan(offer, reviews.map(review => review.refusal is none), credentials)
   } else {
     Bundles.empty()
   }
@@ -289,7 +292,8 @@ pub fn settle(offer: sdp.Offer, server: Server) -> Agreement {
     offered = offer.sections[position]
     outcome: Outcome = {
       if review.refusal is some(reason) { fail reason }
-      index = network.connect(bundles.carrier_of(position), offer, bundles, given)
+      carrier = bundles.carrier_of(position)
+      index = network.connect(carrier, credentials[carrier], offer, bundles, given)
       :accepted(
         Stream.of(
           offered,
@@ -355,13 +359,19 @@ fn remote_direction(offered: sdp.Section, defaults: Defaults, path: Connection) 
 
 // What the session's attributes say for the sections that don't say it themselves. Looking through
 // them again for each section would let a large offer take quadratic time.
-data Defaults { direction: Direction, setup: Str?, extensions: Map<Text, Extension> }
+data Defaults {
+  direction: Direction,
+  setup: Str?,
+  extensions: Map<Text, Extension>,
+  credentials: Credentials,
+}
 
 fn Defaults.of(offer: sdp.Offer) -> Defaults {
   Defaults {
     direction: direction.stated_in(offer.attributes) else :sendrecv,
     setup: sdp.value_of(offer.attributes, "setup"),
     extensions: extensions.offered_in(offer.attributes) else Map(),
+    credentials: Credentials.of(offer.attributes),
   }
 }
 
@@ -388,17 +398,20 @@ spec fn Network.leads_to_carriers(self, offer: sdp.Offer, given: Capabilities) -
 fn Network.connect(
   edit self,
   position: Size,
+  credentials: Credentials,
   offer: sdp.Offer,
   bundles: Bundles,
   given: Capabilities,
 ) -> Size fails Refusal {
   proved require position < offer.sections.size
   proved require offer.sections[position].port == 0 or offer.sections[position].address is not none
+  proved require credentials.are_for(offer.sections[position], offer.attributes)
 
   if @by_carrier.get(position) is some(index) { return index }
 
   carrier = offer.sections[position]
   if carrier.port == 0 { fail :needs_bundle }
+  if credentials.lack_keys_for(carrier.protocol) { fail :no_keys }
   index = @connections.size
   transport = given.transports.get(index) else fail Refusal.no_transport
 

@@ -70,7 +70,7 @@ fn section_named(mid: Str) -> Text {
     "b" => "m=audio 2 RTP/AVP 0"
     "c" => "m=audio 3 RTP/AVP 0"
     "alaw" => "m=audio 4 RTP/AVP 8"
-    "secure" => "m=audio 5 UDP/TLS/RTP/SAVPF 0"
+    "secure" => "m=audio 5 UDP/TLS/RTP/SAVPF 0|a=fingerprint:x"
     "only" => "m=audio 0 RTP/AVP 0|a=bundle-only"
     else => "m=audio 0 RTP/AVP 0"
   }
@@ -152,7 +152,7 @@ test "the server takes the DTLS role that the offer leaves for it" {
   expect role("a=setup:passive|{secure_audio}", preferred) == :active
   expect role(secure_audio, preferred) == :passive
   expect role("{audio}|a=setup:actpass", preferred) is none
-  expect outcomes("a=setup:holdconn|{secure_audio}|{secure_audio}|a=setup:active")
+  expect outcomes("a=fingerprint:x|a=setup:holdconn|{secure_audio}|{secure_audio}|a=setup:active")
     == "unsupported_setup sendrecv"
 }
 
