@@ -104,3 +104,30 @@ test "an empty line isn't a key, and doesn't hide the session's" {
     == [Attribute { name: "fingerprint", value: "sha-256 19:E2" }]
   expect answer_to("{secure}|a=fingerprint|{crypto}").connections[0].dtls_role is none
 }
+
+fn server_of_both_families(attributes: [Attribute]) -> Capabilities {
+  Capabilities {
+    ..demo_server(),
+    transports: [
+      Transport { address: "2001:db8::2", port: 5000, attributes },
+      Transport { address: "198.51.100.1", port: 5002, attributes },
+    ],
+  }
+}
+
+const three_phones =
+  "m=audio 4000 RTP/AVP 0|m=audio 4002 RTP/AVP 0|m=audio 4004 RTP/AVP 0|c=IN IP6 2001:db8::1"
+
+test "a phone is given an address of its own IP family" {
+  answer = answer_to(three_phones, server_of_both_families([]))
+  expect summary(answer) == "sendrecv no_transport sendrecv"
+  expect answer.text.contains("m=audio 5002 RTP/AVP 0\r\nc=IN IP4 198.51.100.1\r\n")
+  expect answer.text.contains("m=audio 5000 RTP/AVP 0\r\nc=IN IP6 2001:db8::2\r\n")
+  expect ports(answer) == "5002 0 5000"
+}
+
+test "with ICE on both sides, a transport of either family will do" {
+  given = server_of_both_families([Attribute { name: "ice-ufrag", value: "8hhY" }])
+  answer = answer_to("a=ice-ufrag:ETEn|{three_phones}", given)
+  expect summary(answer) == "sendrecv sendrecv no_transport" and ports(answer) == "5000 5002 0"
+}
