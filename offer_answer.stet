@@ -29,6 +29,7 @@ export fn negotiate(offer: [u8], given: Capabilities) -> Answer fails Problem {
   spec offered = sdp.parse(offer.utf8_lossy())
 
   claim if succeeds { negotiation.mirrors(result.sections, offered) }
+  claim if succeeds { negotiation.are_reachable(result.connections, given) }
   claim if succeeds {
     every at, section in result.sections {
       negotiation.sends_only_if_wanted(section, offered, offered.sections[at], result.connections)

@@ -6,6 +6,7 @@ import ./connection { Connection, Credentials }
 import ./direction { Direction }
 import ./extensions { Extension }
 import ./formats { AgreedFormat, DroppedFormat, Selection }
+import ./reach
 import ./sdp { Attribute, says }
 
 // Why a section was refused.
@@ -200,6 +201,14 @@ pub spec fn has_keys_if_secure(section: Section, connections: [Connection]) -> B
   }
 }
 
+// Whether packets can pass between the two ends of each connection.
+pub spec fn are_reachable(connections: [Connection], given: Capabilities) -> Bool {
+  every at, path in connections {
+    given.transports.get(at) is some(transport)
+      and (path.uses_ice or not reach.are_of_two_families(path.remote_address, transport.address))
+  }
+}
+
 pub spec fn keeps_originals(section: Section) -> Bool {
   if section.outcome is :accepted(stream) {
     every format in stream.formats { formats.has_originals_in(format, stream.formats) }
@@ -237,6 +246,7 @@ spec fn is_shared(
 pub fn settle(offer: sdp.Offer, server: Server) -> Agreement {
   claim result.fits(server.capabilities)
   claim if offer.is_safe_to_copy() { result.is_safe_to_copy() }
+  claim are_reachable(result.connections, server.capabilities)
   claim mirrors(result.sections, offer)
   claim every at, section in result.sections { is_for_one_host(section, offer.sections[at]) }
   claim every at, section in result.sections {

@@ -26,3 +26,19 @@ table of_ipv4(number: u32) -> Reach {
   0xffff_ffff               => :unusable  // Broadcast
   else                      => :one_host
 }
+
+// Whether one host is an IPv4 address and the other an IPv6 one.
+pub spec fn are_of_two_families(one: Str, other: Str) -> Bool {
+  (is_ipv4(one) and is_ipv6(other)) or (is_ipv6(one) and is_ipv4(other))
+}
+
+spec fn is_ipv4(host: Str) -> Bool {
+  parsed_ipv4(host.cut('%').0) is not none
+    or (parsed_ipv6(host.cut('%').0) is some((high, low))
+      and high == 0
+      and 0xffff_0000_0000 <= low <= 0xffff_ffff_ffff)
+}
+
+spec fn is_ipv6(host: Str) -> Bool {
+  parsed_ipv6(host.cut('%').0) is not none and not is_ipv4(host)
+}

@@ -8,15 +8,30 @@ import /src/samples
 type Treatment = sent_to | held | refused
 
 // The family that's written before an address can't be trusted to match it.
+fn offer_from(host: Str) -> Text {
+  samples.offer("m=audio 9 RTP/AVP 0|c=IN {each("IP4", "IP6")} {host}")
+}
+
 fn treatment_of(host: Str) -> Treatment {
-  offer = samples.offer("m=audio 9 RTP/AVP 0|c=IN {each("IP4", "IP6")} {host}")
-  match offer_answer.negotiate(offer, samples.server()).sections[0].outcome {
+  match offer_answer.negotiate(offer_from(host), samples.server()).sections[0].outcome {
     :accepted(stream) => if stream.direction.sends { :sent_to } else { :held }
     :refused(reason) => {
       expect reason == :unsupported_address
       :refused
     }
   }
+}
+
+// Gives the families of transport that an offer from this host can be answered with.
+fn families_for(host: Str) -> Text {
+  offer = offer_from(host)
+  var given = samples.server(), families = List<Str>()
+  for (family, address) in [("IP4", "198.51.100.1"), ("IP6", "2001:db8::1")] {
+    given.transports = [Transport { address, port: 5000 }]
+    if not offer_answer.negotiate(offer, given).connections.is_empty() { families.push(family) }
+  }
+
+  families.join(" ")
 }
 
 fn server_may_use(address: Str) -> Bool {
@@ -36,7 +51,9 @@ fn check_ipv4(number: u32) {
   }
 
   in_hex = "0:0:0:0:0:FFFF:{a.hex(2)}{b.hex(2)}:{c.hex(2)}{d.hex(2)}"
-  expect treatment_of(each(dotted, "::ffff:{dotted}", "[::ffff:{dotted}]", in_hex)) == expected
+  host = each(dotted, "::ffff:{dotted}", "[::ffff:{dotted}]", in_hex)
+  expect treatment_of(host) == expected
+  expect families_for(host) == if expected == :refused { "" } else { "IP4" }
   expect server_may_use(dotted) == (expected != :refused)
   expect not server_may_use("{dotted}:5000")
 }
@@ -73,7 +90,9 @@ fn check_ipv6(first: u16, last: u16) {
 
   short = "{first.hex(1)}::{last.hex(1)}"
   long = "{first.hex(4)}:0:0:0:0:0:0:{last.hex(4)}".upper_ascii()
-  expect treatment_of(each(short, long, "[{short}]", "{short}%eth0")) == expected
+  host = each(short, long, "[{short}]", "{short}%eth0")
+  expect treatment_of(host) == expected
+  expect families_for(host) == if expected == :refused { "" } else { "IP6" }
   expect server_may_use(short) == (expected != :refused)
 }
 
@@ -94,4 +113,16 @@ test treatment_of {
   "192.0.2.1:4000"     => :refused
   "192.0.2.1/127"      => :refused
   "\u{1b}[2J$(reboot)" => :refused
+}
+
+test families_for {
+  "phone.example"      => "IP4 IP6"
+  "web.1"              => "IP4 IP6"
+  ".invalid"           => "IP4 IP6"
+  "0"                  => "IP4"
+  "000.000.000.000"    => "IP4"
+  "0:0"                => "IP6"
+  "::192.0.2.1"        => "IP6"
+  "64:ff9b::192.0.2.1" => "IP6"
+  "1::ffff:192.0.2.1"  => "IP6"
 }

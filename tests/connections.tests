@@ -11,14 +11,29 @@ type Group = first | second
 type Mux = unasked | wanted | needed
 type Key = empty | given
 
+// Each family's way to write an address of the other side's, a hold, and one of the server's.
+table Family | theirs: Str            | zeros: Str           | ours: Str {
+  ipv4       | "IP4 192.0.2.1"        | "IP4 0.0.0.0"        | "IP4 198.51.100.1"
+  mapped     | "IP6 ::ffff:192.0.2.1" | "IP6 ::ffff:0.0.0.0" | "IP6 ::ffff:198.51.100.1"
+  ipv6       | "IP6 2001:db8::1"      | "IP6 ::"             | "IP6 2001:db8::2"
+  named      | "IP6 phone.example"    | "IP6 hold.invalid"   | "IP4 media.example"
+}
+
 table Protocol | written: Str {
   plain        | "RTP/AVP"
   srtp         | "RTP/SAVP"
   dtls         | "UDP/TLS/RTP/SAVPF"
 }
 
-// What the session and each section may both say.
-data Lines { is_zeros: Bool?, has_ice: Bool, fingerprint: Key?, crypto: Key?, setup: Setup? }
+// What the session and each section may both say. There's no c= line if `is_zeros` is none.
+data Lines {
+  is_zeros: Bool?,
+  family: Family,
+  has_ice: Bool,
+  fingerprint: Key?,
+  crypto: Key?,
+  setup: Setup?,
+}
 
 data ModelSection { port: Port, protocol: Protocol, mux: Mux, group: Group?, lines: Lines }
 type ModelSections = List<ModelSection> where it.size <= 6
@@ -26,13 +41,14 @@ type ModelSections = List<ModelSection> where it.size <= 6
 // The groups list their sections backward if `is_reversed`.
 data ModelOffer { session: Lines, sections: ModelSections, is_reversed: Bool }
 
-type Ports = u8 where it <= 4
-data ModelServer { multiplexing: Multiplexing, has_ice: Bool, preferred: Role, ports: Ports }
+data ModelTransport { family: Family, has_ice: Bool }
+type ModelTransports = List<ModelTransport> where it.size <= 4
+data ModelServer { multiplexing: Multiplexing, preferred: Role, transports: ModelTransports }
 
 fn Lines.written(self) -> List<Text> {
   var lines = List<Text>()
   if @is_zeros is some(is_zeros) {
-    lines.push("c=IN IP4 {if is_zeros { "0.0.0.0" } else { "192.0.2.1" }}")
+    lines.push("c=IN {if is_zeros { @family.zeros } else { @family.theirs }}")
   }
 
   if @has_ice { lines.push("a=ice-ufrag:theirs") }
@@ -83,10 +99,14 @@ fn ModelServer.capabilities(self) -> Capabilities {
     },
     multiplexing: @multiplexing,
     preferred_dtls_role: @preferred,
-    transports: List.filled_by(@ports, i => Transport {
-      address: "host{i}",
+    transports: List.filled_by(@transports.size, i => Transport {
+      address: @transports[i].family.ours[4..],
       port: u16(5000 + i),
-      attributes: if @has_ice { [Attribute { name: "ice-ufrag", value: "ours{i}" }] } else { [] },
+      attributes: if @transports[i].has_ice {
+        [Attribute { name: "ice-ufrag", value: "ours{i}" }]
+      } else {
+        []
+      },
     }),
   }
 }
@@ -96,6 +116,7 @@ fn ModelOffer.lines_for(self, at: Int) -> Lines {
   own = @sections[at].lines
   Lines {
     is_zeros: own.is_zeros else @session.is_zeros,
+    family: if own.is_zeros is none { @session.family } else { own.family },
     has_ice: own.has_ice or @session.has_ice,
     fingerprint: if own.fingerprint == :given { own.fingerprint } else { @session.fingerprint },
     crypto: if own.crypto == :given { own.crypto } else { @session.crypto },
@@ -145,31 +166,49 @@ table role_against(theirs: Setup, preferred: Role) -> Role {
   _        | :passive => :passive
 }
 
+table can_meet(theirs: Family, ours: Family) -> Bool {
+  :ipv4 or :mapped | :ipv6            => false
+  :ipv6            | :ipv4 or :mapped => false
+  _                | _                => true
+}
+
+fn ModelServer.first_suitable(self, theirs: Lines, taken: [Int]) -> Int? {
+  for index, ours in @transports {
+    suits = can_meet(theirs.family, ours.family) or (theirs.has_ice and ours.has_ice)
+    if suits and not taken.has(index) { return index }
+  }
+
+  none
+}
+
 fn expected_lines(offer: ModelOffer, server: ModelServer) -> List<Text> {
-  var groups = List<Text>(), lines = List<Text>(), carriers = List<Int>()
+  var groups = List<Text>(), lines = List<Text>(), taken = Map<Int, Int>()
   for at, section in offer.sections {
     bundle = offer.bundle_of(at, server)
     carrier = bundle.first() else at
     is_usable = offer.is_acceptable(at, server) and offer.can_carry(carrier)
-    if is_usable and not carriers.has(carrier) and carriers.size < server.ports {
-      carriers.push(carrier)
+    shared = offer.lines_for(carrier)
+    if is_usable
+        and not taken.has(carrier)
+        and server.first_suitable(shared, taken.values()) is some(free) {
+      taken[carrier] = free
       if not bundle.is_empty() {
         groups.push("a=group:BUNDLE {bundle.map(mid => "{mid}").join(" ")}")
       }
     }
 
-    index = carriers.find(carrier) else {
+    index = taken.get(carrier) else {
       lines.append(["m=audio 0 {section.protocol.written} 0", "c=IN IP4 0.0.0.0", "a=mid:{at}"])
       continue
     }
 
+    ours = server.transports[index]
     lines.append([
       "m=audio {5000 + index} {section.protocol.written} 0",
-      "c=IN IP4 host{index}",
+      "c=IN {ours.family.ours}",
       "a=mid:{at}",
     ])
-    shared = offer.lines_for(carrier)
-    if server.has_ice { lines.push("a=ice-ufrag:ours{index}") }
+    if ours.has_ice { lines.push("a=ice-ufrag:ours{index}") }
     if section.protocol != :plain and shared.fingerprint == :given {
       lines.push("a=setup:{role_against(shared.setup else :active, server.preferred).name}")
     }
@@ -179,7 +218,7 @@ fn expected_lines(offer: ModelOffer, server: ModelServer) -> List<Text> {
     }
 
     has_zeros = shared.is_zeros == true or offer.lines_for(at).is_zeros == true
-    is_held = has_zeros and not (shared.has_ice and server.has_ice)
+    is_held = has_zeros and not (shared.has_ice and ours.has_ice)
     lines.append([if is_held { "a=recvonly" } else { "a=sendrecv" }, "a=rtpmap:0 PCMU/8000"])
   }
 
@@ -197,6 +236,7 @@ test "the answer's connections are the model's" (offer: ModelOffer, server: Mode
 
 const nothing = Lines {
   is_zeros: none,
+  family: :ipv4,
   has_ice: false,
   fingerprint: none,
   crypto: none,
@@ -209,6 +249,11 @@ const plain = ModelSection {
   mux: :unasked,
   group: :first,
   lines: nothing,
+}
+
+fn server_of(count: Size, has_ice: Bool) -> ModelServer {
+  transports = List.filled(count, ModelTransport { family: :named, has_ice })
+  ModelServer { multiplexing: :bundle, preferred: :active, transports }
 }
 
 // Generated offers seldom have two acceptable sections in one bundle.
@@ -232,12 +277,7 @@ test "every bundle of two sections is answered as the model does" {
   ]
 
   session = Lines { ..nothing, is_zeros: each(false, true), fingerprint: :given }
-  server = ModelServer {
-    multiplexing: :bundle,
-    has_ice: each(false, true),
-    preferred: :active,
-    ports: each(1, 2),
-  }
+  server = server_of(each(1, 2), has_ice: each(false, true))
 
   for first in sections {
     for second in sections {
@@ -265,11 +305,38 @@ test "keys in any place in a bundle of two are answered as the model does" {
   ])
 
   session = Lines { ..each(keys), is_zeros: false }
-  server = ModelServer { multiplexing: :bundle, has_ice: false, preferred: :active, ports: 2 }
+  server = server_of(2, has_ice: false)
   for first in sections {
     for second in sections {
       check_against_model(
         ModelOffer { session, sections: [first, second], is_reversed: false },
+        server,
+      )
+    }
+  }
+}
+
+test "any two addresses are given any two transports as the model does" {
+  set_time_limit(120s)
+  kinds =
+    Family.all.flat_map(family => [false, true].map(has_ice => ModelTransport { family, has_ice }))
+  server = ModelServer {
+    multiplexing: :bundle,
+    preferred: :active,
+    transports: [each(kinds), each(kinds)],
+  }
+
+  sections = kinds.map(kind => ModelSection {
+    ..plain,
+    protocol: :plain,
+    group: none,
+    lines: Lines { ..nothing, is_zeros: false, family: kind.family, has_ice: kind.has_ice },
+  })
+
+  for first in sections {
+    for second in sections {
+      check_against_model(
+        ModelOffer { session: nothing, sections: [first, second], is_reversed: false },
         server,
       )
     }
