@@ -7,7 +7,6 @@
 - **Is a bundled section with an address of zeros on hold?** A bundle's packets go to one address, so without ICE a member's `0.0.0.0` could be a hold or just a placeholder, most of all if it's `bundle-only`. It's taken as a hold, since that's the reading that can't break rule 2.
 - **What about a second offer in the same call?** Each offer is answered alone. The server raises `session_version`, and passes the DTLS role that it already has. Transports are handed out in order, so if an earlier section goes away, a later one may move to another port.
 - **Which addresses may a stranger have the server send to?** Any single host is accepted, even `127.0.0.1` or one on the server's own network, since phones are often there. The server has to filter `remote_address`, or else the library could be given the networks to allow.
-- **Does the server have transports of both IP families?** They're handed out in order, so an IPv4 phone may be given an IPv6 one, which it can't reach without ICE. The library could pick by family, but connection n would then no longer use transport n.
 - **Is `b=CT:0` a bandwidth of 0?** `b=CT` is for a whole conference, and is ignored, so the server sends. Counting it would silence any phone that writes 0 for no limit.
 - **Does the server take RTP over TCP?** It's assumed not, so `a=setup` is answered only for DTLS. If it lists `TCP/RTP/AVP`, an offer with `a=setup:passive` is accepted and both sides wait. And `holdconn` refuses even a plain UDP section, where it could be ignored.
 - **Should numbers that confuse a shared port be left out?** An offer shouldn't use 64 to 95 with rtcp-mux (RFC 5761), or give one number two meanings in a bundle (RFC 9143). If it does, they're accepted as offered, and the server may not be able to tell the packets apart.
@@ -20,6 +19,7 @@
 5. Every refused section, and every format that was tried and left out, has a reason.
 6. No offer, however broken, crashes the server or adds a line of its own to the answer.
 7. Every secure stream that's accepted runs on a connection that has the other side's keys.
+8. Without ICE, no connection joins an IPv4 address to an IPv6 one, and no two connections ever share a transport.
 
 ## Other rules
 Reading an offer
@@ -49,6 +49,8 @@ Connections
 - A protocol is secure if its name has `SAVP`. Its keys are an `a=fingerprint` or, if its name has no `TLS`, an `a=crypto`, in the section or the session. An empty one counts as no line at all, so it isn't passed on, doesn't hide the session's and brings no DTLS role.
 - A secure section without keys may join a bundle. If it joins none, it's refused for having no keys, unless it has no port either.
 - A bundle uses the address of its first acceptable section that has a port, and keys if it's secure. A section with another protocol gets its own connection, and so does one with `a=rtcp-mux-only` if the bundle's RTCP doesn't share its port.
+- Connections are made in the order of their first sections, and each takes the first unused transport that suits it, or else its sections are refused. A transport suits if it's of the remote address's IP family, if either address is a name, or if both sides would have an `ice-ufrag` on it.
+- The family goes by meaning, for both sides, so `::ffff:192.0.2.1` is IPv4. A hold has one too: `0.0.0.0` is IPv4, `::` is IPv6, and `hold.invalid` is a name.
 - RTCP shares a port if the server can, and the section whose address is used has `a=rtcp-mux` or `a=rtcp-mux-only`. A section with the latter is refused if the server can't.
 - There's a DTLS role only for a secure protocol with a fingerprint. With no `a=setup`, the server is passive, and `holdconn` is refused.
 - The server's own lines can't include those that the library settles, such as a direction, `rtpmap` or `setup`.

@@ -17,6 +17,7 @@ const phone_offer = """
   m=video 51372 RTP/AVP 31 32
   a=mid:old
   m=video 53000 RTP/AVP 96 97 98 99
+  c=IN IP6 2001:db8::7
   a=recvonly
   a=rtpmap:96 VP9/90000
   a=rtpmap:97 rtx/90000
@@ -44,7 +45,7 @@ const phone_answer = """
   m=video 0 RTP/AVP 31 32
   c=IN IP4 0.0.0.0
   a=mid:old
-  m=video 5002 RTP/AVP 98 99
+  m=video 5004 RTP/AVP 98 99
   c=IN IP6 2001:db8::1
   a=sendonly
   a=rtpmap:98 VP8/90000

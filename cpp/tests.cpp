@@ -57,6 +57,16 @@ void reads_streams_and_reasons() {
   CHECK(sdp::explain_drop(dropped[1].reason) == "the format that it repairs isn't in the answer");
 }
 
+void a_connection_names_its_transport() {
+  const sdp_Transport transports[] = {{sdp::text("2001:db8::2"), 5000, {}},
+                                      {sdp::text("198.51.100.1"), 5002, {}}};
+  sdp_Capabilities server = demo_server();
+  server.transports = sdp::list(transports);
+  sdp::Answer answer = sdp::negotiate(offer, server);
+  auto connections = sdp::items(answer->connections);
+  CHECK(connections.size() == 1 && connections[0].transport == 1);
+}
+
 void an_answer_outlives_its_inputs() {
   std::vector<sdp::Answer> answers;
   for (int call = 0; call < 10; call++) {
@@ -112,6 +122,7 @@ void threads_share_capabilities() {
 
 int main() {
   reads_streams_and_reasons();
+  a_connection_names_its_transport();
   an_answer_outlives_its_inputs();
   mistakes_are_exceptions();
   empty_capabilities_refuse_everything();

@@ -62,8 +62,8 @@ pub data Capabilities {
   audio: Media = Media {},
   video: Media = Media {},
   multiplexing: Multiplexing = :separate,
-  // These are handed out in order, one for each bundle or lone section. The sections that are left
-  // without one are refused.
+  // Each bundle or lone section takes the first unused one that suits it: one of its IP family, or
+  // any if either address is a name or both sides have ICE. Those left without one are refused.
   transports: List<Transport>,
   // The role to take when the offer leaves the choice to the server.
   preferred_dtls_role: Role = :active,

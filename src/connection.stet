@@ -1,9 +1,10 @@
 // Gathers what the server needs to exchange packets with the other side.
 
 import ./capabilities { Capabilities, Role, Transport }
+import ./reach
 import ./sdp { Attribute, says }
 
-// A path for packets. Connection n uses the server's transport n.
+// A path for packets.
 pub data Connection {
   remote_address: Text,
   remote_port: u16,
@@ -21,6 +22,8 @@ pub data Connection {
   // The other side's lines for ICE and encryption, with the session's as defaults. An empty
   // fingerprint or crypto line is left out, and nothing else has checked their values.
   remote_attributes: List<Attribute>,
+  // An index into the server's transports. It needn't be the connection's own index.
+  transport: Size,
 }
 
 // The attributes that describe a connection, and not a stream.
@@ -35,7 +38,6 @@ pub spec fn leads_to(
   carrier: sdp.Section,
   session: [Attribute],
   given: Capabilities,
-  transport: Transport,
 ) -> Bool {
   opaque
 
@@ -45,19 +47,26 @@ pub spec fn leads_to(
 
   claim if result { has_keys_for(path.remote_attributes, carrier.protocol) }
 
+  transport = given.transports.get(path.transport) else return false
   they_have_ice = says(carrier.attributes, "ice-ufrag") or says(session, "ice-ufrag")
-  we_have_ice = gives_ufrag(transport.attributes) or gives_ufrag(given.session_attributes)
+  server_has_ice = gives_ufrag(transport.attributes) or gives_ufrag(given.session_attributes)
   they_can_mux = says(carrier.attributes, "rtcp-mux") or says(carrier.attributes, "rtcp-mux-only")
   carrier.address is some(address)
     and path.remote_address == address.host
     and path.remote_port == carrier.port
     and carrier.port != 0
-    and path.uses_ice == (they_have_ice and we_have_ice)
+    and path.uses_ice == (they_have_ice and server_has_ice)
     and path.is_on_hold == (sdp.names_nobody(address.host) and not path.uses_ice)
     and path.is_rtcp_muxed == (given.multiplexing != :separate and they_can_mux)
     and is_right_role(path.dtls_role, carrier, session, given.preferred_dtls_role)
     and has_keys_for(path.remote_attributes, carrier.protocol)
     and every line in path.remote_attributes { carrier.attributes.has(line) or session.has(line) }
+}
+
+// Whether a connection has a transport, and packets can pass between its two ends.
+pub spec fn Connection.is_reachable(self, given: Capabilities) -> Bool {
+  given.transports.get(@transport) is some(transport)
+    and (@uses_ice or not reach.are_of_two_families(@remote_address, transport.address))
 }
 
 // A handshake needs one side of each kind, so the server takes the role that the offer leaves.
@@ -101,19 +110,25 @@ spec fn gives_ufrag(lines: [Attribute]) -> Bool {
 }
 
 // What the other side's lines give for setting up a connection.
-pub data Credentials { has_fingerprint: Bool = false, has_crypto: Bool = false }
+pub data Credentials {
+  has_fingerprint: Bool = false,
+  has_crypto: Bool = false,
+  has_ice: Bool = false,
+}
 
 // A section's lines add to the session's.
 pub fn Credentials.of(lines: [Attribute], session: Credentials = Credentials {}) -> Credentials {
   Credentials {
     has_fingerprint: session.has_fingerprint or has_value(lines, "fingerprint"),
     has_crypto: session.has_crypto or has_value(lines, "crypto"),
+    has_ice: session.has_ice or sdp.value_of(lines, "ice-ufrag") is not none,
   }
 }
 
 pub spec fn Credentials.are_for(self, section: sdp.Section, session: [Attribute]) -> Bool {
   @has_fingerprint == (gives(section.attributes, "fingerprint") or gives(session, "fingerprint"))
     and @has_crypto == (gives(section.attributes, "crypto") or gives(session, "crypto"))
+    and @has_ice == (says(section.attributes, "ice-ufrag") or says(session, "ice-ufrag"))
 }
 
 // TLS and DTLS agree on their own keys, so a=crypto is of no use to them.
@@ -134,18 +149,18 @@ pub fn to(
   session_attributes: [Attribute],
   take bundled_mids: List<Text>,
   given: Capabilities,
-  transport: Transport,
+  transport: Size,
 ) -> Connection {
+  proved require transport < given.transports.size
   proved require carrier.address is not none and carrier.port != 0
   proved require has_keys_for(carrier.attributes, carrier.protocol)
     or has_keys_for(session_attributes, carrier.protocol)
-  claim leads_to(result, carrier, session_attributes, given, transport)
-  claim result.bundled_mids == old bundled_mids
+  claim leads_to(result, carrier, session_attributes, given)
+  claim result.bundled_mids == old bundled_mids and result.transport == transport
 
   address = carrier.address else panic("a section without an address is refused")
   remote_attributes = remote_lines(carrier, session_attributes)
-  uses_ice = has_ice(remote_attributes)
-    and (has_ice(transport.attributes) or has_ice(given.session_attributes))
+  uses_ice = has_ice(remote_attributes) and we_have_ice(given.transports[transport], given)
 
   Connection {
     remote_address: address.host,
@@ -156,6 +171,7 @@ pub fn to(
     bundled_mids,
     dtls_role: dtls_role(carrier.protocol, remote_attributes, given.preferred_dtls_role),
     remote_attributes,
+    transport,
   }
 }
 
@@ -205,6 +221,10 @@ fn lines_named(name: Str, lines: [Attribute]) -> List<Attribute> {
 // too, when its real addresses will follow by ICE.
 pub fn means_hold(address: sdp.Address, uses_ice: Bool) -> Bool {
   address.is_unspecified and not uses_ice
+}
+
+pub fn we_have_ice(transport: Transport, given: Capabilities) -> Bool {
+  has_ice(transport.attributes) or has_ice(given.session_attributes)
 }
 
 fn has_ice(attributes: [Attribute]) -> Bool {

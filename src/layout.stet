@@ -72,8 +72,8 @@ pub spec fn section_lines(
   offered = offer.sections.get(at) else return []
   section = sections.get(at) else return []
   :accepted(stream) = section.outcome else return refused_lines(offered)
-  transport = given.transports.get(stream.connection) else return []
   path = connections.get(stream.connection) else return []
+  transport = given.transports.get(path.transport) else return []
   accepted_lines(offered, stream, transport, path) + attribute_lines(attributes_for(given, at))
 }
 

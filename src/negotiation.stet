@@ -6,8 +6,8 @@ import ./connection { Connection, Credentials }
 import ./direction { Direction }
 import ./extensions { Extension }
 import ./formats { AgreedFormat, DroppedFormat, Selection }
-import ./reach
 import ./sdp { Attribute, says }
+import ./transports { Peer, Pool }
 
 // Why a section was refused.
 pub table Refusal      | message: Str {
@@ -26,7 +26,7 @@ pub table Refusal      | message: Str {
 
 // A stream that both sides have agreed on.
 pub data Stream {
-  // An index into both the answer's connections and the server's transports.
+  // An index into the answer's connections.
   connection: Size,
   // What the server does. It may be inactive, which keeps the stream for later.
   direction: Direction,
@@ -56,9 +56,10 @@ pub data Agreement { sections: List<Section>, connections: List<Connection> }
 
 // Whether each stream's connection exists, and has a transport.
 pub spec fn Agreement.fits(self, given: Capabilities) -> Bool {
-  @connections.size <= given.transports.size and every section in @sections {
-    if section.outcome is :accepted(stream) { stream.connection < @connections.size }
-  }
+  (every path in @connections { path.transport < given.transports.size })
+    and every section in @sections {
+      if section.outcome is :accepted(stream) { stream.connection < @connections.size }
+    }
 }
 
 // Whether no part of what was agreed could end the line that it's written on.
@@ -174,10 +175,9 @@ pub spec fn is_connected_as_offered(
   if section.outcome is :accepted(stream) {
     offer.sections.get(position) is some(offered)
       and connections.get(stream.connection) is some(path)
-      and given.transports.get(stream.connection) is some(transport)
       and any at, carrier in offer.sections {
         (at == position or bundle.are_bundled(offer, offered, carrier))
-          and connection.leads_to(path, carrier, offer.attributes, given, transport)
+          and connection.leads_to(path, carrier, offer.attributes, given)
       }
   }
 }
@@ -201,11 +201,11 @@ pub spec fn has_keys_if_secure(section: Section, connections: [Connection]) -> B
   }
 }
 
-// Whether packets can pass between the two ends of each connection.
+// Whether each connection has a transport to itself, which the other side can reach.
 pub spec fn are_reachable(connections: [Connection], given: Capabilities) -> Bool {
   every at, path in connections {
-    given.transports.get(at) is some(transport)
-      and (path.uses_ice or not reach.are_of_two_families(path.remote_address, transport.address))
+    path.is_reachable(given)
+      and every earlier in 0..at { connections[earlier].transport != path.transport }
   }
 }
 
@@ -292,7 +292,7 @@ pub fn settle(offer: sdp.Offer, server: Server) -> Agreement {
       }
     }
 
-    invariant network.leads_to_carriers(offer, given)
+    invariant network.leads_to_carriers(offer, given) and are_reachable(network.connections, given)
     invariant every at, section in sections {
       if section.outcome is :accepted(stream) {
         network.by_carrier.get(bundles.carrier_of(at)) == stream.connection
@@ -386,20 +386,23 @@ fn Defaults.of(offer: sdp.Offer) -> Defaults {
 }
 
 // The connections that have been handed out so far.
-type Network { connections: List<Connection> = [], by_carrier: Map<Size, Size> = Map() }
+type Network {
+  connections: List<Connection> = [],
+  by_carrier: Map<Size, Size> = Map(),
+  pool: Pool = Pool.new(),
+}
+  claim every path in @connections { @pool.taken.has(path.transport) }
   claim every _, index in @by_carrier { index < @connections.size }
 
 spec fn Network.leads_to_carriers(self, offer: sdp.Offer, given: Capabilities) -> Bool {
   every position, index in @by_carrier {
     position < offer.sections.size
       and index < @connections.size
-      and index < given.transports.size
       and connection.leads_to(
         @connections[index],
         offer.sections[position],
         offer.attributes,
         given,
-        given.transports[index],
       )
   }
 }
@@ -422,9 +425,11 @@ fn Network.connect(
   carrier = offer.sections[position]
   if carrier.port == 0 { fail :needs_bundle }
   if credentials.lack_keys_for(carrier.protocol) { fail :no_keys }
-  index = @connections.size
-  transport = given.transports.get(index) else fail Refusal.no_transport
+  address = carrier.address else panic("a section without an address is refused")
+  peer = Peer { family: address.family, has_ice: credentials.has_ice }
+  transport = @pool.assign(peer, given) else fail Refusal.no_transport
 
+  index = @connections.size
   @connections.push(
     connection.to(carrier, offer.attributes, bundles.mids_of(position), given, transport)
   )

@@ -56,11 +56,12 @@ test "the server does no more than it said" {
 }
 
 test "only accepted sections use up transports" {
-  agreement = settle_lines("m=audio 2 RTP/AVP 8|{audio}|m=audio 6 RTP/AVP 0|c=IN IP6 ::2|{audio}")
+  agreement =
+    settle_lines("m=audio 2 RTP/AVP 8|{audio}|m=audio 6 RTP/AVP 0|c=IN IP4 192.0.2.2|{audio}")
   expect agreement.summary() == "no_common_format sendrecv sendrecv no_transport"
   expect agreement.sections[2].outcome is :accepted(Stream { connection: 1, .. })
   expect agreement.connections.map(each => "{each.remote_address} {each.remote_port}")
-    == ["192.0.2.1 4000", "::2 6"]
+    == ["192.0.2.1 4000", "192.0.2.2 6"]
 }
 
 // Sections that bundles can be made of, each named by its mid.

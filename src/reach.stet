@@ -5,7 +5,7 @@
 pub type Reach = nobody | one_host | unusable
 
 pub fn Reach.of(host: Str) -> Reach {
-  if host.bytes.all(byte => byte is '0' | '.' | ':') { return :nobody }
+  if is_zeros(host) { return :nobody }
 
   // IPv6 phones write such a name in place of zeros (RFC 6157, section 4.1).
   if host.lower_ascii().trim_suffix(".").ends_with(".invalid") { return :nobody }
@@ -20,11 +20,33 @@ pub fn Reach.of(host: Str) -> Reach {
   }
 }
 
+fn is_zeros(host: Str) -> Bool { host.bytes.all(byte => byte is '0' | '.' | ':') }
+
 table of_ipv4(number: u32) -> Reach {
   0                         => :nobody
   0xe000_0000..=0xefff_ffff => :unusable  // Multicast
   0xffff_ffff               => :unusable  // Broadcast
   else                      => :one_host
+}
+
+pub type Family = ipv4 | ipv6 | name
+
+pub fn Family.of(host: Str) -> Family {
+  claim if is_ipv4(host) { result == :ipv4 }
+  claim if is_ipv6(host) { result == :ipv6 }
+
+  (without_zone, _) = host.cut('%')
+  kind = Url.host_kind(without_zone) else {
+    // Of what can't be read, only holds are accepted, such as 000.0.0.0 and .invalid.
+    return if not is_zeros(host) { :name } else if host.has(':') { :ipv6 } else { :ipv4 }
+  }
+
+  match kind {
+    :name | :ends_in_number | :unicode => :name
+    :v4(_) => :ipv4
+    :v6(0, low) if (low >> 32) == 0xffff => :ipv4
+    :v6(_, _) => :ipv6
+  }
 }
 
 // Whether one host is an IPv4 address and the other an IPv6 one.

@@ -2,7 +2,7 @@
 
 import ./capabilities { Capabilities, Format, Media, Transport }
 
-// It has two transports, and numbers that no browser uses.
+// It has two IPv4 transports and an IPv6 one, and numbers that no browser uses.
 pub fn server() -> Capabilities {
   Capabilities {
     session_id: 7,
@@ -26,7 +26,8 @@ pub fn server() -> Capabilities {
     multiplexing: :bundle,
     transports: [
       Transport { address: "198.51.100.1", port: 5000 },
-      Transport { address: "2001:db8::1", port: 5002 },
+      Transport { address: "198.51.100.1", port: 5002 },
+      Transport { address: "2001:db8::1", port: 5004 },
     ],
   }
 }

@@ -3,7 +3,7 @@
 
 part sdp_meaning, proofs/sdp
 
-import ./reach { Reach }
+import ./reach { Family, Reach }
 
 // An a= line. The value is empty if it has none, as in a=sendonly.
 pub data Attribute { name: Text, value: Text = "" }
@@ -22,10 +22,12 @@ pub type Address {
   pub readonly host: Str,
   // Whether they all name the same host, and that isn't a group or unreadable.
   pub readonly is_unicast: Bool,
-  // It's stored because each section asks, and they may all have inherited one long address.
+  // These are stored because each section asks, and they may all have inherited one long address.
   pub readonly is_unspecified: Bool,
+  pub readonly family: Family,
 }
   claim @is_unspecified == names_nobody(@host)
+  claim @family == Family.of(@host)
 
 // Whether it's the likes of 0.0.0.0 or ::, or another way to name no host.
 pub spec fn names_nobody(host: Str) -> Bool {
@@ -299,7 +301,12 @@ fn parse_address(value: Str) -> Address? {
   [network, family, host] = value.words().list() else return none
   is_ip = network.equals_no_case_ascii("IN") and family.upper_ascii() is "IP4" | "IP6"
   reach = Reach.of(host)
-  Address { host, is_unicast: is_ip and reach != :unusable, is_unspecified: reach == :nobody }
+  Address {
+    host,
+    is_unicast: is_ip and reach != :unusable,
+    is_unspecified: reach == :nobody,
+    family: Family.of(host),
+  }
 }
 
 // Takes account of the c= lines above this one in the same place, if there are any.

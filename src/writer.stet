@@ -30,8 +30,8 @@ pub fn write(offer: sdp.Offer, given: Capabilities, agreement: Agreement) -> Tex
     offered = offer.sections[at]
     match section.outcome {
       :accepted(stream) => {
-        used = stream.connection
-        page.accepted(offered, stream, given.transports[used], agreement.connections[used])
+        path = agreement.connections[stream.connection]
+        page.accepted(offered, stream, given.transports[path.transport], path)
         attributes = own_lines.get(at).map(group => group.map(line => line.attribute)) else []
         prove attributes == layout.attributes_for(given, at)
         page.attributes(attributes)

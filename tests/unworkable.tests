@@ -124,6 +124,7 @@ test "a phone is given an address of its own IP family" {
   expect answer.text.contains("m=audio 5002 RTP/AVP 0\r\nc=IN IP4 198.51.100.1\r\n")
   expect answer.text.contains("m=audio 5000 RTP/AVP 0\r\nc=IN IP6 2001:db8::2\r\n")
   expect ports(answer) == "5002 0 5000"
+  expect answer.connections.map(path => path.transport) == [1, 0]
 }
 
 test "with ICE on both sides, a transport of either family will do" {

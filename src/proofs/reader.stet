@@ -211,8 +211,8 @@ proof fn section_reads_back(offer: sdp.Offer, given: Capabilities, agreement: Ag
   match section.outcome {
     :refused(_) => refused_reads_back(section, offered)
     :accepted(stream) => {
-      (transport, path) =
-        (given.transports[stream.connection], agreement.connections[stream.connection])
+      path = agreement.connections[stream.connection]
+      transport = given.transports[path.transport]
       accepted_reads_back(section, offered, stream, transport, path)
       own = layout.attributes_for(given, at)
       attributes_are_plain(own)
