@@ -132,3 +132,22 @@ test "with ICE on both sides, a transport of either family will do" {
   answer = answer_to("a=ice-ufrag:ETEn|{three_phones}", given)
   expect summary(answer) == "sendrecv sendrecv no_transport" and ports(answer) == "5000 5002 0"
 }
+
+// Gives each section's agreed numbers, and then those left out, with their reasons.
+fn numbers(answer: Answer) -> Text {
+  answer.sections
+    .flat_map(section => {
+      agreed = if section.outcome is :accepted(stream) { stream.formats[..] } else { [] }
+      agreed.map(format => "{format.payload_type}")
+        + section.dropped.map(dropped => "{dropped.format} {dropped.reason.name}")
+    })
+    .join(", ")
+}
+
+test "a number that looks like RTCP is left out if RTCP shares its port" {
+  vp8 = "a=rtpmap:72 VP8/90000|a=rtpmap:97 rtx/90000|a=fmtp:97 apt=72"
+  h264 = "a=rtpmap:96 H264/90000|a=fmtp:96 packetization-mode=1;profile-level-id=42e01f"
+  video = "m=video 4000 RTP/AVP 72 97 96|{vp8}|{h264}"
+  expect numbers(answer_to("{video}|a=rtcp-mux")) == "96, 72 looks_like_rtcp, 97 original_missing"
+  expect numbers(answer_to(video)) == "72, 97, 96"
+}
