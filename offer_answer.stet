@@ -44,6 +44,7 @@ export fn negotiate(offer: [u8], given: Capabilities) -> Answer fails Problem {
         and negotiation.is_connected_as_offered(section, offered, at, result.connections, given)
         and negotiation.is_muxed_if_needed(section, offered.sections[at], result.connections)
         and negotiation.has_keys_if_secure(section, result.connections)
+        and negotiation.is_distinct_from_rtcp(section, result.connections)
         and negotiation.keeps_originals(section)
         and negotiation.has_shared_formats(section, offered.sections[at], given)
     }

@@ -209,6 +209,16 @@ pub spec fn are_reachable(connections: [Connection], given: Capabilities) -> Boo
   }
 }
 
+// Whether a stream's packets can be told from any RTCP on the same port. RTCP's types are 192 to
+// 223, in the byte where RTP has its marker bit and its number (RFC 5761, section 4).
+pub spec fn is_distinct_from_rtcp(section: Section, connections: [Connection]) -> Bool {
+  if section.outcome is :accepted(stream) {
+    connections.get(stream.connection) is some(path) and if path.is_rtcp_muxed {
+      every format in stream.formats { not 192 <= 128 + Int(format.payload_type) <= 223 }
+    }
+  }
+}
+
 pub spec fn keeps_originals(section: Section) -> Bool {
   if section.outcome is :accepted(stream) {
     every format in stream.formats { formats.has_originals_in(format, stream.formats) }
@@ -266,6 +276,7 @@ pub fn settle(offer: sdp.Offer, server: Server) -> Agreement {
   }
 
   claim every section in result.sections { has_keys_if_secure(section, result.connections) }
+  claim every section in result.sections { is_distinct_from_rtcp(section, result.connections) }
   claim every section in result.sections { keeps_originals(section) }
   claim every at, section in result.sections {
     has_shared_formats(section, offer.sections[at], server.capabilities)

@@ -151,3 +151,27 @@ test "a number that looks like RTCP is left out if RTCP shares its port" {
   expect numbers(answer_to("{video}|a=rtcp-mux")) == "96, 72 looks_like_rtcp, 97 original_missing"
   expect numbers(answer_to(video)) == "72, 97, 96"
 }
+
+test "each number is agreed unless RTCP might share its port and be taken for it" {
+  given = Capabilities { ..demo_server(), multiplexing: each(:separate, :rtcp, :bundle) }
+  group = each("", "a=group:BUNDLE v", "a=group:bundle a v", "a=group:BUNDLE a", "a=group:LS a v")
+  mux = each("", "a=rtcp-mux", "a=rtcp-mux-only")
+  is_asked = mux != "" and given.multiplexing != :separate
+  is_bundled = given.multiplexing == :bundle and group is "a=group:BUNDLE v" | "a=group:bundle a v"
+
+  all = List.filled_by(128, number => number)
+  rtpmaps = all.map(number => "a=rtpmap:{number} VP8/90000").join("|")
+  video = "m=video 4002 RTP/AVP {all.map(number => "{number}").join(" ")}|a=mid:v|{mux}|{rtpmaps}"
+  section = answer_to("{group}|m=audio 4000 RTP/AVP 0|a=mid:a|{video}", given).sections[1]
+  :accepted(stream) = section.outcome else {
+    expect given.multiplexing == :separate and section.outcome == :refused(:needs_rtcp_mux)
+    return
+  }
+
+  // RTCP's packet types are 192 to 223, in the byte where RTP has its marker bit and its number.
+  unsafe = all.filter(number => (is_asked or is_bundled) and 192 <= 128 + number <= 223)
+  expect stream.formats.map(format => Int(format.payload_type))
+    == all.filter(number => not unsafe.has(number))
+  expect section.dropped.map(dropped => "{dropped.format} {dropped.reason.name}")
+    == unsafe.map(number => "{number} looks_like_rtcp")
+}
