@@ -9,7 +9,6 @@
 - **Which addresses may a stranger have the server send to?** Any single host is accepted, even `127.0.0.1` or one on the server's own network, since phones are often there. The server has to filter `remote_address`, or else the library could be given the networks to allow.
 - **Is `b=CT:0` a bandwidth of 0?** `b=CT` is for a whole conference, and is ignored, so the server sends. Counting it would silence any phone that writes 0 for no limit.
 - **Does the server take RTP over TCP?** It's assumed not, so `a=setup` is answered only for DTLS. If it lists `TCP/RTP/AVP`, an offer with `a=setup:passive` is accepted and both sides wait. And `holdconn` refuses even a plain UDP section, where it could be ignored.
-- **Should numbers that confuse a shared port be left out?** An offer shouldn't use 64 to 95 with rtcp-mux (RFC 5761), or give one number two meanings in a bundle (RFC 9143). If it does, they're accepted as offered, and the server may not be able to tell the packets apart.
 
 ## Rules that must always hold
 1. The answer has exactly the offer's media sections, in the same order, with the refused ones marked.
@@ -40,6 +39,8 @@ Formats
 - The answer has the server's parameters. An H.264 or H.265 level is the lower of the two, except that H.264 keeps the server's if both sides allow asymmetry.
 - `rtx` and `red` need their originals at the same clock rate, and the server has to list them for those originals. An offer's `red` that names none has all the agreed media at its clock rate as originals, and needs at least one. A server's `red` that names none fits just such an offer.
 - A format whose lines can't be read or contradict each other is left out, and the rest of its section goes on.
+- Numbers 64 to 95 are left out, whatever they stand for, where the server can mux and the section has `a=rtcp-mux` or `a=rtcp-mux-only`, or where the server bundles and an offered bundle names the section. Elsewhere they stay.
+- A number with two meanings in a bundle is accepted.
 - A section is refused if all that's agreed is repair, key presses or comfort noise.
 - Feedback and header extensions that only one side has are left out without a reason.
 

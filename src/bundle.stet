@@ -59,6 +59,48 @@ pub spec fn Bundles.is_safe_to_copy(self) -> Bool {
   }
 }
 
+// Returns the mids that a line bundles, which is none unless it's an a=group:BUNDLE.
+fn mids_in(line: sdp.Attribute) -> List<Str> {
+  if line.name != "group" { return [] }
+  words = line.value.words().list()
+  [purpose, ..] = words else return []
+  if purpose.equals_no_case_ascii("BUNDLE") { copy words[1..] } else { [] }
+}
+
+pub spec fn are_bundled_mids(mids: Set<Text>, offer: sdp.Offer) -> Bool {
+  opaque
+
+  every line in offer.attributes {
+    every mid in mids_in(line) { mids.has(mid) }
+  }
+}
+
+pub proof fn member_is_named(
+  mids: Set<Text>,
+  offer: sdp.Offer,
+  member: sdp.Section,
+  carrier: sdp.Section,
+) {
+  require are_bundled_mids(mids, offer)
+  claim if are_bundled(offer, member, carrier) { member.mid is some(mid) and mids.has(mid) }
+}
+
+// Returns the mids that any of the offer's bundles name, whatever becomes of them.
+pub fn offered_mids(offer: sdp.Offer) -> Set<Text> {
+  claim are_bundled_mids(result, offer)
+
+  var mids = Set<Text>()
+  for at, line in offer.attributes {
+    invariant every earlier in offer.attributes[..at] {
+      every mid in mids_in(earlier) { mids.has(mid) }
+    }
+
+    for mid in mids_in(line) { mids.add(mid) }
+  }
+
+  mids
+}
+
 data Member { position: Size, mid: Str, section: read sdp.Section, can_carry: Bool }
 
 // Keeps as much of each offered bundle as the acceptable sections allow.
@@ -83,14 +125,9 @@ pub fn Bundles.plan(
       is_among(position, is_acceptable) and offer.sections[position].mid == mid
     }
 
-    if attribute.name != "group" { continue }
-    words = attribute.value.words().list()
-    [purpose, ..] = words else continue
-    if not purpose.equals_no_case_ascii("BUNDLE") { continue }
-
     // Removing each mid keeps a section out of a second bundle.
     var members = List<Member>()
-    for mid in words[1..] {
+    for mid in mids_in(attribute) {
       invariant every member in members {
         is_among(member.position, is_acceptable)
           and offer.sections[member.position].mid == member.mid

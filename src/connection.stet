@@ -41,8 +41,8 @@ pub spec fn leads_to(
 ) -> Bool {
   opaque
 
-  claim if result and given.multiplexing != :separate and carrier.asks_for_mux() {
-    path.is_rtcp_muxed
+  claim if result {
+    path.is_rtcp_muxed == (given.multiplexing != :separate and carrier.asks_for_mux())
   }
 
   claim if result { has_keys_for(path.remote_attributes, carrier.protocol) }

@@ -52,6 +52,7 @@ pub table DropReason | message: Str {
   original_missing   | "the format that it repairs isn't in the answer"
   wrong_original     | "it can't repair the format that it names"
   repair_unsupported | "the server doesn't repair that format in this way"
+  looks_like_rtcp    | "its number could be taken for RTCP on the same port"
 }
 
 // A format that was left out, as the offer's m= line spells it.
@@ -184,7 +185,11 @@ spec fn is_among(word: Str, codecs: [Codec]) -> Bool {
 }
 
 // The agreed formats are in the offer's order, which is its order of preference.
-pub fn select(section: sdp.Section, local_formats: [LocalFormat]) -> Selection {
+pub fn select(section: sdp.Section, local_formats: [LocalFormat], may_be_muxed: Bool) -> Selection {
+  claim if may_be_muxed {
+    every format in result.agreed { not looks_like_rtcp(format.payload_type) }
+  }
+
   claim every format in result.agreed { has_originals_in(format, result.agreed) }
   claim every format in result.agreed { is_local(format, result.agreed, local_formats) }
   claim every format in result.agreed { is_offered(format, section) }
@@ -206,7 +211,11 @@ pub fn select(section: sdp.Section, local_formats: [LocalFormat]) -> Selection {
       offers(section, each.payload_type, each.encoding, each.parameters.text)
     }
 
-    offered.push(lines.codec(format) catch reason {
+    invariant if may_be_muxed {
+      every each in offered { not looks_like_rtcp(each.payload_type) }
+    }
+
+    offered.push(lines.codec(format, may_be_muxed) catch reason {
       selection.dropped.push(DroppedFormat { format, reason })
       continue
     })
@@ -368,7 +377,8 @@ fn FormatLines.offers_feedback(self, payload_type: PayloadType, kind: Str) -> Bo
   @feedback.has(feedback_key("{payload_type}", kind)) or @feedback.has(feedback_key("*", kind))
 }
 
-fn FormatLines.codec(self, format: Str) -> Codec fails DropReason {
+fn FormatLines.codec(self, format: Str, may_be_muxed: Bool) -> Codec fails DropReason {
+  claim if succeeds and may_be_muxed { not looks_like_rtcp(result.payload_type) }
   claim if succeeds { format == "{result.payload_type}" }
   claim every section: sdp.Section {
     if succeeds and @are_from(section.attributes) and section.formats.has(format) {
@@ -380,6 +390,7 @@ fn FormatLines.codec(self, format: Str) -> Codec fails DropReason {
 
   // Lines are found by spelling, so a second spelling such as 096 could give 96 a second meaning.
   if format != "{payload_type}" { fail :malformed }
+  if may_be_muxed and looks_like_rtcp(payload_type) { fail :looks_like_rtcp }
 
   encoding = if @encodings.get(format) is some(written) and written is [first, ..] {
     if written.any(other => not other.equals_no_case_ascii(first)) { fail :malformed }
@@ -391,6 +402,9 @@ fn FormatLines.codec(self, format: Str) -> Codec fails DropReason {
   parameters = @parameters.get(format).map(lines => lines.join(";")) else ""
   Codec.parse(payload_type, encoding, parameters) else fail DropReason.malformed
 }
+
+// With its marker bit set, such a packet begins as an RTCP packet does (RFC 5761, section 4).
+pub fn looks_like_rtcp(payload_type: PayloadType) -> Bool { 64 <= payload_type <= 95 }
 
 // The numbers that need no rtpmap (RFC 3551, section 6).
 table static_encoding(payload_type: PayloadType) -> Str? {

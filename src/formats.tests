@@ -14,7 +14,7 @@ fn local(
 fn select_from(formats: Str, lines: Str, local_formats: [LocalFormat]) -> Selection {
   attributes = lines.split('|').map(line => "a={line}\n").join("")
   text = "v=0\nm=video 9 RTP/AVP {formats}\n{attributes}"
-  select(sdp.parse(text).sections[0], local_formats)
+  select(sdp.parse(text).sections[0], local_formats, may_be_muxed: false)
 }
 
 fn Selection.numbers(self) -> List<(Int, Int)> {

@@ -213,9 +213,10 @@ pub spec fn are_reachable(connections: [Connection], given: Capabilities) -> Boo
 // 223, in the byte where RTP has its marker bit and its number (RFC 5761, section 4).
 pub spec fn is_distinct_from_rtcp(section: Section, connections: [Connection]) -> Bool {
   if section.outcome is :accepted(stream) {
-    connections.get(stream.connection) is some(path) and if path.is_rtcp_muxed {
-      every format in stream.formats { not 192 <= 128 + Int(format.payload_type) <= 223 }
-    }
+    connections.get(stream.connection) is some(path)
+      and if path.is_rtcp_muxed {
+        every format in stream.formats { not 192 <= 128 + Int(format.payload_type) <= 223 }
+      }
   }
 }
 
@@ -303,6 +304,7 @@ pub fn settle(offer: sdp.Offer, server: Server) -> Agreement {
       }
     }
 
+    invariant every section in sections { is_distinct_from_rtcp(section, network.connections) }
     invariant network.leads_to_carriers(offer, given) and are_reachable(network.connections, given)
     invariant every at, section in sections {
       if section.outcome is :accepted(stream) {
@@ -315,6 +317,8 @@ pub fn settle(offer: sdp.Offer, server: Server) -> Agreement {
       if review.refusal is some(reason) { fail reason }
       carrier = bundles.carrier_of(position)
       index = network.connect(carrier, credentials[carrier], offer, bundles, given)
+      proof bundle.member_is_named(defaults.bundled_mids, offer, offered, offer.sections[carrier])
+      prove if network.connections[index].is_rtcp_muxed { may_be_muxed(offered, defaults, given) }
       :accepted(
         Stream.of(
           offered,
@@ -385,6 +389,7 @@ data Defaults {
   setup: Str?,
   extensions: Map<Text, Extension>,
   credentials: Credentials,
+  bundled_mids: Set<Text>,
 }
 
 fn Defaults.of(offer: sdp.Offer) -> Defaults {
@@ -393,6 +398,7 @@ fn Defaults.of(offer: sdp.Offer) -> Defaults {
     setup: sdp.value_of(offer.attributes, "setup"),
     extensions: extensions.offered_in(offer.attributes) else Map(),
     credentials: Credentials.of(offer.attributes),
+    bundled_mids: bundle.offered_mids(offer),
   }
 }
 
@@ -462,6 +468,10 @@ fn Review.of(offered: sdp.Section, defaults: Defaults, server: Server) -> Review
 
   claim if result.refusal is none and offered.address is some(address) { address.is_unicast }
   claim if result.refusal is none { result.selection.agreed.size > 0 }
+  claim if may_be_muxed(offered, defaults, server.capabilities) {
+    every format in result.selection.agreed { not formats.looks_like_rtcp(format.payload_type) }
+  }
+
   claim every format in result.selection.agreed { format.is_safe_to_copy() }
 
   if offered.port == 0 and not offered.has("bundle-only") { return Review { refusal: :disabled } }
@@ -482,7 +492,8 @@ fn Review.of(offered: sdp.Section, defaults: Defaults, server: Server) -> Review
     return Review { refusal: :needs_rtcp_mux }
   }
 
-  selection = formats.select(offered, local.formats)
+  selection =
+    formats.select(offered, local.formats, may_be_muxed(offered, defaults, server.capabilities))
   proof formats.local_formats_are_listed(
     selection.agreed,
     local.formats,
@@ -490,6 +501,17 @@ fn Review.of(offered: sdp.Section, defaults: Defaults, server: Server) -> Review
   )
   has_media = selection.agreed.any(format => format.encoding.carries_media())
   Review { refusal: if has_media { none } else { :no_common_format }, selection }
+}
+
+// Whether RTCP could come to share a section's port. In a bundle that's up to the carrier, which
+// isn't known until the formats are settled.
+fn may_be_muxed(offered: sdp.Section, defaults: Defaults, given: Capabilities) -> Bool {
+  match given.multiplexing {
+    :separate => false
+    :rtcp => offered.asks_for_mux()
+    :bundle =>
+      offered.asks_for_mux() or (offered.mid is some(mid) and defaults.bundled_mids.has(mid))
+  }
 }
 
 // Multicast has rules of its own, under which directions mean something else.
