@@ -175,3 +175,24 @@ test "each number is agreed unless RTCP might share its port and be taken for it
   expect section.dropped.map(dropped => "{dropped.format} {dropped.reason.name}")
     == unsafe.map(number => "{number} looks_like_rtcp")
 }
+
+// Gives the outcome if the server lists this protocol too, or else why there's no answer.
+fn outcome_with(protocol: Str, lines: Str) -> Text {
+  var given = demo_server()
+  given.protocols.push(protocol)
+  answer = answer_to(lines, given) catch problem { return offer_answer.explain_problem(problem) }
+  summary(answer)
+}
+
+const held_setup = "m=audio 4000 RTP/AVP 0|a=setup:holdconn"
+
+test "a=setup is ignored on a protocol that isn't secure" {
+  answer = answer_to(held_setup)
+  expect summary(answer) == "sendrecv" and answer.connections[0].dtls_role is none
+}
+
+test "the server can't list TCP without TLS" {
+  expect outcome_with("TCP/RTP/AVP", held_setup)
+    == "the server's capabilities: TCP/RTP/AVP is TCP without TLS, which isn't supported"
+  expect outcome_with("TCP/DTLS/RTP/SAVPF", held_setup) == "sendrecv"
+}
