@@ -127,7 +127,8 @@ fn ModelOffer.lines_for(self, at: Int) -> Lines {
 fn ModelOffer.is_acceptable(self, at: Int, server: ModelServer) -> Bool {
   if @sections[at].mux == :needed and server.multiplexing == :separate { return false }
   lines = @lines_for(at)
-  lines.setup != :holdconn and match @sections[at].port {
+  if lines.setup == :holdconn and @sections[at].protocol != :plain { return false }
+  match @sections[at].port {
     :own => lines.is_zeros is not none
     :off => false
     :bundle_only => true
@@ -274,6 +275,7 @@ test "every bundle of two sections is answered as the model does" {
     ModelSection { ..plain, lines: Lines { ..nothing, is_zeros: false, has_ice: true } },
     ModelSection { ..plain, lines: Lines { ..nothing, setup: :passive } },
     ModelSection { ..plain, lines: Lines { ..nothing, setup: :holdconn } },
+    ModelSection { ..plain, protocol: :plain, lines: Lines { ..nothing, setup: :holdconn } },
   ]
 
   session = Lines { ..nothing, is_zeros: each(false, true), fingerprint: :given }

@@ -196,3 +196,24 @@ test "the server can't list TCP without TLS" {
     == "the server's capabilities: TCP/RTP/AVP is TCP without TLS, which isn't supported"
   expect outcome_with("TCP/DTLS/RTP/SAVPF", held_setup) == "sendrecv"
 }
+
+test "whatever the protocol, a stream that needs a handshake is told who begins it" {
+  (lower, security) = (each("", "UDP/", "TCP/"), each("", "TLS/", "DTLS/"))
+  profile = each("AVP", "AVPF", "SAVP", "SAVPF")
+  name = each("{lower}{security}RTP/{profile}", "{security}RTP/{profile}/{lower}".trim_suffix("/"))
+  given = Capabilities { ..demo_server(), protocols: [each(name, name.lower_ascii())] }
+  is_secure = security != "" or profile.starts_with("S")
+
+  for setup in ["active", "passive", "actpass", "holdconn"] {
+    for key in ["", fingerprint] {
+      answer = answer_to("m=audio 4000 {name} 0|a=setup:{setup}|{key}", given) catch problem {
+        expect problem is :bad_capabilities(_) and lower == "TCP/" and security == ""
+        continue
+      }
+
+      is_accepted = summary(answer) == "sendrecv"
+      expect is_accepted == (not is_secure or (key != "" and setup != "holdconn"))
+      expect answer.text.contains("a=setup:") == (is_accepted and (is_secure or lower == "TCP/"))
+    }
+  }
+}
