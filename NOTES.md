@@ -8,7 +8,6 @@
 - **What about a second offer in the same call?** Each offer is answered alone. The server raises `session_version`, and passes the DTLS role that it already has. Transports are handed out in order, so if an earlier section goes away, a later one may move to another port.
 - **Which addresses may a stranger have the server send to?** Any single host is accepted, even `127.0.0.1` or one on the server's own network, since phones are often there. The server has to filter `remote_address`, or else the library could be given the networks to allow.
 - **Is `b=CT:0` a bandwidth of 0?** `b=CT` is for a whole conference, and is ignored, so the server sends. Counting it would silence any phone that writes 0 for no limit.
-- **Does the server take RTP over TCP?** It's assumed not, so `a=setup` is answered only for DTLS. If it lists `TCP/RTP/AVP`, an offer with `a=setup:passive` is accepted and both sides wait. And `holdconn` refuses even a plain UDP section, where it could be ignored.
 
 ## Rules that must always hold
 1. The answer has exactly the offer's media sections, in the same order, with the refused ones marked.
@@ -47,12 +46,13 @@ Formats
 Connections
 - An address is judged by what it means, whether it's marked `IP4` or `IP6`. It's refused if it's multicast, `255.255.255.255`, neither an IP address nor a name, or a form that programs read differently, such as `127.1` or `010.0.0.1`. The server's own addresses are held to the same rule.
 - A section is refused if its `c=` lines (or the session's, if it has none) name two hosts. Both of these rules cover a `bundle-only` section too.
-- A protocol is secure if its name has `SAVP`. Its keys are an `a=fingerprint` or, if its name has no `TLS`, an `a=crypto`, in the section or the session. An empty one counts as no line at all, so it isn't passed on, doesn't hide the session's and brings no DTLS role.
+- A protocol is secure if its name has `SAVP` or `TLS`. Its keys are an `a=fingerprint` or, if its name has no `TLS`, an `a=crypto`, in the section or the session. An empty one counts as no line at all, so it isn't passed on, doesn't hide the session's and brings no DTLS role.
 - A secure section without keys may join a bundle. If it joins none, it's refused for having no keys, unless it has no port either.
 - A bundle uses the address of its first acceptable section that has a port, and keys if it's secure. A section with another protocol gets its own connection, and so does one with `a=rtcp-mux-only` if the bundle's RTCP doesn't share its port.
 - Connections are made in the order of their first sections, and each takes the first unused transport that suits it, or else its sections are refused. A transport suits if it's of the remote address's IP family, if either address is a name, or if both sides would have an `ice-ufrag` on it.
 - The family goes by meaning, for both sides, so `::ffff:192.0.2.1` is IPv4. A hold has one too: `0.0.0.0` is IPv4, `::` is IPv6, and `hold.invalid` is a name.
 - RTCP shares a port if the server can, and the section whose address is used has `a=rtcp-mux` or `a=rtcp-mux-only`. A section with the latter is refused if the server can't.
-- There's a DTLS role only for a secure protocol with a fingerprint. With no `a=setup`, the server is passive, and `holdconn` is refused.
+- There's a DTLS role only for a secure protocol with a fingerprint. With no `a=setup`, the server is passive, and `holdconn` is refused. On a protocol that isn't secure, `a=setup` is ignored.
+- Listing a `TCP` protocol whose name has no `TLS` is a mistake in the capabilities, so there's no answer.
 - The server's own lines can't include those that the library settles, such as a direction, `rtpmap` or `setup`.
 - The server's `session_id` and `session_version` have to be less than 2^63, or there's no answer.

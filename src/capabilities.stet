@@ -57,7 +57,8 @@ pub data Capabilities {
   // answer. Both have to be less than 2^63.
   session_id: u64 = 0,
   session_version: u64 = 0,
-  // The protocols to accept, such as "UDP/TLS/RTP/SAVPF". No others are.
+  // The protocols to accept, such as "UDP/TLS/RTP/SAVPF". No others are. One with TCP needs TLS or
+  // DTLS too.
   protocols: List<Text>,
   audio: Media = Media {},
   video: Media = Media {},
@@ -122,12 +123,7 @@ pub fn check(capabilities: Capabilities) -> Server fails BadCapabilities {
     fail BadCapabilities { message: "a session's id and version have to be less than 2^63" }
   }
 
-  for protocol in capabilities.protocols {
-    if not (sdp.is_protocol(protocol) and protocol.upper_ascii().split('/').has("RTP")) {
-      fail BadCapabilities { message: "{protocol} isn't an RTP protocol" }
-    }
-  }
-
+  for protocol in capabilities.protocols { check_protocol(protocol) }
   for transport in capabilities.transports { check_transport(transport) }
   for attribute in capabilities.session_attributes { check_attribute(attribute) }
   for line in capabilities.section_attributes { check_attribute(line.attribute) }
@@ -143,6 +139,18 @@ pub fn Server.media(self, kind: Str) -> read LocalMedia? {
   if kind.equals_no_case_ascii("audio") and not @audio.formats.is_empty() { return @audio }
   if kind.equals_no_case_ascii("video") and not @video.formats.is_empty() { return @video }
   none
+}
+
+fn check_protocol(protocol: Str) fails BadCapabilities {
+  name = protocol.upper_ascii()
+  if not (sdp.is_protocol(protocol) and name.split('/').has("RTP")) {
+    fail BadCapabilities { message: "{protocol} isn't an RTP protocol" }
+  }
+
+  // Only a handshake's a=setup is answered, so neither side would know which is to connect.
+  if name.split('/').has("TCP") and not name.contains("TLS") {
+    fail BadCapabilities { message: "{protocol} is TCP without TLS, which isn't supported" }
+  }
 }
 
 const host_characters =

@@ -90,7 +90,9 @@ spec fn is_right_role(
 }
 
 // Whether a protocol's packets are encrypted.
-spec fn needs_keys(protocol: Str) -> Bool { protocol.upper_ascii().contains("SAVP") }
+spec fn needs_keys(protocol: Str) -> Bool {
+  protocol.upper_ascii().contains("SAVP") or protocol.upper_ascii().contains("TLS")
+}
 
 // Whether these lines give the keys that a protocol needs, if it needs any.
 pub spec fn has_keys_for(lines: [Attribute], protocol: Str) -> Bool {
@@ -138,7 +140,11 @@ pub fn Credentials.lack_keys_for(self, protocol: Str) -> Bool {
     and (not @has_crypto or protocol.upper_ascii().contains("TLS"))
 }
 
-fn is_secure(protocol: Str) -> Bool { protocol.upper_ascii().contains("SAVP") }
+// TCP/TLS/RTP/AVP is encrypted too, though not by SRTP (RFC 7850).
+pub fn is_secure(protocol: Str) -> Bool {
+  name = protocol.upper_ascii()
+  name.contains("SAVP") or name.contains("TLS")
+}
 
 fn has_value(lines: [Attribute], name: Str) -> Bool {
   lines.any(line => line.name == name and not line.value.is_empty())

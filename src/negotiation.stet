@@ -484,7 +484,8 @@ fn Review.of(offered: sdp.Section, defaults: Defaults, server: Server) -> Review
 
   if address_refusal(offered) is some(refusal) { return Review { refusal } }
   if (sdp.value_of(offered.attributes, "setup") else defaults.setup) is some(setup)
-      and not connection.is_usable_setup(setup) {
+      and not connection.is_usable_setup(setup)
+      and connection.is_secure(offered.protocol) {
     return Review { refusal: :unsupported_setup }
   }
 
