@@ -2,7 +2,7 @@
 
 import /offer_answer { Answer }
 import /src/capabilities { Capabilities, Format, Media, Transport }
-import /src/sdp { Attribute }
+import /src/sdp { Attribute, BadOffer }
 
 // The server of cpp/demo_server.hpp, with RTP/SAVP too.
 fn demo_server() -> Capabilities {
@@ -216,4 +216,15 @@ test "whatever the protocol, a stream that needs a handshake is told who begins 
       expect answer.text.contains("a=setup:") == (is_accepted and (is_secure or lower == "TCP/"))
     }
   }
+}
+
+test "a senseless timing line gets no answer" {
+  line = each("t=-", "t=0", "t=1 2 3", "r=-", "z=-", "t=abc")
+  expect answer_to(line) fails :bad_offer(BadOffer { line_number: 3, flaw: :bad_timing })
+  expect answer_to("t=0 0|{line}") fails :bad_offer(BadOffer { line_number: 4, flaw: :bad_timing })
+}
+
+test "sound timing lines are repeated" {
+  timing = "t=3034423619 0|r=7d 1h 0 25h|z=2882844526 -1h 2898848070 0"
+  expect answer_to(timing).text.ends_with("s=-|{timing}|".replace("|", "\r\n"))
 }
