@@ -101,3 +101,39 @@ test "every timing line is kept" {
   timing = ["t=1 2", "r=7d 1h 0", "t=3 4", "z=5 -1h"]
   expect parse("v=0\n{timing.join("\n")}").timing == timing
 }
+
+// A whole number is an n, one with a unit is a u, either of them negated is a -, and all else is a
+// ?.
+table shape_of(word: Str) -> Str {
+  "0" or "007" or "99999999999999999999" => "n"
+  "7d" or "1h" or "30m" or "0s"          => "u"
+  "-1" or "-1h"                          => "-"
+  else                                   => "?"
+}
+
+fn check_timing(words: [Str]) {
+  shape = words.map(word => shape_of(word)).join("")
+  is_zone = shape.bytes.chunks(2).all(pair => pair is ['n', 'n' | 'u' | '-'])
+  for (letter, is_sound) in [
+    ("t", shape == "nn"),
+    ("r", shape.size >= 3 and not shape.has('-') and not shape.has('?')),
+    ("z", shape != "" and is_zone),
+  ] {
+    for gap in [" ", "  "] {
+      expect flaw_of("t=0 0\n{letter}={words.join(gap)}")
+        == if is_sound { none } else { some(Flaw.bad_timing) }
+    }
+  }
+}
+
+test "a timing line is read just if it has the right number of words, each of the right kind" {
+  good = "0 007 99999999999999999999 7d 1h 30m 0s -1 -1h"
+  bad = "- h -h --1 1- 1-1 h1 1h1 1hh 1H 1w +1 1.5"
+  word = each("{good} {bad}".words().map(word => "{word}"))
+  for size in 0..=6 {
+    check_timing(List.filled(size, word[..]))
+    for at in 0..size {
+      check_timing(List.filled_by(size, i => if i == at { word[..] } else { "0" }))
+    }
+  }
+}
