@@ -23,6 +23,7 @@
 Reading an offer
 - Line endings, blank lines, padding, unknown lines, and a missing `o=`, `s=` or `t=` are all tolerated. Bytes that aren't UTF-8 come back as U+FFFD.
 - There's no answer at all if `v=0` is missing or repeated, a line isn't `x=value` or holds a stray CR or zero byte, an `m=`, `c=`, `b=` or timing line can't be read, or a mid is ambiguous.
+- A `t=` line is two whole numbers. An `r=` line is three or more times, each a whole number with an optional `d`, `h`, `m` or `s`. A `z=` line is one or more pairs of a whole number and such a time, which may be negative. The numbers may have any size, and `r=` and `z=` have to come after a `t=`.
 - A section inherits the session's address, direction, header extensions, and ICE and DTLS lines, unless it has its own. Its bitrate is the lowest `b=AS` or `b=TIAS` of either.
 
 Directions

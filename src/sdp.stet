@@ -4,6 +4,7 @@
 part sdp_meaning, proofs/sdp
 
 import ./reach { Family, Reach }
+import ./timing
 
 // An a= line. The value is empty if it has none, as in a=sendonly.
 pub data Attribute { name: Text, value: Text = "" }
@@ -112,8 +113,6 @@ const token_characters = ascii_set_where(
   c => c is '!' | '#'..='\'' | '*' | '+' | '-' | '.' | '0'..='9' | 'A'..='Z' | '^'..='~'
 )
 
-const timing_characters = ascii_set("0123456789dhms- ")
-
 // Whether no parser could take any of this text to end a line.
 pub spec fn is_one_line(text: [u8]) -> Bool {
   every byte in text { byte != '\r' and byte != '\n' and byte != 0 }
@@ -217,10 +216,7 @@ fn Offer.add_line(edit self, line: Str, edit mids: Set<Text>) fails Flaw {
     "v" => fail :second_version
     "m" => @sections.push(parse_media(value, @address, @max_bitrate) else fail Flaw.bad_media)
     "t" | "r" | "z" => {
-      if value.is_empty() or not value.bytes.all(byte => timing_characters.has(byte)) {
-        fail :bad_timing
-      }
-
+      if not timing.is_valid(letter, value) { fail :bad_timing }
       if letter != "t" and @timing.is_empty() { fail :bad_timing }
       @timing.push(line)
     }
