@@ -31,6 +31,7 @@ def repeat(pattern, count=N):
 audio = "m=audio 9 RTP/AVP 0\n"
 bundle = "a=group:BUNDLE" + repeat(" {}") + "\n"
 members = repeat(audio + "a=mid:{}\n")
+secure = "m=audio 9 UDP/TLS/RTP/SAVPF 0\n"
 real_address = "\nc=IN IP4 192.0.2.1\n"
 vp8 = "m=video 9 RTP/AVP" + repeat(" {}", 128) + "\n" + repeat("a=rtpmap:{} VP8/90000\n", 128)
 
@@ -42,6 +43,12 @@ huge_offers = {
     "long defaults": (f"c=IN IP4 {'0' * N * 10}\na=setup:{'x' * N * 10}\n" + audio * N, 0),
     "a long hold": (f"c=IN IP4 {'0' * N * 10}\n" + bundle + members.replace("\n", real_address, 1), 1),
     "a long carrier": (bundle + audio * 2 + members.replace("\n", "\n" + "a=x\n" * N, 1), 2),
+    "a long setup": (f"a=fingerprint:x\na=setup:{'x' * N * 10}\n" + secure * N, 0),
+    "many empty keys": ("a=fingerprint\n" * N + secure * N, 0),
+    "keys at the end": (bundle + members.replace(audio, secure) + "a=fingerprint:x\n", N),
+    "a long carrier in IPv6": (
+        f"c=IN IP6 {'0:' * N * 5}\n" + bundle + members.replace("\n", "\n" + "a=x\n" * N, 1), 0),
+    "much timing": ("t=0 0\nr=" + "1h " * N + "\nz=" + "1 -1h " * N + "\n" + "t=0 0\n" * N + audio, 1),
     "many formats": ("m=audio 9 RTP/AVP 0" + repeat(" {}") + "\n" + repeat("a=rtpmap:{} x\n"), 0),
     "much feedback": (vp8 + repeat("a=rtcp-fb:* kind{}\n"), 1),
     "many parameters": (vp8 + repeat("a=fmtp:5 name{}=1\n"), 1),

@@ -1,5 +1,6 @@
 // Tests what crosses between C++ and the library. The rules of negotiation are tested beside their
 // code.
+#include <chrono>
 #include <cstdlib>
 #include <iostream>
 #include <thread>
@@ -67,6 +68,22 @@ void a_connection_names_its_transport() {
   CHECK(connections.size() == 1 && connections[0].transport == 1);
 }
 
+// If each section's search began at the first transport, this would take minutes.
+void many_transports_of_the_wrong_family() {
+  const size_t count = 50000;
+  std::vector<sdp_Transport> transports(count, {sdp::text("2001:db8::2"), 5000, {}});
+  transports.push_back({sdp::text("198.51.100.1"), 5002, {}});
+  sdp_Capabilities server = demo_server();
+  server.transports = sdp::list(transports);
+
+  std::string many = "v=0\nc=IN IP4 192.0.2.1\n";
+  for (size_t section = 0; section < count; section++) many += "m=audio 9 RTP/AVP 0\n";
+  const auto start = std::chrono::steady_clock::now();
+  sdp::Answer answer = sdp::negotiate(many, server);
+  CHECK(std::chrono::steady_clock::now() - start < std::chrono::seconds(30));
+  CHECK(answer->connections.size == 1 && answer->connections.data[0].transport == count);
+}
+
 void an_answer_outlives_its_inputs() {
   std::vector<sdp::Answer> answers;
   for (int call = 0; call < 10; call++) {
@@ -123,6 +140,7 @@ void threads_share_capabilities() {
 int main() {
   reads_streams_and_reasons();
   a_connection_names_its_transport();
+  many_transports_of_the_wrong_family();
   an_answer_outlives_its_inputs();
   mistakes_are_exceptions();
   empty_capabilities_refuse_everything();
