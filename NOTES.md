@@ -1,13 +1,9 @@
 # Notes
 
 ## Open questions
-- **Which standards?** SPEC.md names none. The library follows RFC 8866 (SDP) and RFC 3264 (offer and answer), and takes offers from both browsers and SIP phones.
-- **Who writes the lines about encryption?** The server keeps its keys, so it passes those lines in, and the library copies them into the answer.
-- **Does the server need data channels, simulcast or multicast?** It's assumed not. Only audio and video are accepted, and only for one address and port. Simulcast lines go unanswered, so the other side sends one encoding.
-- **Is a bundled section with an address of zeros on hold?** A bundle's packets go to one address, so without ICE a member's `0.0.0.0` could be a hold or just a placeholder, most of all if it's `bundle-only`. It's taken as a hold, since that's the reading that can't break rule 2.
-- **What about a second offer in the same call?** Each offer is answered alone. The server raises `session_version`, and passes the DTLS role that it already has. Transports are handed out in order, so if an earlier section goes away, a later one may move to another port.
-- **Which addresses may a stranger have the server send to?** Any single host is accepted, even `127.0.0.1` or one on the server's own network, since phones are often there. The server has to filter `remote_address`, or else the library could be given the networks to allow.
-- **Is `b=CT:0` a bandwidth of 0?** `b=CT` is for a whole conference, and is ignored, so the server sends. Counting it would silence any phone that writes 0 for no limit.
+- **What about a second offer in the same call?** Each offer is answered alone. The server raises `session_version`, and passes the DTLS role that it already has. Each connection takes the first transport that suits it, so if an earlier section goes away, a later one may move to another port.
+- **Is RTP over TLS secure, without `SAVP`?** `TCP/TLS/RTP/AVP` may be listed, and it's taken to be secure, so it needs a fingerprint and its `a=setup` is answered. Otherwise both sides could wait, as with `TCP/RTP/AVP`.
+- **Should a transport such as `::ffff:198.51.100.1` be written as IPv4?** It suits an IPv4 phone, but the answer has it as the server spelled it, after `IN IP6`, which that phone may not read. The server should list it as `198.51.100.1`.
 
 ## Rules that must always hold
 1. The answer has exactly the offer's media sections, in the same order, with the refused ones marked.
@@ -20,11 +16,16 @@
 8. Without ICE, no connection joins an IPv4 address to an IPv6 one, and no two connections ever share a transport.
 
 ## Other rules
+Scope
+- The standards are RFC 8866 (SDP) and RFC 3264 (offer and answer), for offers from both browsers and SIP phones.
+- The server writes the lines about encryption, and the library copies them into the answer.
+- Only audio and video are accepted, and only for one address and port, so multicast and data channels are refused. Simulcast lines go unanswered, so the other side sends one encoding.
+
 Reading an offer
 - Line endings, blank lines, padding, unknown lines, and a missing `o=`, `s=` or `t=` are all tolerated. Bytes that aren't UTF-8 come back as U+FFFD.
 - There's no answer at all if `v=0` is missing or repeated, a line isn't `x=value` or holds a stray CR or zero byte, an `m=`, `c=`, `b=` or timing line can't be read, or a mid is ambiguous.
 - A `t=` line is two whole numbers. An `r=` line is three or more times, each a whole number with an optional `d`, `h`, `m` or `s`. A `z=` line is one or more pairs of a whole number and such a time, which may be negative. The numbers may have any size, and `r=` and `z=` have to come after a `t=`.
-- A section inherits the session's address, direction, header extensions, and ICE and DTLS lines, unless it has its own. Its bitrate is the lowest `b=AS` or `b=TIAS` of either.
+- A section inherits the session's address, direction, header extensions, and ICE and DTLS lines, unless it has its own. Its bitrate is the lowest `b=AS` or `b=TIAS` of either. `b=CT` is ignored.
 
 Directions
 - With no direction, a section is `sendrecv`. With several, it allows only what all of them do.

@@ -69,7 +69,10 @@ Save that as call.cpp, and build it with:
 c++ -std=c++20 -Icpp -isystem dist call.cpp dist/sdp_rt.o dist/sdp_try.o dist/libsdp.a -pthread -o dist/call
 ```
 
+**Filter each connection's `remote_address` before you send to it.** The offer's author chooses it, and the library accepts any single host, even `127.0.0.1` or one on your own network. The same goes for what a name resolves to, and for the addresses in `remote_attributes`.
+
 - dist/sdp.h describes every field, and cpp/sdp.hpp the lifetimes and exceptions. cpp/answer.cpp shows how to read the streams, and cpp/demo_server.hpp has capabilities for WebRTC.
+- A stream's `connection` is an index into the answer's `connections`, and a connection's `transport` is an index into your `transports`. The two needn't be equal, since each connection takes the first unused transport that suits its IP family.
 - Give your ICE and fingerprint lines as a transport's `attributes`. The other side's come back in each connection's `remote_attributes`. For a line that depends on the result, such as `a=ssrc` or `a=crypto`, negotiate again with `section_attributes`.
 - The library keeps no state, so any thread may call it. A browser's offer takes about 30 µs.
 - It sets no limit on an offer's size. Time and memory grow in step with that, so limit it where it arrives. With two transports, a hostile offer took 90 times its size in memory. Each connection has its own copy of the session's lines, so with 64 transports one took 600 times.
@@ -80,6 +83,9 @@ These hold of every answer that `negotiate` returns, for any offer and any capab
 - **Sections (1).** There's one for each of the offer's `m=` lines, in the same order, with the same kind, protocol and mid. One that the offer turned off is refused.
 - **Sending (2).** The server never sends on a stream that the offer marks `sendonly` or `inactive`, that has a `b=AS` or `b=TIAS` of 0, or that's on hold. The session's lines count too, as defaults for the direction and the address. Hold means that the section's address, or its connection's, names nobody, and the two sides don't both have an `ice-ufrag` for that connection. An address of just zeros, dots and colons is proved to count, and the other spellings are only tested. Otherwise an accepted stream flows in just the directions that both sides allow.
 - **Connections.** A stream's connection has the address and port of its own section, or of one with the same protocol that the offer names in the same `a=group:BUNDLE` line. Its rtcp-mux and DTLS role are the right ones for that section, and a stream with `a=rtcp-mux-only` is never accepted without rtcp-mux. All the `c=` lines that apply to an accepted section name the same host.
+- **Keys (7).** If an accepted stream's protocol has `SAVP` or `TLS` in its name, its connection's `remote_attributes` have a non-empty fingerprint or, without `TLS`, a non-empty crypto line. Those come from the session, or from the section whose address is used. Nothing checks that they're valid keys.
+- **Transports (8).** Each connection has a transport that no other has, and the answer gives that transport's address and port. Unless both sides have an `ice-ufrag` for it, it doesn't join an IPv4 address to an IPv6 one, with `::ffff:192.0.2.1` counted as IPv4. The family of a hold that's no proper address, such as `000.0.0.0`, is only tested.
+- **RTCP.** No stream on a connection with rtcp-mux has a number from 64 to 95.
 - **Repair (3).** A retransmission format has one original, which is the one that the offer's `apt` names. That's in the same stream, at the same clock rate, and isn't a retransmission itself. The answer's parameters have one `apt`, which names it. A redundancy format's originals are all there too, and its parameters list just those. If it names none, the stream has media at its clock rate, and the server listed it for all of that or for no format in particular. Which encodings count as media is only tested.
 - **Formats (4).** An agreed format is on the offer's `m=` line, and has the encoding that the offer gave its number. The server listed that encoding with parameters that fit the offer's, and listed `rtx` or `red` for each of its originals. The answer has the server's parameters, except for those two, H.264 and H.265. The proof takes two tables as given: the static numbers, and which spellings are one H.264 profile. It also shares the helper that splits an `rtpmap` or `fmtp` line after its number.
 - **Reasons (5).** A refused section has a reason, and so does each format that an accepted section leaves out.
@@ -90,11 +96,12 @@ The claims are at the top of `negotiate` in offer_answer.stet, and of `parse` in
 
 ## What's only tested
 - That whatever can be accepted is, and that each reason is the right one. The answer's text is compared with two plain models, one of formats and directions and one of connections, and is checked on damaged copies of a browser-style offer.
-- Which offers and capabilities get no answer at all. That includes the lines that the server may not give, other than a direction.
+- Which offers and capabilities get no answer at all. That includes senseless timing lines, TCP without TLS, and the lines that the server may not give, other than a direction.
 - Which addresses are refused, on drawn addresses in many spellings.
 - The two tables above, the parameters and level that H.264 and H.265 are answered with, and the order of the formats.
-- Which section carries a bundle, which mids the answer's `a=group` line has, and which transport a connection gets.
-- Which feedback and header extensions are agreed, a bitrate above 0, the timing lines, the other side's lines that are passed on, and the reasons for a refused section's formats.
+- Which section carries a bundle, which mids the answer's `a=group` line has, and that a connection gets the first transport that suits it.
+- That `a=setup` is ignored where the protocol isn't secure, and what becomes of numbers 64 to 95 without rtcp-mux.
+- Which feedback and header extensions are agreed, a bitrate above 0, the timing lines, the rest of the other side's lines that are passed on, and the reasons for a refused section's formats.
 - The C++ header, calls from several threads, and offers of up to 14 MB.
 
 The sample offers were written by hand. The library hasn't yet been tried against a real browser or phone.
