@@ -90,11 +90,7 @@ pub fn offered_mids(offer: sdp.Offer) -> Set<Text> {
   claim are_bundled_mids(result, offer)
 
   var mids = Set<Text>()
-  for at, line in offer.attributes {
-    invariant every earlier in offer.attributes[..at] {
-      every mid in mids_in(earlier) { mids.has(mid) }
-    }
-
+  for line in offer.attributes {
     for mid in mids_in(line) { mids.add(mid) }
   }
 

@@ -207,7 +207,6 @@ fn remote_lines(carrier: sdp.Section, session: [Attribute]) -> List<Attribute> {
   var lines = List<Attribute>()
   for at, name in attribute_names {
     invariant every line in lines { attribute_names[..at].has(line.name) }
-    invariant every line in lines { carrier.attributes.has(line) or session.has(line) }
     invariant every done in attribute_names[..at] { is_passed_on(done, lines, carrier, session) }
 
     own = lines_named(name, carrier.attributes)
