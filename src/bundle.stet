@@ -67,6 +67,7 @@ fn mids_in(line: sdp.Attribute) -> List<Str> {
   if purpose.equals_no_case_ascii("BUNDLE") { copy words[1..] } else { [] }
 }
 
+// Whether the set has every mid that one of the offer's bundles names.
 pub spec fn are_bundled_mids(mids: Set<Text>, offer: sdp.Offer) -> Bool {
   opaque
 
@@ -75,6 +76,7 @@ pub spec fn are_bundled_mids(mids: Set<Text>, offer: sdp.Offer) -> Bool {
   }
 }
 
+// A section can use another's connection only if its mid is among those.
 pub proof fn member_is_named(
   mids: Set<Text>,
   offer: sdp.Offer,
