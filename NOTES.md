@@ -1,11 +1,13 @@
 # Notes
 
 ## Open questions
-- **What about a second offer in the same call?** Each offer is answered alone. The server raises `session_version`, and passes the DTLS role that it already has. Each connection takes the first transport that suits it, so if an earlier section goes away, a later one may move to another port.
-- **Is RTP over TLS secure, without `SAVP`?** `TCP/TLS/RTP/AVP` may be listed, and it's taken to be secure, so it needs a fingerprint and its `a=setup` is answered. Otherwise both sides could wait, as with `TCP/RTP/AVP`.
-- **Should a transport such as `::ffff:198.51.100.1` be written as IPv4?** It suits an IPv4 phone, but the answer has it as the server spelled it, after `IN IP6`, which that phone may not read. The server should list it as `198.51.100.1`.
+- **Should more changes be reported?** A stream runs on even if its protocol changes, say from `RTP/SAVP` to `RTP/AVP`, and a connection continues even if its rtcp-mux does. Neither is reported, and nor are header extensions or the bitrate, so the server has to apply those from each result.
+- **Should a hold keep its transport, whatever its family?** `0.0.0.0` is IPv4, so an IPv6 phone that holds with it loses its IPv6 transport, and its stream ends if the server has no other.
+- **Is one address and port, listed twice, one transport?** Each entry is given to a connection of its own, as in a first answer. If two old connections were on equal entries and just one is left, only one continues, since rule 8 comes before rule 9.
 
 ## Rules that must always hold
+These hold for later answers as well as first ones.
+
 1. The answer has exactly the offer's media sections, in the same order, with the refused ones marked.
 2. The server never sends on a stream that the other side won't receive.
 3. A retransmission format survives only if the format that it repairs does.
@@ -14,6 +16,7 @@
 6. No offer, however broken, crashes the server or adds a line of its own to the answer.
 7. Every secure stream that's accepted runs on a connection that has the other side's keys.
 8. Without ICE, no connection joins an IPv4 address to an IPv6 one, and no two connections ever share a transport.
+9. A stream that runs on keeps its transport while that's listed and suits it, unless its connection is split or merged with another.
 
 ## Other rules
 Scope
@@ -48,13 +51,33 @@ Formats
 Connections
 - An address is judged by what it means, whether it's marked `IP4` or `IP6`. It's refused if it's multicast, `255.255.255.255`, neither an IP address nor a name, or a form that programs read differently, such as `127.1` or `010.0.0.1`. The server's own addresses are held to the same rule.
 - A section is refused if its `c=` lines (or the session's, if it has none) name two hosts. Both of these rules cover a `bundle-only` section too.
-- A protocol is secure if its name has `SAVP` or `TLS`. Its keys are an `a=fingerprint` or, if its name has no `TLS`, an `a=crypto`, in the section or the session. An empty one counts as no line at all, so it isn't passed on, doesn't hide the session's and brings no DTLS role.
+- A protocol is secure if its name has `SAVP` or `TLS`, so `TCP/TLS/RTP/AVP` is. Its keys are an `a=fingerprint` or, if its name has no `TLS`, an `a=crypto`, in the section or the session. An empty one counts as no line at all, so it isn't passed on, doesn't hide the session's and brings no DTLS role.
 - A secure section without keys may join a bundle. If it joins none, it's refused for having no keys, unless it has no port either.
 - A bundle uses the address of its first acceptable section that has a port, and keys if it's secure. A section with another protocol gets its own connection, and so does one with `a=rtcp-mux-only` if the bundle's RTCP doesn't share its port.
-- Connections are made in the order of their first sections, and each takes the first unused transport that suits it, or else its sections are refused. A transport suits if it's of the remote address's IP family, if either address is a name, or if both sides would have an `ice-ufrag` on it.
+- Connections are in the order of their first sections, and each new one takes the first unused transport that suits it, or else its sections are refused. A transport suits if it's of the remote address's IP family, if either address is a name, or if both sides would have an `ice-ufrag` on it.
 - The family goes by meaning, for both sides, so `::ffff:192.0.2.1` is IPv4. A hold has one too: `0.0.0.0` is IPv4, `::` is IPv6, and `hold.invalid` is a name.
+- A transport is written as the server spelled it, so `::ffff:198.51.100.1` comes after `IN IP6`, which an IPv4 phone may not read.
 - RTCP shares a port if the server can, and the section whose address is used has `a=rtcp-mux` or `a=rtcp-mux-only`. A section with the latter is refused if the server can't.
 - There's a DTLS role only for a secure protocol with a fingerprint. With no `a=setup`, the server is passive, and `holdconn` is refused. On a protocol that isn't secure, `a=setup` is ignored.
 - Listing a `TCP` protocol whose name has no `TLS` is a mistake in the capabilities, so there's no answer.
 - The server's own lines can't include those that the library settles, such as a direction, `rtpmap` or `setup`.
-- The server's `session_id` and `session_version` have to be less than 2^63, or there's no answer.
+- For a first offer, the server's `session_id` and `session_version` have to be less than 2^63, or there's no answer.
+
+Later offers
+- A later offer is answered from the server's current capabilities and the result of the last answer that it sent. One with fewer sections than the last gets no answer, as the offer's mistake, on its last line.
+- A stream *runs on* if its position is accepted both times, with the same kind (in any case) and mid. Any other stream of the last answer has *ended*, and any other accepted one is *new*.
+- An old connection follows the stream whose address it used or, if that ended, its first by position that runs on. It *continues*, on the same transport, if that's still listed and suits the connection which the stream now has. Every other old connection is *closed*.
+- If several could continue as one bundle, the winner is the one whose stream runs on in the section whose address is now used, or else the earliest in the last answer.
+- New connections choose afterwards, from the transports that are left, including those just freed.
+- A stream that's left without a transport has ended too, so its old connection goes on to its next stream. It stays with that one even if this frees a transport for the first.
+- A transport is known by its address and port, wherever it's now listed. Among equal ones, its old position comes first, and then the first unused one that suits.
+- Two addresses are the same if they mean the same, whether they're the server's or the other side's: names in any case, and IP addresses in any spelling. One with a zone, or a hold that's no proper address, goes by its spelling.
+- On a continued connection that had a DTLS role, `actpass` leaves the server that role, whatever it prefers.
+- While a stream runs on, a number that was ever agreed for it keeps its encoding's name (in any case), clock rate and channels. A format that would be agreed but breaks this is left out as `number_reused`. Parameters may change. If that leaves no media, the section is refused, and so the stream ends.
+- A later answer keeps the last one's session id. It keeps the version too if the rest of its text is the same, and otherwise adds one. The capabilities' id and version are ignored, as is the offer's `o=` line. If the version would reach 2^63, there's no answer, as the server's mistake.
+
+What changed
+- Each result says which streams are new and which ended, which connections closed, and which old one each continued connection is. In a first answer, everything is new.
+- For a stream that runs on, it says whether its direction changed, whether its agreed formats did (their order, or anything returned about them), and whether it's on another connection.
+- For a continued connection, it says whether the remote address or port changed, whether ICE restarts, and whether it needs new keys.
+- ICE restarts if it's now in use and wasn't, or is in use with another remote `ice-ufrag` or `ice-pwd`. New keys are needed if the role, or the remote `fingerprint`, `tls-id` or `crypto` lines, changed. The order of any of those lines, a repeat of one and a fingerprint's case don't count.
