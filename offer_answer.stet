@@ -1,4 +1,4 @@
-// Answers a call's SDP offer.
+// Answers a call's SDP offers.
 
 // Offers come from strangers, so none may be able to make a call panic.
 must not panic
@@ -8,6 +8,7 @@ import ./src/connection { Connection }
 import ./src/formats { DropReason }
 import ./src/layout
 import ./src/negotiation { Refusal, Section }
+import ./src/origin { Origin }
 import ./src/reader
 import ./src/sdp { BadOffer }
 import ./src/writer
@@ -18,6 +19,8 @@ pub data Answer {
   // One for each of the offer's media sections, in the same order.
   sections: List<Section>,
   connections: List<Connection>,
+  // The numbers on its o= line.
+  origin: Origin,
 }
 
 // Why there's no answer.
@@ -25,7 +28,10 @@ pub type Problem = bad_offer(BadOffer) | bad_capabilities(BadCapabilities)
 
 // Answers an offer. An offer that has nothing acceptable still gets an answer, which refuses every
 // section. The offer is taken as bytes, since it comes from outside and needn't be valid UTF-8.
-export fn negotiate(offer: [u8], given: Capabilities) -> Answer fails Problem {
+//
+// For a later offer in the same call, `last` is the result of the last answer that was sent.
+export fn negotiate(offer: [u8], given: Capabilities, last: Answer? = none) -> Answer
+    fails Problem {
   spec offered = sdp.parse(offer.utf8_lossy())
 
   claim if succeeds { negotiation.mirrors(result.sections, offered) }
@@ -53,15 +59,22 @@ export fn negotiate(offer: [u8], given: Capabilities) -> Answer fails Problem {
   claim if succeeds {
     reader.has_lines(
       result.text,
-      layout.answer_lines(offered, given, result.sections, result.connections),
+      layout.answer_lines(result.origin, offered, given, result.sections, result.connections),
     )
   }
 
   claim if succeeds { reader.has_sections(result.text, result.sections) }
 
+  var origin = last?.origin
+    else Origin { session_id: given.session_id, version: given.session_version }
+  origin.check() catch bad { fail Problem.bad_capabilities(bad) }
   server = capabilities.check(given) catch bad { fail Problem.bad_capabilities(bad) }
   offer_text = offer.utf8_lossy()
   parsed = sdp.parse(offer_text) catch bad { fail Problem.bad_offer(bad) }
+  if last is some(before) and parsed.sections.size < before.sections.size {
+    fail Problem.bad_offer(BadOffer { line_number: offer_text.lines().size, flaw: :fewer_sections })
+  }
+
   for line in given.section_attributes {
     if not 0 <= line.section < parsed.sections.size {
       fail Problem.bad_capabilities(BadCapabilities {
@@ -71,9 +84,14 @@ export fn negotiate(offer: [u8], given: Capabilities) -> Answer fails Problem {
   }
 
   agreement = negotiation.settle(parsed, server)
-  text = writer.write(parsed, given, agreement)
-  proof reader.answer_reads_back(parsed, given, agreement, text)
-  Answer { text, sections: agreement.sections, connections: agreement.connections }
+  var text = writer.write(origin, parsed, given, agreement)
+  if last is some(before) and text != before.text {
+    origin = origin.next() catch bad { fail Problem.bad_capabilities(bad) }
+    text = writer.write(origin, parsed, given, agreement)
+  }
+
+  proof reader.answer_reads_back(origin, parsed, given, agreement, text)
+  Answer { text, sections: agreement.sections, connections: agreement.connections, origin }
 }
 
 // These three put a reason into words, for a log.

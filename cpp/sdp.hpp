@@ -72,26 +72,30 @@ struct FreeHeap {
 
 }  // namespace detail
 
-// Owns an sdp_Answer, which doesn't refer to the offer or the capabilities.
+// Owns an sdp_Answer, which doesn't refer to the offer, the capabilities or the last answer.
 class Answer {
  public:
   const sdp_Answer *operator->() const { return &value_; }
 
  private:
   Answer() = default;
-  friend Answer negotiate(std::string_view, const sdp_Capabilities &);
+  friend Answer negotiate(std::string_view, const sdp_Capabilities &, const Answer *);
 
   // Everything that the call allocates is in this heap, so even a call that stops leaks nothing.
   std::unique_ptr<sdp_Heap, detail::FreeHeap> heap_{new sdp_Heap{}};
   sdp_Answer value_{};
 };
 
-// Any number of threads may call this at once, with the same capabilities.
-inline Answer negotiate(std::string_view offer, const sdp_Capabilities &capabilities) {
+// For a later offer in a call, `last` is the last answer that was sent, which is only read. Any
+// number of threads may call this at once, with the same capabilities and the same last answer.
+inline Answer negotiate(std::string_view offer, const sdp_Capabilities &capabilities,
+                        const Answer *last = nullptr) {
   Answer answer;
   sdp_Bytes bytes{reinterpret_cast<const uint8_t *>(offer.data()), offer.size()};
+  const sdp_AnswerOrNone before{last != nullptr, last ? last->value_ : sdp_Answer{}};
   sdp_AnswerOrProblem result;
-  if (sdp_try_negotiate(answer.heap_.get(), bytes, &capabilities, &result) != sdp_RETURNED) {
+  if (sdp_try_negotiate(answer.heap_.get(), bytes, &capabilities, before, &result) !=
+      sdp_RETURNED) {
     throw Stopped(sdp_stopped());
   }
 

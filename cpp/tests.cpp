@@ -26,9 +26,10 @@ const std::string offer =
     "a=rtpmap:98 AV1/90000\r\na=rtpmap:99 rtx/90000\r\na=fmtp:99 apt=98\r\n";
 
 template <class Error>
-std::string message_of(std::string_view text, const sdp_Capabilities &server) {
+std::string message_of(std::string_view text, const sdp_Capabilities &server,
+                       const sdp::Answer *last = nullptr) {
   try {
-    sdp::negotiate(text, server);
+    sdp::negotiate(text, server, last);
   } catch (const Error &error) {
     return error.what();
   }
@@ -97,6 +98,29 @@ void an_answer_outlives_its_inputs() {
   CHECK(sdp::view(answers[3]->connections.data[0].remote_address) == "192.0.2.1");
 }
 
+void a_later_answer_outlives_the_last() {
+  sdp::Answer answer = sdp::negotiate(offer, demo_server());
+  for (uint64_t version = 2; version < 10; version++) {
+    answer = sdp::negotiate(version % 2 ? offer : offer + "a=inactive\r\n", demo_server(), &answer);
+    CHECK(answer->origin.session_id == 4242 && answer->origin.version == version);
+    CHECK(sdp::view(answer->sections.data[1].mid.value) == "camera");
+  }
+}
+
+void a_failed_offer_leaves_the_last_answer() {
+  const sdp::Answer last = sdp::negotiate(offer, demo_server());
+  const std::string text(sdp::view(last->text));
+  CHECK(message_of<sdp::BadOffer>("v=0", demo_server(), &last) ==
+        "line 1 of the offer: it ends with fewer sections than the last offer had");
+
+  sdp_Transport transports[] = {{sdp::text("\xff"), 9, {}}};
+  sdp_Capabilities server = demo_server();
+  server.transports = sdp::list(transports);
+  CHECK(!message_of<sdp::Stopped>(offer, server, &last).empty());
+  CHECK(sdp::view(last->text) == text);
+  CHECK(sdp::view(sdp::negotiate(offer, demo_server(), &last)->text) == text);
+}
+
 void mistakes_are_exceptions() {
   CHECK(message_of<sdp::BadOffer>({}, demo_server()) ==
         "line 1 of the offer: an offer has to begin with v=0");
@@ -121,7 +145,7 @@ void empty_capabilities_refuse_everything() {
   }
 }
 
-void threads_share_capabilities() {
+void threads_share_capabilities_and_an_answer() {
   const sdp_Capabilities server = demo_server();
   const sdp::Answer expected = sdp::negotiate(offer, server);
   std::vector<std::jthread> threads;
@@ -129,6 +153,8 @@ void threads_share_capabilities() {
     threads.emplace_back([&] {
       for (int call = 0; call < 500; call++) {
         CHECK(sdp::view(sdp::negotiate(offer, server)->text) == sdp::view(expected->text));
+        CHECK(sdp::view(sdp::negotiate(offer, server, &expected)->text) ==
+              sdp::view(expected->text));
         CHECK(!message_of<sdp::BadOffer>("v=1", server).empty());
       }
     });
@@ -142,7 +168,9 @@ int main() {
   a_connection_names_its_transport();
   many_transports_of_the_wrong_family();
   an_answer_outlives_its_inputs();
+  a_later_answer_outlives_the_last();
+  a_failed_offer_leaves_the_last_answer();
   mistakes_are_exceptions();
   empty_capabilities_refuse_everything();
-  threads_share_capabilities();
+  threads_share_capabilities_and_an_answer();
 }

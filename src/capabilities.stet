@@ -53,8 +53,8 @@ pub data SectionAttribute {
 }
 
 pub data Capabilities {
-  // For the answer's o= line. Keep the id for the whole call, and raise the version for each
-  // answer. Both have to be less than 2^63.
+  // For the o= line of a call's first answer, where both have to be less than 2^63. A later answer
+  // ignores them, and goes on from the last one's.
   session_id: u64 = 0,
   session_version: u64 = 0,
   // The protocols to accept, such as "UDP/TLS/RTP/SAVPF". No others are. One with TCP needs TLS or
@@ -118,11 +118,6 @@ pub type Server {
   claim @capabilities.is_safe_to_copy()
 
 pub fn check(capabilities: Capabilities) -> Server fails BadCapabilities {
-  // The other side may read them as signed numbers (RFC 3264, section 5).
-  if Int.of(max(capabilities.session_id, capabilities.session_version)) is none {
-    fail BadCapabilities { message: "a session's id and version have to be less than 2^63" }
-  }
-
   for protocol in capabilities.protocols { check_protocol(protocol) }
   for transport in capabilities.transports { check_transport(transport) }
   for attribute in capabilities.session_attributes { check_attribute(attribute) }

@@ -6,21 +6,24 @@ import ./connection { Connection }
 import ./extensions { Extension }
 import ./formats { AgreedFormat }
 import ./negotiation { Section, Stream }
+import ./origin { Origin }
 import ./sdp { Attribute }
 
 pub spec fn on_the_wire(lines: [[u8]]) -> [u8] { lines.flat_map(line => line + "\r\n") }
 
 pub spec fn answer_lines(
+  origin: Origin,
   offer: sdp.Offer,
   given: Capabilities,
   sections: [Section],
   connections: [Connection],
 ) -> [[u8]] {
-  lines_before(offer, given, sections, connections, sections.size)
+  lines_before(origin, offer, given, sections, connections, sections.size)
 }
 
 // The lines above the section at this position.
 pub spec fn lines_before(
+  origin: Origin,
   offer: sdp.Offer,
   given: Capabilities,
   sections: [Section],
@@ -29,12 +32,13 @@ pub spec fn lines_before(
 ) -> [[u8]] {
   decreases at
 
-  if at <= 0 { return session_lines(offer, given, connections) }
-  lines_before(offer, given, sections, connections, at - 1)
+  if at <= 0 { return session_lines(origin, offer, given, connections) }
+  lines_before(origin, offer, given, sections, connections, at - 1)
     + section_lines(offer, given, sections, connections, at - 1)
 }
 
 pub spec fn session_lines(
+  origin: Origin,
   offer: sdp.Offer,
   given: Capabilities,
   connections: [Connection],
@@ -44,9 +48,9 @@ pub spec fn session_lines(
   [
     "v=0",
     "o=- "
-      + signed_decimal(given.session_id)
+      + signed_decimal(origin.session_id)
       + " "
-      + signed_decimal(given.session_version)
+      + signed_decimal(origin.version)
       + " IN IP4 0.0.0.0",
     "s=-",
   ]

@@ -10,6 +10,7 @@ import ./extensions
 import ./formats { AgreedFormat }
 import ./layout
 import ./negotiation { Agreement, Section, Stream }
+import ./origin { Origin }
 import ./sdp { Attribute, is_one_line }
 
 // Whether the text has just these lines, and no parser could take it to have others.

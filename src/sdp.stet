@@ -104,6 +104,7 @@ pub table Flaw   | message: Str {
   bad_bandwidth  | "a b=AS or b=TIAS line needs a whole number, for less than 2^63 bits a second"
   bad_timing     | "this isn't a list of times, or it comes before any t= line"
   bad_mid        | "a mid has to be one word that names one section"
+  fewer_sections | "it ends with fewer sections than the last offer had"
 }
 
 // Lines are counted from 1.

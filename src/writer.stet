@@ -6,25 +6,26 @@ import ./extensions { Extension }
 import ./formats { AgreedFormat }
 import ./layout
 import ./negotiation { Agreement, Stream }
+import ./origin { Origin }
 import ./sdp { Attribute }
 
 // This stands in where SDP needs an address, but nothing will be sent to it.
 const no_address = "IN IP4 0.0.0.0"
 
-pub fn write(offer: sdp.Offer, given: Capabilities, agreement: Agreement) -> Text {
+pub fn write(origin: Origin, offer: sdp.Offer, given: Capabilities, agreement: Agreement) -> Text {
   require agreement.sections.size == offer.sections.size
   proved require agreement.fits(given)
   claim result == layout.on_the_wire(
-    layout.answer_lines(offer, given, agreement.sections, agreement.connections)
+    layout.answer_lines(origin, offer, given, agreement.sections, agreement.connections)
   )
 
   var page = Page {}
-  page.session(offer, given, agreement.connections)
+  page.session(origin, offer, given, agreement.connections)
 
   own_lines = given.section_attributes.group_by(line => line.section)
   for at, section in agreement.sections {
     invariant page.lines
-      == layout.lines_before(offer, given, agreement.sections, agreement.connections, at)
+      == layout.lines_before(origin, offer, given, agreement.sections, agreement.connections, at)
 
     spec before = page.lines
     offered = offer.sections[at]
@@ -57,11 +58,17 @@ fn Page.line(edit self, line: Str) {
   @text.add("\r\n")
 }
 
-fn Page.session(edit self, offer: sdp.Offer, given: Capabilities, connections: [Connection]) {
-  claim @lines == old @lines + layout.session_lines(offer, given, connections)
+fn Page.session(
+  edit self,
+  origin: Origin,
+  offer: sdp.Offer,
+  given: Capabilities,
+  connections: [Connection],
+) {
+  claim @lines == old @lines + layout.session_lines(origin, offer, given, connections)
 
   @line("v=0")
-  @line("o=- {given.session_id} {given.session_version} {no_address}")
+  @line("o=- {origin.session_id} {origin.version} {no_address}")
   @line("s=-")
   if offer.timing.is_empty() { @line("t=0 0") }
 

@@ -49,9 +49,14 @@ proof fn groups_are_plain(connections: [Connection]) {
   if connections.last() is some(last) { groups_are_plain(connections[..connections.size - 1]) }
 }
 
-proof fn session_is_plain(offer: sdp.Offer, given: Capabilities, connections: [Connection]) {
+proof fn session_is_plain(
+  origin: Origin,
+  offer: sdp.Offer,
+  given: Capabilities,
+  connections: [Connection],
+) {
   require offer.is_safe_to_copy(), given.is_safe_to_copy(), negotiation.have_safe_mids(connections)
-  claim are_plain(layout.session_lines(offer, given, connections))
+  claim are_plain(layout.session_lines(origin, offer, given, connections))
 
   groups_are_plain(connections)
   attributes_are_plain(given.session_attributes)
@@ -231,6 +236,7 @@ proof fn own_lines_change_nothing(section: Section, lines: [[u8]], more: [[u8]])
 }
 
 proof fn sections_read_back(
+  origin: Origin,
   offer: sdp.Offer,
   given: Capabilities,
   agreement: Agreement,
@@ -239,37 +245,46 @@ proof fn sections_read_back(
   decreases count
   require can_be_written(offer, given, agreement), 0 <= count <= agreement.sections.size
 
-  spec lines = layout.lines_before(offer, given, agreement.sections, agreement.connections, count)
+  spec lines =
+    layout.lines_before(origin, offer, given, agreement.sections, agreement.connections, count)
   claim every line in lines { is_one_line(line) }
   claim blocks(lines).size == count + 1 and directions_in(blocks(lines)[0]).size == 0
   claim every at in 0..count { describes(blocks(lines)[at + 1], agreement.sections[at]) }
 
   if count == 0 {
-    session_is_plain(offer, given, agreement.connections)
+    session_is_plain(origin, offer, given, agreement.connections)
     blocks_grow([], lines)
     prove blocks(lines) == [lines]
   } else {
-    sections_read_back(offer, given, agreement, count - 1)
+    sections_read_back(origin, offer, given, agreement, count - 1)
     section_reads_back(offer, given, agreement, count - 1)
     block_is_added(
-      layout.lines_before(offer, given, agreement.sections, agreement.connections, count - 1),
+      layout.lines_before(
+        origin,
+        offer,
+        given,
+        agreement.sections,
+        agreement.connections,
+        count - 1,
+      ),
       layout.section_lines(offer, given, agreement.sections, agreement.connections, count - 1),
     )
   }
 }
 
 pub proof fn answer_reads_back(
+  origin: Origin,
   offer: sdp.Offer,
   given: Capabilities,
   agreement: Agreement,
   text: [u8],
 ) {
-  spec lines = layout.answer_lines(offer, given, agreement.sections, agreement.connections)
+  spec lines = layout.answer_lines(origin, offer, given, agreement.sections, agreement.connections)
 
   require can_be_written(offer, given, agreement), text == layout.on_the_wire(lines)
 
   claim has_lines(text, lines) and has_sections(text, agreement.sections)
 
-  sections_read_back(offer, given, agreement, agreement.sections.size)
+  sections_read_back(origin, offer, given, agreement, agreement.sections.size)
   lines_read_back(lines)
 }
