@@ -7,7 +7,7 @@ import ./src/capabilities { BadCapabilities, Capabilities }
 import ./src/connection { Connection }
 import ./src/formats { DropReason }
 import ./src/layout
-import ./src/negotiation { Refusal, Section }
+import ./src/negotiation { Past, Refusal, Section }
 import ./src/origin { Origin }
 import ./src/reader
 import ./src/sdp { BadOffer }
@@ -71,7 +71,8 @@ export fn negotiate(offer: [u8], given: Capabilities, last: Answer? = none) -> A
   server = capabilities.check(given) catch bad { fail Problem.bad_capabilities(bad) }
   offer_text = offer.utf8_lossy()
   parsed = sdp.parse(offer_text) catch bad { fail Problem.bad_offer(bad) }
-  if last is some(before) and parsed.sections.size < before.sections.size {
+  past = past_of(last)
+  if parsed.sections.size < past.sections.size {
     fail Problem.bad_offer(BadOffer { line_number: offer_text.lines().size, flaw: :fewer_sections })
   }
 
@@ -83,7 +84,7 @@ export fn negotiate(offer: [u8], given: Capabilities, last: Answer? = none) -> A
     }
   }
 
-  agreement = negotiation.settle(parsed, server)
+  agreement = negotiation.settle(parsed, server, past)
   var text = writer.write(origin, parsed, given, agreement)
   if last is some(before) and text != before.text {
     origin = origin.next() catch bad { fail Problem.bad_capabilities(bad) }
@@ -92,6 +93,11 @@ export fn negotiate(offer: [u8], given: Capabilities, last: Answer? = none) -> A
 
   proof reader.answer_reads_back(origin, parsed, given, agreement, text)
   Answer { text, sections: agreement.sections, connections: agreement.connections, origin }
+}
+
+fn past_of(last: Answer?) -> Past {
+  answer = last else return Past {}
+  Past { sections: answer.sections, connections: answer.connections }
 }
 
 // These three put a reason into words, for a log.

@@ -53,7 +53,11 @@ pub table DropReason | message: Str {
   wrong_original     | "it can't repair the format that it names"
   repair_unsupported | "the server doesn't repair that format in this way"
   looks_like_rtcp    | "its number could be taken for RTCP on the same port"
+  number_reused      | "its number has stood for another encoding in this stream"
 }
+
+// What a number has stood for in a stream.
+pub data UsedNumber { payload_type: PayloadType, encoding: Encoding }
 
 // A format that was left out, as the offer's m= line spells it.
 pub data DroppedFormat { format: Text, reason: DropReason }
@@ -185,7 +189,12 @@ spec fn is_among(word: Str, codecs: [Codec]) -> Bool {
 }
 
 // The agreed formats are in the offer's order, which is its order of preference.
-pub fn select(section: sdp.Section, local_formats: [LocalFormat], may_be_muxed: Bool) -> Selection {
+pub fn select(
+  section: sdp.Section,
+  local_formats: [LocalFormat],
+  may_be_muxed: Bool,
+  used: [UsedNumber] = [],
+) -> Selection {
   claim if may_be_muxed {
     every format in result.agreed { not looks_like_rtcp(format.payload_type) }
   }
@@ -247,7 +256,7 @@ pub fn select(section: sdp.Section, local_formats: [LocalFormat], may_be_muxed: 
       offered.any(each => each.payload_type == format.payload_type)
     }
 
-    agreed = agree(candidate, selection.agreed, lines, local_formats) catch reason {
+    agreed = agree(candidate, selection.agreed, lines, local_formats, used) catch reason {
       selection.dropped.push(DroppedFormat { format: "{candidate.payload_type}", reason })
       continue
     }
@@ -269,6 +278,7 @@ fn agree(
   earlier: [AgreedFormat],
   lines: FormatLines,
   local_formats: [LocalFormat],
+  used: [UsedNumber],
 ) -> AgreedFormat fails DropReason {
   claim if succeeds {
     has_originals_in(result, earlier) and is_local(result, earlier, local_formats)
@@ -290,6 +300,7 @@ fn agree(
     neither_names_any = offered.originals.is_empty() and listed.is_empty()
     if not (neither_names_any or local_originals.all(number => listed.has(number))) { continue }
     parameters = codec.answer_parameters(offered, local.codec) else continue
+    if reuses_number(offered, used) { fail :number_reused }
     return AgreedFormat {
       payload_type: offered.payload_type,
       local_payload_type: local.codec.payload_type,
@@ -307,6 +318,14 @@ fn agree(
 
   if local_originals.is_empty() { fail :parameters_differ }
   fail :repair_unsupported
+}
+
+// Packets that are under way would reach the wrong decoder (RFC 3264, section 8.3.2).
+fn reuses_number(offered: Codec, used: [UsedNumber]) -> Bool {
+  used.any(
+    number => number.payload_type == offered.payload_type
+      and not number.encoding.is_same_as(offered.encoding)
+  )
 }
 
 // Returns the server's numbers for a format's originals, which all have to be agreed already.

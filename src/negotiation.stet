@@ -5,7 +5,7 @@ import ./capabilities { Capabilities, Server }
 import ./connection { Connection, Credentials }
 import ./direction { Direction }
 import ./extensions { Extension }
-import ./formats { AgreedFormat, DroppedFormat, Selection }
+import ./formats { AgreedFormat, DroppedFormat, Selection, UsedNumber }
 import ./sdp { Attribute, says }
 import ./transports { Peer, Pool }
 
@@ -37,6 +37,15 @@ pub data Stream {
   max_bitrate: Int?,
   // All the attributes of the offer's section, for the likes of ssrc, msid and ptime.
   remote_attributes: List<Attribute>,
+  // The numbers that earlier answers agreed for it, and this one doesn't. They keep their meanings.
+  retired_numbers: List<UsedNumber>,
+}
+
+fn Stream.used_numbers(self) -> List<UsedNumber> {
+  @formats.map(format => UsedNumber {
+    payload_type: format.payload_type,
+    encoding: format.encoding,
+  }) + @retired_numbers
 }
 
 pub type Outcome = accepted(Stream) | refused(Refusal)
@@ -53,6 +62,16 @@ pub data Section {
 }
 
 pub data Agreement { sections: List<Section>, connections: List<Connection> }
+
+// What the last answer agreed. Before a call's first, that's nothing.
+pub data Past { sections: [Section] = [], connections: [Connection] = [] }
+
+// Returns the stream that runs on if a section with this position, kind and mid is accepted.
+pub fn Past.stream_for(self, position: Int, kind: Str, mid: Text?) -> read Stream? {
+  section = try @sections.get(position)
+  :accepted(stream) = section.outcome else return none
+  if section.kind.equals_no_case_ascii(kind) and section.mid == mid { stream } else { none }
+}
 
 // Whether each stream's connection exists, and has a transport.
 pub spec fn Agreement.fits(self, given: Capabilities) -> Bool {
@@ -254,7 +273,7 @@ spec fn is_shared(
     and every word in offered.formats { formats.is_accounted_for(word, agreed, dropped) }
 }
 
-pub fn settle(offer: sdp.Offer, server: Server) -> Agreement {
+pub fn settle(offer: sdp.Offer, server: Server, past: Past = Past {}) -> Agreement {
   claim result.fits(server.capabilities)
   claim if offer.is_safe_to_copy() { result.is_safe_to_copy() }
   claim are_reachable(result.connections, server.capabilities)
@@ -285,7 +304,11 @@ pub fn settle(offer: sdp.Offer, server: Server) -> Agreement {
 
   given = server.capabilities
   defaults = Defaults.of(offer)
-  reviews = offer.sections.map(offered => Review.of(offered, defaults, server))
+  reviews = List.filled_by(offer.sections.size, position => {
+    offered = offer.sections[position]
+    Review.of(offered, past.numbers_for(position, offered), defaults, server)
+  })
+
   credentials =
     offer.sections.map(offered => Credentials.of(offered.attributes, defaults.credentials))
   bundles = if given.multiplexing == :bundle {
@@ -323,6 +346,7 @@ pub fn settle(offer: sdp.Offer, server: Server) -> Agreement {
         Stream.of(
           offered,
           review.selection.agreed,
+          past.numbers_for(position, offered),
           index,
           network.connections[index],
           defaults,
@@ -345,9 +369,15 @@ pub fn settle(offer: sdp.Offer, server: Server) -> Agreement {
   Agreement { sections, connections: network.connections }
 }
 
+fn Past.numbers_for(self, position: Int, offered: sdp.Section) -> List<UsedNumber> {
+  stream = @stream_for(position, offered.kind, offered.mid) else return []
+  stream.used_numbers()
+}
+
 fn Stream.of(
   offered: sdp.Section,
   take agreed: List<AgreedFormat>,
+  used: [UsedNumber],
   index: Size,
   path: Connection,
   defaults: Defaults,
@@ -359,6 +389,8 @@ fn Stream.of(
   way = direction.answer(remote_direction(offered, defaults, path), local.direction)
   own_extensions = extensions.offered_in(offered.attributes)
   offered_extensions = own_extensions else defaults.extensions
+  retired_numbers =
+    used.filter(number => not agreed.any(format => format.payload_type == number.payload_type))
   Stream {
     connection: index,
     direction: way,
@@ -366,6 +398,7 @@ fn Stream.of(
     extensions: extensions.agree(offered_extensions, local.extensions, way),
     max_bitrate: offered.max_bitrate,
     remote_attributes: offered.attributes,
+    retired_numbers,
   }
 }
 
@@ -457,7 +490,12 @@ fn Network.connect(
 // What can be decided about a section without looking at the others.
 data Review { refusal: Refusal?, selection: Selection = Selection {} }
 
-fn Review.of(offered: sdp.Section, defaults: Defaults, server: Server) -> Review {
+fn Review.of(
+  offered: sdp.Section,
+  used: [UsedNumber],
+  defaults: Defaults,
+  server: Server,
+) -> Review {
   claim if result.refusal is none {
     server.media(offered.kind) is not none and (offered.port == 0 or offered.address is not none)
   }
@@ -493,8 +531,12 @@ fn Review.of(offered: sdp.Section, defaults: Defaults, server: Server) -> Review
     return Review { refusal: :needs_rtcp_mux }
   }
 
-  selection =
-    formats.select(offered, local.formats, may_be_muxed(offered, defaults, server.capabilities))
+  selection = formats.select(
+    offered,
+    local.formats,
+    may_be_muxed(offered, defaults, server.capabilities),
+    used,
+  )
   proof formats.local_formats_are_listed(
     selection.agreed,
     local.formats,
