@@ -134,9 +134,8 @@ pub fn Bundles.plan(
       }
 
       if unclaimed.swap_remove(mid) is some(position) {
-        // A bundle-only section has no port to lend, and only the carrier's keys are used.
         section = offer.sections[position]
-        can_carry = section.port != 0 and not credentials[position].lack_keys_for(section.protocol)
+        can_carry = credentials[position].can_carry(section)
         members.push(Member { position, mid, section, can_carry })
       }
     }

@@ -65,6 +65,7 @@ pub data Capabilities {
   multiplexing: Multiplexing = :separate,
   // Each bundle or lone section takes the first unused one that suits it: one of its IP family, or
   // any if either address is a name or both sides have ICE. Those left without one are refused.
+  // Before that, connections that continue from the last answer keep theirs, by address and port.
   transports: List<Transport>,
   // The role to take when the offer leaves the choice to the server.
   preferred_dtls_role: Role = :active,

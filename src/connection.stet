@@ -3,6 +3,7 @@
 import ./capabilities { Capabilities, Role, Transport }
 import ./reach
 import ./sdp { Attribute, says }
+import ./transports { Assignment }
 
 // A path for packets.
 pub data Connection {
@@ -24,6 +25,14 @@ pub data Connection {
   remote_attributes: List<Attribute>,
   // An index into the server's transports. It needn't be the connection's own index.
   transport: Size,
+  // That transport's address and port, by which a later answer knows it.
+  local_address: Text,
+  local_port: u16,
+  // The position of the section whose address is used.
+  section: Size,
+  // The connection that this one continues, as an index into the last answer's. If it's none, this
+  // one is new, even if a closed one had the same transport.
+  continues: Size?,
 }
 
 // The attributes that describe a connection, and not a stream.
@@ -140,6 +149,11 @@ pub fn Credentials.lack_keys_for(self, protocol: Str) -> Bool {
     and (not @has_crypto or protocol.upper_ascii().contains("TLS"))
 }
 
+// A bundle-only section has no port to lend, and only the carrier's keys are used.
+pub fn Credentials.can_carry(self, section: sdp.Section) -> Bool {
+  section.port != 0 and not @lack_keys_for(section.protocol)
+}
+
 // TCP/TLS/RTP/AVP is encrypted too, though not by SRTP (RFC 7850).
 pub fn is_secure(protocol: Str) -> Bool {
   name = protocol.upper_ascii()
@@ -152,21 +166,23 @@ fn has_value(lines: [Attribute], name: Str) -> Bool {
 
 pub fn to(
   carrier: sdp.Section,
+  position: Size,
   session_attributes: [Attribute],
   take bundled_mids: List<Text>,
   given: Capabilities,
-  transport: Size,
+  assignment: Assignment,
 ) -> Connection {
-  proved require transport < given.transports.size
+  proved require assignment.transport < given.transports.size
   proved require carrier.address is not none and carrier.port != 0
   proved require has_keys_for(carrier.attributes, carrier.protocol)
     or has_keys_for(session_attributes, carrier.protocol)
   claim leads_to(result, carrier, session_attributes, given)
-  claim result.bundled_mids == old bundled_mids and result.transport == transport
+  claim result.bundled_mids == old bundled_mids and result.transport == assignment.transport
 
   address = carrier.address else panic("a section without an address is refused")
   remote_attributes = remote_lines(carrier, session_attributes)
-  uses_ice = has_ice(remote_attributes) and we_have_ice(given.transports[transport], given)
+  transport = given.transports[assignment.transport]
+  uses_ice = has_ice(remote_attributes) and we_have_ice(transport, given)
 
   Connection {
     remote_address: address.host,
@@ -177,7 +193,11 @@ pub fn to(
     bundled_mids,
     dtls_role: dtls_role(carrier.protocol, remote_attributes, given.preferred_dtls_role),
     remote_attributes,
-    transport,
+    transport: assignment.transport,
+    local_address: transport.address,
+    local_port: transport.port,
+    section: position,
+    continues: assignment.continues,
   }
 }
 

@@ -3,11 +3,12 @@
 import ./bundle { Bundles }
 import ./capabilities { Capabilities, Server }
 import ./connection { Connection, Credentials }
+import ./continuity { Survivor }
 import ./direction { Direction }
 import ./extensions { Extension }
 import ./formats { AgreedFormat, DroppedFormat, Selection, UsedNumber }
 import ./sdp { Attribute, says }
-import ./transports { Peer, Pool }
+import ./transports { Assignment, Peer }
 
 // Why a section was refused.
 pub table Refusal      | message: Str {
@@ -317,7 +318,11 @@ pub fn settle(offer: sdp.Offer, server: Server, past: Past = Past {}) -> Agreeme
     Bundles.empty()
   }
 
-  var sections = List<Section>(), network = Network {}
+  peers = find_peers(offer, reviews, bundles, credentials)
+  survivors = past.survivors(offer, reviews, bundles, peers)
+  assignments = continuity.allocate(peers, survivors, past.connections, given)
+
+  var sections = List<Section>(), network = Network { assignments }
   for position, review in take reviews {
     invariant sections.size == position
     invariant if offer.is_safe_to_copy() { have_safe_mids(network.connections) }
@@ -367,6 +372,46 @@ pub fn settle(offer: sdp.Offer, server: Server, past: Past = Past {}) -> Agreeme
   }
 
   Agreement { sections, connections: network.connections }
+}
+
+// Returns the other end of each connection that the acceptable sections need, by its carrier.
+fn find_peers(
+  offer: sdp.Offer,
+  reviews: [Review],
+  bundles: Bundles,
+  credentials: [Credentials],
+) -> Map<Size, Peer> {
+  var peers = Map<Size, Peer>()
+  for position, review in reviews {
+    at = bundles.carrier_of(position)
+    carrier = offer.sections[at]
+    if review.refusal is none
+        and credentials[at].can_carry(carrier)
+        and carrier.address is some(address) {
+      peers[at] = Peer { family: address.family, has_ice: credentials[at].has_ice }
+    }
+  }
+
+  peers
+}
+
+fn Past.survivors(
+  self,
+  offer: sdp.Offer,
+  reviews: [Review],
+  bundles: Bundles,
+  peers: Map<Size, Peer>,
+) -> List<Survivor> {
+  var survivors = List<Survivor>()
+  for section, offered in offer.sections {
+    stream = @stream_for(section, offered.kind, offered.mid) else continue
+    carrier = bundles.carrier_of(section)
+    if reviews[section].refusal is none and peers.get(carrier) is some(peer) {
+      survivors.push(Survivor { section, last_connection: stream.connection, carrier, peer })
+    }
+  }
+
+  survivors
 }
 
 fn Past.numbers_for(self, position: Int, offered: sdp.Section) -> List<UsedNumber> {
@@ -439,9 +484,8 @@ fn Defaults.of(offer: sdp.Offer) -> Defaults {
 type Network {
   connections: List<Connection> = [],
   by_carrier: Map<Size, Size> = Map(),
-  pool: Pool = Pool.new(),
+  assignments: Map<Size, Assignment>,
 }
-  claim every path in @connections { @pool.taken.has(path.transport) }
   claim every _, index in @by_carrier { index < @connections.size }
 
 spec fn Network.leads_to_carriers(self, offer: sdp.Offer, given: Capabilities) -> Bool {
@@ -475,13 +519,11 @@ fn Network.connect(
   carrier = offer.sections[position]
   if carrier.port == 0 { fail :needs_bundle }
   if credentials.lack_keys_for(carrier.protocol) { fail :no_keys }
-  address = carrier.address else panic("a section without an address is refused")
-  peer = Peer { family: address.family, has_ice: credentials.has_ice }
-  transport = @pool.assign(peer, given) else fail Refusal.no_transport
+  assignment = @assignments.get(position) else fail Refusal.no_transport
 
   index = @connections.size
   @connections.push(
-    connection.to(carrier, offer.attributes, bundles.mids_of(position), given, transport)
+    connection.to(carrier, position, offer.attributes, bundles.mids_of(position), given, assignment)
   )
   @by_carrier[position] = index
   index

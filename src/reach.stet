@@ -49,6 +49,18 @@ pub fn Family.of(host: Str) -> Family {
   }
 }
 
+// What an address means, so that two spellings of it are equal.
+pub type Host = ipv4(u32) | ipv6(u64, u64) | other(Text)
+
+pub fn Host.of(address: Str) -> Host {
+  match Url.host_kind(address) else return :other(address) {
+    :name | :ends_in_number | :unicode => :other(address.lower_ascii())
+    :v4(number) => :ipv4(number)
+    :v6(0, low) if (low >> 32) == 0xffff => :ipv4(u32.wrap(low))
+    :v6(high, low) => :ipv6(high, low)
+  }
+}
+
 // Whether one host is an IPv4 address and the other an IPv6 one.
 pub spec fn are_of_two_families(one: Str, other: Str) -> Bool {
   (is_ipv4(one) and is_ipv6(other)) or (is_ipv6(one) and is_ipv4(other))

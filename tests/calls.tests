@@ -79,3 +79,8 @@ pub fn stream(answer: Answer, position: Int) -> Stream {
   :accepted(accepted) = answer.sections[position].outcome else panic("the section was refused")
   accepted
 }
+
+// Gives the index of the old connection that each one continues, or else "new".
+pub fn continued(answer: Answer) -> Text {
+  answer.connections.map(path => path.continues.map(index => "{index}") else "new").join(" ")
+}

@@ -1,0 +1,103 @@
+// Which connections continue, and on which transports.
+
+import /offer_answer { Answer }
+import /src/capabilities { Capabilities, Transport }
+import ./calls { after, audio, continued, first, no_audio, ports, server, transport, video }
+
+const pair = "{audio}|a=mid:0|{video}|a=mid:1"
+const trio = "{pair}|{audio}|a=mid:2"
+
+fn on_ports(numbers: [u16]) -> Capabilities { server(numbers.map(port => transport(port))) }
+
+fn transports(answer: Answer) -> List<Int> { answer.connections.map(path => path.transport) }
+
+test "the video keeps its port when the audio is turned off" {
+  two = after(first("{audio}|{video}"), "{no_audio}|{video}")
+  expect ports(two) == "0 5002" and continued(two) == "1" and two.origin.version == 2
+}
+
+test "a new stream can't take a running one's transport" {
+  two = after(first("{no_audio}|{video}"), "{audio}|{video}")
+  expect ports(two) == "5002 5000" and continued(two) == "new 0" and two.origin.version == 2
+
+  scarce = after(first("{no_audio}|{video}", on_ports([5000])), "{audio}|{video}", on_ports([5000]))
+  expect scarce.sections[0].outcome == :refused(:no_transport)
+  expect ports(scarce) == "0 5000" and scarce.origin.version == 1
+}
+
+test "a new connection may take a transport that was just freed" {
+  two = after(first("{audio}|{video}"), "{audio}|a=mid:x|{video}")
+  expect ports(two) == "5000 5002" and continued(two) == "new 1"
+}
+
+test "a bundle continues its carrier's connection, which stays with that stream in a split" {
+  two = after(first(pair), "a=group:BUNDLE 1 0|{pair}")
+  expect ports(two) == "5002 5002" and continued(two) == "1"
+
+  three = after(two, pair)
+  expect ports(three) == "5000 5002" and continued(three) == "new 0"
+}
+
+test "the earliest connection wins a bundle whose carrier is new" {
+  two = after(first(pair), "a=group:BUNDLE 2 1 0|{trio}")
+  expect ports(two) == "5000 5000 5000" and continued(two) == "0"
+}
+
+test "a connection that can't continue doesn't win" {
+  two = after(first(pair), "a=group:BUNDLE 1 0|{pair}", on_ports([5004, 5000]))
+  expect ports(two) == "5000 5000" and continued(two) == "0"
+}
+
+test "a connection whose carrier has ended follows its first stream that runs on" {
+  one = first("a=group:BUNDLE 0 2 1|{trio}")
+  two = after(one, trio.replace("{audio}|a=mid:0", "{no_audio}|a=mid:0"), on_ports([5002, 5000]))
+  expect ports(two) == "0 5000 5002" and continued(two) == "0 new"
+}
+
+test "a transport is known by its address and port" {
+  one = first("{audio}|{video}")
+  two = after(one, "{audio}|{video}", on_ports([5002, 5000]))
+  expect two.text == one.text and continued(two) == "0 1" and transports(two) == [1, 0]
+
+  three = after(two, "{audio}|{video}", on_ports([5002, 5004]))
+  expect ports(three) == "5004 5002" and continued(three) == "new 1" and three.origin.version == 2
+
+  elsewhere = server([transport(5000, "198.51.100.2"), transport(5002)])
+  expect continued(after(one, "{audio}|{video}", elsewhere)) == "new 1"
+}
+
+test "a transport's address may be spelled in another way" {
+  (before, now) = each(
+    ("2001:db8::1", "2001:DB8:0::1"),
+    ("media.example", "Media.Example"),
+    ("::ffff:198.51.100.1", "198.51.100.1"),
+  )
+  lines = "c=IN IP4 phone.example"
+  one = first("{audio}|{lines}", server([transport(5000, before)]))
+  two = after(one, "{audio}|{lines}", server([transport(5002), transport(5000, now)]))
+  expect continued(two) == "0" and two.text.contains(" {now}\r\n")
+}
+
+test "among equal transports, the old position comes first" {
+  one = first("{audio}|{video}", on_ports([5000, 5000]))
+  expect transports(after(one, "{no_audio}|{video}", on_ports([5000, 5000]))) == [1]
+  expect transports(after(one, "{audio}|{video}", on_ports([5002, 5000, 5000]))) == [2, 1]
+
+  // Only one is left, and they can't share it.
+  two = after(one, "{audio}|{video}", on_ports([5002, 5000]))
+  expect transports(two) == [0, 1] and continued(two) == "new 1"
+}
+
+test "a connection closes if its transport no longer suits, which with ICE it does" {
+  given = server([transport(5000), transport(5002, "2001:db8::1")])
+  moved = "{audio}|c=IN IP6 2001:db8::7"
+  two = after(first(audio, given), moved, given)
+  expect ports(two) == "5002" and continued(two) == "new"
+  expect continued(after(first(audio, given), "{moved}|a=ice-ufrag:x", given)) == "0"
+}
+
+test "an equal transport that suits is taken if the old one doesn't" {
+  given = server([Transport { ..transport(5000), attributes: [] }, transport(5000)])
+  two = after(first(audio, given), "{audio}|c=IN IP6 2001:db8::7|a=ice-ufrag:x", given)
+  expect continued(two) == "0" and transports(two) == [1]
+}
