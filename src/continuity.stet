@@ -19,6 +19,9 @@ data Candidate {
   had_carrier: Bool,
   // The transports that have its address and port, and suit the carrier.
   transports: [Size],
+  // The carriers of streams that it would follow first, but that its transport doesn't suit. It
+  // only continues if all those streams end, for lack of a transport.
+  waits_for: List<Size>,
 }
 
 // The transports at one address and port that suit one kind of peer.
@@ -32,7 +35,21 @@ pub fn allocate(
   given: Capabilities,
 ) -> Map<Size, Assignment> {
   listing = list_places(Set.of(survivors.map(survivor => survivor.peer)), given)
-  hand_out(find_candidates(survivors, last, listing), peers, given)
+  var candidates = find_candidates(survivors, last, listing)
+
+  // Which streams end depends on which connections continue, and the other way around. So this
+  // supposes that none does, and tries again whenever that kept a connection from continuing.
+  loop {
+    assignments = hand_out(candidates.filter(each => each.waits_for.is_empty()), peers, given)
+    if not candidates.any(candidate => candidate.waits_in_vain(assignments)) { return assignments }
+    for edit candidate in candidates {
+      if candidate.waits_in_vain(assignments) { candidate.waits_for.clear() }
+    }
+  }
+}
+
+fn Candidate.waits_in_vain(self, assignments: Map<Size, Assignment>) -> Bool {
+  not @waits_for.is_empty() and not @waits_for.any(carrier => assignments.has(carrier))
 }
 
 fn list_places(peers: Set<Peer>, given: Capabilities) -> Map<Place, List<Size>> {
@@ -73,15 +90,25 @@ fn candidate_for(
 ) -> Candidate? {
   from listing
 
-  followed = try streams.min_by(stream => stream.section != path.section)
-  place = Place { host: Host.of(path.local_address), port: path.local_port, peer: followed.peer }
-  Candidate {
-    last_connection: index,
-    last_transport: path.transport,
-    carrier: followed.carrier,
-    had_carrier: streams.any(stream => stream.section == followed.carrier),
-    transports: try listing.get(place),
+  host = Host.of(path.local_address)
+  var waits_for = List<Size>()
+  for stream in streams.sorted_by(each => each.section != path.section) {
+    suitable = listing.get(Place { host, port: path.local_port, peer: stream.peer }) else {
+      waits_for.push(stream.carrier)
+      continue
+    }
+
+    return Candidate {
+      last_connection: index,
+      last_transport: path.transport,
+      carrier: stream.carrier,
+      had_carrier: streams.any(each => each.section == stream.carrier),
+      transports: suitable,
+      waits_for,
+    }
   }
+
+  none
 }
 
 fn hand_out(
