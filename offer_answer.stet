@@ -33,6 +33,7 @@ pub type Problem = bad_offer(BadOffer) | bad_capabilities(BadCapabilities)
 export fn negotiate(offer: [u8], given: Capabilities, last: Answer? = none) -> Answer
     fails Problem {
   spec offered = sdp.parse(offer.utf8_lossy())
+  spec earlier = past_of(last)
 
   claim if succeeds { negotiation.mirrors(result.sections, offered) }
   claim if succeeds { negotiation.are_reachable(result.connections, given) }
@@ -47,7 +48,9 @@ export fn negotiate(offer: [u8], given: Capabilities, last: Answer? = none) -> A
           given,
         )
         and negotiation.is_for_one_host(section, offered.sections[at])
-        and negotiation.is_connected_as_offered(section, offered, at, result.connections, given)
+        and negotiation.is_connected_as_offered(
+          section, offered, at, result.connections, given, earlier,
+        )
         and negotiation.is_muxed_if_needed(section, offered.sections[at], result.connections)
         and negotiation.has_keys_if_secure(section, result.connections)
         and negotiation.is_distinct_from_rtcp(section, result.connections)

@@ -67,7 +67,8 @@ pub data Capabilities {
   // any if either address is a name or both sides have ICE. Those left without one are refused.
   // Before that, connections that continue from the last answer keep theirs, by address and port.
   transports: List<Transport>,
-  // The role to take when the offer leaves the choice to the server.
+  // The role to take when the offer leaves the choice to the server, unless the connection
+  // continues and already has one.
   preferred_dtls_role: Role = :active,
   // Lines for the top of the answer, such as ice-lite.
   session_attributes: List<Attribute> = [],

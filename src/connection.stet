@@ -47,6 +47,7 @@ pub spec fn leads_to(
   carrier: sdp.Section,
   session: [Attribute],
   given: Capabilities,
+  last: [Connection],
 ) -> Bool {
   opaque
 
@@ -67,7 +68,7 @@ pub spec fn leads_to(
     and path.uses_ice == (they_have_ice and server_has_ice)
     and path.is_on_hold == (sdp.names_nobody(address.host) and not path.uses_ice)
     and path.is_rtcp_muxed == (given.multiplexing != :separate and they_can_mux)
-    and is_right_role(path.dtls_role, carrier, session, given.preferred_dtls_role)
+    and is_right_role(path.dtls_role, carrier, session, role_if_free(path, given, last))
     and has_keys_for(path.remote_attributes, carrier.protocol)
     and every line in path.remote_attributes { carrier.attributes.has(line) or session.has(line) }
 }
@@ -95,6 +96,15 @@ spec fn is_right_role(
     role == :active
   } else {
     role == preferred
+  }
+}
+
+// The role that a connection has if the offer leaves the choice to the server.
+spec fn role_if_free(path: Connection, given: Capabilities, last: [Connection]) -> Role {
+  if path.continues is some(index) and index < last.size and last[index].dtls_role is some(role) {
+    role
+  } else {
+    given.preferred_dtls_role
   }
 }
 
@@ -171,18 +181,20 @@ pub fn to(
   take bundled_mids: List<Text>,
   given: Capabilities,
   assignment: Assignment,
+  last: [Connection],
 ) -> Connection {
   proved require assignment.transport < given.transports.size
   proved require carrier.address is not none and carrier.port != 0
   proved require has_keys_for(carrier.attributes, carrier.protocol)
     or has_keys_for(session_attributes, carrier.protocol)
-  claim leads_to(result, carrier, session_attributes, given)
+  claim leads_to(result, carrier, session_attributes, given, last)
   claim result.bundled_mids == old bundled_mids and result.transport == assignment.transport
 
   address = carrier.address else panic("a section without an address is refused")
   remote_attributes = remote_lines(carrier, session_attributes)
   transport = given.transports[assignment.transport]
   uses_ice = has_ice(remote_attributes) and we_have_ice(transport, given)
+  last_role = if assignment.continues is some(index) { last.get(index)?.dtls_role } else { none }
 
   Connection {
     remote_address: address.host,
@@ -191,7 +203,11 @@ pub fn to(
     is_on_hold: means_hold(address, uses_ice),
     is_rtcp_muxed: given.multiplexing != :separate and carrier.asks_for_mux(),
     bundled_mids,
-    dtls_role: dtls_role(carrier.protocol, remote_attributes, given.preferred_dtls_role),
+    dtls_role: dtls_role(
+      carrier.protocol,
+      remote_attributes,
+      last_role else given.preferred_dtls_role,
+    ),
     remote_attributes,
     transport: assignment.transport,
     local_address: transport.address,

@@ -191,13 +191,14 @@ pub spec fn is_connected_as_offered(
   position: Int,
   connections: [Connection],
   given: Capabilities,
+  past: Past,
 ) -> Bool {
   if section.outcome is :accepted(stream) {
     offer.sections.get(position) is some(offered)
       and connections.get(stream.connection) is some(path)
       and any at, carrier in offer.sections {
         (at == position or bundle.are_bundled(offer, offered, carrier))
-          and connection.leads_to(path, carrier, offer.attributes, given)
+          and connection.leads_to(path, carrier, offer.attributes, given, past.connections)
       }
   }
 }
@@ -289,7 +290,7 @@ pub fn settle(offer: sdp.Offer, server: Server, past: Past = Past {}) -> Agreeme
   }
 
   claim every at, section in result.sections {
-    is_connected_as_offered(section, offer, at, result.connections, server.capabilities)
+    is_connected_as_offered(section, offer, at, result.connections, server.capabilities, past)
   }
 
   claim every at, section in result.sections {
@@ -333,7 +334,8 @@ pub fn settle(offer: sdp.Offer, server: Server, past: Past = Past {}) -> Agreeme
     }
 
     invariant every section in sections { is_distinct_from_rtcp(section, network.connections) }
-    invariant network.leads_to_carriers(offer, given) and are_reachable(network.connections, given)
+    invariant network.leads_to_carriers(offer, given, past)
+      and are_reachable(network.connections, given)
     invariant every at, section in sections {
       if section.outcome is :accepted(stream) {
         network.by_carrier.get(bundles.carrier_of(at)) == stream.connection
@@ -344,7 +346,7 @@ pub fn settle(offer: sdp.Offer, server: Server, past: Past = Past {}) -> Agreeme
     outcome: Outcome = {
       if review.refusal is some(reason) { fail reason }
       carrier = bundles.carrier_of(position)
-      index = network.connect(carrier, credentials[carrier], offer, bundles, given)
+      index = network.connect(carrier, credentials[carrier], offer, bundles, given, past)
       proof bundle.member_is_named(defaults.bundled_mids, offer, offered, offer.sections[carrier])
       prove if network.connections[index].is_rtcp_muxed { may_be_muxed(offered, defaults, given) }
       :accepted(
@@ -488,7 +490,7 @@ type Network {
 }
   claim every _, index in @by_carrier { index < @connections.size }
 
-spec fn Network.leads_to_carriers(self, offer: sdp.Offer, given: Capabilities) -> Bool {
+spec fn Network.leads_to_carriers(self, offer: sdp.Offer, given: Capabilities, past: Past) -> Bool {
   every position, index in @by_carrier {
     position < offer.sections.size
       and index < @connections.size
@@ -497,6 +499,7 @@ spec fn Network.leads_to_carriers(self, offer: sdp.Offer, given: Capabilities) -
         offer.sections[position],
         offer.attributes,
         given,
+        past.connections,
       )
   }
 }
@@ -509,6 +512,7 @@ fn Network.connect(
   offer: sdp.Offer,
   bundles: Bundles,
   given: Capabilities,
+  past: Past,
 ) -> Size fails Refusal {
   proved require position < offer.sections.size
   proved require offer.sections[position].port == 0 or offer.sections[position].address is not none
@@ -523,7 +527,15 @@ fn Network.connect(
 
   index = @connections.size
   @connections.push(
-    connection.to(carrier, position, offer.attributes, bundles.mids_of(position), given, assignment)
+    connection.to(
+      carrier,
+      position,
+      offer.attributes,
+      bundles.mids_of(position),
+      given,
+      assignment,
+      past.connections,
+    )
   )
   @by_carrier[position] = index
   index

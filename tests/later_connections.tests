@@ -1,7 +1,7 @@
 // Which connections continue, and on which transports.
 
 import /offer_answer { Answer }
-import /src/capabilities { Capabilities, Transport }
+import /src/capabilities { Capabilities, Role, Transport }
 import ./calls { after, audio, continued, first, no_audio, ports, server, transport, video }
 
 const pair = "{audio}|a=mid:0|{video}|a=mid:1"
@@ -132,4 +132,36 @@ test "a connection that continues may end the stream that another one followed" 
   // If a new stream is ahead of 1, that ends. So 3 keeps 5000, which ends 2, and so 4 keeps 5002.
   two = after(one, "{mids[0]}|{in_ipv6}|{rest}", given)
   expect ports(two) == "0 0 0 5000 5002" and continued(two) == "0 1"
+}
+
+fn secure(setup: Str) -> Text {
+  "m=audio 9 UDP/TLS/RTP/SAVPF 0|a=fingerprint:x|a=setup:{setup}"
+}
+
+fn role(answer: Answer) -> Role? { answer.connections[0].dtls_role }
+
+test "actpass leaves a continued connection its role, whatever the server prefers" {
+  given = Capabilities { ..server(), preferred_dtls_role: each(Role.all) }
+  one = first(secure(each("active", "passive", "actpass")))
+  two = after(one, secure("ACTPASS"), given)
+  expect two.text == one.text and role(after(two, secure("actpass"), given)) == role(one)
+}
+
+test "an offer that picks a role still gets the other" {
+  expect role(after(first(secure("active")), secure("passive"))) == :active
+  expect role(after(first(secure("passive")), secure("active"))) == :passive
+}
+
+test "the server's preference decides on a new connection, or one that had no role" {
+  given = Capabilities { ..server(), preferred_dtls_role: each(Role.all) }
+  one = first(secure(each("active", "passive")))
+  expect role(after(one, "{secure("actpass")}|a=mid:x", given)) == given.preferred_dtls_role
+  expect role(after(after(one, audio), secure("actpass"), given)) == given.preferred_dtls_role
+}
+
+test "a bundle has the role of the connection that won it" {
+  one = first("{secure("passive")}|a=mid:0|{secure("active")}|a=mid:1")
+  both = "{secure("actpass")}|a=mid:0|{secure("actpass")}|a=mid:1"
+  expect role(after(one, "a=group:BUNDLE 0 1|{both}")) == :active
+  expect role(after(one, "a=group:BUNDLE 1 0|{both}")) == :passive
 }
