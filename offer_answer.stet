@@ -4,6 +4,7 @@
 must not panic
 
 import ./src/capabilities { BadCapabilities, Capabilities }
+import ./src/changes { Changes }
 import ./src/connection { Connection }
 import ./src/formats { DropReason }
 import ./src/layout
@@ -21,6 +22,7 @@ pub data Answer {
   connections: List<Connection>,
   // The numbers on its o= line.
   origin: Origin,
+  changes: Changes,
 }
 
 // Why there's no answer.
@@ -95,7 +97,14 @@ export fn negotiate(offer: [u8], given: Capabilities, last: Answer? = none) -> A
   }
 
   proof reader.answer_reads_back(origin, parsed, given, agreement, text)
-  Answer { text, sections: agreement.sections, connections: agreement.connections, origin }
+  changed = changes.between(past, agreement)
+  Answer {
+    text,
+    sections: agreement.sections,
+    connections: agreement.connections,
+    origin,
+    changes: changed,
+  }
 }
 
 fn past_of(last: Answer?) -> Past {

@@ -84,3 +84,23 @@ pub fn stream(answer: Answer, position: Int) -> Stream {
 pub fn continued(answer: Answer) -> Text {
   answer.connections.map(path => path.continues.map(index => "{index}") else "new").join(" ")
 }
+
+// Puts an answer's changes into words, apart from what's the same as before.
+pub fn changes(answer: Answer) -> Text {
+  all = answer.changes
+  var said = all.ended_streams.map(at => "{at} ended") + all.new_streams.map(at => "{at} new")
+  for each in all.running_streams {
+    if each.direction_changed { said.push("{each.section} direction") }
+    if each.formats_changed { said.push("{each.section} formats") }
+    if each.connection_changed { said.push("{each.section} connection") }
+  }
+
+  said.append(all.closed_connections.map(index => "closed {index}"))
+  for each in all.continued_connections {
+    if each.remote_changed { said.push("remote {each.connection}") }
+    if each.ice_restarts { said.push("ice {each.connection}") }
+    if each.needs_new_keys { said.push("keys {each.connection}") }
+  }
+
+  said.join(", ")
+}

@@ -1,0 +1,107 @@
+// What a result says has changed. In `changes`, a stream's position comes before the word, and a
+// connection's index after it.
+
+import /src/capabilities { Capabilities, Transport }
+import ./calls { after, audio, changes, first, no_audio, server, transport, video }
+
+fn changed(before: Str, now: Str) -> Text { changes(after(first(before), now)) }
+
+test "in a first answer, everything that's accepted is new" {
+  one = first("{audio}|{no_audio}|{video}")
+  expect changes(one) == "0 new, 2 new" and one.connections.all(path => path.continues is none)
+  expect one.changes.running_streams.is_empty() and one.changes.continued_connections.is_empty()
+}
+
+test "what runs on and continues is listed, even if nothing about it changed" {
+  two = after(first("{no_audio}|{video}"), "{audio}|{video}")
+  expect changes(two) == "0 new"
+  expect two.changes.running_streams.map(each => each.section) == [1]
+  expect two.changes.continued_connections.map(each => each.connection) == [1]
+}
+
+test "another kind or mid in a position ends its stream and begins one" {
+  expect changed(audio, each(video, "{audio}|a=mid:x")) == "0 ended, 0 new, closed 0"
+  expect changed("{audio}|a=mid:x", each(audio, "{audio}|a=mid:X")) == "0 ended, 0 new, closed 0"
+  expect changed(no_audio, no_audio) == ""
+}
+
+test "formats change with their order, or with anything that's returned about them" {
+  both = "m=audio 4000 RTP/AVP 0 101|a=rtpmap:101 telephone-event/8000"
+  expect changed(both, both.replace("0 101", "101 0")) == "0 formats"
+  expect changed(both, "{both}|a=fmtp:101 0-16") == "0 formats"
+  expect changed(video, "{video}|a=rtcp-fb:96 nack") == "0 formats"
+  expect changed(both, both.replace("0 101", "0 8 101")) == ""
+
+  var given = server()
+  given.audio.formats[1].payload_type = 70
+  expect changes(after(first(audio), audio, given)) == "0 formats"
+}
+
+test "a direction changes if the server's does" {
+  var given = server()
+  given.audio.direction = :recvonly
+  expect changes(after(first(audio), audio, given)) == "0 direction"
+  expect changes(after(first(audio, given), "{audio}|a=sendonly", given)) == ""
+}
+
+test "a remote address is compared by what it means" {
+  given = server([transport(5000, "media.example")])
+  (before, now, expected) = each(
+    ("192.0.2.1", "192.0.2.2", "remote 0"),
+    ("192.0.2.1", "0.0.0.0", "0 direction, remote 0"),
+    ("192.0.2.1", "::ffff:192.0.2.1", ""),
+    ("2001:db8::7", "2001:DB8:0::7", ""),
+    ("2001:db8::7", "2001:db9::7", "remote 0"),
+    ("fe80::7%1", "fe80::7%2", "remote 0"),
+    ("phone.example", "Phone.Example", ""),
+  )
+  one = first("{audio}|c=IN IP6 {before}", given)
+  expect changes(after(one, "{audio}|c=IN IP6 {now}", given)) == expected
+}
+
+// The lines are attributes of a secure section that also has the session's fingerprint.
+fn with_lines(before: Str, now: Str) -> Text {
+  secure = "a=fingerprint:sha-1 AB|m=audio 9 UDP/TLS/RTP/SAVPF 0"
+  changed("{secure}|{before}", "{secure}|{now}")
+}
+
+test with_lines {
+  "", "a=ice-ufrag:u"                                      => "ice 0"
+  "a=ice-ufrag:u", ""                                      => ""
+  "a=ice-ufrag:u", "a=ice-ufrag:U"                         => "ice 0"
+  "a=ice-ufrag:u|a=ice-pwd:p", "a=ice-ufrag:u|a=ice-pwd:q" => "ice 0"
+  "a=ice-ufrag:u", "a=ice-ufrag:u|a=candidate:1"           => ""
+  "a=ice-pwd:p", "a=ice-pwd:q"                             => ""
+  "a=setup:active", "a=setup:passive"                      => "keys 0"
+  "a=setup:active", "a=setup:actpass"                      => ""
+  "", "a=fingerprint:SHA-1 ab"                             => ""
+  "", "a=fingerprint"                                      => ""
+  "", "a=fingerprint:sha-1 AC"                             => "keys 0"
+  "a=fingerprint:a|a=fingerprint:B", "a=fingerprint:b|a=fingerprint:A" => ""
+  "a=fingerprint:a|a=fingerprint:b", "a=fingerprint:a"     => "keys 0"
+  "a=fingerprint:a", "a=fingerprint:a|a=fingerprint:a"     => ""
+  "", "a=tls-id:t"                                         => "keys 0"
+  "a=tls-id:t", "a=tls-id:T"                               => "keys 0"
+  "a=tls-id:t", "a=crypto:t"                               => "keys 0"
+  "a=crypto:1 k|a=crypto:2 l", "a=crypto:2 l|a=crypto:1 k" => ""
+  "a=crypto:1 k", "a=crypto:1 K"                           => "keys 0"
+}
+
+test "ICE restarts when the server begins to use it, and only while it does" {
+  without = server([Transport { ..transport(5000), attributes: [] }])
+  one = first("{audio}|a=ice-ufrag:u", without)
+  expect changes(after(one, "{audio}|a=ice-ufrag:u")) == "ice 0"
+  expect changes(after(one, "{audio}|a=ice-ufrag:v", without)) == ""
+}
+
+test "an ICE restart is answered with fresh lines by negotiating again from the same result" {
+  one = first("{audio}|a=ice-ufrag:u")
+  trial = after(one, "{audio}|a=ice-ufrag:v")
+  expect changes(trial) == "ice 0"
+
+  var given = server()
+  given.transports[trial.connections[0].transport].attributes[0].value = "fresh"
+  two = after(one, "{audio}|a=ice-ufrag:v", given)
+  expect two.changes == trial.changes and two.origin.version == 2
+  expect two.text.contains("\r\na=ice-ufrag:fresh\r\n")
+}
