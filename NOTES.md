@@ -3,7 +3,7 @@
 ## Open questions
 - **Should more changes be reported?** A stream runs on even if its protocol changes, say from `RTP/SAVP` to `RTP/AVP`, and a connection continues even if its rtcp-mux does. Neither is reported, and nor are header extensions or the bitrate, so the server has to apply those from each result.
 - **Should a hold keep its transport, whatever its family?** `0.0.0.0` is IPv4, so an IPv6 phone that holds with it loses its IPv6 transport, and its stream ends if the server has no other.
-- **Is one address and port, listed twice, one transport?** Each entry is given to a connection of its own, as in a first answer. If two old connections were on equal entries and just one is left, only one continues, since rule 8 comes before rule 9.
+- **Is one address and port, listed twice, one transport?** Each entry is given to a connection of its own, as in a first answer. If two old connections were on equal entries and just one is left, one of them is closed, since rule 8 comes before rule 9.
 
 ## Rules that must always hold
 These hold for later answers as well as first ones.
@@ -69,7 +69,7 @@ Later offers
 - An old connection follows the stream whose address it used or, if that ended, its first by position that runs on. It *continues*, on the same transport, if that's still listed and suits the connection which the stream now has. Every other old connection is *closed*.
 - If several could continue as one bundle, the winner is the one whose stream runs on in the section whose address is now used, or else the earliest in the last answer.
 - New connections choose afterwards, from the transports that are left, including those just freed.
-- A stream that's left without a transport has ended too, so its old connection goes on to its next stream. It stays with that one even if this frees a transport for the first.
+- A stream that its old transport doesn't suit, and that gets no other, has ended too, so its old connection follows its next stream. It stays with that one even if this frees a transport for the first.
 - A transport is known by its address and port, wherever it's now listed. Among equal ones, its old position comes first, and then the first unused one that suits.
 - Two addresses are the same if they mean the same, whether they're the server's or the other side's: names in any case, and IP addresses in any spelling. One with a zone, or a hold that's no proper address, goes by its spelling.
 - On a continued connection that had a DTLS role, `actpass` leaves the server that role, whatever it prefers.

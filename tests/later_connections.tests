@@ -165,3 +165,10 @@ test "a bundle has the role of the connection that won it" {
   expect role(after(one, "a=group:BUNDLE 0 1|{both}")) == :active
   expect role(after(one, "a=group:BUNDLE 1 0|{both}")) == :passive
 }
+
+test "a connection stays with its next stream, even if that frees a transport for the first" {
+  one = first("a=group:BUNDLE 1 0|{pair}")
+  given = server([transport(5002, "media.example"), transport(5000)])
+  two = after(one, "{pair}|{in_ipv6}", given)
+  expect ports(two) == "5000 5002" and continued(two) == "0 new"
+}
