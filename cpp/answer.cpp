@@ -1,6 +1,9 @@
 // Reads an offer from standard input, and writes the answer to standard output. What was agreed and
-// what was refused go to standard error.
+// what was refused go to standard error. Given files instead, it answers each as the next offer of
+// one call, and also says what each answer changes.
+#include <fstream>
 #include <iostream>
+#include <optional>
 #include <sstream>
 
 #include "demo_server.hpp"
@@ -46,20 +49,81 @@ std::string report(const sdp::Answer &answer) {
   return out.str();
 }
 
-}  // namespace
+std::string report_changes(const sdp::Answer &answer, const sdp::Answer *last) {
+  std::ostringstream out;
+  const sdp_Changes &changes = answer->changes;
+  for (int64_t at : sdp::items(changes.ended_streams)) out << "stream " << at << " has ended\n";
+  for (int64_t at : sdp::items(changes.new_streams)) out << "stream " << at << " is new\n";
+  for (const sdp_RunningStream &stream : sdp::items(changes.running_streams)) {
+    out << "stream " << stream.section << " runs on";
+    if (stream.direction_changed) out << ", in another direction";
+    if (stream.formats_changed) out << ", with other formats";
+    if (stream.connection_changed) out << ", on another connection";
+    out << "\n";
+  }
 
-int main() {
-  std::ios::sync_with_stdio(false);
+  for (int64_t index : sdp::items(changes.closed_connections)) {
+    out << "the connection on " << sdp::items((*last)->connections)[index].local_port
+        << " is closed\n";
+  }
+  for (const sdp_Connection &connection : sdp::items(answer->connections)) {
+    if (connection.continues.is_some) continue;
+    out << "the connection on " << connection.local_port << " is new\n";
+  }
+  for (const sdp_ContinuedConnection &continued : sdp::items(changes.continued_connections)) {
+    out << "the connection on " << sdp::items(answer->connections)[continued.connection].local_port
+        << " continues";
+    if (continued.remote_changed) out << ", to another address or port";
+    if (continued.ice_restarts) out << ", with an ICE restart";
+    if (continued.needs_new_keys) out << ", with new keys";
+    out << "\n";
+  }
+  return out.str();
+}
+
+std::optional<sdp::Answer> respond(std::istream &in, const sdp::Answer *last) {
   std::ostringstream offer;
-  offer << std::cin.rdbuf();
+  offer << in.rdbuf();
 
   try {
-    sdp::Answer answer = sdp::negotiate(offer.str(), demo_server());
+    sdp::Answer answer = sdp::negotiate(offer.str(), demo_server(), last);
     std::cout << sdp::view(answer->text) << std::flush;
     std::cerr << report(answer);
-    return std::cout ? 0 : 1;
+    return answer;
   } catch (const std::exception &error) {
     std::cerr << "no answer: " << error.what() << "\n";
-    return 1;
+    return std::nullopt;
   }
+}
+
+// Returns whether every offer got an answer. One that doesn't leaves the call as it was.
+bool answer_call(std::span<char *> paths) {
+  std::optional<sdp::Answer> sent;
+  bool answered_all = true;
+  for (const char *path : paths) {
+    std::ifstream file(path, std::ios::binary);
+    if (!file) {
+      std::cerr << "can't read " << path << "\n";
+      return false;
+    }
+
+    std::cerr << "== " << path << "\n";
+    const sdp::Answer *last = sent ? &*sent : nullptr;
+    if (std::optional<sdp::Answer> answer = respond(file, last)) {
+      std::cerr << report_changes(*answer, last);
+      sent = std::move(answer);
+    } else {
+      answered_all = false;
+    }
+  }
+  return answered_all;
+}
+
+}  // namespace
+
+int main(int argc, char **argv) {
+  std::ios::sync_with_stdio(false);
+  const bool answered =
+      argc > 1 ? answer_call({argv + 1, argv + argc}) : respond(std::cin, nullptr).has_value();
+  return answered && std::cout ? 0 : 1;
 }

@@ -1,12 +1,22 @@
-"""Runs the built demo on a browser's offer, and on huge offers that are shaped to be slow."""
+"""Runs the built demo on a browser's offer, on a call, and on huge offers that are shaped to be slow."""
 
+import pathlib
 import subprocess
+import tempfile
 import time
 
 
 def answer(offer):
     # Linear work on these offers takes a second or less, and quadratic work a minute or more.
     return subprocess.run(["dist/answer"], input=offer, capture_output=True, timeout=30)
+
+
+def answer_call(*offers):
+    with tempfile.TemporaryDirectory() as folder:
+        paths = [pathlib.Path(folder, f"{number}.sdp") for number in range(len(offers))]
+        for path, offer in zip(paths, offers):
+            path.write_bytes(offer)
+        return subprocess.run(["dist/answer", *paths], capture_output=True, timeout=60)
 
 
 with open("tests/browser_offer.sdp", "rb") as file:
@@ -20,6 +30,30 @@ assert b"99 is left out, since the format that it repairs isn't in the answer\n"
 run = answer(b"v=0\r\nm=audio\r\n")
 assert (run.returncode, run.stdout) == (1, b"")
 assert run.stderr.startswith(b"no answer: line 2 of the offer: ")
+
+start = b"v=0\nc=IN IP4 192.0.2.1\n"
+video = b"m=video 4002 RTP/AVP 96\na=rtpmap:96 VP8/90000\n"
+run = answer_call(
+    start + b"m=audio 4000 RTP/AVP 0\n" + video,
+    start + b"m=audio 4000 RTP/AVP 0\n",
+    start + b"m=audio 0 RTP/AVP 0\n" + video.replace(b"4002", b"4012") + b"a=sendonly\n",
+)
+assert run.returncode == 1
+assert [line for line in run.stdout.splitlines() if line.startswith((b"o=", b"m="))] == [
+    b"o=- 4242 1 IN IP4 0.0.0.0", b"m=audio 5000 RTP/AVP 0", b"m=video 5002 RTP/AVP 96",
+    b"o=- 4242 2 IN IP4 0.0.0.0", b"m=audio 0 RTP/AVP 0", b"m=video 5002 RTP/AVP 96",
+]
+assert [line for line in run.stderr.splitlines() if line.startswith((b"stream", b"the", b"no"))] == [
+    b"stream 0 is new",
+    b"stream 1 is new",
+    b"the connection on 5000 is new",
+    b"the connection on 5002 is new",
+    b"no answer: line 3 of the offer: it ends with fewer sections than the last offer had",
+    b"stream 0 has ended",
+    b"stream 1 runs on, in another direction",
+    b"the connection on 5000 is closed",
+    b"the connection on 5002 continues, to another address or port",
+]
 
 N = 200_000
 
