@@ -96,3 +96,31 @@ for name, (lines, two_way) in huge_offers.items():
     assert run.returncode == 0, name
     assert run.stdout.count(b"\nm=") == offer.count(b"\nm="), name
     assert run.stdout.count(b"\na=sendrecv\r") == two_way, name
+
+    # The same offer again changes nothing.
+    start = time.monotonic()
+    twice = answer_call(offer, offer)
+    print(f"  twice in {time.monotonic() - start:.2f} s")
+    assert twice.returncode == 0 and twice.stdout == run.stdout * 2, name
+    assert b" runs on," not in twice.stderr and b" continues," not in twice.stderr, name
+
+keys = [f"a=fingerprint:{i}\na=ice-pwd:{i}\n" for i in range(N)]
+in_ipv6 = members.replace(audio, audio + "c=IN IP6 2001:db8::7\n", N - 1)
+renumbered = vp8.replace("VP8/90000", "H264/90000") + repeat(
+    "a=fmtp:{} packetization-mode=1;profile-level-id=42e01f\n", 128)
+
+# Each has a line that the later answer's report should have.
+huge_calls = {
+    "a split": (bundle + members, members, "stream 1 runs on, on another connection"),
+    "a merge": (members, bundle + members, "the connection on 5002 is closed"),
+    "all but the last stream end": (bundle + members, in_ipv6, f"stream {N - 1} runs on"),
+    "keys in another order": (
+        "".join(keys) + secure, "".join(reversed(keys)) + secure, "the connection on 5000 continues"),
+    "every number reused": (vp8 * 2000, renumbered * 2000, "stream 0 has ended"),
+}
+
+for name, (first, later, line) in huge_calls.items():
+    start = time.monotonic()
+    run = answer_call(*(("v=0" + real_address + lines).encode() for lines in (first, later)))
+    print(f"{name}: {len(later) / 1e6:.1f} MB in {time.monotonic() - start:.2f} s")
+    assert run.returncode == 0 and line.encode() in run.stderr.splitlines(), name

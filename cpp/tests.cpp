@@ -1,5 +1,6 @@
 // Tests what crosses between C++ and the library. The rules of negotiation are tested beside their
 // code.
+#include <algorithm>
 #include <chrono>
 #include <cstdlib>
 #include <iostream>
@@ -85,6 +86,28 @@ void many_transports_of_the_wrong_family() {
   CHECK(answer->connections.size == 1 && answer->connections.data[0].transport == count);
 }
 
+// If each old connection looked through the whole list for its transport, this would take minutes.
+void many_connections_continue() {
+  const size_t count = 50000;
+  std::vector<sdp_Transport> transports;
+  std::string many = "v=0\nc=IN IP4 192.0.2.1\n";
+  for (size_t index = 0; index < count; index++) {
+    transports.push_back({sdp::text("198.51.100.1"), static_cast<uint16_t>(index + 1), {}});
+    many += "m=audio 9 RTP/AVP 0\n";
+  }
+  sdp_Capabilities server = demo_server();
+  server.transports = sdp::list(transports);
+  const sdp::Answer first = sdp::negotiate(many, server);
+
+  std::reverse(transports.begin(), transports.end());
+  const auto start = std::chrono::steady_clock::now();
+  const sdp::Answer later = sdp::negotiate(many, server, &first);
+  CHECK(std::chrono::steady_clock::now() - start < std::chrono::seconds(30));
+  CHECK(sdp::view(later->text) == sdp::view(first->text));
+  CHECK(later->changes.continued_connections.size == count);
+  CHECK(later->connections.data[0].transport == count - 1);
+}
+
 void an_answer_outlives_its_inputs() {
   std::vector<sdp::Answer> answers;
   for (int call = 0; call < 10; call++) {
@@ -167,6 +190,7 @@ int main() {
   reads_streams_and_reasons();
   a_connection_names_its_transport();
   many_transports_of_the_wrong_family();
+  many_connections_continue();
   an_answer_outlives_its_inputs();
   a_later_answer_outlives_the_last();
   a_failed_offer_leaves_the_last_answer();
