@@ -8,8 +8,9 @@ import ./src/changes { Changes }
 import ./src/connection { Connection }
 import ./src/formats { DropReason }
 import ./src/layout
-import ./src/negotiation { Past, Refusal, Section }
+import ./src/negotiation { Refusal, Section }
 import ./src/origin { Origin }
+import ./src/past { Past }
 import ./src/reader
 import ./src/sdp { BadOffer }
 import ./src/writer

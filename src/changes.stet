@@ -1,7 +1,8 @@
 // Tells the server what an answer changes, so that it needn't compare two results.
 
 import ./connection { Connection }
-import ./negotiation { Agreement, Past }
+import ./negotiation { Agreement }
+import ./past { Past }
 import ./reach { Host }
 
 // A stream that was accepted both times, with the same position, kind and mid.

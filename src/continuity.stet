@@ -1,14 +1,17 @@
 // Decides which of the last answer's connections continue, and so which transport each connection
 // has. A connection of the new answer is named by its carrier's position in the offer.
 
+import ./bundle { Bundles }
 import ./capabilities { Capabilities }
-import ./connection { Connection }
+import ./connection { Connection, Credentials }
+import ./past { Past }
 import ./reach { Host }
+import ./sdp
 import ./transports { Assignment, Peer, Pool }
 
 // A stream of the last answer that runs on, so long as the connection to `carrier` gets a
 // transport.
-pub data Survivor { section: Size, last_connection: Size, carrier: Size, peer: Peer }
+data Survivor { section: Size, last_connection: Size, carrier: Size, peer: Peer }
 
 // An old connection that could continue as the connection to `carrier`.
 data Candidate {
@@ -27,8 +30,62 @@ data Candidate {
 // The transports at one address and port that suit one kind of peer.
 data Place { host: Host, port: u16, peer: Peer }
 
-// Gives a transport to each connection that can have one. New ones choose in the order of `peers`.
-pub fn allocate(
+// Gives a transport to each connection that the acceptable sections need, if it can have one.
+pub fn plan(
+  offer: sdp.Offer,
+  is_acceptable: [Bool],
+  bundles: Bundles,
+  credentials: [Credentials],
+  past: Past,
+  given: Capabilities,
+) -> Map<Size, Assignment> {
+  peers = find_peers(offer, is_acceptable, bundles, credentials)
+  survivors = find_survivors(offer, is_acceptable, bundles, peers, past)
+  allocate(peers, survivors, past.connections, given)
+}
+
+// Returns each connection's other end, in the order of their first sections.
+fn find_peers(
+  offer: sdp.Offer,
+  is_acceptable: [Bool],
+  bundles: Bundles,
+  credentials: [Credentials],
+) -> Map<Size, Peer> {
+  var peers = Map<Size, Peer>()
+  for position in 0..offer.sections.size {
+    if not is_acceptable[position] { continue }
+    at = bundles.carrier_of(position)
+    carrier = offer.sections[at]
+    if not peers.has(at)
+        and credentials[at].can_carry(carrier)
+        and carrier.address is some(address) {
+      peers[at] = Peer { family: address.family, has_ice: credentials[at].has_ice }
+    }
+  }
+
+  peers
+}
+
+fn find_survivors(
+  offer: sdp.Offer,
+  is_acceptable: [Bool],
+  bundles: Bundles,
+  peers: Map<Size, Peer>,
+  past: Past,
+) -> List<Survivor> {
+  var survivors = List<Survivor>()
+  for section, offered in offer.sections {
+    stream = past.stream_for(section, offered.kind, offered.mid) else continue
+    carrier = bundles.carrier_of(section)
+    if is_acceptable[section] and peers.get(carrier) is some(peer) {
+      survivors.push(Survivor { section, last_connection: stream.connection, carrier, peer })
+    }
+  }
+
+  survivors
+}
+
+fn allocate(
   peers: Map<Size, Peer>,
   survivors: [Survivor],
   last: [Connection],

@@ -3,12 +3,13 @@
 import ./bundle { Bundles }
 import ./capabilities { Capabilities, Server }
 import ./connection { Connection, Credentials }
-import ./continuity { Survivor }
+import ./continuity
 import ./direction { Direction }
 import ./extensions { Extension }
 import ./formats { AgreedFormat, DroppedFormat, Selection, UsedNumber }
+import ./past { Past }
 import ./sdp { Attribute, says }
-import ./transports { Assignment, Peer }
+import ./transports { Assignment }
 
 // Why a section was refused.
 pub table Refusal      | message: Str {
@@ -42,13 +43,6 @@ pub data Stream {
   retired_numbers: List<UsedNumber>,
 }
 
-fn Stream.used_numbers(self) -> List<UsedNumber> {
-  @formats.map(format => UsedNumber {
-    payload_type: format.payload_type,
-    encoding: format.encoding,
-  }) + @retired_numbers
-}
-
 pub type Outcome = accepted(Stream) | refused(Refusal)
 
 // What became of one of the offer's media sections.
@@ -63,16 +57,6 @@ pub data Section {
 }
 
 pub data Agreement { sections: List<Section>, connections: List<Connection> }
-
-// What the last answer agreed. Before a call's first, that's nothing.
-pub data Past { sections: [Section] = [], connections: [Connection] = [] }
-
-// Returns the stream that runs on if a section with this position, kind and mid is accepted.
-pub fn Past.stream_for(self, position: Int, kind: Str, mid: Text?) -> read Stream? {
-  section = try @sections.get(position)
-  :accepted(stream) = section.outcome else return none
-  if section.kind.equals_no_case_ascii(kind) and section.mid == mid { stream } else { none }
-}
 
 // Whether each stream's connection exists, and has a transport.
 pub spec fn Agreement.fits(self, given: Capabilities) -> Bool {
@@ -313,15 +297,14 @@ pub fn settle(offer: sdp.Offer, server: Server, past: Past = Past {}) -> Agreeme
 
   credentials =
     offer.sections.map(offered => Credentials.of(offered.attributes, defaults.credentials))
+  is_acceptable = reviews.map(review => review.refusal is none)
   bundles = if given.multiplexing == :bundle {
-    Bundles.plan(offer, reviews.map(review => review.refusal is none), credentials)
+    Bundles.plan(offer, is_acceptable, credentials)
   } else {
     Bundles.empty()
   }
 
-  peers = find_peers(offer, reviews, bundles, credentials)
-  survivors = past.survivors(offer, reviews, bundles, peers)
-  assignments = continuity.allocate(peers, survivors, past.connections, given)
+  assignments = continuity.plan(offer, is_acceptable, bundles, credentials, past, given)
 
   var sections = List<Section>(), network = Network { assignments }
   for position, review in take reviews {
@@ -374,51 +357,6 @@ pub fn settle(offer: sdp.Offer, server: Server, past: Past = Past {}) -> Agreeme
   }
 
   Agreement { sections, connections: network.connections }
-}
-
-// Returns the other end of each connection that the acceptable sections need, by its carrier.
-fn find_peers(
-  offer: sdp.Offer,
-  reviews: [Review],
-  bundles: Bundles,
-  credentials: [Credentials],
-) -> Map<Size, Peer> {
-  var peers = Map<Size, Peer>()
-  for position, review in reviews {
-    at = bundles.carrier_of(position)
-    carrier = offer.sections[at]
-    if review.refusal is none
-        and credentials[at].can_carry(carrier)
-        and carrier.address is some(address) {
-      peers[at] = Peer { family: address.family, has_ice: credentials[at].has_ice }
-    }
-  }
-
-  peers
-}
-
-fn Past.survivors(
-  self,
-  offer: sdp.Offer,
-  reviews: [Review],
-  bundles: Bundles,
-  peers: Map<Size, Peer>,
-) -> List<Survivor> {
-  var survivors = List<Survivor>()
-  for section, offered in offer.sections {
-    stream = @stream_for(section, offered.kind, offered.mid) else continue
-    carrier = bundles.carrier_of(section)
-    if reviews[section].refusal is none and peers.get(carrier) is some(peer) {
-      survivors.push(Survivor { section, last_connection: stream.connection, carrier, peer })
-    }
-  }
-
-  survivors
-}
-
-fn Past.numbers_for(self, position: Int, offered: sdp.Section) -> List<UsedNumber> {
-  stream = @stream_for(position, offered.kind, offered.mid) else return []
-  stream.used_numbers()
 }
 
 fn Stream.of(
