@@ -71,6 +71,33 @@ export fn negotiate(offer: [u8], given: Capabilities, last: Answer? = none) -> A
 
   claim if succeeds { reader.has_sections(result.text, result.sections) }
 
+  claim if succeeds { result.sections.size >= earlier.sections.size }
+  claim if succeeds { earlier.is_continued_in(result.connections, given) }
+  claim if succeeds {
+    every at, section in result.sections {
+      negotiation.keeps_numbers(section, at, earlier)
+        and earlier.keeps_transport(at, result.sections, result.connections, offered, given)
+    }
+  }
+
+  // The version stays just if the last answer's o= line would give the last answer's text.
+  claim if succeeds and last is some(before) {
+    is_same = before.text == layout.on_the_wire(
+      layout.answer_lines(before.origin, offered, given, result.sections, result.connections)
+    )
+
+    result.origin.session_id == before.origin.session_id
+      and result.origin.version == before.origin.version + if is_same { 0 } else { 1 }
+  }
+
+  claim if succeeds and last is none {
+    result.origin.session_id == given.session_id and result.origin.version == given.session_version
+  }
+
+  claim if succeeds {
+    max(result.origin.session_id, result.origin.version) <= Int.max_value()
+  }
+
   var origin = last?.origin
     else Origin { session_id: given.session_id, version: given.session_version }
   origin.check() catch bad { fail Problem.bad_capabilities(bad) }

@@ -40,6 +40,11 @@ pub data Changes {
 }
 
 pub fn between(past: Past, now: Agreement) -> Changes {
+  proved require now.has_connections()
+  proved require every path in now.connections {
+    if path.continues is some(index) { index < past.connections.size }
+  }
+
   var changes = Changes {}
   changes.add_streams(past, now)
   changes.add_connections(past.connections, now.connections)
@@ -47,6 +52,8 @@ pub fn between(past: Past, now: Agreement) -> Changes {
 }
 
 fn Changes.add_streams(edit self, past: Past, now: Agreement) {
+  proved require now.has_connections()
+
   for at, section in now.sections {
     if section.outcome is :accepted(stream) {
       if past.stream_for(at, section.kind, section.mid) is some(before) {
@@ -68,6 +75,10 @@ fn Changes.add_streams(edit self, past: Past, now: Agreement) {
 }
 
 fn Changes.add_connections(edit self, last: [Connection], now: [Connection]) {
+  proved require every path in now {
+    if path.continues is some(index) { index < last.size }
+  }
+
   var continued = Set<Size>()
   for at, path in now {
     index = path.continues else continue

@@ -1,7 +1,7 @@
 // Gathers what the server needs to exchange packets with the other side.
 
 import ./capabilities { Capabilities, Role, Transport }
-import ./reach
+import ./reach { Host }
 import ./sdp { Attribute, says }
 import ./transports { Assignment }
 
@@ -64,6 +64,8 @@ pub spec fn leads_to(
   carrier.address is some(address)
     and path.remote_address == address.host
     and path.remote_port == carrier.port
+    and path.local_address == transport.address
+    and path.local_port == transport.port
     and carrier.port != 0
     and path.uses_ice == (they_have_ice and server_has_ice)
     and path.is_on_hold == (sdp.names_nobody(address.host) and not path.uses_ice)
@@ -77,6 +79,17 @@ pub spec fn leads_to(
 pub spec fn Connection.is_reachable(self, given: Capabilities) -> Bool {
   given.transports.get(@transport) is some(transport)
     and (@uses_ice or not reach.are_of_two_families(@remote_address, transport.address))
+}
+
+// Whether a transport has this connection's own address and port.
+pub spec fn Connection.is_on(self, transport: Transport) -> Bool {
+  Host.of(transport.address) == Host.of(@local_address) and transport.port == @local_port
+}
+
+// Whether the connection at this index is on that transport, and none of the others is.
+pub spec fn is_alone_on(index: Size, connections: [Connection], transport: Transport) -> Bool {
+  index < connections.size
+    and every at, path in connections { path.is_on(transport) == (at == index) }
 }
 
 // A handshake needs one side of each kind, so the server takes the role that the offer leaves.
@@ -188,7 +201,8 @@ pub fn to(
   proved require has_keys_for(carrier.attributes, carrier.protocol)
     or has_keys_for(session_attributes, carrier.protocol)
   claim leads_to(result, carrier, session_attributes, given, last)
-  claim result.bundled_mids == old bundled_mids and result.transport == assignment.transport
+  claim result.bundled_mids == old bundled_mids and result.section == position
+  claim result.transport == assignment.transport and result.continues == assignment.continues
 
   address = carrier.address else panic("a section without an address is refused")
   remote_attributes = remote_lines(carrier, session_attributes)

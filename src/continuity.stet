@@ -1,8 +1,10 @@
 // Decides which of the last answer's connections continue, and so which transport each connection
 // has. A connection of the new answer is named by its carrier's position in the offer.
 
+part proofs/continuity
+
 import ./bundle { Bundles }
-import ./capabilities { Capabilities }
+import ./capabilities { Capabilities, Transport }
 import ./connection { Connection, Credentials }
 import ./past { Past }
 import ./reach { Host }
@@ -30,6 +32,80 @@ data Candidate {
 // The transports at one address and port that suit one kind of peer.
 data Place { host: Host, port: u16, peer: Peer }
 
+// Whether each connection has a transport to itself, which suits its carrier. One that continues
+// has the old one's address and port.
+pub spec fn are_workable(
+  assignments: Map<Size, Assignment>,
+  offer: sdp.Offer,
+  past: Past,
+  given: Capabilities,
+) -> Bool {
+  transports.are_distinct(assignments) and every carrier, assignment in assignments {
+    offer.sections.get(carrier) is some(section)
+      and given.transports.get(assignment.transport) is some(transport)
+      and transports.suits_section(transport, section, offer.attributes, given)
+      and if assignment.continues is some(index) {
+        index < past.connections.size and past.connections[index].is_on(transport)
+      }
+  }
+}
+
+pub spec fn continue_once(assignments: Map<Size, Assignment>) -> Bool {
+  every carrier, one in assignments {
+    every another, other in assignments {
+      if one.continues is not none and one.continues == other.continues { carrier == another }
+    }
+  }
+}
+
+// The old connection of the stream that runs on if the section at this position is accepted.
+pub spec fn last_connection_of(at: Int, offer: sdp.Offer, past: Past) -> Size? {
+  offered = try offer.sections.get(at)
+  past.stream_for(at, offered.kind, offered.mid)?.connection
+}
+
+// Past.keeps_transport, as it reads before the answer's sections and connections are made.
+pub spec fn keeps_transports(
+  assignments: Map<Size, Assignment>,
+  offer: sdp.Offer,
+  is_acceptable: [Bool],
+  bundles: Bundles,
+  past: Past,
+  given: Capabilities,
+) -> Bool {
+  opaque
+
+  every at in 0..offer.sections.size {
+    keeps_transport(at, assignments, offer, is_acceptable, bundles, past, given)
+  }
+}
+
+pub spec fn keeps_transport(
+  at: Size,
+  assignments: Map<Size, Assignment>,
+  offer: sdp.Offer,
+  is_acceptable: [Bool],
+  bundles: Bundles,
+  past: Past,
+  given: Capabilities,
+) -> Bool {
+  carrier = bundles.carrier_of(at)
+  was = last_connection_of(at, offer, past) else return true
+  assignment = assignments.get(carrier) else return true
+  section = offer.sections.get(carrier) else return true
+  is_intact = every other in 0..offer.sections.size {
+    if is_acceptable.get(other) == true
+        and assignments.has(bundles.carrier_of(other))
+        and last_connection_of(other, offer, past) is some(its) {
+      (its == was) == (bundles.carrier_of(other) == carrier)
+    }
+  }
+
+  if is_acceptable.get(at) == true and is_intact and past.could_keep(was, section, offer, given) {
+    assignment.continues == was
+  }
+}
+
 // Gives a transport to each connection that the acceptable sections need, if it can have one.
 pub fn plan(
   offer: sdp.Offer,
@@ -39,9 +115,24 @@ pub fn plan(
   past: Past,
   given: Capabilities,
 ) -> Map<Size, Assignment> {
+  proved require is_acceptable.size == offer.sections.size
+    and credentials.size == offer.sections.size
+  proved require bundles.has_carriers_among(is_acceptable)
+  proved require every at, section in offer.sections {
+    credentials[at].are_for(section, offer.attributes)
+  }
+
+  claim are_workable(result, offer, past, given) and continue_once(result)
+  claim every carrier, _ in result { credentials[carrier].can_carry(offer.sections[carrier]) }
+  claim keeps_transports(result, offer, is_acceptable, bundles, past, given)
+
   peers = find_peers(offer, is_acceptable, bundles, credentials)
   survivors = find_survivors(offer, is_acceptable, bundles, peers, past)
-  allocate(peers, survivors, past.connections, given)
+  assignments = allocate(peers, survivors, past.connections, given)
+  proof survivors_are_streams(
+    assignments, peers, survivors, offer, is_acceptable, bundles, past, given,
+  )
+  assignments
 }
 
 // Returns each connection's other end, in the order of their first sections.
@@ -51,6 +142,16 @@ fn find_peers(
   bundles: Bundles,
   credentials: [Credentials],
 ) -> Map<Size, Peer> {
+  proved require is_acceptable.size == offer.sections.size
+    and credentials.size == offer.sections.size
+  proved require bundles.has_carriers_among(is_acceptable)
+  claim every at, peer in result {
+    at < offer.sections.size
+      and credentials[at].can_carry(offer.sections[at])
+      and offer.sections[at].address is some(address)
+      and peer == Peer { family: address.family, has_ice: credentials[at].has_ice }
+  }
+
   var peers = Map<Size, Peer>()
   for position in 0..offer.sections.size {
     if not is_acceptable[position] { continue }
@@ -73,6 +174,17 @@ fn find_survivors(
   peers: Map<Size, Peer>,
   past: Past,
 ) -> List<Survivor> {
+  proved require is_acceptable.size == offer.sections.size
+  claim every survivor in result { peers.get(survivor.carrier) == survivor.peer }
+  claim every survivor in result { survivor.is_of(offer, is_acceptable, bundles, past) }
+  claim every at in 0..offer.sections.size {
+    if last_connection_of(at, offer, past) is not none
+        and is_acceptable[at]
+        and peers.has(bundles.carrier_of(at)) {
+      any survivor in result { survivor.section == at }
+    }
+  }
+
   var survivors = List<Survivor>()
   for section, offered in offer.sections {
     stream = past.stream_for(section, offered.kind, offered.mid) else continue
@@ -91,14 +203,33 @@ fn allocate(
   last: [Connection],
   given: Capabilities,
 ) -> Map<Size, Assignment> {
+  proved require every survivor in survivors { peers.get(survivor.carrier) == survivor.peer }
+  claim transports.are_distinct(result) and are_suitable(result, peers, last, given)
+  claim continue_once(result)
+  claim every survivor in survivors { survivor.is_kept(result, survivors, last, given) }
+
   listing = list_places(Set.of(survivors.map(survivor => survivor.peer)), given)
   var candidates = find_candidates(survivors, last, listing)
 
   // Which streams end depends on which connections continue, and the other way around. So this
   // supposes that none does, and tries again whenever that kept a connection from continuing.
   loop {
+    invariant every candidate in candidates { candidate.is_able(peers, last, given) }
+    invariant every candidate in candidates { candidate.is_from(survivors, last, listing) }
+    invariant are_for_one_carrier(candidates)
+    invariant cover(candidates, survivors, last, listing)
+
     assignments = hand_out(candidates.filter(each => each.waits_for.is_empty()), peers, given)
-    if not candidates.any(candidate => candidate.waits_in_vain(assignments)) { return assignments }
+    if not candidates.any(candidate => candidate.waits_in_vain(assignments)) {
+      prove every survivor in survivors {
+        survivor.is_kept(assignments, survivors, last, given)
+      } by {
+        survivor_is_kept(survivor, assignments, candidates, peers, survivors, last, listing, given)
+      }
+
+      return assignments
+    }
+
     for edit candidate in candidates {
       if candidate.waits_in_vain(assignments) { candidate.waits_for.clear() }
     }
@@ -110,6 +241,9 @@ fn Candidate.waits_in_vain(self, assignments: Map<Size, Assignment>) -> Bool {
 }
 
 fn list_places(peers: Set<Peer>, given: Capabilities) -> Map<Place, List<Size>> {
+  claim is_listing_of(result, given)
+  claim every peer in peers { lists_all(result, peer, given) }
+
   var listing = Map<Place, List<Size>>()
   for peer in peers {
     for index, transport in given.transports {
@@ -129,6 +263,9 @@ fn find_candidates(
   last: [Connection],
   listing: Map<Place, List<Size>>,
 ) -> List<Candidate> {
+  claim every candidate in result { candidate.is_from(survivors, last, listing) }
+  claim are_for_one_carrier(result) and cover(result, survivors, last, listing)
+
   by_connection = survivors.group_by(survivor => survivor.last_connection)
   var candidates = List<Candidate>()
   for index, path in last {
@@ -146,6 +283,25 @@ fn candidate_for(
   listing: Map<Place, List<Size>>,
 ) -> Candidate? {
   from listing
+
+  claim if result is some(candidate) {
+    candidate.last_connection == index and any stream in streams {
+      stream.carrier == candidate.carrier
+        and listing.get(place_for(path, stream.peer)) == candidate.transports
+    }
+  }
+
+  claim if result is some(candidate) {
+    every carrier in candidate.waits_for {
+      any stream in streams {
+        stream.carrier == carrier and not listing.has(place_for(path, stream.peer))
+      }
+    }
+  }
+
+  claim if result is none {
+    every stream in streams { not listing.has(place_for(path, stream.peer)) }
+  }
 
   host = Host.of(path.local_address)
   var waits_for = List<Size>()
@@ -173,6 +329,19 @@ fn hand_out(
   peers: Map<Size, Peer>,
   given: Capabilities,
 ) -> Map<Size, Assignment> {
+  claim transports.are_distinct(result)
+  claim every carrier, assignment in result {
+    if assignment.continues is none {
+      peers.get(carrier) is some(peer)
+        and given.transports.get(assignment.transport) is some(transport)
+        and transports.suits(transport, peer, given)
+    } else {
+      is_from_candidate(carrier, assignment, candidates)
+    }
+  }
+
+  claim every candidate in candidates { candidate.was_tried(result) }
+
   // Winners take their old positions first, or one that has to move could take an equal one's.
   var pool = Pool.new(), won = Set<Size>()
   for candidate in candidates {
@@ -180,14 +349,31 @@ fn hand_out(
     won.add(candidate.carrier)
   }
 
-  for candidate in candidates {
+  for at, candidate in candidates {
+    invariant every carrier, assignment in pool.assignments {
+      is_from_candidate(carrier, assignment, candidates)
+    }
+
+    invariant every done in candidates[..at] {
+      done.transports.size == 0
+        or pool.assignments.has(done.carrier)
+        or pool.owners.has(done.transports[0])
+    }
+
     candidate.keep_position(edit pool)
-    if candidate.transports.first_where(index => not pool.taken.has(index)) is some(free) {
+    if candidate.transports.first_where(index => not pool.owners.has(index)) is some(free) {
       candidate.continue_on(free, edit pool)
     }
   }
 
-  for carrier, peer in peers { pool.assign_new(carrier, peer, given) }
+  spec continued = pool.assignments
+  prove every candidate in candidates { candidate.was_tried(continued) }
+  for carrier, peer in peers {
+    invariant every kept, assignment in continued { pool.assignments.get(kept) == assignment }
+
+    pool.assign_new(carrier, peer, given)
+  }
+
   pool.assignments
 }
 

@@ -62,7 +62,12 @@ pub data UsedNumber { payload_type: PayloadType, encoding: Encoding }
 // A format that was left out, as the offer's m= line spells it.
 pub data DroppedFormat { format: Text, reason: DropReason }
 
-pub data Selection { agreed: List<AgreedFormat> = [], dropped: List<DroppedFormat> = [] }
+pub data Selection {
+  agreed: List<AgreedFormat> = [],
+  dropped: List<DroppedFormat> = [],
+  // The numbers that the stream has used before, and that aren't agreed now.
+  retired: List<UsedNumber> = [],
+}
 
 // Whether all that a format repairs is among these, and isn't itself a retransmission. A
 // retransmission format has to repair something.
@@ -179,6 +184,29 @@ pub spec fn are_read_from(local_formats: [LocalFormat], listed: [Format]) -> Boo
   }
 }
 
+// Whether any of these formats that has this number has this encoding.
+spec fn only_use_for(agreed: [AgreedFormat], number: PayloadType, encoding: Encoding) -> Bool {
+  every format in agreed {
+    if format.payload_type == number {
+      format.encoding.name.equals_no_case_ascii(encoding.name)
+        and format.encoding.clock_rate == encoding.clock_rate
+        and format.encoding.channels == encoding.channels
+    }
+  }
+}
+
+// Whether a number isn't agreed for another encoding, and is remembered whether it's agreed or not.
+pub spec fn keep_number(
+  agreed: [AgreedFormat],
+  retired: [UsedNumber],
+  number: PayloadType,
+  encoding: Encoding,
+) -> Bool {
+  only_use_for(agreed, number, encoding)
+    and ((any format in agreed { format.payload_type == number })
+      or any used in retired { used.payload_type == number and used.encoding == encoding })
+}
+
 // Whether a word of the offer's m= line was either agreed or given a reason.
 pub spec fn is_accounted_for(word: Str, agreed: [AgreedFormat], dropped: [DroppedFormat]) -> Bool {
   agreed.any(format => word == "{format.payload_type}") or dropped.any(each => each.format == word)
@@ -197,6 +225,10 @@ pub fn select(
 ) -> Selection {
   claim if may_be_muxed {
     every format in result.agreed { not looks_like_rtcp(format.payload_type) }
+  }
+
+  claim every number in used {
+    keep_number(result.agreed, result.retired, number.payload_type, number.encoding)
   }
 
   claim every format in result.agreed { has_originals_in(format, result.agreed) }
@@ -251,6 +283,9 @@ pub fn select(
     }
 
     invariant every format in selection.agreed { is_offered(format, section) }
+    invariant every number in used {
+      only_use_for(selection.agreed, number.payload_type, number.encoding)
+    }
 
     invariant every format in selection.agreed {
       offered.any(each => each.payload_type == format.payload_type)
@@ -270,6 +305,9 @@ pub fn select(
       else panic("it was offered")
   )
   proof order_is_irrelevant(unsorted, selection.agreed, local_formats)
+  selection.retired = used.filter(
+    number => not selection.agreed.any(format => format.payload_type == number.payload_type)
+  )
   selection
 }
 
@@ -292,6 +330,7 @@ fn agree(
       and fmtp.spells_originals(result.parameters, result.encoding.name, result.originals)
   }
 
+  claim if succeeds { not reuses_number(offered, used) }
   claim if succeeds and are_safe_to_copy(local_formats) { result.is_safe_to_copy() }
 
   local_originals = renumber_originals(offered, earlier)

@@ -1,5 +1,7 @@
 // Accepts or refuses each section of an offer (RFC 3264, section 6).
 
+part proofs/negotiation
+
 import ./bundle { Bundles }
 import ./capabilities { Capabilities, Server }
 import ./connection { Connection, Credentials }
@@ -60,10 +62,13 @@ pub data Agreement { sections: List<Section>, connections: List<Connection> }
 
 // Whether each stream's connection exists, and has a transport.
 pub spec fn Agreement.fits(self, given: Capabilities) -> Bool {
-  (every path in @connections { path.transport < given.transports.size })
-    and every section in @sections {
-      if section.outcome is :accepted(stream) { stream.connection < @connections.size }
-    }
+  (every path in @connections { path.transport < given.transports.size }) and @has_connections()
+}
+
+pub spec fn Agreement.has_connections(self) -> Bool {
+  every section in @sections {
+    if section.outcome is :accepted(stream) { stream.connection < @connections.size }
+  }
 }
 
 // Whether no part of what was agreed could end the line that it's written on.
@@ -180,10 +185,9 @@ pub spec fn is_connected_as_offered(
   if section.outcome is :accepted(stream) {
     offer.sections.get(position) is some(offered)
       and connections.get(stream.connection) is some(path)
-      and any at, carrier in offer.sections {
-        (at == position or bundle.are_bundled(offer, offered, carrier))
-          and connection.leads_to(path, carrier, offer.attributes, given, past.connections)
-      }
+      and offer.sections.get(path.section) is some(carrier)
+      and (path.section == position or bundle.are_bundled(offer, offered, carrier))
+      and connection.leads_to(path, carrier, offer.attributes, given, past.connections)
   }
 }
 
@@ -228,6 +232,12 @@ pub spec fn is_distinct_from_rtcp(section: Section, connections: [Connection]) -
 pub spec fn keeps_originals(section: Section) -> Bool {
   if section.outcome is :accepted(stream) {
     every format in stream.formats { formats.has_originals_in(format, stream.formats) }
+  }
+}
+
+pub spec fn keeps_numbers(section: Section, position: Int, past: Past) -> Bool {
+  if section.outcome is :accepted(stream) {
+    past.keeps_numbers(position, section.kind, section.mid, stream.formats, stream.retired_numbers)
   }
 }
 
@@ -288,13 +298,18 @@ pub fn settle(offer: sdp.Offer, server: Server, past: Past = Past {}) -> Agreeme
     has_shared_formats(section, offer.sections[at], server.capabilities)
   }
 
+  claim every at, section in result.sections { keeps_numbers(section, at, past) }
+  claim past.is_continued_in(result.connections, server.capabilities)
+  claim every at in 0..result.sections.size {
+    past.keeps_transport(at, result.sections, result.connections, offer, server.capabilities)
+  }
+
   given = server.capabilities
   defaults = Defaults.of(offer)
-  reviews = List.filled_by(offer.sections.size, position => {
-    offered = offer.sections[position]
-    Review.of(offered, past.numbers_for(position, offered), defaults, server)
-  })
-
+  reviews = List.filled_by(
+    offer.sections.size,
+    position => Review.of(offer.sections[position], position, past, defaults, server),
+  )
   credentials =
     offer.sections.map(offered => Credentials.of(offered.attributes, defaults.credentials))
   is_acceptable = reviews.map(review => review.refusal is none)
@@ -306,9 +321,11 @@ pub fn settle(offer: sdp.Offer, server: Server, past: Past = Past {}) -> Agreeme
 
   assignments = continuity.plan(offer, is_acceptable, bundles, credentials, past, given)
 
+  spec planned = assignments
   var sections = List<Section>(), network = Network { assignments }
   for position, review in take reviews {
     invariant sections.size == position
+    invariant every at, section in sections { is_answer_to(section, offer.sections[at]) }
     invariant if offer.is_safe_to_copy() { have_safe_mids(network.connections) }
     invariant if offer.is_safe_to_copy() {
       every section in sections {
@@ -317,8 +334,18 @@ pub fn settle(offer: sdp.Offer, server: Server, past: Past = Past {}) -> Agreeme
     }
 
     invariant every section in sections { is_distinct_from_rtcp(section, network.connections) }
+    invariant every at, section in sections {
+      flows_as_allowed(section, offer, offer.sections[at], network.connections, given)
+    }
+
     invariant network.leads_to_carriers(offer, given, past)
-      and are_reachable(network.connections, given)
+    invariant identical(network.assignments, planned)
+    invariant every at, section in sections { keeps_numbers(section, at, past) }
+    invariant every at, section in sections {
+      (section.outcome is :accepted(_))
+        == (is_acceptable[at] and planned.has(bundles.carrier_of(at)))
+    }
+
     invariant every at, section in sections {
       if section.outcome is :accepted(stream) {
         network.by_carrier.get(bundles.carrier_of(at)) == stream.connection
@@ -336,7 +363,7 @@ pub fn settle(offer: sdp.Offer, server: Server, past: Past = Past {}) -> Agreeme
         Stream.of(
           offered,
           review.selection.agreed,
-          past.numbers_for(position, offered),
+          review.selection.retired,
           index,
           network.connections[index],
           defaults,
@@ -356,13 +383,16 @@ pub fn settle(offer: sdp.Offer, server: Server, past: Past = Past {}) -> Agreeme
     })
   }
 
+  proof connections_are_as_planned(network, offer, given, past)
+  proof streams_are_connected(sections, network, offer, bundles, given, past)
+  proof transports_are_kept(sections, network, offer, is_acceptable, bundles, given, past)
   Agreement { sections, connections: network.connections }
 }
 
 fn Stream.of(
   offered: sdp.Section,
   take agreed: List<AgreedFormat>,
-  used: [UsedNumber],
+  take retired_numbers: List<UsedNumber>,
   index: Size,
   path: Connection,
   defaults: Defaults,
@@ -374,8 +404,6 @@ fn Stream.of(
   way = direction.answer(remote_direction(offered, defaults, path), local.direction)
   own_extensions = extensions.offered_in(offered.attributes)
   offered_extensions = own_extensions else defaults.extensions
-  retired_numbers =
-    used.filter(number => not agreed.any(format => format.payload_type == number.payload_type))
   Stream {
     connection: index,
     direction: way,
@@ -426,7 +454,16 @@ type Network {
   by_carrier: Map<Size, Size> = Map(),
   assignments: Map<Size, Assignment>,
 }
-  claim every _, index in @by_carrier { index < @connections.size }
+  claim every position, index in @by_carrier {
+    index < @connections.size and @connections[index].section == position
+  }
+
+  claim every index, path in @connections {
+    @by_carrier.get(path.section) == index
+      and @assignments.get(path.section) is some(assignment)
+      and assignment.transport == path.transport
+      and assignment.continues == path.continues
+  }
 
 spec fn Network.leads_to_carriers(self, offer: sdp.Offer, given: Capabilities, past: Past) -> Bool {
   every position, index in @by_carrier {
@@ -455,6 +492,26 @@ fn Network.connect(
   proved require position < offer.sections.size
   proved require offer.sections[position].port == 0 or offer.sections[position].address is not none
   proved require credentials.are_for(offer.sections[position], offer.attributes)
+  proved require if @assignments.get(position) is some(assignment) {
+    assignment.transport < given.transports.size and credentials.can_carry(offer.sections[position])
+  }
+
+  claim @connections.size >= old @connections.size
+    and every at, path in old @connections { identical(@connections[at], path) }
+  claim every carrier, index in old @by_carrier { @by_carrier.get(carrier) == index }
+  claim if succeeds {
+    result < @connections.size and @by_carrier.get(position) == result
+  }
+
+  claim if (old self).leads_to_carriers(offer, given, past) {
+    @leads_to_carriers(offer, given, past)
+  }
+
+  claim if bundles.is_safe_to_copy() and have_safe_mids(old @connections) {
+    have_safe_mids(@connections)
+  }
+
+  claim succeeds == @assignments.has(position) and identical(@assignments, old @assignments)
 
   if @by_carrier.get(position) is some(index) { return index }
 
@@ -484,7 +541,8 @@ data Review { refusal: Refusal?, selection: Selection = Selection {} }
 
 fn Review.of(
   offered: sdp.Section,
-  used: [UsedNumber],
+  position: Int,
+  past: Past,
   defaults: Defaults,
   server: Server,
 ) -> Review {
@@ -503,6 +561,11 @@ fn Review.of(
   }
 
   claim every format in result.selection.agreed { format.is_safe_to_copy() }
+  claim if result.refusal is none {
+    past.keeps_numbers(
+      position, offered.kind, offered.mid, result.selection.agreed, result.selection.retired,
+    )
+  }
 
   if offered.port == 0 and not offered.has("bundle-only") { return Review { refusal: :disabled } }
   local = server.media(offered.kind) else return Review { refusal: :unsupported_kind }
@@ -523,6 +586,7 @@ fn Review.of(
     return Review { refusal: :needs_rtcp_mux }
   }
 
+  used = past.numbers_for(position, offered)
   selection = formats.select(
     offered,
     local.formats,
@@ -534,6 +598,7 @@ fn Review.of(
     local.formats,
     server.capabilities.media(offered.kind).formats,
   )
+  proof past.used_numbers_suffice(position, offered, selection)
   has_media = selection.agreed.any(format => format.encoding.carries_media())
   Review { refusal: if has_media { none } else { :no_common_format }, selection }
 }

@@ -3,6 +3,7 @@
 import ./capabilities { Capabilities, Transport }
 import ./connection
 import ./reach { Family }
+import ./sdp { Attribute, says }
 
 // All that matters of the other side, in choosing a transport for it.
 pub data Peer { family: Family, has_ice: Bool }
@@ -10,29 +11,67 @@ pub data Peer { family: Family, has_ice: Bool }
 // A connection's transport, and the one of the last answer's connections that it continues, if any.
 pub data Assignment { transport: Size, continues: Size? }
 
+pub spec fn Peer.is_for(self, carrier: sdp.Section, session: [Attribute]) -> Bool {
+  carrier.address is some(address)
+    and @family == address.family
+    and @has_ice == (says(carrier.attributes, "ice-ufrag") or says(session, "ice-ufrag"))
+}
+
+// Whether a transport suits the connection to this section's address.
+pub spec fn suits_section(
+  transport: Transport,
+  carrier: sdp.Section,
+  session: [Attribute],
+  given: Capabilities,
+) -> Bool {
+  has_ice = says(carrier.attributes, "ice-ufrag") or says(session, "ice-ufrag")
+  carrier.address is some(address)
+    and suits(transport, Peer { family: address.family, has_ice }, given)
+}
+
+pub spec fn are_distinct(assignments: Map<Size, Assignment>) -> Bool {
+  every carrier, one in assignments {
+    every another, other in assignments {
+      if one.transport == other.transport { carrier == another }
+    }
+  }
+}
+
 pub type Pool {
   pub readonly assignments: Map<Size, Assignment> = Map(),
-  pub readonly taken: Set<Size> = Set(),
+  // The connection that has each transport that's in use.
+  pub readonly owners: Map<Size, Size> = Map(),
   // Where the last search for each kind of peer ended. Starting over would take quadratic time.
   searched: Map<Peer, Size> = Map(),
 }
+  claim every carrier, assignment in @assignments { @owners.get(assignment.transport) == carrier }
+  claim every transport, carrier in @owners { @assignments.get(carrier)?.transport == transport }
 
 pub fn Pool.new() -> Pool { Pool {} }
 
 // Does nothing if the connection has a transport already, or another connection has this one.
 pub fn Pool.assign(edit self, carrier: Size, assignment: Assignment) {
-  if @assignments.has(carrier) or @taken.has(assignment.transport) { return }
-  @taken.add(assignment.transport)
+  if @assignments.has(carrier) or @owners.has(assignment.transport) { return }
+  @owners[assignment.transport] = carrier
   @assignments[carrier] = assignment
 }
 
 // Gives a connection that has no transport the first unused one that suits its peer, if any does.
 pub fn Pool.assign_new(edit self, carrier: Size, peer: Peer, given: Capabilities) {
+  claim every other, kept in old @assignments { @assignments.get(other) == kept }
+  claim every other, assignment in @assignments {
+    (old @assignments).get(other) == assignment
+      or (other == carrier
+        and assignment.continues is none
+        and assignment.transport < given.transports.size
+        and suits(given.transports[assignment.transport], peer, given))
+  }
+
   if @assignments.has(carrier) { return }
 
   start = @searched.get(peer) else 0
   for index in start..given.transports.size {
-    if not @taken.has(index) and suits(given.transports[index], peer, given) {
+    if not @owners.has(index) and suits(given.transports[index], peer, given) {
       @assign(carrier, Assignment { transport: index, continues: none })
       @searched[peer] = index + 1
       return
