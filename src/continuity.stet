@@ -216,7 +216,6 @@ fn allocate(
   loop {
     invariant every candidate in candidates { candidate.is_able(peers, last, given) }
     invariant every candidate in candidates { candidate.is_from(survivors, last, listing) }
-    invariant are_for_one_carrier(candidates)
     invariant cover(candidates, survivors, last, listing)
 
     assignments = hand_out(candidates.filter(each => each.waits_for.is_empty()), peers, given)
@@ -368,11 +367,7 @@ fn hand_out(
 
   spec continued = pool.assignments
   prove every candidate in candidates { candidate.was_tried(continued) }
-  for carrier, peer in peers {
-    invariant every kept, assignment in continued { pool.assignments.get(kept) == assignment }
-
-    pool.assign_new(carrier, peer, given)
-  }
+  for carrier, peer in peers { pool.assign_new(carrier, peer, given) }
 
   pool.assignments
 }

@@ -598,7 +598,6 @@ fn Review.of(
     local.formats,
     server.capabilities.media(offered.kind).formats,
   )
-  proof past.used_numbers_suffice(position, offered, selection)
   has_media = selection.agreed.any(format => format.encoding.carries_media())
   Review { refusal: if has_media { none } else { :no_common_format }, selection }
 }

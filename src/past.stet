@@ -2,7 +2,7 @@
 
 import ./capabilities { Capabilities }
 import ./connection { Connection }
-import ./formats { AgreedFormat, Selection, UsedNumber }
+import ./formats { AgreedFormat, UsedNumber }
 import ./negotiation { Section, Stream }
 import ./sdp
 import ./transports
@@ -24,16 +24,6 @@ pub fn Past.numbers_for(self, position: Int, offered: sdp.Section) -> List<UsedN
     payload_type: format.payload_type,
     encoding: format.encoding,
   }) + stream.retired_numbers
-}
-
-// Returns the last answer's stream at this position, if it runs on in that section of the new one.
-spec fn Past.running_in(self, section: Section, position: Int) -> Stream? {
-  before = try @sections.get(position)
-  :accepted(stream) = before.outcome else return none
-  runs_on = section.outcome is :accepted(_)
-    and section.kind.equals_no_case_ascii(before.kind)
-    and section.mid == before.mid
-  if runs_on { stream } else { none }
 }
 
 // Whether a stream with this position, kind and mid, if it runs on, gives no number of its last
@@ -59,19 +49,6 @@ pub spec fn Past.keeps_numbers(
         formats.keep_number(agreed, retired, used.payload_type, used.encoding)
       }
   }
-}
-
-pub proof fn Past.used_numbers_suffice(
-  self,
-  position: Int,
-  offered: sdp.Section,
-  selection: Selection,
-) {
-  require every used in @numbers_for(position, offered) {
-    formats.keep_number(selection.agreed, selection.retired, used.payload_type, used.encoding)
-  }
-
-  claim @keeps_numbers(position, offered.kind, offered.mid, selection.agreed, selection.retired)
 }
 
 // Whether each connection records its transport, and one that continues has the old one's address
@@ -104,6 +81,16 @@ pub spec fn Past.could_keep(
     connection.is_alone_on(index, @connections, transport)
       and transports.suits_section(transport, carrier, offer.attributes, given)
   }
+}
+
+// Returns the last answer's stream at this position, if it runs on in that section of the new one.
+spec fn Past.running_in(self, section: Section, position: Int) -> Stream? {
+  before = try @sections.get(position)
+  :accepted(stream) = before.outcome else return none
+  runs_on = section.outcome is :accepted(_)
+    and section.kind.equals_no_case_ascii(before.kind)
+    and section.mid == before.mid
+  if runs_on { stream } else { none }
 }
 
 // Whether the stream at this position continues its connection, if it runs on and could keep its

@@ -199,7 +199,6 @@ proof fn survivor_is_kept(
     if candidates.first_where(each => each.last_connection == was) is some(candidate) {
       // Any stream that it waited for would be on the survivor's own connection, which is suited.
       prove candidate.waits_for.size == 0
-      prove candidate.transports.size > 0
       prove given.transports.get(candidate.transports[0]) is some(transport)
         and connection.is_alone_on(was, last, transport)
 

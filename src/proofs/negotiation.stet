@@ -13,11 +13,6 @@ proof fn connections_are_as_planned(
   require continuity.continue_once(network.assignments)
   claim are_reachable(network.connections, given)
   claim past.is_continued_in(network.connections, given)
-
-  prove every path in network.connections {
-    offer.sections.get(path.section) is some(carrier)
-      and connection.leads_to(path, carrier, offer.attributes, given, past.connections)
-  }
 }
 
 proof fn transports_are_kept(
@@ -47,10 +42,6 @@ proof fn transports_are_kept(
   )
   claim every at in 0..sections.size {
     past.keeps_transport(at, sections, network.connections, offer, given)
-  }
-
-  prove every at in 0..sections.size {
-    continuity.keeps_transport(at, network.assignments, offer, is_acceptable, bundles, past, given)
   }
 }
 
