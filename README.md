@@ -1,6 +1,6 @@
 # Call Offer and Answer
 
-A library that parses a call's SDP offer and writes the answer, for a media server in C++. The server passes in the offer and its own capabilities. It gets back the answer's text, the agreed streams, and a reason for each section and format that was refused. Signaling, encryption and packets stay with the server.
+A library that parses a call's SDP offer and writes the answer, for a media server in C++. The server passes in the offer and its own capabilities. It gets back the answer's text, the agreed streams, and a reason for each section and format that was refused. With a later offer in the same call, it also passes the last result, and is told what changed. Signaling, encryption and packets stay with the server.
 
 It applies session-wide defaults, matches formats by their parameters and not their numbers, keeps retransmission formats tied to their originals, and settles who sends. It also handles what a browser needs: BUNDLE, rtcp-mux, RTCP feedback, header extensions and the DTLS role. NOTES.md has the detailed rules.
 
@@ -23,6 +23,8 @@ video: we only receive, with 0.0.0.0 port 9
   99 is left out, since the format that it repairs isn't in the answer
 application: refused, since the server doesn't handle this kind of media
 ```
+
+Given files, as in `dist/answer first.sdp second.sdp`, it answers them as the offers of one call, and also prints what each answer changes.
 
 ## Call it
 ```cpp
@@ -72,19 +74,72 @@ c++ -std=c++20 -Icpp -isystem dist call.cpp dist/sdp_rt.o dist/sdp_try.o dist/li
 **Filter each connection's `remote_address` before you send to it.** The offer's author chooses it, and the library accepts any single host, even `127.0.0.1` or one on your own network. The same goes for what a name resolves to, and for the addresses in `remote_attributes`.
 
 - dist/sdp.h describes every field, and cpp/sdp.hpp the lifetimes and exceptions. cpp/answer.cpp shows how to read the streams, and cpp/demo_server.hpp has capabilities for WebRTC.
-- A stream's `connection` is an index into the answer's `connections`, and a connection's `transport` is an index into your `transports`. The two needn't be equal, since each connection takes the first unused transport that suits its IP family.
+- A stream's `connection` is an index into the answer's `connections`, and a connection's `transport` is an index into your `transports`. The two needn't be equal, since each new connection takes the first unused transport that suits its IP family.
 - Give your ICE and fingerprint lines as a transport's `attributes`. The other side's come back in each connection's `remote_attributes`. For a line that depends on the result, such as `a=ssrc` or `a=crypto`, negotiate again with `section_attributes`.
-- The library keeps no state, so any thread may call it. A browser's offer takes about 30 µs.
-- It sets no limit on an offer's size. Time and memory grow in step with that, so limit it where it arrives. With two transports, a hostile offer took 90 times its size in memory. Each connection has its own copy of the session's lines, so with 64 transports one took 600 times.
+- The library keeps no state, so any thread may call it. A browser's offer takes about 30 µs, or 35 as a later one.
+- It sets no limit on an offer's size. Time and memory grow in step with that, so limit it where it arrives. With two transports, a hostile offer took 90 times its size in memory. Each connection has its own copy of the session's lines, so with 64 transports one took 600 times. A later offer needs its memory on top of the last result's.
+
+## Later offers
+To hold a call, add video or change networks, the other side sends another offer. Pass it with your current capabilities and the result of the last answer that you sent. Running streams then keep their ports and their numbers' meanings, connections keep their DTLS roles, and the session's version is looked after. With the demo's server, this call turns its audio off:
+
+```cpp
+const std::string start = "v=0\r\nc=IN IP4 192.0.2.1\r\n";
+const std::string video = "m=video 4002 RTP/AVP 96\r\na=rtpmap:96 VP8/90000\r\n";
+
+// The audio gets port 5000, and the video 5002.
+sdp::Answer sent = sdp::negotiate(start + "m=audio 4000 RTP/AVP 0\r\n" + video, server);
+
+// The video stays on 5002, and the version is 2.
+sdp::Answer next = sdp::negotiate(start + "m=audio 0 RTP/AVP 0\r\n" + video, server, &sent);
+for (int64_t position : sdp::items(next->changes.ended_streams)) {
+  std::cout << "stop stream " << position << "\n";  // 0
+}
+for (int64_t index : sdp::items(next->changes.closed_connections)) {
+  std::cout << "close port " << sdp::items(sent->connections)[index].local_port << "\n";  // 5000
+}
+sent = std::move(next);  // Once it has been sent.
+```
+
+The last result is only read. If an offer gets no answer, or you don't send the answer, keep the result that you had.
+
+| In `changes` | What it lists |
+|-|-|
+| `new_streams`, `ended_streams` | Sections' positions. One is in both if its kind or mid changed. In a first answer, every stream is new. |
+| `running_streams` | Each stream that runs on, with `direction_changed`, `formats_changed` and `connection_changed`. |
+| `closed_connections` | Indexes into the last result's `connections`. Close them first, since a new one may take the same transport. |
+| `continued_connections` | Each connection that continues, with `remote_changed`, `ice_restarts` and `needs_new_keys`. |
+
+A connection's `continues` is its index in the last result, and is none if it's new. Other changes aren't reported, so take a stream's protocol, header extensions and bitrate, and a connection's rtcp-mux and candidates, from each result.
+
+### An ICE restart
+The answer to a restart needs a fresh `ice-ufrag` and `ice-pwd` of your own. Negotiate once to see which connections restart, put new lines on their transports, and negotiate again **from the same last result**. New values on those lines change nothing but the text and its version.
+
+```cpp
+// `transports` is what `server.transports` points to.
+sdp::Answer answer = sdp::negotiate(offer, server, &sent);
+bool restarts = false;
+for (const sdp_ContinuedConnection &continued : sdp::items(answer->changes.continued_connections)) {
+  if (!continued.ice_restarts) continue;
+  const int64_t index = sdp::items(answer->connections)[continued.connection].transport;
+  transports[index].attributes = fresh_lines(index);  // A new ufrag and pwd, with your other lines.
+  restarts = true;
+}
+if (restarts) answer = sdp::negotiate(offer, server, &sent);
+```
+
+Go on passing those lines for the rest of the call, since the library copies whichever it's given.
 
 ## What's proved
-These hold of every answer that `negotiate` returns, for any offer and any capabilities. The numbers are those of the rules in NOTES.md. They say what an answer may accept, and not that it has to accept anything.
+These hold of every answer that `negotiate` returns, first or later, for any offer, any capabilities and any last result. The numbers are those of the rules in NOTES.md. They say what an answer may accept, and not that it has to accept anything.
 
 - **Sections (1).** There's one for each of the offer's `m=` lines, in the same order, with the same kind, protocol and mid. One that the offer turned off is refused.
 - **Sending (2).** The server never sends on a stream that the offer marks `sendonly` or `inactive`, that has a `b=AS` or `b=TIAS` of 0, or that's on hold. The session's lines count too, as defaults for the direction and the address. Hold means that the section's address, or its connection's, names nobody, and the two sides don't both have an `ice-ufrag` for that connection. An address of just zeros, dots and colons is proved to count, and the other spellings are only tested. Otherwise an accepted stream flows in just the directions that both sides allow.
-- **Connections.** A stream's connection has the address and port of its own section, or of one with the same protocol that the offer names in the same `a=group:BUNDLE` line. Its rtcp-mux and DTLS role are the right ones for that section, and a stream with `a=rtcp-mux-only` is never accepted without rtcp-mux. All the `c=` lines that apply to an accepted section name the same host.
+- **Connections.** A stream's connection has the address and port of its own section, or of one with the same protocol that the offer names in the same `a=group:BUNDLE` line. Its rtcp-mux and DTLS role are the right ones for that section, and on a continued connection that had a role, `actpass` leaves it that role. A stream with `a=rtcp-mux-only` is never accepted without rtcp-mux. All the `c=` lines that apply to an accepted section name the same host.
 - **Keys (7).** If an accepted stream's protocol has `SAVP` or `TLS` in its name, its connection's `remote_attributes` have a non-empty fingerprint or, without `TLS`, a non-empty crypto line. Those come from the session, or from the section whose address is used. Nothing checks that they're valid keys.
 - **Transports (8).** Each connection has a transport that no other has, and the answer gives that transport's address and port. Unless both sides have an `ice-ufrag` for it, it doesn't join an IPv4 address to an IPv6 one, with `::ffff:192.0.2.1` counted as IPv4. The family of a hold that's no proper address, such as `000.0.0.0`, is only tested.
+- **Running streams (9).** A stream that runs on continues its connection, if that connection's address and port are still listed and suit it, and the streams that run on and share a connection with it are the same ones as before. A continued connection has the old one's address and port, and none continues twice. The proof leaves out two old connections with the same address and port. It takes two things as given: which transports suit, and which spellings are one address.
+- **Numbers.** While a stream runs on, no number that was ever agreed for it is agreed with another name, clock rate or count of channels.
+- **Version.** A first answer has the capabilities' id and version. A later one has the last one's id, and its version if the text would then be the same, or else one more. Both are less than 2^63. It has at least as many sections as the last.
 - **RTCP.** No stream on a connection with rtcp-mux has a number from 64 to 95.
 - **Repair (3).** A retransmission format has one original, which is the one that the offer's `apt` names. That's in the same stream, at the same clock rate, and isn't a retransmission itself. The answer's parameters have one `apt`, which names it. A redundancy format's originals are all there too, and its parameters list just those. If it names none, the stream has media at its clock rate, and the server listed it for all of that or for no format in particular. Which encodings count as media is only tested.
 - **Formats (4).** An agreed format is on the offer's `m=` line, and has the encoding that the offer gave its number. The server listed that encoding with parameters that fit the offer's, and listed `rtx` or `red` for each of its originals. The answer has the server's parameters, except for those two, H.264 and H.265. The proof takes two tables as given: the static numbers, and which spellings are one H.264 profile. It also shares the helper that splits an `rtpmap` or `fmtp` line after its number.
@@ -99,9 +154,11 @@ The claims are at the top of `negotiate` in offer_answer.stet, and of `parse` in
 - Which offers and capabilities get no answer at all. That includes senseless timing lines, TCP without TLS, and the lines that the server may not give, other than a direction.
 - Which addresses are refused, on drawn addresses in many spellings.
 - The two tables above, the parameters and level that H.264 and H.265 are answered with, and the order of the formats.
-- Which section carries a bundle, which mids the answer's `a=group` line has, and that a connection gets the first transport that suits it.
+- Which section carries a bundle, which mids the answer's `a=group` line has, and that a new connection gets the first transport that suits it.
+- Which connection continues when bundles split or merge, or transports are listed twice. Thousands of drawn calls are compared with a plain model.
+- All of `changes`, and that a number is free again once its stream has ended.
 - That `a=setup` is ignored where the protocol isn't secure, and what becomes of numbers 64 to 95 without rtcp-mux.
 - Which feedback and header extensions are agreed, a bitrate above 0, the timing lines, the rest of the other side's lines that are passed on, and the reasons for a refused section's formats.
-- The C++ header, calls from several threads, and offers of up to 14 MB.
+- The C++ header, calls from several threads, and offers of up to 20 MB.
 
 The sample offers were written by hand. The library hasn't yet been tried against a real browser or phone.
