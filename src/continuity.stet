@@ -268,7 +268,11 @@ fn find_candidates(
   by_connection = survivors.group_by(survivor => survivor.last_connection)
   var candidates = List<Candidate>()
   for index, path in last {
+    // The proof can do without this, but takes much longer.
+    invariant every candidate in candidates { candidate.is_from(survivors, last, listing) }
+
     streams = by_connection.get(index) else continue
+    prove every stream in streams { stream.last_connection == index and survivors.has(stream) }
     if candidate_for(index, path, streams, listing) is some(found) { candidates.push(found) }
   }
 
