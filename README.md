@@ -159,6 +159,6 @@ The claims are at the top of `negotiate` in offer_answer.stet, and of `parse` in
 - All of `changes`, and that a number is free again once its stream has ended.
 - That `a=setup` is ignored where the protocol isn't secure, and what becomes of numbers 64 to 95 without rtcp-mux.
 - Which feedback and header extensions are agreed, a bitrate above 0, the timing lines, the rest of the other side's lines that are passed on, and the reasons for a refused section's formats.
-- The C++ header, calls from several threads, and offers of up to 20 MB.
+- The C++ header, calls from several threads, and offers of up to 20 MB. `sh slow/twice.sh` also repeats each huge first offer as a later one.
 
 The sample offers were written by hand. The library hasn't yet been tried against a real browser or phone.

@@ -2,6 +2,7 @@
 
 import pathlib
 import subprocess
+import sys
 import tempfile
 import time
 
@@ -97,7 +98,9 @@ for name, (lines, two_way) in huge_offers.items():
     assert run.stdout.count(b"\nm=") == offer.count(b"\nm="), name
     assert run.stdout.count(b"\na=sendrecv\r") == two_way, name
 
-    # The same offer again changes nothing.
+    # The same offer again changes nothing. This triples the time, so only slow/twice.sh asks for it.
+    if "--twice" not in sys.argv:
+        continue
     start = time.monotonic()
     twice = answer_call(offer, offer)
     print(f"  twice in {time.monotonic() - start:.2f} s")
