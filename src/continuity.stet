@@ -266,17 +266,30 @@ fn find_candidates(
   claim are_for_one_carrier(result) and cover(result, survivors, last, listing)
 
   by_connection = survivors.group_by(survivor => survivor.last_connection)
+  prove every stream in survivors {
+    by_connection.get(stream.last_connection) is some(group) and group.has(stream)
+  }
+
   var candidates = List<Candidate>()
   for index, path in last {
-    // The proof can do without this, but takes much longer.
+    // The proof can do without these, but takes much longer.
     invariant every candidate in candidates { candidate.is_from(survivors, last, listing) }
+    invariant every candidate in candidates { candidate.last_connection < index }
+    invariant are_for_one_carrier(candidates)
+      and cover(candidates, survivors, last[..index], listing)
 
     streams = by_connection.get(index) else continue
     prove every stream in streams { stream.last_connection == index and survivors.has(stream) }
     if candidate_for(index, path, streams, listing) is some(found) { candidates.push(found) }
   }
 
-  candidates.sorted_by(candidate => not candidate.had_carrier)
+  spec unsorted = candidates
+  ranked = candidates.sorted_by(candidate => not candidate.had_carrier)
+
+  // Sorting neither adds a candidate nor loses one.
+  prove every candidate in ranked { unsorted.has(candidate) }
+  prove every candidate in unsorted { ranked.has(candidate) }
+  ranked
 }
 
 fn candidate_for(
