@@ -1,9 +1,7 @@
 # Notes
 
 ## Open questions
-- **Should more changes be reported?** A stream runs on even if its protocol changes, say from `RTP/SAVP` to `RTP/AVP`, and a connection continues even if its rtcp-mux does. Neither is reported, and nor are header extensions or the bitrate, so the server has to apply those from each result.
-- **Should a hold keep its transport, whatever its family?** `0.0.0.0` is IPv4, so an IPv6 phone that holds with it loses its IPv6 transport, and its stream ends if the server has no other.
-- **Is one address and port, listed twice, one transport?** Each entry is given to a connection of its own, as in a first answer. If two old connections were on equal entries and just one is left, one of them is closed, since rule 8 comes before rule 9.
+None.
 
 ## Rules that must always hold
 These hold for later answers as well as first ones.
@@ -17,6 +15,8 @@ These hold for later answers as well as first ones.
 7. Every secure stream that's accepted runs on a connection that has the other side's keys.
 8. Without ICE, no connection joins an IPv4 address to an IPv6 one, and no two connections ever share a transport.
 9. A stream that runs on keeps its transport while that's listed and suits it, unless its connection is split or merged with another.
+10. No section is answered with more codecs than its limit.
+11. A section with a codec that can be agreed is never refused because of the limit.
 
 ## Other rules
 Scope
@@ -48,6 +48,14 @@ Formats
 - A section is refused if all that's agreed is repair, key presses or comfort noise.
 - Feedback and header extensions that only one side has are left out without a reason.
 
+The limit on codecs
+- Audio has one limit and video another, and each applies to every section separately, even in a bundle. A limit of 0, which is the default, means none.
+- A codec is a format that could keep a section accepted on its own, so repair, key presses and comfort noise don't count. Two numbers with one encoding are two codecs.
+- Of the codecs that would be agreed with no limit, a section keeps the first in the offer's order. The others are left out as `over_limit`.
+- An `rtx` or `red` that names a format which the limit took is left out as `original_missing`. A `red` that names none stays while any codec at its clock rate does. Key presses, comfort noise and FEC stay, whatever their clock rate.
+- The limit only takes away. A format that would be left out anyway keeps that reason and doesn't count, even a `red` that would fit the codecs that are left. One that stays is paired as it would be with no limit.
+- A later offer is judged afresh, with the current limit, so a running stream's codec may change. An answer puts no hold on a number that the limit left out, but an earlier answer's hold stays.
+
 Connections
 - An address is judged by what it means, whether it's marked `IP4` or `IP6`. It's refused if it's multicast, `255.255.255.255`, neither an IP address nor a name, or a form that programs read differently, such as `127.1` or `010.0.0.1`. The server's own addresses are held to the same rule.
 - A section is refused if its `c=` lines (or the session's, if it has none) name two hosts. Both of these rules cover a `bundle-only` section too.
@@ -55,7 +63,8 @@ Connections
 - A secure section without keys may join a bundle. If it joins none, it's refused for having no keys, unless it has no port either.
 - A bundle uses the address of its first acceptable section that has a port, and keys if it's secure. A section with another protocol gets its own connection, and so does one with `a=rtcp-mux-only` if the bundle's RTCP doesn't share its port.
 - Connections are in the order of their first sections, and each new one takes the first unused transport that suits it, or else its sections are refused. A transport suits if it's of the remote address's IP family, if either address is a name, or if both sides would have an `ice-ufrag` on it.
-- The family goes by meaning, for both sides, so `::ffff:192.0.2.1` is IPv4. A hold has one too: `0.0.0.0` is IPv4, `::` is IPv6, and `hold.invalid` is a name.
+- The family goes by meaning, for both sides, so `::ffff:192.0.2.1` is IPv4. A hold has one too: `0.0.0.0` is IPv4, `::` is IPv6, and `hold.invalid` is a name. So an IPv6 phone that holds with `0.0.0.0` loses its IPv6 transport, and its stream ends if the server has no other.
+- An address and port that are listed twice are two transports, each for a connection of its own.
 - A transport is written as the server spelled it, so `::ffff:198.51.100.1` comes after `IN IP6`, which an IPv4 phone may not read.
 - RTCP shares a port if the server can, and the section whose address is used has `a=rtcp-mux` or `a=rtcp-mux-only`. A section with the latter is refused if the server can't.
 - There's a DTLS role only for a secure protocol with a fingerprint. With no `a=setup`, the server is passive, and `holdconn` is refused. On a protocol that isn't secure, `a=setup` is ignored.
@@ -70,7 +79,7 @@ Later offers
 - If several could continue as one bundle, the winner is the one whose stream runs on in the section whose address is now used, or else the earliest in the last answer.
 - New connections choose afterwards, from the transports that are left, including those just freed.
 - A stream that its old transport doesn't suit, and that gets no other, has ended too, so its old connection follows its next stream. It stays with that one even if this frees a transport for the first.
-- A transport is known by its address and port, wherever it's now listed. Among equal ones, its old position comes first, and then the first unused one that suits.
+- A transport is known by its address and port, wherever it's now listed. Among equal ones, its old position comes first, and then the first unused one that suits. If two old connections were on equal ones and just one is left, one of them is closed, since rule 8 comes before rule 9.
 - Two addresses are the same if they mean the same, whether they're the server's or the other side's: names in any case, and IP addresses in any spelling. One with a zone, or a hold that's no proper address, goes by its spelling.
 - On a continued connection that had a DTLS role, `actpass` leaves the server that role, whatever it prefers.
 - While a stream runs on, a number that was ever agreed for it keeps its encoding's name (in any case), clock rate and channels. A format that would be agreed but breaks this is left out as `number_reused`. Parameters may change. If that leaves no media, the section is refused, and so the stream ends.
@@ -80,4 +89,5 @@ What changed
 - Each result says which streams are new and which ended, which connections closed, and which old one each continued connection is. In a first answer, everything is new.
 - For a stream that runs on, it says whether its direction changed, whether its agreed formats did (their order, or anything returned about them), and whether it's on another connection.
 - For a continued connection, it says whether the remote address or port changed, whether ICE restarts, and whether it needs new keys.
-- ICE restarts if it's now in use and wasn't, or is in use with another remote `ice-ufrag` or `ice-pwd`. New keys are needed if the role, or the remote `fingerprint`, `tls-id` or `crypto` lines, changed. The order of any of those lines, a repeat of one and a fingerprint's case don't count.
+- ICE restarts if it's now in use and wasn't, or is in use with another remote `ice-ufrag` or `ice-pwd`. New keys are needed if the protocol became secure or stopped being secure, or if the role, or the remote `fingerprint`, `tls-id` or `crypto` lines, changed. The order of any of those lines, a repeat of one and a fingerprint's case don't count.
+- No other change of protocol is reported, and nor is one of rtcp-mux, header extensions or the bitrate.
