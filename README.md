@@ -109,7 +109,7 @@ The last result is only read. If an offer gets no answer, or you don't send the 
 | `closed_connections` | Indexes into the last result's `connections`. Close them first, since a new one may take the same transport. |
 | `continued_connections` | Each connection that continues, with `remote_changed`, `ice_restarts` and `needs_new_keys`. |
 
-A connection's `continues` is its index in the last result, and is none if it's new. Other changes aren't reported, so take a stream's protocol, header extensions and bitrate, and a connection's rtcp-mux and candidates, from each result.
+A connection's `continues` is its index in the last result, and is none if it's new. It needs new keys if its protocol becomes secure or stops being secure, or if its DTLS role or the other side's keys change. Other changes aren't reported, so take a stream's protocol, header extensions and bitrate, and a connection's rtcp-mux and candidates, from each result.
 
 ### An ICE restart
 The answer to a restart needs a fresh `ice-ufrag` and `ice-pwd` of your own. Negotiate once to see which connections restart, put new lines on their transports, and negotiate again **from the same last result**. New values on those lines change nothing but the text and its version.

@@ -23,7 +23,8 @@ pub data ContinuedConnection {
   remote_changed: Bool,
   // Whether ICE is now in use and wasn't, or is in use with another remote ice-ufrag or ice-pwd.
   ice_restarts: Bool,
-  // Whether the DTLS role changed, or the remote fingerprint, tls-id or crypto lines did.
+  // Whether the protocol became secure or stopped being secure, the DTLS role changed, or the
+  // remote fingerprint, tls-id or crypto lines did.
   needs_new_keys: Bool,
 }
 
@@ -108,7 +109,8 @@ fn restarts_ice(before: Connection, now: Connection) -> Bool {
 }
 
 fn needs_new_keys(before: Connection, now: Connection) -> Bool {
-  now.dtls_role != before.dtls_role
+  now.is_secure != before.is_secure
+    or now.dtls_role != before.dtls_role
     or differ("fingerprint", before, now)
     or differ("tls-id", before, now)
     or differ("crypto", before, now)

@@ -33,6 +33,8 @@ pub data Connection {
   // The connection that this one continues, as an index into the last answer's. If it's none, this
   // one is new, even if a closed one had the same transport.
   continues: Size?,
+  // Whether its streams' protocol is encrypted, which it is if its name has SAVP or TLS.
+  is_secure: Bool,
 }
 
 // The attributes that describe a connection, and not a stream.
@@ -228,6 +230,7 @@ pub fn to(
     local_port: transport.port,
     section: position,
     continues: assignment.continues,
+    is_secure: is_secure(carrier.protocol),
   }
 }
 

@@ -2,7 +2,7 @@
 // connection's index after it.
 
 import /src/capabilities { Capabilities, Transport }
-import ./calls { after, audio, changes, first, no_audio, server, transport, video }
+import ./calls { after, audio, changes, continued, first, no_audio, server, transport, video }
 
 fn changed(before: Str, now: Str) -> Text { changes(after(first(before), now)) }
 
@@ -85,6 +85,43 @@ test with_lines {
   "a=tls-id:t", "a=crypto:t"                               => "keys 0"
   "a=crypto:1 k|a=crypto:2 l", "a=crypto:2 l|a=crypto:1 k" => ""
   "a=crypto:1 k", "a=crypto:1 K"                           => "keys 0"
+}
+
+fn with_crypto(protocol: Str) -> Text { "m=audio 4000 {protocol} 0|a=crypto:1 k" }
+
+fn srtp_server() -> Capabilities {
+  var given = server()
+  given.protocols.append(["RTP/SAVP", "RTP/SAVPF", "RTP/AVPF"])
+  given
+}
+
+test "a connection needs new keys when it becomes secure, and when it stops being secure" {
+  given = srtp_server()
+  one = first(with_crypto("RTP/AVP"), given)
+  two = after(one, with_crypto("RTP/SAVP"), given)
+  three = after(two, with_crypto("RTP/SAVP"), given)
+  four = after(three, with_crypto("RTP/AVP"), given)
+  expect [two, three, four].map(answer => continued(answer)) == ["0", "0", "0"]
+  expect [two, three, four].map(answer => changes(answer)) == ["keys 0", "", "keys 0"]
+}
+
+fn with_protocols(before: Str, now: Str) -> Text {
+  changes(after(first(with_crypto(before), srtp_server()), with_crypto(now), srtp_server()))
+}
+
+test with_protocols {
+  "RTP/AVP", "RTP/AVPF"   => ""
+  "RTP/SAVP", "RTP/SAVPF" => ""
+  "RTP/SAVP", "rtp/savp"  => ""
+  "RTP/AVPF", "rtp/savpf" => "keys 0"
+}
+
+test "it's the connection's protocol that counts, whichever section now carries it" {
+  given = srtp_server()
+  (plain, secure) = (with_crypto("RTP/AVP"), with_crypto("RTP/SAVP"))
+  one = first("a=group:BUNDLE 0 1|{secure}|a=mid:0|{secure}|a=mid:1", given)
+  expect changes(after(one, "{no_audio}|a=mid:0|{secure}|a=mid:1", given)) == "0 ended"
+  expect changes(after(one, "{no_audio}|a=mid:0|{plain}|a=mid:1", given)) == "0 ended, keys 0"
 }
 
 test "ICE restarts when the server begins to use it, and only while it does" {
