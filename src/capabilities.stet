@@ -27,6 +27,9 @@ pub data Media {
   formats: List<Format> = [],
   // The URIs of the RTP header extensions that it supports.
   extensions: List<Text> = [],
+  // The most codecs that one section is answered with, or 0 for no limit. It keeps the first in the
+  // offer's order. Repair, key presses and comfort noise aren't codecs, and don't count.
+  max_codecs: u32 = 0,
 }
 
 // A place where the server can receive packets.
@@ -104,7 +107,12 @@ pub spec fn is_safe_attribute(attribute: Attribute) -> Bool {
 // A mistake in the server's capabilities.
 pub data BadCapabilities { message: Text }
 
-pub data LocalMedia { direction: Direction, formats: List<LocalFormat>, extensions: List<Text> }
+pub data LocalMedia {
+  direction: Direction,
+  formats: List<LocalFormat>,
+  extensions: List<Text>,
+  max_codecs: u32,
+}
 
 // Capabilities that have been checked.
 pub type Server {
@@ -223,7 +231,12 @@ fn check_media(media: Media) -> LocalMedia fails BadCapabilities {
     }
   }
 
-  LocalMedia { direction: media.direction, formats: checked, extensions: media.extensions }
+  LocalMedia {
+    direction: media.direction,
+    formats: checked,
+    extensions: media.extensions,
+    max_codecs: media.max_codecs,
+  }
 }
 
 fn parse_format(format: Format) -> LocalFormat? {

@@ -54,6 +54,7 @@ pub table DropReason | message: Str {
   repair_unsupported | "the server doesn't repair that format in this way"
   looks_like_rtcp    | "its number could be taken for RTCP on the same port"
   number_reused      | "its number has stood for another encoding in this stream"
+  over_limit         | "the section already has as many codecs as the server allows"
 }
 
 // What a number has stood for in a stream.
@@ -222,6 +223,7 @@ pub fn select(
   local_formats: [LocalFormat],
   may_be_muxed: Bool,
   used: [UsedNumber] = [],
+  max_codecs: u32 = 0,
 ) -> Selection {
   claim if may_be_muxed {
     every format in result.agreed { not looks_like_rtcp(format.payload_type) }
@@ -299,6 +301,9 @@ pub fn select(
     selection.agreed.push(agreed)
   }
 
+  // This comes last, so that a format which is left out anyway keeps its own reason.
+  if max_codecs > 0 { selection.keep_first_codecs(max_codecs) }
+
   spec unsorted = selection.agreed
   selection.agreed.sort_by(
     format => offered.find_where(each => each.payload_type == format.payload_type)
@@ -309,6 +314,48 @@ pub fn select(
     number => not selection.agreed.any(format => format.payload_type == number.payload_type)
   )
   selection
+}
+
+// Leaves out the later codecs, and whatever only repeats their packets. The codecs have to be in
+// the offer's order, and each original ahead of the formats that repeat it.
+fn Selection.keep_first_codecs(edit self, max_codecs: u32) {
+  var kept = List<AgreedFormat>(), lost = List<PayloadType>()
+  for format in @agreed {
+    if reason_to_cut(format, kept, lost, max_codecs) is some(reason) {
+      lost.push(format.payload_type)
+      @dropped.push(DroppedFormat { format: "{format.payload_type}", reason })
+    } else {
+      kept.push(format)
+    }
+  }
+
+  @agreed = kept
+}
+
+fn reason_to_cut(
+  format: AgreedFormat,
+  kept: [AgreedFormat],
+  lost: [PayloadType],
+  max_codecs: u32,
+) -> DropReason? {
+  if format.encoding.carries_media()
+      and kept.count(other => other.encoding.carries_media()) >= max_codecs {
+    return :over_limit
+  }
+
+  if format.originals.any(number => lost.has(number)) { return :original_missing }
+
+  // A redundancy format that names none still needs something to wrap.
+  if format.encoding.layer() == :redundancy
+      and format.originals.is_empty()
+      and not kept.any(
+        other => other.encoding.carries_media()
+          and other.encoding.clock_rate == format.encoding.clock_rate
+      ) {
+    return :original_missing
+  }
+
+  none
 }
 
 fn agree(

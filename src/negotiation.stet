@@ -592,6 +592,7 @@ fn Review.of(
     local.formats,
     may_be_muxed(offered, defaults, server.capabilities),
     used,
+    local.max_codecs,
   )
   proof formats.local_formats_are_listed(
     selection.agreed,
