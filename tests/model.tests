@@ -55,7 +55,7 @@ fn offer_text(session: Direction?, sections: [ModelSection]) -> Text {
   text
 }
 
-fn ModelServer.capabilities(self) -> Capabilities {
+fn ModelServer.capabilities(self, max_codecs: u32) -> Capabilities {
   var formats = List<Format>()
   for video in Video.all {
     number = u8(96 + 2 * Int(video))
@@ -77,21 +77,21 @@ fn ModelServer.capabilities(self) -> Capabilities {
 
   Capabilities {
     protocols: ["RTP/AVP"],
-    video: Media { direction: @direction, formats },
+    video: Media { direction: @direction, formats, max_codecs },
     transports: List.filled_by(@ports, i => Transport { address: "x", port: u16(5000 + i) }),
   }
 }
 
-fn ModelServer.keeps(self, choice: Choice, section: ModelSection) -> Bool {
-  match choice {
-    :video(video) => @has[Int(video)]
-    :rtx(original) => section.formats().any(
-      ((number, other)) => number == original
-        and other is :video(video)
-        and @has[Int(video)]
-        and @repairs[Int(video)]
+fn ModelServer.kept(self, section: ModelSection, limit: u32) -> List<(Int, Choice)> {
+  offered = section.formats()
+  shared = offered.filter(((_, choice)) => choice is :video(video) and @has[Int(video)])
+  codecs = if limit == 0 { shared[..] } else { shared.first_items(limit) }
+  offered.filter(((number, choice)) => match choice {
+    :video(_) => codecs.has((number, choice))
+    :rtx(original) => codecs.any(
+      ((its, other)) => its == original and other is :video(video) and @repairs[Int(video)]
     )
-  }
+  })
 }
 
 table answered(offered: Direction, local: Direction) -> Str {
@@ -105,10 +105,11 @@ fn expected_lines(
   session: Direction?,
   sections: [ModelSection],
   server: ModelServer,
+  limit: u32,
 ) -> List<Text> {
   var lines = List<Text>(), used_ports = 0
   for position, section in sections {
-    kept = section.formats().filter(((_, choice)) => server.keeps(choice, section))
+    kept = server.kept(section, limit)
     if section.is_off or section.is_text or kept.is_empty() or used_ports == server.ports {
       numbers = section.formats().map(((number, _)) => "{number}").join(" ")
       lines.push("m={if section.is_text { "text" } else { "video" }} 0 RTP/AVP {numbers}")
@@ -138,9 +139,11 @@ fn expected_lines(
 }
 
 fn check_against_model(session: Direction?, sections: [ModelSection], server: ModelServer) {
-  text = offer_answer.negotiate(offer_text(session, sections), server.capabilities()).text
-  lines = text.lines().filter(line => line.starts_with("m=") or line.starts_with("a="))
-  expect lines.join("\n") == expected_lines(session, sections, server).join("\n")
+  for limit in [u32(0), 1, 2] {
+    text = offer_answer.negotiate(offer_text(session, sections), server.capabilities(limit)).text
+    lines = text.lines().filter(line => line.starts_with("m=") or line.starts_with("a="))
+    expect lines.join("\n") == expected_lines(session, sections, server, limit).join("\n")
+  }
 }
 
 test "the answer is the model's" (
