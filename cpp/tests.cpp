@@ -108,6 +108,47 @@ void many_connections_continue() {
   CHECK(later->connections.data[0].transport == count - 1);
 }
 
+void a_server_asks_for_one_codec() {
+  const std::string phone =
+      "v=0\nc=IN IP4 192.0.2.1\nm=audio 4000 RTP/AVP 8 0 111 101\n"
+      "a=rtpmap:111 opus/48000/2\na=rtpmap:101 telephone-event/8000\n";
+  sdp_Capabilities server = demo_server();
+  CHECK(sdp::view(sdp::negotiate(phone, server)->text).find(" RTP/AVP 0 111 101\r\n") !=
+        std::string_view::npos);
+
+  server.audio.max_codecs = 1;
+  sdp::Answer answer = sdp::negotiate(phone, server);
+  CHECK(sdp::view(answer->text).find(" RTP/AVP 0 101\r\n") != std::string_view::npos);
+  auto dropped = sdp::items(answer->sections.data[0].dropped);
+  CHECK(dropped.size() == 2 && sdp::view(dropped[1].format) == "111");
+  CHECK(dropped[1].reason == sdp_DropReason_over_limit);
+  CHECK(sdp::explain_drop(dropped[1].reason) ==
+        "the section already has as many codecs as the server allows");
+}
+
+// Every number is a codec, in each section of a 6 MB offer.
+void many_codecs_are_limited() {
+  std::string section = "m=video 9 RTP/AVP", rtpmaps, many = "v=0\nc=IN IP4 192.0.2.1\n";
+  for (int number = 0; number < 128; number++) {
+    section += " " + std::to_string(number);
+    rtpmaps += "\na=rtpmap:" + std::to_string(number) + " VP8/90000";
+  }
+  for (int count = 0; count < 2000; count++) many += section + rtpmaps + "\n";
+
+  for (uint32_t limit : {1, 127}) {
+    sdp_Capabilities server = demo_server();
+    server.video.max_codecs = limit;
+    const auto start = std::chrono::steady_clock::now();
+    sdp::Answer answer = sdp::negotiate(many, server);
+    CHECK(std::chrono::steady_clock::now() - start < std::chrono::seconds(30));
+    CHECK(answer->sections.data[0].outcome.kind == sdp_Outcome_accepted);
+    CHECK(answer->sections.data[0].outcome.accepted.formats.size == limit);
+    for (const sdp_Section &each : sdp::items(answer->sections)) {
+      CHECK(each.dropped.size == 128 - limit);
+    }
+  }
+}
+
 void an_answer_outlives_its_inputs() {
   std::vector<sdp::Answer> answers;
   for (int call = 0; call < 10; call++) {
@@ -191,6 +232,8 @@ int main() {
   a_connection_names_its_transport();
   many_transports_of_the_wrong_family();
   many_connections_continue();
+  a_server_asks_for_one_codec();
+  many_codecs_are_limited();
   an_answer_outlives_its_inputs();
   a_later_answer_outlives_the_last();
   a_failed_offer_leaves_the_last_answer();
