@@ -58,6 +58,7 @@ export fn negotiate(offer: [u8], given: Capabilities, last: Answer? = none) -> A
         and negotiation.has_keys_if_secure(section, result.connections)
         and negotiation.is_distinct_from_rtcp(section, result.connections)
         and negotiation.keeps_originals(section)
+        and negotiation.respects_limit(section, given)
         and negotiation.has_shared_formats(section, offered.sections[at], given)
     }
   }

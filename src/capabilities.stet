@@ -122,6 +122,8 @@ pub type Server {
 }
   claim @audio.direction == @capabilities.audio.direction
     and @video.direction == @capabilities.video.direction
+  claim @audio.max_codecs == @capabilities.audio.max_codecs
+    and @video.max_codecs == @capabilities.video.max_codecs
   claim formats.are_read_from(@audio.formats, @capabilities.audio.formats)
     and formats.are_read_from(@video.formats, @capabilities.video.formats)
   claim formats.are_safe_to_copy(@audio.formats) and formats.are_safe_to_copy(@video.formats)
@@ -201,7 +203,10 @@ fn check_attribute(attribute: Attribute) fails BadCapabilities {
 }
 
 fn check_media(media: Media) -> LocalMedia fails BadCapabilities {
-  claim if succeeds { result.direction == media.direction }
+  claim if succeeds {
+    result.direction == media.direction and result.max_codecs == media.max_codecs
+  }
+
   claim if succeeds { formats.are_read_from(result.formats, media.formats) }
   claim if succeeds { formats.are_safe_to_copy(result.formats) }
 

@@ -69,6 +69,7 @@ pub spec fn leads_to(
     and path.local_address == transport.address
     and path.local_port == transport.port
     and carrier.port != 0
+    and path.is_secure == needs_keys(carrier.protocol)
     and path.uses_ice == (they_have_ice and server_has_ice)
     and path.is_on_hold == (sdp.names_nobody(address.host) and not path.uses_ice)
     and path.is_rtcp_muxed == (given.multiplexing != :separate and they_can_mux)

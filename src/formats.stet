@@ -213,6 +213,20 @@ pub spec fn is_accounted_for(word: Str, agreed: [AgreedFormat], dropped: [Droppe
   agreed.any(format => word == "{format.payload_type}") or dropped.any(each => each.format == word)
 }
 
+pub spec fn codec_count(agreed: [AgreedFormat]) -> Int {
+  agreed.count(format => format.encoding.carries_media())
+}
+
+// Whether there are no more codecs than a limit allows, and it's blamed only if it was reached.
+pub spec fn fit_limit(agreed: [AgreedFormat], dropped: [DroppedFormat], max_codecs: u32) -> Bool {
+  (if max_codecs > 0 { codec_count(agreed) <= max_codecs })
+    and if blame_limit(dropped) { max_codecs > 0 and codec_count(agreed) == max_codecs }
+}
+
+pub spec fn blame_limit(dropped: [DroppedFormat]) -> Bool {
+  any each in dropped { each.reason == :over_limit }
+}
+
 spec fn is_among(word: Str, codecs: [Codec]) -> Bool {
   codecs.any(each => word == "{each.payload_type}")
 }
@@ -241,11 +255,13 @@ pub fn select(
   }
 
   claim every word in section.formats { is_accounted_for(word, result.agreed, result.dropped) }
+  claim fit_limit(result.agreed, result.dropped, max_codecs)
 
   lines = FormatLines.of(section)
   var selection = Selection {}, offered = List<Codec>()
   listed = Set.of(section.formats).keys()
   for at, format in listed {
+    invariant not blame_limit(selection.dropped)
     invariant every word in listed[..at] {
       is_accounted_for(word, selection.agreed, selection.dropped) or is_among(word, offered)
     }
@@ -267,6 +283,7 @@ pub fn select(
   // An offer may list a format before its original, so originals are settled first.
   candidates = offered.sorted_by(each => Int(each.encoding.layer()))
   for at, candidate in candidates {
+    invariant not blame_limit(selection.dropped)
     invariant every word in listed {
       is_accounted_for(word, selection.agreed, selection.dropped)
         or is_among(word, candidates[at..])
@@ -284,6 +301,7 @@ pub fn select(
       every format in selection.agreed { format.is_safe_to_copy() }
     }
 
+    invariant follow_originals(selection.agreed, local_formats)
     invariant every format in selection.agreed { is_offered(format, section) }
     invariant every number in used {
       only_use_for(selection.agreed, number.payload_type, number.encoding)
@@ -298,11 +316,16 @@ pub fn select(
       continue
     }
 
+    proof one_more_follows(selection.agreed, agreed, local_formats)
     selection.agreed.push(agreed)
   }
 
   // This comes last, so that a format which is left out anyway keeps its own reason.
-  if max_codecs > 0 { selection.keep_first_codecs(max_codecs) }
+  if max_codecs > 0 {
+    spec unlimited = selection.agreed
+    selection.keep_first_codecs(max_codecs)
+    proof kept_formats_still_fit(selection.agreed, unlimited, local_formats)
+  }
 
   spec unsorted = selection.agreed
   selection.agreed.sort_by(
@@ -319,12 +342,44 @@ pub fn select(
 // Leaves out the later codecs, and whatever only repeats their packets. The codecs have to be in
 // the offer's order, and each original ahead of the formats that repeat it.
 fn Selection.keep_first_codecs(edit self, max_codecs: u32) {
+  proved require every format in @agreed {
+    if format.encoding.carries_media() { format.originals.size == 0 }
+  }
+
+  // So a section that had a codec still has one.
+  claim codec_count(@agreed) == min(codec_count(old @agreed), max_codecs)
+  claim if blame_limit(@dropped) {
+    blame_limit(old @dropped) or codec_count(@agreed) == max_codecs
+  }
+
+  claim every format in @agreed { is_kept_whole(format, @agreed, old @agreed) }
+  claim every word: Text {
+    if is_accounted_for(word, old @agreed, old @dropped) {
+      is_accounted_for(word, @agreed, @dropped)
+    }
+  }
+
   var kept = List<AgreedFormat>(), lost = List<PayloadType>()
-  for format in @agreed {
+  for at, format in @agreed {
+    invariant codec_count(kept) == min(codec_count(@agreed[..at]), max_codecs)
+    invariant if blame_limit(@dropped) {
+      blame_limit(old @dropped) or codec_count(kept) == max_codecs
+    }
+
+    invariant every each in kept { is_kept_whole(each, kept, @agreed) }
+    invariant every each in @agreed[..at] { kept.has(each) or lost.has(each.payload_type) }
+    invariant every number in lost {
+      any each in @dropped { each.format == "{number}" }
+    }
+
+    invariant every each in old @dropped { @dropped.has(each) }
+
+    proof count_one_more(@agreed, at)
     if reason_to_cut(format, kept, lost, max_codecs) is some(reason) {
       lost.push(format.payload_type)
       @dropped.push(DroppedFormat { format: "{format.payload_type}", reason })
     } else {
+      prove keeps_originals_of(at, kept + [format], @agreed)
       kept.push(format)
     }
   }
@@ -378,6 +433,7 @@ fn agree(
   }
 
   claim if succeeds { not reuses_number(offered, used) }
+  claim never fails :over_limit
   claim if succeeds and are_safe_to_copy(local_formats) { result.is_safe_to_copy() }
 
   local_originals = renumber_originals(offered, earlier)

@@ -241,6 +241,18 @@ pub spec fn keeps_numbers(section: Section, position: Int, past: Past) -> Bool {
   }
 }
 
+// Whether a stream has no more codecs than its kind's limit. If the limit left one out, the stream
+// has just that many, and the section isn't refused for lack of them.
+pub spec fn respects_limit(section: Section, given: Capabilities) -> Bool {
+  opaque
+
+  match section.outcome {
+    :accepted(stream) =>
+      formats.fit_limit(stream.formats, section.dropped, given.media(section.kind).max_codecs)
+    :refused(reason) => if reason == :no_common_format { not formats.blame_limit(section.dropped) }
+  }
+}
+
 // Whether each of a stream's formats is one that both sides listed, and each other format of its
 // section has a reason.
 pub spec fn has_shared_formats(
@@ -294,6 +306,7 @@ pub fn settle(offer: sdp.Offer, server: Server, past: Past = Past {}) -> Agreeme
   claim every section in result.sections { has_keys_if_secure(section, result.connections) }
   claim every section in result.sections { is_distinct_from_rtcp(section, result.connections) }
   claim every section in result.sections { keeps_originals(section) }
+  claim every section in result.sections { respects_limit(section, server.capabilities) }
   claim every at, section in result.sections {
     has_shared_formats(section, offer.sections[at], server.capabilities)
   }
@@ -333,6 +346,7 @@ pub fn settle(offer: sdp.Offer, server: Server, past: Past = Past {}) -> Agreeme
       }
     }
 
+    invariant every section in sections { respects_limit(section, given) }
     invariant every section in sections { is_distinct_from_rtcp(section, network.connections) }
     invariant every at, section in sections {
       flows_as_allowed(section, offer, offer.sections[at], network.connections, given)
@@ -556,6 +570,13 @@ fn Review.of(
 
   claim if result.refusal is none and offered.address is some(address) { address.is_unicast }
   claim if result.refusal is none { result.selection.agreed.size > 0 }
+  claim formats.fit_limit(
+    result.selection.agreed,
+    result.selection.dropped,
+    server.capabilities.media(offered.kind).max_codecs,
+  )
+
+  claim if result.refusal == :no_common_format { not formats.blame_limit(result.selection.dropped) }
   claim if may_be_muxed(offered, defaults, server.capabilities) {
     every format in result.selection.agreed { not formats.looks_like_rtcp(format.payload_type) }
   }
