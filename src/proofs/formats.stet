@@ -44,9 +44,6 @@ proof fn one_more_follows(
   require follow_originals(agreed, local_formats)
   require has_originals_in(next, agreed) and is_local(next, agreed, local_formats)
   claim follow_originals(agreed + [next], local_formats)
-
-  prove every at in 0..agreed.size { identical((agreed + [next])[..at], agreed[..at]) }
-  prove identical((agreed + [next])[..agreed.size], agreed)
 }
 
 // Whether a format that's kept is one of them all, and what it repeats is kept too.
@@ -97,9 +94,7 @@ proof fn kept_format_still_fits(
   require is_local(all[at], all, local_formats)
   require every format in kept { all.has(format) }
   claim if keeps_originals_of(at, kept, all) { has_originals_in(all[at], kept) }
-  claim if keeps_originals_of(at, kept, all) { is_local(all[at], kept, local_formats) } by {
-    cases all[at].originals.size == 0
-  }
+  claim if keeps_originals_of(at, kept, all) { is_local(all[at], kept, local_formats) }
 }
 
 proof fn count_one_more(agreed: [AgreedFormat], at: Int) {
