@@ -79,6 +79,23 @@ c++ -std=c++20 -Icpp -isystem dist call.cpp dist/sdp_rt.o dist/sdp_try.o dist/li
 - The library keeps no state, so any thread may call it. A browser's offer takes about 30 µs, or 35 as a later one.
 - It sets no limit on an offer's size. Time and memory grow in step with that, so limit it where it arrives. With two transports, a hostile offer took 90 times its size in memory. Each connection has its own copy of the session's lines, so with 64 transports one took 600 times. A later offer needs its memory on top of the last result's.
 
+## Ask for one codec
+The other side may switch between an answer's codecs without warning. To open just one decoder for a stream, list all that you can decode, and set a limit for audio, video or both. The default is 0, which means no limit. With the demo's server, which has Opus and PCMU but not PCMA:
+
+```cpp
+sdp_Capabilities server = demo_server();
+server.audio.max_codecs = 1;
+server.video.max_codecs = 1;
+
+// This is answered with `m=audio 5000 RTP/AVP 0 101`.
+sdp::Answer answer = sdp::negotiate(
+    "v=0\r\nc=IN IP4 192.0.2.1\r\nm=audio 4000 RTP/AVP 8 0 111 101\r\n"
+    "a=rtpmap:111 opus/48000/2\r\na=rtpmap:101 telephone-event/8000\r\n",
+    server);
+```
+
+Each section keeps the first codecs that can be agreed, in the offer's order. The others, like 111 here, are in its `dropped` as `sdp_DropReason_over_limit`, and their retransmission formats go with them. Key presses, comfort noise and repair formats don't count, so the codec needn't be the first of a stream's `formats`. A later offer is judged afresh and may bring another codec, so watch `formats_changed`.
+
 ## Later offers
 To hold a call, add video or change networks, the other side sends another offer. Pass it with your current capabilities and the result of the last answer that you sent. Running streams then keep their ports and their numbers' meanings, connections keep their DTLS roles, and the session's version is looked after. With the demo's server, this call turns its audio off:
 
@@ -109,7 +126,7 @@ The last result is only read. If an offer gets no answer, or you don't send the 
 | `closed_connections` | Indexes into the last result's `connections`. Close them first, since a new one may take the same transport. |
 | `continued_connections` | Each connection that continues, with `remote_changed`, `ice_restarts` and `needs_new_keys`. |
 
-A connection's `continues` is its index in the last result, and is none if it's new. It needs new keys if its protocol becomes secure or stops being secure, or if its DTLS role or the other side's keys change. Other changes aren't reported, so take a stream's protocol, header extensions and bitrate, and a connection's rtcp-mux and candidates, from each result.
+A connection's `continues` is its index in the last result, and is none if it's new. One that continues needs new keys if its protocol becomes secure or stops being secure, or if its DTLS role or the other side's keys change. Other changes aren't reported, so take a stream's protocol, header extensions and bitrate, and a connection's rtcp-mux and candidates, from each result.
 
 ### An ICE restart
 The answer to a restart needs a fresh `ice-ufrag` and `ice-pwd` of your own. Negotiate once to see which connections restart, put new lines on their transports, and negotiate again **from the same last result**. New values on those lines change nothing but the text and its version.
@@ -134,7 +151,7 @@ These hold of every answer that `negotiate` returns, first or later, for any off
 
 - **Sections (1).** There's one for each of the offer's `m=` lines, in the same order, with the same kind, protocol and mid. One that the offer turned off is refused.
 - **Sending (2).** The server never sends on a stream that the offer marks `sendonly` or `inactive`, that has a `b=AS` or `b=TIAS` of 0, or that's on hold. The session's lines count too, as defaults for the direction and the address. Hold means that the section's address, or its connection's, names nobody, and the two sides don't both have an `ice-ufrag` for that connection. An address of just zeros, dots and colons is proved to count, and the other spellings are only tested. Otherwise an accepted stream flows in just the directions that both sides allow.
-- **Connections.** A stream's connection has the address and port of its own section, or of one with the same protocol that the offer names in the same `a=group:BUNDLE` line. Its rtcp-mux and DTLS role are the right ones for that section, and on a continued connection that had a role, `actpass` leaves it that role. A stream with `a=rtcp-mux-only` is never accepted without rtcp-mux. All the `c=` lines that apply to an accepted section name the same host.
+- **Connections.** A stream's connection has the address and port of its own section, or of one with the same protocol that the offer names in the same `a=group:BUNDLE` line. Its `is_secure`, rtcp-mux and DTLS role are the right ones for that section, and on a continued connection that had a role, `actpass` leaves it that role. A stream with `a=rtcp-mux-only` is never accepted without rtcp-mux. All the `c=` lines that apply to an accepted section name the same host.
 - **Keys (7).** If an accepted stream's protocol has `SAVP` or `TLS` in its name, its connection's `remote_attributes` have a non-empty fingerprint or, without `TLS`, a non-empty crypto line. Those come from the session, or from the section whose address is used. Nothing checks that they're valid keys.
 - **Transports (8).** Each connection has a transport that no other has, and the answer gives that transport's address and port. Unless both sides have an `ice-ufrag` for it, it doesn't join an IPv4 address to an IPv6 one, with `::ffff:192.0.2.1` counted as IPv4. The family of a hold that's no proper address, such as `000.0.0.0`, is only tested.
 - **Running streams (9).** A stream that runs on continues its connection, if that connection's address and port are still listed and suit it, and the streams that run on and share a connection with it are the same ones as before. A continued connection has the old one's address and port, and none continues twice. The proof leaves out two old connections with the same address and port. It takes two things as given: which transports suit, and which spellings are one address.
@@ -143,6 +160,7 @@ These hold of every answer that `negotiate` returns, first or later, for any off
 - **RTCP.** No stream on a connection with rtcp-mux has a number from 64 to 95.
 - **Repair (3).** A retransmission format has one original, which is the one that the offer's `apt` names. That's in the same stream, at the same clock rate, and isn't a retransmission itself. The answer's parameters have one `apt`, which names it. A redundancy format's originals are all there too, and its parameters list just those. If it names none, the stream has media at its clock rate, and the server listed it for all of that or for no format in particular. Which encodings count as media is only tested.
 - **Formats (4).** An agreed format is on the offer's `m=` line, and has the encoding that the offer gave its number. The server listed that encoding with parameters that fit the offer's, and listed `rtx` or `red` for each of its originals. The answer has the server's parameters, except for those two, H.264 and H.265. The proof takes two tables as given: the static numbers, and which spellings are one H.264 profile. It also shares the helper that splits an `rtpmap` or `fmtp` line after its number.
+- **The limit on codecs (10 and 11).** No stream has more codecs than its kind's limit. One that lost a codec as `over_limit` has just as many as the limit, and a section that lost one is never refused for having no common format. Which encodings count as codecs is only tested.
 - **Reasons (5).** A refused section has a reason, and so does each format that an accepted section leaves out.
 - **The text (1, 2 and 6).** It's exactly the lines for the returned sections and connections, as src/layout.stet gives them. Each ends in CR LF, and holds no other CR or LF and no zero byte, so an offer can't add a line. Split at its `m=` lines, the text has just those sections. A refused one has port 0. An accepted one has another port, just the agreed numbers, and one direction, which is the agreed one.
 - **No crash (6).** No offer makes a call panic. A call can still run out of memory.
@@ -151,6 +169,7 @@ The claims are at the top of `negotiate` in offer_answer.stet, and of `parse` in
 
 ## What's only tested
 - That whatever can be accepted is, and that each reason is the right one. The answer's text is compared with two plain models, one of formats and directions and one of connections, and is checked on damaged copies of a browser-style offer.
+- That the limit keeps the first codecs, and changes nothing else but their repair formats. Drawn calls are answered with and without it, and compared.
 - Which offers and capabilities get no answer at all. That includes senseless timing lines, TCP without TLS, and the lines that the server may not give, other than a direction.
 - Which addresses are refused, on drawn addresses in many spellings.
 - The two tables above, the parameters and level that H.264 and H.265 are answered with, and the order of the formats.
