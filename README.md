@@ -149,30 +149,39 @@ Go on passing those lines for the rest of the call, since the library copies whi
 ## What's proved
 These hold of every answer that `negotiate` returns, first or later, for any offer, any capabilities and any last result. The numbers are those of the rules in NOTES.md. They say what an answer may accept, and not that it has to accept anything.
 
-- **Sections (1).** There's one for each of the offer's `m=` lines, in the same order, with the same kind, protocol and mid. One that the offer turned off is refused.
-- **Sending (2).** The server never sends on a stream that the offer marks `sendonly` or `inactive`, that has a `b=AS` or `b=TIAS` of 0, or that's on hold. The session's lines count too, as defaults for the direction and the address. Hold means that the section's address, or its connection's, names nobody, and the two sides don't both have an `ice-ufrag` for that connection. An address of just zeros, dots and colons is proved to count, and the other spellings are only tested. Otherwise an accepted stream flows in just the directions that both sides allow.
-- **Connections.** A stream's connection has the address and port of its own section, or of one with the same protocol that the offer names in the same `a=group:BUNDLE` line. Its `is_secure`, rtcp-mux and DTLS role are the right ones for that section, and on a continued connection that had a role, `actpass` leaves it that role. A stream with `a=rtcp-mux-only` is never accepted without rtcp-mux. All the `c=` lines that apply to an accepted section name the same host.
-- **Keys (7).** If an accepted stream's protocol has `SAVP` or `TLS` in its name, its connection's `remote_attributes` have a non-empty fingerprint or, without `TLS`, a non-empty crypto line. Those come from the session, or from the section whose address is used. Nothing checks that they're valid keys.
-- **Transports (8).** Each connection has a transport that no other has, and the answer gives that transport's address and port. Unless both sides have an `ice-ufrag` for it, it doesn't join an IPv4 address to an IPv6 one, with `::ffff:192.0.2.1` counted as IPv4. The family of a hold that's no proper address, such as `000.0.0.0`, is only tested.
-- **Running streams (9).** A stream that runs on continues its connection, if that connection's address and port are still listed and suit it, and the streams that run on and share a connection with it are the same ones as before. A continued connection has the old one's address and port, and none continues twice. The proof leaves out two old connections with the same address and port. It takes two things as given: which transports suit, and which spellings are one address.
+- **Sections (1).** There's one for each of the offer's `m=` lines, in the same order, with the same kind, protocol and mid. One that the offer turned off is refused. A later answer has at least as many as the last.
+- **Sending (2).** The server never sends on a stream that the offer marks `sendonly` or `inactive`, that has a `b=AS` or `b=TIAS` of 0, or that's on hold. The session's lines count too. Otherwise a stream flows in just the directions that both sides allow. A stream is on hold if its own address or its connection's names nobody, as `0.0.0.0` and `::` do, and ICE isn't in use.
+- **Connections.** A stream uses the address and port of its own section, or of one that the offer bundles it with and that has the same protocol. That section decides the connection's `is_secure`, rtcp-mux and DTLS role. If the offer says `actpass`, a continued connection keeps the role that it had. A stream with `a=rtcp-mux-only` always has rtcp-mux. An accepted section's `c=` lines all name the same host.
+- **Keys (7).** If a stream's protocol has `SAVP` or `TLS` in its name, its connection's `remote_attributes` have a fingerprint from the offer. Without `TLS`, a crypto line will do. The line isn't empty, but nothing checks that it's a valid key.
+- **Transports (8).** Each connection has its own entry in your `transports`, and the answer gives that entry's address and port. If you list those twice, two connections may have them. Unless ICE is in use, no connection joins an IPv4 address to an IPv6 one. `::ffff:192.0.2.1` counts as IPv4.
+- **Running streams (9).** A stream that runs on keeps its connection, on the same address and port, while those are listed and suit it, unless that connection splits or merges with another. The proof of that leaves out two old connections with the same address and port. No old connection continues twice.
 - **Numbers.** While a stream runs on, no number that was ever agreed for it is agreed with another name, clock rate or count of channels.
-- **Version.** A first answer has the capabilities' id and version. A later one has the last one's id, and its version if the text would then be the same, or else one more. Both are less than 2^63. It has at least as many sections as the last.
+- **Version.** A first answer has the capabilities' id and version. A later one keeps the last one's id. It keeps the version too if the rest of its text is the same, and otherwise adds one. Both numbers are less than 2^63.
 - **RTCP.** No stream on a connection with rtcp-mux has a number from 64 to 95.
-- **Repair (3).** A retransmission format has one original, which is the one that the offer's `apt` names. That's in the same stream, at the same clock rate, and isn't a retransmission itself. The answer's parameters have one `apt`, which names it. A redundancy format's originals are all there too, and its parameters list just those. If it names none, the stream has media at its clock rate, and the server listed it for all of that or for no format in particular. Which encodings count as media is only tested.
-- **Formats (4).** An agreed format is on the offer's `m=` line, and has the encoding that the offer gave its number. The server listed that encoding with parameters that fit the offer's, and listed `rtx` or `red` for each of its originals. The answer has the server's parameters, except for those two, H.264 and H.265. The proof takes two tables as given: the static numbers, and which spellings are one H.264 profile. It also shares the helper that splits an `rtpmap` or `fmtp` line after its number.
-- **The limit on codecs (10 and 11).** No stream has more codecs than its kind's limit. One that lost a codec as `over_limit` has just as many as the limit, and a section that lost one is never refused for having no common format. Which encodings count as codecs is only tested.
+- **Repair (3).** A retransmission format (`rtx`) has one original, which both the offer's `apt` and the answer's name. That's in the same stream, at the same clock rate, and isn't an `rtx` itself. A redundancy format (`red`) has all its originals in the stream too, and the answer names just those. A `red` that names none has a codec at its clock rate in the stream.
+- **Formats (4).** An agreed format is on the offer's `m=` line, and has the encoding that the offer gave its number. The server listed that encoding, with parameters that fit the offer's. It listed an `rtx` or `red` for each format that it repairs, except that a `red` which names none on both sides may repair any. Apart from `rtx`, `red`, H.264 and H.265, a format is answered with the server's parameters.
+- **The limit on codecs (10 and 11).** No stream has more codecs than its kind's limit, and one that lost a codec as `over_limit` has exactly that many. The limit never gets a section refused. Of that, the proof covers just one part: no section is refused as `no_common_format` with a codec that's `over_limit`.
 - **Reasons (5).** A refused section has a reason, and so does each format that an accepted section leaves out.
-- **The text (1, 2 and 6).** It's exactly the lines for the returned sections and connections, as src/layout.stet gives them. Each ends in CR LF, and holds no other CR or LF and no zero byte, so an offer can't add a line. Split at its `m=` lines, the text has just those sections. A refused one has port 0. An accepted one has another port, just the agreed numbers, and one direction, which is the agreed one.
-- **No crash (6).** No offer makes a call panic. A call can still run out of memory.
+- **The text (1, 2 and 6).** It says just what the result does, line for line, as src/layout.stet lays it out. Each line ends in CR LF, and holds no other CR or LF and no zero byte, so an offer can't slip in a line of its own. A refused section has port 0. An accepted one has another port, just the agreed numbers, and the agreed direction and no other.
+- **No crash (6).** No offer makes a call panic. A call can still run out of memory, and nothing is proved about how long it takes.
+
+Here ICE is in use if both sides have an `ice-ufrag` line for the connection, even an empty one.
+
+The proofs take these things as given, so they're only tested:
+- Which encodings are codecs. Every one counts except `rtx`, `red`, `ulpfec`, `flexfec`, `flexfec-03`, `telephone-event` and `CN`. So another repair format that you list, such as `parityfec`, can be a stream's only "codec".
+- Which encoding each static number stands for, which spellings are one H.264 profile, and where an `rtpmap` or `fmtp` line splits after its number.
+- Which addresses mean hold, beyond those of just zeros, dots and colons, and the family of an odd one such as `000.0.0.0`.
+- Which transports suit a running stream, and which spellings are one address.
 
 The claims are at the top of `negotiate` in offer_answer.stet, and of `parse` in src/sdp.stet, which ties them to the offer's text.
 
 ## What's only tested
 - That whatever can be accepted is, and that each reason is the right one. The answer's text is compared with two plain models, one of formats and directions and one of connections, and is checked on damaged copies of a browser-style offer.
+- That every accepted stream has a codec.
 - That the limit keeps the first codecs, and changes nothing else but their repair formats. Drawn calls are answered with and without it, and compared.
 - Which offers and capabilities get no answer at all. That includes senseless timing lines, TCP without TLS, and the lines that the server may not give, other than a direction.
-- Which addresses are refused, on drawn addresses in many spellings.
-- The two tables above, the parameters and level that H.264 and H.265 are answered with, and the order of the formats.
+- Which addresses are refused, on drawn addresses in many spellings. Nothing proves that a `remote_address` is a well-formed host, and REVIEWS.md has some that aren't.
+- The parameters and level that H.264 and H.265 are answered with, and the order of the formats.
 - Which section carries a bundle, which mids the answer's `a=group` line has, and that a new connection gets the first transport that suits it.
 - Which connection continues when bundles split or merge, or transports are listed twice. Thousands of drawn calls are compared with a plain model.
 - All of `changes`, and that a number is free again once its stream has ended.
