@@ -56,3 +56,54 @@ These follow the notes, or fall between them, but could hurt a user. I've left o
 - **D. Should there be a limit on connections?** One offer can take every transport that's listed. With 1,000 of them, a 62 KB offer (6,000 `a=rtcp` lines in the session, and 1,000 sections) took 400 MB and 0.6 s. That's 6,000 times its size, where README.md's largest figure is 600. With one address and port listed 20,000 times, a later offer of 400 KB took 3.7 s, and a quarter of that many took 0.2.
 - **E. Should a number have two meanings in a bundle?** 96 is agreed as both Opus and VP8 on one port, even with no mid extension, so the number doesn't tell the server which stream a packet is for.
 - **F. Should a secure answer need keys on both sides?** `a=fingerprint:x` passes as the other side's key. And a server that gives no fingerprint of its own gets a `UDP/TLS/RTP/SAVPF` answer without one, and no warning.
+
+## 2027-01-07, a second look, at 4c57287
+The code is the same as above, so those bugs still stand. I called the release build from C++, with the same conventions.
+
+What I tried:
+- 60,000 drawn video offers against drawn servers, compared with a model that I wrote from NOTES.md and RFC 6184. It covered H.264's spellings and levels, H.265, VP9, `red`, `rtx`, feedback and the limit. None differed.
+- Each accepted answer, fed back in as an offer. About 3% came back changed. All but five of those allowed H.264 asymmetry, and the ones that I read follow the notes.
+- 150,000 failed calls, a call handed through 15,000 short-lived threads, 10,000 results held at once, and running out of memory at 131 points. Nothing leaked, and the last result stayed usable.
+- 23 shapes of large offer for the demo's server. Time grew in step with size, and memory stayed under README.md's 90 times. Then large later offers with thousands of distinct transports.
+- By hand: damaged format lines, timing lines, header extensions, the server's own addresses, bundles that lose their first section, and README.md's first example.
+
+I found five more bugs. All need unusual input or an unusual server, and none touches SPEC.md's three rules. The numbers and letters go on from above.
+
+### Bugs, worst first
+**5. A later offer can take quadratic time when the server lists many transports.** List N transports with distinct ports and no ICE, alternating between `198.51.100.1` and `2001:db8::1`. Every section is `m=audio 9 RTP/AVP 0`, at `192.0.2.1` or `2001:db8::7`.
+- The first offer has one section that's turned off, then mids `a0` to `a(N-1)`, then `b0` to `b(N-1)`. It bundles each `ai` with `bi`, both in the family of transport i.
+- The later offer drops the bundles, moves each `ai` to the other family, and turns the first section on, in IPv4.
+
+| N | The later offer's size | Its time | With the first section left off |
+|-|-|-|-|
+| 1,000 | 102 KB | 0.1 s | 0.01 s |
+| 4,000 | 414 KB | 1.9 s | 0.02 s |
+| 10,000 | 1 MB | 12 s | 0.06 s |
+| 20,000 | 2.1 MB | 51 s | 0.12 s |
+
+It should take about as long as the last column, since README.md says that time grows in step with the offer's size. Unlike D, no transport is listed twice, so a server that passes its whole range of ports is open to it. With 64 transports it took 2 ms.
+
+**6. A format is agreed as something else when its line is slightly off.** NOTES.md leaves out "a format whose lines can't be read". Each of these should be left out, whether the line is understood or found unreadable. The library agreed each one, with no reason given, so the server would use the wrong codec or profile.
+
+| The offer's format | The server's | Agreed as |
+|-|-|-|
+| 98, with `a=rtpmap:98 VP9/90000` and `a=fmtp:098 profile-id=2` | `VP9/90000` | Profile 0 |
+| The same, with `a=fmtp:98 max-fr=30,profile-id=2`, or a space for the comma | `VP9/90000` | Profile 0 |
+| 18, with `a=fmtp:18 annexb:no` or `a=fmtp:18 bitrate=8 annexb=no` | `G729/8000` | G.729 with Annex B |
+| 0, with `a=rtpmap:00 PCMA/8000` or `a=rtpmap:0PCMA/8000` | `PCMU/8000` | PCMU |
+
+With `a=fmtp:98 profile-id=2`, `a=fmtp:18 annexb=no` or `a=rtpmap:0 PCMA/8000`, it does leave them out. And it reads `apt=096` as 96.
+
+**7. Parameters that differ only in case are taken as the same, even where case is data.** List `vorbis/44100/2` with `configuration=aaaa`. Offer `m=audio 4000 RTP/AVP 96`, with `a=rtpmap:96 vorbis/44100/2` and `a=fmtp:96 configuration=AAAA`. The values are base64 for different bytes, and NOTES.md says that for such an encoding "both sides need the same parameters". So 96 should be left out as `parameters_differ`. The library agreed it, and answered `configuration=aaaa`.
+
+**8. Padding in a `t=` line can cost the whole call.** Put `t=0<TAB>0`, or `t=0 <TAB>0`, before `m=audio 4000 RTP/AVP 0`. It should be answered, since NOTES.md tolerates padding, and tabs pass in `m=`, `c=` and `rtpmap` lines. The library gave no answer, for `bad_timing`.
+
+**9. The server's own address may be no address at all.** Give one transport, at `...` or `bad..name.invalid`, and offer `m=audio 4000 RTP/AVP 0`. This should fail as bad capabilities, since NOTES.md holds the server's addresses to the rule in bug 1. The library answered `sendrecv`, with `c=IN IP4 ...`. To an IPv6 offer, `0.0.0.0:0` gave `c=IN IP6 0.0.0.0:0`, though `0.0.0.0:5000` is refused. Whoever mends bug 1 should also try an offer from `--help`, which is accepted as a name.
+
+### For the owner to decide
+- **G. Should a bundle's connection close when its only stream is replaced?** Offer a DTLS bundle of mid 0 with `a=setup:active`. Then turn mid 0 off and bundle a new mid 1, with `actpass` and the same address, ufrag, password, fingerprint and `tls-id`. The server is told to close the connection and open a new one on the same port, and its role flips from passive to active. The other side has asked for no new handshake, so the call may go silent.
+- **H. Should a refused first section take its bundle with it?** A server with no audio refuses VP8 that's `bundle-only` behind an audio section, as `needs_bundle`. So does any server for audio behind a data channel. RFC 9143 asks for that, but a browser that bundles in this way gets no media.
+- **I. Should `0.0.0.0` be allowed as the server's address without ICE?** It's an easy mistake to pass the address that a socket is bound to. The result says `sendrecv`, but a phone reads the answer's `c=IN IP4 0.0.0.0` as a hold, and sends nothing.
+- **J. Should RTCP's port be kept free?** With transports on 5000 and 5001, two streams without rtcp-mux get both, so the first's RTCP arrives on the second's RTP port. Port 65535 is given out too, with no port above it.
+- **K. Should `remote_address` lose its brackets?** `c=IN IP6 [2001:db8::1]` is accepted, and comes back as `[2001:db8::1]`, which `getaddrinfo` refuses as a numeric address. The documentation doesn't warn of that.
+- **L. Should a header extension's id have two meanings in a bundle?** As with E, id 1 is agreed as the mid in audio and as another extension in video, on one port. The server then can't tell which of a packet's extensions is the mid.
