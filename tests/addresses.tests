@@ -2,7 +2,7 @@
 // with each follows from its number.
 
 import /offer_answer
-import /src/capabilities { Transport }
+import /src/capabilities { Capabilities, Transport }
 import /src/samples
 
 type Treatment = sent_to | held | refused
@@ -125,4 +125,53 @@ test families_for {
   "::192.0.2.1"        => "IP6"
   "64:ff9b::192.0.2.1" => "IP6"
   "1::ffff:192.0.2.1"  => "IP6"
+}
+
+test "junk is no address" {
+  expect treatment_of(
+    each(
+      "192.0.2.1%$(reboot)",
+      "192.0.2.1%eth0",
+      "fe80::1%$(reboot)",
+      "fe80::1%",
+      "$(reboot).invalid",
+      "a..b.invalid",
+      "--help",
+      "２２４.０.０.１",
+      "224。0。0。1",
+    )
+  ) == :refused
+}
+
+test "a byte that isn't UTF-8 is no address" {
+  offer = concat(["v=0\r\nm=audio 4000 RTP/AVP 0\r\nc=IN IP4 ", [u8(0xff)]])
+  expect offer_answer.negotiate(offer, samples.server()).sections[0].outcome
+    == :refused(:unsupported_address)
+}
+
+test "unusual addresses and holds are accepted" {
+  for host in "phone.example. a_b.example xn--bcher-kva.example fe80::1%eth0 [2001:db8::1]".words() {
+    expect treatment_of(host) == :sent_to
+  }
+
+  for host in "HOLD.invalid. .invalid 000.0.0.0".words() { expect treatment_of(host) == :held }
+}
+
+// Gives the answer's c= line for a server with just this address, or else why there's no answer.
+fn answered_from(address: Str) -> Text {
+  given = Capabilities { ..samples.server(), transports: [Transport { address, port: 5000 }] }
+  answer = offer_answer.negotiate(samples.offer("m=audio 4000 RTP/AVP 0"), given) catch problem {
+    return offer_answer.explain_problem(problem)
+  }
+
+  expect answer.sections[0].outcome is :accepted(_)
+  answer.text.lines().filter(line => line.starts_with("c=")).join("")
+}
+
+test "the server's own address has to be a proper one" {
+  junk = each("...", "bad..name.invalid", "--help", "0.0.0.0:0", ".invalid", "000.0.0.0")
+  expect answered_from(junk) == "the server's capabilities: \"{junk}\" isn't an address"
+  for address in ["0.0.0.0", "media.example"] {
+    expect answered_from(address) == "c=IN IP4 {address}"
+  }
 }
