@@ -11,6 +11,7 @@ import ./src/layout
 import ./src/negotiation { Refusal, Section }
 import ./src/origin { Origin }
 import ./src/past { Past }
+import ./src/reach
 import ./src/reader
 import ./src/sdp { BadOffer }
 import ./src/writer
@@ -40,6 +41,12 @@ export fn negotiate(offer: [u8], given: Capabilities, last: Answer? = none) -> A
 
   claim if succeeds { negotiation.mirrors(result.sections, offered) }
   claim if succeeds { negotiation.are_reachable(result.connections, given) }
+  claim if succeeds {
+    every path in result.connections {
+      reach.is_proper_or_hold(path.remote_address) and reach.is_proper(path.local_address)
+    }
+  }
+
   claim if succeeds {
     every at, section in result.sections {
       negotiation.sends_only_if_wanted(section, offered, offered.sections[at], result.connections)

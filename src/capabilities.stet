@@ -95,6 +95,7 @@ pub spec fn Capabilities.is_safe_to_copy(self) -> Bool {
 pub spec fn Transport.is_safe_to_copy(self) -> Bool {
   @port != 0
     and sdp.is_one_line(@address)
+    and reach.is_proper(@address)
     and every attribute in @attributes { is_safe_attribute(attribute) }
 }
 

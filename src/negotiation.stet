@@ -10,6 +10,7 @@ import ./direction { Direction }
 import ./extensions { Extension }
 import ./formats { AgreedFormat, DroppedFormat, Selection, UsedNumber }
 import ./past { Past }
+import ./reach
 import ./sdp { Attribute, says }
 import ./transports { Assignment }
 
@@ -285,6 +286,7 @@ pub fn settle(offer: sdp.Offer, server: Server, past: Past = Past {}) -> Agreeme
   claim result.fits(server.capabilities)
   claim if offer.is_safe_to_copy() { result.is_safe_to_copy() }
   claim are_reachable(result.connections, server.capabilities)
+  claim every path in result.connections { reach.is_proper_or_hold(path.remote_address) }
   claim mirrors(result.sections, offer)
   claim every at, section in result.sections { is_for_one_host(section, offer.sections[at]) }
   claim every at, section in result.sections {

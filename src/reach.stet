@@ -5,6 +5,8 @@
 pub type Reach = nobody | one_host | unusable
 
 pub fn Reach.of(host: Str) -> Reach {
+  claim if result != :unusable { is_proper_or_hold(host) }
+
   if is_zeros(host) { return :nobody }
 
   // IPv6 phones write such a name in place of zeros (RFC 6157, section 4.1).
@@ -58,6 +60,41 @@ pub fn Host.of(address: Str) -> Host {
     :v4(number) => :ipv4(number)
     :v6(0, low) if (low >> 32) == 0xffff => :ipv4(u32.wrap(low))
     :v6(high, low) => :ipv6(high, low)
+  }
+}
+
+// Whether this is an IP address or a name. Only an IPv6 address may have a zone.
+pub spec fn is_proper(host: Str) -> Bool {
+  if host.cut('%').1 is some(zone) {
+    parsed_ipv6(host.cut('%').0) is not none and has_name_bytes(zone)
+  } else {
+    parsed_ipv4(host) is not none or parsed_ipv6(host) is not none or has_labels(host)
+  }
+}
+
+// An offer also has two ways to write a hold that aren't proper addresses.
+pub spec fn is_proper_or_hold(host: Str) -> Bool {
+  is_proper(host)
+    or (every byte in host.bytes { byte == '0' or byte == '.' or byte == ':' })
+    or host.lower_ascii() == ".invalid"
+    or host.lower_ascii() == ".invalid."
+}
+
+spec fn has_name_bytes(text: [u8]) -> Bool {
+  text.size > 0 and every byte in text {
+    'a' <= byte <= 'z'
+      or 'A' <= byte <= 'Z'
+      or '0' <= byte <= '9'
+      or byte == '-'
+      or byte == '_'
+      or byte == '.'
+  }
+}
+
+// No label is empty or begins with a hyphen. A final dot begins no label.
+spec fn has_labels(name: [u8]) -> Bool {
+  has_name_bytes(name) and every at, byte in name {
+    if at == 0 or name[at - 1] == '.' { byte != '.' and byte != '-' }
   }
 }
 

@@ -29,6 +29,7 @@ pub type Address {
 }
   claim @is_unspecified == names_nobody(@host)
   claim @family == Family.of(@host)
+  claim if @is_unicast { reach.is_proper_or_hold(@host) }
 
 // Whether it's the likes of 0.0.0.0 or ::, or another way to name no host.
 pub spec fn names_nobody(host: Str) -> Bool {

@@ -175,3 +175,30 @@ test "the server's own address has to be a proper one" {
     expect answered_from(address) == "c=IN IP4 {address}"
   }
 }
+
+// None of these can spell a number or a hold, so what they make is a name or nothing.
+const pieces: List<Text> = ["", "a", "Z_9", "-", ".", "%", "$", "é"]
+
+test "a name is accepted just if each of its labels is sound" {
+  name = "{each(pieces)}{each(pieces)}{each(pieces)}x{each("", ".", "..", ".-y")}"
+  is_sound = name.trim_suffix(".")
+    .split('.')
+    .all(
+      label => not (label.is_empty() or label.starts_with("-"))
+        and not ["%", "$", "é"].any(junk => label.contains(junk))
+    )
+
+  expect treatment_of(name) == if is_sound { :sent_to } else { :refused }
+  expect server_may_use(name) == (is_sound and not name.has('_'))
+  if not name.ends_with(".") {
+    expect treatment_of("{name}.invalid") == if is_sound { :held } else { :refused }
+  }
+}
+
+test "only an IPv6 address has a zone, which is made of a name's characters" {
+  zone = "{each(pieces)}{each(pieces)}{each("", ".invalid")}"
+  is_sound = not zone.is_empty() and not ["%", "$", "é"].any(junk => zone.contains(junk))
+  expect treatment_of("fe80::1%{zone}") == if is_sound { :sent_to } else { :refused }
+  expect treatment_of("{each("192.0.2.1", "0.0.0.0", "phone.example", "ff02::1")}%{zone}")
+    == :refused
+}
