@@ -17,6 +17,7 @@ These hold for later answers as well as first ones.
 9. A stream that runs on keeps its transport while that's listed and suits it, unless its connection is split or merged with another.
 10. No section is answered with more codecs than its limit.
 11. A section with a codec that can be agreed is never refused because of the limit.
+12. Every address in a result or an answer is an IP address, a name or a hold, as Connections describes them below.
 
 ## Other rules
 Scope
@@ -57,7 +58,9 @@ The limit on codecs
 - A later offer is judged afresh, with the current limit, so a running stream's codec may change. An answer puts no hold on a number that the limit left out, but an earlier answer's hold stays.
 
 Connections
-- An address is judged by what it means, whether it's marked `IP4` or `IP6`. It's refused if it's multicast, `255.255.255.255`, neither an IP address nor a name, or a form that programs read differently, such as `127.1` or `010.0.0.1`. The server's own addresses are held to the same rule.
+- An address is judged by what it means, whether it's marked `IP4` or `IP6`. It's refused if it's multicast, `255.255.255.255`, neither an IP address nor a name, or a form that programs read differently, such as `127.1` or `010.0.0.1`.
+- A name, even under `.invalid`, has only ASCII letters, digits, hyphens, underscores and dots. No label is empty or begins with a hyphen, and a final dot is allowed. Only an address that's written as IPv6 may have a zone, which is one or more of those characters.
+- In an offer, a bare `.invalid` and any address of only zeros, dots and colons are holds. The server's own address has to be a proper one, as `0.0.0.0` is, and have no underscore, zone or brackets, or there's no answer.
 - A section is refused if its `c=` lines (or the session's, if it has none) name two hosts. Both of these rules cover a `bundle-only` section too.
 - A protocol is secure if its name has `SAVP` or `TLS`, so `TCP/TLS/RTP/AVP` is. Its keys are an `a=fingerprint` or, if its name has no `TLS`, an `a=crypto`, in the section or the session. An empty one counts as no line at all, so it isn't passed on, doesn't hide the session's and brings no DTLS role.
 - A secure section without keys may join a bundle. If it joins none, it's refused for having no keys, unless it has no port either.

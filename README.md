@@ -152,6 +152,7 @@ These hold of every answer that `negotiate` returns, first or later, for any off
 - **Sections (1).** There's one for each of the offer's `m=` lines, in the same order, with the same kind, protocol and mid. One that the offer turned off is refused. A later answer has at least as many as the last.
 - **Sending (2).** The server never sends on a stream that the offer marks `sendonly` or `inactive`, that has a `b=AS` or `b=TIAS` of 0, or that's on hold. The session's lines count too. Otherwise a stream flows in just the directions that both sides allow. A stream is on hold if its own address or its connection's names nobody, as `0.0.0.0` and `::` do, and ICE isn't in use.
 - **Connections.** A stream uses the address and port of its own section, or of one that the offer bundles it with and that has the same protocol. That section decides the connection's `is_secure`, rtcp-mux and DTLS role. If the offer says `actpass`, a continued connection keeps the role that it had. A stream with `a=rtcp-mux-only` always has rtcp-mux. An accepted section's `c=` lines all name the same host.
+- **Addresses (12).** A connection's `remote_address` is an IP address, a name or a hold, and its `local_address`, which the answer gives, is one of the first two. A name has only ASCII letters, digits, hyphens, underscores and dots, and no label that's empty or begins with a hyphen. An IPv6 address may have a zone of those characters. A hold may also be a bare `.invalid`, or any zeros, dots and colons. Nothing checks the addresses inside `remote_attributes`.
 - **Keys (7).** If a stream's protocol has `SAVP` or `TLS` in its name, its connection's `remote_attributes` have a fingerprint from the offer. Without `TLS`, a crypto line will do. The line isn't empty, but nothing checks that it's a valid key.
 - **Transports (8).** Each connection has its own entry in your `transports`, and the answer gives that entry's address and port. If you list those twice, two connections may have them. Unless ICE is in use, no connection joins an IPv4 address to an IPv6 one. `::ffff:192.0.2.1` counts as IPv4.
 - **Running streams (9).** A stream that runs on keeps its connection, on the same address and port, while those are listed and suit it, unless that connection splits or merges with another. The proof of that leaves out two old connections with the same address and port. No old connection continues twice.
@@ -180,7 +181,7 @@ The claims are at the top of `negotiate` in offer_answer.stet, and of `parse` in
 - That every accepted stream has a codec.
 - That the limit keeps the first codecs, and changes nothing else but their repair formats. Drawn calls are answered with and without it, and compared.
 - Which offers and capabilities get no answer at all. That includes senseless timing lines, TCP without TLS, and the lines that the server may not give, other than a direction.
-- Which addresses are refused, on drawn addresses in many spellings. Nothing proves that a `remote_address` is a well-formed host, and REVIEWS.md has some that aren't.
+- Which well-formed addresses are refused, such as multicast ones, on drawn addresses in many spellings.
 - The parameters and level that H.264 and H.265 are answered with, and the order of the formats.
 - Which section carries a bundle, which mids the answer's `a=group` line has, and that a new connection gets the first transport that suits it.
 - Which connection continues when bundles split or merge, or transports are listed twice. Thousands of drawn calls are compared with a plain model.

@@ -168,9 +168,8 @@ fn check_transport(transport: Transport) fails BadCapabilities {
   claim if succeeds { transport.is_safe_to_copy() }
 
   address = transport.address
-  if address.is_empty()
-      or not address.bytes.all(byte => host_characters.has(byte))
-      or Reach.of(address) == :unusable {
+  if not address.bytes.all(byte => host_characters.has(byte))
+      or Reach.of_proper(address) == :unusable {
     fail BadCapabilities { message: "\"{address}\" isn't an address" }
   }
 

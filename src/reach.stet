@@ -4,22 +4,51 @@
 // An address is unusable if it's for many hosts, or if programs would read it in different ways.
 pub type Reach = nobody | one_host | unusable
 
+// Reads an offer's address, which may be a hold that's no proper address.
 pub fn Reach.of(host: Str) -> Reach {
   claim if result != :unusable { is_proper_or_hold(host) }
 
-  if is_zeros(host) { return :nobody }
+  if is_zeros(host) or host.lower_ascii() is ".invalid" | ".invalid." { return :nobody }
+  Reach.of_proper(host)
+}
 
-  // IPv6 phones write such a name in place of zeros (RFC 6157, section 4.1).
-  if host.lower_ascii().trim_suffix(".").ends_with(".invalid") { return :nobody }
+// Anything but an IP address or a name is unusable, since the server will log it and resolve it.
+pub fn Reach.of_proper(host: Str) -> Reach {
+  claim if result != :unusable { is_proper(host) }
 
-  (without_zone, _) = host.cut('%')
-  match Url.host_kind(without_zone) else return :unusable {
-    :name | :ends_in_number | :unicode => :one_host
+  (address, zone) = host.cut('%')
+  kind = Url.host_kind(address) else return :unusable
+  if zone is some(text) and not (kind is :v6(_, _) and has_name_characters(text)) {
+    return :unusable
+  }
+
+  match kind {
+    :name | :ends_in_number | :unicode => of_name(address)
     :v4(number) => of_ipv4(number)
     :v6(0, 0) => :nobody
     :v6(0, low) if (low >> 32) == 0xffff => of_ipv4(u32.wrap(low))  // As in ::ffff:192.0.2.1.
     :v6(high, _) => if (high >> 56) == 0xff { :unusable } else { :one_host }
   }
+}
+
+fn of_name(name: Str) -> Reach {
+  claim if result != :unusable { has_labels(name) }
+
+  if not has_name_characters(name) { return :unusable }
+  for at, byte in name.bytes {
+    begins_label = at == 0 or name[at - 1] == '.'
+    if begins_label and byte is '.' | '-' { return :unusable }
+  }
+
+  // IPv6 phones write such a name in place of zeros (RFC 6157, section 4.1).
+  if name.lower_ascii().trim_suffix(".").ends_with(".invalid") { :nobody } else { :one_host }
+}
+
+const name_characters =
+  ascii_set_where(c => c is 'a'..='z' | 'A'..='Z' | '0'..='9' | '-' | '_' | '.')
+
+fn has_name_characters(text: Str) -> Bool {
+  not text.is_empty() and text.bytes.all(byte => name_characters.has(byte))
 }
 
 fn is_zeros(host: Str) -> Bool { host.bytes.all(byte => byte is '0' | '.' | ':') }
