@@ -1,0 +1,44 @@
+// An empty a=ice-ufrag counts as no line.
+
+import /src/sdp { Attribute }
+import ./calls { after, audio, changes, first, server, stream }
+
+const held = "{audio}|c=IN IP4 0.0.0.0"
+
+test "an empty ufrag doesn't defeat a hold" {
+  empty = each("a=ice-ufrag:", "a=ice-ufrag", "a=ice-ufrag: ")
+  answer = first(each("{held}|{empty}", "{empty}|{held}"))
+  path = answer.connections[0]
+  expect stream(answer, 0).direction == :recvonly and answer.text.contains("\r\na=recvonly\r\n")
+  expect path.is_on_hold and not path.uses_ice and path.remote_attributes.is_empty()
+}
+
+test "an empty ufrag doesn't hide the session's" {
+  answer = first("a=ice-ufrag:real|{held}|a=ice-ufrag:")
+  expect stream(answer, 0).direction == :sendrecv
+  expect answer.connections[0].remote_attributes == [Attribute { name: "ice-ufrag", value: "real" }]
+}
+
+test "an empty ufrag doesn't let two families meet" {
+  expect first("{audio}|c=IN IP6 2001:db8::1|a=ice-ufrag:").sections[0].outcome
+    == :refused(:no_transport)
+}
+
+test "an empty ufrag of the server's brings no ICE, but is copied" {
+  var given = server()
+  given.transports[0].attributes.retain(line => line.name != "ice-ufrag")
+  edit lines = if each(true, false) {
+    given.session_attributes
+  } else {
+    given.transports[0].attributes
+  }
+
+  lines.push(Attribute { name: "ice-ufrag", value: each("", " ") })
+  answer = first("{held}|a=ice-ufrag:real", given)
+  expect stream(answer, 0).direction == :recvonly and answer.text.contains("\r\na=ice-ufrag")
+}
+
+test "an empty ufrag doesn't restart ICE" {
+  lines = "{each("", "a=ice-ufrag:real")}|{audio}"
+  expect changes(after(first(lines), "{lines}|a=ice-ufrag:")) == ""
+}
