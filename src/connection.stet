@@ -60,7 +60,6 @@ pub spec fn leads_to(
   claim if result { has_keys_for(path.remote_attributes, carrier.protocol) }
 
   transport = given.transports.get(path.transport) else return false
-  they_have_ice = says(carrier.attributes, "ice-ufrag") or says(session, "ice-ufrag")
   server_has_ice = gives_ufrag(transport.attributes) or gives_ufrag(given.session_attributes)
   they_can_mux = says(carrier.attributes, "rtcp-mux") or says(carrier.attributes, "rtcp-mux-only")
   carrier.address is some(address)
@@ -70,7 +69,7 @@ pub spec fn leads_to(
     and path.local_port == transport.port
     and carrier.port != 0
     and path.is_secure == needs_keys(carrier.protocol)
-    and path.uses_ice == (they_have_ice and server_has_ice)
+    and path.uses_ice == (offers_ice(carrier, session) and server_has_ice)
     and path.is_on_hold == (sdp.names_nobody(address.host) and not path.uses_ice)
     and path.is_rtcp_muxed == (given.multiplexing != :separate and they_can_mux)
     and is_right_role(path.dtls_role, carrier, session, role_if_free(path, given, last))
@@ -141,9 +140,14 @@ spec fn gives(lines: [Attribute], name: Str) -> Bool {
   any line in lines { line.name == name and line.value != "" }
 }
 
-// The server may spell its own lines in any case.
+// Whether the other side gives a ufrag that ICE could use for this section.
+pub spec fn offers_ice(section: sdp.Section, session: [Attribute]) -> Bool {
+  gives(section.attributes, "ice-ufrag") or gives(session, "ice-ufrag")
+}
+
+// The server may spell its own lines in any case, and pad them.
 spec fn gives_ufrag(lines: [Attribute]) -> Bool {
-  any line in lines { line.name.equals_no_case_ascii("ice-ufrag") }
+  any line in lines { line.name.equals_no_case_ascii("ice-ufrag") and line.value.trim() != "" }
 }
 
 // What the other side's lines give for setting up a connection.
@@ -165,7 +169,7 @@ pub fn Credentials.of(lines: [Attribute], session: Credentials = Credentials {})
 pub spec fn Credentials.are_for(self, section: sdp.Section, session: [Attribute]) -> Bool {
   @has_fingerprint == (gives(section.attributes, "fingerprint") or gives(session, "fingerprint"))
     and @has_crypto == (gives(section.attributes, "crypto") or gives(session, "crypto"))
-    and @has_ice == (says(section.attributes, "ice-ufrag") or says(session, "ice-ufrag"))
+    and @has_ice == offers_ice(section, session)
 }
 
 // TLS and DTLS agree on their own keys, so a=crypto is of no use to them.
@@ -246,7 +250,7 @@ spec fn is_passed_on(
   carrier: sdp.Section,
   session: [Attribute],
 ) -> Bool {
-  if name == "fingerprint" or name == "crypto" {
+  if name == "fingerprint" or name == "crypto" or name == "ice-ufrag" {
     gives(lines, name) == (gives(carrier.attributes, name) or gives(session, name))
   } else {
     sdp.value_of(lines, name) == inherited(carrier, session, name)

@@ -3,7 +3,7 @@
 import ./capabilities { Capabilities, Transport }
 import ./connection
 import ./reach { Family }
-import ./sdp { Attribute, says }
+import ./sdp { Attribute }
 
 // All that matters of the other side, in choosing a transport for it.
 pub data Peer { family: Family, has_ice: Bool }
@@ -14,7 +14,7 @@ pub data Assignment { transport: Size, continues: Size? }
 pub spec fn Peer.is_for(self, carrier: sdp.Section, session: [Attribute]) -> Bool {
   carrier.address is some(address)
     and @family == address.family
-    and @has_ice == (says(carrier.attributes, "ice-ufrag") or says(session, "ice-ufrag"))
+    and @has_ice == connection.offers_ice(carrier, session)
 }
 
 // Whether a transport suits the connection to this section's address.
@@ -24,7 +24,7 @@ pub spec fn suits_section(
   session: [Attribute],
   given: Capabilities,
 ) -> Bool {
-  has_ice = says(carrier.attributes, "ice-ufrag") or says(session, "ice-ufrag")
+  has_ice = connection.offers_ice(carrier, session)
   carrier.address is some(address)
     and suits(transport, Peer { family: address.family, has_ice }, given)
 }

@@ -29,7 +29,7 @@ table Protocol | written: Str {
 data Lines {
   is_zeros: Bool?,
   family: Family,
-  has_ice: Bool,
+  ufrag: Key?,
   fingerprint: Key?,
   crypto: Key?,
   setup: Setup?,
@@ -41,7 +41,7 @@ type ModelSections = List<ModelSection> where it.size <= 6
 // The groups list their sections backward if `is_reversed`.
 data ModelOffer { session: Lines, sections: ModelSections, is_reversed: Bool }
 
-data ModelTransport { family: Family, has_ice: Bool }
+data ModelTransport { family: Family, ufrag: Key? }
 type ModelTransports = List<ModelTransport> where it.size <= 4
 data ModelServer { multiplexing: Multiplexing, preferred: Role, transports: ModelTransports }
 
@@ -51,7 +51,7 @@ fn Lines.written(self) -> List<Text> {
     lines.push("c=IN {if is_zeros { @family.zeros } else { @family.theirs }}")
   }
 
-  if @has_ice { lines.push("a=ice-ufrag:theirs") }
+  if @ufrag is some(key) { lines.push("a=ice-ufrag:{key.written()}") }
   if @fingerprint is some(key) { lines.push("a=fingerprint:{key.written()}") }
   if @crypto is some(key) { lines.push("a=crypto:{key.written()}") }
   if @setup is some(setup) { lines.push("a=setup:{setup.name}") }
@@ -102,10 +102,10 @@ fn ModelServer.capabilities(self) -> Capabilities {
     transports: List.filled_by(@transports.size, i => Transport {
       address: @transports[i].family.ours[4..],
       port: u16(5000 + i),
-      attributes: if @transports[i].has_ice {
-        [Attribute { name: "ice-ufrag", value: "ours{i}" }]
-      } else {
-        []
+      attributes: match @transports[i].ufrag {
+        some(:given) => [Attribute { name: "ice-ufrag", value: "ours{i}" }]
+        some(:empty) => [Attribute { name: "ice-ufrag" }]
+        none => []
       },
     }),
   }
@@ -117,7 +117,7 @@ fn ModelOffer.lines_for(self, at: Int) -> Lines {
   Lines {
     is_zeros: own.is_zeros else @session.is_zeros,
     family: if own.is_zeros is none { @session.family } else { own.family },
-    has_ice: own.has_ice or @session.has_ice,
+    ufrag: if own.ufrag == :given { own.ufrag } else { @session.ufrag },
     fingerprint: if own.fingerprint == :given { own.fingerprint } else { @session.fingerprint },
     crypto: if own.crypto == :given { own.crypto } else { @session.crypto },
     setup: own.setup else @session.setup,
@@ -173,9 +173,13 @@ table can_meet(theirs: Family, ours: Family) -> Bool {
   _                | _                => true
 }
 
+fn uses_ice(theirs: Lines, ours: ModelTransport) -> Bool {
+  theirs.ufrag == :given and ours.ufrag == :given
+}
+
 fn ModelServer.first_suitable(self, theirs: Lines, taken: [Int]) -> Int? {
   for index, ours in @transports {
-    suits = can_meet(theirs.family, ours.family) or (theirs.has_ice and ours.has_ice)
+    suits = can_meet(theirs.family, ours.family) or uses_ice(theirs, ours)
     if suits and not taken.has(index) { return index }
   }
 
@@ -209,7 +213,8 @@ fn expected_lines(offer: ModelOffer, server: ModelServer) -> List<Text> {
       "c=IN {ours.family.ours}",
       "a=mid:{at}",
     ])
-    if ours.has_ice { lines.push("a=ice-ufrag:ours{index}") }
+    if ours.ufrag == :given { lines.push("a=ice-ufrag:ours{index}") }
+    if ours.ufrag == :empty { lines.push("a=ice-ufrag") }
     if section.protocol != :plain and shared.fingerprint == :given {
       lines.push("a=setup:{role_against(shared.setup else :active, server.preferred).name}")
     }
@@ -219,7 +224,7 @@ fn expected_lines(offer: ModelOffer, server: ModelServer) -> List<Text> {
     }
 
     has_zeros = shared.is_zeros == true or offer.lines_for(at).is_zeros == true
-    is_held = has_zeros and not (shared.has_ice and ours.has_ice)
+    is_held = has_zeros and not uses_ice(shared, ours)
     lines.append([if is_held { "a=recvonly" } else { "a=sendrecv" }, "a=rtpmap:0 PCMU/8000"])
   }
 
@@ -238,7 +243,7 @@ test "the answer's connections are the model's" (offer: ModelOffer, server: Mode
 const nothing = Lines {
   is_zeros: none,
   family: :ipv4,
-  has_ice: false,
+  ufrag: none,
   fingerprint: none,
   crypto: none,
   setup: none,
@@ -252,8 +257,8 @@ const plain = ModelSection {
   lines: nothing,
 }
 
-fn server_of(count: Size, has_ice: Bool) -> ModelServer {
-  transports = List.filled(count, ModelTransport { family: :named, has_ice })
+fn server_of(count: Size, ufrag: Key?) -> ModelServer {
+  transports = List.filled(count, ModelTransport { family: :named, ufrag })
   ModelServer { multiplexing: :bundle, preferred: :active, transports }
 }
 
@@ -271,15 +276,15 @@ test "every bundle of two sections is answered as the model does" {
     ModelSection { ..plain, mux: :needed, port: :bundle_only },
     ModelSection { ..plain, group: :second },
     ModelSection { ..plain, lines: Lines { ..nothing, is_zeros: true } },
-    ModelSection { ..plain, lines: Lines { ..nothing, is_zeros: true, has_ice: true } },
-    ModelSection { ..plain, lines: Lines { ..nothing, is_zeros: false, has_ice: true } },
+    ModelSection { ..plain, lines: Lines { ..nothing, is_zeros: true, ufrag: :given } },
+    ModelSection { ..plain, lines: Lines { ..nothing, is_zeros: false, ufrag: :given } },
     ModelSection { ..plain, lines: Lines { ..nothing, setup: :passive } },
     ModelSection { ..plain, lines: Lines { ..nothing, setup: :holdconn } },
     ModelSection { ..plain, protocol: :plain, lines: Lines { ..nothing, setup: :holdconn } },
   ]
 
   session = Lines { ..nothing, is_zeros: each(false, true), fingerprint: :given }
-  server = server_of(each(1, 2), has_ice: each(false, true))
+  server = server_of(each(1, 2), ufrag: each(none, some(Key.given)))
 
   for first in sections {
     for second in sections {
@@ -307,7 +312,7 @@ test "keys in any place in a bundle of two are answered as the model does" {
   ])
 
   session = Lines { ..each(keys), is_zeros: false }
-  server = server_of(2, has_ice: false)
+  server = server_of(2, ufrag: none)
   for first in sections {
     for second in sections {
       check_against_model(
@@ -320,8 +325,11 @@ test "keys in any place in a bundle of two are answered as the model does" {
 
 test "any two addresses are given any two transports as the model does" {
   set_time_limit(120s)
-  kinds =
-    Family.all.flat_map(family => [false, true].map(has_ice => ModelTransport { family, has_ice }))
+  kinds = Family.all.flat_map(family => [none, some(Key.given)].map(ufrag => ModelTransport {
+    family,
+    ufrag,
+  }))
+
   server = ModelServer {
     multiplexing: :bundle,
     preferred: :active,
@@ -332,13 +340,38 @@ test "any two addresses are given any two transports as the model does" {
     ..plain,
     protocol: :plain,
     group: none,
-    lines: Lines { ..nothing, is_zeros: false, family: kind.family, has_ice: kind.has_ice },
+    lines: Lines { ..nothing, is_zeros: false, family: kind.family, ufrag: kind.ufrag },
   })
 
   for first in sections {
     for second in sections {
       check_against_model(
         ModelOffer { session: nothing, sections: [first, second], is_reversed: false },
+        server,
+      )
+    }
+  }
+}
+
+test "a ufrag in any place, empty or not, is answered as the model does" {
+  ufrags: List<Key?> = [none, :empty, :given]
+  session = Lines { ..nothing, is_zeros: each(false, true), ufrag: each(ufrags) }
+  server = ModelServer {
+    multiplexing: :bundle,
+    preferred: :active,
+    transports: [ModelTransport { family: each(:ipv4, :ipv6), ufrag: each(ufrags) }],
+  }
+
+  sections = ufrags.map(ufrag => ModelSection {
+    ..plain,
+    protocol: :plain,
+    lines: Lines { ..nothing, ufrag },
+  })
+
+  for first in sections {
+    for second in sections {
+      check_against_model(
+        ModelOffer { session, sections: [first, second], is_reversed: false },
         server,
       )
     }
