@@ -7,7 +7,7 @@ None.
 These hold for later answers as well as first ones.
 
 1. The answer has exactly the offer's media sections, in the same order, with the refused ones marked.
-2. The server never sends on a stream that the other side won't receive.
+2. The server never sends on a stream that the other side won't receive. That includes one that's on hold, and an empty line doesn't change that.
 3. A retransmission format survives only if the format that it repairs does.
 4. A format is agreed only if both sides listed it with parameters that fit, and it keeps the offer's number.
 5. Every refused section, and every format that was tried and left out, has a reason.
@@ -34,6 +34,7 @@ Reading an offer
 Directions
 - With no direction, a section is `sendrecv`. With several, it allows only what all of them do.
 - An address of all zeros (`::ffff:0.0.0.0` too) or a name under `.invalid` means hold, unless both sides have an `ice-ufrag`. Hold, or a bandwidth of 0, stops the server from sending but not from receiving.
+- An empty `ice-ufrag` counts as no line, here and for connections: it brings no ICE, isn't passed on and doesn't hide the session's. One of the server's that's empty or only blanks brings no ICE either, but is still copied into the answer.
 - In a bundle, a section is on hold if its own address (or the session's, if it has none) means hold, even if it's `bundle-only`. They all are if the address that the bundle uses does. It's the `ice-ufrag` for that address that counts.
 - A stream on which nothing can flow is accepted as `inactive`.
 

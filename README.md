@@ -166,7 +166,7 @@ These hold of every answer that `negotiate` returns, first or later, for any off
 - **The text (1, 2 and 6).** It says just what the result does, line for line, as src/layout.stet lays it out. Each line ends in CR LF, and holds no other CR or LF and no zero byte, so an offer can't slip in a line of its own. A refused section has port 0. An accepted one has another port, just the agreed numbers, and the agreed direction and no other.
 - **No crash (6).** No offer makes a call panic. A call can still run out of memory, and nothing is proved about how long it takes.
 
-Here ICE is in use if both sides have an `ice-ufrag` line for the connection, even an empty one.
+Here ICE is in use if both sides have an `ice-ufrag` line for the connection, and neither is empty.
 
 The proofs take these things as given, so they're only tested:
 - Which encodings are codecs. Every one counts except `rtx`, `red`, `ulpfec`, `flexfec`, `flexfec-03`, `telephone-event` and `CN`. So another repair format that you list, such as `parityfec`, can be a stream's only "codec".

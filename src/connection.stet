@@ -9,7 +9,7 @@ import ./transports { Assignment }
 pub data Connection {
   remote_address: Text,
   remote_port: u16,
-  // Whether both sides have an ice-ufrag, so that ICE finds the real addresses.
+  // Whether both sides have an ice-ufrag that isn't empty, so that ICE finds the real addresses.
   uses_ice: Bool,
   // The other side gave no address to send to, so send neither RTP nor RTCP. A bundled stream may
   // also be on hold by itself, which only its direction shows.
@@ -21,7 +21,7 @@ pub data Connection {
   // The server's part in the DTLS handshake, if the offer asks for one.
   dtls_role: Role?,
   // The other side's lines for ICE and encryption, with the session's as defaults. An empty
-  // fingerprint or crypto line is left out, and nothing else has checked their values.
+  // ice-ufrag, fingerprint or crypto line is left out, and nothing else has checked their values.
   remote_attributes: List<Attribute>,
   // An index into the server's transports. It needn't be the connection's own index.
   transport: Size,
@@ -147,7 +147,9 @@ pub spec fn offers_ice(section: sdp.Section, session: [Attribute]) -> Bool {
 
 // The server may spell its own lines in any case, and pad them.
 spec fn gives_ufrag(lines: [Attribute]) -> Bool {
-  any line in lines { line.name.equals_no_case_ascii("ice-ufrag") and line.value.trim() != "" }
+  any line in lines {
+    line.name.equals_no_case_ascii("ice-ufrag") and line.value.trim() != ""
+  }
 }
 
 // What the other side's lines give for setting up a connection.
@@ -162,7 +164,7 @@ pub fn Credentials.of(lines: [Attribute], session: Credentials = Credentials {})
   Credentials {
     has_fingerprint: session.has_fingerprint or has_value(lines, "fingerprint"),
     has_crypto: session.has_crypto or has_value(lines, "crypto"),
-    has_ice: session.has_ice or sdp.value_of(lines, "ice-ufrag") is not none,
+    has_ice: session.has_ice or has_value(lines, "ice-ufrag"),
   }
 }
 
@@ -214,7 +216,7 @@ pub fn to(
   address = carrier.address else panic("a section without an address is refused")
   remote_attributes = remote_lines(carrier, session_attributes)
   transport = given.transports[assignment.transport]
-  uses_ice = has_ice(remote_attributes) and we_have_ice(transport, given)
+  uses_ice = has_value(remote_attributes, "ice-ufrag") and we_have_ice(transport, given)
   last_role = if assignment.continues is some(index) { last.get(index)?.dtls_role } else { none }
 
   Connection {
@@ -274,10 +276,10 @@ fn remote_lines(carrier: sdp.Section, session: [Attribute]) -> List<Attribute> {
   lines
 }
 
-// An empty key counts as no line, or else a section's would hide the session's real one.
+// An empty key or ufrag counts as no line, or else a section's would hide the session's real one.
 fn lines_named(name: Str, lines: [Attribute]) -> List<Attribute> {
-  is_key = name is "fingerprint" | "crypto"
-  lines.filter(line => line.name == name and not (is_key and line.value.is_empty()))
+  needs_value = name is "fingerprint" | "crypto" | "ice-ufrag"
+  lines.filter(line => line.name == name and not (needs_value and line.value.is_empty()))
 }
 
 // 0.0.0.0 is the old way to put a call on hold (RFC 3264, section 8.4). But a browser writes it
@@ -291,7 +293,9 @@ pub fn we_have_ice(transport: Transport, given: Capabilities) -> Bool {
 }
 
 fn has_ice(attributes: [Attribute]) -> Bool {
-  attributes.any(attribute => attribute.name.equals_no_case_ascii("ice-ufrag"))
+  attributes.any(
+    line => line.name.equals_no_case_ascii("ice-ufrag") and not line.value.trim().is_empty()
+  )
 }
 
 // Whether an offer's a=setup lets a handshake begin. A session's value is tested again for each
