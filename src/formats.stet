@@ -94,9 +94,10 @@ spec fn offers(
   opaque
 
   number = signed_decimal(payload_type)
-  rtpmaps = said_of(number, "rtpmap", section.attributes)
+  rtpmaps = said_of(payload_type, "rtpmap", section.attributes)
   section.formats.any(word => word == number)
-    and parameters == said_of(number, "fmtp", section.attributes).join(";")
+    and not is_garbled(payload_type, section.attributes)
+    and parameters == said_of(payload_type, "fmtp", section.attributes).join(";")
     and if rtpmaps.size == 0 {
       static_encoding(payload_type) is some(standard) and codec.spells(standard, encoding)
     } else {
@@ -105,12 +106,28 @@ spec fn offers(
     }
 }
 
+// What follows the first digits of a line's value, if they spell this number.
+spec fn after_number(number: Int, value: [u8]) -> [u8]? {
+  end = value.find_where(byte => not '0' <= byte <= '9') else value.size
+  if end > 0 and value_of_digits(value[..end], 10) == number { value[end..] } else { none }
+}
+
+// Whether an rtpmap or fmtp line has something other than a blank right after this number.
+spec fn is_garbled(number: Int, attributes: [Attribute]) -> Bool {
+  any line in attributes {
+    (line.name == "rtpmap" or line.name == "fmtp")
+      and after_number(number, line.value) is some(rest)
+      and rest.size > 0
+      and not rest[0].is_space()
+  }
+}
+
 // What the attributes with this name say of one format, in order.
-spec fn said_of(format: [u8], name: Str, attributes: [Attribute]) -> [[u8]] {
+spec fn said_of(number: Int, name: Str, attributes: [Attribute]) -> [[u8]] {
   last = attributes.last() else return []
-  earlier = said_of(format, name, attributes[..attributes.size - 1])
-  if last.name == name and cut_format(last.value) is some((word, rest)) and word == format {
-    earlier + [rest.bytes]
+  earlier = said_of(number, name, attributes[..attributes.size - 1])
+  if last.name == name and after_number(number, last.value) is some(rest) and rest.size > 0 {
+    earlier + [rest.trim()]
   } else {
     earlier
   }
@@ -499,9 +516,9 @@ type FormatLines {
 }
 
 spec fn FormatLines.are_from(self, attributes: [Attribute]) -> Bool {
-  every format: Text {
-    (@encodings.get(format) else []) == said_of(format, "rtpmap", attributes)
-      and (@parameters.get(format) else []) == said_of(format, "fmtp", attributes)
+  every number: PayloadType {
+    (@encodings.get("{number}") else []) == said_of(number, "rtpmap", attributes)
+      and (@parameters.get("{number}") else []) == said_of(number, "fmtp", attributes)
   }
 }
 
