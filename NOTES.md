@@ -44,6 +44,7 @@ Formats
 - For Opus, G.711, G.722, VP8, FEC, key presses and comfort noise, parameters are preferences. For any other encoding, both sides need the same parameters.
 - The answer has the server's parameters. An H.264 or H.265 level is the lower of the two, except that H.264 keeps the server's if both sides allow asymmetry.
 - `rtx` and `red` need their originals at the same clock rate, and the server has to list them for those originals. An offer's `red` that names none has all the agreed media at its clock rate as originals, and needs at least one. A server's `red` that names none fits just such an offer.
+- An `rtpmap` or `fmtp` line belongs to the number that the digits at its start spell, even with leading zeros. If anything but a blank or the line's end follows them, that format is malformed. A line that has only its number, or begins with no digit, says nothing.
 - A format whose lines can't be read or contradict each other is left out, and the rest of its section goes on.
 - Numbers 64 to 95 are left out, whatever they stand for, where the server can mux and the section has `a=rtcp-mux` or `a=rtcp-mux-only`, or where the server bundles and an offered bundle names the section. Elsewhere they stay.
 - A number with two meanings in a bundle is accepted.

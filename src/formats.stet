@@ -508,24 +508,27 @@ fn renumber_originals(offered: Codec, earlier: [AgreedFormat]) -> List<PayloadTy
   })
 }
 
-// A section's lines about its formats, by the word that each begins with.
+// A section's lines about its formats.
 type FormatLines {
-  encodings: Map<Text, List<Text>> = Map(),
-  parameters: Map<Text, List<Text>> = Map(),
+  encodings: Map<PayloadType, List<Text>> = Map(),
+  parameters: Map<PayloadType, List<Text>> = Map(),
+  // The numbers that have no blank after them on one of those lines.
+  garbled: Set<PayloadType> = Set(),
   feedback: Set<Text> = Set(),
 }
 
 spec fn FormatLines.are_from(self, attributes: [Attribute]) -> Bool {
   every number: PayloadType {
-    (@encodings.get("{number}") else []) == said_of(number, "rtpmap", attributes)
-      and (@parameters.get("{number}") else []) == said_of(number, "fmtp", attributes)
+    (@encodings.get(number) else []) == said_of(number, "rtpmap", attributes)
+      and (@parameters.get(number) else []) == said_of(number, "fmtp", attributes)
+      and @garbled.has(number) == is_garbled(number, attributes)
   }
 }
 
-// Splits a value such as "96 VP8/90000" after its first word.
-fn cut_format(value: Str) -> (Str, Str)? {
-  [format, rest] = value.words_n(2) else return none
-  (format, rest)
+// Splits a value such as "096 VP8/90000" after its first digits, if anything follows them.
+fn cut_number(value: Str) -> (PayloadType, Str)? {
+  end = try value.bytes.find_where(byte => not byte.is_digit())
+  (try codec.parse_payload_type(value[..end]), value[end..])
 }
 
 fn FormatLines.of(section: sdp.Section) -> FormatLines {
@@ -535,11 +538,15 @@ fn FormatLines.of(section: sdp.Section) -> FormatLines {
   for at, attribute in section.attributes {
     invariant lines.are_from(section.attributes[..at])
 
-    (format, rest) = cut_format(attribute.value) else continue
     match attribute.name[..] {
-      "rtpmap" => lines.encodings.get_or_insert(format, []).push(rest)
-      "fmtp" => lines.parameters.get_or_insert(format, []).push(rest)
-      "rtcp-fb" => lines.feedback.add(feedback_key(format, rest))
+      "rtpmap" | "fmtp" => if cut_number(attribute.value) is some((number, rest)) {
+        if not rest[0].is_space() { lines.garbled.add(number) }
+        edit said = if attribute.name == "rtpmap" { lines.encodings } else { lines.parameters }
+        said.get_or_insert(number, []).push(rest.trim())
+      }
+      "rtcp-fb" => if attribute.value.words_n(2) is [format, kind] {
+        lines.feedback.add(feedback_key(format, kind))
+      }
       else => {}
     }
   }
@@ -566,18 +573,19 @@ fn FormatLines.codec(self, format: Str, may_be_muxed: Bool) -> Codec fails DropR
 
   payload_type = codec.parse_payload_type(format) else fail DropReason.malformed
 
-  // Lines are found by spelling, so a second spelling such as 096 could give 96 a second meaning.
+  // A second spelling on the m= line, such as 096, would have 96 answered twice.
   if format != "{payload_type}" { fail :malformed }
   if may_be_muxed and looks_like_rtcp(payload_type) { fail :looks_like_rtcp }
+  if @garbled.has(payload_type) { fail :malformed }
 
-  encoding = if @encodings.get(format) is some(written) and written is [first, ..] {
+  encoding = if @encodings.get(payload_type) is some(written) and written is [first, ..] {
     if written.any(other => not other.equals_no_case_ascii(first)) { fail :malformed }
     first[..]
   } else {
     static_encoding(payload_type) else fail DropReason.undescribed
   }
 
-  parameters = @parameters.get(format).map(lines => lines.join(";")) else ""
+  parameters = @parameters.get(payload_type).map(lines => lines.join(";")) else ""
   Codec.parse(payload_type, encoding, parameters) else fail DropReason.malformed
 }
 
