@@ -37,6 +37,7 @@ test with_format {
   96, "VP9", ""                            => "format 96 can't be read"
   96, "VP9/90000", "x=1\r\na=sendrecv"     => "format 96 can't be read"
   96, "H264/90000", "profile-level-id=42e" => "format 96 can't be read"
+  96, "VP9/90000", "x=1,profile-id=2"      => "format 96 can't be read"
   96, "rtx/90000", ""                      => "format 96 can't be read"
   96, "rtx/90000", "apt=99"                => "format 96 can't repair format 99"
   96, "rtx/90000", "apt=101"               => "format 96 can't repair format 101"

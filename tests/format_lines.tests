@@ -34,4 +34,19 @@ test vp9_with {
   "a=fmtp:098 profile-id=2"           => "parameters_differ"
   "a=fmtp:98profile-id=2"             => "malformed"
   "a=fmtp:98 max-fr=30; profile-id=0" => "VP9"
+  "a=fmtp:98 max-fr=30,profile-id=2"  => "malformed"
+  "a=fmtp:98 max-fr=30 profile-id=2"  => "malformed"
+}
+
+fn g729_with(parameters: Str) -> Text { fate("m=audio 4000 RTP/AVP 18|a=fmtp:18 {parameters}") }
+
+test g729_with {
+  "annexb:no"           => "malformed"
+  "bitrate=8 annexb=no" => "malformed"
+  "bitrate=8"           => "G729"
+}
+
+test "preferences may be written in any way" {
+  opus = "m=audio 4000 RTP/AVP 111|a=rtpmap:111 opus/48000/2"
+  expect fate("{opus}|a=fmtp:111 minptime=10, useinbandfec=1") == "opus"
 }
