@@ -18,6 +18,7 @@ These hold for later answers as well as first ones.
 10. No section is answered with more codecs than its limit.
 11. A section with a codec that can be agreed is never refused because of the limit.
 12. Every address in a result or an answer is an IP address, a name or a hold, as Connections describes them below.
+13. A format is never agreed as another encoding or profile than its lines give it, as far as Formats below has them read.
 
 ## Other rules
 Scope
@@ -45,6 +46,7 @@ Formats
 - The answer has the server's parameters. An H.264 or H.265 level is the lower of the two, except that H.264 keeps the server's if both sides allow asymmetry.
 - `rtx` and `red` need their originals at the same clock rate, and the server has to list them for those originals. An offer's `red` that names none has all the agreed media at its clock rate as originals, and needs at least one. A server's `red` that names none fits just such an offer.
 - An `rtpmap` or `fmtp` line belongs to the number that the digits at its start spell, even with leading zeros. If anything but a blank or the line's end follows them, that format is malformed. A line that has only its number, or begins with no digit, says nothing.
+- Where only certain parameters have to match, a format is malformed if its `fmtp` line has one of those, as a whole word in any case, anywhere but as the name of a part between semicolons. Words are made of ASCII letters, digits and hyphens. H.265's `interop-constraints` counts whatever the profile, and levels don't. Such a format of the server's is a mistake in the capabilities.
 - A format whose lines can't be read or contradict each other is left out, and the rest of its section goes on.
 - Numbers 64 to 95 are left out, whatever they stand for, where the server can mux and the section has `a=rtcp-mux` or `a=rtcp-mux-only`, or where the server bundles and an offered bundle names the section. Elsewhere they stay.
 - A number with two meanings in a bundle is accepted.

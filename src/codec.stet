@@ -38,6 +38,8 @@ pub fn Codec.parse(payload_type: PayloadType, rtpmap: Str, fmtp_text: Str) -> Co
 
   encoding = try parse_encoding(rtpmap)
   parameters = try parse_parameters(fmtp_text)
+  if names_to_match(encoding).any(name => is_misplaced(name, fmtp_text)) { return none }
+
   var originals = List<PayloadType>()
   match encoding.layer() {
     :plain => {}
@@ -159,6 +161,25 @@ fn defining_parameters(encoding: Encoding) -> List<Defining>? {
     ]
     else => none
   }
+}
+
+// The defining parameters, and those that `answer_h264` and `answer_h265` find a profile in.
+fn names_to_match(encoding: Encoding) -> List<Str> {
+  var names = (defining_parameters(encoding) else []).map(parameter => parameter.name)
+  if encoding.is_named("h264") { names.push("profile-level-id") }
+  if encoding.is_named("h265") { names.push("interop-constraints") }
+  names
+}
+
+// Whether a name is a word of the text anywhere but as a part's name, as in max-fr=30,profile-id=2.
+// Its parameter would be taken to have the default, which the other side may not mean.
+fn is_misplaced(name: Str, text: Str) -> Bool {
+  text.split(';').any(part => {
+    (own_name, value) = part.cut('=')
+    rest = if own_name.trim().equals_no_case_ascii(name) { value else "" } else { part }
+    words = rest.bytes.split_where(byte => not (byte.is_letter() or byte.is_digit() or byte == '-'))
+    words.any(word => word.equals_no_case_ascii(name))
+  })
 }
 
 // Returns the parameters to answer with, or none if these aren't the same format. It doesn't
