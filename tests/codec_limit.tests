@@ -136,3 +136,34 @@ test with_red {
   "62 63 111 0", "", ""     => "111, 0 over_limit, 63 original_missing, 62 original_missing"
   "63 0 8", "", "0/0"       => "0, 63 repair_unsupported, 8 over_limit"
 }
+
+// The server allows one codec of each kind, and also lists this encoding for both.
+fn also_listing(encoding: Str, parameters: Str = "") -> Capabilities {
+  var given = limited(1, 1)
+  given.audio.formats.push(Format { payload_type: 50, encoding, parameters })
+  given.video.formats.push(Format { payload_type: 50, encoding, parameters })
+  given
+}
+
+const other_fec: List<Text> = ["parityfec", "1d-interleaved-parityfec", "raptorfec"]
+
+test "no kind of FEC is a codec" {
+  fec = "{each(other_fec)}/90000"
+  lines = "m=video 4002 RTP/AVP 100 96|a=rtpmap:100 {fec}"
+  expect formats(first("{lines}|{vp8(96)}", also_listing(fec))) == "100 96"
+  expect first("{lines}|a=rtpmap:96 VP9/90000", also_listing(fec)).sections[0].outcome
+    == :refused(:no_common_format)
+}
+
+test "tones aren't a codec" {
+  (given, tone) = (also_listing("tone/8000"), "a=rtpmap:100 tone/8000")
+  expect formats(first("{audio_of("100 0")}|{tone}", given)) == "100 0"
+  expect first("{audio_of("100")}|{tone}", given).sections[0].outcome == :refused(:no_common_format)
+}
+
+test "tones and those kinds of FEC need the same parameters on both sides" {
+  encoding = "{each(other_fec + ["tone"])}/8000"
+  lines = "{audio_of("0 100")}|a=rtpmap:100 {encoding}|a=fmtp:100 x=1"
+  expect formats(first(lines, also_listing(encoding, "x=1"))) == "0 100"
+  expect formats(first(lines, also_listing(encoding, "x=2"))) == "0, 100 parameters_differ"
+}
