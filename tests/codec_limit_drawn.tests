@@ -9,18 +9,29 @@ import ./calls { after, first, server, stream }
 // Formats are numbered from 96, so these often name one, and later offers often reuse one.
 type Number = u8 where 96 <= it <= 101
 type Limit = u32 where it <= 3
-type Plain = opus | pcmu | pcma | gsm | keys | noise
-type Choice = plain(Plain) | rtx(Number) | red(Number, Number) | any_red
+type Plain = opus | pcmu | pcma | gsm
+type Choice = plain(Plain) | aid(Aid) | rtx(Number) | red(Number, Number) | any_red
+
+// The registered formats that give a decoder nothing to play, other than rtx and red.
+table Aid        | encoding: Str {
+  keys           | "telephone-event/8000"           // RFC 4733
+  tones          | "tone/8000"                      // RFC 4733
+  noise          | "CN/8000"                        // RFC 3389
+  parity         | "parityfec/8000"                 // RFC 3009
+  uneven         | "ulpfec/8000"                    // RFC 5109
+  interleaved    | "1d-interleaved-parityfec/8000"  // RFC 6015
+  raptor         | "raptorfec/8000"                 // RFC 6682
+  flexible       | "flexfec/8000"                   // RFC 8627
+  flexible_draft | "flexfec-03/8000"
+}
 
 data Step { choices: [Choice; 6], limit: Limit }
 
 table Plain.encoding(self) -> Str {
-  :opus  => "opus/48000/2"
-  :pcmu  => "PCMU/8000"
-  :pcma  => "PCMA/8000"
-  :gsm   => "GSM/8000"
-  :keys  => "telephone-event/8000"
-  :noise => "CN/8000"
+  :opus => "opus/48000/2"
+  :pcmu => "PCMU/8000"
+  :pcma => "PCMA/8000"
+  :gsm  => "GSM/8000"
 }
 
 fn Step.offer(self) -> Text {
@@ -28,6 +39,7 @@ fn Step.offer(self) -> Text {
   for at, choice in @choices {
     (encoding, parameters): (Str, Text) = match choice {
       :plain(plain) => (plain.encoding(), "")
+      :aid(aid) => (aid.encoding, "")
       :rtx(original) => ("rtx/8000", "apt={original}")
       :red(one, other) => ("red/8000", "{one}/{other}")
       :any_red => ("red/8000", "")
@@ -45,12 +57,15 @@ fn server_with(limit: u32) -> Capabilities {
   given.audio.max_codecs = limit
   given.audio.formats.append([
     Format { payload_type: 8, encoding: "PCMA/8000" },
-    Format { payload_type: 13, encoding: "CN/8000" },
     Format { payload_type: 50, encoding: "red/8000", parameters: "0/0" },
     Format { payload_type: 51, encoding: "red/8000", parameters: "0/8" },
     Format { payload_type: 52, encoding: "rtx/8000", parameters: "apt=0" },
     Format { payload_type: 53, encoding: "rtx/8000", parameters: "apt=51" },
   ])
+
+  for aid in Aid.all {
+    given.audio.formats.push(Format { payload_type: u8(40 + Int(aid)), encoding: aid.encoding })
+  }
 
   given
 }
@@ -67,6 +82,7 @@ fn stays(format: AgreedFormat, all: [AgreedFormat], codecs: [AgreedFormat]) -> B
 }
 
 fn check_limit(limited: Answer, free: Answer, limit: Limit) {
+  if limited.sections[0].outcome is :accepted(accepted) { expect accepted.formats.any(is_codec) }
   if limit == 0 or free.sections[0].outcome is :refused(_) {
     expect limited == free
     return
@@ -110,7 +126,7 @@ test "any three formats beside two codecs lose only what they should" {
   for a in choices {
     for b in choices {
       for c in choices {
-        step = Step { choices: [a, b, c, :plain(:pcmu), :plain(:pcma), :plain(:keys)], limit: 0 }
+        step = Step { choices: [a, b, c, :plain(:pcmu), :plain(:pcma), :aid(:keys)], limit: 0 }
         free = first(step.offer(), server_with(0))
         for limit in [Limit(1), 2] {
           check_limit(first(step.offer(), server_with(limit)), free, limit)
@@ -118,4 +134,10 @@ test "any three formats beside two codecs lose only what they should" {
       }
     }
   }
+}
+
+test "nothing but a codec keeps a stream accepted, or takes a codec's place" {
+  (aid, last) = (Choice.aid(each(Aid.all)), Choice.plain(each(:pcmu, :gsm)))
+  step = Step { choices: [aid, :any_red, :rtx(96), :red(96, 96), aid, last], limit: 1 }
+  check_limit(first(step.offer(), server_with(1)), first(step.offer(), server_with(0)), 1)
 }
