@@ -42,7 +42,7 @@ Directions
 Formats
 - The answer keeps the offer's order. Each format is paired with the first of the server's that fits.
 - Names (in any case), clock rates and channels have to match. So do H.264's profile and packetization mode, H.265's profile, tier and transmission mode, VP9's and AV1's profile, and G.729's `annexb`, with their standard defaults. H.265's `interop-constraints` is part of its profile, unless `profile-id` is 1, 2 or 3.
-- For Opus, G.711, G.722, VP8, FEC, key presses and comfort noise, parameters are preferences. For any other encoding, both sides need the same parameters.
+- For Opus, G.711, G.722, VP8, `ulpfec`, `flexfec`, `flexfec-03`, `telephone-event` and comfort noise, parameters are preferences. For any other encoding, both sides need the same parameters.
 - The answer has the server's parameters. An H.264 or H.265 level is the lower of the two, except that H.264 keeps the server's if both sides allow asymmetry.
 - `rtx` and `red` need their originals at the same clock rate, and the server has to list them for those originals. An offer's `red` that names none has all the agreed media at its clock rate as originals, and needs at least one. A server's `red` that names none fits just such an offer.
 - An `rtpmap` or `fmtp` line belongs to the number that the digits at its start spell, even with leading zeros. If anything but a blank or the line's end follows them, that format is malformed. A line that has only its number, or begins with no digit, says nothing.
@@ -50,7 +50,7 @@ Formats
 - A format whose lines can't be read or contradict each other is left out, and the rest of its section goes on.
 - Numbers 64 to 95 are left out, whatever they stand for, where the server can mux and the section has `a=rtcp-mux` or `a=rtcp-mux-only`, or where the server bundles and an offered bundle names the section. Elsewhere they stay.
 - A number with two meanings in a bundle is accepted.
-- A section is refused if all that's agreed is repair, key presses or comfort noise.
+- A section is refused if all that's agreed is repair, key presses or comfort noise. Repair is `rtx`, `red` and FEC, which is `ulpfec`, `flexfec`, `flexfec-03`, `parityfec`, `1d-interleaved-parityfec` and `raptorfec`. Key presses are `telephone-event` and `tone`.
 - Feedback and header extensions that only one side has are left out without a reason.
 
 The limit on codecs

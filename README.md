@@ -169,7 +169,7 @@ These hold of every answer that `negotiate` returns, first or later, for any off
 Here ICE is in use if both sides have an `ice-ufrag` line for the connection, and neither is empty.
 
 The proofs take these things as given, so they're only tested:
-- Which encodings are codecs. Every one counts except `rtx`, `red`, `ulpfec`, `flexfec`, `flexfec-03`, `telephone-event` and `CN`. So another repair format that you list, such as `parityfec`, can be a stream's only "codec".
+- Which encodings are codecs. Every one counts except `rtx`, `red`, `ulpfec`, `flexfec`, `flexfec-03`, `parityfec`, `1d-interleaved-parityfec`, `raptorfec`, `telephone-event`, `tone` and `CN`. So any other format that you list can be a stream's only "codec".
 - Which encoding each static number stands for, and which spellings are one H.264 profile.
 - Which addresses mean hold, beyond those of just zeros, dots and colons, and the family of an odd one such as `000.0.0.0`.
 - Which transports suit a running stream, and which spellings are one address.

@@ -88,10 +88,14 @@ pub fn Encoding.layer(self) -> Layer {
   if @is_named("rtx") { :retransmission } else if @is_named("red") { :redundancy } else { :plain }
 }
 
-// The others only repair a stream, or add key presses or background noise to it.
+// Besides rtx and red, these only repair a stream, or add tones or background noise to it.
+const without_media: List<Text> = [
+  "ulpfec", "flexfec", "flexfec-03", "parityfec", "1d-interleaved-parityfec", "raptorfec",
+  "telephone-event", "tone", "cn",
+]
+
 pub fn Encoding.carries_media(self) -> Bool {
-  @layer() == :plain
-    and @name.lower_ascii() is not "ulpfec" | "flexfec" | "flexfec-03" | "telephone-event" | "cn"
+  @layer() == :plain and not without_media.has(@name.lower_ascii())
 }
 
 pub fn Encoding.is_same_as(self, other: Encoding) -> Bool {
