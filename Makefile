@@ -5,9 +5,9 @@ CXXFLAGS = -std=c++20 -O2 -Wall -Wextra -Werror
 LIBRARY = dist/sdp_rt.o dist/sdp_try.o dist/libsdp.a
 
 .PHONY: all
-all: dist/answer dist/tests
+all: dist/answer dist/tests dist/growth_tests
 
-dist/answer dist/tests: dist/%: cpp/%.cpp cpp/sdp.hpp cpp/demo_server.hpp $(LIBRARY)
+dist/answer dist/tests dist/growth_tests: dist/%: cpp/%.cpp cpp/sdp.hpp cpp/demo_server.hpp $(LIBRARY)
 	$(CXX) $(CXXFLAGS) -isystem dist $< $(LIBRARY) -pthread -o $@
 
 dist/%.o: dist/%.c dist/sdp.h

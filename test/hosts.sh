@@ -5,4 +5,5 @@ set -eu
 stet build --lib c offer_answer.stet --name sdp -o dist
 make --silent -j2
 dist/tests
+dist/growth_tests
 python3 cpp/demo_tests.py
