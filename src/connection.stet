@@ -146,7 +146,7 @@ pub spec fn offers_ice(section: sdp.Section, session: [Attribute]) -> Bool {
 }
 
 // The server may spell its own lines in any case, and pad them.
-spec fn gives_ufrag(lines: [Attribute]) -> Bool {
+pub spec fn gives_ufrag(lines: [Attribute]) -> Bool {
   any line in lines {
     line.name.equals_no_case_ascii("ice-ufrag") and line.value.trim() != ""
   }
@@ -196,27 +196,56 @@ fn has_value(lines: [Attribute], name: Str) -> Bool {
   lines.any(line => line.name == name and not line.value.is_empty())
 }
 
+// What the top of the offer and of the answer say for every connection. Looking through those lines
+// again for each one would take quadratic time.
+pub type SessionLines {
+  pub readonly offered: [Attribute],
+  // Those that a section inherits, for each of `attribute_names`.
+  inherited: List<List<Attribute>>,
+  we_have_ice: Bool,
+}
+  claim @inherited.size == attribute_names.size
+    and every at, name in attribute_names { identical(@inherited[at], lines_named(name, @offered)) }
+
+pub spec fn SessionLines.are_from(self, offer: sdp.Offer, given: Capabilities) -> Bool {
+  identical(@offered, offer.attributes) and @we_have_ice == gives_ufrag(given.session_attributes)
+}
+
+pub fn SessionLines.of(offer: sdp.Offer, given: Capabilities) -> SessionLines {
+  from offer
+
+  claim result.are_from(offer, given)
+
+  SessionLines {
+    offered: offer.attributes,
+    inherited: attribute_names.map(name => lines_named(name, offer.attributes)),
+    we_have_ice: has_our_ufrag(given.session_attributes),
+  }
+}
+
 pub fn to(
   carrier: sdp.Section,
   position: Size,
-  session_attributes: [Attribute],
+  session: SessionLines,
   take bundled_mids: List<Text>,
   given: Capabilities,
   assignment: Assignment,
   last: [Connection],
 ) -> Connection {
+  proved require session.we_have_ice == gives_ufrag(given.session_attributes)
   proved require assignment.transport < given.transports.size
   proved require carrier.address is not none and carrier.port != 0
   proved require has_keys_for(carrier.attributes, carrier.protocol)
-    or has_keys_for(session_attributes, carrier.protocol)
-  claim leads_to(result, carrier, session_attributes, given, last)
+    or has_keys_for(session.offered, carrier.protocol)
+  claim leads_to(result, carrier, session.offered, given, last)
   claim result.bundled_mids == old bundled_mids and result.section == position
   claim result.transport == assignment.transport and result.continues == assignment.continues
 
   address = carrier.address else panic("a section without an address is refused")
-  remote_attributes = remote_lines(carrier, session_attributes)
+  remote_attributes = remote_lines(carrier, session)
   transport = given.transports[assignment.transport]
-  uses_ice = has_value(remote_attributes, "ice-ufrag") and we_have_ice(transport, given)
+  uses_ice = has_value(remote_attributes, "ice-ufrag")
+    and (session.we_have_ice or has_our_ufrag(transport.attributes))
   last_role = if assignment.continues is some(index) { last.get(index)?.dtls_role } else { none }
 
   Connection {
@@ -259,18 +288,20 @@ spec fn is_passed_on(
   }
 }
 
-fn remote_lines(carrier: sdp.Section, session: [Attribute]) -> List<Attribute> {
+fn remote_lines(carrier: sdp.Section, session: SessionLines) -> List<Attribute> {
   claim every line in result { attribute_names.has(line.name) }
-  claim every line in result { carrier.attributes.has(line) or session.has(line) }
-  claim every name in attribute_names { is_passed_on(name, result, carrier, session) }
+  claim every line in result { carrier.attributes.has(line) or session.offered.has(line) }
+  claim every name in attribute_names { is_passed_on(name, result, carrier, session.offered) }
 
   var lines = List<Attribute>()
   for at, name in attribute_names {
     invariant every line in lines { attribute_names[..at].has(line.name) }
-    invariant every done in attribute_names[..at] { is_passed_on(done, lines, carrier, session) }
+    invariant every done in attribute_names[..at] {
+      is_passed_on(done, lines, carrier, session.offered)
+    }
 
     own = lines_named(name, carrier.attributes)
-    lines.append(if own.is_empty() { lines_named(name, session) } else { own })
+    lines.append(if own.is_empty() { session.inherited[at] } else { own })
   }
 
   lines
@@ -288,11 +319,7 @@ pub fn means_hold(address: sdp.Address, uses_ice: Bool) -> Bool {
   address.is_unspecified and not uses_ice
 }
 
-pub fn we_have_ice(transport: Transport, given: Capabilities) -> Bool {
-  has_ice(transport.attributes) or has_ice(given.session_attributes)
-}
-
-fn has_ice(attributes: [Attribute]) -> Bool {
+pub fn has_our_ufrag(attributes: [Attribute]) -> Bool {
   attributes.any(
     line => line.name.equals_no_case_ascii("ice-ufrag") and not line.value.trim().is_empty()
   )

@@ -126,7 +126,7 @@ pub fn plan(
   claim every carrier, _ in result { credentials[carrier].can_carry(offer.sections[carrier]) }
   claim keeps_transports(result, offer, is_acceptable, bundles, past, given)
 
-  peers = find_peers(offer, is_acceptable, bundles, credentials)
+  peers = find_peers(offer, is_acceptable, bundles, credentials, given)
   survivors = find_survivors(offer, is_acceptable, bundles, peers, past)
   assignments = allocate(peers, survivors, past.connections, given)
   proof survivors_are_streams(
@@ -141,17 +141,22 @@ fn find_peers(
   is_acceptable: [Bool],
   bundles: Bundles,
   credentials: [Credentials],
+  given: Capabilities,
 ) -> Map<Size, Peer> {
   proved require is_acceptable.size == offer.sections.size
     and credentials.size == offer.sections.size
   proved require bundles.has_carriers_among(is_acceptable)
+  proved require every at, section in offer.sections {
+    credentials[at].are_for(section, offer.attributes)
+  }
+
   claim every at, peer in result {
     at < offer.sections.size
       and credentials[at].can_carry(offer.sections[at])
-      and offer.sections[at].address is some(address)
-      and peer == Peer { family: address.family, has_ice: credentials[at].has_ice }
+      and peer.is_for(offer.sections[at], offer.attributes, given)
   }
 
+  we_have_ice = connection.has_our_ufrag(given.session_attributes)
   var peers = Map<Size, Peer>()
   for position in 0..offer.sections.size {
     if not is_acceptable[position] { continue }
@@ -160,7 +165,8 @@ fn find_peers(
     if not peers.has(at)
         and credentials[at].can_carry(carrier)
         and carrier.address is some(address) {
-      peers[at] = Peer { family: address.family, has_ice: credentials[at].has_ice }
+      has_ice = credentials[at].has_ice
+      peers[at] = Peer { family: address.family, has_ice, always_uses_ice: has_ice and we_have_ice }
     }
   }
 
@@ -246,7 +252,7 @@ fn list_places(peers: Set<Peer>, given: Capabilities) -> Map<Place, List<Size>> 
   var listing = Map<Place, List<Size>>()
   for peer in peers {
     for index, transport in given.transports {
-      if transports.suits(transport, peer, given) {
+      if transports.suits(transport, peer) {
         place = Place { host: Host.of(transport.address), port: transport.port, peer }
         listing.get_or_insert(place, []).push(index)
       }
@@ -350,7 +356,7 @@ fn hand_out(
     if assignment.continues is none {
       peers.get(carrier) is some(peer)
         and given.transports.get(assignment.transport) is some(transport)
-        and transports.suits(transport, peer, given)
+        and transports.suits(transport, peer)
     } else {
       is_from_candidate(carrier, assignment, candidates)
     }

@@ -4,7 +4,7 @@ part proofs/negotiation
 
 import ./bundle { Bundles }
 import ./capabilities { Capabilities, Server }
-import ./connection { Connection, Credentials }
+import ./connection { Connection, Credentials, SessionLines }
 import ./continuity
 import ./direction { Direction }
 import ./extensions { Extension }
@@ -336,6 +336,7 @@ pub fn settle(offer: sdp.Offer, server: Server, past: Past = Past {}) -> Agreeme
 
   assignments = continuity.plan(offer, is_acceptable, bundles, credentials, past, given)
 
+  session = SessionLines.of(offer, given)
   spec planned = assignments
   var sections = List<Section>(), network = Network { assignments }
   for position, review in take reviews {
@@ -372,7 +373,7 @@ pub fn settle(offer: sdp.Offer, server: Server, past: Past = Past {}) -> Agreeme
     outcome: Outcome = {
       if review.refusal is some(reason) { fail reason }
       carrier = bundles.carrier_of(position)
-      index = network.connect(carrier, credentials[carrier], offer, bundles, given, past)
+      index = network.connect(carrier, credentials[carrier], offer, session, bundles, given, past)
       proof bundle.member_is_named(defaults.bundled_mids, offer, offered, offer.sections[carrier])
       prove if network.connections[index].is_rtcp_muxed { may_be_muxed(offered, defaults, given) }
       :accepted(
@@ -501,11 +502,12 @@ fn Network.connect(
   position: Size,
   credentials: Credentials,
   offer: sdp.Offer,
+  session: SessionLines,
   bundles: Bundles,
   given: Capabilities,
   past: Past,
 ) -> Size fails Refusal {
-  proved require position < offer.sections.size
+  proved require position < offer.sections.size and session.are_from(offer, given)
   proved require offer.sections[position].port == 0 or offer.sections[position].address is not none
   proved require credentials.are_for(offer.sections[position], offer.attributes)
   proved require if @assignments.get(position) is some(assignment) {
@@ -541,7 +543,7 @@ fn Network.connect(
     connection.to(
       carrier,
       position,
-      offer.attributes,
+      session,
       bundles.mids_of(position),
       given,
       assignment,

@@ -6,15 +6,26 @@ import ./reach { Family }
 import ./sdp { Attribute }
 
 // All that matters of the other side, in choosing a transport for it.
-pub data Peer { family: Family, has_ice: Bool }
+pub data Peer {
+  family: Family,
+  has_ice: Bool,
+  // Whether ICE is in use on any transport, since the server's ufrag is among its session's lines.
+  always_uses_ice: Bool,
+}
 
 // A connection's transport, and the one of the last answer's connections that it continues, if any.
 pub data Assignment { transport: Size, continues: Size? }
 
-pub spec fn Peer.is_for(self, carrier: sdp.Section, session: [Attribute]) -> Bool {
+pub spec fn Peer.is_for(
+  self,
+  carrier: sdp.Section,
+  session: [Attribute],
+  given: Capabilities,
+) -> Bool {
   carrier.address is some(address)
     and @family == address.family
     and @has_ice == connection.offers_ice(carrier, session)
+    and @always_uses_ice == (@has_ice and connection.gives_ufrag(given.session_attributes))
 }
 
 // Whether a transport suits the connection to this section's address.
@@ -25,8 +36,9 @@ pub spec fn suits_section(
   given: Capabilities,
 ) -> Bool {
   has_ice = connection.offers_ice(carrier, session)
+  always_uses_ice = has_ice and connection.gives_ufrag(given.session_attributes)
   carrier.address is some(address)
-    and suits(transport, Peer { family: address.family, has_ice }, given)
+    and suits(transport, Peer { family: address.family, has_ice, always_uses_ice })
 }
 
 pub spec fn are_distinct(assignments: Map<Size, Assignment>) -> Bool {
@@ -64,14 +76,14 @@ pub fn Pool.assign_new(edit self, carrier: Size, peer: Peer, given: Capabilities
       or (other == carrier
         and assignment.continues is none
         and assignment.transport < given.transports.size
-        and suits(given.transports[assignment.transport], peer, given))
+        and suits(given.transports[assignment.transport], peer))
   }
 
   if @assignments.has(carrier) { return }
 
   start = @searched.get(peer) else 0
   for index in start..given.transports.size {
-    if not @owners.has(index) and suits(given.transports[index], peer, given) {
+    if not @owners.has(index) and suits(given.transports[index], peer) {
       @assign(carrier, Assignment { transport: index, continues: none })
       @searched[peer] = index + 1
       return
@@ -82,10 +94,11 @@ pub fn Pool.assign_new(edit self, carrier: Size, peer: Peer, given: Capabilities
 }
 
 // A name may stand for either family, and ICE finds addresses of its own.
-pub fn suits(transport: Transport, peer: Peer, given: Capabilities) -> Bool {
+pub fn suits(transport: Transport, peer: Peer) -> Bool {
   family = Family.of(transport.address)
   family == peer.family
     or family == :name
     or peer.family == :name
-    or (peer.has_ice and connection.we_have_ice(transport, given))
+    or peer.always_uses_ice
+    or (peer.has_ice and connection.has_our_ufrag(transport.attributes))
 }

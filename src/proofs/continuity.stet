@@ -10,7 +10,7 @@ spec fn Place.has(self, index: Size, given: Capabilities) -> Bool {
   given.transports.get(index) is some(transport)
     and Host.of(transport.address) == @host
     and transport.port == @port
-    and transports.suits(transport, @peer, given)
+    and transports.suits(transport, @peer)
 }
 
 spec fn is_listing_of(listing: Map<Place, List<Size>>, given: Capabilities) -> Bool {
@@ -68,7 +68,7 @@ spec fn are_suitable(
   every carrier, assignment in assignments {
     peers.get(carrier) is some(peer)
       and given.transports.get(assignment.transport) is some(transport)
-      and transports.suits(transport, peer, given)
+      and transports.suits(transport, peer)
       and if assignment.continues is some(index) {
         index < last.size and last[index].is_on(transport)
       }
@@ -77,7 +77,7 @@ spec fn are_suitable(
 
 spec fn lists_all(listing: Map<Place, List<Size>>, peer: Peer, given: Capabilities) -> Bool {
   every transport in given.transports {
-    if transports.suits(transport, peer, given) {
+    if transports.suits(transport, peer) {
       listing.has(Place { host: Host.of(transport.address), port: transport.port, peer })
     }
   }
@@ -145,7 +145,7 @@ spec fn Survivor.should_be_kept(
     })
     and any transport in given.transports {
       connection.is_alone_on(@last_connection, last, transport)
-        and transports.suits(transport, @peer, given)
+        and transports.suits(transport, @peer)
     }
 }
 
@@ -233,7 +233,7 @@ proof fn survivors_are_streams(
 ) {
   require is_acceptable.size == offer.sections.size
   require every at, peer in peers {
-    at < offer.sections.size and peer.is_for(offer.sections[at], offer.attributes)
+    at < offer.sections.size and peer.is_for(offer.sections[at], offer.attributes, given)
   }
 
   require every carrier, _ in assignments { peers.has(carrier) }
