@@ -20,9 +20,10 @@ data Candidate {
   last_connection: Size,
   last_transport: Size,
   carrier: Size,
+  peer: Peer,
   // Whether the stream at that position is one of its own.
   had_carrier: Bool,
-  // The transports that have its address and port, and suit the carrier.
+  // The transports that have its address and port, and suit the carrier, in the server's order.
   transports: [Size],
   // The carriers of streams that it would follow first, but that its transport doesn't suit. It
   // only continues if all those streams end, for lack of a transport.
@@ -337,6 +338,7 @@ fn candidate_for(
       last_connection: index,
       last_transport: path.transport,
       carrier: stream.carrier,
+      peer: stream.peer,
       had_carrier: streams.any(each => each.section == stream.carrier),
       transports: suitable,
       waits_for,
@@ -383,7 +385,7 @@ fn hand_out(
     }
 
     candidate.keep_position(edit pool)
-    if candidate.transports.first_where(index => not pool.owners.has(index)) is some(free) {
+    if pool.first_unused(candidate.transports, candidate.peer) is some(free) {
       candidate.continue_on(free, edit pool)
     }
   }
@@ -396,7 +398,8 @@ fn hand_out(
 }
 
 fn Candidate.keep_position(self, edit pool: Pool) {
-  if @transports.has(@last_transport) { @continue_on(@last_transport, edit pool) }
+  at = @transports.partition_point(index => index < @last_transport)
+  if @transports.get(at) == @last_transport { @continue_on(@last_transport, edit pool) }
 }
 
 fn Candidate.continue_on(self, transport: Size, edit pool: Pool) {

@@ -55,7 +55,10 @@ pub type Pool {
   pub readonly owners: Map<Size, Size> = Map(),
   // Where the last search for each kind of peer ended. Starting over would take quadratic time.
   searched: Map<Peer, Size> = Map(),
+  // The same for searches among equal transports, by the first of them that suits the peer.
+  searched_equals: Map<(Size, Peer), Size> = Map(),
 }
+  claim every key, _ in @searched_equals { @owners.has(key.0) }
   claim every carrier, assignment in @assignments { @owners.get(assignment.transport) == carrier }
   claim every transport, carrier in @owners { @assignments.get(carrier)?.transport == transport }
 
@@ -66,6 +69,24 @@ pub fn Pool.assign(edit self, carrier: Size, assignment: Assignment) {
   if @assignments.has(carrier) or @owners.has(assignment.transport) { return }
   @owners[assignment.transport] = carrier
   @assignments[carrier] = assignment
+}
+
+// Returns the first unused one of `equals`, which are all the transports at one address and port
+// that suit the peer.
+pub fn Pool.first_unused(edit self, equals: [Size], peer: Peer) -> Size? {
+  claim identical(@assignments, old @assignments) and identical(@owners, old @owners)
+  claim if result is some(index) { equals.has(index) and not @owners.has(index) }
+  claim if result is none and equals.size > 0 { @owners.has(equals[0]) }
+
+  first = try equals.first()
+  if not @owners.has(first) { return first }
+
+  for at in (@searched_equals.get((first, peer)) else 0)..equals.size {
+    if not @owners.has(equals[at]) { return equals[at] }
+    @searched_equals[(first, peer)] = at + 1
+  }
+
+  none
 }
 
 // Gives a connection that has no transport the first unused one that suits its peer, if any does.
