@@ -12,10 +12,10 @@ table Family | theirs: Str         | ours: Str {
   named      | "IP4 phone.example" | "media.example"
 }
 
-data ModelSection { is_on: Bool, mid: Text, family: Family, has_ice: Bool, group: Int }
+data ModelSection { is_on: Bool, mid: Text, family: Family, has_ice: Bool, group: Int? }
 data ModelTransport { family: Family, port: u16, has_ice: Bool }
 
-// Groups 0 and 1 are bundles, which list their sections backward if `is_reversed`.
+// Each group is a bundle, which lists its sections backward if `is_reversed`.
 data Turn { sections: List<ModelSection>, is_reversed: Bool, transports: List<ModelTransport> }
 
 data Path { carrier: Int, transport: Int, continues: Int? }
@@ -31,7 +31,7 @@ fn Turn.members(self, group: Int) -> List<Int> {
 }
 
 fn Turn.carrier_of(self, at: Int) -> Int {
-  if @sections[at].group < 2 { @members(@sections[at].group)[0] } else { at }
+  if @sections[at].group is some(group) { @members(group)[0] } else { at }
 }
 
 fn Turn.suits(self, transport: Int, carrier: Int) -> Bool {
@@ -41,8 +41,10 @@ fn Turn.suits(self, transport: Int, carrier: Int) -> Bool {
 }
 
 fn Turn.lines(self) -> Text {
-  groups = [0, 1].map(group => @members(group).map(at => @sections[at].mid).join(" "))
-  var lines = "a=group:BUNDLE {groups[0]}|a=group:BUNDLE {groups[1]}"
+  last_group = @sections.filter_map(section => section.group).max() else 1
+  groups =
+    up_to(last_group + 1).map(group => @members(group).map(at => @sections[at].mid).join(" "))
+  var lines = groups.map(mids => "a=group:BUNDLE {mids}").join("|")
   for section in @sections {
     lines.add("|m=audio {if section.is_on { 9 } else { 0 }} RTP/AVP 0|a=mid:{section.mid}")
     lines.add("|c=IN {section.family.theirs}{if section.has_ice { "|a=ice-ufrag:x" } else { "" }}")
@@ -203,7 +205,7 @@ fn Turn.next(self, edit rng: random.Rng) -> Turn {
       mid: "{at}{if rng.below(6) > 0 { "" } else { "x" }}",
       family: Family.all[rng.below(5) / 2],
       has_ice: rng.below(5) == 0,
-      group: rng.below(4),
+      group: [0, 1].get(rng.below(4)),
     }
 
     if at == turn.sections.size { turn.sections.push(drawn) }
@@ -245,3 +247,74 @@ test "the connections of many calls are the model's" {
 }
 
 test "the connections of any call are the model's" (seed: u64) { check_call(seed) }
+
+// Bundles streams i and i + count on transport i, and then splits them and moves the first to the
+// other family. A new stream at the top leaves the last of those no transport, so its connection
+// follows the other stream. That leaves none for the one before, and so on.
+fn chain(count: Int) -> (Turn, Turn) {
+  transports = List.filled_by(count, at => ModelTransport {
+    family: Family.all[at % 2],
+    port: u16(5000 + at),
+    has_ice: false,
+  })
+
+  opener = ModelSection { is_on: true, mid: "new", family: :ipv4, has_ice: false, group: none }
+  var before = Turn {
+    sections: [ModelSection { ..opener, is_on: false }],
+    is_reversed: false,
+    transports,
+  }
+
+  var now = Turn { ..before, sections: [opener] }
+  for at in 0..2 * count {
+    section = ModelSection { ..opener, mid: "{at}", family: Family.all[at % count % 2] }
+    before.sections.push(ModelSection { ..section, group: at % count })
+    now.sections.push(
+      if at < count { ModelSection { ..section, family: Family.all[1 - at % 2] } } else { section }
+    )
+  }
+
+  (before, now)
+}
+
+const chain_length = 56
+
+// Changes the part of a chain that's reached last, so that it may stop or branch there.
+fn drawn_chain(edit rng: random.Rng) -> (Turn, Turn) {
+  var (before, now) = chain(chain_length)
+  if rng.below(2) == 0 { rng.shuffle(edit now.transports) }
+  for _ in 0..rng.below(8) {
+    at = 1 + rng.below(16) + rng.below(2) * chain_length
+    other = 1 + rng.below(16) + rng.below(2) * chain_length
+    match rng.below(5) {
+      0 => now.sections[at].is_on = false
+      1 => now.sections[at].family = Family.all[rng.below(2)]
+      2 => now.sections[at].mid = "{at}x"
+      3 => for member in [at, other] { now.sections[member].group = at }
+      else => {
+        before.sections[at].group = before.sections[other].group
+        now.sections[at].family = now.sections[other].family
+      }
+    }
+  }
+
+  (before, now)
+}
+
+// Returns the step from one turn to the next, and what the library made of it.
+fn answered(before: Turn, now: Turn) -> (Step, Outcome) {
+  last = calls.first(before.lines(), before.server())
+  answer = calls.after(last, now.lines(), now.server())
+  (step, outcome) = (Step { before, last: outcome_of(last), now }, outcome_of(answer))
+  step.check_transports_are_kept(outcome)
+  step.check_changes(outcome, answer)
+  (step, outcome)
+}
+
+test "a long chain of connections that wait for each other ends as the model's does" {
+  set_time_limit(120s)
+  var rng = random.new(u64(each(0..40)))
+  (before, now) = drawn_chain(edit rng)
+  (step, outcome) = answered(before, now)
+  expect outcome == step.expected()
+}
