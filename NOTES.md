@@ -86,6 +86,7 @@ Later offers
 - If several could continue as one bundle, the winner is the one whose stream runs on in the section whose address is now used, or else the earliest in the last answer.
 - New connections choose afterwards, from the transports that are left, including those just freed.
 - A stream that its old transport doesn't suit, and that gets no other, has ended too, so its old connection follows its next stream. It stays with that one even if this frees a transport for the first.
+- That can end another stream in turn, and so on. After 32 such steps the rest of the chain is forecast by counting transports, and after 48 every old connection follows its first stream that its transport suits. The outcome can differ from the step-by-step one only if a name or ICE lets a connection choose its family, or equal transports have run short. Then a connection may continue with its next stream although the first gets a transport.
 - A transport is known by its address and port, wherever it's now listed. Among equal ones, its old position comes first, and then the first unused one that suits. If two old connections were on equal ones and just one is left, one of them is closed, since rule 8 comes before rule 9.
 - Two addresses are the same if they mean the same, whether they're the server's or the other side's: names in any case, and IP addresses in any spelling. One with a zone, or a hold that's no proper address, goes by its spelling.
 - On a continued connection that had a DTLS role, `actpass` leaves the server that role, whatever it prefers.

@@ -6,6 +6,7 @@ part proofs/continuity
 import ./bundle { Bundles }
 import ./capabilities { Capabilities, Transport }
 import ./connection { Connection, Credentials }
+import ./forecast
 import ./past { Past }
 import ./reach { Host }
 import ./sdp
@@ -16,7 +17,7 @@ import ./transports { Assignment, Peer, Pool }
 data Survivor { section: Size, last_connection: Size, carrier: Size, peer: Peer }
 
 // An old connection that could continue as the connection to `carrier`.
-data Candidate {
+pub data Candidate {
   last_connection: Size,
   last_transport: Size,
   carrier: Size,
@@ -204,6 +205,13 @@ fn find_survivors(
   survivors
 }
 
+// An offer can be crafted to need a pass over all the connections for each one of them. So after
+// this many, a forecast settles the rest of a chain at once.
+const plain_passes = 32
+
+// If even the forecasts have missed some by then, no connection waits any longer.
+const max_passes = 48
+
 fn allocate(
   peers: Map<Size, Peer>,
   survivors: [Survivor],
@@ -220,7 +228,11 @@ fn allocate(
 
   // Which streams end depends on which connections continue, and the other way around. So this
   // supposes that none does, and tries again whenever that kept a connection from continuing.
+  var passes = 0
   loop {
+    decreases max_passes - passes
+    invariant passes < max_passes
+      or (passes == max_passes and every candidate in candidates { candidate.waits_for.size == 0 })
     invariant every candidate in candidates { candidate.is_able(peers, last, given) }
     invariant every candidate in candidates { candidate.is_from(survivors, last, listing) }
     invariant cover(candidates, survivors, last, listing)
@@ -236,8 +248,19 @@ fn allocate(
       return assignments
     }
 
+    passes += 1
+    foreseen = if plain_passes <= passes < max_passes {
+      forecast.vain_waits(candidates, assignments, peers, given)
+    } else {
+      Set()
+    }
+
     for edit candidate in candidates {
-      if candidate.waits_in_vain(assignments) { candidate.waits_for.clear() }
+      if candidate.waits_in_vain(assignments)
+          or foreseen.has(candidate.last_connection)
+          or passes == max_passes {
+        candidate.waits_for.clear()
+      }
     }
   }
 }

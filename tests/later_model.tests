@@ -318,3 +318,54 @@ test "a long chain of connections that wait for each other ends as the model's d
   (step, outcome) = answered(before, now)
   expect outcome == step.expected()
 }
+
+// Gives a few of a chain's streams and transports names or ICE, so that they suit either family.
+fn mix(edit turn: Turn, edit rng: random.Rng) {
+  for _ in 0..1 + rng.below(3) {
+    edit section = turn.sections[rng.below(16) + rng.below(2) * chain_length]
+    edit transport = turn.transports[rng.below(chain_length)]
+    match rng.below(4) {
+      0 => section.family = :named
+      1 => section.has_ice = true
+      2 => transport.has_ice = true
+      else => turn.transports.push(ModelTransport { family: :named, port: 9, has_ice: false })
+    }
+  }
+}
+
+// The library may not settle these as the model does, as NOTES.md says.
+test "running streams keep their transports in a long chain with names and ICE" {
+  var rng = random.new(u64(each(0..100)))
+  var (before, now) = drawn_chain(edit rng)
+  mix(edit now, edit rng)
+  _ = answered(before, now)
+}
+
+test "late in a long chain, a connection still waits for a stream that a merge has saved" {
+  var (before, now) = chain(100)
+
+  // Connection 4 waits for streams 4 and 10, and the second is now bundled with one of
+  // connection 7.
+  before.sections[1 + 10].group = 4
+  for at in [10, 100 + 7] { now.sections[1 + at].group = 0 }
+  (step, outcome) = answered(before, now)
+  expect outcome == step.expected()
+  expect outcome.streams[1 + 10] is not none and not outcome.paths.any(path => path.continues == 4)
+}
+
+// A forecast takes it that a connection which continues is safe, so it sees none of this coming.
+test "a long chain through equal transports that have run short ends as the model's does" {
+  var (before, now) = chain(chain_length)
+  now.sections[0].is_on = false
+  before.transports.extend(now.transports)
+  for at in 0..chain_length {
+    twin = ModelSection { ..before.sections[1 + at], mid: "twin{at}", group: none }
+    before.sections.push(twin)
+    now.sections.push(ModelSection { ..twin, group: at })
+    if at > 0 { now.sections[1 + at].group = at - 1 }
+  }
+
+  (step, outcome) = answered(before, now)
+  expect outcome == step.expected()
+  expect outcome.paths.map(path => path.continues) == up_to(chain_length).map(at => some(at))
+}
