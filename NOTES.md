@@ -1,7 +1,9 @@
 # Notes
 
 ## Open questions
-None.
+- May a crafted chain of more than 32 waiting connections be settled a little differently, so that its time stays linear? For now it is, as Later offers describes.
+- Should connections share the session's lines? Each has its own copy, since the reviews' question D stands, so an offer with many such lines and many connections still takes quadratic time and memory.
+- Should a format of the server's with a misplaced parameter, as in `max-fr=30,profile-id=2`, cost every answer? For now it does, like any other that can't be read.
 
 ## Rules that must always hold
 These hold for later answers as well as first ones.
@@ -17,7 +19,7 @@ These hold for later answers as well as first ones.
 9. A stream that runs on keeps its transport while that's listed and suits it, unless its connection is split or merged with another.
 10. No section is answered with more codecs than its limit.
 11. A section with a codec that can be agreed is never refused because of the limit.
-12. Every address in a result or an answer is an IP address, a name or a hold, as Connections describes them below.
+12. Every address in a result or an answer is an IP address, a name or a hold, as Connections describes them below. The other side's lines that are passed on, such as `a=candidate`, are just text.
 13. A format is never agreed as another encoding or profile than its lines give it, as far as Formats below has them read.
 
 ## Other rules

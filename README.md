@@ -77,7 +77,7 @@ c++ -std=c++20 -Icpp -isystem dist call.cpp dist/sdp_rt.o dist/sdp_try.o dist/li
 - A stream's `connection` is an index into the answer's `connections`, and a connection's `transport` is an index into your `transports`. The two needn't be equal, since each new connection takes the first unused transport that suits its IP family.
 - Give your ICE and fingerprint lines as a transport's `attributes`. The other side's come back in each connection's `remote_attributes`. For a line that depends on the result, such as `a=ssrc` or `a=crypto`, negotiate again with `section_attributes`.
 - The library keeps no state, so any thread may call it. A browser's offer takes about 30 µs, or 35 as a later one.
-- It sets no limit on an offer's size. Time and memory grow in step with that, so limit it where it arrives. With two transports, a hostile offer took 90 times its size in memory. Each connection has its own copy of the session's lines, so with 64 transports one took 600 times. A later offer needs its memory on top of the last result's.
+- It sets no limit on an offer's size. Time and memory grow in step with that and with your list of transports, apart from the first of the known limits below, so limit it where it arrives. With two transports, a hostile offer took 90 times its size in memory. A later offer needs its memory on top of the last result's.
 
 ## Ask for one codec
 The other side may switch between an answer's codecs without warning. To open just one decoder for a stream, list all that you can decode, and set a limit for audio, video or both. The default is 0, which means no limit. With the demo's server, which has Opus and PCMU but not PCMA:
@@ -146,6 +146,29 @@ if (restarts) answer = sdp::negotiate(offer, server, &sent);
 
 Go on passing those lines for the rest of the call, since the library copies whichever it's given.
 
+## Known limits
+Size
+- One offer can take every transport that you list, and each connection gets its own copy of the session's address and its ICE, key and `rtcp` lines. With 64 transports a hostile offer took 600 times its size in memory, and with 1,000 it took 6,000 times. So list no more than one call may have.
+- Each section is compared with all your protocols, formats and header extensions, so keep those lists short.
+
+Your own side
+- Without ICE, don't give `0.0.0.0` as your address. The result says `sendrecv`, but a phone reads it as a hold.
+- Without rtcp-mux, RTCP uses the next port up, which isn't kept free. List only even ports.
+- Nothing checks that you gave a fingerprint for a secure answer, or that the other side's keys are valid.
+- An IPv6 `remote_address` keeps any brackets that the offer gave it, which `getaddrinfo` refuses.
+
+Formats
+- Only semicolons separate parameters. A format is left out if one that has to match, such as `profile-id`, appears as a word anywhere else. The library guesses no further, so a misspelling such as `profile_id=2` is passed over and the default is agreed. So is a line with no number at its start.
+- List each variant that you can decode. A plain `G729/8000` doesn't match `annexb=no`, nor a plain `iLBC/8000` `mode=30`.
+- Parameters' values are compared in any case, even base64 ones such as Vorbis's `configuration`.
+- In a bundle, one number may stand for two formats, and one id for two header extensions.
+
+Calls that fail
+- One small flaw can get the whole offer no answer, such as an `m=` line with no format, a final zero byte or a tab in a `t=` line.
+- Saying one thing twice can cost a section or a format: two `c=` lines that spell one host differently, two `rtpmap` lines that differ only in `/1`, or a `red`'s repeated `fmtp` line.
+- If a bundle's only section with a port is refused, so are its `bundle-only` ones.
+- Replacing a bundle's only stream closes its connection, and may flip the DTLS role, though the other side asked for no new handshake.
+
 ## What's proved
 These hold of every answer that `negotiate` returns, first or later, for any offer, any capabilities and any last result. The numbers are those of the rules in NOTES.md. They say what an answer may accept, and not that it has to accept anything.
 
@@ -185,10 +208,11 @@ The claims are at the top of `negotiate` in offer_answer.stet, and of `parse` in
 - That a format is left out if a parameter that has to match is out of place, as in `max-fr=30,profile-id=2`. The proofs read only the parts between semicolons.
 - The parameters and level that H.264 and H.265 are answered with, and the order of the formats.
 - Which section carries a bundle, which mids the answer's `a=group` line has, and that a new connection gets the first transport that suits it.
-- Which connection continues when bundles split or merge, or transports are listed twice. Thousands of drawn calls are compared with a plain model.
+- Which connection continues when bundles split or merge, or transports are listed twice. Thousands of drawn calls are compared with a plain model, as are long chains of connections that each end another's stream.
 - All of `changes`, and that a number is free again once its stream has ended.
 - That `a=setup` is ignored where the protocol isn't secure, and what becomes of numbers 64 to 95 without rtcp-mux.
 - Which feedback and header extensions are agreed, a bitrate above 0, the timing lines, the rest of the other side's lines that are passed on, and the reasons for a refused section's formats.
+- That time grows in step, on ten shapes of call with up to 20,000 transports.
 - The C++ header, calls from several threads, and offers of up to 20 MB. `sh slow/twice.sh` also repeats each huge first offer as a later one.
 
 The sample offers were written by hand. The library hasn't yet been tried against a real browser or phone.

@@ -1,4 +1,5 @@
 # Reviews
+Bugs 1, 2, 5, 6 and 9 have since been fixed, and question A is settled: an empty ufrag counts as no line. The owner has let bugs 3, 4, 7 and 8 and questions B to L stand, and README.md gives them as known limits.
 
 ## 2027-01-07, at 6207bfd
 I called the release build from C++, with the demo's server unless a case says otherwise. Offers start with `v=0` and, unless they have their own, `c=IN IP4 192.0.2.1`.
