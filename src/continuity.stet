@@ -296,6 +296,8 @@ fn find_candidates(
   claim are_for_one_carrier(result) and cover(result, survivors, last, listing)
 
   by_connection = survivors.group_by(survivor => survivor.last_connection)
+
+  // Grouping loses no stream.
   prove every stream in survivors {
     by_connection.get(stream.last_connection) is some(group) and group.has(stream)
   }

@@ -344,6 +344,11 @@ pub fn select(
     proof kept_formats_still_fit(selection.agreed, unlimited, local_formats)
   }
 
+  // The proof can do without this, but takes much longer.
+  prove every word in section.formats {
+    is_accounted_for(word, selection.agreed, selection.dropped)
+  }
+
   spec unsorted = selection.agreed
   selection.agreed.sort_by(
     format => offered.find_where(each => each.payload_type == format.payload_type)

@@ -42,13 +42,6 @@ proof fn formats_are_plain(agreed: [AgreedFormat]) {
   }
 }
 
-proof fn groups_are_plain(connections: [Connection]) {
-  require negotiation.have_safe_mids(connections)
-  claim are_plain(connections.flat_map(path => layout.group_lines(path)))
-
-  if connections.last() is some(last) { groups_are_plain(connections[..connections.size - 1]) }
-}
-
 proof fn session_is_plain(
   origin: Origin,
   offer: sdp.Offer,
@@ -58,7 +51,6 @@ proof fn session_is_plain(
   require offer.is_safe_to_copy(), given.is_safe_to_copy(), negotiation.have_safe_mids(connections)
   claim are_plain(layout.session_lines(origin, offer, given, connections))
 
-  groups_are_plain(connections)
   attributes_are_plain(given.session_attributes)
 }
 
