@@ -1,17 +1,12 @@
 # Notes
 
-## Open questions
-- May a crafted chain of more than 32 waiting connections be settled a little differently, so that its time stays linear? For now it is, as Later offers describes.
-- Should connections share the session's lines? Each has its own copy, since the reviews' question D stands, so an offer with many such lines and many connections still takes quadratic time and memory.
-- Should a format of the server's with a misplaced parameter, as in `max-fr=30,profile-id=2`, cost every answer? For now it does, like any other that can't be read.
-
 ## Rules that must always hold
 These hold for later answers as well as first ones.
 
 1. The answer has exactly the offer's media sections, in the same order, with the refused ones marked.
 2. The server never sends on a stream that the other side won't receive. That includes one that's on hold, and an empty line doesn't change that.
 3. A retransmission format survives only if the format that it repairs does.
-4. A format is agreed only if both sides listed it with parameters that fit, and it keeps the offer's number.
+4. A format is agreed only if both sides listed it with parameters that fit. It keeps the offer's number, and the encoding and profile that the offer's lines give that number.
 5. Every refused section, and every format that was tried and left out, has a reason.
 6. No offer, however broken, crashes the server or adds a line of its own to the answer.
 7. Every secure stream that's accepted runs on a connection that has the other side's keys.
@@ -20,7 +15,6 @@ These hold for later answers as well as first ones.
 10. No section is answered with more codecs than its limit.
 11. A section with a codec that can be agreed is never refused because of the limit.
 12. Every address in a result or an answer is an IP address, a name or a hold, as Connections describes them below. The other side's lines that are passed on, such as `a=candidate`, are just text.
-13. A format is never agreed as another encoding or profile than its lines give it, as far as Formats below has them read.
 
 ## Other rules
 Scope

@@ -183,7 +183,7 @@ These hold of every answer that `negotiate` returns, first or later, for any off
 - **Version.** A first answer has the capabilities' id and version. A later one keeps the last one's id. It keeps the version too if the rest of its text is the same, and otherwise adds one. Both numbers are less than 2^63.
 - **RTCP.** No stream on a connection with rtcp-mux has a number from 64 to 95.
 - **Repair (3).** A retransmission format (`rtx`) has one original, which both the offer's `apt` and the answer's name. That's in the same stream, at the same clock rate, and isn't an `rtx` itself. A redundancy format (`red`) has all its originals in the stream too, and the answer names just those. A `red` that names none has a codec at its clock rate in the stream.
-- **Formats (4 and 13).** An agreed format is on the offer's `m=` line, and has the encoding and parameters that the offer gave its number, with or without leading zeros. None of its `rtpmap` and `fmtp` lines runs on from that number without a blank. The server listed that encoding, with parameters that fit the offer's. It listed an `rtx` or `red` for each format that it repairs, except that a `red` which names none on both sides may repair any. Apart from `rtx`, `red`, H.264 and H.265, a format is answered with the server's parameters.
+- **Formats (4).** An agreed format is on the offer's `m=` line, and has the encoding and parameters that the offer gave its number, with or without leading zeros. None of its `rtpmap` and `fmtp` lines runs on from that number without a blank. The server listed that encoding, with parameters that fit the offer's. It listed an `rtx` or `red` for each format that it repairs, except that a `red` which names none on both sides may repair any. Apart from `rtx`, `red`, H.264 and H.265, a format is answered with the server's parameters.
 - **The limit on codecs (10 and 11).** No stream has more codecs than its kind's limit, and one that lost a codec as `over_limit` has exactly that many. The limit never gets a section refused. Of that, the proof covers just one part: no section is refused as `no_common_format` with a codec that's `over_limit`.
 - **Reasons (5).** A refused section has a reason, and so does each format that an accepted section leaves out.
 - **The text (1, 2 and 6).** It says just what the result does, line for line, as src/layout.stet lays it out. Each line ends in CR LF, and holds no other CR or LF and no zero byte, so an offer can't slip in a line of its own. A refused section has port 0. An accepted one has another port, just the agreed numbers, and the agreed direction and no other.
