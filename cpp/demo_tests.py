@@ -22,7 +22,7 @@ def answer_call(*offers):
 
 with open("tests/browser_offer.sdp", "rb") as file:
     run = answer(file.read())
-assert run.returncode == 0
+assert run.returncode == 0 and run.stdout == pathlib.Path("tests/browser_answer.sdp").read_bytes()
 assert b"\r\na=group:BUNDLE 0 1\r\n" in run.stdout
 assert b"\r\nm=video 5000 UDP/TLS/RTP/SAVPF 96 97 106 107\r\n" in run.stdout
 assert b"\r\na=setup:active\r\na=rtcp-mux\r\na=recvonly\r\n" in run.stdout

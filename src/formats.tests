@@ -1,3 +1,5 @@
+import /tests/helpers/summaries { reasons }
+
 fn local(
   payload_type: PayloadType,
   encoding: Str,
@@ -17,18 +19,15 @@ fn select_from(formats: Str, lines: Str, local_formats: [LocalFormat]) -> Select
   select(sdp.parse(text).sections[0], local_formats, may_be_muxed: false)
 }
 
-fn Selection.numbers(self) -> List<(Int, Int)> {
+// Gives the offer's number and the server's, for each agreed format.
+fn Selection.pairs(self) -> List<(Int, Int)> {
   @agreed.map(format => (Int(format.payload_type), Int(format.local_payload_type)))
-}
-
-fn Selection.reasons(self) -> Text {
-  @dropped.map(dropped => "{dropped.format} {dropped.reason.name}").join(", ")
 }
 
 test "formats keep the offer's numbers and order, even where the server's are swapped" {
   server = [local(96, "VP9/90000"), local(98, "VP8/90000")]
   selection = select_from("96 98", "rtpmap:98 VP9/90000|rtpmap:96 VP8/90000", server)
-  expect selection.numbers() == [(96, 98), (98, 96)]
+  expect selection.pairs() == [(96, 98), (98, 96)]
   expect selection.dropped.is_empty()
 }
 
@@ -36,24 +35,24 @@ test "each side's parameters are reported" {
   server = [local(100, "VP9/90000"), local(102, "VP9/90000", "profile-id=2;max-fr=60")]
   selection =
     select_from("98", "rtpmap:98 VP9/90000|fmtp:98 profile-id=2|fmtp:98 max-fr=30", server)
-  expect selection.numbers() == [(98, 102)]
+  expect selection.pairs() == [(98, 102)]
   expect selection.agreed[0].parameters == "profile-id=2;max-fr=60"
   expect selection.agreed[0].remote_parameters == "profile-id=2;max-fr=30"
 }
 
 test "a static number needs no rtpmap, but an rtpmap overrides it" {
   server = [local(0, "PCMU/8000"), local(110, "PCMA/8000")]
-  expect select_from("8 0", "", server).numbers() == [(8, 110), (0, 0)]
-  expect select_from("0", "rtpmap:0 PCMA/8000", server).numbers() == [(0, 110)]
+  expect select_from("8 0", "", server).pairs() == [(8, 110), (0, 0)]
+  expect select_from("0", "rtpmap:0 PCMA/8000", server).pairs() == [(0, 110)]
 }
 
 test "a number that's listed twice is answered once" {
   selection = select_from("0 8 0 8", "", [local(0, "PCMU/8000")])
-  expect selection.numbers() == [(0, 0)] and selection.reasons() == "8 unsupported"
+  expect selection.pairs() == [(0, 0)] and reasons(selection.dropped) == "8 unsupported"
 }
 
 fn drops(formats: Str, lines: Str) -> Text {
-  select_from(formats, lines, [local(100, "VP9/90000")]).reasons()
+  reasons(select_from(formats, lines, [local(100, "VP9/90000")]).dropped)
 }
 
 test drops {
@@ -97,7 +96,7 @@ test "a retransmission format names its original by the offer's number, wherever
     "rtpmap:96 VP8/90000|rtpmap:97 RTX/90000|fmtp:97 apt=96",
     repairing_server(),
   )
-  expect selection.numbers() == [(97, 101), (96, 100)]
+  expect selection.pairs() == [(97, 101), (96, 100)]
   expect selection.agreed[0].parameters == "rtx-time=500;apt=96"
   expect selection.agreed[0].originals == [96]
 }
@@ -105,13 +104,13 @@ test "a retransmission format names its original by the offer's number, wherever
 test "the server's number for an original means nothing in the offer" {
   lines = "rtpmap:96 VP8/90000|rtpmap:100 AV1/90000|rtpmap:101 rtx/90000|fmtp:101 apt=100"
   selection = select_from("96 100 101", lines, repairing_server())
-  expect selection.reasons() == "100 unsupported, 101 original_missing"
+  expect reasons(selection.dropped) == "100 unsupported, 101 original_missing"
 }
 
 // Offers 97 as a retransmission format, beside 96.
 fn repair_drops(original: Str, repair: Str, parameters: Str) -> Text {
   lines = "rtpmap:96 {original}|rtpmap:97 {repair}|fmtp:97 {parameters}|rtpmap:98 VP8/90000"
-  select_from("97 96", lines, repairing_server()).reasons()
+  reasons(select_from("97 96", lines, repairing_server()).dropped)
 }
 
 test repair_drops {
@@ -128,14 +127,14 @@ test repair_drops {
 
 test "a retransmission format may repair a redundancy format" {
   lines = "rtpmap:96 red/90000|rtpmap:97 rtx/90000|fmtp:97 apt=96|rtpmap:98 VP8/90000"
-  expect select_from("97 96 98", lines, repairing_server()).numbers()
+  expect select_from("97 96 98", lines, repairing_server()).pairs()
     == [(97, 104), (96, 103), (98, 100)]
 }
 
 test "a retransmission format can't repair another" {
   lines =
     "rtpmap:96 VP8/90000|rtpmap:97 rtx/90000|fmtp:97 apt=96|rtpmap:98 rtx/90000|fmtp:98 apt=97"
-  expect select_from("96 97 98", lines, repairing_server()).reasons() == "98 wrong_original"
+  expect reasons(select_from("96 97 98", lines, repairing_server()).dropped) == "98 wrong_original"
 }
 
 test "a redundancy format needs all of its originals, and takes its own repair with it" {
@@ -147,11 +146,11 @@ test "a redundancy format needs all of its originals, and takes its own repair w
 
   lines = "rtpmap:111 opus/48000/2|rtpmap:63 red/48000/2|rtpmap:62 rtx/48000|fmtp:62 apt=63"
   kept = select_from("62 63 111", "{lines}|fmtp:63 111/111", server)
-  expect kept.numbers() == [(62, 112), (63, 110), (111, 109)]
+  expect kept.pairs() == [(62, 112), (63, 110), (111, 109)]
   expect kept.agreed[1].parameters == "111/111"
 
   lost = select_from("62 63 111 0", "{lines}|fmtp:63 111/0", server)
-  expect lost.reasons() == "0 unsupported, 63 original_missing, 62 original_missing"
+  expect reasons(lost.dropped) == "0 unsupported, 63 original_missing, 62 original_missing"
 }
 
 // Offers red for both PCMU and PCMA, to a server that has the two as 100 and 101.
@@ -161,7 +160,7 @@ fn redundancy_drops(server_originals: Str) -> Text {
     local(101, "PCMA/8000"),
     local(102, "red/8000", server_originals),
   ]
-  select_from("63 0 8", "rtpmap:63 red/8000|fmtp:63 0/8", server).reasons()
+  reasons(select_from("63 0 8", "rtpmap:63 red/8000|fmtp:63 0/8", server).dropped)
 }
 
 test redundancy_drops {
@@ -181,9 +180,11 @@ test "a redundancy format that names no originals still needs some that the serv
     local(110, "red/48000/2", "109/109"),
   ]
 
-  expect select_from("63 0", "rtpmap:63 red/8000", server).reasons() == "63 repair_unsupported"
-  expect select_from("63 0", "rtpmap:63 red/48000/2", server).reasons() == "63 original_missing"
-  expect select_from("63 8", "rtpmap:63 red/8000", server).reasons() == ""
+  expect reasons(select_from("63 0", "rtpmap:63 red/8000", server).dropped)
+    == "63 repair_unsupported"
+  expect reasons(select_from("63 0", "rtpmap:63 red/48000/2", server).dropped)
+    == "63 original_missing"
+  expect reasons(select_from("63 8", "rtpmap:63 red/8000", server).dropped) == ""
 }
 
 test "a format is paired with the first of the server's that fits" {
@@ -192,13 +193,13 @@ test "a format is paired with the first of the server's that fits" {
     local(102, "VP9/90000"),
     local(101, "VP9/90000"),
   ]
-  expect select_from("96", "rtpmap:96 VP9/90000", server).numbers() == [(96, 102)]
+  expect select_from("96", "rtpmap:96 VP9/90000", server).pairs() == [(96, 102)]
 }
 
 test "a redundancy format can't repeat another" {
   server = [local(0, "PCMU/8000"), local(100, "red/8000", "0/0")]
   lines = "rtpmap:96 red/8000|fmtp:96 0/0|rtpmap:97 red/8000|fmtp:97 96/96"
-  expect select_from("0 96 97", lines, server).reasons() == "97 wrong_original"
+  expect reasons(select_from("0 96 97", lines, server).dropped) == "97 wrong_original"
 }
 
 // Tables 4 and 5 of RFC 3551.

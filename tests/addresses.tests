@@ -3,17 +3,21 @@
 
 import /offer_answer
 import /src/capabilities { Capabilities, Transport }
-import /src/samples
+import ./helpers/calls { audio, first, offer, problem_with }
+import ./helpers/servers { plain_server }
+import ./helpers/summaries { lines_with, outcomes }
 
 type Treatment = sent_to | held | refused
 
 // The family that's written before an address can't be trusted to match it.
-fn offer_from(host: Str) -> Text {
-  samples.offer("m=audio 9 RTP/AVP 0|c=IN {each("IP4", "IP6")} {host}")
+fn section_at(host: Str) -> Text { "m=audio 9 RTP/AVP 0|c=IN {each("IP4", "IP6")} {host}" }
+
+fn server_at(address: Str) -> Capabilities {
+  Capabilities { ..plain_server(), transports: [Transport { address, port: 5000 }] }
 }
 
 fn treatment_of(host: Str) -> Treatment {
-  match offer_answer.negotiate(offer_from(host), samples.server()).sections[0].outcome {
+  match first(section_at(host), plain_server()).sections[0].outcome {
     :accepted(stream) => if stream.direction.sends { :sent_to } else { :held }
     :refused(reason) => {
       expect reason == :unsupported_address
@@ -24,22 +28,16 @@ fn treatment_of(host: Str) -> Treatment {
 
 // Gives the families of transport that an offer from this host can be answered with.
 fn families_for(host: Str) -> Text {
-  offer = offer_from(host)
-  var given = samples.server(), families = List<Str>()
+  lines = section_at(host)
+  var families = List<Str>()
   for (family, address) in [("IP4", "198.51.100.1"), ("IP6", "2001:db8::1")] {
-    given.transports = [Transport { address, port: 5000 }]
-    if not offer_answer.negotiate(offer, given).connections.is_empty() { families.push(family) }
+    if not first(lines, server_at(address)).connections.is_empty() { families.push(family) }
   }
 
   families.join(" ")
 }
 
-fn server_may_use(address: Str) -> Bool {
-  var given = samples.server()
-  given.transports = [Transport { address, port: 5000 }]
-  _ = offer_answer.negotiate("v=0", given) catch _ { return false }
-  true
-}
+fn server_may_use(address: Str) -> Bool { problem_with("v=0", server_at(address)) == "" }
 
 fn check_ipv4(number: u32) {
   [a, b, c, d] = number.be_bytes()
@@ -81,22 +79,22 @@ test "IPv4 addresses at the edges of each range" {
   if each(true, false) { check_ipv4(number) } else { check_shorthands(number) }
 }
 
-fn check_ipv6(first: u16, last: u16) {
-  expected: Treatment = match (first, last) {
+fn check_ipv6(high: u16, low: u16) {
+  expected: Treatment = match (high, low) {
     (0, 0) => :held
     (0xff00..=0xffff, _) => :refused
     else => :sent_to
   }
 
-  short = "{first.hex(1)}::{last.hex(1)}"
-  long = "{first.hex(4)}:0:0:0:0:0:0:{last.hex(4)}".upper_ascii()
+  short = "{high.hex(1)}::{low.hex(1)}"
+  long = "{high.hex(4)}:0:0:0:0:0:0:{low.hex(4)}".upper_ascii()
   host = each(short, long, "[{short}]", "{short}%eth0")
   expect treatment_of(host) == expected
   expect families_for(host) == if expected == :refused { "" } else { "IP6" }
   expect server_may_use(short) == (expected != :refused)
 }
 
-test "an IPv6 address is treated by its number" (first: u16, last: u16) { check_ipv6(first, last) }
+test "an IPv6 address is treated by its number" (high: u16, low: u16) { check_ipv6(high, low) }
 
 test "IPv6 addresses at the edges of each range" {
   check_ipv6(each(0, 0xff, 0x2002, 0xfeff, 0xff00, 0xffff), each(0, 1))
@@ -144,8 +142,8 @@ test "junk is no address" {
 }
 
 test "a byte that isn't UTF-8 is no address" {
-  offer = concat(["v=0\r\nm=audio 4000 RTP/AVP 0\r\nc=IN IP4 ", [u8(0xff)]])
-  expect offer_answer.negotiate(offer, samples.server()).sections[0].outcome
+  bytes = concat(["v=0\r\nm=audio 4000 RTP/AVP 0\r\nc=IN IP4 ", [u8(0xff)]])
+  expect offer_answer.negotiate(bytes, plain_server()).sections[0].outcome
     == :refused(:unsupported_address)
 }
 
@@ -157,22 +155,13 @@ test "unusual addresses and holds are accepted" {
   for host in "HOLD.invalid. .invalid 000.0.0.0".words() { expect treatment_of(host) == :held }
 }
 
-// Gives the answer's c= line for a server with just this address, or else why there's no answer.
-fn answered_from(address: Str) -> Text {
-  given = Capabilities { ..samples.server(), transports: [Transport { address, port: 5000 }] }
-  answer = offer_answer.negotiate(samples.offer("m=audio 4000 RTP/AVP 0"), given) catch problem {
-    return offer_answer.explain_problem(problem)
-  }
-
-  expect answer.sections[0].outcome is :accepted(_)
-  answer.text.lines().filter(line => line.starts_with("c=")).join("")
-}
-
 test "the server's own address has to be a proper one" {
   junk = each("...", "bad..name.invalid", "--help", "0.0.0.0:0", ".invalid", "000.0.0.0")
-  expect answered_from(junk) == "the server's capabilities: \"{junk}\" isn't an address"
+  expect problem_with(offer(audio), server_at(junk))
+    == "the server's capabilities: \"{junk}\" isn't an address"
   for address in ["0.0.0.0", "media.example"] {
-    expect answered_from(address) == "c=IN IP4 {address}"
+    answer = first(audio, server_at(address))
+    expect outcomes(answer) == "sendrecv" and lines_with("c=", answer) == ["c=IN IP4 {address}"]
   }
 }
 

@@ -1,8 +1,9 @@
 // The limit on a section's codecs. The first six tests are the cases of its ticket.
 
-import /offer_answer { Answer }
 import /src/capabilities { Capabilities, Format }
-import ./calls { after, changes, first, ports, server, video }
+import ./helpers/calls { after, first, video }
+import ./helpers/servers { demo_server }
+import ./helpers/summaries { changes, formats, ports }
 
 const dynamic_audio = "a=rtpmap:111 opus/48000/2|a=rtpmap:101 telephone-event/8000"
 const phone = "m=audio 4000 RTP/AVP 8 0 111 101|{dynamic_audio}"
@@ -20,18 +21,10 @@ fn rtx(number: Int, original: Int, clock_rate: Int = 90000) -> Text {
 }
 
 fn limited(audio_limit: u32, video_limit: u32) -> Capabilities {
-  var given = server()
+  var given = demo_server()
   given.audio.max_codecs = audio_limit
   given.video.max_codecs = video_limit
   given
-}
-
-// Gives the numbers on a section's m= line in the answer's text, and then the reasons for the rest.
-fn formats(answer: Answer, position: Int = 0) -> Text {
-  heading = answer.text.lines().filter(line => line.starts_with("m="))[position]
-  numbers: List<Text> = [heading.words().list()[3..].join(" ")]
-  reasons = answer.sections[position].dropped.map(each => "{each.format} {each.reason.name}")
-  (numbers + reasons).join(", ")
 }
 
 test "a section keeps its first codecs, up to the limit" {

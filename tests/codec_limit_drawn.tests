@@ -4,7 +4,9 @@
 import /offer_answer { Answer }
 import /src/capabilities { Capabilities, Format }
 import /src/formats { AgreedFormat, DroppedFormat }
-import ./calls { after, first, server, stream }
+import ./helpers/calls { after, first }
+import ./helpers/servers { demo_server }
+import ./helpers/summaries { stream }
 
 // Formats are numbered from 96, so these often name one, and later offers often reuse one.
 type Number = u8 where 96 <= it <= 101
@@ -53,7 +55,7 @@ fn Step.offer(self) -> Text {
 
 // It lacks GSM, and has no rtx for PCMA or for its first red.
 fn server_with(limit: u32) -> Capabilities {
-  var given = server()
+  var given = demo_server()
   given.audio.max_codecs = limit
   given.audio.formats.append([
     Format { payload_type: 8, encoding: "PCMA/8000" },

@@ -3,8 +3,8 @@
 
 import /offer_answer
 import /src/capabilities { Capabilities, Format }
-import /src/samples
 import /src/sdp { Attribute }
+import ./helpers/servers { plain_server }
 
 const browser_offer: [u8] = embed "browser_offer.sdp"
 
@@ -44,7 +44,7 @@ fn changed_offer(changes: [Change]) -> Text {
 }
 
 fn ice_server() -> Capabilities {
-  var server = samples.server()
+  var server = plain_server()
   server.session_attributes.push(Attribute { name: "ice-ufrag", value: "8hhY" })
   server.video.formats.append([
     Format {

@@ -1,7 +1,9 @@
 // An empty a=ice-ufrag counts as no line.
 
 import /src/sdp { Attribute }
-import ./calls { after, audio, changes, first, server, stream }
+import ./helpers/calls { after, audio, first }
+import ./helpers/servers { demo_server }
+import ./helpers/summaries { changes, stream }
 
 const held = "{audio}|c=IN IP4 0.0.0.0"
 
@@ -25,7 +27,7 @@ test "an empty ufrag doesn't let two families meet" {
 }
 
 test "an empty ufrag of the server's brings no ICE, but is copied" {
-  var given = server()
+  var given = demo_server()
   given.transports[0].attributes.retain(line => line.name != "ice-ufrag")
   edit lines = if each(true, false) {
     given.session_attributes

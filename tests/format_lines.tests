@@ -1,10 +1,11 @@
 // An rtpmap or fmtp line that's slightly off mustn't get its format agreed as something else.
 
 import /src/capabilities { Capabilities, Format }
-import ./calls { first, server }
+import ./helpers/calls { first }
+import ./helpers/servers { demo_server }
 
 fn with_g729_and_vp9() -> Capabilities {
-  var given = server()
+  var given = demo_server()
   given.audio.formats.push(Format { payload_type: 18, encoding: "G729/8000" })
   given.video.formats.push(Format { payload_type: 98, encoding: "VP9/90000" })
   given
@@ -71,7 +72,7 @@ const defining: List<(Text, Text, Text)> = [
 
 // The same as `fate`, for a server that has this encoding with all its defaults.
 fn fate_of(encoding: Str, parameters: Str) -> Text {
-  var given = server()
+  var given = demo_server()
   given.video.formats = [Format { payload_type: 96, encoding: "{encoding}/90000" }]
   fate("m=video 4002 RTP/AVP 96|a=rtpmap:96 {encoding}/90000|a=fmtp:96 {parameters}", given)
 }

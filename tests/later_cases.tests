@@ -2,9 +2,9 @@
 
 import /offer_answer { Answer }
 import /src/capabilities { Capabilities }
-import ./calls {
-  after, audio, changes, continued, first, no_audio, ports, server, stream, transport, video,
-}
+import ./helpers/calls { after, audio, first, no_audio, video }
+import ./helpers/servers { demo_server, transport }
+import ./helpers/summaries { changes, continued, ports, stream }
 
 fn summary(answer: Answer) -> Text {
   "v{answer.origin.version} on {ports(answer)}: {changes(answer)}".trim_suffix(": ")
@@ -15,7 +15,7 @@ test "audio is turned off" {
   expect summary(one) == "v1 on 5000 5002: 0 new, 1 new"
 
   two = after(one, "{audio}|{video}", Capabilities {
-    ..server(),
+    ..demo_server(),
     session_id: 7,
     session_version: 9,
   })
@@ -29,7 +29,7 @@ test "audio is turned on" {
   expect summary(one) == "v1 on 0 5000: 1 new"
   expect summary(after(one, "{audio}|{video}")) == "v2 on 5002 5000: 0 new"
 
-  scarce = after(one, "{audio}|{video}", server([transport(5000)]))
+  scarce = after(one, "{audio}|{video}", demo_server([transport(5000)]))
   expect summary(scarce) == "v1 on 0 5000" and scarce.sections[0].outcome == :refused(:no_transport)
 }
 
@@ -93,10 +93,10 @@ test "a number is given to another encoding" {
 
 test "the server's transports change" {
   one = first("{audio}|{video}")
-  two = after(one, "{audio}|{video}", server([transport(5002), transport(5000)]))
+  two = after(one, "{audio}|{video}", demo_server([transport(5002), transport(5000)]))
   expect two.text == one.text and summary(two) == "v1 on 5000 5002"
   expect continued(two) == "0 1" and two.connections[0].transport == 1
 
-  three = after(two, "{audio}|{video}", server([transport(5002), transport(5004)]))
+  three = after(two, "{audio}|{video}", demo_server([transport(5002), transport(5004)]))
   expect summary(three) == "v2 on 5004 5002: 0 connection, closed 0" and continued(three) == "new 1"
 }

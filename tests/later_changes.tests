@@ -1,8 +1,9 @@
-// What a result says has changed. In `changes`, a stream's position comes before the word, and a
-// connection's index after it.
+// What a result says has changed.
 
 import /src/capabilities { Capabilities, Transport }
-import ./calls { after, audio, changes, continued, first, no_audio, server, transport, video }
+import ./helpers/calls { after, audio, first, no_audio, video }
+import ./helpers/servers { also_accepting, demo_server, transport }
+import ./helpers/summaries { changes, continued }
 
 fn changed(before: Str, now: Str) -> Text { changes(after(first(before), now)) }
 
@@ -32,20 +33,20 @@ test "formats change with their order, or with anything that's returned about th
   expect changed(video, "{video}|a=rtcp-fb:96 nack") == "0 formats"
   expect changed(both, both.replace("0 101", "0 8 101")) == ""
 
-  var given = server()
+  var given = demo_server()
   given.audio.formats[1].payload_type = 70
   expect changes(after(first(audio), audio, given)) == "0 formats"
 }
 
 test "a direction changes if the server's does" {
-  var given = server()
+  var given = demo_server()
   given.audio.direction = :recvonly
   expect changes(after(first(audio), audio, given)) == "0 direction"
   expect changes(after(first(audio, given), "{audio}|a=sendonly", given)) == ""
 }
 
 test "a remote address is compared by what it means" {
-  given = server([transport(5000, "media.example")])
+  given = demo_server([transport(5000, "media.example")])
   (before, now, expected) = each(
     ("192.0.2.1", "192.0.2.2", "remote 0"),
     ("192.0.2.1", "0.0.0.0", "0 direction, remote 0"),
@@ -89,11 +90,7 @@ test with_lines {
 
 fn with_crypto(protocol: Str) -> Text { "m=audio 4000 {protocol} 0|a=crypto:1 k" }
 
-fn srtp_server() -> Capabilities {
-  var given = server()
-  given.protocols.append(["RTP/SAVP", "RTP/SAVPF", "RTP/AVPF"])
-  given
-}
+fn srtp_server() -> Capabilities { also_accepting(["RTP/SAVP", "RTP/SAVPF", "RTP/AVPF"]) }
 
 test "a connection needs new keys when it becomes secure, and when it stops being secure" {
   given = srtp_server()
@@ -125,7 +122,7 @@ test "it's the connection's protocol that counts, whichever section now carries 
 }
 
 test "ICE restarts when the server begins to use it, and only while it does" {
-  without = server([Transport { ..transport(5000), attributes: [] }])
+  without = demo_server([Transport { ..transport(5000), attributes: [] }])
   one = first("{audio}|a=ice-ufrag:u", without)
   expect changes(after(one, "{audio}|a=ice-ufrag:u")) == "ice 0"
   expect changes(after(one, "{audio}|a=ice-ufrag:v", without)) == ""
@@ -136,7 +133,7 @@ test "an ICE restart is answered with fresh lines by negotiating again from the 
   trial = after(one, "{audio}|a=ice-ufrag:v")
   expect changes(trial) == "ice 0"
 
-  var given = server()
+  var given = demo_server()
   given.transports[trial.connections[0].transport].attributes[0].value = "fresh"
   two = after(one, "{audio}|a=ice-ufrag:v", given)
   expect two.changes == trial.changes and two.origin.version == 2

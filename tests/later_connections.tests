@@ -2,12 +2,14 @@
 
 import /offer_answer { Answer }
 import /src/capabilities { Capabilities, Role, Transport }
-import ./calls { after, audio, continued, first, no_audio, ports, server, transport, video }
+import ./helpers/calls { after, audio, first, no_audio, video }
+import ./helpers/servers { demo_server, transport }
+import ./helpers/summaries { continued, ports }
 
 const pair = "{audio}|a=mid:0|{video}|a=mid:1"
 const trio = "{pair}|{audio}|a=mid:2"
 
-fn on_ports(numbers: [u16]) -> Capabilities { server(numbers.map(port => transport(port))) }
+fn on_ports(numbers: [u16]) -> Capabilities { demo_server(numbers.map(port => transport(port))) }
 
 fn transports(answer: Answer) -> List<Int> { answer.connections.map(path => path.transport) }
 
@@ -62,7 +64,7 @@ test "a transport is known by its address and port" {
   three = after(two, "{audio}|{video}", on_ports([5002, 5004]))
   expect ports(three) == "5004 5002" and continued(three) == "new 1" and three.origin.version == 2
 
-  elsewhere = server([transport(5000, "198.51.100.2"), transport(5002)])
+  elsewhere = demo_server([transport(5000, "198.51.100.2"), transport(5002)])
   expect continued(after(one, "{audio}|{video}", elsewhere)) == "new 1"
 }
 
@@ -73,8 +75,8 @@ test "a transport's address may be spelled in another way" {
     ("::ffff:198.51.100.1", "198.51.100.1"),
   )
   lines = "c=IN IP4 phone.example"
-  one = first("{audio}|{lines}", server([transport(5000, before)]))
-  two = after(one, "{audio}|{lines}", server([transport(5002), transport(5000, now)]))
+  one = first("{audio}|{lines}", demo_server([transport(5000, before)]))
+  two = after(one, "{audio}|{lines}", demo_server([transport(5002), transport(5000, now)]))
   expect continued(two) == "0" and two.text.contains(" {now}\r\n")
 }
 
@@ -89,7 +91,7 @@ test "among equal transports, the old position comes first" {
 }
 
 test "a connection closes if its transport no longer suits, which with ICE it does" {
-  given = server([transport(5000), transport(5002, "2001:db8::1")])
+  given = demo_server([transport(5000), transport(5002, "2001:db8::1")])
   moved = "{audio}|c=IN IP6 2001:db8::7"
   two = after(first(audio, given), moved, given)
   expect ports(two) == "5002" and continued(two) == "new"
@@ -97,7 +99,7 @@ test "a connection closes if its transport no longer suits, which with ICE it do
 }
 
 test "an equal transport that suits is taken if the old one doesn't" {
-  given = server([Transport { ..transport(5000), attributes: [] }, transport(5000)])
+  given = demo_server([Transport { ..transport(5000), attributes: [] }, transport(5000)])
   two = after(first(audio, given), "{audio}|c=IN IP6 2001:db8::7|a=ice-ufrag:x", given)
   expect continued(two) == "0" and transports(two) == [1]
 }
@@ -105,7 +107,7 @@ test "an equal transport that suits is taken if the old one doesn't" {
 const in_ipv6 = "c=IN IP6 2001:db8::7"
 
 test "a connection closes if the stream that it follows moves to another family" {
-  given = server([transport(5000), transport(5002, "2001:db8::1")])
+  given = demo_server([transport(5000), transport(5002, "2001:db8::1")])
   one = first("a=group:BUNDLE 0 1|{pair}", given)
   two = after(one, "{audio}|a=mid:0|{in_ipv6}|{video}|a=mid:1", given)
   expect ports(two) == "5002 5000" and continued(two) == "new new"
@@ -119,7 +121,7 @@ test "a connection follows its next stream if the first ends for lack of a trans
 }
 
 test "a connection that continues may end the stream that another one followed" {
-  given = server([transport(5000), transport(5002, "2001:db8::1")])
+  given = demo_server([transport(5000), transport(5002, "2001:db8::1")])
   mids = List.filled_by(5, mid => "{audio}|a=mid:{mid}")
   groups = "a=group:BUNDLE 1 3|a=group:BUNDLE 2 4"
   one = first("{groups}|{no_audio}|{mids[1]}|{mids[2]}|{in_ipv6}|{mids[3]}|{mids[4]}", given)
@@ -141,7 +143,7 @@ fn secure(setup: Str) -> Text {
 fn role(answer: Answer) -> Role? { answer.connections[0].dtls_role }
 
 test "actpass leaves a continued connection its role, whatever the server prefers" {
-  given = Capabilities { ..server(), preferred_dtls_role: each(Role.all) }
+  given = Capabilities { ..demo_server(), preferred_dtls_role: each(Role.all) }
   one = first(secure(each("active", "passive", "actpass")))
   two = after(one, secure("ACTPASS"), given)
   expect two.text == one.text and role(after(two, secure("actpass"), given)) == role(one)
@@ -153,7 +155,7 @@ test "an offer that picks a role still gets the other" {
 }
 
 test "the server's preference decides on a new connection, or one that had no role" {
-  given = Capabilities { ..server(), preferred_dtls_role: each(Role.all) }
+  given = Capabilities { ..demo_server(), preferred_dtls_role: each(Role.all) }
   one = first(secure(each("active", "passive")))
   expect role(after(one, "{secure("actpass")}|a=mid:x", given)) == given.preferred_dtls_role
   expect role(after(after(one, audio), secure("actpass"), given)) == given.preferred_dtls_role
@@ -168,7 +170,7 @@ test "a bundle has the role of the connection that won it" {
 
 test "a connection stays with its next stream, even if that frees a transport for the first" {
   one = first("a=group:BUNDLE 1 0|{pair}")
-  given = server([transport(5002, "media.example"), transport(5000)])
+  given = demo_server([transport(5002, "media.example"), transport(5000)])
   two = after(one, "{pair}|{in_ipv6}", given)
   expect ports(two) == "5000 5002" and continued(two) == "0 new"
 }

@@ -4,7 +4,8 @@
 import random
 import /offer_answer { Answer }
 import /src/capabilities { Capabilities, Transport }
-import ./calls
+import ./helpers/calls { after, first }
+import ./helpers/servers { demo_server, transport }
 
 table Family | theirs: Str         | ours: Str {
   ipv4       | "IP4 192.0.2.1"     | "198.51.100.1"
@@ -54,9 +55,9 @@ fn Turn.lines(self) -> Text {
 }
 
 fn Turn.server(self) -> Capabilities {
-  calls.server(@transports.map(ours => {
-    transport = calls.transport(ours.port, ours.family.ours)
-    if ours.has_ice { transport } else { Transport { ..transport, attributes: [] } }
+  demo_server(@transports.map(ours => {
+    with_ice = transport(ours.port, ours.family.ours)
+    if ours.has_ice { with_ice } else { Transport { ..with_ice, attributes: [] } }
   }))
 }
 
@@ -227,16 +228,16 @@ fn Turn.next(self, edit rng: random.Rng) -> Turn {
 }
 
 fn check_call(seed: u64) {
-  var rng = random.new(seed), answer = calls.first("")
+  var rng = random.new(seed), answer = first("")
   var before = Turn { sections: [], is_reversed: false, transports: [] }
   for _ in 0..5 {
     step = Step { before, last: outcome_of(answer), now: before.next(edit rng) }
-    answer = calls.after(answer, step.now.lines(), step.now.server())
+    answer = after(answer, step.now.lines(), step.now.server())
     outcome = outcome_of(answer)
     expect outcome == step.expected()
     step.check_transports_are_kept(outcome)
     step.check_changes(outcome, answer)
-    expect calls.after(answer, step.now.lines(), step.now.server()).text == answer.text
+    expect after(answer, step.now.lines(), step.now.server()).text == answer.text
     before = step.now
   }
 }
@@ -303,8 +304,8 @@ fn drawn_chain(edit rng: random.Rng) -> (Turn, Turn) {
 
 // Returns the step from one turn to the next, and what the library made of it.
 fn answered(before: Turn, now: Turn) -> (Step, Outcome) {
-  last = calls.first(before.lines(), before.server())
-  answer = calls.after(last, now.lines(), now.server())
+  last = first(before.lines(), before.server())
+  answer = after(last, now.lines(), now.server())
   (step, outcome) = (Step { before, last: outcome_of(last), now }, outcome_of(answer))
   step.check_transports_are_kept(outcome)
   step.check_changes(outcome, answer)

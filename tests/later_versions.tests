@@ -2,7 +2,8 @@
 
 import /src/capabilities { Capabilities, SectionAttribute }
 import /src/sdp { Attribute }
-import ./calls { after, audio, first, problem_after, server, video }
+import ./helpers/calls { after, audio, first, offer, problem_with, video }
+import ./helpers/servers { demo_server }
 
 const largest: u64 = 0x7fff_ffff_ffff_ffff
 
@@ -17,7 +18,7 @@ test "the version goes up just when the rest of the text changes" {
 }
 
 test "a later answer ignores the capabilities' id and version" (session_id: u64, version: u64) {
-  given = Capabilities { ..server(), session_id, session_version: version }
+  given = Capabilities { ..demo_server(), session_id, session_version: version }
   one = first("{audio}|{video}")
   expect after(one, "{audio}|{video}", given).text == one.text
   expect after(one, "{audio}|{video}|a=inactive", given).text.contains("o=- 4242 2 IN ")
@@ -31,7 +32,7 @@ test "a later answer ignores the offer's o= line" {
 
 fn with_line_for(section: Int) -> Capabilities {
   attribute = Attribute { name: "ssrc", value: "1 cname:x" }
-  Capabilities { ..server(), section_attributes: [SectionAttribute { section, attribute }] }
+  Capabilities { ..demo_server(), section_attributes: [SectionAttribute { section, attribute }] }
 }
 
 test "the server's own lines count as a change" {
@@ -41,7 +42,7 @@ test "the server's own lines count as a change" {
 
 test "an offer with fewer sections is the other side's mistake, and the call goes on" {
   one = first("{audio}|{video}")
-  expect problem_after(one, audio, each(server(), with_line_for(1)))
+  expect problem_with(offer(audio), each(demo_server(), with_line_for(1)), one)
     == "line 3 of the offer: it ends with fewer sections than the last offer had"
   expect after(one, "{audio}|{video}").text == one.text
 }
@@ -51,12 +52,12 @@ test "a refused section has to be repeated too" {
 }
 
 test "the version stops short of 2^63" {
-  one = first("{audio}|{video}", Capabilities { ..server(), session_version: largest })
+  one = first("{audio}|{video}", Capabilities { ..demo_server(), session_version: largest })
   expect after(one, audio) fails :bad_offer(_)
   expect after(one, "{audio}|{video}").text == one.text
-  expect problem_after(one, "{audio}|{video}|a=sendonly")
+  expect problem_with(offer("{audio}|{video}|a=sendonly"), last: one)
     == "the server's capabilities: the session's version would reach 2^63"
 
-  nearly = first(audio, Capabilities { ..server(), session_version: largest - 1 })
+  nearly = first(audio, Capabilities { ..demo_server(), session_version: largest - 1 })
   expect after(nearly, "{audio}|a=sendonly").origin.version == largest
 }

@@ -1,25 +1,14 @@
-import ./samples
+import /offer_answer
+import /src/capabilities { Capabilities, Role }
+import /src/extensions { Extension }
+import /src/formats { DroppedFormat }
+import /src/negotiation { Stream }
+import /src/sdp { Attribute }
+import ./helpers/calls { audio, first, plain_outcomes }
+import ./helpers/servers { plain_server }
+import ./helpers/summaries { outcomes }
 
-const audio = "m=audio 4000 RTP/AVP 0"
-
-fn settle_lines(lines: Str, given: Capabilities = samples.server()) -> Agreement {
-  text = samples.offer(lines)
-  settle(sdp.parse(text), capabilities.check(given))
-}
-
-// Gives each section's direction, or else its reason.
-fn Agreement.summary(self) -> Text {
-  @sections
-    .map(section => match section.outcome {
-      :accepted(stream) => stream.direction.name
-      :refused(reason) => reason.name
-    })
-    .join(" ")
-}
-
-fn outcomes(lines: Str) -> Text { settle_lines(lines).summary() }
-
-test outcomes {
+test plain_outcomes {
   ""                         => ""
   "m=AUDIO 4000 rtp/avp 0"   => "sendrecv"
   "m=audio 0 RTP/AVP 0"      => "disabled"
@@ -33,34 +22,35 @@ test outcomes {
 }
 
 test "a section needs an address" {
-  given = samples.server()
-  expect settle(sdp.parse("v=0\n{audio}"), capabilities.check(given)).summary() == "no_address"
+  expect outcomes(offer_answer.negotiate("v=0\n{audio}", plain_server())) == "no_address"
 }
 
 test "key presses alone don't make a stream" {
-  agreement = settle_lines("m=audio 4000 RTP/AVP 8 101|a=rtpmap:101 telephone-event/8000")
-  expect agreement.summary() == "no_common_format"
-  expect agreement.sections[0].dropped == [DroppedFormat { format: "8", reason: :unsupported }]
+  answer = first("m=audio 4000 RTP/AVP 8 101|a=rtpmap:101 telephone-event/8000", plain_server())
+  expect outcomes(answer) == "no_common_format"
+  expect answer.sections[0].dropped == [DroppedFormat { format: "8", reason: :unsupported }]
 }
 
 test "the session's direction applies to the sections that have none" {
-  expect outcomes("a=sendonly|{audio}|{audio}|a=sendrecv") == "recvonly sendrecv"
-  expect outcomes("a=inactive|{audio}|a=recvonly|{audio}") == "sendonly inactive"
-  expect outcomes("{audio}|a=sendonly|{audio}") == "recvonly sendrecv"
+  expect plain_outcomes("a=sendonly|{audio}|{audio}|a=sendrecv") == "recvonly sendrecv"
+  expect plain_outcomes("a=inactive|{audio}|a=recvonly|{audio}") == "sendonly inactive"
+  expect plain_outcomes("{audio}|a=sendonly|{audio}") == "recvonly sendrecv"
 }
 
 test "the server does no more than it said" {
-  var recorder = samples.server()
+  var recorder = plain_server()
   recorder.audio.direction = :recvonly
-  expect settle_lines("{audio}|{audio}|a=recvonly", recorder).summary() == "recvonly inactive"
+  expect outcomes(first("{audio}|{audio}|a=recvonly", recorder)) == "recvonly inactive"
 }
 
 test "only accepted sections use up transports" {
-  agreement =
-    settle_lines("m=audio 2 RTP/AVP 8|{audio}|m=audio 6 RTP/AVP 0|c=IN IP4 192.0.2.2|{audio}")
-  expect agreement.summary() == "no_common_format sendrecv sendrecv no_transport"
-  expect agreement.sections[2].outcome is :accepted(Stream { connection: 1, .. })
-  expect agreement.connections.map(each => "{each.remote_address} {each.remote_port}")
+  answer = first(
+    "m=audio 2 RTP/AVP 8|{audio}|m=audio 6 RTP/AVP 0|c=IN IP4 192.0.2.2|{audio}",
+    plain_server(),
+  )
+  expect outcomes(answer) == "no_common_format sendrecv sendrecv no_transport"
+  expect answer.sections[2].outcome is :accepted(Stream { connection: 1, .. })
+  expect answer.connections.map(each => "{each.remote_address} {each.remote_port}")
     == ["192.0.2.1 4000", "192.0.2.2 6"]
 }
 
@@ -82,11 +72,12 @@ fn section_named(mid: Str) -> Text {
 // Gives each section's remote port and bundle, or else its reason.
 fn bundled(groups: Str, mids: Str) -> Text {
   group_lines = groups.split(',').map(group => "a=group:{group}").join("|")
-  agreement = settle_lines("{group_lines}|{mids.words().map(mid => section_named(mid)).join("|")}")
-  agreement.sections
+  answer =
+    first("{group_lines}|{mids.words().map(mid => section_named(mid)).join("|")}", plain_server())
+  answer.sections
     .map(section => match section.outcome {
       :accepted(stream) => {
-        path = agreement.connections[stream.connection]
+        path = answer.connections[stream.connection]
         "{path.remote_port}({path.bundled_mids.join(" ")})"
       }
       :refused(reason) => "{reason.name}"
@@ -109,61 +100,62 @@ test bundled {
 }
 
 test "a server that can't bundle gives each section its own port" {
-  var given = samples.server()
+  var given = plain_server()
   given.multiplexing = each(:separate, :rtcp)
   sections = ["a", "b", "only"].map(mid => section_named(mid)).join("|")
-  agreement = settle_lines("a=group:BUNDLE a b only|{sections}", given)
-  expect agreement.summary() == "sendrecv sendrecv needs_bundle"
-  expect agreement.connections.map(path => path.bundled_mids.size) == [0, 0]
+  answer = first("a=group:BUNDLE a b only|{sections}", given)
+  expect outcomes(answer) == "sendrecv sendrecv needs_bundle"
+  expect answer.connections.map(path => path.bundled_mids.size) == [0, 0]
 }
 
 test "RTCP shares a port only if both sides want that" {
   lines = "{audio}|a=rtcp-mux|a=rtcp-mux-only|{audio}"
-  expect settle_lines(lines).connections.map(path => path.is_rtcp_muxed) == [true, false]
+  expect first(lines, plain_server()).connections.map(path => path.is_rtcp_muxed) == [true, false]
 
-  unbundled = Capabilities { ..samples.server(), multiplexing: :rtcp }
-  expect settle_lines(lines, unbundled).connections.map(path => path.is_rtcp_muxed) == [true, false]
+  unbundled = Capabilities { ..plain_server(), multiplexing: :rtcp }
+  expect first(lines, unbundled).connections.map(path => path.is_rtcp_muxed) == [true, false]
 
-  separate = Capabilities { ..samples.server(), multiplexing: :separate }
-  expect settle_lines(lines, separate).summary() == "needs_rtcp_mux sendrecv"
-  expect not settle_lines("{audio}|a=rtcp-mux", separate).connections[0].is_rtcp_muxed
+  separate = Capabilities { ..plain_server(), multiplexing: :separate }
+  expect outcomes(first(lines, separate)) == "needs_rtcp_mux sendrecv"
+  expect not first("{audio}|a=rtcp-mux", separate).connections[0].is_rtcp_muxed
 }
 
 const secure_audio = "m=audio 9 UDP/TLS/RTP/SAVPF 0"
 
 test "a connection has the session's keys, unless its section has its own" {
   session = "a=fingerprint:one|a=fingerprint:two|a=ice-ufrag:all|a=tool:x"
-  agreement = settle_lines("{session}|{secure_audio}|a=ssrc:1|{secure_audio}|a=fingerprint:own")
-  values =
-    agreement.connections.map(path => path.remote_attributes.map(line => line.value).join(" "))
+  answer =
+    first("{session}|{secure_audio}|a=ssrc:1|{secure_audio}|a=fingerprint:own", plain_server())
+  values = answer.connections.map(path => path.remote_attributes.map(line => line.value).join(" "))
   expect values == ["all one two", "all own"]
-  expect agreement.sections[0].outcome is :accepted(stream)
+  expect answer.sections[0].outcome is :accepted(stream)
     and stream.remote_attributes == [Attribute { name: "ssrc", value: "1" }]
 }
 
-fn role(lines: Str, preferred_dtls_role: capabilities.Role) -> capabilities.Role? {
-  given = Capabilities { ..samples.server(), preferred_dtls_role }
-  settle_lines("a=fingerprint:x|{lines}", given).connections[0].dtls_role
+fn role(lines: Str, preferred_dtls_role: Role) -> Role? {
+  given = Capabilities { ..plain_server(), preferred_dtls_role }
+  first("a=fingerprint:x|{lines}", given).connections[0].dtls_role
 }
 
 test "the server takes the DTLS role that the offer leaves for it" {
-  preferred = each(capabilities.Role.all)
+  preferred = each(Role.all)
   expect role("{secure_audio}|a=setup:actpass", preferred) == preferred
   expect role("a=setup:actpass|{secure_audio}|a=setup:active", preferred) == :passive
   expect role("a=setup:passive|{secure_audio}", preferred) == :active
   expect role(secure_audio, preferred) == :passive
   expect role("{audio}|a=setup:actpass", preferred) is none
-  expect outcomes("a=fingerprint:x|a=setup:holdconn|{secure_audio}|{secure_audio}|a=setup:active")
-    == "unsupported_setup sendrecv"
+  expect plain_outcomes(
+    "a=fingerprint:x|a=setup:holdconn|{secure_audio}|{secure_audio}|a=setup:active"
+  ) == "unsupported_setup sendrecv"
 }
 
 test "nothing is sent to an address of zeros, unless both sides use ICE" {
   zeros = each("c=IN IP4 0.0.0.0", "c=IN IP6 ::")
-  expect outcomes("{zeros}|{audio}|{audio}|c=IN IP4 192.0.2.7") == "recvonly sendrecv"
-  expect outcomes("{audio}|{zeros}|a=recvonly") == "inactive"
-  expect outcomes("{audio}|{zeros}|a=ice-ufrag:x") == "recvonly"
+  expect plain_outcomes("{zeros}|{audio}|{audio}|c=IN IP4 192.0.2.7") == "recvonly sendrecv"
+  expect plain_outcomes("{audio}|{zeros}|a=recvonly") == "inactive"
+  expect plain_outcomes("{audio}|{zeros}|a=ice-ufrag:x") == "recvonly"
 
-  var given = samples.server()
+  var given = plain_server()
   edit attributes = if each(true, false) {
     given.session_attributes
   } else {
@@ -171,12 +163,12 @@ test "nothing is sent to an address of zeros, unless both sides use ICE" {
   }
 
   attributes.push(Attribute { name: "ice-ufrag", value: "y" })
-  expect settle_lines("{audio}|{zeros}", given).summary() == "recvonly"
-  expect settle_lines("{audio}|{zeros}|a=ice-ufrag:x", given).summary() == "sendrecv"
-  expect settle_lines("a=ice-ufrag:x|{audio}|{zeros}", given).summary() == "sendrecv"
+  expect outcomes(first("{audio}|{zeros}", given)) == "recvonly"
+  expect outcomes(first("{audio}|{zeros}|a=ice-ufrag:x", given)) == "sendrecv"
+  expect outcomes(first("a=ice-ufrag:x|{audio}|{zeros}", given)) == "sendrecv"
 }
 
-fn outcome_at(address: Str) -> Text { outcomes("{audio}|c=IN {address}") }
+fn outcome_at(address: Str) -> Text { plain_outcomes("{audio}|c=IN {address}") }
 
 test outcome_at {
   "IP6 hold.invalid"     => "recvonly"
@@ -190,51 +182,52 @@ test outcome_at {
 }
 
 test "a section with two addresses is refused" {
-  (first, second) = ("c=IN IP4 {each("0.0.0.0", "233.252.0.1/127")}", "c=IN IP4 192.0.2.7")
-  expect outcomes("{audio}|{first}|{second}") == "unsupported_address"
-  expect outcomes("{first}|{second}|{audio}|{audio}|{second}") == "unsupported_address sendrecv"
-  expect outcomes("{audio}|{second}|{second}") == "sendrecv"
+  (one, other) = ("c=IN IP4 {each("0.0.0.0", "233.252.0.1/127")}", "c=IN IP4 192.0.2.7")
+  expect plain_outcomes("{audio}|{one}|{other}") == "unsupported_address"
+  expect plain_outcomes("{one}|{other}|{audio}|{audio}|{other}") == "unsupported_address sendrecv"
+  expect plain_outcomes("{audio}|{other}|{other}") == "sendrecv"
 
   bundle = "a=group:BUNDLE a only|{section_named("a")}|{section_named("only")}"
-  expect outcomes("{bundle}|{first}|{second}") == "sendrecv unsupported_address"
+  expect plain_outcomes("{bundle}|{one}|{other}") == "sendrecv unsupported_address"
 }
 
 test "a bundle is on hold if its carrier is" {
   lines = "a=group:BUNDLE a only|{section_named("a")}|c=IN IP4 0.0.0.0|{section_named("only")}"
-  expect outcomes(lines) == "recvonly recvonly"
+  expect plain_outcomes(lines) == "recvonly recvonly"
 }
 
 test "a section's own hold counts in a bundle, and leaves the others alone" {
   (zeros, a) = ("c=IN IP4 0.0.0.0", "a=group:BUNDLE a b only|{section_named("a")}")
   other = section_named(each("b", "only"))
-  expect outcomes("{a}|{other}|{zeros}") == "sendrecv recvonly"
-  expect outcomes("{zeros}|{a}|c=IN IP4 192.0.2.7|{other}") == "sendrecv recvonly"
+  expect plain_outcomes("{a}|{other}|{zeros}") == "sendrecv recvonly"
+  expect plain_outcomes("{zeros}|{a}|c=IN IP4 192.0.2.7|{other}") == "sendrecv recvonly"
 
   // Only the carrier's lines say whether a bundle uses ICE.
-  var given = samples.server()
+  var given = plain_server()
   given.session_attributes.push(Attribute { name: "ice-ufrag", value: "y" })
-  expect settle_lines("{a}|a=ice-ufrag:x|{other}|{zeros}", given).summary() == "sendrecv sendrecv"
-  expect settle_lines("{a}|{other}|{zeros}|a=ice-ufrag:x", given).summary() == "sendrecv recvonly"
+  expect outcomes(first("{a}|a=ice-ufrag:x|{other}|{zeros}", given)) == "sendrecv sendrecv"
+  expect outcomes(first("{a}|{other}|{zeros}|a=ice-ufrag:x", given)) == "sendrecv recvonly"
 }
 
 test "nothing is sent on a stream with no bandwidth" {
-  expect outcomes("{audio}|b=AS:0|{audio}|b=RR:0") == "recvonly sendrecv"
-  expect outcomes("b=TIAS:0|{audio}|{audio}|b=AS:64") == "recvonly recvonly"
+  expect plain_outcomes("{audio}|b=AS:0|{audio}|b=RR:0") == "recvonly sendrecv"
+  expect plain_outcomes("b=TIAS:0|{audio}|{audio}|b=AS:64") == "recvonly recvonly"
 }
 
 test "a stream's bitrate is the lowest that applies to it" {
-  agreement = settle_lines("b=AS:100|{audio}|b=TIAS:64000|b=AS:80|{audio}|b=AS:500")
-  expect agreement.sections[0].outcome is :accepted(first) and first.max_bitrate == 64_000
-  expect agreement.sections[1].outcome is :accepted(second) and second.max_bitrate == 100_000
+  answer = first("b=AS:100|{audio}|b=TIAS:64000|b=AS:80|{audio}|b=AS:500", plain_server())
+  expect answer.sections[0].outcome is :accepted(one) and one.max_bitrate == 64_000
+  expect answer.sections[1].outcome is :accepted(two) and two.max_bitrate == 100_000
 }
 
 test "a stream with no b= line has no limit" {
-  expect settle_lines(audio).sections[0].outcome is :accepted(stream) and stream.max_bitrate is none
+  expect first(audio, plain_server()).sections[0].outcome is :accepted(stream)
+    and stream.max_bitrate is none
 }
 
 test "one common format is enough, even as the last of all 128" {
   numbers = List.filled_by(128, number => "{number}").reversed().join(" ")
-  section = settle_lines("m=audio 4000 RTP/AVP {numbers}").sections[0]
+  section = first("m=audio 4000 RTP/AVP {numbers}", plain_server()).sections[0]
   expect section.outcome is :accepted(stream) and stream.formats.size == 1
   expect section.dropped.size == 127
 }
@@ -242,21 +235,22 @@ test "one common format is enough, even as the last of all 128" {
 test "all of the other side's lines for ICE and encryption are passed on" {
   names = "ice-ufrag ice-pwd ice-options ice-lite candidate end-of-candidates fingerprint setup tls-id crypto rtcp"
   lines = names.words().map(name => "a={name}:active").join("|")
-  agreement = settle_lines(each("{lines}|{secure_audio}", "{secure_audio}|{lines}"))
-  expect agreement.connections[0].remote_attributes.map(line => line.name).join(" ") == names
+  answer = first(each("{lines}|{secure_audio}", "{secure_audio}|{lines}"), plain_server())
+  expect answer.connections[0].remote_attributes.map(line => line.name).join(" ") == names
 }
 
 test "an offer's keywords may be in any case" {
   expect role("{secure_audio}|a=SETUP:Passive", :passive) == :active
-  expect outcomes("{audio}|c=in ip4 192.0.2.7|b=as:0") == "recvonly"
+  expect plain_outcomes("{audio}|c=in ip4 192.0.2.7|b=as:0") == "recvonly"
   lines = "a=group:bundle a b|{section_named("a")}|m=audio 2 rtp/avp 0|a=mid:b"
-  expect settle_lines(lines).connections.map(path => path.bundled_mids.join(" ")) == ["a b"]
+  expect first(lines, plain_server()).connections.map(path => path.bundled_mids.join(" "))
+    == ["a b"]
 }
 
 test "a header extension can't flow where its stream doesn't" {
-  var given = samples.server()
+  var given = plain_server()
   given.audio.extensions = ["urn:one"]
-  agreement = settle_lines("{audio}|a=sendonly|a=extmap:1/recvonly urn:one", given)
-  expect agreement.sections[0].outcome is :accepted(stream)
+  answer = first("{audio}|a=sendonly|a=extmap:1/recvonly urn:one", given)
+  expect answer.sections[0].outcome is :accepted(stream)
     and stream.extensions == [Extension { id: 1, uri: "urn:one", direction: :inactive }]
 }
