@@ -1,6 +1,6 @@
 // What a result says has changed.
 
-import /src/capabilities { Capabilities, Transport }
+import /src/capabilities { Capabilities }
 import ./helpers/calls { after, audio, first, no_audio, video }
 import ./helpers/servers { also_accepting, demo_server, transport }
 import ./helpers/summaries { changes, continued }
@@ -119,23 +119,4 @@ test "it's the connection's protocol that counts, whichever section now carries 
   one = first("a=group:BUNDLE 0 1|{secure}|a=mid:0|{secure}|a=mid:1", given)
   expect changes(after(one, "{no_audio}|a=mid:0|{secure}|a=mid:1", given)) == "0 ended"
   expect changes(after(one, "{no_audio}|a=mid:0|{plain}|a=mid:1", given)) == "0 ended, keys 0"
-}
-
-test "ICE restarts when the server begins to use it, and only while it does" {
-  without = demo_server([Transport { ..transport(5000), attributes: [] }])
-  one = first("{audio}|a=ice-ufrag:u", without)
-  expect changes(after(one, "{audio}|a=ice-ufrag:u")) == "ice 0"
-  expect changes(after(one, "{audio}|a=ice-ufrag:v", without)) == ""
-}
-
-test "an ICE restart is answered with fresh lines by negotiating again from the same result" {
-  one = first("{audio}|a=ice-ufrag:u")
-  trial = after(one, "{audio}|a=ice-ufrag:v")
-  expect changes(trial) == "ice 0"
-
-  var given = demo_server()
-  given.transports[trial.connections[0].transport].attributes[0].value = "fresh"
-  two = after(one, "{audio}|a=ice-ufrag:v", given)
-  expect two.changes == trial.changes and two.origin.version == 2
-  expect two.text.contains("\r\na=ice-ufrag:fresh\r\n")
 }

@@ -1,8 +1,9 @@
-// An empty a=ice-ufrag counts as no line.
+// When ICE is in use, and when it restarts.
 
+import /src/capabilities { Transport }
 import /src/sdp { Attribute }
 import ./helpers/calls { after, audio, first }
-import ./helpers/servers { demo_server }
+import ./helpers/servers { demo_server, transport }
 import ./helpers/summaries { changes, stream }
 
 const held = "{audio}|c=IN IP4 0.0.0.0"
@@ -43,4 +44,23 @@ test "an empty ufrag of the server's brings no ICE, but is copied" {
 test "an empty ufrag doesn't restart ICE" {
   lines = "{each("", "a=ice-ufrag:real")}|{audio}"
   expect changes(after(first(lines), "{lines}|a=ice-ufrag:")) == ""
+}
+
+test "ICE restarts when the server begins to use it, and only while it does" {
+  without = demo_server([Transport { ..transport(5000), attributes: [] }])
+  one = first("{audio}|a=ice-ufrag:u", without)
+  expect changes(after(one, "{audio}|a=ice-ufrag:u")) == "ice 0"
+  expect changes(after(one, "{audio}|a=ice-ufrag:v", without)) == ""
+}
+
+test "an ICE restart is answered with fresh lines by negotiating again from the same result" {
+  one = first("{audio}|a=ice-ufrag:u")
+  trial = after(one, "{audio}|a=ice-ufrag:v")
+  expect changes(trial) == "ice 0"
+
+  var given = demo_server()
+  given.transports[trial.connections[0].transport].attributes[0].value = "fresh"
+  two = after(one, "{audio}|a=ice-ufrag:v", given)
+  expect two.changes == trial.changes and two.origin.version == 2
+  expect two.text.contains("\r\na=ice-ufrag:fresh\r\n")
 }
