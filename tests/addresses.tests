@@ -3,7 +3,7 @@
 
 import /offer_answer
 import /src/capabilities { Capabilities, Transport }
-import ./helpers/calls { audio, first, offer, problem_with }
+import ./helpers/calls { audio, first, offer, plain_outcomes, problem_with, section_named }
 import ./helpers/servers { plain_server }
 import ./helpers/summaries { lines_with, outcomes }
 
@@ -190,4 +190,27 @@ test "only an IPv6 address has a zone, which is made of a name's characters" {
   expect treatment_of("fe80::1%{zone}") == if is_sound { :sent_to } else { :refused }
   expect treatment_of("{each("192.0.2.1", "0.0.0.0", "phone.example", "ff02::1")}%{zone}")
     == :refused
+}
+
+fn outcome_at(address: Str) -> Text { plain_outcomes("{audio}|c=IN {address}") }
+
+test outcome_at {
+  "IP6 hold.invalid"     => "recvonly"
+  "IP6 ::ffff:0.0.0.0"   => "recvonly"
+  "IP6 [::]"             => "recvonly"
+  "IP4 0x0"              => "unsupported_address"
+  "IP4 ff02::1"          => "unsupported_address"
+  "IP6 ::ffff:224.0.0.1" => "unsupported_address"
+  "IP4 3758096385"       => "unsupported_address"
+  "IP4 255.255.255.255"  => "unsupported_address"
+}
+
+test "a section with two addresses is refused" {
+  (one, other) = ("c=IN IP4 {each("0.0.0.0", "233.252.0.1/127")}", "c=IN IP4 192.0.2.7")
+  expect plain_outcomes("{audio}|{one}|{other}") == "unsupported_address"
+  expect plain_outcomes("{one}|{other}|{audio}|{audio}|{other}") == "unsupported_address sendrecv"
+  expect plain_outcomes("{audio}|{other}|{other}") == "sendrecv"
+
+  bundle = "a=group:BUNDLE a only|{section_named("a")}|{section_named("only")}"
+  expect plain_outcomes("{bundle}|{one}|{other}") == "sendrecv unsupported_address"
 }

@@ -1,10 +1,9 @@
-// Which protocols the server may list, and the keys that a secure one needs.
+// The keys that a secure section needs, and the other side's lines that are passed on with them.
 
 import /offer_answer { Answer }
-import /src/capabilities { Capabilities }
 import /src/sdp { Attribute }
-import ./helpers/calls { first, offer, problem_with }
-import ./helpers/servers { also_accepting, demo_server }
+import ./helpers/calls { first, secure_audio }
+import ./helpers/servers { also_accepting, plain_server }
 import ./helpers/summaries { outcomes, ports }
 
 const crypto = "a=crypto:1 AES_CM_128_HMAC_SHA1_80 inline:xx"
@@ -55,36 +54,19 @@ test "an empty line isn't a key, and doesn't hide the session's" {
   expect first("{secure}|a=fingerprint|{crypto}", given).connections[0].dtls_role is none
 }
 
-const held_setup = "m=audio 4000 RTP/AVP 0|a=setup:holdconn"
-
-test "a=setup is ignored on a protocol that isn't secure" {
-  answer = first(held_setup)
-  expect outcomes(answer) == "sendrecv" and answer.connections[0].dtls_role is none
+test "a connection has the session's keys, unless its section has its own" {
+  session = "a=fingerprint:one|a=fingerprint:two|a=ice-ufrag:all|a=tool:x"
+  answer =
+    first("{session}|{secure_audio}|a=ssrc:1|{secure_audio}|a=fingerprint:own", plain_server())
+  values = answer.connections.map(path => path.remote_attributes.map(line => line.value).join(" "))
+  expect values == ["all one two", "all own"]
+  expect answer.sections[0].outcome is :accepted(stream)
+    and stream.remote_attributes == [Attribute { name: "ssrc", value: "1" }]
 }
 
-test "the server can't list TCP without TLS" {
-  expect problem_with(offer(held_setup), also_accepting(["TCP/RTP/AVP"]))
-    == "the server's capabilities: TCP/RTP/AVP is TCP without TLS, which isn't supported"
-  expect outcomes(first(held_setup, also_accepting(["TCP/DTLS/RTP/SAVPF"]))) == "sendrecv"
-}
-
-test "whatever the protocol, a stream that needs a handshake is told who begins it" {
-  (lower, security) = (each("", "UDP/", "TCP/"), each("", "TLS/", "DTLS/"))
-  profile = each("AVP", "AVPF", "SAVP", "SAVPF")
-  name = each("{lower}{security}RTP/{profile}", "{security}RTP/{profile}/{lower}".trim_suffix("/"))
-  given = Capabilities { ..demo_server(), protocols: [each(name, name.lower_ascii())] }
-  is_secure = security != "" or profile.starts_with("S")
-
-  for setup in ["active", "passive", "actpass", "holdconn"] {
-    for key in ["", fingerprint] {
-      answer = first("m=audio 4000 {name} 0|a=setup:{setup}|{key}", given) catch problem {
-        expect problem is :bad_capabilities(_) and lower == "TCP/" and security == ""
-        continue
-      }
-
-      is_accepted = outcomes(answer) == "sendrecv"
-      expect is_accepted == (not is_secure or (key != "" and setup != "holdconn"))
-      expect answer.text.contains("a=setup:") == (is_accepted and (is_secure or lower == "TCP/"))
-    }
-  }
+test "all of the other side's lines for ICE and encryption are passed on" {
+  names = "ice-ufrag ice-pwd ice-options ice-lite candidate end-of-candidates fingerprint setup tls-id crypto rtcp"
+  lines = names.words().map(name => "a={name}:active").join("|")
+  answer = first(each("{lines}|{secure_audio}", "{secure_audio}|{lines}"), plain_server())
+  expect answer.connections[0].remote_attributes.map(line => line.name).join(" ") == names
 }

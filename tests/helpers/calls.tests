@@ -8,6 +8,22 @@ import ./summaries { outcomes }
 pub const audio = "m=audio 4000 RTP/AVP 0"
 pub const video = "m=video 4002 RTP/AVP 96|a=rtpmap:96 VP8/90000"
 pub const no_audio = "m=audio 0 RTP/AVP 0"
+pub const secure_audio = "m=audio 9 UDP/TLS/RTP/SAVPF 0"
+
+// Sections that bundles can be made of, each named by its mid.
+pub fn section_named(mid: Str) -> Text {
+  lines = match mid {
+    "a" => "m=audio 1 RTP/AVP 0"
+    "b" => "m=audio 2 RTP/AVP 0"
+    "c" => "m=audio 3 RTP/AVP 0"
+    "alaw" => "m=audio 4 RTP/AVP 8"
+    "secure" => "m=audio 5 UDP/TLS/RTP/SAVPF 0|a=fingerprint:x"
+    "only" => "m=audio 0 RTP/AVP 0|a=bundle-only"
+    else => "m=audio 0 RTP/AVP 0"
+  }
+
+  "{lines}|a=mid:{mid}"
+}
 
 // Returns an offer from 192.0.2.1 that goes on with these lines. They may begin with a c= line, to
 // give the session another address.

@@ -1,6 +1,6 @@
 // The servers that the tests share.
 
-import /src/capabilities { Capabilities, Format, Media, Transport }
+import /src/capabilities { Capabilities, Format, Media, SectionAttribute, Transport }
 import /src/sdp { Attribute }
 
 // The server of cpp/demo_server.hpp. Both have to give browser_answer.sdp for browser_offer.sdp.
@@ -97,4 +97,10 @@ pub fn plain_server() -> Capabilities {
       Transport { address: "2001:db8::1", port: 5004 },
     ],
   }
+}
+
+// The demo's server, with a line for the section at this position.
+pub fn with_line_for(section: Int) -> Capabilities {
+  attribute = Attribute { name: "ssrc", value: "1 cname:x" }
+  Capabilities { ..demo_server(), section_attributes: [SectionAttribute { section, attribute }] }
 }

@@ -1,9 +1,9 @@
-// Which later offers are answered, and what their answers' o= lines say.
+// The session's id and version, on an answer's o= line.
 
-import /src/capabilities { Capabilities, SectionAttribute }
-import /src/sdp { Attribute }
+import /offer_answer
+import /src/capabilities { Capabilities }
 import ./helpers/calls { after, audio, first, offer, problem_with, video }
-import ./helpers/servers { demo_server }
+import ./helpers/servers { demo_server, plain_server, with_line_for }
 
 const largest: u64 = 0x7fff_ffff_ffff_ffff
 
@@ -30,25 +30,9 @@ test "a later answer ignores the offer's o= line" {
   expect after(one, "o=ann 1 1 IN IP4 192.0.2.1|{audio}|a=inactive").origin.version == 2
 }
 
-fn with_line_for(section: Int) -> Capabilities {
-  attribute = Attribute { name: "ssrc", value: "1 cname:x" }
-  Capabilities { ..demo_server(), section_attributes: [SectionAttribute { section, attribute }] }
-}
-
 test "the server's own lines count as a change" {
   two = after(first(audio), audio, with_line_for(0))
   expect two.origin.version == 2 and after(two, audio, with_line_for(0)).text == two.text
-}
-
-test "an offer with fewer sections is the other side's mistake, and the call goes on" {
-  one = first("{audio}|{video}")
-  expect problem_with(offer(audio), each(demo_server(), with_line_for(1)), one)
-    == "line 3 of the offer: it ends with fewer sections than the last offer had"
-  expect after(one, "{audio}|{video}").text == one.text
-}
-
-test "a refused section has to be repeated too" {
-  expect after(first("{audio}|m=text 0 RTP/AVP 0"), audio) fails :bad_offer(_)
 }
 
 test "the version stops short of 2^63" {
@@ -60,4 +44,31 @@ test "the version stops short of 2^63" {
 
   nearly = first(audio, Capabilities { ..demo_server(), session_version: largest - 1 })
   expect after(nearly, "{audio}|a=sendonly").origin.version == largest
+}
+
+test "a session's id can't be too large for the other side" {
+  expect problem_with("v=0", Capabilities { ..plain_server(), session_id: 0xffff_ffff_ffff_ffff })
+    == "the server's capabilities: a session's id and version have to be less than 2^63"
+}
+
+// There's an answer just when the other side could read its numbers back as signed ones.
+fn check_origin(session_id: u64, session_version: u64) {
+  given = Capabilities { ..plain_server(), session_id, session_version }
+  (id, version) = ("{session_id}".to_int(), "{session_version}".to_int())
+  answer = offer_answer.negotiate("v=0", given) catch problem {
+    expect problem is :bad_capabilities(_) and (id is none or version is none)
+    return
+  }
+
+  words = answer.text.lines()[1].words().list()
+  expect id is not none and version is not none
+  expect words[1].to_int() == id and words[2].to_int() == version
+}
+
+test "the other side can read any id and version that's accepted" (id: u64, version: u64) {
+  check_origin(id, version)
+}
+
+test "ids and versions at the limit" {
+  check_origin(each(largest, largest + 1), each(largest, largest + 1))
 }

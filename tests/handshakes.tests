@@ -1,0 +1,67 @@
+// Which side begins a secure connection's handshake.
+
+import /src/capabilities { Capabilities, Role }
+import ./helpers/calls { audio, first, offer, plain_outcomes, problem_with, secure_audio }
+import ./helpers/servers { also_accepting, demo_server, plain_server }
+import ./helpers/summaries { lines_with, outcomes }
+
+fn role_for(lines: Str, preferred_dtls_role: Role) -> Role? {
+  given = Capabilities { ..plain_server(), preferred_dtls_role }
+  first("a=fingerprint:x|{lines}", given).connections[0].dtls_role
+}
+
+test "the server takes the DTLS role that the offer leaves for it" {
+  preferred = each(Role.all)
+  expect role_for("{secure_audio}|a=setup:actpass", preferred) == preferred
+  expect role_for("a=setup:actpass|{secure_audio}|a=setup:active", preferred) == :passive
+  expect role_for("a=setup:passive|{secure_audio}", preferred) == :active
+  expect role_for(secure_audio, preferred) == :passive
+  expect role_for("{audio}|a=setup:actpass", preferred) is none
+  expect plain_outcomes(
+    "a=fingerprint:x|a=setup:holdconn|{secure_audio}|{secure_audio}|a=setup:active"
+  ) == "unsupported_setup sendrecv"
+}
+
+test "the answer names the DTLS role that was settled" {
+  given = Capabilities { ..plain_server(), preferred_dtls_role: each(:active, :passive) }
+  secure = "a=fingerprint:x|m=audio 9 UDP/TLS/RTP/SAVPF 0"
+  expect lines_with("a=setup", first("{secure}|a=setup:active", given)) == ["a=setup:passive"]
+  expect lines_with("a=setup", first("{secure}|a=setup:passive", given)) == ["a=setup:active"]
+  expect lines_with("a=setup", first("{secure}|a=setup:actpass", given))
+    == ["a=setup:{given.preferred_dtls_role.name}"]
+  expect lines_with("a=setup", first("m=audio 9 RTP/AVP 0|a=setup:actpass", given)).is_empty()
+}
+
+const held_setup = "m=audio 4000 RTP/AVP 0|a=setup:holdconn"
+
+test "a=setup is ignored on a protocol that isn't secure" {
+  answer = first(held_setup)
+  expect outcomes(answer) == "sendrecv" and answer.connections[0].dtls_role is none
+}
+
+test "the server can't list TCP without TLS" {
+  expect problem_with(offer(held_setup), also_accepting(["TCP/RTP/AVP"]))
+    == "the server's capabilities: TCP/RTP/AVP is TCP without TLS, which isn't supported"
+  expect outcomes(first(held_setup, also_accepting(["TCP/DTLS/RTP/SAVPF"]))) == "sendrecv"
+}
+
+test "whatever the protocol, a stream that needs a handshake is told who begins it" {
+  (lower, security) = (each("", "UDP/", "TCP/"), each("", "TLS/", "DTLS/"))
+  profile = each("AVP", "AVPF", "SAVP", "SAVPF")
+  name = each("{lower}{security}RTP/{profile}", "{security}RTP/{profile}/{lower}".trim_suffix("/"))
+  given = Capabilities { ..demo_server(), protocols: [each(name, name.lower_ascii())] }
+  is_secure = security != "" or profile.starts_with("S")
+
+  for setup in ["active", "passive", "actpass", "holdconn"] {
+    for key in ["", "a=fingerprint:sha-256 19:E2"] {
+      answer = first("m=audio 4000 {name} 0|a=setup:{setup}|{key}", given) catch problem {
+        expect problem is :bad_capabilities(_) and lower == "TCP/" and security == ""
+        continue
+      }
+
+      is_accepted = outcomes(answer) == "sendrecv"
+      expect is_accepted == (not is_secure or (key != "" and setup != "holdconn"))
+      expect answer.text.contains("a=setup:") == (is_accepted and (is_secure or lower == "TCP/"))
+    }
+  }
+}
