@@ -1,7 +1,8 @@
 // Which side begins a secure connection's handshake.
 
+import /offer_answer { Answer }
 import /src/capabilities { Capabilities, Role }
-import ./helpers/calls { audio, first, offer, plain_outcomes, problem_with, secure_audio }
+import ./helpers/calls { after, audio, first, offer, plain_outcomes, problem_with, secure_audio }
 import ./helpers/servers { also_accepting, demo_server, plain_server }
 import ./helpers/summaries { lines_with, outcomes }
 
@@ -64,4 +65,36 @@ test "whatever the protocol, a stream that needs a handshake is told who begins 
       expect answer.text.contains("a=setup:") == (is_accepted and (is_secure or lower == "TCP/"))
     }
   }
+}
+
+fn secure(setup: Str) -> Text {
+  "m=audio 9 UDP/TLS/RTP/SAVPF 0|a=fingerprint:x|a=setup:{setup}"
+}
+
+fn role(answer: Answer) -> Role? { answer.connections[0].dtls_role }
+
+test "actpass leaves a continued connection its role, whatever the server prefers" {
+  given = Capabilities { ..demo_server(), preferred_dtls_role: each(Role.all) }
+  one = first(secure(each("active", "passive", "actpass")))
+  two = after(one, secure("ACTPASS"), given)
+  expect two.text == one.text and role(after(two, secure("actpass"), given)) == role(one)
+}
+
+test "an offer that picks a role still gets the other" {
+  expect role(after(first(secure("active")), secure("passive"))) == :active
+  expect role(after(first(secure("passive")), secure("active"))) == :passive
+}
+
+test "the server's preference decides on a new connection, or one that had no role" {
+  given = Capabilities { ..demo_server(), preferred_dtls_role: each(Role.all) }
+  one = first(secure(each("active", "passive")))
+  expect role(after(one, "{secure("actpass")}|a=mid:x", given)) == given.preferred_dtls_role
+  expect role(after(after(one, audio), secure("actpass"), given)) == given.preferred_dtls_role
+}
+
+test "a bundle has the role of the connection that won it" {
+  one = first("{secure("passive")}|a=mid:0|{secure("active")}|a=mid:1")
+  both = "{secure("actpass")}|a=mid:0|{secure("actpass")}|a=mid:1"
+  expect role(after(one, "a=group:BUNDLE 0 1|{both}")) == :active
+  expect role(after(one, "a=group:BUNDLE 1 0|{both}")) == :passive
 }

@@ -4,6 +4,7 @@ import /offer_answer
 import /src/capabilities { Capabilities }
 import ./helpers/calls { after, audio, first, offer, problem_with, video }
 import ./helpers/servers { demo_server, plain_server, with_line_for }
+import ./helpers/summaries { outcomes, overview }
 
 const largest: u64 = 0x7fff_ffff_ffff_ffff
 
@@ -12,7 +13,14 @@ test "the version goes up just when the rest of the text changes" {
   held = after(one, "{audio}|a=sendonly")
   resumed = after(held, "m=audio 4010 RTP/AVP 0")
   moved = after(resumed, "m=audio 4020 RTP/AVP 0")
-  expect [one, held, resumed, moved].map(answer => answer.origin.version) == [1, 2, 3, 3]
+  expect [one, held, resumed, moved].map(answer => overview(answer)) == [
+    "v1 on 5000: 0 new",
+    "v2 on 5000: 0 direction",
+    "v3 on 5000: 0 direction, remote 0",
+    "v3 on 5000: remote 0",
+  ]
+
+  expect outcomes(held) == "recvonly" and outcomes(resumed) == "sendrecv"
   expect held.text.contains("\r\no=- 4242 2 IN ") and held.text.contains("\r\na=recvonly\r\n")
   expect resumed.text == one.text.replace("4242 1", "4242 3") and moved.text == resumed.text
 }
@@ -20,7 +28,8 @@ test "the version goes up just when the rest of the text changes" {
 test "a later answer ignores the capabilities' id and version" (session_id: u64, version: u64) {
   given = Capabilities { ..demo_server(), session_id, session_version: version }
   one = first("{audio}|{video}")
-  expect after(one, "{audio}|{video}", given).text == one.text
+  two = after(one, "{audio}|{video}", given)
+  expect two.text == one.text and overview(two) == "v1 on 5000 5002"
   expect after(one, "{audio}|{video}|a=inactive", given).text.contains("o=- 4242 2 IN ")
 }
 

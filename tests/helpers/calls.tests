@@ -8,6 +8,8 @@ import ./summaries { outcomes }
 pub const audio = "m=audio 4000 RTP/AVP 0"
 pub const video = "m=video 4002 RTP/AVP 96|a=rtpmap:96 VP8/90000"
 pub const no_audio = "m=audio 0 RTP/AVP 0"
+pub const pair = "{audio}|a=mid:0|{video}|a=mid:1"
+pub const in_ipv6 = "c=IN IP6 2001:db8::7"
 pub const secure_audio = "m=audio 9 UDP/TLS/RTP/SAVPF 0"
 
 // Sections that bundles can be made of, each named by its mid.

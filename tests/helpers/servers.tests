@@ -104,3 +104,8 @@ pub fn with_line_for(section: Int) -> Capabilities {
   attribute = Attribute { name: "ssrc", value: "1 cname:x" }
   Capabilities { ..demo_server(), section_attributes: [SectionAttribute { section, attribute }] }
 }
+
+// The demo's server, with a transport on each of these ports.
+pub fn on_ports(numbers: [u16]) -> Capabilities {
+  demo_server(numbers.map(port => transport(port)))
+}

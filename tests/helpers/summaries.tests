@@ -67,3 +67,8 @@ pub fn changes(answer: Answer) -> Text {
 
   said.join(", ")
 }
+
+// Gives an answer's version, ports and changes.
+pub fn overview(answer: Answer) -> Text {
+  "v{answer.origin.version} on {ports(answer)}: {changes(answer)}".trim_suffix(": ")
+}

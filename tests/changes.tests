@@ -3,7 +3,7 @@
 import /src/capabilities { Capabilities }
 import ./helpers/calls { after, audio, first, no_audio, video }
 import ./helpers/servers { also_accepting, demo_server, transport }
-import ./helpers/summaries { changes, continued }
+import ./helpers/summaries { changes, continued, overview }
 
 fn changed(before: Str, now: Str) -> Text { changes(after(first(before), now)) }
 
@@ -119,4 +119,24 @@ test "it's the connection's protocol that counts, whichever section now carries 
   one = first("a=group:BUNDLE 0 1|{secure}|a=mid:0|{secure}|a=mid:1", given)
   expect changes(after(one, "{no_audio}|a=mid:0|{secure}|a=mid:1", given)) == "0 ended"
   expect changes(after(one, "{no_audio}|a=mid:0|{plain}|a=mid:1", given)) == "0 ended, keys 0"
+}
+
+test "a browser adds video, restarts ICE and changes its keys" {
+  lines = "a=rtcp-mux|a=ice-ufrag:one|a=ice-pwd:secret|a=fingerprint:sha-256 19:E2|a=setup:actpass"
+  sound = "m=audio 9 UDP/TLS/RTP/SAVPF 0|a=mid:0|{lines}"
+  picture = "m=video 9 UDP/TLS/RTP/SAVPF 96|a=rtpmap:96 VP8/90000|a=mid:1|{lines}"
+  one = first("a=group:BUNDLE 0|{sound.replace("actpass", "active")}")
+  expect overview(one) == "v1 on 5000: 0 new"
+
+  both = "a=group:BUNDLE 0 1|{sound}|{picture}"
+  two = after(one, both)
+  expect overview(two) == "v2 on 5000 5000: 1 new"
+
+  restarted = both.replace("ufrag:one", "ufrag:two").replace("19:E2", "19:e2")
+  three = after(two, restarted)
+  expect overview(three) == "v2 on 5000 5000: ice 0"
+
+  four = after(three, restarted.replace("19:e2", "77:0A"))
+  expect overview(four) == "v2 on 5000 5000: keys 0"
+  expect [one, two, three, four].all(answer => answer.connections[0].dtls_role == :passive)
 }

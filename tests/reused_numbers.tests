@@ -2,7 +2,7 @@
 
 import ./helpers/calls { after, first, video }
 import ./helpers/servers { demo_server }
-import ./helpers/summaries { formats, stream }
+import ./helpers/summaries { formats, lines_with, overview, stream }
 
 const h264 = "a=rtpmap:96 H264/90000|a=fmtp:96 packetization-mode=1;profile-level-id=42e01f"
 const rtx = "a=rtpmap:97 rtx/90000|a=fmtp:97 apt=96"
@@ -13,12 +13,16 @@ const without_96 = "98, 96 number_reused, 97 original_missing"
 test "a number that was ever agreed can't have another encoding, until its stream ends" {
   one = first("m=video 4002 RTP/AVP 96 97|a=rtpmap:96 VP8/90000|{rtx}")
   two = after(one, renumbered)
-  expect formats(two) == "98" and two.origin.version == 2
+  expect formats(two) == "98" and overview(two) == "v2 on 5000: 0 formats"
 
   three = after(two, reused)
-  expect formats(three) == without_96 and three.origin.version == 2
+  expect formats(three) == without_96 and overview(three) == "v2 on 5000"
+  expect three.text == two.text
   expect formats(after(three, reused)) == without_96
-  expect formats(after(three, "{reused}|a=mid:x")) == "96 97 98"
+
+  four = after(three, "{reused}|a=mid:x")
+  expect formats(four) == "96 97 98" and overview(four) == "v3 on 5000: 0 ended, 0 new, closed 0"
+  expect lines_with("m=", four) == ["m=video 5000 RTP/AVP 96 97 98"]
 }
 
 test "a stream that was turned off leaves its numbers free" {
