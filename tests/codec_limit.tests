@@ -1,4 +1,4 @@
-// The limit on a section's codecs. The first six tests are the cases of its ticket.
+// The limit on a section's codecs. models/codec_limit.tests tries it on drawn calls.
 
 import /src/capabilities { Capabilities, Format }
 import ./helpers/calls { after, first, video }

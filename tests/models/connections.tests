@@ -1,4 +1,4 @@
-// Compares what the answer's text says about connections with a plain model of NOTES.md, which
+// Compares what the answer's text says about connections with a plain model of the rules, which
 // shares no code with the library.
 
 import /offer_answer

@@ -4,9 +4,9 @@
 import /offer_answer { Answer }
 import /src/capabilities { Capabilities, Format }
 import /src/formats { AgreedFormat, DroppedFormat }
-import ./helpers/calls { after, first }
-import ./helpers/servers { demo_server }
-import ./helpers/summaries { stream }
+import /tests/helpers/calls { after, first }
+import /tests/helpers/servers { demo_server }
+import /tests/helpers/summaries { stream }
 
 // Formats are numbered from 96, so these often name one, and later offers often reuse one.
 type Number = u8 where 96 <= it <= 101

@@ -1,11 +1,11 @@
-// Compares the connections of whole calls with a plain model of NOTES.md, which shares no code with
-// the library.
+// Compares the connections of whole calls with a plain model of the rules, which shares no code
+// with the library.
 
 import random
 import /offer_answer { Answer }
 import /src/capabilities { Capabilities, Transport }
-import ./helpers/calls { after, first }
-import ./helpers/servers { demo_server, transport }
+import /tests/helpers/calls { after, first }
+import /tests/helpers/servers { demo_server, transport }
 
 table Family | theirs: Str         | ours: Str {
   ipv4       | "IP4 192.0.2.1"     | "198.51.100.1"
@@ -150,7 +150,7 @@ fn Step.expected(self) -> Outcome {
   }
 }
 
-// Rule 9, on whatever came out.
+// A stream that runs on keeps its transport, unless its connection splits or merges.
 fn Step.check_transports_are_kept(self, outcome: Outcome) {
   running = @running_in(outcome)
   for at in running {
@@ -334,7 +334,7 @@ fn mix(edit turn: Turn, edit rng: random.Rng) {
   }
 }
 
-// The library may not settle these as the model does, as NOTES.md says.
+// The library may not settle these as the model does, as src/forecast.stet says.
 test "running streams keep their transports in a long chain with names and ICE" {
   var rng = random.new(u64(each(0..100)))
   var (before, now) = drawn_chain(edit rng)
