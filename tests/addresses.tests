@@ -4,8 +4,8 @@
 import /offer_answer
 import /src/capabilities { Capabilities, Transport }
 import ./helpers/calls { audio, first, offer, plain_outcomes, problem_with, section_named }
-import ./helpers/servers { plain_server }
-import ./helpers/summaries { lines_with, outcomes }
+import ./helpers/servers { both_families, demo_server, plain_server, transport }
+import ./helpers/summaries { lines_with, outcomes, ports }
 
 type Treatment = sent_to | held | refused
 
@@ -213,4 +213,22 @@ test "a section with two addresses is refused" {
 
   bundle = "a=group:BUNDLE a only|{section_named("a")}|{section_named("only")}"
   expect plain_outcomes("{bundle}|{one}|{other}") == "sendrecv unsupported_address"
+}
+
+test "a zone or brackets don't change an address's family, and come back as they were written" {
+  (host, port) = each(("::ffff:192.0.2.1%eth0", "5002"), ("[2001:db8::1]", "5000"))
+  answer = first("{audio}|c=IN IP6 {host}", both_families())
+  expect outcomes(answer) == "sendrecv" and ports(answer) == port
+  expect answer.connections[0].remote_address == host
+}
+
+test "the server's own address can't have a zone or brackets" {
+  address = each("fe80::1%eth0", "[2001:db8::2]")
+  expect problem_with(offer(audio), demo_server([transport(5000, address)]))
+    == "the server's capabilities: \"{address}\" isn't an address"
+}
+
+test "a section's c= lines have to spell their host in the same way" {
+  expect outcomes(first("{audio}|c=IN IP4 phone.example|c=IN IP4 PHONE.example"))
+    == "unsupported_address"
 }

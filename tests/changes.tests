@@ -2,7 +2,7 @@
 
 import /src/capabilities { Capabilities }
 import ./helpers/calls { after, audio, first, no_audio, video }
-import ./helpers/servers { also_accepting, demo_server, transport }
+import ./helpers/servers { also_accepting, both_families, demo_server, transport }
 import ./helpers/summaries { changes, continued, overview }
 
 fn changed(before: Str, now: Str) -> Text { changes(after(first(before), now)) }
@@ -58,6 +58,17 @@ test "a remote address is compared by what it means" {
   )
   one = first("{audio}|c=IN IP6 {before}", given)
   expect changes(after(one, "{audio}|c=IN IP6 {now}", given)) == expected
+}
+
+test "a remote address with a zone is compared by its spelling" {
+  (before, now, expected) = each(
+    ("fe80::1%eth0", "FE80::1%eth0", "remote 0"),
+    ("fe80::1", "FE80::1", ""),
+    ("[2001:db8::1]", "2001:db8::1", ""),
+  )
+  one = first("{audio}|c=IN IP6 {before}", both_families())
+  two = after(one, "{audio}|c=IN IP6 {now}", both_families())
+  expect continued(two) == "0" and changes(two) == expected
 }
 
 // The lines are attributes of a secure section that also has the session's fingerprint.

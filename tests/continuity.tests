@@ -3,8 +3,8 @@
 import /offer_answer { Answer }
 import /src/capabilities { Transport }
 import ./helpers/calls { after, audio, first, no_audio, pair, video }
-import ./helpers/servers { demo_server, on_ports, transport }
-import ./helpers/summaries { continued, outcomes, overview, ports }
+import ./helpers/servers { both_families, demo_server, on_ports, transport }
+import ./helpers/summaries { changes, continued, outcomes, overview, ports }
 
 const trio = "{pair}|{audio}|a=mid:2"
 
@@ -110,4 +110,22 @@ test "an equal transport that suits is taken if the old one doesn't" {
   given = demo_server([Transport { ..transport(5000), attributes: [] }, transport(5000)])
   two = after(first(audio, given), "{audio}|c=IN IP6 2001:db8::7|a=ice-ufrag:x", given)
   expect continued(two) == "0" and transports(two) == [1]
+}
+
+test "a hold keeps its connection only if it's written in the same family" {
+  start = "{audio}|c=IN IP6 2001:db8::1"
+  one = first(start, both_families())
+  expect ports(one) == "5000"
+
+  same = after(one, "{audio}|c=IN IP6 ::", both_families())
+  expect outcomes(same) == "recvonly" and ports(same) == "5000" and continued(same) == "0"
+
+  in_ipv4 = "{audio}|c=IN IP4 0.0.0.0"
+  other = after(one, in_ipv4, both_families())
+  expect outcomes(other) == "recvonly" and ports(other) == "5002" and continued(other) == "new"
+  expect changes(other) == "0 direction, 0 connection, closed 0"
+
+  only_ipv6 = demo_server([both_families().transports[0]])
+  ended = after(first(start, only_ipv6), in_ipv4, only_ipv6)
+  expect outcomes(ended) == "no_transport" and changes(ended) == "0 ended, closed 0"
 }

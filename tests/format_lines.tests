@@ -22,15 +22,17 @@ fn fate(lines: Str, given: Capabilities = with_g729_and_vp9()) -> Text {
 fn pcmu_with(line: Str) -> Text { fate("m=audio 4000 RTP/AVP 0|{line}") }
 
 test pcmu_with {
-  "a=rtpmap:00 PCMA/8000"                      => "unsupported"
-  "a=rtpmap:0PCMA/8000"                        => "malformed"
-  "a=rtpmap:00 PCMU/8000"                      => "PCMU"
-  "a=rtpmap:0 PCMU/8000|a=rtpmap:00 PCMA/8000" => "malformed"
-  "a=rtpmap:0 PCMU/8000|a=fmtp:0x"             => "malformed"
-  "a=rtpmap:08 PCMA/8000"                      => "PCMU"
-  "a=rtpmap:256 PCMA/8000"                     => "PCMU"
-  "a=rtpmap:18446744073709551616 PCMA/8000"    => "PCMU"
-  "a=rtpmap:0|a=fmtp:0"                        => "PCMU"
+  "a=rtpmap:00 PCMA/8000"                       => "unsupported"
+  "a=rtpmap:0PCMA/8000"                         => "malformed"
+  "a=rtpmap:00 PCMU/8000"                       => "PCMU"
+  "a=rtpmap:0 PCMU/8000|a=rtpmap:00 PCMA/8000"  => "malformed"
+  "a=rtpmap:0 PCMU/8000|a=fmtp:0x"              => "malformed"
+  "a=rtpmap:08 PCMA/8000"                       => "PCMU"
+  "a=rtpmap:256 PCMA/8000"                      => "PCMU"
+  "a=rtpmap:18446744073709551616 PCMA/8000"     => "PCMU"
+  "a=rtpmap:0 PCMU/8000|a=rtpmap:0 PCMU/8000/1" => "malformed"
+  "a=rtpmap:0 PCMU/8000|a=rtpmap:0 pcmu/8000"   => "PCMU"
+  "a=rtpmap:0|a=fmtp:0"                         => "PCMU"
 }
 
 fn vp9_with(line: Str) -> Text { fate("m=video 4002 RTP/AVP 98|a=rtpmap:98 VP9/90000|{line}") }
@@ -41,6 +43,8 @@ test vp9_with {
   "a=fmtp:98 max-fr=30; profile-id=0" => "VP9"
   "a=fmtp:98 max-fr=30,profile-id=2"  => "malformed"
   "a=fmtp:98 max-fr=30 profile-id=2"  => "malformed"
+  "a=fmtp:98 profile_id=2"            => "VP9"
+  "a=fmtp:profile-id=2"               => "VP9"
 }
 
 fn g729_with(parameters: Str) -> Text { fate("m=audio 4000 RTP/AVP 18|a=fmtp:18 {parameters}") }

@@ -4,7 +4,7 @@ import /offer_answer { Answer }
 import /src/capabilities { Capabilities, Role }
 import ./helpers/calls { after, audio, first, offer, plain_outcomes, problem_with, secure_audio }
 import ./helpers/servers { also_accepting, demo_server, plain_server }
-import ./helpers/summaries { lines_with, outcomes }
+import ./helpers/summaries { changes, continued, lines_with, outcomes, ports }
 
 fn role_for(lines: Str, preferred_dtls_role: Role) -> Role? {
   given = Capabilities { ..plain_server(), preferred_dtls_role }
@@ -97,4 +97,16 @@ test "a bundle has the role of the connection that won it" {
   both = "{secure("actpass")}|a=mid:0|{secure("actpass")}|a=mid:1"
   expect role(after(one, "a=group:BUNDLE 0 1|{both}")) == :active
   expect role(after(one, "a=group:BUNDLE 1 0|{both}")) == :passive
+}
+
+test "replacing a bundle's only stream closes its connection, so the role is chosen afresh" {
+  lines = "a=ice-ufrag:u|a=ice-pwd:p|a=fingerprint:sha-256 AA"
+  section = "{secure_audio}|{lines}|a=mid:0|a=setup:active"
+  one = first("a=group:BUNDLE 0|{section}")
+  expect role(one) == :passive
+
+  off = section.replace("m=audio 9 ", "m=audio 0 ")
+  two = after(one, "a=group:BUNDLE 1|{off}|{secure_audio}|{lines}|a=mid:1|a=setup:actpass")
+  expect changes(two) == "0 ended, 1 new, closed 0" and continued(two) == "new"
+  expect ports(two) == "0 5000" and role(two) == :active
 }

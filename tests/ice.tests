@@ -1,10 +1,10 @@
 // When ICE is in use, and when it restarts.
 
-import /src/capabilities { Transport }
+import /src/capabilities { Capabilities, Transport }
 import /src/sdp { Attribute }
 import ./helpers/calls { after, audio, first }
 import ./helpers/servers { demo_server, transport }
-import ./helpers/summaries { changes, stream }
+import ./helpers/summaries { changes, outcomes, stream }
 
 const held = "{audio}|c=IN IP4 0.0.0.0"
 
@@ -63,4 +63,18 @@ test "an ICE restart is answered with fresh lines by negotiating again from the 
   two = after(one, "{audio}|a=ice-ufrag:v", given)
   expect two.changes == trial.changes and two.origin.version == 2
   expect two.text.contains("\r\na=ice-ufrag:fresh\r\n")
+}
+
+fn with_session_ufrag(value: Str) -> Capabilities {
+  Capabilities {
+    ..demo_server([Transport { address: "198.51.100.1", port: 5000 }]),
+    session_attributes: [Attribute { name: "ICE-UFRAG", value }],
+  }
+}
+
+test "the server's ufrag may be in its session and in any case, but can't be blank" {
+  lines = "{audio}|c=IN IP6 ::|a=ice-ufrag:u"
+  answer = first(lines, with_session_ufrag("s"))
+  expect outcomes(answer) == "sendrecv" and answer.connections[0].uses_ice
+  expect outcomes(first(lines, with_session_ufrag(" "))) == "no_transport"
 }
