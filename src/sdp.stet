@@ -150,14 +150,8 @@ pub fn has_line_break(text: Str) -> Bool {
 // Reads a number that has only digits.
 pub fn number(text: Str) -> Int? { Int.of(try text.to_u64()) }
 
-spec fn is_media_line(line: Str) -> Bool { line.size >= 2 and line[0] == 'm' and line[1] == '=' }
-
 pub fn parse(text: Str) -> Offer fails BadOffer {
-  // No media section is lost or made up.
-  claim if succeeds {
-    result.sections.size == text.lines().count(line => is_media_line(line.trim()))
-  }
-
+  // No media section or attribute is lost or made up.
   claim if succeeds { result.is_read_from(text.lines()) }
   claim if succeeds { result.has_limits_from(text.lines()) }
   claim if succeeds { result.has_sole_addresses(text.lines()) }
@@ -166,8 +160,6 @@ pub fn parse(text: Str) -> Offer fails BadOffer {
 
   var offer = Offer {}, mids = Set<Text>(), has_version = false
   for index, padded in text.lines() {
-    invariant offer.sections.size == text.lines()[..index].count(line => is_media_line(line.trim()))
-
     // The offer so far is what the lines so far say.
     invariant offer.is_read_from(text.lines()[..index])
     invariant offer.has_limits_from(text.lines()[..index])
@@ -197,10 +189,6 @@ pub fn parse(text: Str) -> Offer fails BadOffer {
 
 fn Offer.add_line(edit self, line: Str, edit mids: Set<Text>) fails Flaw {
   from line
-
-  claim if succeeds {
-    @sections.size == old @sections.size + if is_media_line(line) { 1 } else { 0 }
-  }
 
   claim if succeeds { @follows(old self, line) }
   claim if succeeds { @limits_follow(old self, line) }
