@@ -3,6 +3,7 @@
 // Offers come from strangers, so none may be able to make a call panic.
 must not panic
 
+import ./src/addresses
 import ./src/capabilities { BadCapabilities, Capabilities }
 import ./src/changes { Changes }
 import ./src/connection { Connection }
@@ -11,7 +12,6 @@ import ./src/layout
 import ./src/negotiation { Refusal, Section }
 import ./src/origin { Origin }
 import ./src/past { Past }
-import ./src/reach
 import ./src/reader
 import ./src/sdp { BadOffer }
 import ./src/writer
@@ -43,7 +43,7 @@ export fn negotiate(offer: [u8], given: Capabilities, last: Answer? = none) -> A
   claim if succeeds { negotiation.are_reachable(result.connections, given) }
   claim if succeeds {
     every path in result.connections {
-      reach.is_proper_or_hold(path.remote_address) and reach.is_proper(path.local_address)
+      addresses.is_proper_or_hold(path.remote_address) and addresses.is_proper(path.local_address)
     }
   }
 

@@ -1,10 +1,10 @@
 // What the server says that it can do. All of it is checked before use, since much of it is copied
 // into the answer.
 
+import ./addresses
 import ./codec { Codec, PayloadType }
 import ./direction { Direction }
 import ./formats { LocalFormat }
-import ./reach { Reach }
 import ./sdp { Attribute }
 
 // A format that the server can handle.
@@ -95,7 +95,7 @@ pub spec fn Capabilities.is_safe_to_copy(self) -> Bool {
 pub spec fn Transport.is_safe_to_copy(self) -> Bool {
   @port != 0
     and sdp.is_one_line(@address)
-    and reach.is_proper(@address)
+    and addresses.is_proper(@address)
     and every attribute in @attributes { is_safe_attribute(attribute) }
 }
 
@@ -161,15 +161,11 @@ fn check_protocol(protocol: Str) fails BadCapabilities {
   }
 }
 
-const host_characters =
-  ascii_set_where(c => c is 'a'..='z' | 'A'..='Z' | '0'..='9' | '.' | ':' | '-')
-
 fn check_transport(transport: Transport) fails BadCapabilities {
   claim if succeeds { transport.is_safe_to_copy() }
 
   address = transport.address
-  if not address.bytes.all(byte => host_characters.has(byte))
-      or Reach.of_proper(address) == :unusable {
+  if not addresses.is_fit_for_answer(address) {
     fail BadCapabilities { message: "\"{address}\" isn't an address" }
   }
 

@@ -1,9 +1,9 @@
 // Tells the server what an answer changes, so that it needn't compare two results.
 
+import ./addresses { Host }
 import ./connection { Connection }
 import ./negotiation { Agreement }
 import ./past { Past }
-import ./reach { Host }
 
 // A stream that was accepted both times, with the same position, kind and mid.
 pub data RunningStream {

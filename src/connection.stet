@@ -1,7 +1,7 @@
 // Gathers what the server needs to exchange packets with the other side.
 
+import ./addresses { Host }
 import ./capabilities { Capabilities, Role, Transport }
-import ./reach { Host }
 import ./sdp { Attribute, says }
 import ./transports { Assignment }
 
@@ -70,7 +70,7 @@ pub spec fn leads_to(
     and carrier.port != 0
     and path.is_secure == needs_keys(carrier.protocol)
     and path.uses_ice == (offers_ice(carrier, session) and server_has_ice)
-    and path.is_on_hold == (sdp.names_nobody(address.host) and not path.uses_ice)
+    and path.is_on_hold == (addresses.is_hold(address.host) and not path.uses_ice)
     and path.is_rtcp_muxed == (given.multiplexing != :separate and they_can_mux)
     and is_right_role(path.dtls_role, carrier, session, role_if_free(path, given, last))
     and has_keys_for(path.remote_attributes, carrier.protocol)
@@ -80,7 +80,7 @@ pub spec fn leads_to(
 // Whether a connection has a transport, and packets can pass between its two ends.
 pub spec fn Connection.is_reachable(self, given: Capabilities) -> Bool {
   given.transports.get(@transport) is some(transport)
-    and (@uses_ice or not reach.are_of_two_families(@remote_address, transport.address))
+    and (@uses_ice or not addresses.are_of_two_families(@remote_address, transport.address))
 }
 
 // Whether a transport has this connection's own address and port.
@@ -315,9 +315,7 @@ fn lines_named(name: Str, lines: [Attribute]) -> List<Attribute> {
 
 // 0.0.0.0 is the old way to put a call on hold (RFC 3264, section 8.4). But a browser writes it
 // too, when its real addresses will follow by ICE.
-pub fn means_hold(address: sdp.Address, uses_ice: Bool) -> Bool {
-  address.is_unspecified and not uses_ice
-}
+pub fn means_hold(address: sdp.Address, uses_ice: Bool) -> Bool { address.is_hold and not uses_ice }
 
 pub fn has_our_ufrag(attributes: [Attribute]) -> Bool {
   attributes.any(

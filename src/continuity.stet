@@ -3,12 +3,12 @@
 
 part proofs/continuity
 
+import ./addresses { Host }
 import ./bundle { Bundles }
 import ./capabilities { Capabilities, Transport }
 import ./connection { Connection, Credentials }
 import ./forecast
 import ./past { Past }
-import ./reach { Host }
 import ./sdp
 import ./transports { Assignment, Peer, Pool }
 

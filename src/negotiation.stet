@@ -2,6 +2,7 @@
 
 part proofs/negotiation
 
+import ./addresses
 import ./bundle { Bundles }
 import ./capabilities { Capabilities, Server }
 import ./connection { Connection, Credentials, SessionLines }
@@ -10,7 +11,6 @@ import ./direction { Direction }
 import ./extensions { Extension }
 import ./formats { AgreedFormat, DroppedFormat, Selection, UsedNumber }
 import ./past { Past }
-import ./reach
 import ./sdp { Attribute, says }
 import ./transports { Assignment }
 
@@ -127,10 +127,10 @@ spec fn will_receive(offer: sdp.Offer, offered: sdp.Section) -> Bool {
   not says(lines, "sendonly") and not says(lines, "inactive") and offered.max_bitrate != 0
 }
 
-// Whether a section's own address or its connection's names nobody, with no ICE to find a real one.
+// Whether a section's own address or its connection's is a hold, with no ICE to find a real one.
 spec fn is_held(offered: sdp.Section, path: Connection) -> Bool {
   path.is_on_hold
-    or (offered.address is some(own) and sdp.names_nobody(own.host) and not path.uses_ice)
+    or (offered.address is some(own) and addresses.is_hold(own.host) and not path.uses_ice)
 }
 
 // Whether the server sends on a section only if the other side will receive it.
@@ -286,7 +286,7 @@ pub fn settle(offer: sdp.Offer, server: Server, past: Past = Past {}) -> Agreeme
   claim result.fits(server.capabilities)
   claim if offer.is_safe_to_copy() { result.is_safe_to_copy() }
   claim are_reachable(result.connections, server.capabilities)
-  claim every path in result.connections { reach.is_proper_or_hold(path.remote_address) }
+  claim every path in result.connections { addresses.is_proper_or_hold(path.remote_address) }
   claim mirrors(result.sections, offer)
   claim every at, section in result.sections { is_for_one_host(section, offer.sections[at]) }
   claim every at, section in result.sections {

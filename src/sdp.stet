@@ -3,7 +3,7 @@
 
 part sdp_meaning, proofs/sdp
 
-import ./reach { Family, Reach }
+import ./addresses { Family, Reach }
 import ./timing
 
 // An a= line. The value is empty if it has none, as in a=sendonly.
@@ -24,18 +24,12 @@ pub type Address {
   // Whether they all name the same host, and that isn't a group or unreadable.
   pub readonly is_unicast: Bool,
   // These are stored because each section asks, and they may all have inherited one long address.
-  pub readonly is_unspecified: Bool,
+  pub readonly is_hold: Bool,
   pub readonly family: Family,
 }
-  claim @is_unspecified == names_nobody(@host)
+  claim @is_hold == addresses.is_hold(@host)
   claim @family == Family.of(@host)
-  claim if @is_unicast { reach.is_proper_or_hold(@host) }
-
-// Whether it's the likes of 0.0.0.0 or ::, or another way to name no host.
-pub spec fn names_nobody(host: Str) -> Bool {
-  (every byte in host.bytes { byte == '0' or byte == '.' or byte == ':' })
-    or Reach.of(host) == :nobody
-}
+  claim if @is_unicast { addresses.is_proper_or_hold(@host) }
 
 // An m= line and the lines below it.
 pub data Section {
@@ -290,7 +284,7 @@ fn parse_address(value: Str) -> Address? {
   Address {
     host,
     is_unicast: is_ip and reach != :unusable,
-    is_unspecified: reach == :nobody,
+    is_hold: reach == :hold,
     family: Family.of(host),
   }
 }

@@ -1,8 +1,8 @@
 // Hands out the server's transports. A connection is named by its carrier's position in the offer.
 
+import ./addresses { Family }
 import ./capabilities { Capabilities, Transport }
 import ./connection
-import ./reach { Family }
 import ./sdp { Attribute }
 
 // All that matters of the other side, in choosing a transport for it.
