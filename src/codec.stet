@@ -1,8 +1,8 @@
 // Reads a media format, and decides whether two sides mean the same one. Payload numbers play no
 // part in that, since each side picks its own.
 
+import ./encodings { Traits }
 import ./fmtp
-import ./h264
 import ./sdp
 
 pub type PayloadType = u8 where it <= 127
@@ -38,7 +38,9 @@ pub fn Codec.parse(payload_type: PayloadType, rtpmap: Str, fmtp_text: Str) -> Co
 
   encoding = try parse_encoding(rtpmap)
   parameters = try parse_parameters(fmtp_text)
-  if names_to_match(encoding).any(name => is_misplaced(name, fmtp_text)) { return none }
+  if Traits.of(encoding.name).names_to_match().any(name => is_misplaced(name, fmtp_text)) {
+    return none
+  }
 
   var originals = List<PayloadType>()
   match encoding.layer() {
@@ -88,15 +90,7 @@ pub fn Encoding.layer(self) -> Layer {
   if @is_named("rtx") { :retransmission } else if @is_named("red") { :redundancy } else { :plain }
 }
 
-// Besides rtx and red, these only repair a stream, or add tones or background noise to it.
-const without_media: List<Text> = [
-  "ulpfec", "flexfec", "flexfec-03", "parityfec", "1d-interleaved-parityfec", "raptorfec",
-  "telephone-event", "tone", "cn",
-]
-
-pub fn Encoding.carries_media(self) -> Bool {
-  @layer() == :plain and not without_media.has(@name.lower_ascii())
-}
+pub fn Encoding.carries_media(self) -> Bool { @layer() == :plain and Traits.of(@name).is_codec }
 
 pub fn Encoding.is_same_as(self, other: Encoding) -> Bool {
   @is_named(other.name) and @clock_rate == other.clock_rate and @channels == other.channels
@@ -125,6 +119,9 @@ fn parse_parameters(text: Str) -> Parameters? {
 // Names and values are both in lower case.
 pub fn Parameters.get(self, name: Str) -> Str? { try @values.get(name) }
 
+// Whether both have the same parameters with the same values, in any order.
+pub fn Parameters.are_same_as(self, other: Parameters) -> Bool { @values == other.values }
+
 // Returns the text with a new value for one parameter, which comes last.
 pub fn Parameters.text_with(self, name: Str, value: Str) -> Text {
   claim if sdp.is_one_line(@text) and sdp.is_one_line(name) and sdp.is_one_line(value) {
@@ -142,37 +139,6 @@ pub fn Parameters.text_with(self, name: Str, value: Str) -> Text {
   }
 
   if others.is_empty() { "{name}={value}" } else { "{others.join(";")};{name}={value}" }
-}
-
-// A parameter that changes what's in the packets, so that both sides need the same value.
-data Defining { name: Str, default: Str }
-
-// The defining parameters of each encoding that's known here. Its other parameters only say what a
-// receiver prefers, so each side has its own.
-fn defining_parameters(encoding: Encoding) -> List<Defining>? {
-  match encoding.name.lower_ascii()[..] {
-    "opus" | "pcmu" | "pcma" | "g722" | "telephone-event" | "cn" => []
-    "vp8" | "ulpfec" | "flexfec" | "flexfec-03" => []
-    "g729" => [Defining { name: "annexb", default: "yes" }]
-    "vp9" => [Defining { name: "profile-id", default: "0" }]
-    "av1" => [Defining { name: "profile", default: "0" }]
-    "h264" => [Defining { name: "packetization-mode", default: "0" }]
-    "h265" => [
-      Defining { name: "profile-space", default: "0" },
-      Defining { name: "profile-id", default: "1" },
-      Defining { name: "tier-flag", default: "0" },
-      Defining { name: "tx-mode", default: "srst" },
-    ]
-    else => none
-  }
-}
-
-// The defining parameters, and those that `answer_h264` and `answer_h265` find a profile in.
-fn names_to_match(encoding: Encoding) -> List<Str> {
-  var names = (defining_parameters(encoding) else []).map(parameter => parameter.name)
-  if encoding.is_named("h264") { names.push("profile-level-id") }
-  if encoding.is_named("h265") { names.push("interop-constraints") }
-  names
 }
 
 // Whether a name is a word of the text anywhere but as a part's name, as in max-fr=30,profile-id=2.
@@ -227,45 +193,5 @@ pub fn answer_parameters(offered: Codec, local: Codec) -> Text? {
     else => {}
   }
 
-  // Any parameter of an unknown encoding might be a defining one.
-  defining = defining_parameters(offered.encoding) else {
-    return if theirs.values == ours.values { ours.text } else { none }
-  }
-
-  for parameter in defining {
-    if (theirs.get(parameter.name) else parameter.default)
-        != (ours.get(parameter.name) else parameter.default) {
-      return none
-    }
-  }
-
-  if offered.encoding.is_named("h264") { return answer_h264(theirs, ours) }
-  if offered.encoding.is_named("h265") { return answer_h265(theirs, ours) }
-  ours.text
-}
-
-fn answer_h264(theirs: Parameters, ours: Parameters) -> Text? {
-  offered = try h264.parse(theirs.get("profile-level-id") else h264.default_profile_level)
-  local = try h264.parse(ours.get("profile-level-id") else h264.default_profile_level)
-  allows_asymmetry =
-    theirs.get("level-asymmetry-allowed") == "1" and ours.get("level-asymmetry-allowed") == "1"
-  agreed = try h264.agree(offered, local, allows_asymmetry)
-  ours.text_with("profile-level-id", agreed.to_hex())
-}
-
-// This follows section 7.2.2 of RFC 7798.
-fn answer_h265(theirs: Parameters, ours: Parameters) -> Text? {
-  // Past the three Main profiles, a profile-id is for a family, which the constraints tell apart.
-  default_constraints = "b00000000000"
-  if (ours.get("profile-id") else "1") is not "1" | "2" | "3"
-      and (theirs.get("interop-constraints") else default_constraints)
-        != (ours.get("interop-constraints") else default_constraints) {
-    return none
-  }
-
-  // An answer may lower the level, but not raise it.
-  default_level = "93"
-  offered = try sdp.number(theirs.get("level-id") else default_level)
-  local = try sdp.number(ours.get("level-id") else default_level)
-  ours.text_with("level-id", "{min(offered, local)}")
+  Traits.of(offered.encoding.name).answer(theirs, ours)
 }
