@@ -9,6 +9,7 @@ import ./connection { Connection, Credentials, SessionLines }
 import ./continuity
 import ./direction { Direction }
 import ./extensions { Extension }
+import ./format_lines
 import ./formats { AgreedFormat, DroppedFormat, Selection, UsedNumber }
 import ./past { Past }
 import ./sdp { Attribute, says }
@@ -582,7 +583,9 @@ fn Review.of(
 
   claim if result.refusal == :no_common_format { not formats.blame_limit(result.selection.dropped) }
   claim if may_be_muxed(offered, defaults, server.capabilities) {
-    every format in result.selection.agreed { not formats.looks_like_rtcp(format.payload_type) }
+    every format in result.selection.agreed {
+      not format_lines.looks_like_rtcp(format.payload_type)
+    }
   }
 
   claim every format in result.selection.agreed { format.is_safe_to_copy() }
