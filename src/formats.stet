@@ -4,8 +4,10 @@ part proofs/formats
 
 import ./capabilities { Format }
 import ./codec { Codec, Encoding, PayloadType }
+import ./codec_limit
 import ./fmtp
 import ./format_lines { FormatLines, looks_like_rtcp, offers }
+import ./pairing
 import ./sdp
 
 // A format that the server can handle, under its own number.
@@ -126,7 +128,7 @@ spec fn suits_unnamed(format: AgreedFormat, agreed: [AgreedFormat], own_paramete
   }
 }
 
-spec fn could_wrap(format: AgreedFormat, other: AgreedFormat) -> Bool {
+pub spec fn could_wrap(format: AgreedFormat, other: AgreedFormat) -> Bool {
   other.encoding.carries_media() and other.encoding.clock_rate == format.encoding.clock_rate
 }
 
@@ -181,20 +183,6 @@ pub spec fn is_accounted_for(word: Str, agreed: [AgreedFormat], dropped: [Droppe
   agreed.any(format => word == "{format.payload_type}") or dropped.any(each => each.format == word)
 }
 
-pub spec fn codec_count(agreed: [AgreedFormat]) -> Int {
-  agreed.count(format => format.encoding.carries_media())
-}
-
-// Whether there are no more codecs than a limit allows, and it's blamed only if it was reached.
-pub spec fn fit_limit(agreed: [AgreedFormat], dropped: [DroppedFormat], max_codecs: u32) -> Bool {
-  (if max_codecs > 0 { codec_count(agreed) <= max_codecs })
-    and if blame_limit(dropped) { max_codecs > 0 and codec_count(agreed) == max_codecs }
-}
-
-pub spec fn blame_limit(dropped: [DroppedFormat]) -> Bool {
-  any each in dropped { each.reason == :over_limit }
-}
-
 spec fn is_among(word: Str, codecs: [Codec]) -> Bool {
   codecs.any(each => word == "{each.payload_type}")
 }
@@ -223,13 +211,13 @@ pub fn select(
   }
 
   claim every word in section.formats { is_accounted_for(word, result.agreed, result.dropped) }
-  claim fit_limit(result.agreed, result.dropped, max_codecs)
+  claim codec_limit.fit_limit(result.agreed, result.dropped, max_codecs)
 
   lines = FormatLines.of(section)
   var selection = Selection {}, offered = List<Codec>()
   listed = Set.of(section.formats).keys()
   for at, format in listed {
-    invariant not blame_limit(selection.dropped)
+    invariant not codec_limit.blame_limit(selection.dropped)
     invariant every word in listed[..at] {
       is_accounted_for(word, selection.agreed, selection.dropped) or is_among(word, offered)
     }
@@ -251,7 +239,7 @@ pub fn select(
   // An offer may list a format before its original, so originals are settled first.
   candidates = offered.sorted_by(each => Int(each.encoding.layer()))
   for at, candidate in candidates {
-    invariant not blame_limit(selection.dropped)
+    invariant not codec_limit.blame_limit(selection.dropped)
     invariant every word in listed {
       is_accounted_for(word, selection.agreed, selection.dropped)
         or is_among(word, candidates[at..])
@@ -279,7 +267,7 @@ pub fn select(
       offered.any(each => each.payload_type == format.payload_type)
     }
 
-    agreed = agree(candidate, selection.agreed, lines, local_formats, used) catch reason {
+    agreed = pairing.agree(candidate, selection.agreed, lines, local_formats, used) catch reason {
       selection.dropped.push(DroppedFormat { format: "{candidate.payload_type}", reason })
       continue
     }
@@ -291,8 +279,8 @@ pub fn select(
   // This comes last, so that a format which is left out anyway keeps its own reason.
   if max_codecs > 0 {
     spec unlimited = selection.agreed
-    selection.keep_first_codecs(max_codecs)
-    proof kept_formats_still_fit(selection.agreed, unlimited, local_formats)
+    codec_limit.apply(edit selection, max_codecs)
+    proof codec_limit.kept_formats_still_fit(selection.agreed, unlimited, local_formats)
   }
 
   // The proof can do without this, but takes much longer.
@@ -310,156 +298,4 @@ pub fn select(
     number => not selection.agreed.any(format => format.payload_type == number.payload_type)
   )
   selection
-}
-
-// Leaves out the later codecs, and whatever only repeats their packets. The codecs have to be in
-// the offer's order, and each original ahead of the formats that repeat it.
-fn Selection.keep_first_codecs(edit self, max_codecs: u32) {
-  proved require every format in @agreed {
-    if format.encoding.carries_media() { format.originals.size == 0 }
-  }
-
-  // So a section that had a codec still has one.
-  claim codec_count(@agreed) == min(codec_count(old @agreed), max_codecs)
-  claim if blame_limit(@dropped) {
-    blame_limit(old @dropped) or codec_count(@agreed) == max_codecs
-  }
-
-  claim every format in @agreed { is_kept_whole(format, @agreed, old @agreed) }
-  claim every word: Text {
-    if is_accounted_for(word, old @agreed, old @dropped) {
-      is_accounted_for(word, @agreed, @dropped)
-    }
-  }
-
-  var kept = List<AgreedFormat>(), lost = List<PayloadType>()
-  for at, format in @agreed {
-    invariant codec_count(kept) == min(codec_count(@agreed[..at]), max_codecs)
-    invariant if blame_limit(@dropped) {
-      blame_limit(old @dropped) or codec_count(kept) == max_codecs
-    }
-
-    invariant every each in kept { is_kept_whole(each, kept, @agreed) }
-    invariant every each in @agreed[..at] { kept.has(each) or lost.has(each.payload_type) }
-    invariant every number in lost {
-      any each in @dropped { each.format == "{number}" }
-    }
-
-    invariant every each in old @dropped { @dropped.has(each) }
-
-    proof count_one_more(@agreed, at)
-    if reason_to_cut(format, kept, lost, max_codecs) is some(reason) {
-      lost.push(format.payload_type)
-      @dropped.push(DroppedFormat { format: "{format.payload_type}", reason })
-    } else {
-      prove keeps_originals_of(at, kept + [format], @agreed)
-      kept.push(format)
-    }
-  }
-
-  @agreed = kept
-}
-
-fn reason_to_cut(
-  format: AgreedFormat,
-  kept: [AgreedFormat],
-  lost: [PayloadType],
-  max_codecs: u32,
-) -> DropReason? {
-  if format.encoding.carries_media()
-      and kept.count(other => other.encoding.carries_media()) >= max_codecs {
-    return :over_limit
-  }
-
-  if format.originals.any(number => lost.has(number)) { return :original_missing }
-
-  // A redundancy format that names none still needs something to wrap.
-  if format.encoding.layer() == :redundancy
-      and format.originals.is_empty()
-      and not kept.any(
-        other => other.encoding.carries_media()
-          and other.encoding.clock_rate == format.encoding.clock_rate
-      ) {
-    return :original_missing
-  }
-
-  none
-}
-
-fn agree(
-  offered: Codec,
-  earlier: [AgreedFormat],
-  lines: FormatLines,
-  local_formats: [LocalFormat],
-  used: [UsedNumber],
-) -> AgreedFormat fails DropReason {
-  claim if succeeds {
-    has_originals_in(result, earlier) and is_local(result, earlier, local_formats)
-  }
-
-  claim if succeeds {
-    result.payload_type == offered.payload_type
-      and result.encoding == offered.encoding
-      and result.remote_parameters == offered.parameters.text
-      and result.originals == offered.originals
-      and fmtp.spells_originals(result.parameters, result.encoding.name, result.originals)
-  }
-
-  claim if succeeds { not reuses_number(offered, used) }
-  claim never fails :over_limit
-  claim if succeeds and are_safe_to_copy(local_formats) { result.is_safe_to_copy() }
-
-  local_originals = renumber_originals(offered, earlier)
-  for local in local_formats {
-    listed = local.codec.originals
-    neither_names_any = offered.originals.is_empty() and listed.is_empty()
-    if not (neither_names_any or local_originals.all(number => listed.has(number))) { continue }
-    parameters = codec.answer_parameters(offered, local.codec) else continue
-    if reuses_number(offered, used) { fail :number_reused }
-    return AgreedFormat {
-      payload_type: offered.payload_type,
-      local_payload_type: local.codec.payload_type,
-      encoding: offered.encoding,
-      parameters,
-      remote_parameters: offered.parameters.text,
-      feedback: local.feedback.filter(kind => lines.offers_feedback(offered.payload_type, kind)),
-      originals: offered.originals,
-    }
-  }
-
-  if not local_formats.any(local => local.codec.encoding.is_same_as(offered.encoding)) {
-    fail :unsupported
-  }
-
-  if local_originals.is_empty() { fail :parameters_differ }
-  fail :repair_unsupported
-}
-
-// Packets that are under way would reach the wrong decoder (RFC 3264, section 8.3.2).
-fn reuses_number(offered: Codec, used: [UsedNumber]) -> Bool {
-  used.any(
-    number => number.payload_type == offered.payload_type
-      and not number.encoding.is_same_as(offered.encoding)
-  )
-}
-
-// Returns the server's numbers for a format's originals, which all have to be agreed already.
-fn renumber_originals(offered: Codec, earlier: [AgreedFormat]) -> List<PayloadType>
-    fails DropReason {
-  // A redundancy format that names none may wrap any of its stream's media.
-  if offered.encoding.layer() == :redundancy and offered.originals.is_empty() {
-    media = earlier.filter(
-      format => format.encoding.carries_media() and offered.can_repeat(format.encoding)
-    )
-
-    if media.is_empty() { fail :original_missing }
-    return media.map(format => format.local_payload_type)
-  }
-
-  offered.originals.map(number => {
-    original = earlier.first_where(format => format.payload_type == number)
-      else fail DropReason.original_missing
-    if not offered.can_repeat(original.encoding) { fail DropReason.wrong_original }
-    original.local_payload_type
-  })
 }

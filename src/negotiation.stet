@@ -5,6 +5,7 @@ part proofs/negotiation
 import ./addresses
 import ./bundle { Bundles }
 import ./capabilities { Capabilities, Server }
+import ./codec_limit
 import ./connection { Connection, Credentials, SessionLines }
 import ./continuity
 import ./direction { Direction }
@@ -250,8 +251,10 @@ pub spec fn respects_limit(section: Section, given: Capabilities) -> Bool {
 
   match section.outcome {
     :accepted(stream) =>
-      formats.fit_limit(stream.formats, section.dropped, given.media(section.kind).max_codecs)
-    :refused(reason) => if reason == :no_common_format { not formats.blame_limit(section.dropped) }
+      codec_limit.fit_limit(stream.formats, section.dropped, given.media(section.kind).max_codecs)
+    :refused(reason) => if reason == :no_common_format {
+      not codec_limit.blame_limit(section.dropped)
+    }
   }
 }
 
@@ -575,13 +578,16 @@ fn Review.of(
 
   claim if result.refusal is none and offered.address is some(address) { address.is_unicast }
   claim if result.refusal is none { result.selection.agreed.size > 0 }
-  claim formats.fit_limit(
+  claim codec_limit.fit_limit(
     result.selection.agreed,
     result.selection.dropped,
     server.capabilities.media(offered.kind).max_codecs,
   )
 
-  claim if result.refusal == :no_common_format { not formats.blame_limit(result.selection.dropped) }
+  claim if result.refusal == :no_common_format {
+    not codec_limit.blame_limit(result.selection.dropped)
+  }
+
   claim if may_be_muxed(offered, defaults, server.capabilities) {
     every format in result.selection.agreed {
       not format_lines.looks_like_rtcp(format.payload_type)
