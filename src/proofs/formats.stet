@@ -45,3 +45,7 @@ proof fn one_more_follows(
   require has_originals_in(next, agreed) and is_local(next, agreed, local_formats)
   claim follow_originals(agreed + [next], local_formats)
 }
+
+spec fn is_among(word: Str, codecs: [Codec]) -> Bool {
+  codecs.any(each => word == "{each.payload_type}")
+}
