@@ -2,6 +2,7 @@
 
 import ./addresses { Host }
 import ./capabilities { Capabilities, Role, Transport }
+import ./ice { Ice }
 import ./sdp { Attribute, says }
 import ./transports { Assignment }
 
@@ -136,7 +137,7 @@ pub spec fn has_keys_for(lines: [Attribute], protocol: Str) -> Bool {
   }
 }
 
-spec fn gives(lines: [Attribute], name: Str) -> Bool {
+pub spec fn gives(lines: [Attribute], name: Str) -> Bool {
   any line in lines { line.name == name and line.value != "" }
 }
 
@@ -152,26 +153,20 @@ pub spec fn gives_ufrag(lines: [Attribute]) -> Bool {
   }
 }
 
-// What the other side's lines give for setting up a connection.
-pub data Credentials {
-  has_fingerprint: Bool = false,
-  has_crypto: Bool = false,
-  has_ice: Bool = false,
-}
+// What the other side's lines give for encrypting a connection.
+pub data Credentials { has_fingerprint: Bool = false, has_crypto: Bool = false }
 
 // A section's lines add to the session's.
 pub fn Credentials.of(lines: [Attribute], session: Credentials = Credentials {}) -> Credentials {
   Credentials {
-    has_fingerprint: session.has_fingerprint or has_value(lines, "fingerprint"),
-    has_crypto: session.has_crypto or has_value(lines, "crypto"),
-    has_ice: session.has_ice or has_value(lines, "ice-ufrag"),
+    has_fingerprint: session.has_fingerprint or sdp.has_line(lines, "fingerprint"),
+    has_crypto: session.has_crypto or sdp.has_line(lines, "crypto"),
   }
 }
 
 pub spec fn Credentials.are_for(self, section: sdp.Section, session: [Attribute]) -> Bool {
   @has_fingerprint == (gives(section.attributes, "fingerprint") or gives(session, "fingerprint"))
     and @has_crypto == (gives(section.attributes, "crypto") or gives(session, "crypto"))
-    and @has_ice == offers_ice(section, session)
 }
 
 // TLS and DTLS agree on their own keys, so a=crypto is of no use to them.
@@ -192,23 +187,19 @@ pub fn is_secure(protocol: Str) -> Bool {
   name.contains("SAVP") or name.contains("TLS")
 }
 
-fn has_value(lines: [Attribute], name: Str) -> Bool {
-  lines.any(line => line.name == name and not line.value.is_empty())
-}
-
 // What the top of the offer and of the answer say for every connection. Looking through those lines
 // again for each one would take quadratic time.
 pub type SessionLines {
   pub readonly offered: [Attribute],
   // Those that a section inherits, for each of `attribute_names`.
   inherited: List<List<Attribute>>,
-  we_have_ice: Bool,
+  pub readonly ice: Ice,
 }
   claim @inherited.size == attribute_names.size
     and every at, name in attribute_names { identical(@inherited[at], lines_named(name, @offered)) }
 
 pub spec fn SessionLines.are_from(self, offer: sdp.Offer, given: Capabilities) -> Bool {
-  identical(@offered, offer.attributes) and @we_have_ice == gives_ufrag(given.session_attributes)
+  identical(@offered, offer.attributes) and @ice.is_for_session(@offered, given)
 }
 
 pub fn SessionLines.of(offer: sdp.Offer, given: Capabilities) -> SessionLines {
@@ -219,7 +210,7 @@ pub fn SessionLines.of(offer: sdp.Offer, given: Capabilities) -> SessionLines {
   SessionLines {
     offered: offer.attributes,
     inherited: attribute_names.map(name => lines_named(name, offer.attributes)),
-    we_have_ice: has_our_ufrag(given.session_attributes),
+    ice: Ice.of_session(offer, given),
   }
 }
 
@@ -232,7 +223,7 @@ pub fn to(
   assignment: Assignment,
   last: [Connection],
 ) -> Connection {
-  proved require session.we_have_ice == gives_ufrag(given.session_attributes)
+  proved require session.ice.is_for_session(session.offered, given)
   proved require assignment.transport < given.transports.size
   proved require carrier.address is not none and carrier.port != 0
   proved require has_keys_for(carrier.attributes, carrier.protocol)
@@ -244,8 +235,7 @@ pub fn to(
   address = carrier.address else panic("a section without an address is refused")
   remote_attributes = remote_lines(carrier, session)
   transport = given.transports[assignment.transport]
-  uses_ice = has_value(remote_attributes, "ice-ufrag")
-    and (session.we_have_ice or has_our_ufrag(transport.attributes))
+  uses_ice = session.ice.with_section(carrier).is_in_use_on(transport)
   last_role = if assignment.continues is some(index) { last.get(index)?.dtls_role } else { none }
 
   Connection {
@@ -307,21 +297,13 @@ fn remote_lines(carrier: sdp.Section, session: SessionLines) -> List<Attribute> 
   lines
 }
 
-// An empty key or ufrag counts as no line, or else a section's would hide the session's real one.
 fn lines_named(name: Str, lines: [Attribute]) -> List<Attribute> {
-  needs_value = name is "fingerprint" | "crypto" | "ice-ufrag"
-  lines.filter(line => line.name == name and not (needs_value and line.value.is_empty()))
+  lines.filter(line => line.counts_as(name))
 }
 
 // 0.0.0.0 is the old way to put a call on hold (RFC 3264, section 8.4). But a browser writes it
 // too, when its real addresses will follow by ICE.
 pub fn means_hold(address: sdp.Address, uses_ice: Bool) -> Bool { address.is_hold and not uses_ice }
-
-pub fn has_our_ufrag(attributes: [Attribute]) -> Bool {
-  attributes.any(
-    line => line.name.equals_no_case_ascii("ice-ufrag") and not line.value.trim().is_empty()
-  )
-}
 
 // Whether an offer's a=setup lets a handshake begin. A session's value is tested again for each
 // section, so this mustn't take longer for a long one.
@@ -330,7 +312,7 @@ pub fn is_usable_setup(setup: Str) -> Bool {
 }
 
 fn dtls_role(protocol: Str, remote: [Attribute], preferred: Role) -> Role? {
-  if not (is_secure(protocol) and has_value(remote, "fingerprint")) { return none }
+  if not (is_secure(protocol) and sdp.has_line(remote, "fingerprint")) { return none }
 
   // An offer that doesn't say is active (RFC 4145, section 4.1).
   match (sdp.value_of(remote, "setup") else "active").lower_ascii() {

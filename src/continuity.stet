@@ -6,7 +6,7 @@ part proofs/continuity
 import ./addresses { Host }
 import ./bundle { Bundles }
 import ./capabilities { Capabilities, Transport }
-import ./connection { Connection, Credentials }
+import ./connection { Connection, Credentials, SessionLines }
 import ./forecast
 import ./past { Past }
 import ./sdp
@@ -114,12 +114,13 @@ pub fn plan(
   is_acceptable: [Bool],
   bundles: Bundles,
   credentials: [Credentials],
+  session: SessionLines,
   past: Past,
   given: Capabilities,
 ) -> Map<Size, Assignment> {
   proved require is_acceptable.size == offer.sections.size
     and credentials.size == offer.sections.size
-  proved require bundles.has_carriers_among(is_acceptable)
+  proved require bundles.has_carriers_among(is_acceptable) and session.are_from(offer, given)
   proved require every at, section in offer.sections {
     credentials[at].are_for(section, offer.attributes)
   }
@@ -128,7 +129,7 @@ pub fn plan(
   claim every carrier, _ in result { credentials[carrier].can_carry(offer.sections[carrier]) }
   claim keeps_transports(result, offer, is_acceptable, bundles, past, given)
 
-  peers = find_peers(offer, is_acceptable, bundles, credentials, given)
+  peers = find_peers(offer, is_acceptable, bundles, credentials, session, given)
   survivors = find_survivors(offer, is_acceptable, bundles, peers, past)
   assignments = allocate(peers, survivors, past.connections, given)
   proof survivors_are_streams(
@@ -143,11 +144,12 @@ fn find_peers(
   is_acceptable: [Bool],
   bundles: Bundles,
   credentials: [Credentials],
+  session: SessionLines,
   given: Capabilities,
 ) -> Map<Size, Peer> {
   proved require is_acceptable.size == offer.sections.size
     and credentials.size == offer.sections.size
-  proved require bundles.has_carriers_among(is_acceptable)
+  proved require bundles.has_carriers_among(is_acceptable) and session.are_from(offer, given)
   proved require every at, section in offer.sections {
     credentials[at].are_for(section, offer.attributes)
   }
@@ -158,7 +160,6 @@ fn find_peers(
       and peer.is_for(offer.sections[at], offer.attributes, given)
   }
 
-  we_have_ice = connection.has_our_ufrag(given.session_attributes)
   var peers = Map<Size, Peer>()
   for position in 0..offer.sections.size {
     if not is_acceptable[position] { continue }
@@ -167,8 +168,7 @@ fn find_peers(
     if not peers.has(at)
         and credentials[at].can_carry(carrier)
         and carrier.address is some(address) {
-      has_ice = credentials[at].has_ice
-      peers[at] = Peer { family: address.family, has_ice, always_uses_ice: has_ice and we_have_ice }
+      peers[at] = Peer { family: address.family, ice: session.ice.with_section(carrier) }
     }
   }
 

@@ -338,9 +338,9 @@ pub fn settle(offer: sdp.Offer, server: Server, past: Past = Past {}) -> Agreeme
     Bundles.empty()
   }
 
-  assignments = continuity.plan(offer, is_acceptable, bundles, credentials, past, given)
-
   session = SessionLines.of(offer, given)
+  assignments = continuity.plan(offer, is_acceptable, bundles, credentials, session, past, given)
+
   spec planned = assignments
   var sections = List<Section>(), network = Network { assignments }
   for position, review in take reviews {

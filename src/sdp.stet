@@ -14,6 +14,16 @@ pub fn value_of(attributes: [Attribute], name: Str) -> Str? {
   (try attributes.first_where(attribute => attribute.name == name)).value
 }
 
+// Whether this is a line with that name. An empty key or ufrag counts as no line, since it's of no
+// use, and a section's would hide the session's real one.
+pub fn Attribute.counts_as(self, name: Str) -> Bool {
+  @name == name and not (@value.is_empty() and name is "fingerprint" | "crypto" | "ice-ufrag")
+}
+
+pub fn has_line(attributes: [Attribute], name: Str) -> Bool {
+  attributes.any(attribute => attribute.counts_as(name))
+}
+
 pub spec fn says(attributes: [Attribute], name: Str) -> Bool {
   any attribute in attributes { attribute.name == name }
 }

@@ -2,16 +2,11 @@
 
 import ./addresses { Family }
 import ./capabilities { Capabilities, Transport }
-import ./connection
+import ./ice { Ice }
 import ./sdp { Attribute }
 
 // All that matters of the other side, in choosing a transport for it.
-pub data Peer {
-  family: Family,
-  has_ice: Bool,
-  // Whether ICE is in use on any transport, since the server's ufrag is among its session's lines.
-  always_uses_ice: Bool,
-}
+pub data Peer { family: Family, ice: Ice }
 
 // A connection's transport, and the one of the last answer's connections that it continues, if any.
 pub data Assignment { transport: Size, continues: Size? }
@@ -24,8 +19,7 @@ pub spec fn Peer.is_for(
 ) -> Bool {
   carrier.address is some(address)
     and @family == address.family
-    and @has_ice == connection.offers_ice(carrier, session)
-    and @always_uses_ice == (@has_ice and connection.gives_ufrag(given.session_attributes))
+    and @ice == ice.expected(carrier, session, given)
 }
 
 // Whether a transport suits the connection to this section's address.
@@ -35,10 +29,10 @@ pub spec fn suits_section(
   session: [Attribute],
   given: Capabilities,
 ) -> Bool {
-  has_ice = connection.offers_ice(carrier, session)
-  always_uses_ice = has_ice and connection.gives_ufrag(given.session_attributes)
-  carrier.address is some(address)
-    and suits(transport, Peer { family: address.family, has_ice, always_uses_ice })
+  carrier.address is some(address) and suits(transport, Peer {
+    family: address.family,
+    ice: ice.expected(carrier, session, given),
+  })
 }
 
 pub spec fn are_distinct(assignments: Map<Size, Assignment>) -> Bool {
@@ -120,6 +114,5 @@ pub fn suits(transport: Transport, peer: Peer) -> Bool {
   family == peer.family
     or family == :name
     or peer.family == :name
-    or peer.always_uses_ice
-    or (peer.has_ice and connection.has_our_ufrag(transport.attributes))
+    or peer.ice.is_in_use_on(transport)
 }
