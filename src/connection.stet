@@ -2,8 +2,8 @@
 
 import ./addresses { Host }
 import ./capabilities { Capabilities, Role, Transport }
-import ./ice { Ice }
 import ./sdp { Attribute, says }
+import ./session_lines { Session }
 import ./transports { Assignment }
 
 // A path for packets.
@@ -37,12 +37,6 @@ pub data Connection {
   // Whether its streams' protocol is encrypted, which it is if its name has SAVP or TLS.
   is_secure: Bool,
 }
-
-// The attributes that describe a connection, and not a stream.
-const attribute_names: List<Text> = [
-  "ice-ufrag", "ice-pwd", "ice-options", "ice-lite", "candidate", "end-of-candidates",
-  "fingerprint", "setup", "tls-id", "crypto", "rtcp",
-]
 
 // Whether a connection is the one that this section of the offer describes.
 pub spec fn leads_to(
@@ -187,53 +181,26 @@ pub fn is_secure(protocol: Str) -> Bool {
   name.contains("SAVP") or name.contains("TLS")
 }
 
-// What the top of the offer and of the answer say for every connection. Looking through those lines
-// again for each one would take quadratic time.
-pub type SessionLines {
-  pub readonly offered: [Attribute],
-  // Those that a section inherits, for each of `attribute_names`.
-  inherited: List<List<Attribute>>,
-  pub readonly ice: Ice,
-}
-  claim @inherited.size == attribute_names.size
-    and every at, name in attribute_names { identical(@inherited[at], lines_named(name, @offered)) }
-
-pub spec fn SessionLines.are_from(self, offer: sdp.Offer, given: Capabilities) -> Bool {
-  identical(@offered, offer.attributes) and @ice.is_for_session(@offered, given)
-}
-
-pub fn SessionLines.of(offer: sdp.Offer, given: Capabilities) -> SessionLines {
-  from offer
-
-  claim result.are_from(offer, given)
-
-  SessionLines {
-    offered: offer.attributes,
-    inherited: attribute_names.map(name => lines_named(name, offer.attributes)),
-    ice: Ice.of_session(offer, given),
-  }
-}
-
 pub fn to(
   carrier: sdp.Section,
   position: Size,
-  session: SessionLines,
+  session: Session,
   take bundled_mids: List<Text>,
   given: Capabilities,
   assignment: Assignment,
   last: [Connection],
 ) -> Connection {
-  proved require session.ice.is_for_session(session.offered, given)
+  proved require session.ice.is_for_session(session.attributes, given)
   proved require assignment.transport < given.transports.size
   proved require carrier.address is not none and carrier.port != 0
   proved require has_keys_for(carrier.attributes, carrier.protocol)
-    or has_keys_for(session.offered, carrier.protocol)
-  claim leads_to(result, carrier, session.offered, given, last)
+    or has_keys_for(session.attributes, carrier.protocol)
+  claim leads_to(result, carrier, session.attributes, given, last)
   claim result.bundled_mids == old bundled_mids and result.section == position
   claim result.transport == assignment.transport and result.continues == assignment.continues
 
   address = carrier.address else panic("a section without an address is refused")
-  remote_attributes = remote_lines(carrier, session)
+  remote_attributes = session.lines_for(carrier)
   transport = given.transports[assignment.transport]
   uses_ice = session.ice.with_section(carrier).is_in_use_on(transport)
   last_role = if assignment.continues is some(index) { last.get(index)?.dtls_role } else { none }
@@ -261,44 +228,8 @@ pub fn to(
 }
 
 // The first value that a section gives an attribute, or else that the session does.
-spec fn inherited(carrier: sdp.Section, session: [Attribute], name: Str) -> Str? {
+pub spec fn inherited(carrier: sdp.Section, session: [Attribute], name: Str) -> Str? {
   sdp.value_of(carrier.attributes, name) else sdp.value_of(session, name)
-}
-
-spec fn is_passed_on(
-  name: Str,
-  lines: [Attribute],
-  carrier: sdp.Section,
-  session: [Attribute],
-) -> Bool {
-  if name == "fingerprint" or name == "crypto" or name == "ice-ufrag" {
-    gives(lines, name) == (gives(carrier.attributes, name) or gives(session, name))
-  } else {
-    sdp.value_of(lines, name) == inherited(carrier, session, name)
-  }
-}
-
-fn remote_lines(carrier: sdp.Section, session: SessionLines) -> List<Attribute> {
-  claim every line in result { attribute_names.has(line.name) }
-  claim every line in result { carrier.attributes.has(line) or session.offered.has(line) }
-  claim every name in attribute_names { is_passed_on(name, result, carrier, session.offered) }
-
-  var lines = List<Attribute>()
-  for at, name in attribute_names {
-    invariant every line in lines { attribute_names[..at].has(line.name) }
-    invariant every done in attribute_names[..at] {
-      is_passed_on(done, lines, carrier, session.offered)
-    }
-
-    own = lines_named(name, carrier.attributes)
-    lines.append(if own.is_empty() { session.inherited[at] } else { own })
-  }
-
-  lines
-}
-
-fn lines_named(name: Str, lines: [Attribute]) -> List<Attribute> {
-  lines.filter(line => line.counts_as(name))
 }
 
 // 0.0.0.0 is the old way to put a call on hold (RFC 3264, section 8.4). But a browser writes it

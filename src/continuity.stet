@@ -6,10 +6,11 @@ part proofs/continuity
 import ./addresses { Host }
 import ./bundle { Bundles }
 import ./capabilities { Capabilities, Transport }
-import ./connection { Connection, Credentials, SessionLines }
+import ./connection { Connection, Credentials }
 import ./forecast
 import ./past { Past }
 import ./sdp
+import ./session_lines { Session }
 import ./transports { Assignment, Peer, Pool }
 
 // A stream of the last answer that runs on, so long as the connection to `carrier` gets a
@@ -114,13 +115,13 @@ pub fn plan(
   is_acceptable: [Bool],
   bundles: Bundles,
   credentials: [Credentials],
-  session: SessionLines,
+  session: Session,
   past: Past,
   given: Capabilities,
 ) -> Map<Size, Assignment> {
   proved require is_acceptable.size == offer.sections.size
     and credentials.size == offer.sections.size
-  proved require bundles.has_carriers_among(is_acceptable) and session.are_from(offer, given)
+  proved require bundles.has_carriers_among(is_acceptable) and session.is_from(offer, given)
   proved require every at, section in offer.sections {
     credentials[at].are_for(section, offer.attributes)
   }
@@ -144,12 +145,12 @@ fn find_peers(
   is_acceptable: [Bool],
   bundles: Bundles,
   credentials: [Credentials],
-  session: SessionLines,
+  session: Session,
   given: Capabilities,
 ) -> Map<Size, Peer> {
   proved require is_acceptable.size == offer.sections.size
     and credentials.size == offer.sections.size
-  proved require bundles.has_carriers_among(is_acceptable) and session.are_from(offer, given)
+  proved require bundles.has_carriers_among(is_acceptable) and session.is_from(offer, given)
   proved require every at, section in offer.sections {
     credentials[at].are_for(section, offer.attributes)
   }

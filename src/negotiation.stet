@@ -6,7 +6,7 @@ import ./addresses
 import ./bundle { Bundles }
 import ./capabilities { Capabilities, Server }
 import ./codec_limit
-import ./connection { Connection, Credentials, SessionLines }
+import ./connection { Connection, Credentials }
 import ./continuity
 import ./direction { Direction }
 import ./extensions { Extension }
@@ -14,6 +14,7 @@ import ./format_lines
 import ./formats { AgreedFormat, DroppedFormat, Selection, UsedNumber }
 import ./past { Past }
 import ./sdp { Attribute, says }
+import ./session_lines { Session }
 import ./transports { Assignment }
 
 // Why a section was refused.
@@ -324,13 +325,13 @@ pub fn settle(offer: sdp.Offer, server: Server, past: Past = Past {}) -> Agreeme
   }
 
   given = server.capabilities
-  defaults = Defaults.of(offer)
+  session = Session.of(offer, given)
   reviews = List.filled_by(
     offer.sections.size,
-    position => Review.of(offer.sections[position], position, past, defaults, server),
+    position => Review.of(offer.sections[position], position, past, session, server),
   )
   credentials =
-    offer.sections.map(offered => Credentials.of(offered.attributes, defaults.credentials))
+    offer.sections.map(offered => Credentials.of(offered.attributes, session.credentials))
   is_acceptable = reviews.map(review => review.refusal is none)
   bundles = if given.multiplexing == :bundle {
     Bundles.plan(offer, is_acceptable, credentials)
@@ -338,7 +339,6 @@ pub fn settle(offer: sdp.Offer, server: Server, past: Past = Past {}) -> Agreeme
     Bundles.empty()
   }
 
-  session = SessionLines.of(offer, given)
   assignments = continuity.plan(offer, is_acceptable, bundles, credentials, session, past, given)
 
   spec planned = assignments
@@ -378,8 +378,8 @@ pub fn settle(offer: sdp.Offer, server: Server, past: Past = Past {}) -> Agreeme
       if review.refusal is some(reason) { fail reason }
       carrier = bundles.carrier_of(position)
       index = network.connect(carrier, credentials[carrier], offer, session, bundles, given, past)
-      proof bundle.member_is_named(defaults.bundled_mids, offer, offered, offer.sections[carrier])
-      prove if network.connections[index].is_rtcp_muxed { may_be_muxed(offered, defaults, given) }
+      proof bundle.member_is_named(session.bundled_mids, offer, offered, offer.sections[carrier])
+      prove if network.connections[index].is_rtcp_muxed { may_be_muxed(offered, session, given) }
       :accepted(
         Stream.of(
           offered,
@@ -387,7 +387,7 @@ pub fn settle(offer: sdp.Offer, server: Server, past: Past = Past {}) -> Agreeme
           review.selection.retired,
           index,
           network.connections[index],
-          defaults,
+          session,
           server,
         )
       )
@@ -416,15 +416,15 @@ fn Stream.of(
   take retired_numbers: List<UsedNumber>,
   index: Size,
   path: Connection,
-  defaults: Defaults,
+  session: Session,
   server: Server,
 ) -> Stream {
   proved require server.media(offered.kind) is not none
 
   local = server.media(offered.kind) else panic("a kind that the server lacks is refused")
-  way = direction.answer(remote_direction(offered, defaults, path), local.direction)
+  way = direction.answer(remote_direction(offered, session, path), local.direction)
   own_extensions = extensions.offered_in(offered.attributes)
-  offered_extensions = own_extensions else defaults.extensions
+  offered_extensions = own_extensions else session.extensions
   Stream {
     connection: index,
     direction: way,
@@ -437,8 +437,8 @@ fn Stream.of(
 }
 
 // Besides its direction, the other side has two more ways to say that it won't receive.
-fn remote_direction(offered: sdp.Section, defaults: Defaults, path: Connection) -> Direction {
-  stated = direction.stated_in(offered.attributes) else defaults.direction
+fn remote_direction(offered: sdp.Section, session: Session, path: Connection) -> Direction {
+  stated = direction.stated_in(offered.attributes) else session.direction
 
   // In a bundle, the connection only knows of its carrier's address.
   is_on_hold = path.is_on_hold
@@ -447,26 +447,6 @@ fn remote_direction(offered: sdp.Section, defaults: Defaults, path: Connection) 
     sends: stated.sends,
     receives: stated.receives and not is_on_hold and offered.max_bitrate != 0,
   )
-}
-
-// What the session's attributes say for the sections that don't say it themselves. Looking through
-// them again for each section would let a large offer take quadratic time.
-data Defaults {
-  direction: Direction,
-  setup: Str?,
-  extensions: Map<Text, Extension>,
-  credentials: Credentials,
-  bundled_mids: Set<Text>,
-}
-
-fn Defaults.of(offer: sdp.Offer) -> Defaults {
-  Defaults {
-    direction: direction.stated_in(offer.attributes) else :sendrecv,
-    setup: sdp.value_of(offer.attributes, "setup"),
-    extensions: extensions.offered_in(offer.attributes) else Map(),
-    credentials: Credentials.of(offer.attributes),
-    bundled_mids: bundle.offered_mids(offer),
-  }
 }
 
 // The connections that have been handed out so far.
@@ -506,12 +486,12 @@ fn Network.connect(
   position: Size,
   credentials: Credentials,
   offer: sdp.Offer,
-  session: SessionLines,
+  session: Session,
   bundles: Bundles,
   given: Capabilities,
   past: Past,
 ) -> Size fails Refusal {
-  proved require position < offer.sections.size and session.are_from(offer, given)
+  proved require position < offer.sections.size and session.is_from(offer, given)
   proved require offer.sections[position].port == 0 or offer.sections[position].address is not none
   proved require credentials.are_for(offer.sections[position], offer.attributes)
   proved require if @assignments.get(position) is some(assignment) {
@@ -565,7 +545,7 @@ fn Review.of(
   offered: sdp.Section,
   position: Int,
   past: Past,
-  defaults: Defaults,
+  session: Session,
   server: Server,
 ) -> Review {
   claim if result.refusal is none {
@@ -588,7 +568,7 @@ fn Review.of(
     not codec_limit.blame_limit(result.selection.dropped)
   }
 
-  claim if may_be_muxed(offered, defaults, server.capabilities) {
+  claim if may_be_muxed(offered, session, server.capabilities) {
     every format in result.selection.agreed {
       not format_lines.looks_like_rtcp(format.payload_type)
     }
@@ -610,7 +590,7 @@ fn Review.of(
   }
 
   if address_refusal(offered) is some(refusal) { return Review { refusal } }
-  if (sdp.value_of(offered.attributes, "setup") else defaults.setup) is some(setup)
+  if (sdp.value_of(offered.attributes, "setup") else session.setup) is some(setup)
       and not connection.is_usable_setup(setup)
       and connection.is_secure(offered.protocol) {
     return Review { refusal: :unsupported_setup }
@@ -624,7 +604,7 @@ fn Review.of(
   selection = formats.select(
     offered,
     local.formats,
-    may_be_muxed(offered, defaults, server.capabilities),
+    may_be_muxed(offered, session, server.capabilities),
     used,
     local.max_codecs,
   )
@@ -639,12 +619,12 @@ fn Review.of(
 
 // Whether RTCP could come to share a section's port. In a bundle that's up to the carrier, which
 // isn't known until the formats are settled.
-fn may_be_muxed(offered: sdp.Section, defaults: Defaults, given: Capabilities) -> Bool {
+fn may_be_muxed(offered: sdp.Section, session: Session, given: Capabilities) -> Bool {
   match given.multiplexing {
     :separate => false
     :rtcp => offered.asks_for_mux()
     :bundle =>
-      offered.asks_for_mux() or (offered.mid is some(mid) and defaults.bundled_mids.has(mid))
+      offered.asks_for_mux() or (offered.mid is some(mid) and session.bundled_mids.has(mid))
   }
 }
 
