@@ -209,7 +209,7 @@ pub spec fn has_shared_formats(
   }
 }
 
-spec fn is_shared(
+pub spec fn is_shared(
   agreed: [AgreedFormat],
   dropped: [DroppedFormat],
   offered: sdp.Section,

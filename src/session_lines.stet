@@ -75,7 +75,9 @@ fn lines_named(name: Str, lines: [Attribute]) -> List<Attribute> {
 // Only claims use the rest of this file.
 
 pub spec fn Session.is_from(self, offer: sdp.Offer, given: Capabilities) -> Bool {
-  identical(@attributes, offer.attributes) and @ice.is_for_session(@attributes, given)
+  identical(@attributes, offer.attributes)
+    and @ice.is_for_session(@attributes, given)
+    and @credentials == Credentials.of(offer.attributes)
 }
 
 spec fn is_passed_on(
