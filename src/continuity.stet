@@ -1,13 +1,12 @@
 // Decides which of the last answer's connections continue, and so which transport each connection
 // has. A connection of the new answer is named by its carrier's position in the offer.
 
-part proofs/continuity
+part waiting, proofs/continuity
 
 import ./addresses { Host }
 import ./bundle { Bundles }
 import ./capabilities { Capabilities, Transport }
 import ./connection { Connection, Credentials }
-import ./forecast
 import ./past { Past }
 import ./sdp
 import ./session_lines { Session }
@@ -18,7 +17,7 @@ import ./transports { Assignment, Peer, Pool }
 data Survivor { section: Size, last_connection: Size, carrier: Size, peer: Peer }
 
 // An old connection that could continue as the connection to `carrier`.
-pub data Candidate {
+data Candidate {
   last_connection: Size,
   last_transport: Size,
   carrier: Size,
@@ -28,7 +27,7 @@ pub data Candidate {
   // The transports that have its address and port, and suit the carrier, in the server's order.
   transports: [Size],
   // The carriers of streams that it would follow first, but that its transport doesn't suit. It
-  // only continues if all those streams end, for lack of a transport.
+  // can't continue until this is empty, and waiting.stet decides when to empty it.
   waits_for: List<Size>,
 }
 
@@ -206,13 +205,6 @@ fn find_survivors(
   survivors
 }
 
-// An offer can be crafted to need a pass over all the connections for each one of them. So after
-// this many, a forecast settles the rest of a chain at once.
-const plain_passes = 32
-
-// If even the forecasts have missed some by then, no connection waits any longer.
-const max_passes = 48
-
 fn allocate(
   peers: Map<Size, Peer>,
   survivors: [Survivor],
@@ -226,48 +218,15 @@ fn allocate(
 
   listing = list_places(Set.of(survivors.map(survivor => survivor.peer)), given)
   var candidates = find_candidates(survivors, last, listing)
-
-  // Which streams end depends on which connections continue, and the other way around. So this
-  // supposes that none does, and tries again whenever that kept a connection from continuing.
-  var passes = 0
-  loop {
-    decreases max_passes - passes
-    invariant passes < max_passes
-      or (passes == max_passes and every candidate in candidates { candidate.waits_for.size == 0 })
-    invariant every candidate in candidates { candidate.is_able(peers, last, given) }
-    invariant every candidate in candidates { candidate.is_from(survivors, last, listing) }
-    invariant cover(candidates, survivors, last, listing)
-
-    assignments = hand_out(candidates.filter(each => each.waits_for.is_empty()), peers, given)
-    if not candidates.any(candidate => candidate.waits_in_vain(assignments)) {
-      prove every survivor in survivors {
-        survivor.is_kept(assignments, survivors, last, given)
-      } by {
-        survivor_is_kept(survivor, assignments, candidates, peers, survivors, last, listing, given)
-      }
-
-      return assignments
-    }
-
-    passes += 1
-    foreseen = if plain_passes <= passes < max_passes {
-      forecast.vain_waits(candidates, assignments, peers, given)
-    } else {
-      Set()
-    }
-
-    for edit candidate in candidates {
-      if candidate.waits_in_vain(assignments)
-          or foreseen.has(candidate.last_connection)
-          or passes == max_passes {
-        candidate.waits_for.clear()
-      }
-    }
+  assignments = hand_out_in_passes(edit candidates, peers, given)
+  prove every candidate in candidates { candidate.is_from(survivors, last, listing) }
+  prove every candidate in candidates { candidate.is_able(peers, last, given) }
+  prove cover(candidates, survivors, last, listing)
+  prove every survivor in survivors { survivor.is_kept(assignments, survivors, last, given) } by {
+    survivor_is_kept(survivor, assignments, candidates, peers, survivors, last, listing, given)
   }
-}
 
-fn Candidate.waits_in_vain(self, assignments: Map<Size, Assignment>) -> Bool {
-  not @waits_for.is_empty() and not @waits_for.any(carrier => assignments.has(carrier))
+  assignments
 }
 
 fn list_places(peers: Set<Peer>, given: Capabilities) -> Map<Place, List<Size>> {
@@ -374,22 +333,15 @@ fn candidate_for(
   none
 }
 
+// Lets these candidates continue as far as they can, and then gives the other connections
+// transports.
 fn hand_out(
   candidates: [Candidate],
   peers: Map<Size, Peer>,
   given: Capabilities,
 ) -> Map<Size, Assignment> {
   claim transports.are_distinct(result)
-  claim every carrier, assignment in result {
-    if assignment.continues is none {
-      peers.get(carrier) is some(peer)
-        and given.transports.get(assignment.transport) is some(transport)
-        and transports.suits(transport, peer)
-    } else {
-      is_from_candidate(carrier, assignment, candidates)
-    }
-  }
-
+  claim are_handed_out(result, candidates, peers, given)
   claim every candidate in candidates { candidate.was_tried(result) }
 
   // Winners take their old positions first, or one that has to move could take an equal one's.

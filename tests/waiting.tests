@@ -26,6 +26,7 @@ test "a connection stays with its next stream, even if that frees a transport fo
   expect ports(two) == "5000 5002" and continued(two) == "0 new"
 }
 
+// src/waiting.stet goes through this chain, pass by pass.
 test "a connection that continues may end the stream that another one followed" {
   given = demo_server([transport(5000), transport(5002, "2001:db8::1")])
   mids = List.filled_by(5, mid => "{audio}|a=mid:{mid}")

@@ -59,6 +59,34 @@ spec fn is_from_candidate(carrier: Size, assignment: Assignment, candidates: [Ca
   }
 }
 
+// Whether each connection is new and on a transport that suits it, or continues a candidate.
+spec fn are_handed_out(
+  assignments: Map<Size, Assignment>,
+  candidates: [Candidate],
+  peers: Map<Size, Peer>,
+  given: Capabilities,
+) -> Bool {
+  every carrier, assignment in assignments {
+    if assignment.continues is none {
+      peers.get(carrier) is some(peer)
+        and given.transports.get(assignment.transport) is some(transport)
+        and transports.suits(transport, peer)
+    } else {
+      is_from_candidate(carrier, assignment, candidates)
+    }
+  }
+}
+
+// Whether these are the same candidates as before, except that some may have stopped waiting.
+spec fn only_stop_waiting(now: [Candidate], before: [Candidate]) -> Bool {
+  now.size == before.size and every at, candidate in now {
+    candidate.last_connection == before[at].last_connection
+      and candidate.carrier == before[at].carrier
+      and candidate.transports == before[at].transports
+      and (candidate.waits_for.size == 0 or candidate.waits_for == before[at].waits_for)
+  }
+}
+
 spec fn are_suitable(
   assignments: Map<Size, Assignment>,
   peers: Map<Size, Peer>,

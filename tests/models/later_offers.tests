@@ -334,7 +334,7 @@ fn mix(edit turn: Turn, edit rng: random.Rng) {
   }
 }
 
-// The library may not settle these as the model does, as src/forecast.stet says.
+// The library may not settle these as the model does, as src/waiting.stet says.
 test "running streams keep their transports in a long chain with names and ICE" {
   var rng = random.new(u64(each(0..100)))
   var (before, now) = drawn_chain(edit rng)
