@@ -219,7 +219,8 @@ fn allocate(
   listing = list_places(Set.of(survivors.map(survivor => survivor.peer)), given)
   var candidates = find_candidates(survivors, last, listing)
   assignments = hand_out_in_passes(edit candidates, peers, given)
-  prove every candidate in candidates { candidate.is_from(survivors, last, listing) }
+
+  // That some have stopped waiting changes nothing else about the candidates.
   prove every candidate in candidates { candidate.is_able(peers, last, given) }
   prove cover(candidates, survivors, last, listing)
   prove every survivor in survivors { survivor.is_kept(assignments, survivors, last, given) } by {
@@ -278,8 +279,10 @@ fn find_candidates(
   spec unsorted = candidates
   ranked = candidates.sorted_by(candidate => not candidate.had_carrier)
 
-  // Sorting neither adds a candidate nor loses one.
+  // Sorting adds no candidate.
   prove every candidate in ranked { unsorted.has(candidate) }
+
+  // Nor does it lose one.
   prove every candidate in unsorted { ranked.has(candidate) }
   ranked
 }

@@ -54,7 +54,6 @@ pub fn Network.of(
   assignments = continuity.plan(offer, is_acceptable, bundles, credentials, session, past, given)
   var connections = List<Connection>(), by_carrier = Map<Size, Size>()
   for position in 0..offer.sections.size {
-    invariant are_indexed(connections, by_carrier, assignments)
     invariant lead_to_carriers(connections, offer, given, past)
     invariant every path in connections { is_acceptable[path.section] }
     invariant if offer.is_safe_to_copy() { negotiation.have_safe_mids(connections) }

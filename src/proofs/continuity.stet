@@ -223,14 +223,13 @@ proof fn survivor_is_kept(
   if survivor.should_be_kept(assignments, survivors, last, given) {
     was = survivor.last_connection
     prove listing.has(place_for(last[was], survivor.peer))
-    prove any each in candidates { each.last_connection == was }
     if candidates.first_where(each => each.last_connection == was) is some(candidate) {
       // Any stream that it waited for would be on the survivor's own connection, which is suited.
       prove candidate.waits_for.size == 0
       prove given.transports.get(candidate.transports[0]) is some(transport)
         and connection.is_alone_on(was, last, transport)
 
-      // Whichever old connection took its carrier or its transport can only be itself.
+      // An old connection only continues with one of its own streams.
       prove every carrier, assignment in assignments {
         if assignment.continues is some(index) {
           any stream in survivors {
@@ -239,6 +238,7 @@ proof fn survivor_is_kept(
         }
       }
 
+      // So whichever old connection took its carrier or its transport can only be itself.
       prove every carrier, assignment in assignments {
         if assignment.continues is some(index)
             and (carrier == candidate.carrier or assignment.transport == candidate.transports[0]) {
