@@ -1,32 +1,23 @@
 # Call Offer and Answer
 
-A library that parses a call's SDP offer and writes the answer, for a media server in C++. The server passes in the offer and its own capabilities. It gets back the answer's text, the agreed streams, and a reason for each section and format that was refused. With a later offer in the same call, it also passes the last result, and is told what changed. Signaling, encryption and packets stay with the server.
+Before a call starts, one side describes its audio and video in an *offer*, and the other replies with an *answer*. Both are written in SDP, a format of short text lines. This library writes the answer for a media server in C++, whether the offer comes from a browser or a SIP phone.
 
-It applies session-wide defaults, matches formats by their parameters and not their numbers, keeps retransmission formats tied to their originals, and settles who sends. It also handles what a browser needs: BUNDLE, rtcp-mux, RTCP feedback, header extensions and the DTLS role. NOTES.md has the detailed rules.
+You pass in the offer and your server's *capabilities*, which say what it can do. You get back the answer's text, what was agreed, and a reason for whatever was refused. Signaling, encryption and packets stay with your server. NOTES.md has the detailed rules.
 
-## Build it and try it
-You need Stet, make and a C++20 compiler.
+## The words used here
+- A *section* is the part of an offer that describes one flow of audio or video. It begins with an `m=` line, and may have a name, its *mid*. An accepted section is a *stream*.
+- A *format* is one way to fill a stream's packets, and each side gives it a number. A *codec* is a format with sound or pictures, such as Opus or VP8. Other formats carry key presses or comfort noise, or repair losses, as retransmission (`rtx`) and redundancy (`red`) do.
+- A *transport* is an address and port at which your server can receive packets.
+- A *connection* joins one of your transports to an address and port of the other side's.
+- A *bundle* is a group of streams that share one connection.
+- A *hold* is an address that names no host, such as `0.0.0.0`. It asks you not to send.
+- *ICE* lets the two sides find each other's real addresses, so with it a hold means nothing. A connection uses it if both sides give an `ice-ufrag` line that isn't empty.
+- *DTLS* is the handshake that agrees on keys. Each side has a *role* in it, active or passive.
+- *RTCP* reports on a stream. With *rtcp-mux* it shares the stream's port.
 
-```sh
-stet release offer_answer.stet --lib c --name sdp -o dist
-make
-dist/answer < tests/browser_offer.sdp
-```
+## Answer an offer
+You need Stet, make and a C++20 compiler. Save this as call.cpp, in this folder:
 
-That prints the answer, and then what was agreed:
-
-```text
-video: we only receive, with 0.0.0.0 port 9
-  96 is our 120, VP8
-  97 is our 121, rtx for 96
-  ...
-  99 is left out, since the format that it repairs isn't in the answer
-application: refused, since the server doesn't handle this kind of media
-```
-
-Given files, as in `dist/answer first.sdp second.sdp`, it answers them as the offers of one call, and also prints what each answer changes.
-
-## Call it
 ```cpp
 #include <iostream>
 
@@ -35,12 +26,13 @@ Given files, as in `dist/answer first.sdp second.sdp`, it answers them as the of
 int main() {
   using sdp::list, sdp::text;
 
+  // This server has VP8 with retransmission, and no audio.
   const sdp_Text protocols[] = {text("RTP/AVP")};
   const sdp_Format formats[] = {
       {120, text("VP8/90000"), {}, {}},
       {121, text("rtx/90000"), text("apt=120"), {}},
   };
-  const sdp_Transport transports[] = {{text("198.51.100.1"), 5000, {}}};
+  sdp_Transport transports[] = {{text("198.51.100.1"), 5000, {}}};
 
   sdp_Capabilities server{};
   server.protocols = list(protocols);
@@ -48,91 +40,96 @@ int main() {
   server.video.formats = list(formats);
   server.transports = list(transports);
 
-  try {
-    sdp::Answer answer = sdp::negotiate(
-        "v=0\r\nc=IN IP4 192.0.2.1\r\nm=audio 4000 RTP/AVP 0\r\n"
-        "m=video 4002 RTP/AVP 96\r\na=rtpmap:96 VP8/90000\r\na=sendonly\r\n",
-        server);
-    std::cout << sdp::view(answer->text);
-    for (const sdp_Section &section : sdp::items(answer->sections)) {
-      if (section.outcome.kind == sdp_Outcome_refused) {
-        std::cerr << sdp::explain_refusal(section.outcome.refused) << "\n";
-      }
+  const std::string start = "v=0\r\nc=IN IP4 192.0.2.1\r\nm=audio 4000 RTP/AVP 0\r\n";
+  sdp::Answer sent = sdp::negotiate(
+      start + "m=video 4002 RTP/AVP 96\r\na=rtpmap:96 VP8/90000\r\na=sendonly\r\n", server);
+
+  std::cout << sdp::view(sent->text) << "\n";
+  for (const sdp_Section &section : sdp::items(sent->sections)) {
+    std::cout << sdp::view(section.kind) << ": ";
+    if (section.outcome.kind == sdp_Outcome_refused) {
+      std::cout << sdp::explain_refusal(section.outcome.refused) << "\n";
+    } else {
+      const auto &path = sdp::items(sent->connections)[section.outcome.accepted.connection];
+      std::cout << "port " << path.local_port << ", with " << sdp::view(path.remote_address) << "\n";
     }
-  } catch (const sdp::BadOffer &error) {
-    std::cerr << error.what() << "\n";
   }
 }
 ```
 
-Save that as call.cpp, and build it with:
+Build the library, and then build and run the example:
 
 ```sh
+stet release offer_answer.stet --lib c --name sdp -o dist
+make
 c++ -std=c++20 -Icpp -isystem dist call.cpp dist/sdp_rt.o dist/sdp_try.o dist/libsdp.a -pthread -o dist/call
+dist/call
 ```
+
+It prints the answer, in which port 0 marks the refused section, and then what became of each section:
+
+```text
+v=0
+o=- 0 0 IN IP4 0.0.0.0
+s=-
+t=0 0
+m=audio 0 RTP/AVP 0
+c=IN IP4 0.0.0.0
+m=video 5000 RTP/AVP 96
+c=IN IP4 198.51.100.1
+a=recvonly
+a=rtpmap:96 VP8/90000
+
+audio: the server doesn't handle this kind of media
+video: port 5000, with 192.0.2.1
+```
+
+If there can be no answer at all, `negotiate` throws `sdp::BadOffer` or `sdp::BadCapabilities`, which a real server has to catch. It keeps no state, so any thread may call it.
 
 **Filter each connection's `remote_address` before you send to it.** The offer's author chooses it, and the library accepts any single host, even `127.0.0.1` or one on your own network. The same goes for what a name resolves to, and for the addresses in `remote_attributes`.
 
-- dist/sdp.h describes every field, and cpp/sdp.hpp the lifetimes and exceptions. cpp/answer.cpp shows how to read the streams, and cpp/demo_server.hpp has capabilities for WebRTC.
-- A stream's `connection` is an index into the answer's `connections`, and a connection's `transport` is an index into your `transports`. The two needn't be equal, since each new connection takes the first unused transport that suits its IP family.
-- Give your ICE and fingerprint lines as a transport's `attributes`. The other side's come back in each connection's `remote_attributes`. For a line that depends on the result, such as `a=ssrc` or `a=crypto`, negotiate again with `section_attributes`.
-- The library keeps no state, so any thread may call it. A browser's offer takes about 30 µs, or 35 as a later one.
-- It sets no limit on an offer's size. Time and memory grow in step with that and with your list of transports, apart from the first of the known limits below, so limit it where it arrives. With two transports, a hostile offer took 90 times its size in memory. A later offer needs its memory on top of the last result's.
+Give your ICE and fingerprint lines as a transport's `attributes`. The other side's come back in each connection's `remote_attributes`. For a line that depends on the result, such as `a=ssrc` or `a=crypto`, negotiate again with `section_attributes`.
 
-## Ask for one codec
-The other side may switch between an answer's codecs without warning. To open just one decoder for a stream, list all that you can decode, and set a limit for audio, video or both. The default is 0, which means no limit. With the demo's server, which has Opus and PCMU but not PCMA:
+The other side may switch between a stream's codecs without warning. To open just one decoder, set `server.audio.max_codecs` or `server.video.max_codecs` to 1. The codec needn't be the first of the stream's `formats`, and a later offer may change it.
 
-```cpp
-sdp_Capabilities server = demo_server();
-server.audio.max_codecs = 1;
-server.video.max_codecs = 1;
+dist/sdp.h describes every field, and cpp/sdp.hpp the lifetimes and exceptions. For a fuller caller, read cpp/answer.cpp, and try `dist/answer < tests/browser_offer.sdp`. Given several files, it answers them as the offers of one call.
 
-// This is answered with `m=audio 5000 RTP/AVP 0 101`.
-sdp::Answer answer = sdp::negotiate(
-    "v=0\r\nc=IN IP4 192.0.2.1\r\nm=audio 4000 RTP/AVP 8 0 111 101\r\n"
-    "a=rtpmap:111 opus/48000/2\r\na=rtpmap:101 telephone-event/8000\r\n",
-    server);
-```
+## Answer a later offer
+To hold a call, add video or change networks, the other side sends another offer. Pass it with your current capabilities and the result of the last answer that you sent. That result is only read, so if an offer gets no answer, or you don't send the answer, keep the one that you had.
 
-Each section keeps the first codecs that can be agreed, in the offer's order. The others, like 111 here, are in its `dropped` as `sdp_DropReason_over_limit`, and their retransmission formats go with them. Key presses, comfort noise and repair formats don't count, so the codec needn't be the first of a stream's `formats`. A later offer is judged afresh and may bring another codec, so watch `formats_changed`.
-
-## Later offers
-To hold a call, add video or change networks, the other side sends another offer. Pass it with your current capabilities and the result of the last answer that you sent. Running streams then keep their ports and their numbers' meanings, connections keep their DTLS roles, and the session's version is looked after. With the demo's server, this call turns its audio off:
+Add this to the end of `main`, to have the other side turn its video off:
 
 ```cpp
-const std::string start = "v=0\r\nc=IN IP4 192.0.2.1\r\n";
-const std::string video = "m=video 4002 RTP/AVP 96\r\na=rtpmap:96 VP8/90000\r\n";
-
-// The audio gets port 5000, and the video 5002.
-sdp::Answer sent = sdp::negotiate(start + "m=audio 4000 RTP/AVP 0\r\n" + video, server);
-
-// The video stays on 5002, and the version is 2.
-sdp::Answer next = sdp::negotiate(start + "m=audio 0 RTP/AVP 0\r\n" + video, server, &sent);
+sdp::Answer next = sdp::negotiate(start + "m=video 0 RTP/AVP 96\r\n", server, &sent);
 for (int64_t position : sdp::items(next->changes.ended_streams)) {
-  std::cout << "stop stream " << position << "\n";  // 0
+  std::cout << "stop stream " << position << "\n";
 }
 for (int64_t index : sdp::items(next->changes.closed_connections)) {
-  std::cout << "close port " << sdp::items(sent->connections)[index].local_port << "\n";  // 5000
+  std::cout << "close port " << sdp::items(sent->connections)[index].local_port << "\n";
 }
-sent = std::move(next);  // Once it has been sent.
+sent = std::move(next);  // Do this once it has been sent.
 ```
 
-The last result is only read. If an offer gets no answer, or you don't send the answer, keep the result that you had.
+It then prints two more lines:
+
+```text
+stop stream 1
+close port 5000
+```
 
 | In `changes` | What it lists |
 |-|-|
-| `new_streams`, `ended_streams` | Sections' positions. One is in both if its kind or mid changed. In a first answer, every stream is new. |
-| `running_streams` | Each stream that runs on, with `direction_changed`, `formats_changed` and `connection_changed`. |
+| `new_streams`, `ended_streams` | The positions of sections. One is in both if its kind or mid changed. In a first answer, every stream is new. |
+| `running_streams` | Each stream that *runs on* from the last answer, with `direction_changed`, `formats_changed` and `connection_changed`. |
 | `closed_connections` | Indexes into the last result's `connections`. Close them first, since a new one may take the same transport. |
-| `continued_connections` | Each connection that continues, with `remote_changed`, `ice_restarts` and `needs_new_keys`. |
+| `continued_connections` | Each connection that continues, with `remote_changed`, `ice_restarts` and `needs_new_keys`. Its `continues` is its index in the last result. |
 
-A connection's `continues` is its index in the last result, and is none if it's new. One that continues needs new keys if its protocol becomes secure or stops being secure, or if its DTLS role or the other side's keys change. Other changes aren't reported, so take a stream's protocol, header extensions and bitrate, and a connection's rtcp-mux and candidates, from each result.
+Other changes aren't reported, so take a stream's protocol, header extensions and bitrate, and a connection's rtcp-mux and candidates, from each result.
 
 ### An ICE restart
-The answer to a restart needs a fresh `ice-ufrag` and `ice-pwd` of your own. Negotiate once to see which connections restart, put new lines on their transports, and negotiate again **from the same last result**. New values on those lines change nothing but the text and its version.
+The answer to a restart needs a fresh `ice-ufrag` and `ice-pwd` of your own. Negotiate once to see which connections restart, put new lines on their transports, and negotiate again **from the same last result**. The new values change nothing but the text and its version. In this outline, `fresh_lines` is yours to write:
 
 ```cpp
-// `transports` is what `server.transports` points to.
 sdp::Answer answer = sdp::negotiate(offer, server, &sent);
 bool restarts = false;
 for (const sdp_ContinuedConnection &continued : sdp::items(answer->changes.continued_connections)) {
@@ -147,8 +144,11 @@ if (restarts) answer = sdp::negotiate(offer, server, &sent);
 Go on passing those lines for the rest of the call, since the library copies whichever it's given.
 
 ## Known limits
+The library hasn't yet been tried against a real browser or phone. The sample offers were written by hand.
+
 Size
-- One offer can take every transport that you list, and each connection gets its own copy of the session's address and its ICE, key and `rtcp` lines. With 64 transports a hostile offer took 600 times its size in memory, and with 1,000 it took 6,000 times. So list no more than one call may have.
+- A browser's offer takes about 30 µs. Time and memory grow with an offer's size, and the library sets no limit, so set one where offers arrive. With two transports, a hostile offer took 90 times its size in memory, on top of the last result's.
+- One offer can take every transport that you list, and each connection gets its own copy of the address and the ICE, key and `rtcp` lines at the top of the offer. With 64 transports a hostile offer took 600 times its size, and with 1,000 it took 6,000 times. So list no more than one call may have.
 - Each section is compared with all your protocols, formats and header extensions, so keep those lists short.
 
 Your own side
@@ -158,7 +158,7 @@ Your own side
 - An IPv6 `remote_address` keeps any brackets that the offer gave it, which `getaddrinfo` refuses.
 
 Formats
-- Only semicolons separate parameters. A format is left out if one that has to match, such as `profile-id`, appears as a word anywhere else. The library guesses no further, so a misspelling such as `profile_id=2` is passed over and the default is agreed. So is a line with no number at its start.
+- Only semicolons separate parameters. A misspelled one, such as `profile_id=2`, is passed over and the default is agreed. So is a line with no number at its start.
 - List each variant that you can decode. A plain `G729/8000` doesn't match `annexb=no`, nor a plain `iLBC/8000` `mode=30`.
 - Parameters' values are compared in any case, even base64 ones such as Vorbis's `configuration`.
 - In a bundle, one number may stand for two formats, and one id for two header extensions.
@@ -170,49 +170,29 @@ Calls that fail
 - Replacing a bundle's only stream closes its connection, and may flip the DTLS role, though the other side asked for no new handshake.
 
 ## What's proved
-These hold of every answer that `negotiate` returns, first or later, for any offer, any capabilities and any last result. The numbers are those of the rules in NOTES.md. They say what an answer may accept, and not that it has to accept anything.
+The compiler proves these of every answer, first or later, whatever the input. They limit what an answer may accept, and don't say that it has to accept anything. Their exact form is at the top of `negotiate` in offer_answer.stet, and of `parse` in src/sdp.stet.
 
-- **Sections (1).** There's one for each of the offer's `m=` lines, in the same order, with the same kind, protocol and mid. One that the offer turned off is refused. A later answer has at least as many as the last.
-- **Sending (2).** The server never sends on a stream that the offer marks `sendonly` or `inactive`, that has a `b=AS` or `b=TIAS` of 0, or that's on hold. The session's lines count too. Otherwise a stream flows in just the directions that both sides allow. A stream is on hold if its own address or its connection's names nobody, as `0.0.0.0` and `::` do, and ICE isn't in use.
-- **Connections.** A stream uses the address and port of its own section, or of one that the offer bundles it with and that has the same protocol. That section decides the connection's `is_secure`, rtcp-mux and DTLS role. If the offer says `actpass`, a continued connection keeps the role that it had. A stream with `a=rtcp-mux-only` always has rtcp-mux. An accepted section's `c=` lines all name the same host.
-- **Addresses (12).** A connection's `remote_address` is an IP address, a name or a hold, and its `local_address`, which the answer gives, is one of the first two. A name has only ASCII letters, digits, hyphens, underscores and dots, and no label that's empty or begins with a hyphen. An IPv6 address may have a zone of those characters. A hold may also be a bare `.invalid`, or any zeros, dots and colons. Nothing checks the addresses inside `remote_attributes`.
-- **Keys (7).** If a stream's protocol has `SAVP` or `TLS` in its name, its connection's `remote_attributes` have a fingerprint from the offer. Without `TLS`, a crypto line will do. The line isn't empty, but nothing checks that it's a valid key.
-- **Transports (8).** Each connection has its own entry in your `transports`, and the answer gives that entry's address and port. If you list those twice, two connections may have them. Unless ICE is in use, no connection joins an IPv4 address to an IPv6 one. `::ffff:192.0.2.1` counts as IPv4.
-- **Running streams (9).** A stream that runs on keeps its connection, on the same address and port, while those are listed and suit it, unless that connection splits or merges with another. The proof of that leaves out two old connections with the same address and port. No old connection continues twice.
-- **Numbers.** While a stream runs on, no number that was ever agreed for it is agreed with another name, clock rate or count of channels.
-- **Version.** A first answer has the capabilities' id and version. A later one keeps the last one's id. It keeps the version too if the rest of its text is the same, and otherwise adds one. Both numbers are less than 2^63.
-- **RTCP.** No stream on a connection with rtcp-mux has a number from 64 to 95.
-- **Repair (3).** A retransmission format (`rtx`) has one original, which both the offer's `apt` and the answer's name. That's in the same stream, at the same clock rate, and isn't an `rtx` itself. A redundancy format (`red`) has all its originals in the stream too, and the answer names just those. A `red` that names none has a codec at its clock rate in the stream.
-- **Formats (4).** An agreed format is on the offer's `m=` line, and has the encoding and parameters that the offer gave its number, with or without leading zeros. None of its `rtpmap` and `fmtp` lines runs on from that number without a blank. The server listed that encoding, with parameters that fit the offer's. It listed an `rtx` or `red` for each format that it repairs, except that a `red` which names none on both sides may repair any. Apart from `rtx`, `red`, H.264 and H.265, a format is answered with the server's parameters.
-- **The limit on codecs (10 and 11).** No stream has more codecs than its kind's limit, and one that lost a codec as `over_limit` has exactly that many. The limit never gets a section refused. Of that, the proof covers just one part: no section is refused as `no_common_format` with a codec that's `over_limit`.
-- **Reasons (5).** A refused section has a reason, and so does each format that an accepted section leaves out.
-- **The text (1, 2 and 6).** It says just what the result does, line for line, as src/layout.stet lays it out. Each line ends in CR LF, and holds no other CR or LF and no zero byte, so an offer can't slip in a line of its own. A refused section has port 0. An accepted one has another port, just the agreed numbers, and the agreed direction and no other.
-- **No crash (6).** No offer makes a call panic. A call can still run out of memory, and nothing is proved about how long it takes.
-
-Here ICE is in use if both sides have an `ice-ufrag` line for the connection, and neither is empty.
-
-The proofs take these things as given, so they're only tested:
-- Which encodings are codecs. Every one counts except `rtx`, `red`, `ulpfec`, `flexfec`, `flexfec-03`, `parityfec`, `1d-interleaved-parityfec`, `raptorfec`, `telephone-event`, `tone` and `CN`. So any other format that you list can be a stream's only "codec".
-- Which encoding each static number stands for, and which spellings are one H.264 profile.
-- Which addresses mean hold, beyond those of just zeros, dots and colons, and the family of an odd one such as `000.0.0.0`.
-- Which transports suit a running stream, and which spellings are one address.
-
-The claims are at the top of `negotiate` in offer_answer.stet, and of `parse` in src/sdp.stet, which ties them to the offer's text.
+- The answer has the offer's sections, in the same order. Each refused section has a reason, and so does each format that a stream leaves out.
+- A stream flows in just the directions that both sides allow. The server never sends on one that's on hold or has no bandwidth.
+- Both sides listed each agreed format, with parameters that fit, and it has the offer's number. An `rtx` or `red` is agreed only if the formats that it repairs are too.
+- No stream has more codecs than the limit, and none loses a codec to the limit without reaching it. With rtcp-mux, no agreed number can be taken for RTCP.
+- A stream uses the address of its own section, or of one that it's bundled with, and that section decides rtcp-mux and the DTLS role. A secure stream's connection has a key line from the offer.
+- Each connection has its own entry in your transports. Its addresses are IP addresses, names or holds, and without ICE it never joins IPv4 to IPv6.
+- A stream that runs on keeps its numbers' encodings. It keeps its transport too, while that's listed and suits it, unless its connection splits, merges or had the same address and port as another.
+- A later answer's version, on its `o=` line, goes up by one just when the rest of the text changes.
+- The text says just what the result does, so an offer can't slip in a line of its own.
+- No offer makes a call panic, though a call can still run out of memory.
 
 ## What's only tested
-- That whatever can be accepted is, and that each reason is the right one. The answer's text is compared with two plain models, one of formats and directions and one of connections, and is checked on damaged copies of a browser-style offer.
-- That every accepted stream has a codec.
-- That the limit keeps the first codecs, and changes nothing else but their repair formats. Drawn calls are answered with and without it, and compared.
-- Which offers and capabilities get no answer at all. That includes senseless timing lines, TCP without TLS, and the lines that the server may not give, other than a direction.
-- Which well-formed addresses are refused, such as multicast ones, on drawn addresses in many spellings.
-- That a format is left out if a parameter that has to match is out of place, as in `max-fr=30,profile-id=2`. The proofs read only the parts between semicolons.
-- The parameters and level that H.264 and H.265 are answered with, and the order of the formats.
-- Which section carries a bundle, which mids the answer's `a=group` line has, and that a new connection gets the first transport that suits it.
-- Which connection continues when bundles split or merge, or transports are listed twice. Thousands of drawn calls are compared with a plain model, as are long chains of connections that each end another's stream.
-- All of `changes`, and that a number is free again once its stream has ended.
-- That `a=setup` is ignored where the protocol isn't secure, and what becomes of numbers 64 to 95 without rtcp-mux.
-- Which feedback and header extensions are agreed, a bitrate above 0, the timing lines, the rest of the other side's lines that are passed on, and the reasons for a refused section's formats.
-- That time grows in step, on ten shapes of call with up to 20,000 transports.
-- The C++ header, calls from several threads, and offers of up to 20 MB. `sh slow/twice.sh` also repeats each huge first offer as a later one.
+The proofs take some things as given, so only tests check them. These are which encodings are codecs, what the numbers that need no `rtpmap` stand for, which spellings are one H.264 profile or one address, which unusual addresses are holds and what their families are, and which transports suit a running stream.
 
-The sample offers were written by hand. The library hasn't yet been tried against a real browser or phone.
+These are only tested too, many of them against slow, plain models:
+- Whatever can be accepted is, each reason is the right one, and every stream has a codec.
+- Which offers and capabilities get no answer, which addresses are refused, and that a format is left out if a parameter that has to match is misplaced.
+- The order of the formats, which codecs the limit keeps, and the parameters that H.264 and H.265 are answered with.
+- Which streams are bundled and on whose address, which transport a new connection gets, and which connection continues after a split or a merge.
+- Everything in `changes`, and that a number is free again once its stream has ended.
+- Feedback, header extensions, bitrates, timing lines, and the rest of the other side's lines that are passed on.
+- The C++ header, calls from several threads, and that time grows in step with size, on offers of up to 20 MB and servers with 20,000 transports.
+
+To check it all, run `stet prove --thorough`, `stet test --thorough --scripts` and `sh slow/twice.sh`.

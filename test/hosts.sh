@@ -7,3 +7,4 @@ make --silent -j2
 dist/tests
 dist/growth_tests
 python3 cpp/demo_tests.py
+python3 cpp/readme_tests.py
