@@ -32,7 +32,7 @@ Reading an offer
 Addresses
 - An address goes by what it means, whether it's marked `IP4` or `IP6`, so `::ffff:192.0.2.1` is IPv4. Two are the same if they mean the same: names in any case, and IP addresses in any spelling. One with a zone, or a hold that's no proper address, goes by its spelling.
 - A proper address is an IP address or a name. A name has only ASCII letters, digits, hyphens, underscores and dots. No label is empty or begins with a hyphen, and a final dot is allowed. Only an address that's written as IPv6 may have a zone, which is one or more of those characters.
-- A section, even a `bundle-only` one, is refused if its `c=` lines (or the session's, if it has none) differ in their host, or if that's neither a proper address nor a hold. So it is for multicast, `255.255.255.255`, and forms that programs read differently, such as `127.1` or `010.0.0.1`.
+- A section, even a `bundle-only` one, is refused if its `c=` lines (or the session's, if it has none) differ in their host, or if that's neither a proper address nor a hold. It's also refused for a multicast address, `255.255.255.255`, or a form that programs read differently, such as `127.1` or `010.0.0.1`.
 - The server's own address has to be a proper one that wouldn't be refused in an offer, with no underscore, zone or brackets, or there's no answer. It's written as the server spelled it, so `::ffff:198.51.100.1` comes after `IN IP6`, which an IPv4 phone may not read.
 
 Directions and holds
